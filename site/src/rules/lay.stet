@@ -1,0 +1,185 @@
+// How the towel lies: where each of its squares is, and which faces are pressed together.
+import ./grid { Area, Fold, Spot }
+
+pub type Span = Int where 1 <= it <= 26  // Columns are named by letters.
+
+// The towel's size when it's flat. Its squares are numbered in reading order.
+pub data Cloth { columns: Span, rows: Span }
+
+pub fn Cloth.squares(self) -> Size { @columns * @rows }
+
+// Where a square is while the towel lies flat with its front up.
+pub fn Cloth.home(self, square: Size) -> Spot {
+  Spot { x: square % @columns, y: square / @columns }
+}
+
+pub type Side = front | back
+
+pub fn Side.other(self) -> Side {
+  if self == :front { :back } else { :front }
+}
+
+// One side of one square.
+pub data Face { square: Size, side: Side }
+
+// Of the squares on one spot, the one with the highest level is on top. Levels may have gaps.
+pub data Place { spot: Spot, level: Int, up: Side }
+
+pub fn Place.is_under(self, other: Place) -> Bool { @spot == other.spot and @level < other.level }
+
+// There's one place for each square.
+pub type Lay { pub readonly places: List<Place> }
+  claim @places.size > 0
+  // The cloth never passes through itself.
+  claim every a in 0..@places.size {
+    every b in 0..@places.size {
+      a == b or @places[a].spot != @places[b].spot or @places[a].level != @places[b].level
+    }
+  }
+
+pub fn Lay.flat(cloth: Cloth) -> Lay {
+  claim result.places.size == cloth.squares()
+
+  Lay {
+    places: List.filled_by(cloth.squares(), i => Place {
+      spot: cloth.home(i),
+      level: 0,
+      up: :front,
+    }),
+  }
+}
+
+pub fn Lay.folded(self, fold: Fold) -> Lay {
+  claim result.places.size == @places.size
+
+  // What's lifted lands upside down on the mirrored spot, and the rest stays where it was.
+  claim every i, was in @places {
+    if fold.lifts(was.spot) {
+      result.places[i].spot == fold.mirror(was.spot) and result.places[i].up != was.up
+    } else {
+      result.places[i] == was
+    }
+  }
+
+  // It lands on top of whatever stayed, with its own layers in the opposite order.
+  claim every a, lifted in @places {
+    every b, other in @places {
+      if fold.lifts(lifted.spot) {
+        (result.places[a].level > result.places[b].level)
+          == (not fold.lifts(other.spot) or lifted.level < other.level)
+      }
+    }
+  }
+
+  highest = @places.map(place => place.level).max() else panic("a towel has squares")
+  Lay {
+    places: @places.map(place => if fold.lifts(place.spot) {
+      land(place, fold, highest)
+    } else {
+      place
+    }),
+  }
+}
+
+fn land(place: Place, fold: Fold, highest: Int) -> Place {
+  Place {
+    spot: fold.mirror(place.spot),
+    level: 2 * highest + 1 - place.level,
+    up: place.up.other(),
+  }
+}
+
+// The towel turns like a page, about the grid's line 0.
+pub fn Lay.turned_over(self) -> Lay {
+  claim result.places.size == @places.size
+
+  Lay { places: @places.map(turn) }
+}
+
+fn turn(place: Place) -> Place {
+  spot = Spot { x: -1 - place.spot.x, y: place.spot.y }
+  Place { spot, level: -place.level, up: place.up.other() }
+}
+
+// The part of the counter that's covered. Every fold takes all the layers, so it's a rectangle.
+pub fn Lay.bounds(self) -> Area {
+  var area = Area.at(@places[0].spot, 1, 1)
+  for place in @places {
+    area.left = min(area.left, place.spot.x)
+    area.top = min(area.top, place.spot.y)
+    area.right = max(area.right, place.spot.x + 1)
+    area.bottom = max(area.bottom, place.spot.y + 1)
+  }
+
+  area
+}
+
+pub fn Lay.layers_at(self, spot: Spot) -> Size { @places.count(place => place.spot == spot) }
+
+pub fn Lay.layers_over(self, square: Size) -> Size {
+  @places.count(other => @places[square].is_under(other))
+}
+
+pub fn Lay.is_up(self, face: Face) -> Bool { @places[face.square].up == face.side }
+
+// The faces on a spot from the top down, two for each layer.
+pub fn Lay.pile(self, spot: Spot) -> List<Face> {
+  var squares = List<Size>()
+  for square, place in @places {
+    if place.spot == spot { squares.push(square) }
+  }
+
+  squares.sort_by(square => -@places[square].level)
+  var faces = List<Face>()
+  for square in squares {
+    side = @places[square].up
+    faces.push(Face { square, side })
+    faces.push(Face { square, side: side.other() })
+  }
+
+  faces
+}
+
+// `upper` lies directly on `lower`: it looks down, `lower` looks up, and no cloth is between them.
+pub spec fn Lay.rests_on(self, upper: Face, lower: Face) -> Bool {
+  upper.square < @places.size
+    and lower.square < @places.size
+    and @places[lower.square].is_under(@places[upper.square])
+    and @places[lower.square].up == lower.side
+    and @places[upper.square].up != upper.side
+    and every between in @places {
+      not (@places[lower.square].is_under(between) and between.is_under(@places[upper.square]))
+    }
+}
+
+pub spec fn Lay.are_pressed(self, a: Face, b: Face) -> Bool { @rests_on(a, b) or @rests_on(b, a) }
+
+// The face that's pressed against this one, or none if this one is on the outside.
+pub fn Lay.facing(self, face: Face) -> Face? {
+  require face.square < @places.size
+  claim every other: Face { (result == other) == @are_pressed(face, other) }
+
+  here = @places[face.square]
+  looks_up = here.up == face.side
+  var nearest: Size? = none
+  for square, place in @places {
+    invariant if nearest is some(best) { best < square and is_ahead(here, @places[best], looks_up) }
+    invariant every seen in @places[..square] {
+      if is_ahead(here, seen, looks_up) {
+        nearest is some(best) and not is_ahead(seen, @places[best], looks_up)
+      }
+    }
+
+    if not is_ahead(here, place, looks_up) { continue }
+    if nearest is some(best) and is_ahead(@places[best], place, looks_up) { continue }
+    nearest = square
+  }
+
+  found = try nearest
+  up = @places[found].up
+  Face { square: found, side: if looks_up { up.other() } else { up } }
+}
+
+fn is_ahead(from: Place, other: Place, looks_up: Bool) -> Bool {
+  if looks_up { from.is_under(other) } else { other.is_under(from) }
+}
