@@ -75,3 +75,12 @@ pub fn Area.folds(self) -> List<Fold> {
 
   folds
 }
+
+// The same fold, as it looks once the towel has been turned over.
+pub fn Fold.turned_over(self) -> Fold {
+  match @edge {
+    :left => Fold { edge: :right, line: -@line }
+    :right => Fold { edge: :left, line: -@line }
+    :top | :bottom => self
+  }
+}

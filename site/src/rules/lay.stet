@@ -22,6 +22,10 @@ pub fn Side.other(self) -> Side {
 // One side of one square.
 pub data Face { square: Size, side: Side }
 
+pub fn Cloth.faces(self) -> List<Face> {
+  Side.all.flat_map(side => List.filled_by(@squares(), square => Face { square, side }))
+}
+
 // Of the squares on one spot, the one with the highest level is on top. Levels may have gaps.
 pub data Place { spot: Spot, level: Int, up: Side }
 

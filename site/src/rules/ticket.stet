@@ -1,0 +1,45 @@
+// What the cooks ask for.
+import ./grid { Area }
+
+pub table Cook | title: Str | station: Str {
+  odile        | "Odile"    | "sauces"
+  bashir       | "Bashir"   | "the range"
+  wen          | "Wen"      | "pastry"
+}
+
+// A wet mess stays wet until closing time, and so does every print of it. A dry one never prints.
+pub table Mess | title: Str  | is_wet: Bool {
+  tomato       | "tomato"    | true
+  pesto        | "pesto"     | true
+  wine         | "red wine"  | true
+  curry        | "curry"     | true
+  gravy        | "gravy"     | true
+  blueberry    | "blueberry" | true
+  caramel      | "caramel"   | true
+  scorch       | "scorch"    | false
+  cocoa        | "cocoa"     | false
+}
+
+// `soak` is the number of layers that the mess goes right through.
+pub table Job | cook: Cook | title: Str       | mess: Mess | soak: Int | is_hot: Bool {
+  ladle       | :odile     | "Dripping ladle" | :tomato    | 1         | false
+  rim         | :odile     | "Plate rim"      | :pesto     | 0         | false
+  glass       | :odile     | "Spilled glass"  | :wine      | 2         | false
+  pot         | :odile     | "Boiling pot"    | :curry     | 1         | true
+  skillet     | :bashir    | "Iron skillet"   | :scorch    | 0         | true
+  tin         | :bashir    | "Roasting tin"   | :gravy     | 0         | true
+  board       | :bashir    | "Carving board"  | :gravy     | 1         | false
+  coulis      | :wen       | "Burst berries"  | :blueberry | 0         | false
+  dusting     | :wen       | "Dusty hands"    | :cocoa     | 0         | false
+  sugar       | :wen       | "Sugar pan"      | :caramel   | 0         | true
+  tray        | :wen       | "Oven tray"      | :scorch    | 0         | true
+}
+
+// One request, for a clean patch that has at least `layers` under each of its squares.
+pub data Ticket { job: Job, width: Int, height: Int, layers: Int }
+
+// A cook will hold the patch either way round.
+pub fn Ticket.fits(self, patch: Area) -> Bool {
+  (patch.width() == @width and patch.height() == @height)
+    or (patch.width() == @height and patch.height() == @width)
+}

@@ -1,0 +1,196 @@
+// The towel, with the stains on both sides of each of its squares, and the two ways they spread.
+import ./grid { Area, Fold, Spot }
+import ./lay { Cloth, Face, Lay }
+import ./ticket { Mess }
+
+// One square's worth of the mess that a ticket left: the part of `patch` that was on `spot`.
+pub data Stain { ticket: Size, mess: Mess, patch: Area, spot: Spot }
+
+pub type Cause = wiped | soaked | printed
+
+// A stain on a face, and how it got there.
+pub data Mark { stain: Stain, cause: Cause }
+
+// What a cook does to the patch that they're handed.
+pub data Wipe { ticket: Size, mess: Mess, patch: Area, soak: Int }
+
+// A fold that's still in the towel, and how the towel lies once it's opened. The flap is underneath
+// if the towel has been turned over since.
+pub data Crease { fold: Fold, opened: Lay, is_under: Bool }
+
+data Square { front: List<Mark> = [], back: List<Mark> = [] }
+
+pub type Towel {
+  pub readonly cloth: Cloth,
+  pub readonly lay: Lay,
+  pub readonly creases: List<Crease>,
+  squares: List<Square>,
+}
+  claim @squares.size == @cloth.squares() and @lay.places.size == @squares.size
+  claim every crease in @creases { crease.opened.places.size == @squares.size }
+
+pub fn Towel.new(cloth: Cloth) -> Towel {
+  claim every face: Face {
+    if result.has_face(face) { result.marks(face).is_empty() }
+  }
+
+  Towel {
+    cloth,
+    lay: Lay.flat(cloth),
+    creases: [],
+    squares: List.filled(cloth.squares(), Square {}),
+  }
+}
+
+pub spec fn Towel.has_face(self, face: Face) -> Bool { face.square < @squares.size }
+
+// A face's stains, oldest first.
+pub fn Towel.marks(self, face: Face) -> [Mark] {
+  if face.side == :front { @squares[face.square].front } else { @squares[face.square].back }
+}
+
+pub fn Towel.is_clean(self, face: Face) -> Bool { @marks(face).is_empty() }
+
+pub fn Towel.clean_faces(self) -> Size { @cloth.faces().count(face => @is_clean(face)) }
+
+fn has_stain(marks: [Mark], stain: Stain) -> Bool { marks.any(mark => mark.stain == stain) }
+
+// Folds the towel, and prints every wet stain onto the face that's then pressed against it.
+pub fn Towel.folded(self, fold: Fold) -> Towel {
+  claim result.cloth == @cloth and result.lay == @lay.folded(fold)
+
+  // A face gains the wet stains of the face that's pressed against it, and no others.
+  claim every face: Face {
+    every stain: Stain {
+      if @has_face(face) {
+        has_stain(result.marks(face), stain)
+          == (has_stain(@marks(face), stain)
+            or (stain.mess.is_wet and any other: Face {
+              result.lay.are_pressed(face, other) and has_stain(@marks(other), stain)
+            }))
+      }
+    }
+  }
+
+  // Nothing ever comes off.
+  claim every face: Face {
+    if @has_face(face) { @marks(face).is_prefix_of(result.marks(face)) }
+  }
+
+  lay = @lay.folded(fold)
+  squares = List.filled_by(@squares.size, square => Square {
+    front: @pressed(lay, Face { square, side: :front }),
+    back: @pressed(lay, Face { square, side: :back }),
+  })
+
+  creases = @creases + [Crease { fold, opened: @lay, is_under: false }]
+  Towel { cloth: @cloth, lay, creases, squares }
+}
+
+// The marks that a face has once the towel lies like this.
+fn Towel.pressed(self, lay: Lay, face: Face) -> List<Mark> {
+  other = lay.facing(face) else return @marks(face)
+  with_prints(@marks(face), @marks(other))
+}
+
+fn with_prints(own: [Mark], touching: [Mark]) -> List<Mark> {
+  claim own.is_prefix_of(result)
+  claim every stain: Stain {
+    has_stain(result, stain)
+      == (has_stain(own, stain) or (stain.mess.is_wet and has_stain(touching, stain)))
+  }
+
+  var marks: List<Mark> = own
+  for mark in touching {
+    if mark.stain.mess.is_wet and not has_stain(marks, mark.stain) {
+      marks.push(Mark { stain: mark.stain, cause: :printed })
+    }
+  }
+
+  marks
+}
+
+pub fn Towel.turned_over(self) -> Towel {
+  claim result.cloth == @cloth
+  claim every face: Face {
+    if @has_face(face) { result.marks(face) == @marks(face) }
+  }
+
+  creases = @creases.map(crease => Crease {
+    fold: crease.fold.turned_over(),
+    opened: crease.opened.turned_over(),
+    is_under: not crease.is_under,
+  })
+
+  Towel { ..self, lay: @lay.turned_over(), creases }
+}
+
+// Opens the latest fold. It's none if the towel is flat.
+pub fn Towel.unfolded(self) -> Towel? {
+  claim (result is none) == @creases.is_empty()
+  claim if result is some(towel) {
+    towel.cloth == @cloth and every face: Face {
+      if @has_face(face) { towel.marks(face) == @marks(face) }
+    }
+  }
+
+  var creases = copy @creases
+  crease = try creases.pop()
+  Towel { ..self, lay: crease.opened, creases }
+}
+
+// Stains the top of the patch, and whatever the mess reaches beneath it.
+pub fn Towel.wiped(self, wipe: Wipe) -> Towel {
+  claim result.cloth == @cloth and result.lay == @lay
+
+  // A face gains this stain just if it's within reach, and nothing else changes.
+  claim every face: Face {
+    if @has_face(face) {
+      if is_within_reach(@lay, face, wipe) {
+        result.marks(face).size == @marks(face).size + 1
+          and @marks(face).is_prefix_of(result.marks(face))
+          and result.marks(face)[@marks(face).size].stain
+            == wipe.stain_on(@lay.places[face.square].spot)
+      } else {
+        result.marks(face) == @marks(face)
+      }
+    }
+  }
+
+  squares = List.filled_by(@squares.size, square => Square {
+    front: @after_wipe(wipe, Face { square, side: :front }),
+    back: @after_wipe(wipe, Face { square, side: :back }),
+  })
+
+  Towel { ..self, squares }
+}
+
+// Counting faces from the top of a pile, a wipe marks the first, both sides of each layer that it
+// soaks through, and if it's wet, the face that those layers rest on.
+spec fn is_within_reach(lay: Lay, face: Face, wipe: Wipe) -> Bool {
+  require face.square < lay.places.size
+
+  faces_over = 2 * lay.layers_over(face.square) + (if lay.is_up(face) { 0 } else { 1 })
+  wipe.patch.has(lay.places[face.square].spot)
+    and (faces_over == 0
+      or faces_over < 2 * wipe.soak
+      or (faces_over == 2 * wipe.soak and wipe.mess.is_wet))
+}
+
+fn Wipe.stain_on(self, spot: Spot) -> Stain {
+  Stain { ticket: @ticket, mess: @mess, patch: @patch, spot }
+}
+
+fn Towel.after_wipe(self, wipe: Wipe, face: Face) -> List<Mark> {
+  spot = @lay.places[face.square].spot
+  if not wipe.patch.has(spot) { return @marks(face) }
+  cause = wipe.cause_at(@lay.layers_over(face.square), @lay.is_up(face)) else return @marks(face)
+  @marks(face) + [Mark { stain: wipe.stain_on(spot), cause }]
+}
+
+fn Wipe.cause_at(self, layers_over: Size, is_up: Bool) -> Cause? {
+  if layers_over == 0 and is_up { return :wiped }
+  if layers_over < @soak { return :soaked }
+  if layers_over == @soak and is_up and @mess.is_wet { return :printed }
+  none
+}
