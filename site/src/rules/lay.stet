@@ -107,6 +107,8 @@ fn turn(place: Place) -> Place {
 
 // The part of the counter that's covered. Every fold takes all the layers, so it's a rectangle.
 pub fn Lay.bounds(self) -> Area {
+  claim every place in @places { result.has(place.spot) }
+
   var area = Area.at(@places[0].spot, 1, 1)
   for place in @places {
     area.left = min(area.left, place.spot.x)

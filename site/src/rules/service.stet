@@ -1,0 +1,115 @@
+// One evening as it's played: the moves so far, the towel that they've made, and who is next.
+import json { Json }
+import ./grid { Area, Fold, Spot }
+import ./lay { Cloth, Face }
+import ./ticket { Ticket }
+import ./towel { Towel, Wipe }
+
+pub type Move = fold(Fold) | unfold | turn_over | hand_over(Area)
+Move is Json
+
+// Why a cook won't take a patch.
+pub type Objection = off_the_towel | wrong_size | stained | too_thin
+
+// What a cook is owed: cloth of the right size that's thick enough all over, with no stain on top.
+pub spec fn satisfies(towel: Towel, patch: Area, ticket: Ticket) -> Bool {
+  patch.left < patch.right
+    and patch.top < patch.bottom
+    and ticket.fits(patch)
+    and (every y in patch.top..patch.bottom {
+      every x in patch.left..patch.right {
+        towel.lay.layers_at(Spot { x, y }) >= max(1, ticket.layers)
+      }
+    })
+    and every square, place in towel.lay.places {
+      if patch.has(place.spot) and towel.lay.layers_over(square) == 0 {
+        towel.marks(Face { square, side: place.up }).is_empty()
+      }
+    }
+}
+
+pub fn objection(towel: Towel, patch: Area, ticket: Ticket) -> Objection? {
+  claim (result is none) == satisfies(towel, patch, ticket)
+
+  if not towel.lay.bounds().encloses(patch) { return :off_the_towel }
+  if not ticket.fits(patch) { return :wrong_size }
+  for square, place in towel.lay.places {
+    is_offered = patch.has(place.spot) and towel.lay.layers_over(square) == 0
+    if is_offered and not towel.is_clean(Face { square, side: place.up }) { return :stained }
+  }
+
+  for y in patch.top..patch.bottom {
+    for x in patch.left..patch.right {
+      if towel.lay.layers_at(Spot { x, y }) < max(1, ticket.layers) { return :too_thin }
+    }
+  }
+
+  none
+}
+
+pub type Service {
+  pub readonly tickets: List<Ticket>,
+  pub readonly towel: Towel,
+  pub readonly moves: List<Move>,
+  pub readonly served: Size,
+}
+  claim @served <= @tickets.size
+
+pub fn Service.new(cloth: Cloth, tickets: [Ticket]) -> Service {
+  Service { tickets, towel: Towel(cloth), moves: [], served: 0 }
+}
+
+// The ticket that's up, or none at closing time.
+pub fn Service.ticket(self) -> Ticket? { @tickets.get(@served) }
+
+pub fn Service.is_over(self) -> Bool { @served == @tickets.size }
+
+// Only folding counts toward the score. Opening a fold and turning the towel over are free.
+pub fn count_folds(moves: [Move]) -> Size { moves.count(move => move is :fold(_)) }
+
+// Makes a move if the rules allow it, and returns whether they did.
+pub fn Service.play(edit self, move: Move) -> Bool {
+  claim @tickets == old @tickets
+  claim if result { @moves == old @moves + [move] } else { identical(self, old self) }
+
+  // A cook is served just when they're handed what they asked for.
+  claim if move is :hand_over(patch) {
+    result == (old @served < @tickets.size and satisfies(old @towel, patch, @tickets[old @served]))
+  }
+
+  claim @served == old @served + (if result and move is :hand_over(_) { 1 } else { 0 })
+
+  @towel = @towel_after(move) else return false
+  @moves.push(move)
+  if move is :hand_over(_) { @served += 1 }
+  true
+}
+
+// What a move would make of the towel, or none if it isn't allowed.
+pub fn Service.towel_after(self, move: Move) -> Towel? {
+  ticket = try @ticket()
+  match move {
+    :fold(fold) => if fold.crosses(@towel.lay.bounds()) { @towel.folded(fold) } else { none }
+    :unfold => @towel.unfolded()
+    :turn_over => @towel.turned_over()
+    :hand_over(patch) => {
+      if objection(@towel, patch, ticket) is not none { return none }
+      @towel.wiped(Wipe { ticket: @served, mess: ticket.job.mess, patch, soak: ticket.job.soak })
+    }
+  }
+}
+
+// Plays these moves on a fresh towel, up to the first one that isn't allowed.
+pub fn replay(cloth: Cloth, tickets: [Ticket], moves: [Move]) -> Service {
+  var service = Service(cloth, tickets)
+  for move in moves {
+    if not service.play(move) { break }
+  }
+
+  service
+}
+
+// The service as it was after its first `count` moves.
+pub fn Service.rewound(self, count: Size) -> Service {
+  replay(@towel.cloth, @tickets, @moves[..count])
+}
