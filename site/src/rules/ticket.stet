@@ -43,3 +43,8 @@ pub fn Ticket.fits(self, patch: Area) -> Bool {
   (patch.width() == @width and patch.height() == @height)
     or (patch.width() == @height and patch.height() == @width)
 }
+
+// The width and height of each way round that the patch can be held.
+pub fn Ticket.orientations(self) -> List<(Int, Int)> {
+  if @width == @height { [(@width, @height)] } else { [(@width, @height), (@height, @width)] }
+}

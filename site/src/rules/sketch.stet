@@ -1,0 +1,93 @@
+// A quick sketch of the stains, for searching. It only knows whether each face is clean, dry or
+// wet. Whatever a search proposes from it is then played on the real towel, which decides.
+import ./grid { Area, Spot }
+import ./shape { Shape, face_number }
+import ./ticket { Job, Ticket }
+import ./towel { Mark, Towel }
+
+type Soil = clean | dry | wet
+
+pub type Sketch { faces: List<Soil> }
+
+pub fn Sketch.of(towel: Towel) -> Sketch {
+  var faces = List.filled(2 * towel.cloth.squares(), Soil.clean)
+  for face in towel.cloth.faces() { faces[face_number(face)] = soil_of(towel.marks(face)) }
+
+  Sketch { faces }
+}
+
+fn soil_of(marks: [Mark]) -> Soil {
+  if marks.any(mark => mark.stain.mess.is_wet) {
+    :wet
+  } else if marks.is_empty() {
+    :clean
+  } else {
+    :dry
+  }
+}
+
+// How badly used the towel is. A wet face counts for more than a dry one, as it can still print.
+pub fn Sketch.damage(self) -> Int {
+  @faces.sum(soil => match soil {
+    :clean => 0
+    :dry => 3
+    :wet => 4
+  })
+}
+
+// Every patch of this shape that would satisfy the ticket. Folding never stains an outer face, so
+// this needn't press the piles first.
+pub fn Sketch.patches(self, shape: Shape, ticket: Ticket) -> List<Area> {
+  var found = List<Area>()
+  for (width, height) in ticket.orientations() {
+    for y in shape.bounds.top..=shape.bounds.bottom - height {
+      for x in shape.bounds.left..=shape.bounds.right - width {
+        patch = Area.at(Spot { x, y }, width, height)
+        if @offers(shape, patch, ticket.layers) { found.push(patch) }
+      }
+    }
+  }
+
+  found
+}
+
+fn Sketch.offers(self, shape: Shape, patch: Area, layers: Int) -> Bool {
+  for y in patch.top..patch.bottom {
+    for x in patch.left..patch.right {
+      pile = shape.pile(x, y)
+      if pile.size < 2 * layers or @faces[pile[0]] != :clean { return false }
+    }
+  }
+
+  true
+}
+
+// The stains once the towel has been folded into this shape.
+pub fn Sketch.pressed(self, shape: Shape) -> Sketch {
+  var faces = copy @faces
+  for pile in shape.piles {
+    for i in 1..pile.size - 1 by 2 {
+      if faces[pile[i]] == :wet { faces[pile[i + 1]] = :wet }
+      if faces[pile[i + 1]] == :wet { faces[pile[i]] = :wet }
+    }
+  }
+
+  Sketch { faces }
+}
+
+pub fn Sketch.wiped(self, shape: Shape, patch: Area, job: Job) -> Sketch {
+  var faces = copy @faces
+  reach = if job.mess.is_wet { 2 * job.soak + 1 } else { max(1, 2 * job.soak) }
+  for y in patch.top..patch.bottom {
+    for x in patch.left..patch.right {
+      pile = shape.pile(x, y)
+      for face in pile[..min(reach, pile.size)] {
+        if faces[face] != :wet {
+          faces[face] = if job.mess.is_wet { :wet } else { :dry }
+        }
+      }
+    }
+  }
+
+  Sketch { faces }
+}
