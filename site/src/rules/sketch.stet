@@ -1,6 +1,7 @@
 // A quick sketch of the stains, for searching. It only knows whether each face is clean, dry or
 // wet. Whatever a search proposes from it is then played on the real towel, which decides.
 import ./grid { Area, Spot }
+import ./lay { Cloth }
 import ./shape { Shape, face_number }
 import ./ticket { Job, Ticket }
 import ./towel { Mark, Towel }
@@ -34,6 +35,9 @@ pub fn Sketch.damage(self) -> Int {
     :wet => 4
   })
 }
+
+// The damage of a towel that's wet all over.
+pub fn Sketch.ruined(cloth: Cloth) -> Int { 4 * cloth.faces().size }
 
 // Every patch of this shape that would satisfy the ticket. Folding never stains an outer face, so
 // this needn't press the piles first.
@@ -90,4 +94,26 @@ pub fn Sketch.wiped(self, shape: Shape, patch: Area, job: Job) -> Sketch {
   }
 
   Sketch { faces }
+}
+
+// One way to serve a ticket: a shape, by its place in a list, and a patch of it.
+pub data Way { shape: Size, patch: Area, after: Sketch }
+
+// Every way that these shapes can serve the ticket.
+pub fn Sketch.ways(self, shapes: [Shape], ticket: Ticket) -> List<Way> {
+  var ways = List<Way>()
+  for index, shape in shapes {
+    patches = @patches(shape, ticket)
+    if patches.is_empty() { continue }
+    pressed = @pressed(shape)
+    for patch in patches {
+      ways.push(Way { shape: index, patch, after: pressed.wiped(shape, patch, ticket.job) })
+    }
+  }
+
+  ways
+}
+
+pub fn Sketch.can_serve(self, shapes: [Shape], ticket: Ticket) -> Bool {
+  shapes.any(shape => not @patches(shape, ticket).is_empty())
 }

@@ -136,7 +136,7 @@ pub fn Towel.unfolded(self) -> Towel? {
 
   var creases = copy @creases
   crease = try creases.pop()
-  Towel { ..self, lay: crease.opened, creases }
+  Towel { ..copy self, lay: crease.opened, creases }
 }
 
 // Stains the top of the patch, and whatever the mess reaches beneath it.
