@@ -65,6 +65,16 @@ pub fn Fold.crosses(self, area: Area) -> Bool {
   if @edge.is_upright() { area.left < @line < area.right } else { area.top < @line < area.bottom }
 }
 
+// The part of this area that the fold lifts, and the part that stays.
+pub fn Fold.split(self, area: Area) -> (Area, Area) {
+  match @edge {
+    :left => (Area { ..area, right: @line }, Area { ..area, left: @line })
+    :right => (Area { ..area, left: @line }, Area { ..area, right: @line })
+    :top => (Area { ..area, bottom: @line }, Area { ..area, top: @line })
+    :bottom => (Area { ..area, top: @line }, Area { ..area, bottom: @line })
+  }
+}
+
 // Every fold that crosses this area.
 pub fn Area.folds(self) -> List<Fold> {
   var folds = List<Fold>()

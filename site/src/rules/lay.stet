@@ -26,6 +26,14 @@ pub fn Cloth.faces(self) -> List<Face> {
   Side.all.flat_map(side => List.filled_by(@squares(), square => Face { square, side }))
 }
 
+// A square's name, such as "B3", by its column and row.
+pub fn Cloth.square_name(self, square: Size) -> Text {
+  home = @home(square)
+  "{Char(u8(65 + home.x))}{home.y + 1}"
+}
+
+pub fn Cloth.name_of(self, face: Face) -> Text { "{face.side.name} {@square_name(face.square)}" }
+
 // Of the squares on one spot, the one with the highest level is on top. Levels may have gaps.
 pub data Place { spot: Spot, level: Int, up: Side }
 

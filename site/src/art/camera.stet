@@ -1,0 +1,38 @@
+// Where the counter's grid appears on the stage. Everything here is measured in squares.
+import ../rules/grid { Area }
+import ../rules/lay { Cloth }
+
+pub data Point { x: F64, y: F64 }
+
+pub fn middle_of(area: Area) -> Point {
+  Point { x: F64(area.left + area.right) / 2.0, y: F64(area.top + area.bottom) / 2.0 }
+}
+
+// This leaves room for the fold buttons all round a flat towel.
+const margin = 0.75
+
+pub data Camera { center: Point, width: F64, height: F64 }
+
+pub fn Camera.new(cloth: Cloth, center: Point) -> Camera {
+  Camera {
+    center,
+    width: F64(cloth.columns) + 2.0 * margin,
+    height: F64(cloth.rows) + 2.0 * margin,
+  }
+}
+
+fn Camera.corner(self) -> Point {
+  Point { x: @center.x - @width / 2.0, y: @center.y - @height / 2.0 }
+}
+
+pub fn Camera.view_box(self) -> Text {
+  [@corner().x, @corner().y, @width, @height].map(length => (100.0 * length).to_fixed(1)).join(" ")
+}
+
+// How far across and down the stage a point is, from 0 to 100.
+pub fn Camera.percents(self, point: Point) -> Point {
+  Point {
+    x: 100.0 * (point.x - @corner().x) / @width,
+    y: 100.0 * (point.y - @corner().y) / @height,
+  }
+}

@@ -1,0 +1,28 @@
+.room { container-type: size; display: grid; place-items: center; min-height: 0 }
+
+#stage {
+  position: relative;
+  width: min(100cqw, 100cqh * var(--ratio));
+  outline: none;
+}
+
+#stage > svg { display: block; width: 100%; height: auto; overflow: visible }
+
+.fold {
+  position: absolute;
+  translate: -50% -50%;
+  display: grid;
+  place-items: center;
+  width: clamp(1.75rem, 7cqmin, 2.25rem);
+  min-height: 0;
+  aspect-ratio: 1;
+  padding: 0;
+  border-radius: 50%;
+  color: var(--paper);
+  background: rgb(0 0 0 / 0.28);
+}
+
+.fold:hover, .fold:focus-visible { color: var(--ink); background: var(--brass) }
+.from-top { rotate: 90deg }
+.from-right { rotate: 180deg }
+.from-bottom { rotate: 270deg }

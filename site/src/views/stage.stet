@@ -1,0 +1,46 @@
+// The towel on the counter, with a button at each end of every line that it can fold along.
+import icons { Icon }
+import ../art/camera { Camera, Point, middle_of }
+import ../art/linen { Sheet }
+import ../rules/grid { Area, Edge, Fold }
+import ../state/game
+import ../words
+
+pub view Stage() {
+  live camera = Camera(game.evening.cloth, middle_of(game.bounds))
+
+  <div class="room">
+    <div id="stage" tabindex="-1" style.--ratio={@camera.width / @camera.height}>
+      <svg viewBox={@camera.view_box()} role="img" aria-label="The towel">
+        <Sheet towel={game.service.towel} area={game.bounds}/>
+      </svg>
+      for fold in game.bounds.folds() key (fold.edge, fold.line) {
+        <FoldButton fold={fold} at={@camera.percents(button_point(fold, game.bounds))}/>
+      }
+    </div>
+  </div>
+}
+
+view FoldButton(fold: Fold, at: Point) {
+  <button
+    class="plain fold from-{fold.edge.name}"
+    aria-label={words.fold_name(fold, game.bounds)}
+    style.left="{at.x}%"
+    style.top="{at.y}%"
+    on.click={game.play(:fold(fold))}
+  >
+    <Icon name={icons.redo}/>
+  </button>
+}
+
+// The buttons go clockwise round the towel, so each one's arrow arches away from the cloth.
+fn button_point(fold: Fold, bounds: Area) -> Point {
+  gap = 0.42
+  line = F64(fold.line)
+  match fold.edge {
+    :left => Point { x: line, y: F64(bounds.top) - gap }
+    :top => Point { x: F64(bounds.right) + gap, y: line }
+    :right => Point { x: line, y: F64(bounds.bottom) + gap + 0.06 }
+    :bottom => Point { x: F64(bounds.left) - gap, y: line }
+  }
+}

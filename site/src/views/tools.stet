@@ -1,0 +1,17 @@
+// The buttons under the towel.
+import icons { Icon }
+import ../state/game
+
+pub view Tools() {
+  <div class="tools">
+    <button on.click={game.play(:turn_over)}>
+      <Icon name={icons.flip_horizontal_2}/>"Turn over"
+    </button>
+    <button disabled={game.service.towel.creases.is_empty()} on.click={game.play(:unfold)}>
+      <Icon name={icons.unfold_horizontal}/>"Unfold"
+    </button>
+    <button disabled={game.service.moves.is_empty()} on.click={game.undo()}>
+      <Icon name={icons.undo_2}/>"Undo"
+    </button>
+  </div>
+}
