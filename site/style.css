@@ -20,7 +20,7 @@
 
 /* Glazed tiles, laid like bricks. */
 .wall {
-  padding: 0.75rem 1.5rem;
+  padding: 0.6rem 1.5rem 0;
   background:
     linear-gradient(rgb(0 0 0 / 0), rgb(0 0 0 / 0.3)),
     url(./tiles.svg),

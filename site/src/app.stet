@@ -1,6 +1,7 @@
 // The Last Clean Towel: fold one towel so that every cook gets a clean patch of it.
 import site
 import ./art/linen { Patterns }
+import ./views/rail { Rail }
 import ./views/stage { Stage }
 import ./views/tools { Tools }
 
@@ -9,7 +10,7 @@ const config = site.Config { base: "./" }
 view Page() {
   <div class="kitchen dark">
     <Patterns/>
-    <header class="wall"><h1>"The Last Clean Towel"</h1></header>
+    <header class="wall"><h1>"The Last Clean Towel"</h1><Rail/></header>
     <main class="counter">
       <section class="bench" aria-label="The counter"><Stage/><Tools/></section>
     </main>

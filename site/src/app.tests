@@ -23,3 +23,13 @@ test "the towel can be folded, turned over, unfolded and put back" {
   wait(1s)
   expect tab.count(css("#stage .square.front")) == 16 and tab.is_disabled("Undo")
 }
+
+test "the rail lists what each cook needs, and what they'll leave" {
+  tab = open_tab("/")
+  expect tab.texts(css("#rail .who")) == ["1. Wen", "2. Bashir", "3. Odile", "4. Wen"]
+  expect tab.texts(css("#rail .size")) == ["2 × 2", "2 × 2", "3 × 2", "3 × 2"]
+  expect tab.texts(css("#rail .hot")) == ["2 layers", "2 layers"]
+  expect tab.texts(css("#rail .mess b")) == ["blueberry", "gravy", "red wine", "caramel"]
+  expect tab.texts(css("#rail .mess small")) == ["wet", "wet", "wet, soaks 2 layers", "wet"]
+  expect tab.count(css("#rail li:nth-child(3) .need rect")) == 6
+}

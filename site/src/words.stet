@@ -1,5 +1,6 @@
-// The page's sentences about the towel.
+// The page's sentences about the towel and the tickets.
 import ./rules/grid { Area, Fold }
+import ./rules/ticket { Job, Ticket }
 
 // As in "Fold the left 2 columns over".
 pub fn fold_name(fold: Fold, bounds: Area) -> Text {
@@ -12,4 +13,26 @@ pub fn fold_name(fold: Fold, bounds: Area) -> Text {
 
   lifted = if count == 1 { noun } else { "{count} {noun}s" }
   "Fold the {fold.edge.name} {lifted} over"
+}
+
+pub fn size_of(ticket: Ticket) -> Text { "{ticket.width} × {ticket.height}" }
+
+// As in "wet, soaks 2 layers".
+pub fn habits_of(job: Job) -> Text {
+  dampness = if job.mess.is_wet { "wet" } else { "dry" }
+  if job.soak == 0 { dampness } else { "{dampness}, soaks {job.soak.with_noun("layer", "layers")}" }
+}
+
+pub table plea(job: Job) -> Str {
+  :ladle => "The ladle’s running down my sleeve. Towel, please!"
+  :rim => "There’s a thumbprint on this plate, and it’s green."
+  :glass => "Nobody saw that. Quick, before it reaches the floor."
+  :pot => "It’s boiling over, and the handles are hot!"
+  :skillet => "Iron skillet, straight off the flame. Make it thick."
+  :tin => "Roast coming out. Behind you! Hot, and dripping."
+  :board => "The lamb has rested all over my board."
+  :coulis => "The piping bag burst. Don’t look at the ceiling."
+  :dusting => "Cocoa to the elbows, and meringues to plate."
+  :sugar => "This sugar has about nine seconds left."
+  :tray => "The soufflés are up. They won’t wait for us."
 }

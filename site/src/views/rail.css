@@ -1,0 +1,65 @@
+/* The slips hang from a steel bar, which is drawn as the list's background. */
+#rail {
+  display: flex;
+  justify-content: safe center;
+  align-items: start;
+  gap: 8px;
+  margin: 0.5rem 0 0;
+  padding: 7px 12px 12px;
+  list-style: none;
+  overflow-x: auto;
+  scrollbar-width: thin;
+  background: linear-gradient(#eef1f2, #98a1a5 55%, #5d666b) top / 100% 9px no-repeat;
+  border-radius: 5px 5px 0 0;
+}
+
+li {
+  position: relative;
+  flex: 0 1 148px;
+  min-width: 124px;
+  padding: 0.4rem 0.5rem 0.65rem;
+  font-size: 0.8rem;
+  line-height: 1.2;
+  color: var(--ink);
+  background: #e6dfcf;
+  mask: conic-gradient(from -45deg at bottom, #0000, #000 1deg 89deg, #0000 90deg) 50% / 9px 100%;
+  transition: background-color 0.3s, opacity 0.3s;
+}
+
+li[aria-current] { background: #fffdf6; box-shadow: inset 0 4px var(--brass) }
+.served { opacity: 0.55 }
+
+.who { display: flex; align-items: center; gap: 0.35rem; font-family: var(--font-ticket) }
+.face { width: 1.4rem }
+
+.need {
+  display: flex;
+  align-items: center;
+  gap: 0.45rem;
+  height: 2.4rem;
+  margin: 0.2rem 0;
+  border-block: 1px dashed #b3a893;
+  white-space: nowrap;
+}
+
+.need > svg { flex: none }
+.size { font-size: 0.95rem; font-weight: 700 }
+.hot { display: flex; align-items: center; font-size: 0.75rem; font-weight: 700; color: #ad2a10 }
+.mess small { display: block; font-size: 0.72rem; color: #5c5042; white-space: nowrap }
+
+.stamp {
+  position: absolute;
+  top: 2.1rem;
+  right: 0.3rem;
+  padding: 0.1rem 0.35rem;
+  font: 700 0.85rem var(--font-ticket);
+  text-transform: uppercase;
+  color: #0b6138;
+  background: #e6dfcf;
+  border: 2px solid;
+  border-radius: 3px;
+  rotate: -12deg;
+  animation: stamp 0.25s ease-in;
+}
+
+@keyframes stamp { from { scale: 2.2; opacity: 0 } }

@@ -1,0 +1,58 @@
+// The whole evening's tickets, hung in the order that they come up.
+import icons { Icon }
+import ../art/cooks { Portrait }
+import ../rules/ticket { Ticket }
+import ../state/game
+import ../words
+
+pub view Rail() {
+  // A narrow window can't show every ticket, so this keeps the current one in sight.
+  task follow_current {
+    restart on game.service.served, game.evening.number
+
+    await next_draw()
+    Window.scroll("rail", max(game.service.served - 1, 0) * slip_pitch, 0)
+  }
+
+  <ol id="rail" aria-label="Tickets" tabindex="0">
+    for index, ticket in game.evening.tickets key index { <Slip index={index} ticket={ticket}/> }
+  </ol>
+}
+
+// The distance in pixels from one slip to the next, when they're at their narrowest.
+const slip_pitch = 132
+
+view Slip(index: Size, ticket: Ticket) {
+  live is_served = index < game.service.served
+
+  <li class.served={@is_served} aria-current={if index == game.service.served { "step" }}>
+    <div class="who">
+      <span class="face"><Portrait cook={ticket.job.cook} is_pleased={true}/></span>
+      <b>"{index + 1}. {ticket.job.cook.title}"</b>
+    </div>
+    <div class="need">
+      <PatchIcon ticket={ticket}/>
+      <div>
+        <div class="size">{words.size_of(ticket)}</div>
+        if ticket.job.is_hot {
+          <div class="hot"><Icon name={icons.flame}/>"{ticket.layers} layers"</div>
+        }
+      </div>
+    </div>
+    <div class="mess">
+      <b>{ticket.job.mess.title}</b>
+      <small>{words.habits_of(ticket.job)}</small>
+    </div>
+    if @is_served { <span class="stamp">"Served"</span> }
+  </li>
+}
+
+view PatchIcon(ticket: Ticket) {
+  <svg width={9 * ticket.width} height={9 * ticket.height} aria-hidden="true">
+    for y in 0..ticket.height {
+      for x in 0..ticket.width {
+        <rect x={9 * x} y={9 * y} width="8" height="8" rx="1" fill={ticket.job.mess.color}/>
+      }
+    }
+  </svg>
+}
