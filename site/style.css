@@ -33,6 +33,8 @@ h1 { margin: 0; font-size: 1.7rem; font-weight: 600; font-style: italic; letter-
 /* Walnut planks under a lamp. */
 .counter {
   display: grid;
+  grid-template-columns: 17rem minmax(0, 1fr) 17rem;
+  gap: 1.25rem;
   padding: 1rem 1.5rem;
   overflow: clip;
   background:
@@ -42,3 +44,16 @@ h1 { margin: 0; font-size: 1.7rem; font-weight: 600; font-style: italic; letter-
 }
 
 .bench { display: grid; grid-template: minmax(22rem, 1fr) / minmax(0, 1fr); gap: 0.5rem }
+
+.paper {
+  align-self: center;
+  padding: 1rem;
+  color: var(--ink);
+  background: var(--paper);
+  border-radius: 4px;
+  box-shadow: 0 6px 18px rgb(0 0 0 / 0.45);
+}
+
+.kitchen button.primary { min-height: 2.75rem; font-size: 1rem; font-weight: 700; color: var(--ink); background: var(--brass) }
+.kitchen button.primary:hover { background: #f7cd78 }
+.kitchen button.primary:disabled { opacity: 1; color: var(--faded-ink); background: #e6dfcf }

@@ -1,6 +1,8 @@
 // The Last Clean Towel: fold one towel so that every cook gets a clean patch of it.
 import site
 import ./art/linen { Patterns }
+import ./state/game
+import ./views/order { Order }
 import ./views/rail { Rail }
 import ./views/stage { Stage }
 import ./views/tools { Tools }
@@ -12,6 +14,7 @@ view Page() {
     <Patterns/>
     <header class="wall"><h1>"The Last Clean Towel"</h1><Rail/></header>
     <main class="counter">
+      if game.service.ticket() is some(ticket) { <Order ticket={ticket}/> }
       <section class="bench" aria-label="The counter"><Stage/><Tools/></section>
     </main>
   </div>

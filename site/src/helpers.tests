@@ -15,3 +15,22 @@ pub fn faces_on_top(tab: BrowserTab) -> List<Text> {
 
   names
 }
+
+// Moves the pointer to a place on the counter's grid, where a fresh towel starts at (0, 0).
+pub fn point_on_towel(tab: BrowserTab, x: F64, y: F64) { tab.point_at(css("#towel"), 100.0 * x, 100.0 * y) }
+
+pub fn click_towel(tab: BrowserTab, x: F64, y: F64) {
+  point_on_towel(tab, x, y)
+  tab.pointer_down()
+  tab.pointer_up()
+}
+
+// The left, top, width and height of the patch that's drawn, in squares.
+pub fn drawn_patch(tab: BrowserTab) -> List<Int> {
+  ["x", "y", "width", "height"].map(name => {
+    length = tab.attribute(css(".patch rect"), name)?.to_int() else panic("no patch is drawn")
+    (length + 50).floor_div(100)
+  })
+}
+
+pub fn verdict(tab: BrowserTab) -> Text { tab.texts(css(".verdict")).join("") }

@@ -36,3 +36,20 @@ pub table plea(job: Job) -> Str {
   :sugar => "This sugar has about nine seconds left."
   :tray => "The soufflés are up. They won’t wait for us."
 }
+
+pub fn warning_about(job: Job) -> Text {
+  leaves = "Leaves {job.mess.title}"
+  if not job.mess.is_wet { return "{leaves}, which is dry and never prints." }
+  if job.soak == 0 { return "{leaves}, which is wet and prints on whatever it touches." }
+  "{leaves}, which is wet. It soaks through {job.soak.with_noun("layer", "layers")} and prints on the next."
+}
+
+// What the cook thinks of the patch, given how many of its squares are stained or too thin.
+pub fn verdict(has_patch: Bool, stained: Int, thin: Int) -> Text {
+  if not has_patch { return "The towel is folded too small for this patch." }
+  if stained > 0 { return "{squares_are(stained)} stained. Find a fresh face." }
+  if thin > 0 { return "{squares_are(thin)} too thin. Fold up more layers." }
+  "This patch will do. Click the towel to choose another."
+}
+
+fn squares_are(count: Int) -> Text { count.with_noun("square is", "squares are") }

@@ -36,3 +36,11 @@ pub fn Camera.percents(self, point: Point) -> Point {
     y: 100.0 * (point.y - @corner().y) / @height,
   }
 }
+
+// The point that's under the pointer, for an event on the stage's picture.
+pub fn Camera.point_of(self, event: PointerEvent) -> Point {
+  Point {
+    x: @corner().x + @width * event.x / event.width,
+    y: @corner().y + @height * event.y / event.height,
+  }
+}

@@ -6,7 +6,7 @@
   outline: none;
 }
 
-#stage > svg { display: block; width: 100%; height: auto; overflow: visible }
+#towel { display: block; border-radius: 12px; width: 100%; height: auto; overflow: visible }
 
 .fold {
   position: absolute;

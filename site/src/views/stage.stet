@@ -5,14 +5,32 @@ import ../art/linen { Sheet }
 import ../rules/grid { Area, Edge, Fold }
 import ../state/game
 import ../words
+import ./overlay { Ghost, Overlay }
 
 pub view Stage() {
+  var ghost: Area? = none
   live camera = Camera(game.evening.cloth, middle_of(game.bounds))
 
   <div class="room">
     <div id="stage" tabindex="-1" style.--ratio={@camera.width / @camera.height}>
-      <svg viewBox={@camera.view_box()} role="img" aria-label="The towel">
+      <svg
+        id="towel"
+        viewBox={@camera.view_box()}
+        role="application"
+        tabindex="0"
+        aria-label="The towel. The arrow keys move the patch, and Enter hands it over."
+        on.keydown.left.prevent={game.nudge(-1, 0)}
+        on.keydown.right.prevent={game.nudge(1, 0)}
+        on.keydown.up.prevent={game.nudge(0, -1)}
+        on.keydown.down.prevent={game.nudge(0, 1)}
+        on.keydown.enter={if not event.repeat { game.hand_over() }}
+        on.pointermove={@ghost = game.patch_at(@camera.point_of(event))}
+        on.pointerleave={@ghost = none}
+        on.click={game.pick(game.patch_at(@camera.point_of(event)))}
+      >
         <Sheet towel={game.service.towel} area={game.bounds}/>
+        if @ghost is some(area) { <Ghost area={area}/> }
+        if game.service.ticket() is some(ticket) { <Overlay ticket={ticket}/> }
       </svg>
       for fold in game.bounds.folds() key (fold.edge, fold.line) {
         <FoldButton fold={fold} at={@camera.percents(button_point(fold, game.bounds))}/>

@@ -10,6 +10,9 @@ pub view Tools() {
     <button disabled={game.service.towel.creases.is_empty()} on.click={game.play(:unfold)}>
       <Icon name={icons.unfold_horizontal}/>"Unfold"
     </button>
+    <button disabled={game.rotated_patch is none} on.click={game.pick(game.rotated_patch)}>
+      <Icon name={icons.rotate_cw_square}/>"Rotate patch"
+    </button>
     <button disabled={game.service.moves.is_empty()} on.click={game.undo()}>
       <Icon name={icons.undo_2}/>"Undo"
     </button>

@@ -1,0 +1,45 @@
+// The cook who's waiting, what they need, and the button that hands them the towel.
+import icons { Icon }
+import ../art/cooks { Portrait }
+import ../rules/patches
+import ../rules/ticket { Ticket }
+import ../state/game
+import ../words
+
+pub view Order(ticket: Ticket) {
+  live cook = ticket.job.cook
+  live spots = game.patch.map(patch => patch.spots()) else []
+  live stained = @spots.count(spot => patches.is_stained(game.service.towel, spot))
+  live thin = @spots.count(spot => patches.is_thin(game.service.towel, spot, ticket))
+
+  <section class="order paper" aria-label="The order">
+    <div class="cook">
+      <span class="face"><Portrait cook={@cook} is_pleased={game.can_hand_over}/></span>
+      <hgroup aria-live="polite">
+        <h2>{@cook.title}</h2>
+        <p>"Ticket {game.service.served + 1} of {game.evening.tickets.size}, {@cook.station}"</p>
+      </hgroup>
+    </div>
+    <blockquote>"“{words.plea(ticket.job)}”"</blockquote>
+    <ul class="needs">
+      <Need is_met={game.patch is not none and @stained == 0}>"A clean patch, {words.size_of(ticket)}"</Need>
+      if ticket.job.is_hot {
+        <Need is_met={game.patch is not none and @thin == 0}>"At least {ticket.layers} layers thick"</Need>
+      }
+    </ul>
+    <p class="leaves">{words.warning_about(ticket.job)}</p>
+    <footer>
+      <p class="verdict" role="status">{words.verdict(game.patch is not none, @stained, @thin)}</p>
+      <button class="primary" disabled={not game.can_hand_over} on.click={game.hand_over()}>
+        "Hand it to {@cook.title}"
+      </button>
+    </footer>
+  </section>
+}
+
+view Need(is_met: Bool, children: view()) {
+  <li class.met={is_met}>
+    <Icon name={if is_met { icons.circle_check } else { icons.circle_x }}/>
+    <span>children()</span>
+  </li>
+}

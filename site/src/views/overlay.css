@@ -1,0 +1,10 @@
+.patch rect { fill: none; stroke: var(--bad); stroke-width: 4; stroke-dasharray: 12 8 }
+.patch.good rect { fill: rgb(60 200 120 / 0.13); stroke: var(--good); stroke-width: 5; stroke-dasharray: none }
+.ghost-patch rect { fill: none; stroke: var(--ink); stroke-opacity: 0.35; stroke-width: 2.5 }
+
+.cross { stroke: var(--bad); stroke-width: 5; stroke-linecap: round; filter: drop-shadow(0 0 2px #fff) }
+
+.layers circle { fill: #2d4356 }
+.layers text { font-size: 16px; font-weight: 700; text-anchor: middle; fill: #fff }
+.thin circle { fill: #fff; stroke: #2d4356 }
+.thin text { fill: #2d4356 }

@@ -1,0 +1,41 @@
+// What's chalked over the towel: how thick each square is, and the patch that's on offer.
+import ../art/linen { center_of, unit }
+import ../rules/grid { Area }
+import ../rules/patches
+import ../rules/ticket { Ticket }
+import ../state/game
+
+pub view Overlay(ticket: Ticket) {
+  live towel = game.service.towel
+
+  for spot in game.bounds.spots() key (spot.x, spot.y) {
+    layers = @towel.lay.layers_at(spot)
+    <g transform={center_of(spot)}>
+      if game.patch is some(patch) and patch.has(spot) and patches.is_unfit(@towel, spot, ticket) {
+        <path class="cross" d="M-9 -9l18 18M9 -9l-18 18"/>
+      }
+      if layers > 1 {
+        <g class="layers" class.thin={layers < ticket.layers}>
+          <circle cx="31" cy="31" r="11"/>
+          <text x="31" y="36.5">{layers}</text>
+        </g>
+      }
+    </g>
+  }
+  if game.patch is some(patch) {
+    <g class="patch" class.good={game.can_hand_over}><Frame area={patch}/></g>
+  }
+}
+
+// Where the patch would go on a click.
+pub view Ghost(area: Area) { <g class="ghost-patch"><Frame area={area}/></g> }
+
+view Frame(area: Area) {
+  <rect
+    x={area.left * unit + 4}
+    y={area.top * unit + 4}
+    width={area.width() * unit - 8}
+    height={area.height() * unit - 8}
+    rx="10"
+  />
+}
