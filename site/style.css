@@ -28,6 +28,7 @@
   border-bottom: 5px solid #1d130c;
 }
 
+h1, h2 { font-family: var(--font-heading) }
 h1 { margin: 0; font-size: 1.7rem; font-weight: 600; font-style: italic; letter-spacing: 0 }
 
 /* Walnut planks under a lamp. */

@@ -88,3 +88,19 @@ test "the arrow keys move the patch as far as the towel's edge, and Enter hands 
   for _ in 0..2 { tab.press("enter") }
   expect tab.count(css("#rail .stamp")) == 1
 }
+
+test "a print is drawn as the mirror image of its stain, on the face that touched it" {
+  tab = open_tab("/")
+  for label in ["Hand it to Wen", "Fold the right 2 columns over", "Unfold"] { tab.click(label) }
+  wait(1s)
+  expect tab.count(css("#towel .wiped.mess-blueberry")) == 4
+  expect tab.count(css("#towel .printed.mess-blueberry")) == 4
+  for (stained, printed, piece) in [("A1", "D1", "0 0"), ("B2", "C2", "100 100")] {
+    (source, print) =
+      ("#towel [data-face='front {stained}'] .blot", "#towel [data-face='front {printed}'] .blot")
+    expect tab.attribute(css(source), "transform") == "scale(1 1)"
+    expect tab.attribute(css(print), "transform") == "scale(-1 1)"
+    expect tab.attribute(css("{print} svg"), "viewBox") == "{piece} 100 100"
+    expect tab.attribute(css("{print} .wash"), "d") == tab.attribute(css("{source} .wash"), "d")
+  }
+}

@@ -17,7 +17,9 @@ pub fn faces_on_top(tab: BrowserTab) -> List<Text> {
 }
 
 // Moves the pointer to a place on the counter's grid, where a fresh towel starts at (0, 0).
-pub fn point_on_towel(tab: BrowserTab, x: F64, y: F64) { tab.point_at(css("#towel"), 100.0 * x, 100.0 * y) }
+pub fn point_on_towel(tab: BrowserTab, x: F64, y: F64) {
+  tab.point_at(css("#towel"), 100.0 * x, 100.0 * y)
+}
 
 pub fn click_towel(tab: BrowserTab, x: F64, y: F64) {
   point_on_towel(tab, x, y)

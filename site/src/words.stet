@@ -24,23 +24,26 @@ pub fn habits_of(job: Job) -> Text {
 }
 
 pub table plea(job: Job) -> Str {
-  :ladle => "The ladle’s running down my sleeve. Towel, please!"
-  :rim => "There’s a thumbprint on this plate, and it’s green."
-  :glass => "Nobody saw that. Quick, before it reaches the floor."
-  :pot => "It’s boiling over, and the handles are hot!"
+  :ladle   => "The ladle’s running down my sleeve. Towel, please!"
+  :rim     => "There’s a thumbprint on this plate, and it’s green."
+  :glass   => "Nobody saw that. Quick, before it reaches the floor."
+  :pot     => "It’s boiling over, and the handles are hot!"
   :skillet => "Iron skillet, straight off the flame. Make it thick."
-  :tin => "Roast coming out. Behind you! Hot, and dripping."
-  :board => "The lamb has rested all over my board."
-  :coulis => "The piping bag burst. Don’t look at the ceiling."
+  :tin     => "Roast coming out. Behind you! Hot, and dripping."
+  :board   => "The lamb has rested all over my board."
+  :coulis  => "The piping bag burst. Don’t look at the ceiling."
   :dusting => "Cocoa to the elbows, and meringues to plate."
-  :sugar => "This sugar has about nine seconds left."
-  :tray => "The soufflés are up. They won’t wait for us."
+  :sugar   => "This sugar has about nine seconds left."
+  :tray    => "The soufflés are up. They won’t wait for us."
 }
 
 pub fn warning_about(job: Job) -> Text {
   leaves = "Leaves {job.mess.title}"
   if not job.mess.is_wet { return "{leaves}, which is dry and never prints." }
-  if job.soak == 0 { return "{leaves}, which is wet and prints on whatever it touches." }
+  if job.soak == 0 {
+    return "{leaves}, which is wet and prints on whatever it touches."
+  }
+
   "{leaves}, which is wet. It soaks through {job.soak.with_noun("layer", "layers")} and prints on the next."
 }
 

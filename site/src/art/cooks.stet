@@ -41,7 +41,10 @@ view Expression(is_pleased: Bool) {
 
 view Odile() {
   <path class="hair" d="M36 60q0-18 10-18h28q10 0 10 18-5-6-8-12H44q-3 6-8 12z"/>
-  <path class="whites" d="M39 46V30c-14-6-7-24 6-20 5-10 25-10 30 0 13-4 20 14 6 20v16q-21-4-42 0z"/>
+  <path
+    class="whites"
+    d="M39 46V30c-14-6-7-24 6-20 5-10 25-10 30 0 13-4 20 14 6 20v16q-21-4-42 0z"
+  />
   <path class="pleats" d="M39 36q21-4 42 0M50 31V20M60 30V16M70 31V20"/>
   <path class="glasses" d="M57 63a7 7 0 1 0 0 .1h6a7 7 0 1 0 0-.2"/>
 }

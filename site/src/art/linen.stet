@@ -1,7 +1,8 @@
 // Draws the cloth. A square is 100 units wide, and is drawn around the origin.
 import ../rules/grid { Area, Spot }
 import ../rules/lay { Cloth, Face }
-import ../rules/towel { Towel }
+import ../rules/towel { Mark, Towel }
+import ./splash { splash_of }
 
 pub const unit = 100
 
@@ -11,6 +12,23 @@ pub view Patterns() {
     <pattern id="weave" width="5" height="5" patternUnits="userSpaceOnUse">
       <path d="M0 1.2h2.5M2.5 3.7h2.5" stroke="#fff" stroke-opacity="0.5"/>
       <path d="M3.7 0v2.5M1.2 2.5v2.5" stroke="#4a3a20" stroke-opacity="0.13"/>
+    </pattern>
+    <pattern
+      id="grain-scorch"
+      width="17"
+      height="17"
+      patternUnits="userSpaceOnUse"
+      patternTransform="rotate(35)"
+    >
+      <rect width="7" height="17" fill="#2e2622"/>
+    </pattern>
+    <pattern id="grain-cocoa" width="19" height="17" patternUnits="userSpaceOnUse">
+      <circle cx="3" cy="4" r="2.2"/>
+      <circle cx="12" cy="2" r="1.2"/>
+      <circle cx="15" cy="9" r="2.5"/>
+      <circle cx="8" cy="9" r="1"/>
+      <circle cx="5" cy="14" r="1.6"/>
+      <circle cx="13" cy="15" r="1.1"/>
     </pattern>
   </svg>
 }
@@ -40,11 +58,8 @@ pub view Sheet(towel: Towel, area: Area, from_below: Bool = false) {
       }
       for spot in spots key (spot.x, spot.y) {
         pile = towel.lay.pile(spot)
-        <Square
-          cloth={towel.cloth}
-          face={if from_below { pile[pile.size - 1] } else { pile[0] }}
-          spot={spot}
-        />
+        face = if from_below { pile[pile.size - 1] } else { pile[0] }
+        <Square cloth={towel.cloth} face={face} marks={towel.marks(face)} spot={spot}/>
       }
     </g>
   }
@@ -54,7 +69,7 @@ fn outline(spots: [Spot]) -> Text {
   spots.map(spot => "M{spot.x * unit} {spot.y * unit}h{unit}v{unit}h-{unit}z").join("")
 }
 
-view Square(cloth: Cloth, face: Face, spot: Spot) {
+view Square(cloth: Cloth, face: Face, marks: [Mark], spot: Spot) {
   live home = cloth.home(face.square)
 
   <g class="square {face.side.name}" data-face={cloth.name_of(face)} transform={center_of(spot)}>
@@ -65,6 +80,7 @@ view Square(cloth: Cloth, face: Face, spot: Spot) {
       if @home.x == cloth.columns - 1 { <Border turn={180}/> }
       if @home.y == cloth.rows - 1 { <Border turn={270}/> }
     </g>
+    for index, mark in marks key index { <Blot mark={mark} spot={spot}/> }
     <rect class="weave" fill="url(#weave)" x="-50" y="-50" width="100" height="100"/>
   </g>
 }
@@ -74,5 +90,30 @@ view Border(turn: Int) {
   <g transform="rotate({turn})">
     <path class="stripes" d="M-30 -50h2v100h-2zM-24 -50h11v100h-11zM-9 -50h2v100h-2z"/>
     <path class="hem" d="M-43 -50v100"/>
+  </g>
+}
+
+// One square of a splash. The inner <svg> is a window that shows just that square.
+view Blot(mark: Mark, spot: Spot) {
+  live stain = mark.stain
+  live splash = splash_of(@stain)
+  live corner =
+    "{(@stain.spot.x - @stain.patch.left) * unit} {(@stain.spot.y - @stain.patch.top) * unit}"
+
+  <g
+    class="blot {mark.cause.name} mess-{@stain.mess.name}"
+    transform={flips(@stain.spot, spot)}
+    color={@stain.mess.color}
+  >
+    <svg x="-50" y="-50" width="100" height="100" viewBox="{@corner} 100 100">
+      if @stain.mess.is_wet {
+        <path class="wash" d={@splash.outline}/>
+        <path class="pool" d={@splash.pool}/>
+        <path class="glints" d={@splash.glints}/>
+      } else {
+        <path class="haze" d={@splash.outline}/>
+        <path class="grain" d={@splash.outline}/>
+      }
+    </svg>
   </g>
 }

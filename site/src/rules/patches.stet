@@ -24,10 +24,12 @@ fn patches_for(towel: Towel, ticket: Ticket) -> List<Area> {
 
 // The patch that's closest to being acceptable. It's none if the towel is folded too small.
 pub fn likeliest(towel: Towel, ticket: Ticket) -> Area? {
-  patches_for(towel, ticket).min_by(patch => (
-    patch.spots().count(spot => is_unfit(towel, spot, ticket)),
-    patch.spots().count(spot => is_stained(towel, spot)),
-  ))
+  patches_for(towel, ticket).min_by(
+    patch => (
+      patch.spots().count(spot => is_unfit(towel, spot, ticket)),
+      patch.spots().count(spot => is_stained(towel, spot)),
+    )
+  )
 }
 
 // The patch that someone means by pointing at (x, y). It covers that square if any patch can. After
@@ -35,12 +37,14 @@ pub fn likeliest(towel: Towel, ticket: Ticket) -> Area? {
 pub fn pointed_at(towel: Towel, ticket: Ticket, current: Area, x: F64, y: F64) -> Area? {
   spot = Spot { x: try x.floor().to_int(), y: try y.floor().to_int() }
   if not towel.lay.bounds().has(spot) { return none }
-  patches_for(towel, ticket).min_by(patch => (
-    not patch.has(spot),
-    objection(towel, patch, ticket) is not none,
-    patch.width() != current.width(),
-    distance(patch, x, y),
-  ))
+  patches_for(towel, ticket).min_by(
+    patch => (
+      not patch.has(spot),
+      objection(towel, patch, ticket) is not none,
+      patch.width() != current.width(),
+      distance(patch, x, y),
+    )
+  )
 }
 
 // The nearest patch that lies the other way round, if there's room for one.
@@ -53,6 +57,7 @@ pub fn rotated(towel: Towel, ticket: Ticket, current: Area) -> Area? {
 
 // The square of the distance to a patch's middle, in hundredths.
 fn distance(patch: Area, x: F64, y: F64) -> Int {
-  (across, down) = (F64(patch.left + patch.right) / 2.0 - x, F64(patch.top + patch.bottom) / 2.0 - y)
+  (across, down) =
+    (F64(patch.left + patch.right) / 2.0 - x, F64(patch.top + patch.bottom) / 2.0 - y)
   (100.0 * (across * across + down * down)).to_int_clamped(0, 1_000_000)
 }

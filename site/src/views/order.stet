@@ -22,9 +22,13 @@ pub view Order(ticket: Ticket) {
     </div>
     <blockquote>"“{words.plea(ticket.job)}”"</blockquote>
     <ul class="needs">
-      <Need is_met={game.patch is not none and @stained == 0}>"A clean patch, {words.size_of(ticket)}"</Need>
+      <Need is_met={game.patch is not none and @stained == 0}>
+        "A clean patch, {words.size_of(ticket)}"
+      </Need>
       if ticket.job.is_hot {
-        <Need is_met={game.patch is not none and @thin == 0}>"At least {ticket.layers} layers thick"</Need>
+        <Need is_met={game.patch is not none and @thin == 0}>
+          "At least {ticket.layers} layers thick"
+        </Need>
       }
     </ul>
     <p class="leaves">{words.warning_about(ticket.job)}</p>

@@ -27,7 +27,8 @@ li {
 }
 
 li[aria-current] { background: #fffdf6; box-shadow: inset 0 4px var(--brass) }
-.served { opacity: 0.55 }
+.served { background: #a9ab98 }
+.served > div { opacity: 0.75 }
 
 .who { display: flex; align-items: center; gap: 0.35rem; font-family: var(--font-ticket) }
 .face { width: 1.4rem }
@@ -49,7 +50,7 @@ li[aria-current] { background: #fffdf6; box-shadow: inset 0 4px var(--brass) }
 
 .stamp {
   position: absolute;
-  top: 2.1rem;
+  top: 2.2rem;
   right: 0.3rem;
   padding: 0.1rem 0.35rem;
   font: 700 0.85rem var(--font-ticket);
