@@ -104,3 +104,16 @@ test "a print is drawn as the mirror image of its stain, on the face that touche
     expect tab.attribute(css("{print} .wash"), "d") == tab.attribute(css("{source} .wash"), "d")
   }
 }
+
+test "a flap shows its top as it rises and its underside as it falls, and moves don't wait for it" {
+  tab = open_tab("/")
+  tab.click("Fold the left column over")
+  wait(100ms)
+  expect tab.count(css(".flap .front")) == 4
+  wait(220ms)
+  expect tab.count(css(".flap .back")) == 4
+
+  tab.click("Fold the right column over")
+  wait(1s)
+  expect tab.count(css(".flap")) == 0 and tab.count(css("#towel .back")) == 8
+}

@@ -4,6 +4,10 @@ import ../rules/lay { Cloth }
 
 pub data Point { x: F64, y: F64 }
 
+pub fn Point.toward(self, other: Point, share: F64) -> Point {
+  Point { x: @x + (other.x - @x) * share, y: @y + (other.y - @y) * share }
+}
+
 pub fn middle_of(area: Area) -> Point {
   Point { x: F64(area.left + area.right) / 2.0, y: F64(area.top + area.bottom) / 2.0 }
 }

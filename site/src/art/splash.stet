@@ -113,7 +113,7 @@ fn along(start: Point, heading: Point, length: F64) -> Point {
   Point { x: start.x + heading.x * length, y: start.y + heading.y * length }
 }
 
-fn halfway(a: Point, b: Point) -> Point { Point { x: (a.x + b.x) / 2.0, y: (a.y + b.y) / 2.0 } }
+fn halfway(a: Point, b: Point) -> Point { a.toward(b, 0.5) }
 
 fn text_of(point: Point) -> Text { "{point.x.to_fixed(1)} {point.y.to_fixed(1)}" }
 

@@ -4,6 +4,7 @@ import ../rules/evening { Evening }
 import ../rules/grid { Area, Spot }
 import ../rules/patches
 import ../rules/service { Move, Service }
+import ./motion
 
 pub var evening = Evening(1)
 pub var service = Service(@evening.cloth, @evening.tickets)
@@ -29,7 +30,14 @@ pub live rotated_patch = if (@service.ticket(), @patch) is (some(ticket), some(a
 }
 
 pub fn play(move: Move) {
-  if @service.play(move) { @picked = none }
+  var next = copy @service
+  if next.play(move) { step_to(next) }
+}
+
+fn step_to(next: Service) {
+  motion.show(@service.towel, next.towel)
+  @service = next
+  @picked = none
 }
 
 pub fn hand_over() {
@@ -37,9 +45,7 @@ pub fn hand_over() {
 }
 
 pub fn undo() {
-  if @service.moves.is_empty() { return }
-  @service = @service.rewound(@service.moves.size - 1)
-  @picked = none
+  if not @service.moves.is_empty() { step_to(@service.rewound(@service.moves.size - 1)) }
 }
 
 pub fn patch_at(point: Point) -> Area? {

@@ -26,3 +26,6 @@
 .from-top { rotate: 90deg }
 .from-right { rotate: 180deg }
 .from-bottom { rotate: 270deg }
+
+.fold { transition: opacity 0.2s }
+.moving .fold { opacity: 0; transition: none }

@@ -2,20 +2,23 @@
 import icons { Icon }
 import ../art/camera { Camera, Point, middle_of }
 import ../art/linen { Sheet }
+import ../art/pose { Posed }
 import ../rules/grid { Area, Edge, Fold }
 import ../state/game
+import ../state/motion
 import ../words
 import ./overlay { Ghost, Overlay }
 
 pub view Stage() {
   var ghost: Area? = none
   live camera = Camera(game.evening.cloth, middle_of(game.bounds))
+  live moving_camera = Camera { ..@camera, center: motion.pose?.center else @camera.center }
 
   <div class="room">
-    <div id="stage" tabindex="-1" style.--ratio={@camera.width / @camera.height}>
+    <div id="stage" tabindex="-1" class.moving={motion.pose is not none} style.--ratio={@camera.width / @camera.height}>
       <svg
         id="towel"
-        viewBox={@camera.view_box()}
+        viewBox={@moving_camera.view_box()}
         role="application"
         tabindex="0"
         aria-label="The towel. The arrow keys move the patch, and Enter hands it over."
@@ -28,9 +31,13 @@ pub view Stage() {
         on.pointerleave={@ghost = none}
         on.click={game.pick(game.patch_at(@camera.point_of(event)))}
       >
-        <Sheet towel={game.service.towel} area={game.bounds}/>
-        if @ghost is some(area) { <Ghost area={area}/> }
-        if game.service.ticket() is some(ticket) { <Overlay ticket={ticket}/> }
+        if motion.pose is some(pose) {
+          <Posed towel={pose.towel} swing={pose.swing} turn={pose.turn}/>
+        } else {
+          <Sheet towel={game.service.towel} area={game.bounds}/>
+          if @ghost is some(area) { <Ghost area={area}/> }
+          if game.service.ticket() is some(ticket) { <Overlay ticket={ticket}/> }
+        }
       </svg>
       for fold in game.bounds.folds() key (fold.edge, fold.line) {
         <FoldButton fold={fold} at={@camera.percents(button_point(fold, game.bounds))}/>

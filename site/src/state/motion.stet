@@ -1,0 +1,55 @@
+// Animates the towel. A move takes effect at once, and this only catches the picture up, so a
+// player who doesn't wait for it loses nothing.
+import ../art/camera { Point, middle_of }
+import ../art/pose { Pose, Swing }
+import ../rules/towel { Towel }
+
+const half_turn_ms = 420.0
+
+// It's none while the towel lies still.
+pub var pose: Pose? = none
+
+// Shows the towel going from one state to the next.
+pub action show(before: Towel, after: Towel) {
+  restart if running
+
+  await move_between(before, after)
+  @pose = none
+}
+
+pub fn stop() {
+  show.stop()
+  @pose = none
+}
+
+fn move_between(before: Towel, after: Towel) {
+  (from, to) = (middle_of(before.lay.bounds()), middle_of(after.lay.bounds()))
+  if after.creases.size > before.creases.size {
+    await sweep(Pose { towel: before, swing: latest_flap(after), turn: 0.0, center: from }, 1.0, to)
+  } else if after.creases.size < before.creases.size {
+    await sweep(Pose { towel: after, swing: latest_flap(before), turn: 1.0, center: from }, 0.0, to)
+  } else if after.lay != before.lay {
+    await sweep(Pose { towel: before, swing: :whole, turn: 0.0, center: from }, 1.0, from)
+  }
+}
+
+fn latest_flap(towel: Towel) -> Swing {
+  crease = towel.creases.last() else return :still
+  :flap(crease.fold, crease.is_under)
+}
+
+fn sweep(start: Pose, end_turn: F64, end_center: Point) {
+  if Window.matches_media("(prefers-reduced-motion: reduce)") { return }
+  @pose = start
+  duration = half_turn_ms * max((end_turn - start.turn).abs(), 0.5)
+  began = await Window.next_frame()
+  loop {
+    time = (await Window.next_frame() - began) / duration
+    if time >= 1.0 { return }
+    eased = time * time * (3.0 - 2.0 * time)
+    if edit @pose is some(pose) {
+      pose.turn = start.turn + (end_turn - start.turn) * eased
+      pose.center = start.center.toward(end_center, eased)
+    }
+  }
+}
