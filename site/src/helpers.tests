@@ -36,3 +36,10 @@ pub fn drawn_patch(tab: BrowserTab) -> List<Int> {
 }
 
 pub fn verdict(tab: BrowserTab) -> Text { tab.texts(css(".verdict")).join("") }
+
+// Takes hold of the cloth at one place and pulls it to another, without letting go.
+pub fn pull(tab: BrowserTab, from: (F64, F64), to: (F64, F64)) {
+  point_on_towel(tab, from.0, from.1)
+  tab.pointer_down()
+  point_on_towel(tab, to.0, to.1)
+}

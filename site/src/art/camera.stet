@@ -8,6 +8,12 @@ pub fn Point.toward(self, other: Point, share: F64) -> Point {
   Point { x: @x + (other.x - @x) * share, y: @y + (other.y - @y) * share }
 }
 
+// A hand that's aiming for the hem often lands just outside it.
+pub fn Point.is_near(self, area: Area) -> Bool {
+  slack = 0.3
+  F64(area.left) - slack < @x < F64(area.right) + slack and F64(area.top) - slack < @y < F64(area.bottom) + slack
+}
+
 pub fn middle_of(area: Area) -> Point {
   Point { x: F64(area.left + area.right) / 2.0, y: F64(area.top + area.bottom) / 2.0 }
 }

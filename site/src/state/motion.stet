@@ -2,6 +2,7 @@
 // player who doesn't wait for it loses nothing.
 import ../art/camera { Point, middle_of }
 import ../art/pose { Pose, Swing }
+import ../art/tug { Tug }
 import ../rules/towel { Towel }
 
 const half_turn_ms = 420.0
@@ -10,22 +11,38 @@ const half_turn_ms = 420.0
 pub var pose: Pose? = none
 
 // Shows the towel going from one state to the next.
-pub action show(before: Towel, after: Towel) {
-  restart if running
+pub fn show(before: Towel, after: Towel) { animate(:move(before, after)) }
 
-  await move_between(before, after)
-  @pose = none
+// Shows a flap that's in the player's hand, or the towel at rest if there's none.
+pub fn hold(towel: Towel, tug: Tug?) {
+  animate.stop()
+  center = middle_of(towel.lay.bounds())
+  @pose = tug.map(held => Pose { towel, swing: :flap(held.fold, false), turn: held.turn, center })
 }
 
-pub fn stop() {
-  show.stop()
+pub fn drop_flap() { animate(:drop) }
+
+type Animation = move(before: Towel, after: Towel) | drop
+
+// Everything goes through this one action, so that a new animation always ends the last.
+action animate(animation: Animation) {
+  restart if running
+
+  match animation {
+    :move(before, after) => await move_between(before, after)
+    :drop => if @pose is some(held) { await sweep(held, 0.0, held.center) }
+  }
+
   @pose = none
 }
 
 fn move_between(before: Towel, after: Towel) {
   (from, to) = (middle_of(before.lay.bounds()), middle_of(after.lay.bounds()))
   if after.creases.size > before.creases.size {
-    await sweep(Pose { towel: before, swing: latest_flap(after), turn: 0.0, center: from }, 1.0, to)
+    swing = latest_flap(after)
+    // A flap that was dragged carries on from where it was let go.
+    turn = if @pose is some(held) and held.swing == swing { held.turn } else { 0.0 }
+    await sweep(Pose { towel: before, swing, turn, center: from }, 1.0, to)
   } else if after.creases.size < before.creases.size {
     await sweep(Pose { towel: after, swing: latest_flap(before), turn: 1.0, center: from }, 0.0, to)
   } else if after.lay != before.lay {

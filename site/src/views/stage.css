@@ -6,7 +6,8 @@
   outline: none;
 }
 
-#towel { display: block; border-radius: 12px; width: 100%; height: auto; overflow: visible }
+#towel { display: block; border-radius: 12px; width: 100%; height: auto; overflow: visible; touch-action: none; user-select: none; cursor: grab }
+#towel:active { cursor: grabbing }
 
 .fold {
   position: absolute;

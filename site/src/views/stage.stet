@@ -5,12 +5,12 @@ import ../art/linen { Sheet }
 import ../art/pose { Posed }
 import ../rules/grid { Area, Edge, Fold }
 import ../state/game
+import ../state/hand
 import ../state/motion
 import ../words
 import ./overlay { Ghost, Overlay }
 
 pub view Stage() {
-  var ghost: Area? = none
   live camera = Camera(game.evening.cloth, middle_of(game.bounds))
   live moving_camera = Camera { ..@camera, center: motion.pose?.center else @camera.center }
 
@@ -27,15 +27,18 @@ pub view Stage() {
         on.keydown.up.prevent={game.nudge(0, -1)}
         on.keydown.down.prevent={game.nudge(0, 1)}
         on.keydown.enter={if not event.repeat { game.hand_over() }}
-        on.pointermove={@ghost = game.patch_at(@camera.point_of(event))}
-        on.pointerleave={@ghost = none}
-        on.click={game.pick(game.patch_at(@camera.point_of(event)))}
+        on.keydown.escape={hand.cancel()}
+        on.pointerdown={if event.button == 0 { hand.press(event.id, @camera.point_of(event)) }}
+        on.pointermove={hand.move(event.id, @camera.point_of(event))}
+        on.pointerup={hand.release(event.id)}
+        on.pointercancel={hand.cancel()}
+        on.pointerleave={hand.leave()}
       >
         if motion.pose is some(pose) {
           <Posed towel={pose.towel} swing={pose.swing} turn={pose.turn}/>
         } else {
           <Sheet towel={game.service.towel} area={game.bounds}/>
-          if @ghost is some(area) { <Ghost area={area}/> }
+          if hand.ghost is some(area) { <Ghost area={area}/> }
           if game.service.ticket() is some(ticket) { <Overlay ticket={ticket}/> }
         }
       </svg>

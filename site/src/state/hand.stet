@@ -1,0 +1,66 @@
+// The pointer on the towel. A press picks a patch, and a drag makes a fold.
+import ../art/camera { Point }
+import ../art/tug { Tug, tug }
+import ../rules/grid { Area }
+import ./game
+import ./motion
+
+// A press that moves less than this many squares is a click.
+const wobble = 0.2
+
+data Grip { pointer: Int, from: Point, is_drag: Bool = false, tug: Tug? = none }
+
+var grip: Grip? = none
+
+// Where a click would put the patch.
+pub var ghost: Area? = none
+
+// If the towel changes by some other means, what was in the hand isn't there any more.
+task lose_grip {
+  restart on game.service
+
+  @grip = none
+  @ghost = none
+}
+
+pub fn press(pointer: Int, at: Point) {
+  // A second finger is ignored.
+  if @grip is some(held) and held.pointer != pointer { return }
+  if at.is_near(game.bounds) { @grip = Grip { pointer, from: at } }
+}
+
+pub fn move(pointer: Int, at: Point) {
+  held = @grip else {
+    @ghost = game.patch_at(at)
+    return
+  }
+
+  is_drag = held.is_drag or max((at.x - held.from.x).abs(), (at.y - held.from.y).abs()) > wobble
+  if held.pointer != pointer or not is_drag { return }
+  pulled = tug(game.bounds, held.from, at)
+  @grip = Grip { ..held, is_drag, tug: pulled }
+  @ghost = none
+  motion.hold(game.service.towel, pulled)
+}
+
+pub fn release(pointer: Int) {
+  held = @grip else return
+  if held.pointer != pointer { return }
+  if held.tug is some(pulled) and pulled.turn > 0.5 {
+    game.play(:fold(pulled.fold))
+  } else if not held.is_drag {
+    game.pick(game.patch_at(held.from))
+  } else {
+    motion.drop_flap()
+  }
+
+  @grip = none
+}
+
+// Lets the flap fall back without folding.
+pub fn cancel() {
+  if @grip is some(held) and held.is_drag { motion.drop_flap() }
+  @grip = none
+}
+
+pub fn leave() { @ghost = none }
