@@ -2,6 +2,7 @@
 import site
 import ./art/linen { Patterns }
 import ./state/game
+import ./views/chart { Chart }
 import ./views/order { Order }
 import ./views/rail { Rail }
 import ./views/stage { Stage }
@@ -16,6 +17,7 @@ view Page() {
     <main class="counter">
       if game.service.ticket() is some(ticket) { <Order ticket={ticket}/> }
       <section class="bench" aria-label="The counter"><Stage/><Tools/></section>
+      <Chart/>
     </main>
   </div>
 }

@@ -1,19 +1,20 @@
 // Ways to read the page back, for the page tests.
-import test_tabs { BrowserTab, css }
+import test_tabs { BrowserTab, css, wait }
 
-// The faces that are on top of the towel, sorted by name.
-pub fn faces_on_top(tab: BrowserTab) -> List<Text> {
+fn face_names() -> List<Text> {
   var names = List<Text>()
   for side in ["back", "front"] {
     for column in "ABCDEF".chars {
-      for row in 1..=5 {
-        name = "{side} {column}{row}"
-        if tab.count(css("#stage [data-face='{name}']")) > 0 { names.push(name) }
-      }
+      for row in 1..=5 { names.push("{side} {column}{row}") }
     }
   }
 
   names
+}
+
+// The faces that are drawn on top of the towel, sorted by name.
+pub fn faces_on_top(tab: BrowserTab) -> List<Text> {
+  face_names().filter(name => tab.count(css("#towel [data-face='{name}']")) > 0)
 }
 
 // Moves the pointer to a place on the counter's grid, where a fresh towel starts at (0, 0).
@@ -42,4 +43,14 @@ pub fn pull(tab: BrowserTab, from: (F64, F64), to: (F64, F64)) {
   point_on_towel(tab, from.0, from.1)
   tab.pointer_down()
   point_on_towel(tab, to.0, to.1)
+}
+
+// The chart's cells that match a selector, by their faces' names.
+pub fn cells(tab: BrowserTab, selector: Str) -> Text {
+  face_names().filter(name => tab.count(css(".map {selector}[aria-label^='{name}:']")) > 0).join(", ")
+}
+
+pub fn click_all(tab: BrowserTab, labels: [Str]) {
+  for label in labels { tab.click(label) }
+  wait(1s)
 }

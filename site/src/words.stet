@@ -1,6 +1,7 @@
 // The page's sentences about the towel and the tickets.
 import ./rules/grid { Area, Fold }
 import ./rules/ticket { Job, Ticket }
+import ./rules/towel { Mark }
 
 // As in "Fold the left 2 columns over".
 pub fn fold_name(fold: Fold, bounds: Area) -> Text {
@@ -47,12 +48,34 @@ pub fn warning_about(job: Job) -> Text {
   "{leaves}, which is wet. It soaks through {job.soak.with_noun("layer", "layers")} and prints on the next."
 }
 
-// What the cook thinks of the patch, given how many of its squares are stained or too thin.
-pub fn verdict(has_patch: Bool, stained: Int, thin: Int) -> Text {
+// What the cook thinks of the patch, given how many of its squares are stained or too thin, and how
+// many faces it would spoil.
+pub fn verdict(has_patch: Bool, stained: Int, thin: Int, spoiled: Int) -> Text {
   if not has_patch { return "The towel is folded too small for this patch." }
   if stained > 0 { return "{squares_are(stained)} stained. Find a fresh face." }
   if thin > 0 { return "{squares_are(thin)} too thin. Fold up more layers." }
-  "This patch will do. Click the towel to choose another."
+  "This patch will do. It will stain {clean_faces(spoiled)}."
 }
 
 fn squares_are(count: Int) -> Text { count.with_noun("square is", "squares are") }
+
+fn clean_faces(count: Int) -> Text { count.with_noun("clean face", "clean faces") }
+
+pub fn fold_forecast(spoiled: Int) -> Text {
+  if spoiled == 0 { "This fold stains nothing clean." } else { "This fold prints on {clean_faces(spoiled)}." }
+}
+
+pub fn stains_of(marks: [Mark]) -> Text {
+  if marks.is_empty() { "clean" } else { marks.map(mark => mark.stain.mess.title).join(", ") }
+}
+
+// As in "gravy from ticket 2, soaked in".
+pub fn story_of(mark: Mark) -> Text {
+  how = match mark.cause {
+    :wiped => "wiped on"
+    :soaked => "soaked in"
+    :printed => "printed"
+  }
+
+  "{mark.stain.mess.title} from ticket {mark.stain.ticket + 1}, {how}"
+}

@@ -1,11 +1,15 @@
 // Where the counter's grid appears on the stage. Everything here is measured in squares.
-import ../rules/grid { Area }
+import ../rules/grid { Area, Spot }
 import ../rules/lay { Cloth }
 
 pub data Point { x: F64, y: F64 }
 
 pub fn Point.toward(self, other: Point, share: F64) -> Point {
   Point { x: @x + (other.x - @x) * share, y: @y + (other.y - @y) * share }
+}
+
+pub fn Point.spot(self) -> Spot {
+  Spot { x: @x.floor().to_int_clamped(-1000, 1000), y: @y.floor().to_int_clamped(-1000, 1000) }
 }
 
 // A hand that's aiming for the hem often lands just outside it.

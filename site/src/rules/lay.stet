@@ -136,6 +136,8 @@ pub fn Lay.layers_over(self, square: Size) -> Size {
 
 pub fn Lay.is_up(self, face: Face) -> Bool { @places[face.square].up == face.side }
 
+pub fn Lay.is_on_top(self, face: Face) -> Bool { @is_up(face) and @layers_over(face.square) == 0 }
+
 // The faces on a spot from the top down, two for each layer.
 pub fn Lay.pile(self, spot: Spot) -> List<Face> {
   var squares = List<Size>()

@@ -113,3 +113,9 @@ pub fn replay(cloth: Cloth, tickets: [Ticket], moves: [Move]) -> Service {
 pub fn Service.rewound(self, count: Size) -> Service {
   replay(@towel.cloth, @tickets, @moves[..count])
 }
+
+// The clean faces that a move would stain.
+pub fn Service.spoiled_by(self, move: Move) -> List<Face> {
+  after = @towel_after(move) else return []
+  @towel.cloth.faces().filter(face => @towel.is_clean(face) and not after.is_clean(face))
+}

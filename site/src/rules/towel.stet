@@ -49,6 +49,16 @@ pub fn Towel.marks(self, face: Face) -> [Mark] {
   if face.side == :front { @squares[face.square].front } else { @squares[face.square].back }
 }
 
+// A face can take several pieces of one splash. This gives just the first from each ticket.
+pub fn Towel.marks_by_ticket(self, face: Face) -> List<Mark> {
+  var firsts = List<Mark>()
+  for mark in @marks(face) {
+    if not firsts.any(first => first.stain.ticket == mark.stain.ticket) { firsts.push(mark) }
+  }
+
+  firsts
+}
+
 pub fn Towel.is_clean(self, face: Face) -> Bool { @marks(face).is_empty() }
 
 pub fn Towel.clean_faces(self) -> Size { @cloth.faces().count(face => @is_clean(face)) }

@@ -1,7 +1,8 @@
 // The pointer on the towel. A press picks a patch, and a drag makes a fold.
 import ../art/camera { Point }
 import ../art/tug { Tug, tug }
-import ../rules/grid { Area }
+import ../rules/grid { Area, Fold }
+import ../rules/lay { Face }
 import ./game
 import ./motion
 
@@ -15,12 +16,29 @@ var grip: Grip? = none
 // Where a click would put the patch.
 pub var ghost: Area? = none
 
+// The fold whose button has the pointer or the focus.
+var eyed: Fold? = none
+
+// The face whose stains are listed.
+pub var inspected: Face? = none
+
+// The fold that the player is about to make.
+pub live fold = if @grip is some(held) and held.is_drag { held.tug?.fold } else { @eyed }
+
+// The clean faces that would be stained by that fold, or else by handing over the patch.
+pub live at_risk: List<Face> = match (@fold, game.patch) {
+  (some(next), _) => game.service.spoiled_by(:fold(next))
+  (none, some(patch)) => game.service.spoiled_by(:hand_over(patch))
+  (none, none) => []
+}
+
 // If the towel changes by some other means, what was in the hand isn't there any more.
 task lose_grip {
   restart on game.service
 
   @grip = none
   @ghost = none
+  @eyed = none
 }
 
 pub fn press(pointer: Int, at: Point) {
@@ -32,6 +50,7 @@ pub fn press(pointer: Int, at: Point) {
 pub fn move(pointer: Int, at: Point) {
   held = @grip else {
     @ghost = game.patch_at(at)
+    if game.service.towel.lay.pile(at.spot()).first() is some(face) { inspect(face) }
     return
   }
 
@@ -64,3 +83,7 @@ pub fn cancel() {
 }
 
 pub fn leave() { @ghost = none }
+
+pub fn eye(next: Fold?) { @eyed = next }
+
+pub fn inspect(face: Face) { @inspected = face }

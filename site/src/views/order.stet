@@ -12,6 +12,8 @@ pub view Order(ticket: Ticket) {
   live stained = @spots.count(spot => patches.is_stained(game.service.towel, spot))
   live thin = @spots.count(spot => patches.is_thin(game.service.towel, spot, ticket))
 
+  live spoiled = game.patch.map(patch => game.service.spoiled_by(:hand_over(patch)).size) else 0
+
   <section class="order paper" aria-label="The order">
     <div class="cook">
       <span class="face"><Portrait cook={@cook} is_pleased={game.can_hand_over}/></span>
@@ -33,7 +35,7 @@ pub view Order(ticket: Ticket) {
     </ul>
     <p class="leaves">{words.warning_about(ticket.job)}</p>
     <footer>
-      <p class="verdict" role="status">{words.verdict(game.patch is not none, @stained, @thin)}</p>
+      <p class="verdict" role="status">{words.verdict(game.patch is not none, @stained, @thin, @spoiled)}</p>
       <button class="primary" disabled={not game.can_hand_over} on.click={game.hand_over()}>
         "Hand it to {@cook.title}"
       </button>

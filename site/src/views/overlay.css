@@ -8,3 +8,6 @@
 .layers text { font-size: 16px; font-weight: 700; text-anchor: middle; fill: #fff }
 .thin circle { fill: #fff; stroke: #2d4356 }
 .thin text { fill: #2d4356 }
+
+.lifted rect { fill: rgb(240 189 88 / 0.3); stroke: #b9800f; stroke-width: 3; stroke-dasharray: 10 7 }
+.drop { fill: var(--bad); stroke: #fff; stroke-width: 2.5 }

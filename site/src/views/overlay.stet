@@ -1,9 +1,10 @@
 // What's chalked over the towel: how thick each square is, and the patch that's on offer.
 import ../art/linen { center_of, unit }
-import ../rules/grid { Area }
+import ../rules/grid { Area, Fold }
 import ../rules/patches
 import ../rules/ticket { Ticket }
 import ../state/game
+import ../state/hand
 
 pub view Overlay(ticket: Ticket) {
   live towel = game.service.towel
@@ -24,6 +25,18 @@ pub view Overlay(ticket: Ticket) {
   }
   if game.patch is some(patch) {
     <g class="patch" class.good={game.can_hand_over}><Frame area={patch}/></g>
+  }
+}
+
+// The flap that a fold would lift, and a drop on each clean face that it would print on.
+pub view FoldPreview(fold: Fold) {
+  <g class="lifted"><Frame area={fold.split(game.bounds).0}/></g>
+  for face in hand.at_risk key (face.square, face.side) {
+    <path
+      class="drop"
+      transform={center_of(game.service.towel.lay.places[face.square].spot)}
+      d="M0 -19c7 10 13 16 13 23a13 13 0 0 1 -26 0c0 -7 6 -13 13 -23z"
+    />
   }
 }
 

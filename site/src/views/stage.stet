@@ -8,7 +8,7 @@ import ../state/game
 import ../state/hand
 import ../state/motion
 import ../words
-import ./overlay { Ghost, Overlay }
+import ./overlay { FoldPreview, Ghost, Overlay }
 
 pub view Stage() {
   live camera = Camera(game.evening.cloth, middle_of(game.bounds))
@@ -39,7 +39,11 @@ pub view Stage() {
         } else {
           <Sheet towel={game.service.towel} area={game.bounds}/>
           if hand.ghost is some(area) { <Ghost area={area}/> }
-          if game.service.ticket() is some(ticket) { <Overlay ticket={ticket}/> }
+          if hand.fold is some(fold) {
+            <FoldPreview fold={fold}/>
+          } else if game.service.ticket() is some(ticket) {
+            <Overlay ticket={ticket}/>
+          }
         }
       </svg>
       for fold in game.bounds.folds() key (fold.edge, fold.line) {
@@ -55,6 +59,10 @@ view FoldButton(fold: Fold, at: Point) {
     aria-label={words.fold_name(fold, game.bounds)}
     style.left="{at.x}%"
     style.top="{at.y}%"
+    on.pointerenter={hand.eye(fold)}
+    on.pointerleave={hand.eye(none)}
+    on.focus={hand.eye(fold)}
+    on.blur={hand.eye(none)}
     on.click={game.play(:fold(fold))}
   >
     <Icon name={icons.redo}/>

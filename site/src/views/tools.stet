@@ -1,8 +1,17 @@
 // The buttons under the towel.
 import icons { Icon }
 import ../state/game
+import ../state/hand
+import ../words
 
 pub view Tools() {
+  <p class="caption" role="status">
+    if hand.fold is none {
+      "Drag the cloth or press an arrow to fold. Click the cloth to move the patch."
+    } else {
+      <b>{words.fold_forecast(hand.at_risk.size)}</b>
+    }
+  </p>
   <div class="tools">
     <button on.click={game.play(:turn_over)}>
       <Icon name={icons.flip_horizontal_2}/>"Turn over"

@@ -1,0 +1,62 @@
+.chart { display: grid; gap: 0.5rem; font-size: 0.8rem }
+
+h2 { display: flex; justify-content: space-between; align-items: baseline; margin: 0; font-size: 1.15rem }
+h2 small { font: 0.8rem var(--font-sans); color: var(--faded-ink) }
+
+.maps { display: flex; flex-wrap: wrap; justify-content: center; gap: 0.3rem 1rem }
+
+.map {
+  --cell: 1.7rem;
+  position: relative;
+  display: grid;
+  grid-template-columns: 1rem repeat(var(--columns), var(--cell));
+  gap: 1px;
+  padding-left: 1.1rem;
+}
+
+.map small { place-self: center; font-size: 0.68rem; line-height: 1.2; color: var(--faded-ink) }
+.map small:first-of-type { grid-column: 2 }
+
+.side-name {
+  position: absolute;
+  inset: 0.8rem auto 0 0;
+  writing-mode: vertical-rl;
+  rotate: 180deg;
+  text-align: center;
+  text-transform: uppercase;
+  letter-spacing: 0.12em;
+  font-size: 0.68rem;
+}
+
+.cell {
+  display: flex;
+  flex-wrap: wrap;
+  place-content: center;
+  gap: 1px;
+  width: var(--cell, 0.8rem);
+  height: var(--cell, 0.8rem);
+  min-height: 0;
+  padding: 0;
+  border-radius: 2px;
+  background: #eee4cd;
+}
+
+.back .cell { background-color: var(--linen-back) }
+.on-top { box-shadow: inset 0 0 0 1.5px #55626d }
+.at-risk { background-image: repeating-linear-gradient(135deg, #0000 0 3px, rgb(201 47 31 / 0.55) 3px 5px) }
+.inspected { z-index: 1; outline: 2px solid var(--ink); outline-offset: 0 }
+
+i { flex: none; width: 9px; height: 9px; border: 2px solid; border-radius: 50%; background: currentColor }
+i.dry { border-radius: 1px; background: none }
+.cell i:only-child { width: 55%; height: 55% }
+.cell:has(i:nth-child(5)) i { width: 6px; height: 6px }
+
+ul { margin: 0; padding: 0 }
+li { display: flex; align-items: center; gap: 0.3rem }
+.key { display: flex; justify-content: space-between; gap: 0.4rem; font-size: 0.72rem; color: var(--faded-ink) }
+
+/* The height is fixed so that the page doesn't shift as the pointer moves. */
+.inspection { height: 5.6rem; padding-top: 0.5rem; overflow-y: auto; line-height: 1.25; border-top: 1px dashed #b3a893 }
+.inspection p { margin: 0; color: var(--faded-ink) }
+h3 { margin: 0 0 0.1rem; font-size: 0.85rem }
+h3::first-letter { text-transform: uppercase }
