@@ -34,7 +34,7 @@ h1 { margin: 0; font-size: 1.7rem; font-weight: 600; font-style: italic; letter-
 /* Walnut planks under a lamp. */
 .counter {
   display: grid;
-  grid-template-columns: 17rem minmax(0, 1fr) 17rem;
+  grid-template: "order bench chart" 1fr / 17rem minmax(0, 1fr) 17rem;
   gap: 1.25rem;
   padding: 1rem 1.5rem;
   overflow: clip;
@@ -44,7 +44,7 @@ h1 { margin: 0; font-size: 1.7rem; font-weight: 600; font-style: italic; letter-
     #4b3020;
 }
 
-.bench { display: grid; grid-template: minmax(22rem, 1fr) / minmax(0, 1fr); gap: 0.5rem }
+.bench { grid-area: bench; display: grid; grid-template: minmax(22rem, 1fr) / minmax(0, 1fr); gap: 0.5rem }
 
 .paper {
   align-self: center;

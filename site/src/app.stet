@@ -2,7 +2,9 @@
 import site
 import ./art/linen { Patterns }
 import ./state/game
+import ./state/motion
 import ./views/chart { Chart }
+import ./views/closing { Closing }
 import ./views/order { Order }
 import ./views/rail { Rail }
 import ./views/stage { Stage }
@@ -14,10 +16,14 @@ view Page() {
   <div class="kitchen dark">
     <Patterns/>
     <header class="wall"><h1>"The Last Clean Towel"</h1><Rail/></header>
-    <main class="counter">
-      if game.service.ticket() is some(ticket) { <Order ticket={ticket}/> }
-      <section class="bench" aria-label="The counter"><Stage/><Tools/></section>
-      <Chart/>
-    </main>
+    if game.service.is_over() and motion.pose is none { <Closing/> } else { <Counter/> }
   </div>
+}
+
+view Counter() {
+  <main class="counter">
+    if game.service.ticket() is some(ticket) { <Order ticket={ticket}/> }
+    <section class="bench" aria-label="The counter"><Stage/><Tools/></section>
+    <Chart/>
+  </main>
 }

@@ -47,10 +47,29 @@ pub fn pull(tab: BrowserTab, from: (F64, F64), to: (F64, F64)) {
 
 // The chart's cells that match a selector, by their faces' names.
 pub fn cells(tab: BrowserTab, selector: Str) -> Text {
-  face_names().filter(name => tab.count(css(".map {selector}[aria-label^='{name}:']")) > 0).join(", ")
+  face_names()
+    .filter(name => tab.count(css(".map {selector}[aria-label^='{name}:']")) > 0)
+    .join(", ")
 }
 
 pub fn click_all(tab: BrowserTab, labels: [Str]) {
   for label in labels { tab.click(label) }
   wait(1s)
+}
+
+// Gets through the first Monday with two folds, as the chef does. The last cook is left waiting.
+pub fn play_to_last_ticket(tab: BrowserTab) {
+  click_all(tab, [
+    "Hand it to Wen",
+    "Turn over",
+    "Fold the left 2 columns over",
+    "Hand it to Bashir",
+  ])
+  click_all(tab, ["Unfold", "Hand it to Odile", "Fold the bottom 2 rows over"])
+}
+
+pub fn finish_monday(tab: BrowserTab) {
+  play_to_last_ticket(tab)
+  tab.click("Hand it to Wen")
+  wait(3s)
 }

@@ -62,7 +62,11 @@ fn squares_are(count: Int) -> Text { count.with_noun("square is", "squares are")
 fn clean_faces(count: Int) -> Text { count.with_noun("clean face", "clean faces") }
 
 pub fn fold_forecast(spoiled: Int) -> Text {
-  if spoiled == 0 { "This fold stains nothing clean." } else { "This fold prints on {clean_faces(spoiled)}." }
+  if spoiled == 0 {
+    "This fold stains nothing clean."
+  } else {
+    "This fold prints on {clean_faces(spoiled)}."
+  }
 }
 
 pub fn stains_of(marks: [Mark]) -> Text {
@@ -78,4 +82,13 @@ pub fn story_of(mark: Mark) -> Text {
   }
 
   "{mark.stain.mess.title} from ticket {mark.stain.ticket + 1}, {how}"
+}
+
+pub fn praise(folds: Int, par: Int) -> Str {
+  if folds < par {
+    return "Everyone fed, in fewer folds than the chef. Best not mention it."
+  }
+
+  if folds == par { return "Everyone fed, fold for fold with the chef." }
+  "Everyone fed, on one towel. The chef did it in fewer folds."
 }

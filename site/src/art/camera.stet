@@ -15,7 +15,8 @@ pub fn Point.spot(self) -> Spot {
 // A hand that's aiming for the hem often lands just outside it.
 pub fn Point.is_near(self, area: Area) -> Bool {
   slack = 0.3
-  F64(area.left) - slack < @x < F64(area.right) + slack and F64(area.top) - slack < @y < F64(area.bottom) + slack
+  F64(area.left) - slack < @x < F64(area.right) + slack
+    and F64(area.top) - slack < @y < F64(area.bottom) + slack
 }
 
 pub fn middle_of(area: Area) -> Point {

@@ -25,3 +25,6 @@
 .grain { fill-opacity: 0.72 }
 .mess-scorch .grain { fill: url(#grain-scorch) }
 .mess-cocoa .grain { fill: url(#grain-cocoa) }
+
+.blot { transition: opacity 0.3s }
+.faded { opacity: 0.08 }

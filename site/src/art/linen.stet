@@ -46,7 +46,7 @@ pub fn center_of(spot: Spot) -> Text {
 
 // The part of the towel that lies in `area`. Thicker piles are drawn later, so that their edges and
 // shadows fall on the thinner ones. `from_below` shows the bottom of each pile in place of its top.
-pub view Sheet(towel: Towel, area: Area, from_below: Bool = false) {
+pub view Sheet(towel: Towel, area: Area, from_below: Bool = false, spotlight: Size? = none) {
   live thicknesses = Set.of(area.spots().map(spot => towel.lay.layers_at(spot))).keys().sorted()
 
   for step, layers in @thicknesses key layers {
@@ -59,7 +59,13 @@ pub view Sheet(towel: Towel, area: Area, from_below: Bool = false) {
       for spot in spots key (spot.x, spot.y) {
         pile = towel.lay.pile(spot)
         face = if from_below { pile[pile.size - 1] } else { pile[0] }
-        <Square cloth={towel.cloth} face={face} marks={towel.marks(face)} spot={spot}/>
+        <Square
+          cloth={towel.cloth}
+          face={face}
+          marks={towel.marks(face)}
+          spot={spot}
+          spotlight={spotlight}
+        />
       }
     </g>
   }
@@ -69,7 +75,7 @@ fn outline(spots: [Spot]) -> Text {
   spots.map(spot => "M{spot.x * unit} {spot.y * unit}h{unit}v{unit}h-{unit}z").join("")
 }
 
-view Square(cloth: Cloth, face: Face, marks: [Mark], spot: Spot) {
+view Square(cloth: Cloth, face: Face, marks: [Mark], spot: Spot, spotlight: Size?) {
   live home = cloth.home(face.square)
 
   <g class="square {face.side.name}" data-face={cloth.name_of(face)} transform={center_of(spot)}>
@@ -80,7 +86,13 @@ view Square(cloth: Cloth, face: Face, marks: [Mark], spot: Spot) {
       if @home.x == cloth.columns - 1 { <Border turn={180}/> }
       if @home.y == cloth.rows - 1 { <Border turn={270}/> }
     </g>
-    for index, mark in marks key index { <Blot mark={mark} spot={spot}/> }
+    for index, mark in marks key index {
+      <Blot
+        mark={mark}
+        spot={spot}
+        is_faded={spotlight is some(ticket) and ticket != mark.stain.ticket}
+      />
+    }
     <rect class="weave" fill="url(#weave)" x="-50" y="-50" width="100" height="100"/>
   </g>
 }
@@ -94,7 +106,7 @@ view Border(turn: Int) {
 }
 
 // One square of a splash. The inner <svg> is a window that shows just that square.
-view Blot(mark: Mark, spot: Spot) {
+view Blot(mark: Mark, spot: Spot, is_faded: Bool) {
   live stain = mark.stain
   live splash = splash_of(@stain)
   live corner =
@@ -102,6 +114,7 @@ view Blot(mark: Mark, spot: Spot) {
 
   <g
     class="blot {mark.cause.name} mess-{@stain.mess.name}"
+    class.faded={is_faded}
     transform={flips(@stain.spot, spot)}
     color={@stain.mess.color}
   >

@@ -21,9 +21,13 @@ pub view Posed(towel: Towel, swing: Swing, turn: F64) {
     </g>
     :flap(fold, is_under) => {
       (_, rest) = fold.split(@bounds)
-      if is_under { <Flap towel={towel} fold={fold} turn={turn} lift={-0.1}/> }
+      if is_under {
+        <Flap towel={towel} fold={fold} turn={turn} lift={-0.1}/>
+      }
       <Sheet towel={towel} area={rest}/>
-      if not is_under { <Flap towel={towel} fold={fold} turn={turn} lift={0.3}/> }
+      if not is_under {
+        <Flap towel={towel} fold={fold} turn={turn} lift={0.3}/>
+      }
     }
   }
 }

@@ -17,9 +17,12 @@ pub fn tug(bounds: Area, from: Point, to: Point) -> Tug? {
   }
 
   (start, travel) = if edge.is_upright() { (from.x, across) } else { (from.y, down) }
-  ahead = bounds.folds().filter(fold => fold.edge == edge and (F64(fold.line) - start) * travel > 0.0)
+  ahead =
+    bounds.folds().filter(fold => fold.edge == edge and (F64(fold.line) - start) * travel > 0.0)
   halfway = start + travel / 2.0
-  fold = try ahead.min_by(fold => (1000.0 * (F64(fold.line) - halfway).abs()).to_int_clamped(0, 1_000_000))
+  fold = try ahead.min_by(
+    fold => (1000.0 * (F64(fold.line) - halfway).abs()).to_int_clamped(0, 1_000_000)
+  )
 
   // Without a least reach, cloth that's grabbed right beside a line would flip at a twitch.
   reach = max((F64(fold.line) - start).abs(), 0.5)

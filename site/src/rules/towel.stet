@@ -149,6 +149,15 @@ pub fn Towel.unfolded(self) -> Towel? {
   Towel { ..copy self, lay: crease.opened, creases }
 }
 
+// Opens every fold, and leaves the front up.
+pub fn Towel.laid_flat(self) -> Towel {
+  claim every face: Face {
+    if @has_face(face) { result.marks(face) == @marks(face) }
+  }
+
+  Towel { ..self, lay: Lay.flat(@cloth), creases: [] }
+}
+
 // Stains the top of the patch, and whatever the mess reaches beneath it.
 pub fn Towel.wiped(self, wipe: Wipe) -> Towel {
   claim result.cloth == @cloth and result.lay == @lay

@@ -35,7 +35,7 @@ pub fn play(move: Move) {
 }
 
 fn step_to(next: Service) {
-  motion.show(@service.towel, next.towel)
+  if next.is_over() { motion.open_out(next.towel) } else { motion.show(@service.towel, next.towel) }
   @service = next
   @picked = none
 }
@@ -46,6 +46,12 @@ pub fn hand_over() {
 
 pub fn undo() {
   if not @service.moves.is_empty() { step_to(@service.rewound(@service.moves.size - 1)) }
+}
+
+pub fn start_over() {
+  motion.stop()
+  @service = @service.rewound(0)
+  @picked = none
 }
 
 pub fn patch_at(point: Point) -> Area? {

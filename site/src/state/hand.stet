@@ -44,7 +44,7 @@ task lose_grip {
 pub fn press(pointer: Int, at: Point) {
   // A second finger is ignored.
   if @grip is some(held) and held.pointer != pointer { return }
-  if at.is_near(game.bounds) { @grip = Grip { pointer, from: at } }
+  if at.is_near(game.bounds) and not game.service.is_over() { @grip = Grip { pointer, from: at } }
 }
 
 pub fn move(pointer: Int, at: Point) {

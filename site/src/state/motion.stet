@@ -20,9 +20,17 @@ pub fn hold(towel: Towel, tug: Tug?) {
   @pose = tug.map(held => Pose { towel, swing: :flap(held.fold, false), turn: held.turn, center })
 }
 
+// Lingers on the last stain, and then opens the folds one at a time.
+pub fn open_out(towel: Towel) { animate(:open_out(towel)) }
+
+pub fn stop() {
+  animate.stop()
+  @pose = none
+}
+
 pub fn drop_flap() { animate(:drop) }
 
-type Animation = move(before: Towel, after: Towel) | drop
+type Animation = move(before: Towel, after: Towel) | drop | open_out(Towel)
 
 // Everything goes through this one action, so that a new animation always ends the last.
 action animate(animation: Animation) {
@@ -30,6 +38,7 @@ action animate(animation: Animation) {
 
   match animation {
     :move(before, after) => await move_between(before, after)
+    :open_out(towel) => await open_each_fold(towel)
     :drop => if @pose is some(held) { await sweep(held, 0.0, held.center) }
   }
 
@@ -40,6 +49,7 @@ fn move_between(before: Towel, after: Towel) {
   (from, to) = (middle_of(before.lay.bounds()), middle_of(after.lay.bounds()))
   if after.creases.size > before.creases.size {
     swing = latest_flap(after)
+
     // A flap that was dragged carries on from where it was let go.
     turn = if @pose is some(held) and held.swing == swing { held.turn } else { 0.0 }
     await sweep(Pose { towel: before, swing, turn, center: from }, 1.0, to)
@@ -48,6 +58,21 @@ fn move_between(before: Towel, after: Towel) {
   } else if after.lay != before.lay {
     await sweep(Pose { towel: before, swing: :whole, turn: 0.0, center: from }, 1.0, from)
   }
+}
+
+fn open_each_fold(towel: Towel) {
+  await linger_on(towel, 700ms)
+  var folded = copy towel
+  while folded.unfolded() is some(opened) {
+    await move_between(folded, opened)
+    await linger_on(opened, 350ms)
+    folded = opened
+  }
+}
+
+fn linger_on(towel: Towel, time: Duration) {
+  @pose = Pose { towel, swing: :still, turn: 0.0, center: middle_of(towel.lay.bounds()) }
+  await sleep(time)
 }
 
 fn latest_flap(towel: Towel) -> Swing {

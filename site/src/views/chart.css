@@ -1,4 +1,4 @@
-.chart { display: grid; gap: 0.5rem; font-size: 0.8rem }
+.chart { grid-area: chart; display: grid; gap: 0.5rem; font-size: 0.8rem }
 
 h2 { display: flex; justify-content: space-between; align-items: baseline; margin: 0; font-size: 1.15rem }
 h2 small { font: 0.8rem var(--font-sans); color: var(--faded-ink) }

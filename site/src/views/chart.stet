@@ -10,7 +10,10 @@ pub view Chart() {
   live towel = game.service.towel
 
   <section class="chart paper" aria-label="Stain chart">
-    <h2>"Stain chart " <small class="clean">"{@towel.clean_faces()} of {2 * @towel.cloth.squares()} clean"</small></h2>
+    <h2>
+      "Stain chart "
+      <small class="clean">"{@towel.clean_faces()} of {2 * @towel.cloth.squares()} clean"</small>
+    </h2>
     <div class="maps">
       for side in Side.all { <SideMap cloth={@towel.cloth} side={side}/> }
     </div>
@@ -37,7 +40,9 @@ view SideMap(cloth: Cloth, side: Side) {
 
   fn step(right: Int, down: Int) {
     next = Spot { x: @cursor.x + right, y: @cursor.y + down }
-    if @area.has(next) { Window.focus("cell-{side.name}-{face_at(cloth, side, next).square}") }
+    if @area.has(next) {
+      Window.focus("cell-{side.name}-{face_at(cloth, side, next).square}")
+    }
   }
 
   <div
@@ -52,11 +57,17 @@ view SideMap(cloth: Cloth, side: Side) {
   >
     <b class="side-name">{side.name}</b>
     for x in 0..cloth.columns {
-      <small>{cloth.square_name(face_at(cloth, side, Spot { x, y: 0 }).square).first_bytes(1)}</small>
+      <small>
+        {cloth.square_name(face_at(cloth, side, Spot { x, y: 0 }).square).first_bytes(1)}
+      </small>
     }
     for spot in @area.spots() key (spot.x, spot.y) {
       if spot.x == 0 { <small class="row-name">{spot.y + 1}</small> }
-      <Cell face={face_at(cloth, side, spot)} is_tab_stop={spot == @cursor} on.visit={@cursor = spot}/>
+      <Cell
+        face={face_at(cloth, side, spot)}
+        is_tab_stop={spot == @cursor}
+        on.visit={@cursor = spot}
+      />
     }
   </div>
 }
@@ -86,7 +97,9 @@ view Cell(face: Face, is_tab_stop: Bool, on.visit) {
   </button>
 }
 
-view Dot(mark: Mark) { <i class.dry={not mark.stain.mess.is_wet} style.color={mark.stain.mess.color}></i> }
+view Dot(mark: Mark) {
+  <i class.dry={not mark.stain.mess.is_wet} style.color={mark.stain.mess.color}></i>
+}
 
 view Inspection() {
   live towel = game.service.towel
@@ -94,7 +107,9 @@ view Inspection() {
   <div class="inspection">
     if hand.inspected is some(face) {
       marks = @towel.marks_by_ticket(face)
-      <h3>{@towel.cloth.name_of(face)} if marks.is_empty() { " is clean" }</h3>
+      <h3>
+        {@towel.cloth.name_of(face)} if marks.is_empty() { " is clean" }
+      </h3>
       <ul>
         for mark in marks key mark.stain.ticket {
           <li><Dot mark={mark}/>{words.story_of(mark)}</li>

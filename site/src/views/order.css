@@ -1,4 +1,4 @@
-.order { display: grid; gap: 0.7rem }
+.order { grid-area: order; display: grid; gap: 0.7rem }
 
 .cook { display: flex; align-items: center; gap: 0.75rem }
 .face { flex: none; width: 5rem }

@@ -35,7 +35,9 @@ pub view Order(ticket: Ticket) {
     </ul>
     <p class="leaves">{words.warning_about(ticket.job)}</p>
     <footer>
-      <p class="verdict" role="status">{words.verdict(game.patch is not none, @stained, @thin, @spoiled)}</p>
+      <p class="verdict" role="status">
+        {words.verdict(game.patch is not none, @stained, @thin, @spoiled)}
+      </p>
       <button class="primary" disabled={not game.can_hand_over} on.click={game.hand_over()}>
         "Hand it to {@cook.title}"
       </button>

@@ -15,7 +15,12 @@ pub view Stage() {
   live moving_camera = Camera { ..@camera, center: motion.pose?.center else @camera.center }
 
   <div class="room">
-    <div id="stage" tabindex="-1" class.moving={motion.pose is not none} style.--ratio={@camera.width / @camera.height}>
+    <div
+      id="stage"
+      tabindex="-1"
+      class.moving={motion.pose is not none}
+      style.--ratio={@camera.width / @camera.height}
+    >
       <svg
         id="towel"
         viewBox={@moving_camera.view_box()}

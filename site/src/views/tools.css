@@ -2,3 +2,4 @@
 
 .caption { margin: 0; text-align: center; font-size: 0.9rem; color: #e6d5bd }
 .caption b { color: var(--brass) }
+.tools[inert] { opacity: 0.3 }

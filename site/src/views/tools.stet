@@ -6,13 +6,15 @@ import ../words
 
 pub view Tools() {
   <p class="caption" role="status">
-    if hand.fold is none {
+    if game.service.is_over() {
+      <b>"That’s the last ticket. Let’s see what the towel remembers."</b>
+    } else if hand.fold is none {
       "Drag the cloth or press an arrow to fold. Click the cloth to move the patch."
     } else {
       <b>{words.fold_forecast(hand.at_risk.size)}</b>
     }
   </p>
-  <div class="tools">
+  <div class="tools" inert={game.service.is_over()}>
     <button on.click={game.play(:turn_over)}>
       <Icon name={icons.flip_horizontal_2}/>"Turn over"
     </button>

@@ -1,0 +1,91 @@
+// Closing time: the opened towel, as a record of the evening.
+import ../art/hung { Hung }
+import ../rules/lay { Side }
+import ../rules/record { Record, record_of }
+import ../rules/service { count_folds, replay }
+import ../state/game
+import ../words
+
+pub view Closing() {
+  var is_chefs = false
+  var served: Int = game.evening.tickets.size
+  var spotlight: Size? = none
+
+  live shown = if @is_chefs {
+    replay(game.evening.cloth, game.evening.tickets, game.evening.route)
+  } else {
+    game.service
+  }
+
+  live record = record_of(@shown, @served)
+
+  <main class="closing">
+    <section class="bill paper" aria-label="The evening">
+      <Score/>
+      <Stains record={@record} spotlight={edit @spotlight}/>
+      <footer>
+        <button on.click={game.start_over()}>"Play it again"</button>
+      </footer>
+    </section>
+    <section class="drying" aria-label="The opened towel">
+      <div
+        class="line"
+        style.--ratio={F64(game.evening.cloth.columns) / F64(game.evening.cloth.rows)}
+      >
+        for side in Side.all {
+          <figure>
+            <Hung record={@record} side={side} spotlight={@spotlight}/>
+            <figcaption>"The {side.name}"</figcaption>
+          </figure>
+        }
+      </div>
+      <div class="controls">
+        <div class="segmented" role="group" aria-label="Whose towel">
+          <button aria-pressed={not @is_chefs} on.click={@is_chefs = false}>"Your towel"</button>
+          <button aria-pressed={@is_chefs} on.click={@is_chefs = true}>"The chef’s"</button>
+        </div>
+        <input
+          type="range"
+          aria-label="Wind back the evening"
+          min="0"
+          max={game.evening.tickets.size}
+          value={edit @served}
+        />
+        <span class="moment">
+          if @served == 0 { "Before dinner" } else { "After ticket {@served}" }
+        </span>
+      </div>
+    </section>
+  </main>
+}
+
+view Score() {
+  live folds = count_folds(game.service.moves)
+
+  <h2 tabindex="-1" autofocus>"Closing time"</h2>
+  <p class="praise">{words.praise(@folds, game.evening.par())}</p>
+  <dl>
+    <div><dt>"your folds"</dt><dd>{@folds}</dd></div>
+    <div><dt>"chef’s folds"</dt><dd>{game.evening.par()}</dd></div>
+    <div><dt>"clean faces"</dt><dd>{game.service.towel.clean_faces()}</dd></div>
+  </dl>
+}
+
+view Stains(record: Record, edit spotlight: Size?) {
+  <p class="prompt">"Pick a stain to see how far it traveled."</p>
+  <ol class="stains">
+    for index, ticket in game.evening.tickets key index {
+      <li>
+        <button
+          class="plain"
+          aria-pressed={@spotlight == index}
+          on.click={@spotlight = if @spotlight == index { none } else { index }}
+        >
+          <i style.background-color={ticket.job.mess.color}></i>
+          <span>"{ticket.job.cook.title}’s {ticket.job.mess.title}"</span>
+          <small>{record.reach_of(index).with_noun("face", "faces")}</small>
+        </button>
+      </li>
+    }
+  </ol>
+}
