@@ -55,6 +55,6 @@ h1 { margin: 0; font-size: 1.7rem; font-weight: 600; font-style: italic; letter-
   box-shadow: 0 6px 18px rgb(0 0 0 / 0.45);
 }
 
-.kitchen button.primary { min-height: 2.75rem; font-size: 1rem; font-weight: 700; color: var(--ink); background: var(--brass) }
-.kitchen button.primary:hover { background: #f7cd78 }
-.kitchen button.primary:disabled { opacity: 1; color: var(--faded-ink); background: #e6dfcf }
+.kitchen .primary { min-height: 2.75rem; font-size: 1rem; font-weight: 700; color: var(--ink); background: var(--brass) }
+.kitchen .primary:hover { background: #f7cd78 }
+.kitchen .primary:disabled { opacity: 1; color: var(--faded-ink); background: #e6dfcf }

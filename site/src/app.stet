@@ -1,5 +1,6 @@
 // The Last Clean Towel: fold one towel so that every cook gets a clean patch of it.
 import site
+import widgets/dialog
 import ./art/linen { Patterns }
 import ./state/game
 import ./state/motion
@@ -9,14 +10,20 @@ import ./views/order { Order }
 import ./views/rail { Rail }
 import ./views/stage { Stage }
 import ./views/tools { Tools }
+import ./views/top_bar { TopBar }
 
 const config = site.Config { base: "./" }
 
 view Page() {
   <div class="kitchen dark">
     <Patterns/>
-    <header class="wall"><h1>"The Last Clean Towel"</h1><Rail/></header>
-    if game.service.is_over() and motion.pose is none { <Closing/> } else { <Counter/> }
+    <dialog.ConfirmDialog/>
+    <header class="wall"><TopBar/><Rail/></header>
+    if game.service.is_over() and motion.pose is none {
+      <Closing key={game.evening.number}/>
+    } else {
+      <Counter key={game.evening.number}/>
+    }
   </div>
 }
 

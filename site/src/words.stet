@@ -1,4 +1,5 @@
 // The page's sentences about the towel and the tickets.
+import ./rules/calendar { EveningNumber, day_of, week_of }
 import ./rules/grid { Area, Fold }
 import ./rules/ticket { Job, Ticket }
 import ./rules/towel { Mark }
@@ -91,4 +92,9 @@ pub fn praise(folds: Int, par: Int) -> Str {
 
   if folds == par { return "Everyone fed, fold for fold with the chef." }
   "Everyone fed, on one towel. The chef did it in fewer folds."
+}
+
+// As in "Friday, week 2".
+pub fn evening_name(number: EveningNumber) -> Text {
+  "{day_of(number).title}, week {week_of(number)}"
 }

@@ -1,13 +1,24 @@
 // The evening that's being played.
+import router
+import storage
 import ../art/camera { Point }
+import ../rules/calendar { EveningNumber }
 import ../rules/evening { Evening }
 import ../rules/grid { Area, Spot }
+import ../rules/logbook { Logbook }
 import ../rules/patches
-import ../rules/service { Move, Service }
+import ../rules/service { Move, Service, replay }
 import ./motion
 
-pub var evening = Evening(1)
-pub var service = Service(@evening.cloth, @evening.tickets)
+live saved = storage.slot("last-clean-towel", Logbook())
+
+pub live logbook = @saved.value
+
+// The evening that the address asks for, if it's a real one.
+live asked_for: EveningNumber? = EveningNumber.of(router.query("evening")?.to_int() else 0)
+
+pub var evening = Evening(@asked_for else @logbook.latest)
+pub var service = resumed()
 
 // The patch that the player has picked since the towel last changed.
 var picked: Area? = none
@@ -29,6 +40,24 @@ pub live rotated_patch = if (@service.ticket(), @patch) is (some(ticket), some(a
   none
 }
 
+task follow_address {
+  restart on @asked_for
+
+  number = @asked_for else @logbook.latest
+
+  // The address always names the evening, so that it can be shared, and so that Back returns to it.
+  if @asked_for is none { router.replace("?evening={number}") }
+  if number == @evening.number { return }
+  motion.stop()
+  @evening = Evening(number)
+  @service = resumed()
+  @picked = none
+}
+
+fn resumed() -> Service {
+  replay(@evening.cloth, @evening.tickets, @logbook.moves_in(@evening.number))
+}
+
 pub fn play(move: Move) {
   var next = copy @service
   if next.play(move) { step_to(next) }
@@ -36,6 +65,12 @@ pub fn play(move: Move) {
 
 fn step_to(next: Service) {
   if next.is_over() { motion.open_out(next.towel) } else { motion.show(@service.towel, next.towel) }
+  keep(next)
+}
+
+fn keep(next: Service) {
+  number = @evening.number
+  @saved.change(it => it.note(number, next.moves, next.is_over()))
   @service = next
   @picked = none
 }
@@ -50,8 +85,7 @@ pub fn undo() {
 
 pub fn start_over() {
   motion.stop()
-  @service = @service.rewound(0)
-  @picked = none
+  keep(@service.rewound(0))
 }
 
 pub fn patch_at(point: Point) -> Area? {

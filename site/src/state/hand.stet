@@ -19,8 +19,15 @@ pub var ghost: Area? = none
 // The fold whose button has the pointer or the focus.
 var eyed: Fold? = none
 
-// The face whose stains are listed.
-pub var inspected: Face? = none
+var pointed_face: Face? = none
+
+// The face whose stains are listed. The one that was last pointed at may have been on a larger
+// towel.
+pub live inspected = if @pointed_face is some(face) and face.square < game.evening.cloth.squares() {
+  some(face)
+} else {
+  none
+}
 
 // The fold that the player is about to make.
 pub live fold = if @grip is some(held) and held.is_drag { held.tug?.fold } else { @eyed }
@@ -86,4 +93,4 @@ pub fn leave() { @ghost = none }
 
 pub fn eye(next: Fold?) { @eyed = next }
 
-pub fn inspect(face: Face) { @inspected = face }
+pub fn inspect(face: Face) { @pointed_face = face }

@@ -1,5 +1,6 @@
 // Closing time: the opened towel, as a record of the evening.
 import ../art/hung { Hung }
+import ../rules/calendar { EveningNumber, day_of }
 import ../rules/lay { Side }
 import ../rules/record { Record, record_of }
 import ../rules/service { count_folds, replay }
@@ -24,7 +25,10 @@ pub view Closing() {
       <Score/>
       <Stains record={@record} spotlight={edit @spotlight}/>
       <footer>
-        <button on.click={game.start_over()}>"Play it again"</button>
+        <button on.click={game.start_over()}>"Play again"</button>
+        if EveningNumber.of(game.evening.number + 1) is some(next) {
+          <a class="button primary" href="?evening={next}">"On to {day_of(next).title}"</a>
+        }
       </footer>
     </section>
     <section class="drying" aria-label="The opened towel">

@@ -36,6 +36,6 @@ test "the record can be wound back, narrowed to one stain, or swapped for the ch
   tab.type("Wind back the evening", "0")
   expect tab.is_visible("Before dinner") and tab.count(css(".hung .blot")) == 0
 
-  tab.click("Play it again")
+  tab.click("Play again")
   expect tab.texts(css(".chart .clean")) == ["32 of 32 clean"]
 }

@@ -1,5 +1,6 @@
 // The buttons under the towel.
 import icons { Icon }
+import widgets/dialog
 import ../state/game
 import ../state/hand
 import ../words
@@ -27,5 +28,15 @@ pub view Tools() {
     <button disabled={game.service.moves.is_empty()} on.click={game.undo()}>
       <Icon name={icons.undo_2}/>"Undo"
     </button>
+    <button disabled={game.service.moves.is_empty()} on.click={await ask_to_start_over()}>
+      <Icon name={icons.washing_machine}/>"Start over"
+    </button>
   </div>
+}
+
+fn ask_to_start_over() {
+  detail = "This evening’s moves will be lost. The tickets stay the same."
+  if await dialog.confirm("Start over with a fresh towel?", detail: detail, accept: "Fresh towel") {
+    game.start_over()
+  }
 }

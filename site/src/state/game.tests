@@ -1,0 +1,64 @@
+import test_tabs { css, open_tab }
+import ../helpers { click_all, faces_on_top, finish_monday }
+
+with test_tabs
+
+test "a game survives a reload, and can still be undone" {
+  tab = open_tab("/")
+  click_all(tab, [
+    "Hand it to Wen",
+    "Fold the right 2 columns over",
+    "Unfold",
+    "Fold the top row over",
+  ])
+  before = faces_on_top(tab)
+  tab.reload()
+  expect faces_on_top(tab) == before and tab.texts(css(".score")) == ["2 folds · the chef took 2"]
+  expect tab.texts(css(".chart .clean")) == ["24 of 32 clean"]
+
+  click_all(tab, ["Undo", "Undo", "Undo"])
+  expect tab.texts(css(".chart .clean")) == ["28 of 32 clean"]
+  expect tab.texts(css(".score b")) == ["0 folds"]
+}
+
+test "starting over asks first" {
+  tab = open_tab("/")
+  click_all(tab, ["Hand it to Wen", "Start over", "Cancel"])
+  expect tab.count(css(".stamp")) == 1
+  click_all(tab, ["Start over", "Fresh towel"])
+  tab.reload()
+  expect tab.count(css(".stamp")) == 0
+}
+
+test "each evening keeps its own game, and the page opens on the last one that was played" {
+  tab = open_tab("/")
+  finish_monday(tab)
+  click_all(tab, ["On to Tuesday", "Hand it to Wen"])
+  expect tab.address() == "/?evening=2" and tab.count(css("#rail li")) == 5
+  expect open_tab("/").texts(css(".evening")) == ["Tuesday, week 1"]
+  tab.back()
+  expect tab.is_visible("Closing time")
+  tab.forward()
+  expect tab.count(css(".stamp")) == 1
+}
+
+test "an address that names no evening opens the first" {
+  tab = open_tab("/?evening={each("0", "365", "soon", "-3")}")
+  expect tab.texts(css(".evening")) == ["Monday, week 1"]
+}
+
+test "a saved game that breaks the rules is played only as far as it keeps them" {
+  tab = open_tab("/")
+  tab.click("Hand it to Wen")
+  text = tab.stored(:local, "last-clean-towel") else panic("nothing was saved")
+  tab.store(:local, "last-clean-towel", each(text.replace(`"right":2`, `"right":3`), "rags"))
+  tab.reload()
+  expect tab.texts(css(".chart .clean")) == ["32 of 32 clean"]
+}
+
+test "the game goes on when nothing can be saved" {
+  tab = open_tab("/")
+  tab.set_storage_full(true)
+  click_all(tab, ["Hand it to Wen", "Fold the right 2 columns over", "Hand it to Bashir"])
+  expect tab.count(css(".stamp")) == 2
+}
