@@ -1,0 +1,106 @@
+// A week of evenings to choose from. Each finished one shows its towel.
+import icons { Icon }
+import widgets/dialog
+import ../art/hung { Hung }
+import ../rules/calendar { EveningNumber, day_of, evenings_in_year, week_of }
+import ../rules/evening { Evening }
+import ../rules/record { Record, record_of }
+import ../rules/service { Move, count_folds, replay }
+import ../rules/towel { Towel }
+import ../state/game
+
+pub view WeekDialog(on.close) {
+  var week = week_of(game.evening.number)
+
+  <dialog.Dialog class="week" aria-label="The washing line" on.close={on.close()}>
+    <div class="heading">
+      <h2>"The washing line"</h2>
+      <div class="weeks">
+        <button
+          class="ghost icon"
+          aria-label="Previous week"
+          disabled={@week == 1}
+          on.click={@week -= 1}
+        >
+          <Icon name={icons.chevron_left}/>
+        </button>
+        <b aria-live="polite">"Week {@week}"</b>
+        <button
+          class="ghost icon"
+          aria-label="Next week"
+          disabled={@week == evenings_in_year / 7}
+          on.click={@week += 1}
+        >
+          <Icon name={icons.chevron_right}/>
+        </button>
+      </div>
+      <button class="ghost icon" aria-label="Close" on.click={on.close()}>
+        <Icon name={icons.x}/>
+      </button>
+    </div>
+    <p class="muted">
+      "Each week gets busier from Monday to Sunday. Match the chef’s folds to earn a star."
+    </p>
+    <ol>
+      for number in 7 * @week - 6..=7 * @week {
+        <li><EveningLink number={EveningNumber(number)} on.choose={on.close()}/></li>
+      }
+    </ol>
+  </dialog.Dialog>
+}
+
+data Keepsake { record: Record, has_star: Bool }
+
+fn keepsake_of(number: EveningNumber, moves: [Move]) -> Keepsake? {
+  evening = Evening(number)
+  service = replay(evening.cloth, evening.tickets, moves)
+  if not service.is_over() { return none }
+  Keepsake {
+    record: record_of(service, service.served),
+    has_star: count_folds(moves) <= evening.par(),
+  }
+}
+
+view EveningLink(number: EveningNumber, on.choose) {
+  var keepsake: Keepsake? = none
+  live day = day_of(number)
+  live best = game.logbook.best_in(number)
+  live fresh = Record { towel: Towel(@day.cloth()), column_creases: [], row_creases: [] }
+
+  // A busy evening takes a moment to replay, so the towels are hung one after another.
+  task hang {
+    restart on @best
+
+    moves = @best else return
+    await sleep(60ms * (Int(@day) + 1))
+    @keepsake = keepsake_of(number, moves)
+  }
+
+  <a
+    href="?evening={number}"
+    aria-current={if number == game.evening.number { "page" }}
+    on.click={on.choose()}
+  >
+    <span
+      class="towel"
+      class.unplayed={@keepsake is none}
+      style.--columns={@day.columns}
+      aria-hidden="true"
+    >
+      <Hung record={@keepsake?.record else @fresh} side={:front}/>
+    </span>
+    <b>{@day.title}</b>
+    <small>
+      if @best is some(moves) {
+        if @keepsake?.has_star == true {
+          <span class="star" role="img" aria-label="A star">"★ "</span>
+        }
+        {count_folds(moves).with_noun("fold", "folds")}
+      } else if game.logbook.moves_in(number).is_empty() {
+        "{@day.tickets} tickets"
+      } else {
+        "under way"
+      }
+    </small>
+  </a>
+}

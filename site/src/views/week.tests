@@ -1,0 +1,54 @@
+import test_tabs { BrowserTab, css, open_tab, wait }
+import ../helpers { click_all, finish_monday }
+
+with test_tabs
+
+fn monday(tab: BrowserTab) -> Text {
+  tab.click(css(".evening"))
+  wait(1s)
+  caption = tab.texts(css(".week li:first-child small")).join("")
+  tab.click("Close")
+  caption
+}
+
+test "the washing line keeps the best towel of each evening" {
+  tab = open_tab("/")
+  expect monday(tab) == "4 tickets"
+  click_all(tab, ["Fold the top row over", "Unfold"])
+  expect monday(tab) == "under way"
+  finish_monday(tab)
+  expect monday(tab) == "3 folds"
+
+  tab.click("Play again")
+  finish_monday(tab)
+  expect monday(tab) == "★ 2 folds"
+
+  click_all(tab, ["Play again", "Fold the top row over", "Unfold"])
+  finish_monday(tab)
+  expect monday(tab) == "★ 2 folds"
+  tab.click(css(".evening"))
+  wait(1s)
+  expect tab.count(css(".week .mess-caramel")) == 6
+}
+
+test "any evening can be chosen, within the year" {
+  tab = open_tab("/")
+  tab.click(css(".evening"))
+  expect tab.is_disabled("Previous week")
+  tab.click("Next week")
+  tab.click(css(".week li:nth-child(3) a"))
+  expect tab.texts(css(".evening")) == ["Wednesday, week 2"] and tab.count(css(".week")) == 0
+  expect tab.count(css("#towel .square")) == 20
+
+  tab.visit("/?evening=358")
+  tab.click(css(".evening"))
+  expect tab.is_visible("Week 52") and tab.is_disabled("Next week")
+}
+
+test "moving to a smaller towel forgets a square that it doesn't have" {
+  tab = open_tab("/?evening=4")
+  tab.click("front F4: clean")
+  tab.click(css(".evening"))
+  tab.click(css(".week li:first-child a"))
+  expect tab.texts(css(".inspection")) == ["Point at any square to read its stains."]
+}
