@@ -1,6 +1,7 @@
 // The page's sentences about the towel and the tickets.
 import ./rules/calendar { EveningNumber, day_of, week_of }
 import ./rules/grid { Area, Fold }
+import ./rules/service { Move }
 import ./rules/ticket { Job, Ticket }
 import ./rules/towel { Mark }
 
@@ -97,4 +98,13 @@ pub fn praise(folds: Int, par: Int) -> Str {
 // As in "Friday, week 2".
 pub fn evening_name(number: EveningNumber) -> Text {
   "{day_of(number).title}, week {week_of(number)}"
+}
+
+pub fn advice_to(move: Move, bounds: Area) -> Text {
+  match move {
+    :fold(fold) => "{fold_name(fold, bounds)}."
+    :unfold => "Open your last fold."
+    :turn_over => "Turn the towel over."
+    :hand_over(_) => "Hand over the patch that I’ve marked."
+  }
 }

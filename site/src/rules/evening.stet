@@ -116,8 +116,7 @@ fn first_affordable(
   flat = shapes.filter(shape => shape.recipe.folds.is_empty())
   for wish in wishes.sorted_by(wish => sketch.can_serve(flat, wish)) {
     ways = sketch.ways(shapes, wish)
-    way = ways.min_by(way => way.after.damage() + 2 * shapes[way.shape].recipe.folds.size)
-      else continue
+    way = ways.min_by(way => way.cost(shapes)) else continue
     if way.after.damage() <= allowance { return (wish, way) }
   }
 

@@ -99,6 +99,11 @@ pub fn Sketch.wiped(self, shape: Shape, patch: Area, job: Job) -> Sketch {
 // One way to serve a ticket: a shape, by its place in a list, and a patch of it.
 pub data Way { shape: Size, patch: Area, after: Sketch }
 
+// Damage matters most, and after that the number of folds.
+pub fn Way.cost(self, shapes: [Shape]) -> Int {
+  @after.damage() + 2 * shapes[@shape].recipe.folds.size
+}
+
 // Every way that these shapes can serve the ticket.
 pub fn Sketch.ways(self, shapes: [Shape], ticket: Ticket) -> List<Way> {
   var ways = List<Way>()

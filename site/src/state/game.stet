@@ -83,9 +83,10 @@ pub fn undo() {
   if not @service.moves.is_empty() { step_to(@service.rewound(@service.moves.size - 1)) }
 }
 
-pub fn start_over() {
+// Goes back to how things stood after this many moves.
+pub fn rewind(count: Size) {
   motion.stop()
-  keep(@service.rewound(0))
+  keep(@service.rewound(count))
 }
 
 pub fn patch_at(point: Point) -> Area? {

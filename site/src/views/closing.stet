@@ -25,7 +25,7 @@ pub view Closing() {
       <Score/>
       <Stains record={@record} spotlight={edit @spotlight}/>
       <footer>
-        <button on.click={game.start_over()}>"Play again"</button>
+        <button on.click={game.rewind(0)}>"Play again"</button>
         if EveningNumber.of(game.evening.number + 1) is some(next) {
           <a class="button primary" href="?evening={next}">"On to {day_of(next).title}"</a>
         }

@@ -30,3 +30,10 @@
 
 .fold { transition: opacity 0.2s }
 .moving .fold { opacity: 0; transition: none }
+
+.hinted { color: var(--ink); background: var(--brass); animation: beckon 1.2s infinite }
+
+@keyframes beckon {
+  from { box-shadow: 0 0 0 0 var(--brass) }
+  to { box-shadow: 0 0 0 0.9rem transparent }
+}

@@ -6,6 +6,7 @@ import ../art/pose { Posed }
 import ../rules/grid { Area, Edge, Fold }
 import ../state/game
 import ../state/hand
+import ../state/hint
 import ../state/motion
 import ../words
 import ./overlay { FoldPreview, Ghost, Overlay }
@@ -61,6 +62,7 @@ pub view Stage() {
 view FoldButton(fold: Fold, at: Point) {
   <button
     class="plain fold from-{fold.edge.name}"
+    class.hinted={hint.hint is some(:make(:fold(advised))) and advised == fold}
     aria-label={words.fold_name(fold, game.bounds)}
     style.left="{at.x}%"
     style.top="{at.y}%"

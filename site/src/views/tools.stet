@@ -2,19 +2,11 @@
 import icons { Icon }
 import widgets/dialog
 import ../state/game
-import ../state/hand
-import ../words
+import ../state/hint
+import ./caption { Caption }
 
 pub view Tools() {
-  <p class="caption" role="status">
-    if game.service.is_over() {
-      <b>"That’s the last ticket. Let’s see what the towel remembers."</b>
-    } else if hand.fold is none {
-      "Drag the cloth or press an arrow to fold. Click the cloth to move the patch."
-    } else {
-      <b>{words.fold_forecast(hand.at_risk.size)}</b>
-    }
-  </p>
+  <Caption/>
   <div class="tools" inert={game.service.is_over()}>
     <button on.click={game.play(:turn_over)}>
       <Icon name={icons.flip_horizontal_2}/>"Turn over"
@@ -28,6 +20,7 @@ pub view Tools() {
     <button disabled={game.service.moves.is_empty()} on.click={game.undo()}>
       <Icon name={icons.undo_2}/>"Undo"
     </button>
+    <button id="ask-for-hint" on.click={hint.ask()}><Icon name={icons.chef_hat}/>"Hint"</button>
     <button disabled={game.service.moves.is_empty()} on.click={await ask_to_start_over()}>
       <Icon name={icons.washing_machine}/>"Start over"
     </button>
@@ -37,6 +30,6 @@ pub view Tools() {
 fn ask_to_start_over() {
   detail = "This evening’s moves will be lost. The tickets stay the same."
   if await dialog.confirm("Start over with a fresh towel?", detail: detail, accept: "Fresh towel") {
-    game.start_over()
+    game.rewind(0)
   }
 }

@@ -1,0 +1,83 @@
+// Looks for a way to finish the evening from wherever the player has got to.
+import ./evening { Evening }
+import ./service { Move, Service, replay }
+import ./shape { Shape }
+import ./sketch { Sketch, Way }
+import ./ticket { Ticket }
+
+// A search that passes over the shapes this many times gives up, so that the page doesn't hang.
+const most_passes = 150
+
+// Only this many of the least wasteful ways to serve each ticket are followed up.
+const most_branches = 6
+
+// A whole evening's moves that begin with the player's. It's none if the search finds no way,
+// though there may still be one.
+pub fn finish(evening: Evening, service: Service, shapes: [Shape]) -> List<Move>? {
+  claim if result is some(route) {
+    route.starts_with(service.moves) and replay(evening.cloth, evening.tickets, route).is_over()
+  }
+
+  route = if evening.route.starts_with(service.moves) {
+    evening.route
+  } else {
+    try search(service, shapes)
+  }
+
+  // The search only works on a sketch, so the real towel has the last word.
+  is_sound =
+    route.starts_with(service.moves) and replay(evening.cloth, evening.tickets, route).is_over()
+  if is_sound { route } else { none }
+}
+
+fn search(service: Service, shapes: [Shape]) -> List<Move>? {
+  var passes = 0, played = copy service
+  ways = try ways_through(
+    Sketch.of(service.towel),
+    service.tickets[service.served..],
+    shapes,
+    edit passes,
+  )
+  for way in ways {
+    for move in shapes[way.shape].recipe.moves_from(played.towel) + [:hand_over(way.patch)] {
+      _ = played.play(move)
+    }
+  }
+
+  played.moves
+}
+
+// A way to serve each of these tickets in turn.
+fn ways_through(
+  sketch: Sketch,
+  tickets: [Ticket],
+  shapes: [Shape],
+  edit passes: Int,
+) -> List<Way>? {
+  ticket = tickets.first() else return []
+  if passes >= most_passes { return none }
+  passes += 1
+
+  // Stains never come off, so a ticket that can't be served now can't be served later.
+  if not tickets.all(later => sketch.can_serve(shapes, later)) { return none }
+  var tried = Set<Sketch>()
+  for way in sketch.ways(shapes, ticket).sorted_by(way => way.cost(shapes)) {
+    if tried.size == most_branches { break }
+    if not tried.add(way.after) { continue }
+    if ways_through(way.after, tickets[1..], shapes, edit passes) is some(rest) {
+      return [way] + rest
+    }
+  }
+
+  none
+}
+
+// The places to try from, as counts of moves: now, and then the start of each ticket, latest first.
+pub fn fallbacks(service: Service) -> List<Size> {
+  var counts: List<Size> = [service.moves.size]
+  for count in reverse 0..service.moves.size {
+    if count == 0 or service.moves[count - 1] is :hand_over(_) { counts.push(count) }
+  }
+
+  counts
+}

@@ -1,0 +1,39 @@
+import ./calendar { day_of }
+import ./evening { Evening }
+import ./grid { Area, Fold, Spot }
+import ./service { Move, replay }
+import ./shape { shapes_of }
+
+test "a way through is found from the start of every ticket on the chef's route" {
+  set_time_limit(2m)
+  number = each(1..=14)
+  evening = Evening(number)
+  shapes = shapes_of(evening.cloth, day_of(number).most_folds)
+  whole = replay(evening.cloth, evening.tickets, evening.route)
+  for count in fallbacks(whole)[1..] {
+    // Turning the towel twice takes the player off the chef's route, so there has to be a search.
+    moves = evening.route[..count] + [:turn_over, :turn_over]
+    expect finish(evening, replay(evening.cloth, evening.tickets, moves), shapes) is not none
+  }
+}
+
+test "no way is offered from a dead end, and the places to go back to are the tickets' starts" {
+  evening = Evening(1)
+  corner = Area.at(Spot { x: 0, y: 0 }, 2, 2)
+  moves: List<Move> = [
+    :hand_over(corner),
+    :fold(Fold { edge: :right, line: 2 }),
+    :hand_over(corner),
+    :unfold,
+    :fold(Fold { edge: :top, line: 2 }),
+    :unfold,
+    :turn_over,
+    :fold(Fold { edge: :top, line: 2 }),
+  ]
+  service = replay(evening.cloth, evening.tickets, moves)
+
+  // The last two tickets need six faces each.
+  expect service.towel.clean_faces() == 8
+  expect finish(evening, service, shapes_of(evening.cloth, 2)) is none
+  expect fallbacks(service) == [8, 3, 1, 0]
+}

@@ -1,0 +1,67 @@
+// The chef's advice. A hint is for one position, and goes away at the next move.
+import ../rules/advice
+import ../rules/calendar { day_of }
+import ../rules/service { Move }
+import ../rules/shape { shapes_of }
+import ./game
+
+// `go_back` has the number of moves to keep, and the ticket that will then be up.
+pub type Hint = make(Move) | go_back(moves: Size, ticket: Size)
+
+pub var hint: Hint? = none
+
+pub live is_thinking = ask.running
+
+// The last way through that was found. Later hints keep to it, so they don't contradict each other.
+data Plan { evening: Int, route: List<Move> }
+
+var plan: Plan? = none
+
+task forget {
+  restart on game.service
+
+  ask.stop()
+  @hint = none
+}
+
+pub action ask() {
+  skip if running
+
+  if game.service.is_over() or follow_plan() { return }
+
+  // Each search holds up the page for a moment, so let it draw in between.
+  await sleep(50ms)
+  evening = game.evening
+  shapes = shapes_of(evening.cloth, max(day_of(evening.number).most_folds, 2))
+  for count in advice.fallbacks(game.service) {
+    await sleep(20ms)
+    earlier = game.service.rewound(count)
+    route = advice.finish(evening, earlier, shapes) else continue
+    @plan = Plan { evening: evening.number, route }
+    if not follow_plan() { @hint = :go_back(count, earlier.served) }
+    return
+  }
+}
+
+// Shows the plan's next move, if the player is on its route.
+fn follow_plan() -> Bool {
+  known = @plan else return false
+  if known.evening != game.evening.number or not known.route.starts_with(game.service.moves) {
+    return false
+  }
+
+  move = known.route[game.service.moves.size]
+  if move is :hand_over(patch) { game.pick(patch) }
+  @hint = :make(move)
+  true
+}
+
+pub fn accept() {
+  shown = @hint else return
+  match shown {
+    :make(move) => game.play(move)
+    :go_back(moves, _) => game.rewind(moves)
+  }
+
+  @hint = none
+}

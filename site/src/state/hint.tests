@@ -1,0 +1,51 @@
+import test_tabs { css, open_tab, wait }
+import ../helpers { click_all, drawn_patch, play_to_last_ticket }
+
+with test_tabs
+
+test "following the hints gets through the evening, even from a careless start" {
+  set_time_limit(3m)
+  tab = open_tab("/?evening={each(1, 3, 5)}")
+  tab.set_frame_rate(4)
+  tab.click(css(".order .primary"))
+  click_all(tab, ["Fold the top row over", "Fold the left 2 columns over"])
+  for _ in 0..60 {
+    if tab.count(css(".order")) == 0 { break }
+    click_all(tab, ["Hint"])
+    tab.click(css(".advice button"))
+  }
+
+  wait(10s)
+  expect tab.is_visible("Closing time")
+}
+
+test "a hint marks its patch or its arrow, and goes at the next move" {
+  tab = open_tab("/")
+  tab.press_in(css("#towel"), "right")
+  click_all(tab, ["Hint"])
+  expect tab.is_visible("Hand over the patch that I’ve marked.")
+    and drawn_patch(tab) == [0, 0, 2, 2]
+  click_all(tab, ["Do it", "Turn over", "Hint"])
+  expect tab.is_visible("Fold the left 2 columns over.")
+  expect tab.attribute(css(".hinted"), "aria-label") == "Fold the left 2 columns over"
+  click_all(tab, ["Undo"])
+  expect tab.count(css(".advice")) == 0 and tab.count(css(".hinted")) == 0
+}
+
+test "at a dead end, the chef offers the latest ticket that can still be got through" {
+  tab = open_tab("/")
+  play_to_last_ticket(tab)
+  click_all(tab, ["Unfold", "Turn over", "Fold the top 2 rows over", "Hint"])
+  expect tab.texts(css(".chart .clean")) == ["4 of 32 clean"]
+  expect tab.is_visible("I can’t see a way to finish from here.")
+  tab.click("Back to ticket 4")
+  expect tab.count(css(".stamp")) == 3 and tab.texts(css(".score b")) == ["1 fold"]
+}
+
+test "a move that's made while the chef is thinking cancels the hint" {
+  tab = open_tab("/")
+  tab.click("Hint")
+  expect tab.is_visible("The chef is having a look…")
+  click_all(tab, ["Turn over"])
+  expect tab.count(css(".advice")) == 0
+}
