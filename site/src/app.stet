@@ -2,6 +2,7 @@
 import site
 import widgets/dialog
 import ./art/linen { Patterns }
+import ./state/commands
 import ./state/game
 import ./state/motion
 import ./views/chart { Chart }
@@ -15,7 +16,7 @@ import ./views/top_bar { TopBar }
 const config = site.Config { base: "./" }
 
 view Page() {
-  <div class="kitchen dark">
+  <div class="kitchen dark" on.keydown={commands.hear(event)}>
     <Patterns/>
     <dialog.ConfirmDialog/>
     <header class="wall"><TopBar/><Rail/></header>

@@ -194,3 +194,22 @@ test "a fold and a wipe each say beforehand which clean faces they'll stain" {
   expect tab.count(css(".drop")) == 4
     and tab.count(css(".drop[transform='translate(150 350)']")) == 1
 }
+
+test "the keys that the help lists do what it says, and rest while it's open" {
+  tab = open_tab("/")
+  tab.click("How to play")
+  tab.press("s")
+  tab.click("Yes, chef")
+  expect tab.count(css(".stamp")) == 0
+
+  for key in ["s", "t"] { tab.press(key) }
+  tab.click("Fold the left 2 columns over")
+  for key in ["s", "u", "r"] { tab.press(key) }
+  wait(1s)
+  expect tab.count(css(".stamp")) == 2 and drawn_patch(tab) == [-4, 0, 2, 3]
+  tab.press("z")
+  expect not tab.is_disabled("Unfold")
+  tab.press("h")
+  wait(1s)
+  expect tab.is_visible("Open your last fold.")
+}

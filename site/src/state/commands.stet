@@ -1,0 +1,34 @@
+// The keyboard's shortcuts.
+import widgets/shortcuts { Command }
+import ./game
+import ./hint
+
+pub type Action = turn_over | unfold | rotate_patch | hand_over | undo | hint
+
+pub const all: List<Command<Action>> = [
+  Command { id: :turn_over, label: "Turn over", keys: "t" },
+  Command { id: :unfold, label: "Unfold", keys: "u" },
+  Command { id: :rotate_patch, label: "Rotate the patch", keys: "r" },
+  Command { id: :hand_over, label: "Hand it over", keys: "s" },
+  Command { id: :undo, label: "Undo", keys: "z" },
+  Command { id: :undo, label: "Undo", keys: "mod+z" },
+  Command { id: :hint, label: "Hint", keys: "h" },
+]
+
+var listener = shortcuts.Listener()
+
+pub fn hear(key: KeyEvent) {
+  if game.service.is_over() { return }
+  chosen = @listener.press(key, all) else return
+
+  // A key that's held down would hand the towel to one cook after another.
+  if key.repeat and chosen != :undo { return }
+  match chosen {
+    :turn_over => game.play(:turn_over)
+    :unfold => game.play(:unfold)
+    :rotate_patch => game.pick(game.rotated_patch)
+    :hand_over => game.hand_over()
+    :undo => game.undo()
+    :hint => hint.ask()
+  }
+}
