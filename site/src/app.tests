@@ -213,3 +213,15 @@ test "the keys that the help lists do what it says, and rest while it's open" {
   wait(1s)
   expect tab.is_visible("Open your last fold.")
 }
+
+test "the page says when too little clean cloth is left for the tickets" {
+  tab = open_tab("/")
+  click_all(tab, ["Hand it to Wen", "Fold the right 2 columns over", "Hand it to Bashir", "Unfold"])
+  click_all(tab, ["Fold the top 2 rows over"])
+  expect tab.texts(css(".chart .clean")) == ["12 of 32 clean"]
+  expect not tab.has_text(css(".caption"), "the cooks need")
+  click_all(tab, ["Unfold", "Turn over", "Fold the top 2 rows over"])
+  expect tab.is_visible(
+    "The towel has 8 clean faces, and the cooks need 12. Undo, or ask for a hint."
+  )
+}

@@ -108,3 +108,7 @@ pub fn advice_to(move: Move, bounds: Area) -> Text {
     :hand_over(_) => "Hand over the patch that I’ve marked."
   }
 }
+
+pub fn shortage(clean: Int, needed: Int) -> Text {
+  "The towel has {clean_faces(clean)}, and the cooks need {needed}. Undo, or ask for a hint."
+}

@@ -119,3 +119,6 @@ pub fn Service.spoiled_by(self, move: Move) -> List<Face> {
   after = @towel_after(move) else return []
   @towel.cloth.faces().filter(face => @towel.is_clean(face) and not after.is_clean(face))
 }
+
+// Each ticket uses up at least as many clean faces as its patch has squares.
+pub fn Service.faces_needed(self) -> Int { @tickets[@served..].sum(ticket => ticket.width * ticket.height) }

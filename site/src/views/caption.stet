@@ -5,6 +5,9 @@ import ../state/hint { Hint }
 import ../words
 
 pub view Caption() {
+  live clean = game.service.towel.clean_faces()
+  live needed = game.service.faces_needed()
+
   <div class="caption" role="status">
     if game.service.is_over() {
       <b>"That’s the last ticket. Let’s see what the towel remembers."</b>
@@ -14,6 +17,8 @@ pub view Caption() {
       <b>"The chef is having a look…"</b>
     } else if hand.fold is not none {
       <b>{words.fold_forecast(hand.at_risk.size)}</b>
+    } else if @clean < @needed {
+      <b>{words.shortage(@clean, @needed)}</b>
     } else {
       "Drag the cloth or press an arrow to fold. Click the cloth to move the patch."
     }
