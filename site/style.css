@@ -34,7 +34,8 @@ h1 { margin: 0; font-size: 1.7rem; font-weight: 600; font-style: italic; letter-
 /* Walnut planks under a lamp. */
 .counter {
   display: grid;
-  grid-template: "order bench chart" 1fr / 17rem minmax(0, 1fr) 17rem;
+  grid-template: "order bench chart" 1fr / var(--card) minmax(0, 1fr) var(--card);
+  --card: clamp(15.5rem, 22vw, 19rem);
   gap: 1.25rem;
   padding: 1rem 1.5rem;
   overflow: clip;
@@ -44,7 +45,7 @@ h1 { margin: 0; font-size: 1.7rem; font-weight: 600; font-style: italic; letter-
     #4b3020;
 }
 
-.bench { grid-area: bench; display: grid; grid-template: minmax(22rem, 1fr) / minmax(0, 1fr); gap: 0.5rem }
+.bench { grid-area: bench; display: grid; grid-template: minmax(16rem, 1fr) / minmax(0, 1fr); gap: 0.5rem }
 
 .paper {
   align-self: center;
@@ -58,3 +59,21 @@ h1 { margin: 0; font-size: 1.7rem; font-weight: 600; font-style: italic; letter-
 .kitchen .primary { min-height: 2.75rem; font-size: 1rem; font-weight: 700; color: var(--ink); background: var(--brass) }
 .kitchen .primary:hover { background: #f7cd78 }
 .kitchen .primary:disabled { opacity: 1; color: var(--faded-ink); background: #e6dfcf }
+
+.kitchen button:not(.primary, .plain, .ghost, .segmented *) { box-shadow: inset 0 0 0 1px rgb(255 235 200 / 0.14) }
+
+@media (max-width: 62rem) {
+  .counter { grid-template: "bench bench" minmax(min(34rem, 90dvh), 1fr) "order chart" / 1fr 1fr }
+  .counter .paper { align-self: start }
+}
+
+@media (max-width: 40rem) {
+  h1 { font-size: 1.35rem }
+  .wall { padding: 0.5rem 0.5rem 0 }
+  .counter { grid-template: "bench" "order" "chart" / minmax(0, 1fr); align-content: start; gap: 0.6rem; padding: 0.25rem 0.5rem 1rem }
+  .bench { grid-template-rows: min(84vw, 22rem); gap: 0.25rem }
+}
+
+@media (prefers-reduced-motion: reduce) {
+  .kitchen * { animation: none !important }
+}

@@ -225,3 +225,13 @@ test "the page says when too little clean cloth is left for the tickets" {
     "The towel has 8 clean faces, and the cooks need 12. Undo, or ask for a hint."
   )
 }
+
+test "the busiest evening fits a phone, a tablet and a laptop" {
+  tab = open_tab("/?evening=7")
+  for (width, height) in [(360, 740), (768, 1024), (1024, 768)] {
+    tab.resize(width, height)
+    expect not tab.overflows_horizontally(css("html"))
+      and not tab.overflows_horizontally(css("main"))
+    expect tab.bounding_box(css("#towel")).width > 300.0
+  }
+}

@@ -60,3 +60,14 @@ li { display: flex; align-items: center; gap: 0.3rem }
 .inspection p { margin: 0; color: var(--faded-ink) }
 h3 { margin: 0 0 0.1rem; font-size: 0.85rem }
 h3::first-letter { text-transform: uppercase }
+
+@media (max-width: 40rem) {
+  .maps { gap: 0.3rem 0.4rem }
+  .map { --cell: min(2rem, (50vw - 4.2rem) / var(--columns)) }
+}
+
+/* Beside the towel, the chart has to fit the window's height. */
+@media (width > 62rem) {
+  .map { --cell: clamp(1.25rem, (100dvh - 28rem) / 10, min(2rem, 2.4vw)) }
+  .maps { flex-direction: column; align-items: center }
+}

@@ -57,3 +57,14 @@ figure { isolation: isolate }
 .controls { display: flex; flex-wrap: wrap; justify-content: center; align-items: center; gap: 0.75rem 1rem }
 .controls input { width: 12rem }
 .moment { width: 6.5rem; font-size: 0.9rem }
+
+@media (max-width: 62rem) {
+  .closing { grid-template-columns: minmax(0, 1fr); align-content: start }
+  .drying { order: -1 }
+  .bill { justify-self: center; width: min(100%, 26rem) }
+}
+
+@media (max-width: 40rem) {
+  .closing { padding: 1rem 0.5rem }
+  .line { gap: 0.4rem }
+}

@@ -11,7 +11,7 @@ pub view Rail() {
     restart on game.service.served, game.evening.number
 
     await next_draw()
-    Window.scroll("rail", max(game.service.served - 1, 0) * slip_pitch, 0)
+    Window.scroll("rail", game.service.served * slip_pitch, 0)
   }
 
   <ol id="rail" aria-label="Tickets" tabindex="0">

@@ -12,6 +12,7 @@ pub view TopBar() {
 
   <div class="bar">
     <h1>"The Last Clean Towel"</h1>
+    <p class="tagline">"Three cooks, one towel. Find each of them a clean patch."</p>
     <p class="score">
       <b>{count_folds(game.service.moves).with_noun("fold", "folds")}</b>
       " · the chef took {game.evening.par()}"
