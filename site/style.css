@@ -77,3 +77,8 @@ h1 { margin: 0; font-size: 1.7rem; font-weight: 600; font-style: italic; letter-
 @media (prefers-reduced-motion: reduce) {
   .kitchen * { animation: none !important }
 }
+
+/* A fresh stain seeps in. */
+@starting-style {
+  .just-served:not(.moving) .blot { opacity: 0 }
+}

@@ -33,7 +33,7 @@ pub table plea(job: Job) -> Str {
   :pot     => "It’s boiling over, and the handles are hot!"
   :skillet => "Iron skillet, straight off the flame. Make it thick."
   :tin     => "Roast coming out. Behind you! Hot, and dripping."
-  :board   => "The lamb has rested all over my board."
+  :board   => "The lamb is carved, and the mint sauce is everywhere."
   :coulis  => "The piping bag burst. Don’t look at the ceiling."
   :dusting => "Cocoa to the elbows, and meringues to plate."
   :sugar   => "This sugar has about nine seconds left."

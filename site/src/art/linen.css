@@ -26,5 +26,5 @@
 .mess-scorch .grain { fill: url(#grain-scorch) }
 .mess-cocoa .grain { fill: url(#grain-cocoa) }
 
-.blot { transition: opacity 0.3s }
+.blot { transition: opacity 0.45s }
 .faded { opacity: 0.08 }

@@ -14,10 +14,13 @@ data Station { point: Point, heading: Point, inward: Point }
 pub fn splash_of(stain: Stain) -> Splash {
   patch = stain.patch
   var rng = random.new(1000 * stain.ticket + 50 * Int(stain.mess) + 7 * patch.left + patch.top)
-  deepest_pool = 5.0 + 16.0 * F64(min(patch.width(), patch.height()))
+
+  // A strip that's one square wide has less room for bays.
+  is_strip = min(patch.width(), patch.height()) == 1
+  (deepest_bay, deepest_pool) = if is_strip { (26.0, 22.0) } else { (38.0, 40.0) }
   var shore = List<Point>(), pool = List<Point>(), drops = "", glints = ""
   for station in stations_round(100.0 * F64(patch.width()), 100.0 * F64(patch.height())) {
-    depth = between(edit rng, 12.0, 36.0)
+    depth = between(edit rng, 12.0, deepest_bay)
     if depth > 18.0 and rng.chance(0.7) {
       shore += finger(station, depth + 6.0, edit rng)
     } else {

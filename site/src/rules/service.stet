@@ -121,4 +121,6 @@ pub fn Service.spoiled_by(self, move: Move) -> List<Face> {
 }
 
 // Each ticket uses up at least as many clean faces as its patch has squares.
-pub fn Service.faces_needed(self) -> Int { @tickets[@served..].sum(ticket => ticket.width * ticket.height) }
+pub fn Service.faces_needed(self) -> Int {
+  @tickets[@served..].sum(ticket => ticket.width * ticket.height)
+}

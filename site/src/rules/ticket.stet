@@ -8,16 +8,17 @@ pub table Cook | title: Str | station: Str {
 }
 
 // A wet mess stays wet until closing time, and so does every print of it. A dry one never prints.
-pub table Mess | title: Str  | is_wet: Bool | color: Literal {
-  tomato       | "tomato"    | true         | "#d9361c"
-  pesto        | "pesto"     | true         | "#4f8f1f"
-  wine         | "red wine"  | true         | "#921746"
-  curry        | "curry"     | true         | "#e5a800"
-  gravy        | "gravy"     | true         | "#874d1e"
-  blueberry    | "blueberry" | true         | "#4a3aa8"
-  caramel      | "caramel"   | true         | "#ea7412"
-  scorch       | "scorch"    | false        | "#2e2622"
-  cocoa        | "cocoa"     | false        | "#6d4034"
+pub table Mess | title: Str   | is_wet: Bool | color: Literal {
+  tomato       | "tomato"     | true         | "#d9361c"
+  pesto        | "pesto"      | true         | "#4f8f1f"
+  wine         | "red wine"   | true         | "#921746"
+  curry        | "curry"      | true         | "#e5a800"
+  gravy        | "gravy"      | true         | "#874d1e"
+  mint         | "mint sauce" | true         | "#12998a"
+  blueberry    | "blueberry"  | true         | "#4a3aa8"
+  caramel      | "caramel"    | true         | "#ea7412"
+  scorch       | "scorch"     | false        | "#2e2622"
+  cocoa        | "cocoa"      | false        | "#6d4034"
 }
 
 // `soak` is the number of layers that the mess goes right through.
@@ -28,7 +29,7 @@ pub table Job | cook: Cook | title: Str       | mess: Mess | soak: Int | is_hot:
   pot         | :odile     | "Boiling pot"    | :curry     | 1         | true
   skillet     | :bashir    | "Iron skillet"   | :scorch    | 0         | true
   tin         | :bashir    | "Roasting tin"   | :gravy     | 0         | true
-  board       | :bashir    | "Carving board"  | :gravy     | 1         | false
+  board       | :bashir    | "Carving board"  | :mint      | 1         | false
   coulis      | :wen       | "Burst berries"  | :blueberry | 0         | false
   dusting     | :wen       | "Dusty hands"    | :cocoa     | 0         | false
   sugar       | :wen       | "Sugar pan"      | :caramel   | 0         | true

@@ -20,7 +20,7 @@ pub view Caption() {
     } else if @clean < @needed {
       <b>{words.shortage(@clean, @needed)}</b>
     } else {
-      "Drag the cloth or press an arrow to fold. Click to move the patch."
+      "Drag the cloth or click an arrow to fold. Click a square to move the patch."
     }
   </div>
 }

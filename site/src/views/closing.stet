@@ -86,7 +86,7 @@ view Stains(record: Record, edit spotlight: Size?) {
           on.click={@spotlight = if @spotlight == index { none } else { index }}
         >
           <i style.background-color={ticket.job.mess.color}></i>
-          <span>"{ticket.job.cook.title}’s {ticket.job.mess.title}"</span>
+          <span>"{index + 1}. {ticket.job.cook.title}’s {ticket.job.mess.title}"</span>
           <small>{record.reach_of(index).with_noun("face", "faces")}</small>
         </button>
       </li>

@@ -23,7 +23,7 @@ pub view HelpDialog(on.close) {
         "Each ticket needs a clean patch on top of the towel, either way round. The cook leaves a stain on it."
       </Lesson>
       <Lesson towel={scorched} title="Fold for a fresh face">
-        "Drag the cloth, or press an arrow, to fold along the grid. A hot pan needs several layers under its whole patch."
+        "Drag the cloth, or click an arrow, to fold along the grid. A hot pan needs several layers under its whole patch."
       </Lesson>
       <Lesson towel={scorched.laid_flat()} title="Mind what touches">
         "Wet sauce prints on any cloth that’s pressed against it, and its prints are wet too. Some sauces also soak through. Dry marks stay put."

@@ -29,6 +29,7 @@ li {
 li[aria-current] { background: #fffdf6; box-shadow: inset 0 4px var(--brass) }
 .served { background: #a9ab98 }
 .served > div { opacity: 0.75 }
+.served .need > div { opacity: 0 }
 
 .who { display: flex; align-items: center; gap: 0.35rem; font-family: var(--font-ticket) }
 .face { width: 1.4rem }

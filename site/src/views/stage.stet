@@ -20,6 +20,7 @@ pub view Stage() {
       id="stage"
       tabindex="-1"
       class.moving={motion.pose is not none}
+      class.just-served={game.service.moves.last() is some(:hand_over(_))}
       style.--ratio={@camera.width / @camera.height}
     >
       <svg

@@ -9,7 +9,7 @@ pub view Tools() {
   <Caption/>
   <div class="tools" inert={game.service.is_over()}>
     <button on.click={game.play(:turn_over)}>
-      <Icon name={icons.flip_horizontal_2}/>"Turn over"
+      <Icon name={icons.rotate_3d}/>"Turn over"
     </button>
     <button disabled={game.service.towel.creases.is_empty()} on.click={game.play(:unfold)}>
       <Icon name={icons.unfold_horizontal}/>"Unfold"

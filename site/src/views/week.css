@@ -27,3 +27,9 @@ a:hover, a[aria-current] { background-color: rgb(255 255 255 / 0.09) }
 .unplayed { filter: brightness(0.8) }
 small { color: #c9d8cf }
 .star { color: var(--brass) }
+
+@media (max-width: 40rem) {
+  .weeks { order: 1; flex-basis: 100%; justify-content: center }
+  li { flex-basis: 50% }
+  .towel { width: calc(var(--columns) * 1.25rem) }
+}
