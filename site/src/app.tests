@@ -1,4 +1,4 @@
-import test_tabs { css, open_tab, wait }
+import test_tabs { css, open_blank_tab, open_tab, wait }
 import ./helpers {
   cells, click_all, click_towel, drawn_patch, faces_on_top, point_on_towel, pull, verdict,
 }
@@ -234,4 +234,26 @@ test "the busiest evening fits a phone, a tablet and a laptop" {
       and not tab.overflows_horizontally(css("main"))
     expect tab.bounding_box(css("#towel")).width > 300.0
   }
+}
+
+test "a finger can fold, and a second finger doesn't disturb it" {
+  tab = open_blank_tab()
+  tab.add_touch_screen()
+  tab.visit("/")
+  tab.finger_down(css("#towel"), 50.0, 150.0)
+  tab.finger_move(css("#towel"), 340.0, 150.0)
+  tab.finger_down(css("#towel"), 350.0, 350.0, finger: 2)
+  tab.finger_move(css("#towel"), 350.0, 50.0, finger: 2)
+  tab.finger_up(finger: 2)
+  tab.finger_up()
+  wait(1s)
+  expect faces_on_top(tab).join(" ")
+    == "back A1 back A2 back A3 back A4 back B1 back B2 back B3 back B4"
+}
+
+test "nothing that's clicked at random breaks the page" {
+  set_time_limit(3m)
+  tab = open_tab("/?evening={each(1, 3)}")
+  tab.set_frame_rate(4)
+  tab.run_random_steps(60)
 }

@@ -105,6 +105,13 @@ fn land(place: Place, fold: Fold, highest: Int) -> Place {
 pub fn Lay.turned_over(self) -> Lay {
   claim result.places.size == @places.size
 
+  // Squares that shared a spot still do, in the opposite order and with their other sides up.
+  claim every a, one in @places {
+    result.places[a].up != one.up and every b, other in @places {
+      result.places[a].is_under(result.places[b]) == other.is_under(one)
+    }
+  }
+
   Lay { places: @places.map(turn) }
 }
 

@@ -79,6 +79,18 @@ pub fn Service.play(edit self, move: Move) -> Bool {
 
   claim @served == old @served + (if result and move is :hand_over(_) { 1 } else { 0 })
 
+  // No move ever takes a stain off.
+  claim every face: Face {
+    if (old @towel).has_face(face) { (old @towel).marks(face).is_prefix_of(@towel.marks(face)) }
+  }
+
+  // The stain that's left is the one on the ticket, on the patch that was handed over.
+  claim if result and move is :hand_over(patch) {
+    job = @tickets[old @served].job
+    @towel
+      == (old @towel).wiped(Wipe { ticket: old @served, mess: job.mess, patch, soak: job.soak })
+  }
+
   @towel = @towel_after(move) else return false
   @moves.push(move)
   if move is :hand_over(_) { @served += 1 }

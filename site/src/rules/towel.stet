@@ -213,3 +213,17 @@ fn Wipe.cause_at(self, layers_over: Size, is_up: Bool) -> Cause? {
   if layers_over == @soak and is_up and @mess.is_wet { return :printed }
   none
 }
+
+// A fold never costs the player a clean face that ends up outside, or against clean cloth.
+pub proof fn folding_spares_untouched_faces(towel: Towel, fold: Fold, face: Face) {
+  require towel.has_face(face) and towel.is_clean(face)
+
+  spec after = towel.folded(fold)
+  claim if every other: Face {
+    not after.lay.are_pressed(face, other) or towel.is_clean(other)
+  } {
+    after.is_clean(face)
+  }
+
+  if after.marks(face).first() is some(mark) { prove has_stain(after.marks(face), mark.stain) }
+}

@@ -62,3 +62,15 @@ test "the game goes on when nothing can be saved" {
   click_all(tab, ["Hand it to Wen", "Fold the right 2 columns over", "Hand it to Bashir"])
   expect tab.count(css(".stamp")) == 2
 }
+
+test "two tabs on different evenings don't overwrite each other's games" {
+  (monday, tuesday) = (open_tab("/?evening=1"), open_tab("/?evening=2"))
+  monday.click("Hand it to Wen")
+  tuesday.click("Fold the top row over")
+  monday.click("Turn over")
+  tuesday.click("Fold the left column over")
+  monday.reload()
+  tuesday.reload()
+  expect monday.count(css(".stamp")) == 1 and monday.count(css("#towel .back")) == 16
+  expect tuesday.texts(css(".score b")) == ["2 folds"]
+}
