@@ -257,3 +257,12 @@ test "nothing that's clicked at random breaks the page" {
   tab.set_frame_rate(4)
   tab.run_random_steps(60)
 }
+
+test "a double click makes one fold" {
+  tab = open_tab("/")
+  box = tab.bounding_box("Fold the left 2 columns over")
+  tab.double_click("Fold the left 2 columns over")
+  wait(1s)
+  expect tab.bounding_box("Fold the left column over").x == box.x
+  expect tab.texts(css(".score b")) == ["1 fold"]
+}

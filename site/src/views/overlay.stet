@@ -12,7 +12,8 @@ pub view Overlay(ticket: Ticket) {
   for spot in game.bounds.spots() key (spot.x, spot.y) {
     layers = @towel.lay.layers_at(spot)
     <g transform={center_of(spot)}>
-      if game.patch is some(patch) and patch.has(spot) and patches.is_unfit(@towel, spot, ticket) {
+      is_offered = hand.fold is none and game.patch is some(patch) and patch.has(spot)
+      if is_offered and patches.is_unfit(@towel, spot, ticket) {
         <path class="cross" d="M-9 -9l18 18M9 -9l-18 18"/>
       }
       if layers > 1 {

@@ -46,11 +46,8 @@ pub view Stage() {
         } else {
           <Sheet towel={game.service.towel} area={game.bounds}/>
           if hand.ghost is some(area) { <Ghost area={area}/> }
-          if hand.fold is some(fold) {
-            <FoldPreview fold={fold}/>
-          } else if game.service.ticket() is some(ticket) {
-            <Overlay ticket={ticket}/>
-          }
+          if game.service.ticket() is some(ticket) { <Overlay ticket={ticket}/> }
+          if hand.fold is some(fold) { <FoldPreview fold={fold}/> }
         }
       </svg>
       for fold in game.bounds.folds() key (fold.edge, fold.line) {
@@ -60,6 +57,8 @@ pub view Stage() {
   </div>
 }
 
+// A fold often brings another button under the pointer. So a button previews its fold only when the
+// pointer moves, and it ignores the second click of a double click.
 view FoldButton(fold: Fold, at: Point) {
   <button
     class="plain fold from-{fold.edge.name}"
@@ -67,11 +66,11 @@ view FoldButton(fold: Fold, at: Point) {
     aria-label={words.fold_name(fold, game.bounds)}
     style.left="{at.x}%"
     style.top="{at.y}%"
-    on.pointerenter={hand.eye(fold)}
+    on.pointermove={hand.eye(fold)}
     on.pointerleave={hand.eye(none)}
     on.focus={hand.eye(fold)}
     on.blur={hand.eye(none)}
-    on.click={game.play(:fold(fold))}
+    on.click={if event.click_count < 2 { game.play(:fold(fold)) }}
   >
     <Icon name={icons.redo}/>
   </button>
