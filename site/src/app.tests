@@ -266,3 +266,40 @@ test "a double click makes one fold" {
   expect tab.bounding_box("Fold the left column over").x == box.x
   expect tab.texts(css(".score b")) == ["1 fold"]
 }
+
+test "a print across a level crease is drawn upside down" {
+  tab = open_tab("/")
+  click_all(tab, ["Hand it to Wen", "Fold the bottom 2 rows over", "Unfold"])
+  expect tab.attribute(css("#towel [data-face='front A4'] .blot"), "transform") == "scale(1 -1)"
+}
+
+test "the order says whose turn it is, and the towel says which squares are thick enough" {
+  tab = open_tab("/")
+  click_all(tab, ["Hand it to Wen", "Turn over", "Fold the left column over"])
+  expect tab.texts(css(".order hgroup p")) == ["Ticket 2 of 4, the range"]
+  expect tab.texts(css(".leaves"))
+    == ["Leaves gravy, which is wet and prints on whatever it touches."]
+  expect tab.count(css(".layers")) == 4 and tab.count(css(".layers.thin")) == 0
+}
+
+test "each arrow stands at the end of the line that it folds along" {
+  tab = open_tab("/")
+  square = tab.bounding_box(css("#towel [data-face='front B2'] .ground"))
+  for label in ["Fold the left column over", "Fold the right 3 columns over"] {
+    arrow = tab.bounding_box(label)
+    expect (arrow.x + arrow.width / 2.0 - square.x).abs() < 1.0
+  }
+
+  for label in ["Fold the top row over", "Fold the bottom 3 rows over"] {
+    arrow = tab.bounding_box(label)
+    expect (arrow.y + arrow.height / 2.0 - square.y).abs() < 1.0
+  }
+}
+
+test "a fold that has been turned face down opens from beneath the towel" {
+  tab = open_tab("/")
+  click_all(tab, ["Fold the left column over", "Turn over"])
+  tab.click("Unfold")
+  wait(100ms)
+  expect tab.count(css("#towel > .flap:first-child")) == 1
+}

@@ -22,18 +22,18 @@ pub table Mess | title: Str   | is_wet: Bool | color: Literal {
 }
 
 // `soak` is the number of layers that the mess goes right through.
-pub table Job | cook: Cook | title: Str       | mess: Mess | soak: Int | is_hot: Bool {
-  ladle       | :odile     | "Dripping ladle" | :tomato    | 1         | false
-  rim         | :odile     | "Plate rim"      | :pesto     | 0         | false
-  glass       | :odile     | "Spilled glass"  | :wine      | 2         | false
-  pot         | :odile     | "Boiling pot"    | :curry     | 1         | true
-  skillet     | :bashir    | "Iron skillet"   | :scorch    | 0         | true
-  tin         | :bashir    | "Roasting tin"   | :gravy     | 0         | true
-  board       | :bashir    | "Carving board"  | :mint      | 1         | false
-  coulis      | :wen       | "Burst berries"  | :blueberry | 0         | false
-  dusting     | :wen       | "Dusty hands"    | :cocoa     | 0         | false
-  sugar       | :wen       | "Sugar pan"      | :caramel   | 0         | true
-  tray        | :wen       | "Oven tray"      | :scorch    | 0         | true
+pub table Job | cook: Cook | mess: Mess | soak: Int | is_hot: Bool {
+  ladle       | :odile     | :tomato    | 1         | false
+  rim         | :odile     | :pesto     | 0         | false
+  glass       | :odile     | :wine      | 2         | false
+  pot         | :odile     | :curry     | 1         | true
+  skillet     | :bashir    | :scorch    | 0         | true
+  tin         | :bashir    | :gravy     | 0         | true
+  board       | :bashir    | :mint      | 1         | false
+  coulis      | :wen       | :blueberry | 0         | false
+  dusting     | :wen       | :cocoa     | 0         | false
+  sugar       | :wen       | :caramel   | 0         | true
+  tray        | :wen       | :scorch    | 0         | true
 }
 
 // One request, for a clean patch that has at least `layers` under each of its squares.

@@ -39,3 +39,9 @@ test "the record can be wound back, narrowed to one stain, or swapped for the ch
   tab.click("Play again")
   expect tab.texts(css(".chart .clean")) == ["32 of 32 clean"]
 }
+
+test "matching the chef is praised as such" {
+  tab = open_tab("/")
+  finish_monday(tab)
+  expect tab.is_visible("Everyone fed, fold for fold with the chef.")
+}

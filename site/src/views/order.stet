@@ -38,7 +38,11 @@ pub view Order(ticket: Ticket) {
       <p class="verdict" role="status">
         {words.verdict(game.patch is not none, @stained, @thin, @spoiled)}
       </p>
-      <button class="primary" disabled={not game.can_hand_over} on.click={if event.click_count < 2 { game.hand_over() }}>
+      <button
+        class="primary"
+        disabled={not game.can_hand_over}
+        on.click={if event.click_count < 2 { game.hand_over() }}
+      >
         "Hand it to {@cook.title}"
       </button>
     </footer>
