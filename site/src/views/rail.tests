@@ -1,0 +1,13 @@
+import test_tabs { css, open_tab }
+
+with test_tabs
+
+test "the rail lists what each cook needs, and what they'll leave" {
+  tab = open_tab("/")
+  expect tab.texts(css("#rail .who")) == ["1. Wen", "2. Bashir", "3. Odile", "4. Wen"]
+  expect tab.texts(css("#rail .size")) == ["2 × 2", "2 × 2", "3 × 2", "3 × 2"]
+  expect tab.texts(css("#rail .hot")) == ["2 layers", "2 layers"]
+  expect tab.texts(css("#rail .mess b")) == ["blueberry", "gravy", "red wine", "caramel"]
+  expect tab.texts(css("#rail .mess small")) == ["wet", "wet", "wet, soaks 2 layers", "wet"]
+  expect tab.count(css("#rail li:nth-child(3) .need rect")) == 6
+}

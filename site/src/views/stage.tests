@@ -1,0 +1,91 @@
+import test_tabs { css, open_tab, wait }
+import ../helpers { click_all, faces_on_top }
+
+with test_tabs
+
+test "the towel can be folded, turned over, unfolded and put back" {
+  tab = open_tab("/")
+  expect tab.count(css("#stage .square.front")) == 16
+  expect tab.is_disabled("Unfold") and tab.is_disabled("Undo")
+
+  tab.click("Fold the left 2 columns over")
+  tab.click("Fold the bottom row over")
+  wait(1s)
+  expect faces_on_top(tab) == ["back A1", "back A2", "back B1", "back B2", "back C4", "back D4"]
+
+  tab.click("Turn over")
+  tab.click("Unfold")
+  wait(1s)
+  expect faces_on_top(tab).join(" ")
+    == "back C1 back C2 back C3 back C4 back D1 back D2 back D3 back D4"
+
+  for _ in 0..4 { tab.click("Undo") }
+  wait(1s)
+  expect tab.count(css("#stage .square.front")) == 16 and tab.is_disabled("Undo")
+}
+
+test "a print is drawn as the mirror image of its stain, on the face that touched it" {
+  tab = open_tab("/")
+  for label in ["Hand it to Wen", "Fold the right 2 columns over", "Unfold"] { tab.click(label) }
+  wait(1s)
+  expect tab.count(css("#towel .wiped.mess-blueberry")) == 4
+  expect tab.count(css("#towel .printed.mess-blueberry")) == 4
+  for (stained, printed, piece) in [("A1", "D1", "0 0"), ("B2", "C2", "100 100")] {
+    (source, print) =
+      ("#towel [data-face='front {stained}'] .blot", "#towel [data-face='front {printed}'] .blot")
+    expect tab.attribute(css(source), "transform") == "scale(1 1)"
+    expect tab.attribute(css(print), "transform") == "scale(-1 1)"
+    expect tab.attribute(css("{print} svg"), "viewBox") == "{piece} 100 100"
+    expect tab.attribute(css("{print} .wash"), "d") == tab.attribute(css("{source} .wash"), "d")
+  }
+}
+
+test "a flap shows its top as it rises and its underside as it falls, and moves don't wait for it" {
+  tab = open_tab("/")
+  tab.click("Fold the left column over")
+  wait(100ms)
+  expect tab.count(css(".flap .front")) == 4
+  wait(220ms)
+  expect tab.count(css(".flap .back")) == 4
+
+  tab.click("Fold the right column over")
+  wait(1s)
+  expect tab.count(css(".flap")) == 0 and tab.count(css("#towel .back")) == 8
+}
+
+test "a double click makes one fold" {
+  tab = open_tab("/")
+  box = tab.bounding_box("Fold the left 2 columns over")
+  tab.double_click("Fold the left 2 columns over")
+  wait(1s)
+  expect tab.bounding_box("Fold the left column over").x == box.x
+  expect tab.texts(css(".score b")) == ["1 fold"]
+}
+
+test "a print across a level crease is drawn upside down" {
+  tab = open_tab("/")
+  click_all(tab, ["Hand it to Wen", "Fold the bottom 2 rows over", "Unfold"])
+  expect tab.attribute(css("#towel [data-face='front A4'] .blot"), "transform") == "scale(1 -1)"
+}
+
+test "each arrow stands at the end of the line that it folds along" {
+  tab = open_tab("/")
+  square = tab.bounding_box(css("#towel [data-face='front B2'] .ground"))
+  for label in ["Fold the left column over", "Fold the right 3 columns over"] {
+    arrow = tab.bounding_box(label)
+    expect (arrow.x + arrow.width / 2.0 - square.x).abs() < 1.0
+  }
+
+  for label in ["Fold the top row over", "Fold the bottom 3 rows over"] {
+    arrow = tab.bounding_box(label)
+    expect (arrow.y + arrow.height / 2.0 - square.y).abs() < 1.0
+  }
+}
+
+test "a fold that has been turned face down opens from beneath the towel" {
+  tab = open_tab("/")
+  click_all(tab, ["Fold the left column over", "Turn over"])
+  tab.click("Unfold")
+  wait(100ms)
+  expect tab.count(css("#towel > .flap:first-child")) == 1
+}
