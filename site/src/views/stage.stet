@@ -58,7 +58,7 @@ pub view Stage() {
 }
 
 // A fold often brings another button under the pointer. So a button previews its fold only when the
-// pointer moves, and it ignores the second click of a double click.
+// pointer moves.
 view FoldButton(fold: Fold, at: Point) {
   <button
     class="plain fold from-{fold.edge.name}"
@@ -70,7 +70,7 @@ view FoldButton(fold: Fold, at: Point) {
     on.pointerleave={hand.eye(none)}
     on.focus={hand.eye(fold)}
     on.blur={hand.eye(none)}
-    on.click={if event.click_count < 2 { game.play(:fold(fold)) }}
+    on.click={game.play(:fold(fold))}
   >
     <Icon name={icons.redo}/>
   </button>
