@@ -56,6 +56,8 @@ pub type Service {
   claim @served <= @tickets.size
 
 pub fn Service.new(cloth: Cloth, tickets: [Ticket]) -> Service {
+  claim result.tickets == tickets and result.towel == Towel(cloth) and result.moves.is_empty()
+
   Service { tickets, towel: Towel(cloth), moves: [], served: 0 }
 }
 
@@ -82,6 +84,19 @@ pub fn Service.play(edit self, move: Move) -> Bool {
   // No move ever takes a stain off.
   claim every face: Face {
     if (old @towel).has_face(face) { (old @towel).marks(face).is_prefix_of(@towel.marks(face)) }
+  }
+
+  // A fold prints by contact alone, and opening a fold or turning the towel over stains nothing.
+  claim if result and move is :fold(fold) {
+    @towel == (old @towel).folded(fold) and @towel.is_printed_from(old @towel)
+  }
+
+  claim if result and move is :unfold {
+    (old @towel).unfolded() == @towel and @towel.is_stained_as(old @towel)
+  }
+
+  claim if result and move is :turn_over {
+    @towel == (old @towel).turned_over() and @towel.is_stained_as(old @towel)
   }
 
   // The stain that's left is the one on the ticket, on the patch that was handed over.

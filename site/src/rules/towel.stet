@@ -30,6 +30,7 @@ pub type Towel {
   claim every crease in @creases { crease.opened.places.size == @squares.size }
 
 pub fn Towel.new(cloth: Cloth) -> Towel {
+  claim result.cloth == cloth and result.lay == Lay.flat(cloth) and result.creases.is_empty()
   claim every face: Face {
     if result.has_face(face) { result.marks(face).is_empty() }
   }
@@ -65,22 +66,32 @@ pub fn Towel.clean_faces(self) -> Size { @cloth.faces().count(face => @is_clean(
 
 fn has_stain(marks: [Mark], stain: Stain) -> Bool { marks.any(mark => mark.stain == stain) }
 
-// Folds the towel, and prints every wet stain onto the face that's then pressed against it.
-pub fn Towel.folded(self, fold: Fold) -> Towel {
-  claim result.cloth == @cloth and result.lay == @lay.folded(fold)
+// Every face has the very list that it had before.
+pub spec fn Towel.is_stained_as(self, before: Towel) -> Bool {
+  @cloth == before.cloth and every face: Face {
+    if before.has_face(face) { @marks(face) == before.marks(face) }
+  }
+}
 
-  // A face gains the wet stains of the face that's pressed against it, and no others.
-  claim every face: Face {
+// Every face has gained the wet stains of the face that's now pressed against it, and no others.
+pub spec fn Towel.is_printed_from(self, before: Towel) -> Bool {
+  @cloth == before.cloth and every face: Face {
     every stain: Stain {
-      if @has_face(face) {
-        has_stain(result.marks(face), stain)
-          == (has_stain(@marks(face), stain)
+      if before.has_face(face) {
+        has_stain(@marks(face), stain)
+          == (has_stain(before.marks(face), stain)
             or (stain.mess.is_wet and any other: Face {
-              result.lay.are_pressed(face, other) and has_stain(@marks(other), stain)
+              @lay.are_pressed(face, other) and has_stain(before.marks(other), stain)
             }))
       }
     }
   }
+}
+
+// Folds the towel, and prints every wet stain onto the face that's then pressed against it.
+pub fn Towel.folded(self, fold: Fold) -> Towel {
+  claim result.lay == @lay.folded(fold) and result.is_printed_from(self)
+  claim result.creases == @creases + [Crease { fold, opened: @lay, is_under: false }]
 
   // Nothing ever comes off.
   claim every face: Face {
@@ -121,10 +132,8 @@ fn with_prints(own: [Mark], touching: [Mark]) -> List<Mark> {
 }
 
 pub fn Towel.turned_over(self) -> Towel {
-  claim result.cloth == @cloth
-  claim every face: Face {
-    if @has_face(face) { result.marks(face) == @marks(face) }
-  }
+  claim result.lay == @lay.turned_over() and result.is_stained_as(self)
+  claim result.creases.size == @creases.size
 
   creases = @creases.map(crease => Crease {
     fold: crease.fold.turned_over(),
@@ -139,9 +148,9 @@ pub fn Towel.turned_over(self) -> Towel {
 pub fn Towel.unfolded(self) -> Towel? {
   claim (result is none) == @creases.is_empty()
   claim if result is some(towel) {
-    towel.cloth == @cloth and every face: Face {
-      if @has_face(face) { towel.marks(face) == @marks(face) }
-    }
+    towel.is_stained_as(self)
+      and towel.lay == @creases[@creases.size - 1].opened
+      and towel.creases == @creases[..@creases.size - 1]
   }
 
   var creases = copy @creases
@@ -151,16 +160,14 @@ pub fn Towel.unfolded(self) -> Towel? {
 
 // Opens every fold, and leaves the front up.
 pub fn Towel.laid_flat(self) -> Towel {
-  claim every face: Face {
-    if @has_face(face) { result.marks(face) == @marks(face) }
-  }
+  claim result.lay == Lay.flat(@cloth) and result.is_stained_as(self)
 
   Towel { ..self, lay: Lay.flat(@cloth), creases: [] }
 }
 
 // Stains the top of the patch, and whatever the mess reaches beneath it.
 pub fn Towel.wiped(self, wipe: Wipe) -> Towel {
-  claim result.cloth == @cloth and result.lay == @lay
+  claim result.cloth == @cloth and result.lay == @lay and result.creases == @creases
 
   // A face gains this stain just if it's within reach, and nothing else changes.
   claim every face: Face {
