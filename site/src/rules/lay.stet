@@ -93,6 +93,12 @@ pub fn Lay.folded(self, fold: Fold) -> Lay {
   }
 }
 
+// The fold would lift some of the cloth, and leave some.
+pub spec fn Lay.is_parted_by(self, fold: Fold) -> Bool {
+  (any place in @places { fold.lifts(place.spot) })
+    and any place in @places { not fold.lifts(place.spot) }
+}
+
 fn land(place: Place, fold: Fold, highest: Int) -> Place {
   Place {
     spot: fold.mirror(place.spot),
@@ -123,6 +129,12 @@ fn turn(place: Place) -> Place {
 // The part of the counter that's covered. Every fold takes all the layers, so it's a rectangle.
 pub fn Lay.bounds(self) -> Area {
   claim every place in @places { result.has(place.spot) }
+
+  // Cloth reaches each of its four edges.
+  claim any place in @places { place.spot.x == result.left }
+  claim any place in @places { place.spot.x == result.right - 1 }
+  claim any place in @places { place.spot.y == result.top }
+  claim any place in @places { place.spot.y == result.bottom - 1 }
 
   var area = Area.at(@places[0].spot, 1, 1)
   for place in @places {

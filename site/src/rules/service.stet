@@ -54,6 +54,12 @@ pub type Service {
   pub readonly served: Size,
 }
   claim @served <= @tickets.size
+  claim @served == @moves.count(move => move is :hand_over(_))
+  claim @towel.creases.size == folds_left_in(@moves)
+
+spec fn folds_left_in(moves: [Move]) -> Int {
+  moves.count(move => move is :fold(_)) - moves.count(move => move is :unfold)
+}
 
 pub fn Service.new(cloth: Cloth, tickets: [Ticket]) -> Service {
   claim result.tickets == tickets and result.towel == Towel(cloth) and result.moves.is_empty()
@@ -74,9 +80,16 @@ pub fn Service.play(edit self, move: Move) -> Bool {
   claim @tickets == old @tickets
   claim if result { @moves == old @moves + [move] } else { identical(self, old self) }
 
+  // Until closing time, a fold is made just when it has cloth on both sides of its line, a fold can
+  // be opened just when one is still in the towel, and the towel can always be turned over.
+  spec is_open = old @served < old @tickets.size
+  claim if move is :fold(fold) { result == (is_open and (old @towel).lay.is_parted_by(fold)) }
+  claim if move is :unfold { result == (is_open and folds_left_in(old @moves) > 0) }
+  claim if move is :turn_over { result == is_open }
+
   // A cook is served just when they're handed what they asked for.
   claim if move is :hand_over(patch) {
-    result == (old @served < @tickets.size and satisfies(old @towel, patch, @tickets[old @served]))
+    result == (is_open and satisfies(old @towel, patch, @tickets[old @served]))
   }
 
   claim @served == old @served + (if result and move is :hand_over(_) { 1 } else { 0 })

@@ -1,4 +1,4 @@
-import ./grid { Area, Fold, Spot }
+import ./grid { Area, Edge, Fold, Spot }
 import ./lay { Cloth, Face }
 import ./ticket { Ticket }
 
@@ -46,4 +46,23 @@ test "a replay stops at the first move that isn't allowed" (line: Int, area: Are
   expect replay(cloth, tickets, [:fold(Fold { edge: :left, line })]).moves.is_empty()
     == not (1 <= line <= 3)
   expect replay(cloth, tickets, [first_wipe, :hand_over(area)]).served == 1
+}
+
+// The claims say nothing of a call that panics, so this goes as deep as a player can.
+test "the largest towel folds a line at a time down to one square, and opens out again" {
+  sunday = Cloth { columns: 6, rows: 5 }
+  var service = Service(sunday, tickets)
+  for edge in [each(Edge.left, Edge.right), each(Edge.top, Edge.bottom)] {
+    while service.towel.lay.bounds().folds().first_where(fold => fold.edge == edge) is some(fold) {
+      expect service.play(:fold(fold))
+      expect service.play(:turn_over) and service.play(:turn_over)
+    }
+  }
+
+  expect service.towel.lay.bounds().spots().map(spot => service.towel.lay.layers_at(spot)) == [30]
+  expect count_folds(service.moves) == 9
+  for _ in 0..9 { expect service.play(:unfold) }
+
+  expect not service.play(:unfold)
+  expect service.towel == Towel(sunday)
 }
