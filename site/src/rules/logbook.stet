@@ -1,7 +1,7 @@
 // What the browser keeps between visits. It holds only moves, which are replayed under the rules.
 import json { Json }
 import ./calendar { EveningNumber }
-import ./service { Move, count_folds }
+import ./service { Move, Service, count_folds }
 
 // Both maps go by the evening's number. `best` has the finished game that took the fewest folds.
 pub type Logbook {
@@ -9,10 +9,22 @@ pub type Logbook {
   in_progress: Map<Int, List<Move>>,
   best: Map<Int, List<Move>>,
 }
+  // A finished towel is only ever replaced by one that took no more folds.
+  claim every method {
+    every evening, kept in old @best {
+      @best.get(evening) is some(now) and count_folds(now) <= count_folds(kept)
+    }
+  }
 
 pub Logbook is Json
 
-pub fn Logbook.new() -> Logbook { Logbook { latest: 1, in_progress: Map(), best: Map() } }
+pub fn Logbook.new() -> Logbook {
+  claim every number: EveningNumber {
+    result.moves_in(number).is_empty() and result.best_in(number) is none
+  }
+
+  Logbook { latest: 1, in_progress: Map(), best: Map() }
+}
 
 pub fn Logbook.moves_in(self, number: EveningNumber) -> List<Move> {
   @in_progress.get(number) else []
@@ -20,16 +32,30 @@ pub fn Logbook.moves_in(self, number: EveningNumber) -> List<Move> {
 
 pub fn Logbook.best_in(self, number: EveningNumber) -> List<Move>? { @best.get(number) }
 
-pub fn Logbook.note(edit self, number: EveningNumber, moves: [Move], is_finished: Bool) {
-  claim @moves_in(number) == moves
+pub fn Logbook.note(edit self, number: EveningNumber, service: Service) {
+  claim @latest == number and @moves_in(number) == service.moves
 
-  // A finished towel is only ever replaced by one that took no more folds.
-  claim every evening, kept in old @best {
-    @best.get(evening) is some(now) and count_folds(now) <= count_folds(kept)
+  // A finished game becomes the best unless the best took fewer folds. An unfinished one never
+  // does.
+  spec is_finished = service.served == service.tickets.size
+  spec is_outdone =
+    (old self).best_in(number) is some(kept) and count_folds(kept) < count_folds(service.moves)
+  claim if is_finished and not is_outdone {
+    @best_in(number) == service.moves
+  } else {
+    @best_in(number) == (old self).best_in(number)
+  }
+
+  // Every other evening keeps both its game in progress and its best.
+  claim every other: EveningNumber {
+    if other != number {
+      @moves_in(other) == (old self).moves_in(other)
+        and @best_in(other) == (old self).best_in(other)
+    }
   }
 
   @latest = number
-  @in_progress[number] = moves
-  is_beaten = @best.get(number) is some(kept) and count_folds(kept) < count_folds(moves)
-  if is_finished and not is_beaten { @best[number] = moves }
+  @in_progress[number] = service.moves
+  is_beaten = @best.get(number) is some(kept) and count_folds(kept) < count_folds(service.moves)
+  if service.is_over() and not is_beaten { @best[number] = service.moves }
 }

@@ -73,7 +73,11 @@ pub fn Service.ticket(self) -> Ticket? { @tickets.get(@served) }
 pub fn Service.is_over(self) -> Bool { @served == @tickets.size }
 
 // Only folding counts toward the score. Opening a fold and turning the towel over are free.
-pub fn count_folds(moves: [Move]) -> Size { moves.count(move => move is :fold(_)) }
+pub fn count_folds(moves: [Move]) -> Size {
+  claim result == moves.size - moves.count(move => move is :unfold | :turn_over | :hand_over(_))
+
+  moves.count(move => move is :fold(_))
+}
 
 // Makes a move if the rules allow it, and returns whether they did.
 pub fn Service.play(edit self, move: Move) -> Bool {

@@ -70,7 +70,7 @@ fn step_to(next: Service) {
 
 fn keep(next: Service) {
   number = @evening.number
-  @saved.change(it => it.note(number, next.moves, next.is_over()))
+  @saved.change(it => it.note(number, next))
   @service = next
   @picked = none
 }

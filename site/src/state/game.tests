@@ -74,3 +74,11 @@ test "two tabs on different evenings don't overwrite each other's games" {
   expect monday.count(css(".stamp")) == 1 and monday.count(css("#towel .back")) == 16
   expect tuesday.texts(css(".score b")) == ["2 folds"]
 }
+
+test "of two tabs on the same evening, the later move is the one that's kept" {
+  (first, second) = (open_tab("/?evening=1"), open_tab("/?evening=1"))
+  click_all(first, ["Hand it to Wen", "Fold the top row over"])
+  second.click("Turn over")
+  first.reload()
+  expect first.count(css(".stamp")) == 0 and first.count(css("#towel .back")) == 16
+}
