@@ -1,5 +1,6 @@
+import crc
 import ./calendar { day_of }
-import ./service { replay }
+import ./service { Move, replay }
 import ./ticket { Cook }
 
 test "every evening of the year can be made, and the chef's route gets through it" {
@@ -21,4 +22,54 @@ fn menu(number: EveningNumber) -> List<Text> {
 test "an evening's number always gives the same tickets" {
   expect menu(1) == ["coulis 2x2/1", "tin 2x2/2", "glass 3x2/1", "sugar 3x2/2"]
   expect menu(7)[5..] == ["sugar 2x2/2", "board 3x2/1", "pot 2x1/2", "coulis 3x2/1"]
+}
+
+// All that a saved game, a star or a link relies on: the towel, each ticket with the way that its
+// mess spreads, and the chef's moves.
+fn spelled(evening: Evening) -> Text {
+  tickets = evening.tickets.map(ticket => {
+    job = ticket.job
+    mess = "{if job.mess.is_wet { "wet" } else { "dry" }} {job.mess.name} soaks {job.soak}"
+    "{job.cook.name} {job.name} {ticket.width}x{ticket.height}/{ticket.layers}, {mess}"
+  })
+
+  towel = "{evening.cloth.columns}x{evening.cloth.rows}, par {evening.par()}"
+  "{towel}\n{tickets.join("\n")}\n{evening.route.map(spelled_move).join(", ")}"
+}
+
+fn spelled_move(move: Move) -> Text {
+  match move {
+    :fold(fold) => "{fold.edge.name} {fold.line}"
+    :unfold => "unfold"
+    :turn_over => "turn"
+    :hand_over(patch) => "{patch.width()}x{patch.height()} at {patch.left} {patch.top}"
+  }
+}
+
+fn fingerprint(number: EveningNumber) -> Text { crc.crc32(0, spelled(Evening(number))).hex(8) }
+
+test "the first evening, spelled out as a fingerprint sees it" {
+  expect spelled(Evening(1)) == """
+    4x4, par 2
+    wen coulis 2x2/1, wet blueberry soaks 0
+    bashir tin 2x2/2, wet gravy soaks 0
+    odile glass 3x2/1, wet wine soaks 2
+    wen sugar 3x2/2, wet caramel soaks 0
+    2x2 at 0 0, turn, left -2, 2x2 at -2 0, unfold, 3x2 at -4 0, bottom 2, 3x2 at -4 0
+    """
+}
+
+// It has a line for each week, from Monday to Sunday.
+const fingerprints: [u8] = embed "fingerprints.txt"
+
+// If this fails, a change has rewritten evenings that people have played, which spoils their saves
+// and stars. Mend the change, and leave the fingerprints alone.
+test "no evening of the year ever changes" {
+  set_time_limit(5m)
+  pinned = fingerprints.words().list()
+  expect pinned.size == 364
+  changed = List
+    .filled_by(364, i => EveningNumber(i + 1))
+    .filter(number => fingerprint(number).bytes != pinned[number - 1])
+  expect changed == []
 }
