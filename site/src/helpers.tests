@@ -1,5 +1,26 @@
-// Ways to read the page back, for the page tests.
-import test_tabs { BrowserTab, css, wait }
+// Ways to set the page up and read it back, for the page tests.
+import json
+import test_tabs { BrowserTab, css, open_blank_tab, wait }
+import ./rules/calendar { EveningNumber }
+import ./rules/evening { Evening }
+import ./rules/logbook { Logbook }
+import ./rules/service { Move, replay }
+
+// Opens the page in a browser that has this text saved.
+pub fn open_with_save(text: Str) -> BrowserTab {
+  tab = open_blank_tab()
+  tab.store(:local, "last-clean-towel", text)
+  tab.visit("/")
+  tab
+}
+
+// Opens the page as someone who has made these moves would find it.
+pub fn open_after(number: EveningNumber, moves: [Move]) -> BrowserTab {
+  evening = Evening(number)
+  var logbook = Logbook()
+  logbook.note(number, replay(evening.cloth, evening.tickets, moves))
+  open_with_save(json.encode(logbook))
+}
 
 fn face_names() -> List<Text> {
   var names = List<Text>()

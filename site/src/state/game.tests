@@ -1,5 +1,6 @@
-import test_tabs { css, open_tab }
-import ../helpers { click_all, faces_on_top, finish_monday }
+import test_tabs { css, open_tab, wait }
+import ../helpers { click_all, faces_on_top, finish_monday, open_after, open_with_save }
+import ../rules/evening { Evening }
 
 with test_tabs
 
@@ -81,4 +82,39 @@ test "of two tabs on the same evening, the later move is the one that's kept" {
   second.click("Turn over")
   first.reload()
   expect first.count(css(".stamp")) == 0 and first.count(css("#towel .back")) == 16
+}
+
+test "a save from the first release still has its star and its game in progress" {
+  monday = [
+    `{"hand_over":{"left":0,"top":0,"right":2,"bottom":2}}`,
+    `"turn_over"`,
+    `{"fold":{"edge":"left","line":-2}}`,
+    `{"hand_over":{"left":-2,"top":0,"right":0,"bottom":2}}`,
+    `"unfold"`,
+    `{"hand_over":{"left":-4,"top":0,"right":-1,"bottom":2}}`,
+    `{"fold":{"edge":"bottom","line":2}}`,
+    `{"hand_over":{"left":-4,"top":0,"right":-1,"bottom":2}}`,
+  ].join(",")
+  tuesday = `{"hand_over":{"left":0,"top":0,"right":3,"bottom":2}},{"fold":{"edge":"top","line":1}}`
+  tab = open_with_save(
+    `{"latest":2,"in_progress":[[2,[` + tuesday + `]]],"best":[[1,[` + monday + `]]]}`
+  )
+
+  expect tab.texts(css(".evening")) == ["Tuesday, week 1"] and tab.count(css(".stamp")) == 1
+  expect tab.texts(css(".score")) == ["1 fold · the chef took 4"]
+  tab.click(css(".evening"))
+  wait(1s)
+  expect tab.texts(css(".week li small"))[..3] == ["★ 2 folds", "under way", "6 tickets"]
+}
+
+// The fingerprints are taken from native code, and the page runs as JavaScript.
+test "the page makes the same evenings as the tests do, on each day of the week" {
+  set_time_limit(2m)
+  number = each(1, 58, 115, 172, 229, 286, 364)
+  native = Evening(number)
+  tab = open_after(number, native.route)
+  expect tab.is_visible("Everyone fed, fold for fold with the chef.")
+  expect tab.texts(css("#rail .size"))
+    == native.tickets.map(ticket => "{ticket.width} × {ticket.height}")
+  expect tab.texts(css("#rail .mess b")) == native.tickets.map(ticket => "{ticket.job.mess.title}")
 }

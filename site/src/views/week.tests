@@ -1,5 +1,7 @@
 import test_tabs { BrowserTab, css, open_tab, wait }
-import ../helpers { click_all, finish_monday }
+import ../helpers { click_all, finish_monday, open_after }
+import ../rules/grid { Area, Edge, Fold, Spot }
+import ../rules/service { Move }
 
 with test_tabs
 
@@ -29,6 +31,26 @@ test "the washing line keeps the best towel of each evening" {
   tab.click(css(".evening"))
   wait(1s)
   expect tab.count(css(".week .mess-caramel")) == 6
+}
+
+fn fold(edge: Edge, line: Int) -> Move { :fold(Fold { edge, line }) }
+
+fn hand(x: Int, y: Int, width: Int, height: Int) -> Move {
+  :hand_over(Area.at(Spot { x, y }, width, height))
+}
+
+test "beating the chef earns a star too, and starting again doesn't lose it" {
+  tab = open_after(12, [
+    hand(0, 0, 4, 1), fold(:left, 2), hand(2, 0, 2, 3), :unfold, hand(0, 1, 3, 2),
+    fold(:left, 2), fold(:right, 3), hand(2, 0, 1, 4), :unfold, :unfold, hand(1, 3, 4, 1),
+    fold(:left, 2), fold(:right, 5), hand(3, 3, 2, 1), :unfold, :unfold, hand(4, 0, 2, 3),
+  ])
+  expect tab.texts(css(".score")) == ["5 folds · the chef took 7"]
+  expect tab.is_visible("Everyone fed, in fewer folds than the chef. Best not mention it.")
+
+  click_all(tab, ["Play again", "Fold the top row over"])
+  click_all(tab, ["Friday, week 2"])
+  expect tab.texts(css(".week li:nth-child(5) small")) == ["★ 5 folds"]
 }
 
 test "any evening can be chosen, within the year" {
