@@ -1,0 +1,200 @@
+// A slow, plain kitchen, written from README.md's rules, and drawn games that hold Service to it.
+// It shares the rules' data types, but must call none of their functions.
+import random { Rng }
+import ./calendar { EveningNumber }
+import ./evening { Evening }
+import ./grid { Area, Edge, Fold, Spot }
+import ./lay { Cloth, Face, Side }
+import ./service { Move, Service }
+import ./ticket { Ticket }
+import ./towel { Mark, Stain }
+
+// The faces on each spot that has any, from the top down.
+type Piles = Map<Spot, List<Face>>
+
+data Kitchen {
+  tickets: List<Ticket>,
+  served: Size,
+  piles: Piles,
+  earlier: List<Piles>,
+  marks: Map<Face, List<Mark>>,
+}
+
+fn open_kitchen(cloth: Cloth, tickets: [Ticket]) -> Kitchen {
+  var kitchen = Kitchen { tickets, served: 0, piles: Map(), earlier: [], marks: Map() }
+  for y in 0..cloth.rows {
+    for x in 0..cloth.columns {
+      pile = [Side.front, :back].map(side => Face { square: y * cloth.columns + x, side }).list()
+      for face in pile { kitchen.marks[face] = [] }
+      kitchen.piles[Spot { x, y }] = pile
+    }
+  }
+
+  kitchen
+}
+
+// Returns whether the move is allowed.
+fn Kitchen.play(edit self, move: Move) -> Bool {
+  if @served == @tickets.size { return false }
+  match move {
+    :fold(fold) => if not @fold(fold) { return false }
+    :unfold => @piles = @earlier.pop() else return false
+    :turn_over => {
+      @piles = turned(@piles)
+      @earlier = @earlier.map(turned)
+    }
+    :hand_over(patch) => {
+      if not @will_do(patch) { return false }
+      @wipe(patch)
+    }
+  }
+
+  // Sauce prints whenever it touches, so this presses after every move, and not just after a fold.
+  @press()
+  true
+}
+
+fn turned(piles: Piles) -> Piles {
+  Map.of(piles.keys(), spot => (Spot { x: -1 - spot.x, y: spot.y }, piles[spot].reversed()))
+}
+
+// Where a fold carries a spot's pile, or none if it leaves that one lying.
+fn landing(fold: Fold, spot: Spot) -> Spot? {
+  (x, y, line) = (spot.x, spot.y, fold.line)
+  match fold.edge {
+    :left if x < line => Spot { x: line + (line - 1 - x), y }
+    :right if x >= line => Spot { x: line - 1 - (x - line), y }
+    :top if y < line => Spot { x, y: line + (line - 1 - y) }
+    :bottom if y >= line => Spot { x, y: line - 1 - (y - line) }
+    else => none
+  }
+}
+
+fn Kitchen.fold(edit self, fold: Fold) -> Bool {
+  var piles = copy @piles
+  piles.retain((spot, _) => landing(fold, spot) is none)
+  if piles.size == 0 or piles.size == @piles.size { return false }
+  for spot, pile in @piles {
+    if landing(fold, spot) is some(to) { piles[to] = pile.reversed() + (@piles.get(to) else []) }
+  }
+
+  @earlier.push(replace(edit @piles, piles))
+  true
+}
+
+fn spots_of(patch: Area) -> List<Spot> {
+  var spots = List<Spot>()
+  for x in patch.left..patch.right {
+    for y in patch.top..patch.bottom { spots.push(Spot { x, y }) }
+  }
+
+  spots
+}
+
+fn Kitchen.will_do(self, patch: Area) -> Bool {
+  ticket = @tickets[@served]
+  sides = [patch.right - patch.left, patch.bottom - patch.top]
+  sides.sorted() == [ticket.width, ticket.height].sorted() and spots_of(patch).all(spot => {
+    @piles.get(spot) is some(pile) and pile.size / 2 >= ticket.layers and @marks[pile[0]].is_empty()
+  })
+}
+
+fn Kitchen.wipe(edit self, patch: Area) {
+  job = @tickets[@served].job
+  for spot in spots_of(patch) {
+    stain = Stain { ticket: @served, mess: job.mess, patch, spot }
+    for depth, face in @piles[spot] {
+      if depth == 0 {
+        @marks[face].push(Mark { stain, cause: :wiped })
+      } else if depth / 2 < job.soak {
+        @marks[face].push(Mark { stain, cause: :soaked })
+      }
+    }
+  }
+
+  @served += 1
+}
+
+fn Kitchen.press(edit self) {
+  for _, pile in @piles {
+    for i in 1..pile.size - 1 by 2 {
+      for (from, to) in [(pile[i], pile[i + 1]), (pile[i + 1], pile[i])] {
+        for mark in copy @marks[from] {
+          is_dry = mark.stain.mess is :scorch | :cocoa
+          if is_dry or @marks[to].any(own => own.stain == mark.stain) { continue }
+          @marks[to].push(Mark { stain: mark.stain, cause: :printed })
+        }
+      }
+    }
+  }
+}
+
+// A move that someone might try. About half of them are against the rules.
+fn Kitchen.draw_move(self, edit rng: Rng) -> Move {
+  spot = rng.choice(@piles.keys()) else panic("a towel has squares")
+  near = Spot { x: spot.x + rng.between(-1, 1), y: spot.y + rng.between(-1, 1) }
+  match rng.below(12) {
+    0 => :turn_over
+    1..=3 => :unfold
+    4..=7 => {
+      edge = Edge.all[rng.below(4)]
+      :fold(Fold { edge, line: if edge is :left | :right { near.x } else { near.y } })
+    }
+    8 => :hand_over(patch_at(near, rng.between(0, 4), rng.between(0, 4)))
+    else => {
+      ticket = @tickets.get(@served) else return :hand_over(patch_at(spot, 2, 1))
+      patches = @piles.keys().flat_map(corner => [
+        patch_at(corner, ticket.width, ticket.height),
+        patch_at(corner, ticket.height, ticket.width),
+      ])
+
+      good = if rng.chance(0.7) {
+        rng.choice(patches.filter(patch => @will_do(patch)))
+      } else {
+        none
+      }
+
+      :hand_over(good else rng.choice(patches) else panic("a towel has squares"))
+    }
+  }
+}
+
+fn patch_at(corner: Spot, width: Int, height: Int) -> Area {
+  Area { left: corner.x, top: corner.y, right: corner.x + width, bottom: corner.y + height }
+}
+
+// Makes the move in both, and expects the same answer, the same piles and the same lists of stains.
+fn play_both(edit service: Service, edit kitchen: Kitchen, move: Move) {
+  expect service.play(move) == kitchen.play(move)
+  expect service.served == kitchen.served
+  for spot, pile in kitchen.piles { expect service.towel.lay.pile(spot) == pile }
+  for face, marks in kitchen.marks { expect service.towel.marks(face) == marks }
+}
+
+// Follows the chef for some moves and then strays, so that the late tickets are tried too.
+fn play_drawn_game(evening: Evening, followed: Size, edit rng: Rng) {
+  var service = Service(evening.cloth, evening.tickets)
+  var kitchen = open_kitchen(evening.cloth, evening.tickets)
+  for move in evening.route[..followed] { play_both(edit service, edit kitchen, move) }
+
+  if followed == evening.route.size { expect kitchen.served == evening.tickets.size }
+  for _ in 0..60 {
+    play_both(edit service, edit kitchen, kitchen.draw_move(edit rng))
+  }
+}
+
+test "on every evening, the chef's game and a stray one match the plain kitchen" {
+  set_time_limit(5m)
+  evening = Evening(each(1..=364))
+  var rng = random.new(evening.number)
+  play_drawn_game(evening, evening.route.size, edit rng)
+  play_drawn_game(evening, rng.below(evening.route.size), edit rng)
+}
+
+test "a drawn game matches the plain kitchen" (number: EveningNumber, seed: u32) {
+  set_time_limit(2m)
+  evening = Evening(number)
+  var rng = random.new(seed)
+  play_drawn_game(evening, 0, edit rng)
+  play_drawn_game(evening, rng.below(evening.route.size), edit rng)
+}
