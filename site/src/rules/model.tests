@@ -5,6 +5,7 @@ import ./calendar { EveningNumber }
 import ./evening { Evening }
 import ./grid { Area, Edge, Fold, Spot }
 import ./lay { Cloth, Face, Side }
+import ./record { record_of }
 import ./service { Move, Service }
 import ./ticket { Ticket }
 import ./towel { Mark, Stain }
@@ -18,6 +19,8 @@ data Kitchen {
   piles: Piles,
   earlier: List<Piles>,
   marks: Map<Face, List<Mark>>,
+  // The pairs of squares that have ever been on one pile.
+  met: Set<(Size, Size)> = Set(),
 }
 
 fn open_kitchen(cloth: Cloth, tickets: [Ticket]) -> Kitchen {
@@ -76,6 +79,12 @@ fn Kitchen.fold(edit self, fold: Fold) -> Bool {
   if piles.size == 0 or piles.size == @piles.size { return false }
   for spot, pile in @piles {
     if landing(fold, spot) is some(to) { piles[to] = pile.reversed() + (@piles.get(to) else []) }
+  }
+
+  for _, pile in piles {
+    for upper in pile {
+      for lower in pile { @met.add((upper.square, lower.square)) }
+    }
   }
 
   @earlier.push(replace(edit @piles, piles))
@@ -163,24 +172,72 @@ fn patch_at(corner: Spot, width: Int, height: Int) -> Area {
   Area { left: corner.x, top: corner.y, right: corner.x + width, bottom: corner.y + height }
 }
 
+// One game, as both sides have played it. `past` has the service before each of its moves, and
+// `at_tickets` has the kitchen before dinner and after each ticket.
+data Game { service: Service, kitchen: Kitchen, past: List<Service>, at_tickets: List<Kitchen> }
+
 // Makes the move in both, and expects the same answer, the same piles and the same lists of stains.
-fn play_both(edit service: Service, edit kitchen: Kitchen, move: Move) {
-  expect service.play(move) == kitchen.play(move)
-  expect service.served == kitchen.served
-  for spot, pile in kitchen.piles { expect service.towel.lay.pile(spot) == pile }
-  for face, marks in kitchen.marks { expect service.towel.marks(face) == marks }
+fn Game.play(edit self, move: Move) {
+  (service, kitchen) = (copy @service, copy @kitchen)
+  is_allowed = @kitchen.play(move)
+  expect @service.play(move) == is_allowed
+  expect @service.served == @kitchen.served
+  for spot, pile in @kitchen.piles { expect @service.towel.lay.pile(spot) == pile }
+  for face, marks in @kitchen.marks { expect @service.towel.marks(face) == marks }
+
+  // The page's forecast and its count were right.
+  clean = kitchen.marks.keys().filter(face => kitchen.marks[face].is_empty())
+  spoiled = clean.filter(face => not @kitchen.marks[face].is_empty())
+  expect Set.of(service.spoiled_by(move)) == Set.of(spoiled)
+  expect @service.towel.clean_faces() == clean.size - spoiled.size
+
+  if is_allowed { @past.push(service) }
+  if @kitchen.served > kitchen.served { @at_tickets.push(@kitchen) }
+}
+
+fn Game.check_undo(self) {
+  expect @service.rewound(@past.size) == @service
+  for count, service in @past { expect @service.rewound(count) == service }
+}
+
+fn Game.check_records(self) {
+  columns = @service.towel.cloth.columns
+  for served, kitchen in @at_tickets {
+    record = record_of(@service, served)
+    for face, marks in kitchen.marks { expect record.towel.marks(face) == marks }
+    for spot, pile in @at_tickets[0].piles { expect record.towel.lay.pile(spot) == pile }
+    for ticket in 0..kitchen.tickets.size {
+      expect record.reach_of(ticket)
+        == kitchen.marks.count((_, marks) => marks.any(mark => mark.stain.ticket == ticket))
+    }
+
+    // Two neighbors only come to lie on one pile by a crease between them.
+    creases = kitchen.met.keys()
+    across =
+      creases.filter(((a, b)) => b == a + 1 and b % columns != 0).map(((_, b)) => b % columns)
+    down = creases.filter(((a, b)) => b == a + columns).map(((_, b)) => b / columns)
+    expect Set.of(record.column_creases) == Set.of(across)
+    expect Set.of(record.row_creases) == Set.of(down)
+  }
 }
 
 // Follows the chef for some moves and then strays, so that the late tickets are tried too.
 fn play_drawn_game(evening: Evening, followed: Size, edit rng: Rng) {
-  var service = Service(evening.cloth, evening.tickets)
-  var kitchen = open_kitchen(evening.cloth, evening.tickets)
-  for move in evening.route[..followed] { play_both(edit service, edit kitchen, move) }
-
-  if followed == evening.route.size { expect kitchen.served == evening.tickets.size }
-  for _ in 0..60 {
-    play_both(edit service, edit kitchen, kitchen.draw_move(edit rng))
+  kitchen = open_kitchen(evening.cloth, evening.tickets)
+  var game = Game {
+    service: Service(evening.cloth, evening.tickets),
+    kitchen,
+    past: [],
+    at_tickets: [kitchen],
   }
+
+  for move in evening.route[..followed] { game.play(move) }
+
+  if followed == evening.route.size { expect game.kitchen.served == evening.tickets.size }
+  for _ in 0..60 { game.play(game.kitchen.draw_move(edit rng)) }
+
+  game.check_undo()
+  game.check_records()
 }
 
 test "on every evening, the chef's game and a stray one match the plain kitchen" {
