@@ -15,7 +15,11 @@ pub fn Area.width(self) -> Int { @right - @left }
 
 pub fn Area.height(self) -> Int { @bottom - @top }
 
-pub fn Area.has(self, spot: Spot) -> Bool { @left <= spot.x < @right and @top <= spot.y < @bottom }
+pub fn Area.has(self, spot: Spot) -> Bool {
+  claim result == (0 <= spot.x - @left < @right - @left and 0 <= spot.y - @top < @bottom - @top)
+
+  @left <= spot.x < @right and @top <= spot.y < @bottom
+}
 
 pub fn Area.encloses(self, inner: Area) -> Bool {
   @left <= inner.left < inner.right <= @right and @top <= inner.top < inner.bottom <= @bottom
@@ -57,6 +61,27 @@ pub fn Fold.mirror(self, spot: Spot) -> Spot {
     Spot { x: 2 * @line - 1 - spot.x, y: spot.y }
   } else {
     Spot { x: spot.x, y: 2 * @line - 1 - spot.y }
+  }
+}
+
+// The claims about folding are worded with `lifts` and `mirror`, so this holds those two to
+// account.
+pub proof fn a_fold_reflects_in_its_line(fold: Fold, spot: Spot) {
+  spec image = fold.mirror(spot)
+
+  // The line is halfway between the middles of a spot and its image, counted in half squares.
+  claim if fold.edge is :left | :right {
+    image.y == spot.y and (2 * spot.x + 1) + (2 * image.x + 1) == 4 * fold.line
+  } else {
+    image.x == spot.x and (2 * spot.y + 1) + (2 * image.y + 1) == 4 * fold.line
+  }
+
+  // Of the two, the one that's lifted is the one nearer the edge that the fold names.
+  claim fold.lifts(spot) == match fold.edge {
+    :left => spot.x < image.x
+    :right => spot.x > image.x
+    :top => spot.y < image.y
+    :bottom => spot.y > image.y
   }
 }
 

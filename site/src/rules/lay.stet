@@ -147,9 +147,16 @@ pub fn Lay.bounds(self) -> Area {
   area
 }
 
-pub fn Lay.layers_at(self, spot: Spot) -> Size { @places.count(place => place.spot == spot) }
+pub fn Lay.layers_at(self, spot: Spot) -> Size {
+  claim (result == 0) == every place in @places { place.spot != spot }
+
+  @places.count(place => place.spot == spot)
+}
 
 pub fn Lay.layers_over(self, square: Size) -> Size {
+  require square < @places.size
+  claim never panics
+
   @places.count(other => @places[square].is_under(other))
 }
 
@@ -188,6 +195,42 @@ pub spec fn Lay.rests_on(self, upper: Face, lower: Face) -> Bool {
 }
 
 pub spec fn Lay.are_pressed(self, a: Face, b: Face) -> Bool { @rests_on(a, b) or @rests_on(b, a) }
+
+// The claims about soaking and thickness count layers, and these three say what the counts mean.
+pub proof fn the_top_square_has_no_layers_over_it(lay: Lay, square: Size) {
+  require square < lay.places.size
+
+  spec here = lay.places[square]
+  claim (lay.layers_over(square) == 0)
+    == every place in lay.places { place.spot != here.spot or place.level <= here.level }
+}
+
+pub proof fn each_square_is_one_layer_deeper(lay: Lay, upper: Face, lower: Face) {
+  require lay.rests_on(upper, lower)
+
+  claim lay.layers_over(lower.square) == lay.layers_over(upper.square) + 1
+
+  count_differs_at(
+    lay.places,
+    upper.square,
+    other => lay.places[lower.square].is_under(other),
+    other => lay.places[upper.square].is_under(other),
+  )
+}
+
+pub proof fn a_pile_is_as_thick_as_its_lowest_square_is_deep(lay: Lay, square: Size) {
+  require square < lay.places.size
+  require every place in lay.places { not place.is_under(lay.places[square]) }
+
+  claim lay.layers_at(lay.places[square].spot) == lay.layers_over(square) + 1
+
+  count_differs_at(
+    lay.places,
+    square,
+    place => place.spot == lay.places[square].spot,
+    other => lay.places[square].is_under(other),
+  )
+}
 
 // The face that's pressed against this one, or none if this one is on the outside.
 pub fn Lay.facing(self, face: Face) -> Face? {

@@ -21,6 +21,8 @@ pub table Mess | title: Str   | is_wet: Bool | color: Literal {
   cocoa        | "cocoa"      | false        | "#6d4034"
 }
 
+claim every mess: Mess { mess.is_wet == (mess is not :scorch | :cocoa) }
+
 // `soak` is the number of layers that the mess goes right through.
 pub table Job | cook: Cook | mess: Mess | soak: Int | is_hot: Bool {
   ladle       | :odile     | :tomato    | 1         | false
@@ -41,6 +43,11 @@ pub data Ticket { job: Job, width: Int, height: Int, layers: Int }
 
 // A cook will hold the patch either way round.
 pub fn Ticket.fits(self, patch: Area) -> Bool {
+  spec across = patch.right - patch.left
+  spec down = patch.bottom - patch.top
+  claim result
+    == (min(across, down) == min(@width, @height) and max(across, down) == max(@width, @height))
+
   (patch.width() == @width and patch.height() == @height)
     or (patch.width() == @height and patch.height() == @width)
 }
