@@ -56,6 +56,15 @@ pub type Service {
   claim @served <= @tickets.size
   claim @served == @moves.count(move => move is :hand_over(_))
   claim @towel.creases.size == folds_left_in(@moves)
+  claim @towel.lists_each_stain_once()
+  // Every stain is the mess of a ticket that has been served.
+  claim every face: Face {
+    if @towel.has_face(face) {
+      every mark in @towel.marks(face) {
+        mark.stain.ticket < @served and mark.stain.mess == @tickets[mark.stain.ticket].job.mess
+      }
+    }
+  }
 
 spec fn folds_left_in(moves: [Move]) -> Int {
   moves.count(move => move is :fold(_)) - moves.count(move => move is :unfold)

@@ -66,6 +66,26 @@ pub fn Towel.clean_faces(self) -> Size { @cloth.faces().count(face => @is_clean(
 
 fn has_stain(marks: [Mark], stain: Stain) -> Bool { marks.any(mark => mark.stain == stain) }
 
+spec fn has_nothing_twice(marks: [Mark]) -> Bool {
+  every later in 0..marks.size {
+    every earlier in 0..later { marks[earlier].stain != marks[later].stain }
+  }
+}
+
+// No face lists a stain twice.
+pub spec fn Towel.lists_each_stain_once(self) -> Bool {
+  every face: Face {
+    if @has_face(face) { has_nothing_twice(@marks(face)) }
+  }
+}
+
+// The wet stains that a face hasn't got yet, as prints, in the order that the other face has them.
+spec fn new_prints(own: [Mark], touching: [Mark]) -> [Mark] {
+  touching
+    .filter(mark => mark.stain.mess.is_wet and not has_stain(own, mark.stain))
+    .map(mark => Mark { stain: mark.stain, cause: :printed })
+}
+
 // Every face has the very list that it had before.
 pub spec fn Towel.is_stained_as(self, before: Towel) -> Bool {
   @cloth == before.cloth and every face: Face {
@@ -93,6 +113,18 @@ pub fn Towel.folded(self, fold: Fold) -> Towel {
   claim result.lay == @lay.folded(fold) and result.is_printed_from(self)
   claim result.creases == @creases + [Crease { fold, opened: @lay, is_under: false }]
 
+  // The prints go at the end of each list. A face that's on the outside keeps its list as it was.
+  claim if @lists_each_stain_once() {
+    result.lists_each_stain_once() and every face: Face {
+      if @has_face(face) {
+        result.marks(face) == match result.lay.facing(face) {
+          some(other) => @marks(face) + new_prints(@marks(face), @marks(other))
+          none => @marks(face)
+        }
+      }
+    }
+  }
+
   // Nothing ever comes off.
   claim every face: Face {
     if @has_face(face) { @marks(face).is_prefix_of(result.marks(face)) }
@@ -116,6 +148,8 @@ fn Towel.pressed(self, lay: Lay, face: Face) -> List<Mark> {
 
 fn with_prints(own: [Mark], touching: [Mark]) -> List<Mark> {
   claim own.is_prefix_of(result)
+  claim if has_nothing_twice(own) { has_nothing_twice(result) }
+  claim if has_nothing_twice(touching) { result == own + new_prints(own, touching) }
   claim every stain: Stain {
     has_stain(result, stain)
       == (has_stain(own, stain) or (stain.mess.is_wet and has_stain(touching, stain)))
@@ -173,10 +207,7 @@ pub fn Towel.wiped(self, wipe: Wipe) -> Towel {
   claim every face: Face {
     if @has_face(face) {
       if is_within_reach(@lay, face, wipe) {
-        result.marks(face).size == @marks(face).size + 1
-          and @marks(face).is_prefix_of(result.marks(face))
-          and result.marks(face)[@marks(face).size].stain
-            == wipe.stain_on(@lay.places[face.square].spot)
+        result.marks(face) == @marks(face) + [mark_left(@lay, face, wipe)]
       } else {
         result.marks(face) == @marks(face)
       }
@@ -196,11 +227,28 @@ pub fn Towel.wiped(self, wipe: Wipe) -> Towel {
 spec fn is_within_reach(lay: Lay, face: Face, wipe: Wipe) -> Bool {
   require face.square < lay.places.size
 
-  faces_over = 2 * lay.layers_over(face.square) + (if lay.is_up(face) { 0 } else { 1 })
+  depth = faces_over(lay, face)
   wipe.patch.has(lay.places[face.square].spot)
-    and (faces_over == 0
-      or faces_over < 2 * wipe.soak
-      or (faces_over == 2 * wipe.soak and wipe.mess.is_wet))
+    and (depth == 0 or depth < 2 * wipe.soak or (depth == 2 * wipe.soak and wipe.mess.is_wet))
+}
+
+// The first of those faces is wiped, the ones within the soaked layers are soaked, and the one
+// beneath them is printed.
+spec fn mark_left(lay: Lay, face: Face, wipe: Wipe) -> Mark {
+  require face.square < lay.places.size
+
+  depth = faces_over(lay, face)
+  spot = lay.places[face.square].spot
+  Mark {
+    stain: Stain { ticket: wipe.ticket, mess: wipe.mess, patch: wipe.patch, spot },
+    cause: if depth == 0 { :wiped } else if depth < 2 * wipe.soak { :soaked } else { :printed },
+  }
+}
+
+spec fn faces_over(lay: Lay, face: Face) -> Int {
+  require face.square < lay.places.size
+
+  2 * lay.layers_over(face.square) + (if lay.places[face.square].up == face.side { 0 } else { 1 })
 }
 
 fn Wipe.stain_on(self, spot: Spot) -> Stain {
