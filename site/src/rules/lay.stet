@@ -10,6 +10,8 @@ pub fn Cloth.squares(self) -> Size { @columns * @rows }
 
 // Where a square is while the towel lies flat with its front up.
 pub fn Cloth.home(self, square: Size) -> Spot {
+  claim 0 <= result.x < @columns and result.y * @columns + result.x == square
+
   Spot { x: square % @columns, y: square / @columns }
 }
 
@@ -49,8 +51,25 @@ pub type Lay { pub readonly places: List<Place> }
     }
   }
 
+// Squares that are neighbors in the cloth lie side by side and the same way up, or else a crease
+// joins them, and they lie on one spot and opposite ways up.
+pub spec fn Lay.is_untorn(self, cloth: Cloth) -> Bool {
+  every a, one in @places {
+    every b, other in @places {
+      (here, there) = (cloth.home(a), cloth.home(b))
+      gap = if one.up == other.up { 1 } else { 0 }
+      (across, down) = ((one.spot.x - other.spot.x).abs(), (one.spot.y - other.spot.y).abs())
+      (if there.x == here.x + 1 and there.y == here.y { across == gap and down == 0 })
+        and if there.x == here.x and there.y == here.y + 1 { across == 0 and down == gap }
+    }
+  }
+}
+
 pub fn Lay.flat(cloth: Cloth) -> Lay {
   claim result.places.size == cloth.squares()
+  claim every square, place in result.places {
+    place.spot == cloth.home(square) and place.up == :front
+  }
 
   Lay {
     places: List.filled_by(cloth.squares(), i => Place {
@@ -110,6 +129,10 @@ fn land(place: Place, fold: Fold, highest: Int) -> Place {
 // The towel turns like a page, about the grid's line 0.
 pub fn Lay.turned_over(self) -> Lay {
   claim result.places.size == @places.size
+
+  claim every i, was in @places {
+    result.places[i].spot.x == -1 - was.spot.x and result.places[i].spot.y == was.spot.y
+  }
 
   // Squares that shared a spot still do, in the opposite order and with their other sides up.
   claim every a, one in @places {

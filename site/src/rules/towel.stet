@@ -28,6 +28,8 @@ pub type Towel {
 }
   claim @squares.size == @cloth.squares() and @lay.places.size == @squares.size
   claim every crease in @creases { crease.opened.places.size == @squares.size }
+  // The cloth never tears, and won't when a fold is opened.
+  claim @lay.is_untorn(@cloth) and every crease in @creases { crease.opened.is_untorn(@cloth) }
 
 pub fn Towel.new(cloth: Cloth) -> Towel {
   claim result.cloth == cloth and result.lay == Lay.flat(cloth) and result.creases.is_empty()
@@ -168,6 +170,7 @@ fn with_prints(own: [Mark], touching: [Mark]) -> List<Mark> {
 pub fn Towel.turned_over(self) -> Towel {
   claim result.lay == @lay.turned_over() and result.is_stained_as(self)
   claim result.creases.size == @creases.size
+  claim every i, crease in @creases { result.creases[i].opened == crease.opened.turned_over() }
 
   creases = @creases.map(crease => Crease {
     fold: crease.fold.turned_over(),
@@ -281,4 +284,14 @@ pub proof fn folding_spares_untouched_faces(towel: Towel, fold: Fold, face: Face
   }
 
   if after.marks(face).first() is some(mark) { prove has_stain(after.marks(face), mark.stain) }
+}
+
+// Opening a fold puts every square back, even if the towel has been wiped or turned over since.
+pub proof fn unfolding_puts_the_squares_back(towel: Towel, fold: Fold, wipe: Wipe) {
+  spec folded = towel.folded(fold)
+  claim folded.unfolded() is some(opened)
+    and opened.lay == towel.lay
+    and opened.creases == towel.creases
+  claim folded.wiped(wipe).unfolded() is some(opened) and opened.lay == towel.lay
+  claim folded.turned_over().unfolded() is some(opened) and opened.lay == towel.lay.turned_over()
 }
