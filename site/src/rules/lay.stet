@@ -83,6 +83,8 @@ pub fn Lay.flat(cloth: Cloth) -> Lay {
 pub fn Lay.folded(self, fold: Fold) -> Lay {
   claim result.places.size == @places.size
 
+  claim result.keeps_contacts_of(self)
+
   // What's lifted lands upside down on the mirrored spot, and the rest stays where it was.
   claim every i, was in @places {
     if fold.lifts(was.spot) {
@@ -133,6 +135,8 @@ pub fn Lay.turned_over(self) -> Lay {
   claim every i, was in @places {
     result.places[i].spot.x == -1 - was.spot.x and result.places[i].spot.y == was.spot.y
   }
+
+  claim result.keeps_contacts_of(self) and @keeps_contacts_of(result)
 
   // Squares that shared a spot still do, in the opposite order and with their other sides up.
   claim every a, one in @places {
@@ -218,6 +222,15 @@ pub spec fn Lay.rests_on(self, upper: Face, lower: Face) -> Bool {
 }
 
 pub spec fn Lay.are_pressed(self, a: Face, b: Face) -> Bool { @rests_on(a, b) or @rests_on(b, a) }
+
+// Faces that were pressed together in the earlier lay still are.
+pub spec fn Lay.keeps_contacts_of(self, earlier: Lay) -> Bool {
+  every a: Face {
+    every b: Face {
+      if earlier.are_pressed(a, b) { @are_pressed(a, b) }
+    }
+  }
+}
 
 // The claims about soaking and thickness count layers, and these three say what the counts mean.
 pub proof fn the_top_square_has_no_layers_over_it(lay: Lay, square: Size) {

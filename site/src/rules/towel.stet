@@ -30,6 +30,30 @@ pub type Towel {
   claim every crease in @creases { crease.opened.places.size == @squares.size }
   // The cloth never tears, and won't when a fold is opened.
   claim @lay.is_untorn(@cloth) and every crease in @creases { crease.opened.is_untorn(@cloth) }
+  // Wet sauce never lies against cloth that it hasn't printed on, whichever move brought them
+  // there.
+  claim every a: Face {
+    every b: Face {
+      if @lay.are_pressed(a, b) { has_printed(marks_on(@squares, a), marks_on(@squares, b)) }
+    }
+  }
+  // That's so after an unfold because opening a fold never brings two faces together.
+  claim every later, crease in @creases {
+    @lay.keeps_contacts_of(crease.opened)
+      and every earlier in 0..later { crease.opened.keeps_contacts_of(@creases[earlier].opened) }
+  }
+
+spec fn marks_on(squares: [Square], face: Face) -> [Mark] {
+  require face.square < squares.size
+
+  if face.side == :front { squares[face.square].front } else { squares[face.square].back }
+}
+
+spec fn has_printed(from: [Mark], onto: [Mark]) -> Bool {
+  every stain: Stain {
+    if stain.mess.is_wet and has_stain(from, stain) { has_stain(onto, stain) }
+  }
+}
 
 pub fn Towel.new(cloth: Cloth) -> Towel {
   claim result.cloth == cloth and result.lay == Lay.flat(cloth) and result.creases.is_empty()
