@@ -18,6 +18,9 @@ pub fn finish(evening: Evening, service: Service, shapes: [Shape]) -> List<Move>
     route.starts_with(service.moves) and replay(evening.cloth, evening.tickets, route).is_over()
   }
 
+  // Someone who has kept to the chef's route is always shown the rest of it.
+  claim if evening.route.starts_with(service.moves) { result == evening.route }
+
   route = if evening.route.starts_with(service.moves) {
     evening.route
   } else {

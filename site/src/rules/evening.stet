@@ -15,6 +15,7 @@ pub type Evening {
   pub readonly tickets: List<Ticket>,
   pub readonly route: List<Move>,
 }
+  claim @cloth == day_of(@number).cloth() and @tickets.size == day_of(@number).tickets
   // The chef's route satisfies every ticket, under the same rules that the player has.
   claim replay(@cloth, @tickets, @route).served == @tickets.size
 
@@ -25,6 +26,8 @@ const most_rehearsals = 200
 
 // The same number always gives the same evening.
 pub fn Evening.new(number: EveningNumber) -> Evening {
+  claim result.number == number
+
   day = day_of(number)
   cloth = day.cloth()
   shapes = shapes_of(cloth, day.most_folds)
@@ -46,6 +49,8 @@ data Rehearsal { towel: Towel, tickets: List<Ticket> = [], route: List<Move> = [
 
 // It's none if the chef runs out of towel.
 fn rehearse(day: Day, shapes: [Shape], edit rng: Rng) -> Rehearsal? {
+  claim if result is some(rehearsal) { rehearsal.tickets.size == day.tickets }
+
   var rehearsal = Rehearsal { towel: Towel(day.cloth()) }
   var sketch = Sketch.of(rehearsal.towel)
   for index, job in deal_jobs(day, edit rng) {
@@ -67,6 +72,8 @@ fn rehearse(day: Day, shapes: [Shape], edit rng: Rng) -> Rehearsal? {
 // The cooks take turns, in any order. The evening opens with a wet spill, so that there's something
 // to fold around, and then every other ticket is a hot pan.
 fn deal_jobs(day: Day, edit rng: Rng) -> List<Job> {
+  claim result.size == day.tickets
+
   var cooks: List<Cook> = Cook.all, jobs = List<Job>()
   rng.shuffle(edit cooks)
   for index in 0..day.tickets {

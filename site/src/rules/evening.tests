@@ -9,6 +9,7 @@ test "every evening of the year can be made, and the chef's route gets through i
   evening = Evening(number)
   expect evening.tickets.size == day_of(number).tickets
   expect replay(evening.cloth, evening.tickets, evening.route).is_over()
+  expect replay(evening.cloth, evening.tickets, evening.route).moves == evening.route
   expect Cook.all.all(cook => evening.tickets.any(ticket => ticket.job.cook == cook))
   expect evening.tickets.all(ticket => ticket.job.is_hot == (ticket.layers >= 2))
 }

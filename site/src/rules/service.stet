@@ -15,7 +15,7 @@ pub type Objection = off_the_towel | wrong_size | stained | too_thin
 pub spec fn satisfies(towel: Towel, patch: Area, ticket: Ticket) -> Bool {
   patch.left < patch.right
     and patch.top < patch.bottom
-    and ticket.fits(patch)
+    and ticket.has_size_of(patch)
     and (every y in patch.top..patch.bottom {
       every x in patch.left..patch.right {
         towel.lay.layers_at(Spot { x, y }) >= max(1, ticket.layers)
@@ -56,6 +56,8 @@ pub type Service {
   claim @served <= @tickets.size
   claim @served == @moves.count(move => move is :hand_over(_))
   claim @towel.creases.size == folds_left_in(@moves)
+  // The towel depends on nothing but the moves, so any two games with the same moves are the same.
+  claim outcome(@towel.cloth, @tickets, @moves) == @towel
   claim @towel.lists_each_stain_once()
   // Every stain is the mess of a ticket that has been served.
   claim every face: Face {
@@ -65,6 +67,46 @@ pub type Service {
       }
     }
   }
+
+// What these moves make of a fresh towel, or none if one of them isn't allowed.
+spec fn outcome(cloth: Cloth, tickets: [Ticket], moves: [Move]) -> Towel? {
+  last = moves.last() else return Towel(cloth)
+  earlier = moves[..moves.size - 1]
+  towel = try outcome(cloth, tickets, earlier)
+  served = try Size.of(earlier.count(move => move is :hand_over(_)))
+  ticket = try tickets.get(served)
+  if not is_allowed(towel, ticket, last) { return none }
+  match last {
+    :fold(fold) => towel.folded(fold)
+    :unfold => towel.unfolded()
+    :turn_over => towel.turned_over()
+    :hand_over(patch) => {
+      towel.wiped(Wipe { ticket: served, mess: ticket.job.mess, patch, soak: ticket.job.soak })
+    }
+  }
+}
+
+spec fn is_allowed(towel: Towel, ticket: Ticket, move: Move) -> Bool {
+  match move {
+    :fold(fold) => towel.lay.is_parted_by(fold)
+    :unfold => not towel.creases.is_empty()
+    :turn_over => true
+    :hand_over(patch) => satisfies(towel, patch, ticket)
+  }
+}
+
+// If all these moves are allowed, so are the first `count` of them.
+proof fn the_start_of_a_game_is_a_game(cloth: Cloth, tickets: [Ticket], moves: [Move], count: Int) {
+  require 0 <= count <= moves.size
+
+  claim if outcome(cloth, tickets, moves) is not none {
+    outcome(cloth, tickets, moves[..count]) is not none
+  }
+
+  if count < moves.size {
+    the_start_of_a_game_is_a_game(cloth, tickets, moves[..moves.size - 1], count)
+  }
+}
 
 spec fn folds_left_in(moves: [Move]) -> Int {
   moves.count(move => move is :fold(_)) - moves.count(move => move is :unfold)
@@ -92,6 +134,9 @@ pub fn count_folds(moves: [Move]) -> Size {
 pub fn Service.play(edit self, move: Move) -> Bool {
   claim @tickets == old @tickets
   claim if result { @moves == old @moves + [move] } else { identical(self, old self) }
+
+  // The page's forecasts and its buttons ask `towel_after`, which always tells what will happen.
+  claim (old self).towel_after(move) == if result { some(@towel) } else { none }
 
   // Until closing time, a fold is made just when it has cloth on both sides of its line, a fold can
   // be opened just when one is still in the towel, and the towel can always be turned over.
@@ -154,21 +199,49 @@ pub fn Service.towel_after(self, move: Move) -> Towel? {
 
 // Plays these moves on a fresh towel, up to the first one that isn't allowed.
 pub fn replay(cloth: Cloth, tickets: [Ticket], moves: [Move]) -> Service {
+  claim result.towel.cloth == cloth and result.tickets == tickets
+  claim result.moves.is_prefix_of(moves)
+  claim if outcome(cloth, tickets, moves) is not none { result.moves == moves }
+  claim if moves.get(result.moves.size) is some(next) { result.towel_after(next) is none }
+
   var service = Service(cloth, tickets)
-  for move in moves {
+  for at, move in moves {
+    invariant service.moves == moves[..at]
+
+    proof the_start_of_a_game_is_a_game(cloth, tickets, moves, at + 1)
+    prove moves[..at + 1][..at] == service.moves
     if not service.play(move) { break }
   }
 
   service
 }
 
+// Saves and Undo keep only the moves, and those are enough to bring back the whole game.
+pub proof fn a_replay_restores_the_game(service: Service) {
+  claim replay(service.towel.cloth, service.tickets, service.moves) == service
+}
+
 // The service as it was after its first `count` moves.
 pub fn Service.rewound(self, count: Size) -> Service {
+  require count <= @moves.size
+  claim result.moves == @moves[..count]
+    and result.tickets == @tickets
+    and result.towel.cloth == @towel.cloth
+
+  proof the_start_of_a_game_is_a_game(@towel.cloth, @tickets, @moves, count)
   replay(@towel.cloth, @tickets, @moves[..count])
 }
 
 // The clean faces that a move would stain.
 pub fn Service.spoiled_by(self, move: Move) -> List<Face> {
+  claim every face: Face {
+    result.has(face)
+      == (@towel.has_face(face)
+        and @towel_after(move) is some(after)
+        and @towel.marks(face).is_empty()
+        and not after.marks(face).is_empty())
+  }
+
   after = @towel_after(move) else return []
   @towel.cloth.faces().filter(face => @towel.is_clean(face) and not after.is_clean(face))
 }

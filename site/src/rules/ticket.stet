@@ -42,11 +42,13 @@ pub table Job | cook: Cook | mess: Mess | soak: Int | is_hot: Bool {
 pub data Ticket { job: Job, width: Int, height: Int, layers: Int }
 
 // A cook will hold the patch either way round.
+pub spec fn Ticket.has_size_of(self, patch: Area) -> Bool {
+  (across, down) = (patch.right - patch.left, patch.bottom - patch.top)
+  min(across, down) == min(@width, @height) and max(across, down) == max(@width, @height)
+}
+
 pub fn Ticket.fits(self, patch: Area) -> Bool {
-  spec across = patch.right - patch.left
-  spec down = patch.bottom - patch.top
-  claim result
-    == (min(across, down) == min(@width, @height) and max(across, down) == max(@width, @height))
+  claim result == @has_size_of(patch)
 
   (patch.width() == @width and patch.height() == @height)
     or (patch.width() == @height and patch.height() == @width)
