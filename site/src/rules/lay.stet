@@ -259,13 +259,6 @@ pub proof fn a_pile_is_as_thick_as_its_lowest_square_is_deep(lay: Lay, square: S
   require every place in lay.places { not place.is_under(lay.places[square]) }
 
   claim lay.layers_at(lay.places[square].spot) == lay.layers_over(square) + 1
-
-  count_differs_at(
-    lay.places,
-    square,
-    place => place.spot == lay.places[square].spot,
-    other => lay.places[square].is_under(other),
-  )
 }
 
 // The face that's pressed against this one, or none if this one is on the outside.
