@@ -5,6 +5,7 @@ import ./calendar { EveningNumber }
 import ./evening { Evening }
 import ./grid { Area, Edge, Fold, Spot }
 import ./lay { Cloth, Face, Side }
+import ./patches
 import ./record { record_of }
 import ./service { Move, Service }
 import ./ticket { Ticket }
@@ -152,20 +153,17 @@ fn Kitchen.draw_move(self, edit rng: Rng) -> Move {
     8 => :hand_over(patch_at(near, rng.between(0, 4), rng.between(0, 4)))
     else => {
       ticket = @tickets.get(@served) else return :hand_over(patch_at(spot, 2, 1))
-      patches = @piles.keys().flat_map(corner => [
-        patch_at(corner, ticket.width, ticket.height),
-        patch_at(corner, ticket.height, ticket.width),
-      ])
-
-      good = if rng.chance(0.7) {
-        rng.choice(patches.filter(patch => @will_do(patch)))
-      } else {
-        none
-      }
-
-      :hand_over(good else rng.choice(patches) else panic("a towel has squares"))
+      sized = @patches_for(ticket)
+      good = if rng.chance(0.7) { rng.choice(sized.filter(patch => @will_do(patch))) } else { none }
+      :hand_over(good else rng.choice(sized) else panic("a towel has squares"))
     }
   }
+}
+
+// Every patch of the ticket's size that has its first corner on the towel.
+fn Kitchen.patches_for(self, ticket: Ticket) -> List<Area> {
+  (width, height) = (ticket.width, ticket.height)
+  @piles.keys().flat_map(at => [patch_at(at, width, height), patch_at(at, height, width)])
 }
 
 fn patch_at(corner: Spot, width: Int, height: Int) -> Area {
@@ -191,8 +189,37 @@ fn Game.play(edit self, move: Move) {
   expect Set.of(service.spoiled_by(move)) == Set.of(spoiled)
   expect @service.towel.clean_faces() == clean.size - spoiled.size
 
-  if is_allowed { @past.push(service) }
+  if not is_allowed { return }
+  @check_readings()
+  @past.push(service)
   if @kitchen.served > kitchen.served { @at_tickets.push(@kitchen) }
+}
+
+// What the chart and the order say about the towel as it lies now.
+fn Game.check_readings(self) {
+  towel = @service.towel
+  for _, pile in @kitchen.piles {
+    for depth, face in pile { expect towel.lay.is_on_top(face) == (depth == 0) }
+  }
+
+  for face, marks in @kitchen.marks {
+    tickets = Set.of(marks.map(mark => mark.stain.ticket)).keys()
+    expect towel.marks_by_ticket(face)
+      == tickets.filter_map(ticket => marks.first_where(mark => mark.stain.ticket == ticket))
+  }
+
+  expect @service.faces_needed()
+    == @kitchen.tickets[@kitchen.served..].sum(ticket => ticket.width * ticket.height)
+
+  ticket = @kitchen.tickets.get(@kitchen.served) else return
+  for spot, pile in @kitchen.piles {
+    expect patches.is_stained(towel, spot) == not @kitchen.marks[pile[0]].is_empty()
+    expect patches.is_thin(towel, spot, ticket) == (pile.size / 2 < ticket.layers)
+  }
+
+  // If any patch would do, the page starts on one.
+  expect (patches.likeliest(towel, ticket) is some(patch) and @kitchen.will_do(patch))
+    == @kitchen.patches_for(ticket).any(patch => @kitchen.will_do(patch))
 }
 
 fn Game.check_undo(self) {

@@ -48,6 +48,8 @@ test "sauce soaks through its stated layers, and prints on the next" {
 test "a fold can be opened from underneath" {
   turned = Towel(strip).folded(Fold { edge: :left, line: 1 }).turned_over()
   expect turned.unfolded()?.lay == Towel(strip).turned_over().lay
+  expect turned.creases.map(crease => crease.is_under) == [true]
+  expect turned.turned_over().creases.map(crease => crease.is_under) == [false]
   expect Towel(strip).unfolded() is none
 }
 

@@ -11,3 +11,10 @@ test "the rail lists what each cook needs, and what they'll leave" {
   expect tab.texts(css("#rail .mess small")) == ["wet", "wet", "wet, soaks 2 layers", "wet"]
   expect tab.count(css("#rail li:nth-child(3) .need rect")) == 6
 }
+
+test "a ticket that needs more than two layers says so, on the rail and when it comes up" {
+  tab = open_tab("/?evening=2")
+  expect tab.texts(css("#rail .hot")) == ["4 layers", "3 layers"]
+  tab.click("Hand it to Wen")
+  expect tab.texts(css(".needs li")) == ["A clean patch, 2 × 2", "At least 4 layers thick"]
+}
