@@ -30,16 +30,42 @@ A *face* is one side of one square.
 
 ## What's proved
 
-These hold for every call that returns. The claims are in site/src/rules.
+The claims are in site/src/rules. Those about moves hold for `Service.play`, which makes every move on the page.
 
-- No move removes a stain, and a move that's refused changes nothing. Turning over and unfolding change no face's stains.
-- After a fold, a face has just the stains that it had and the wet ones of the face that's pressed against it. So a clean face that ends up outside, or against clean cloth, stays clean.
-- A wipe adds its ticket's stain to just the faces in rule 3, and changes no others.
-- A cook is served just when rule 4 is met.
-- A flap lands upside down and on top, with its layers reversed, and no two squares are ever in the same place.
-- An evening's best towel is never replaced by one that took more folds.
+**Which moves are taken**
 
-Those claims share a few short definitions with the code: which spots a fold lifts and where it mirrors them, counting a pile's layers, and whether a patch has a ticket's size. The definitions are only tested.
+- Until closing time, a fold is made just when it has cloth on both sides of its line, and an unfold just when a fold is still in the towel. The towel can always be turned over.
+- The waiting cook is served just when rule 4 is met.
+- After the last ticket, every move is refused. A move that's refused changes nothing.
+
+**Stains**
+
+- A game starts with a clean, flat towel, and no move removes a stain. Turning over and unfolding change no face's list.
+- After a fold, a face's list is the one that it had, and then the wet stains that it lacked of the face that's pressed against it, in that face's order and listed as printed. So a clean face that ends up outside, or against clean cloth, stays clean.
+- A wipe adds its ticket's stain to the end of the lists of just the faces in rule 3, as wiped, soaked or printed, and changes no others.
+- No list has a stain twice, and every stain is the mess of a ticket that has been served. Just scorch and cocoa are dry.
+- Wet sauce never lies against cloth that it hasn't printed on, whichever move came last.
+- A forecast has just the clean faces that its move would stain.
+
+**The cloth**
+
+- A flap lands mirrored in the fold's line, upside down and on top, with its layers reversed.
+- No two squares are ever in the same place, and the cloth never tears.
+- Opening a fold puts the squares back, even after a wipe or a turn.
+
+**Undo, saves and evenings**
+
+- Replaying a game's moves, as a reload does, gives the very same game. Replaying the first few, as Undo does, gives the game as it was then. A replay stops only at a move that the rules refuse.
+- A finished game becomes its evening's best, unless the best took fewer folds. An unfinished one never does, and a best is never replaced by one that took more folds. Saving one evening leaves every other's game and best alone.
+- An evening has its day's size of towel and number of tickets.
+- Someone who has kept to the chef's route is given the rest of it when the hint looks for a way.
+
+### Where the proofs stop
+
+- They're about calls that return. That a move never panics is only tested, down to the largest towel folded into one square.
+- They end at the rules. That the page draws the game that it holds, and saves each move under the right evening, is only tested.
+- They take a saved best on trust. One that was written by hand and can't be played earns no star, but its count of folds still has to be matched.
+- They share a few one-line definitions with the code: how many squares a towel has, whether one square is under another, which list is a face's, and whether a list has a stain. Those are only tested.
 
 ## What's checked on every call
 
@@ -48,9 +74,10 @@ The chef's route is played under the real rules before an evening is shown, and 
 ## What's only tested
 
 - That the generator succeeds. All 364 evenings are made and played through.
-- That unfolding puts the squares back, and that the cloth never tears. Generated games are compared with a plain model that stacks piles of faces.
-- Whether a stain is listed as wiped, soaked or printed.
+- That an evening never changes. rules/fingerprints.txt pins the towel, the tickets and the chef's moves of all 364, and seven are tried on the page itself. `stet test --js site/src/rules/evening.tests` tries them all as JavaScript. Saves, stars and links rely on this, so don't renew the fingerprints to get a change through.
+- That the towel always covers a rectangle, which faces are shown on top, the patch that's first offered, and the closing record. On every evening, the chef's game and a random one are compared after each move with a plain kitchen that stacks piles of faces, in rules/model.tests. That also checks each face's exact list, the forecasts and Undo.
 - That the hint finds a way when there is one. Its search is limited, so it can send you back from a position that could still be won. The chef's number of folds isn't always the least possible, either.
+- Stars, two tabs at once, and that a save from the first release still loads.
 - Everything that's drawn or counted on the page, and dragging, touch, the keys and saving.
 
 ## The code

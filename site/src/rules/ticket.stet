@@ -38,6 +38,9 @@ pub table Job | cook: Cook | mess: Mess | soak: Int | is_hot: Bool {
   tray        | :wen       | :scorch    | 0         | true
 }
 
+// Whatever soaks is wet, so it always prints on the face beneath the soaked layers.
+claim every job: Job { job.soak == 0 or (job.soak > 0 and job.mess.is_wet) }
+
 // One request, for a clean patch that has at least `layers` under each of its squares.
 pub data Ticket { job: Job, width: Int, height: Int, layers: Int }
 
