@@ -14,12 +14,17 @@ pub fn open_with_save(text: Str) -> BrowserTab {
   tab
 }
 
-// Opens the page as someone who has made these moves would find it.
-pub fn open_after(number: EveningNumber, moves: [Move]) -> BrowserTab {
+// What the browser holds for someone who has made these moves.
+pub fn save_after(number: EveningNumber, moves: [Move]) -> Text {
   evening = Evening(number)
   var logbook = Logbook()
   logbook.note(number, replay(evening.cloth, evening.tickets, moves))
-  open_with_save(json.encode(logbook))
+  json.encode(logbook)
+}
+
+// Opens the page as someone who has made these moves would find it.
+pub fn open_after(number: EveningNumber, moves: [Move]) -> BrowserTab {
+  open_with_save(save_after(number, moves))
 }
 
 fn face_names() -> List<Text> {

@@ -1,5 +1,5 @@
 import test_tabs { css, open_tab, wait }
-import ../helpers { click_all, faces_on_top, finish_monday, open_after, open_with_save }
+import ../helpers { click_all, faces_on_top, finish_monday, open_after, open_with_save, save_after }
 import ../rules/evening { Evening }
 
 with test_tabs
@@ -76,12 +76,25 @@ test "two tabs on different evenings don't overwrite each other's games" {
   expect tuesday.texts(css(".score b")) == ["2 folds"]
 }
 
-test "of two tabs on the same evening, the later move is the one that's kept" {
+test "a second tab on the same evening keeps up, and its move adds to the game" {
   (first, second) = (open_tab("/?evening=1"), open_tab("/?evening=1"))
   click_all(first, ["Hand it to Wen", "Fold the top row over"])
-  second.click("Turn over")
+  expect second.count(css(".stamp")) == 1 and second.texts(css(".score b")) == ["1 fold"]
+
+  second.click("Unfold")
   first.reload()
-  expect first.count(css(".stamp")) == 0 and first.count(css("#towel .back")) == 16
+  expect first.count(css(".stamp")) == 1 and first.texts(css(".score b")) == ["1 fold"]
+  expect first.is_disabled("Unfold")
+}
+
+// A tab that's frozen in the background misses what the others save.
+test "a tab that has missed some moves catches up, and doesn't save over them" {
+  tab = open_tab("/?evening=1")
+  further = save_after(1, Evening(1).route[..4])
+  tab.store(:local, "last-clean-towel", further, is_heard: false)
+  click_all(tab, ["Fold the top row over"])
+  expect tab.count(css(".stamp")) == 2 and tab.texts(css(".score b")) == ["1 fold"]
+  expect tab.stored(:local, "last-clean-towel") == further
 }
 
 test "a save from the first release still has its star and its game in progress" {
