@@ -18,7 +18,8 @@ pub fn open_with_save(text: Str) -> BrowserTab {
 pub fn save_after(number: EveningNumber, moves: [Move]) -> Text {
   evening = Evening(number)
   var logbook = Logbook()
-  logbook.note(number, replay(evening.cloth, evening.tickets, moves))
+  service = replay(evening.cloth, evening.tickets, moves)
+  expect logbook.note(evening, service, service)
   json.encode(logbook)
 }
 

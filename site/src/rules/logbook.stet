@@ -1,7 +1,8 @@
 // What the browser keeps between visits. It holds only moves, which are replayed under the rules.
 import json { Json }
 import ./calendar { EveningNumber }
-import ./service { Move, Service, count_folds }
+import ./evening { Evening }
+import ./service { Move, Service, count_folds, replay }
 
 // Both maps go by the evening's number. `best` has the finished game that took the fewest folds.
 pub type Logbook {
@@ -32,16 +33,31 @@ pub fn Logbook.moves_in(self, number: EveningNumber) -> List<Move> {
 
 pub fn Logbook.best_in(self, number: EveningNumber) -> List<Move>? { @best.get(number) }
 
-pub fn Logbook.note(edit self, number: EveningNumber, service: Service) {
-  claim @latest == number and @moves_in(number) == service.moves
+// The evening's saved game, as far as the rules let it be played.
+pub fn Logbook.game_in(self, evening: Evening) -> Service {
+  replay(evening.cloth, evening.tickets, @moves_in(evening.number))
+}
+
+// Saves `next`, which the player made from the game that they were `shown`, and returns whether it
+// did.
+pub fn Logbook.note(edit self, evening: Evening, shown: Service, next: Service) -> Bool {
+  spec number = evening.number
+
+  // Nobody saves over a move that they haven't been shown, and nothing else stops a save.
+  claim result == (old self).game_in(evening).moves.is_prefix_of(shown.moves)
+  claim if result {
+    @latest == number and @moves_in(number) == next.moves
+  } else {
+    identical(self, old self)
+  }
 
   // A finished game becomes the best unless the best took fewer folds. An unfinished one never
   // does.
-  spec is_finished = service.served == service.tickets.size
+  spec is_finished = next.served == next.tickets.size
   spec is_outdone =
-    (old self).best_in(number) is some(kept) and count_folds(kept) < count_folds(service.moves)
-  claim if is_finished and not is_outdone {
-    @best_in(number) == service.moves
+    (old self).best_in(number) is some(kept) and count_folds(kept) < count_folds(next.moves)
+  claim if result and is_finished and not is_outdone {
+    @best_in(number) == next.moves
   } else {
     @best_in(number) == (old self).best_in(number)
   }
@@ -54,8 +70,9 @@ pub fn Logbook.note(edit self, number: EveningNumber, service: Service) {
     }
   }
 
-  @latest = number
-  @in_progress[number] = service.moves
-  is_beaten = @best.get(number) is some(kept) and count_folds(kept) < count_folds(service.moves)
-  if service.is_over() and not is_beaten { @best[number] = service.moves }
+  @latest = evening.number
+  @in_progress[evening.number] = next.moves
+  is_beaten = @best_in(evening.number) is some(kept) and count_folds(kept) < count_folds(next.moves)
+  if next.is_over() and not is_beaten { @best[evening.number] = next.moves }
+  true
 }

@@ -7,7 +7,7 @@ import ../rules/evening { Evening }
 import ../rules/grid { Area, Spot }
 import ../rules/logbook { Logbook }
 import ../rules/patches
-import ../rules/service { Move, Service, replay }
+import ../rules/service { Move, Service }
 import ./motion
 
 live saved = storage.slot("last-clean-towel", Logbook())
@@ -18,7 +18,7 @@ pub live logbook = @saved.value
 live asked_for: EveningNumber? = EveningNumber.of(router.query("evening")?.to_int() else 0)
 
 pub var evening = Evening(@asked_for else @logbook.latest)
-pub var service = resumed()
+pub var service = @logbook.game_in(@evening)
 
 // The patch that the player has picked since the towel last changed.
 var picked: Area? = none
@@ -50,12 +50,8 @@ task follow_address {
   if number == @evening.number { return }
   motion.stop()
   @evening = Evening(number)
-  @service = resumed()
+  @service = @logbook.game_in(@evening)
   @picked = none
-}
-
-fn resumed() -> Service {
-  replay(@evening.cloth, @evening.tickets, @logbook.moves_in(@evening.number))
 }
 
 pub fn play(move: Move) {
@@ -69,8 +65,8 @@ fn step_to(next: Service) {
 }
 
 fn keep(next: Service) {
-  number = @evening.number
-  @saved.change(it => it.note(number, next))
+  (tonight, shown) = (@evening, @service)
+  _ = @saved.change(it => it.note(tonight, shown, next))
   @service = next
   @picked = none
 }
