@@ -16,7 +16,7 @@ It's written in Stet, whose pages are experimental. It has been tried only in Ch
 - **Undo** goes all the way back. **Hint** gives the next move, or a ticket to go back to.
 - Match the chef's number of folds for a star. "How to play" lists the keys.
 
-There are 52 weeks of evenings, and each week gets harder from Monday to Sunday. An address such as `?evening=12` gives everyone the same tickets. Your games are kept in the browser. If two tabs play the same evening, the later move is the one that's kept.
+There are 52 weeks of evenings, and each week gets harder from Monday to Sunday. An address such as `?evening=12` gives everyone the same tickets. Your games are kept in the browser. If an evening is open in two tabs, each takes up the moves that the other makes. Moves that you take back in one stay on show in the other, until you play on.
 
 ## The rules
 
@@ -56,6 +56,7 @@ The claims are in site/src/rules. Those about moves hold for `Service.play`, whi
 **Undo, saves and evenings**
 
 - Replaying a game's moves, as a reload does, gives the very same game. Replaying the first few, as Undo does, gives the game as it was then. A replay stops only at a move that the rules refuse.
+- A save is refused just when the saved game has a playable move that the page wasn't showing, so a tab that has fallen behind can't save over another's game.
 - A finished game becomes its evening's best, unless the best took fewer folds. An unfinished one never does, and a best is never replaced by one that took more folds. Saving one evening leaves every other's game and best alone.
 - An evening has its day's size of towel and number of tickets.
 - Someone who has kept to the chef's route is given the rest of it when the hint looks for a way.
@@ -77,7 +78,7 @@ The chef's route is played under the real rules before an evening is shown, and 
 - That an evening never changes. rules/fingerprints.txt pins the towel, the tickets and the chef's moves of all 364, and seven are tried on the page itself. `stet test --js site/src/rules/evening.tests` tries them all as JavaScript. Saves, stars and links rely on this, so don't renew the fingerprints to get a change through.
 - That the towel always covers a rectangle, which faces are shown on top, the patch that's first offered, and the closing record. On every evening, the chef's game and a random one are compared after each move with a plain kitchen that stacks piles of faces, in rules/model.tests. That also checks each face's exact list, the forecasts and Undo.
 - That the hint finds a way when there is one. Its search is limited, so it can send you back from a position that could still be won. The chef's number of folds isn't always the least possible, either.
-- Stars, two tabs at once, and that a save from the first release still loads.
+- Stars, that one tab catches up with another, and that a save from the first release still loads.
 - Everything that's drawn or counted on the page, and dragging, touch, the keys and saving.
 
 ## The code

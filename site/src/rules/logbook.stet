@@ -38,6 +38,11 @@ pub fn Logbook.game_in(self, evening: Evening) -> Service {
   replay(evening.cloth, evening.tickets, @moves_in(evening.number))
 }
 
+// Whether the saved game has a move that this one lacks, as it does once another tab has played on.
+pub fn Logbook.is_ahead_of(self, evening: Evening, shown: Service) -> Bool {
+  not shown.moves.starts_with(@game_in(evening).moves)
+}
+
 // Saves `next`, which the player made from the game that they were `shown`, and returns whether it
 // did.
 pub fn Logbook.note(edit self, evening: Evening, shown: Service, next: Service) -> Bool {
@@ -70,6 +75,7 @@ pub fn Logbook.note(edit self, evening: Evening, shown: Service, next: Service) 
     }
   }
 
+  if @is_ahead_of(evening, shown) { return false }
   @latest = evening.number
   @in_progress[evening.number] = next.moves
   is_beaten = @best_in(evening.number) is some(kept) and count_folds(kept) < count_folds(next.moves)

@@ -10,7 +10,7 @@ import ../rules/patches
 import ../rules/service { Move, Service }
 import ./motion
 
-live saved = storage.slot("last-clean-towel", Logbook())
+live saved = storage.slot("last-clean-towel", Logbook(), on.outside_change: catch_up())
 
 pub live logbook = @saved.value
 
@@ -48,10 +48,20 @@ task follow_address {
   // The address always names the evening, so that it can be shared, and so that Back returns to it.
   if @asked_for is none { router.replace("?evening={number}") }
   if number == @evening.number { return }
-  motion.stop()
   @evening = Evening(number)
+  resume()
+}
+
+fn resume() {
+  motion.stop()
   @service = @logbook.game_in(@evening)
   @picked = none
+}
+
+// Takes up the moves that another tab has made. A saved game that's only shorter is left alone,
+// since the save may have been erased, and then this tab has the only copy.
+fn catch_up() {
+  if @logbook.is_ahead_of(@evening, @service) { resume() }
 }
 
 pub fn play(move: Move) {
@@ -66,7 +76,9 @@ fn step_to(next: Service) {
 
 fn keep(next: Service) {
   (tonight, shown) = (@evening, @service)
-  _ = @saved.change(it => it.note(tonight, shown, next))
+
+  // A tab that was asleep only finds out here that the game has moved on.
+  if not @saved.change(it => it.note(tonight, shown, next)) { return resume() }
   @service = next
   @picked = none
 }

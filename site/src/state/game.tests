@@ -55,6 +55,10 @@ test "a saved game that breaks the rules is played only as far as it keeps them"
   tab.store(:local, "last-clean-towel", each(text.replace(`"right":2`, `"right":3`), "rags"))
   tab.reload()
   expect tab.texts(css(".chart .clean")) == ["32 of 32 clean"]
+
+  // What couldn't be played doesn't stand in the way of the next save.
+  tab.click("Hand it to Wen")
+  expect tab.stored(:local, "last-clean-towel") == text
 }
 
 test "the game goes on when nothing can be saved" {
@@ -95,6 +99,41 @@ test "a tab that has missed some moves catches up, and doesn't save over them" {
   click_all(tab, ["Fold the top row over"])
   expect tab.count(css(".stamp")) == 2 and tab.texts(css(".score b")) == ["1 fold"]
   expect tab.stored(:local, "last-clean-towel") == further
+}
+
+test "moves that couldn't be saved stay on the towel when another tab saves" {
+  tab = open_tab("/?evening=1")
+  tab.click("Hand it to Wen")
+  tab.set_storage_full(true)
+  click_all(tab, ["Fold the right 2 columns over", "Hand it to Bashir"])
+  tab.set_storage_full(false)
+  open_tab("/?evening=2").click("Turn over")
+  click_all(tab, ["Unfold"])
+  expect tab.count(css(".stamp")) == 2 and tab.is_disabled("Unfold")
+}
+
+test "a game goes on, and is saved again, if the browser's save is erased" {
+  tab = open_tab("/?evening=1")
+  click_all(tab, ["Hand it to Wen", "Fold the right 2 columns over"])
+  tab.store(:local, "last-clean-towel", none)
+  click_all(tab, ["Hand it to Bashir"])
+  tab.reload()
+  expect tab.count(css(".stamp")) == 2
+}
+
+test "a game that's played in turns from three tabs is one game" {
+  tabs = List.filled_by(3, _ => open_tab("/?evening=1"))
+  for turn, label in [
+    "Hand it to Wen", "Turn over", "Fold the left 2 columns over", "Hand it to Bashir", "Unfold",
+    "Hand it to Odile", "Fold the bottom 2 rows over", "Hand it to Wen",
+  ] {
+    click_all(tabs[turn % 3], [label])
+  }
+
+  wait(3s)
+  for tab in tabs {
+    expect tab.is_visible("Everyone fed, fold for fold with the chef.")
+  }
 }
 
 test "a save from the first release still has its star and its game in progress" {
