@@ -1,5 +1,5 @@
 import test_tabs { BrowserTab, css, open_tab, wait }
-import ../helpers { click_all, finish_monday, open_after }
+import ../helpers { click_all, finish_monday, open_after, open_with_save }
 import ../rules/grid { Area, Edge, Fold, Spot }
 import ../rules/service { Move }
 
@@ -31,6 +31,14 @@ test "the washing line keeps the best towel of each evening" {
   tab.click(css(".evening"))
   wait(1s)
   expect tab.count(css(".week .mess-caramel")) == 6
+}
+
+test "a saved best that can't be played isn't shown, and gives way to a real game" {
+  best = each("", `"unfold"`, `{"fold":{"edge":"top","line":1}}`)
+  tab = open_with_save(`{"latest":1,"in_progress":[],"best":[[1,[` + best + `]]]}`)
+  before = monday(tab)
+  finish_monday(tab)
+  expect [before, monday(tab)] == ["4 tickets", "★ 2 folds"]
 }
 
 fn fold(edge: Edge, line: Int) -> Move { :fold(Fold { edge, line }) }
