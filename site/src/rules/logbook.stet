@@ -12,12 +12,20 @@ pub type Logbook {
 }
   // A finished towel is only ever replaced by one that took no more folds.
   claim every method {
-    every evening, kept in old @best {
-      @best.get(evening) is some(now) and count_folds(now) <= count_folds(kept)
+    every number: EveningNumber {
+      if (old @best).get(number) is some(kept) and finishes(number, kept) {
+        @best.get(number) is some(now) and count_folds(now) <= count_folds(kept)
+      }
     }
   }
 
 pub Logbook is Json
+
+// A save can be damaged or written by hand, so a best counts only if its moves serve every cook.
+fn finishes(number: EveningNumber, moves: [Move]) -> Bool {
+  evening = Evening(number)
+  replay(evening.cloth, evening.tickets, moves).is_over()
+}
 
 pub fn Logbook.new() -> Logbook {
   claim every number: EveningNumber {
@@ -46,6 +54,8 @@ pub fn Logbook.is_ahead_of(self, evening: Evening, shown: Service) -> Bool {
 // Saves `next`, which the player made from the game that they were `shown`, and returns whether it
 // did.
 pub fn Logbook.note(edit self, evening: Evening, shown: Service, next: Service) -> Bool {
+  require next.tickets == evening.tickets and next.towel.cloth == evening.cloth
+
   spec number = evening.number
 
   // Nobody saves over a move that they haven't been shown, and nothing else stops a save.
@@ -56,11 +66,12 @@ pub fn Logbook.note(edit self, evening: Evening, shown: Service, next: Service) 
     identical(self, old self)
   }
 
-  // A finished game becomes the best unless the best took fewer folds. An unfinished one never
-  // does.
+  // A finished game becomes the best unless the best finishes the evening in fewer folds. An
+  // unfinished one never does.
   spec is_finished = next.served == next.tickets.size
-  spec is_outdone =
-    (old self).best_in(number) is some(kept) and count_folds(kept) < count_folds(next.moves)
+  spec is_outdone = (old self).best_in(number) is some(kept)
+    and finishes(number, kept)
+    and count_folds(kept) < count_folds(next.moves)
   claim if result and is_finished and not is_outdone {
     @best_in(number) == next.moves
   } else {
