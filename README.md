@@ -57,20 +57,19 @@ The claims are in site/src/rules. Those about moves hold for `Service.play`, whi
 
 - Replaying a game's moves, as a reload does, gives the very same game. Replaying the first few, as Undo does, gives the game as it was then. A replay stops only at a move that the rules refuse.
 - A save is refused just when the saved game has a playable move that the page wasn't showing, so a tab that has fallen behind can't save over another's game.
-- A finished game becomes its evening's best, unless the best took fewer folds. An unfinished one never does, and a best is never replaced by one that took more folds. Saving one evening leaves every other's game and best alone.
+- A finished game becomes its evening's best, unless the best finishes the evening in fewer folds. An unfinished one never does, and a best that finishes the evening is never replaced by one that took more folds. Saving one evening leaves every other's game and best alone.
 - An evening has its day's size of towel and number of tickets.
 - Someone who has kept to the chef's route is given the rest of it when the hint looks for a way.
 
 ### Where the proofs stop
 
 - They're about calls that return. That a move never panics is only tested, down to the largest towel folded into one square.
-- They end at the rules. That the page draws the game that it holds, and saves each move under the right evening, is only tested.
-- They take a saved best on trust. One that was written by hand and can't be played earns no star, but its count of folds still has to be matched.
-- They share a few one-line definitions with the code: how many squares a towel has, whether one square is under another, which list is a face's, and whether a list has a stain. Those are only tested.
+- They end at the rules. That the page draws the game that it holds, and saves each move, is only tested.
+- They share a few one-line definitions with the code: how many squares a towel has, whether one square is under another, which list is a face's, whether a list has a stain, and whether a saved best's replay ends at closing time. Those are only tested.
 
 ## What's checked on every call
 
-The chef's route is played under the real rules before an evening is shown, and so is a hint's route before it's offered. It's proved that neither check can be skipped.
+The chef's route is played under the real rules before an evening is shown, and so is a hint's route before it's offered. It's proved that neither check can be skipped. A game is checked to have its evening's towel and tickets before it's saved.
 
 ## What's only tested
 

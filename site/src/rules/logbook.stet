@@ -89,7 +89,10 @@ pub fn Logbook.note(edit self, evening: Evening, shown: Service, next: Service) 
   if @is_ahead_of(evening, shown) { return false }
   @latest = evening.number
   @in_progress[evening.number] = next.moves
-  is_beaten = @best_in(evening.number) is some(kept) and count_folds(kept) < count_folds(next.moves)
-  if next.is_over() and not is_beaten { @best[evening.number] = next.moves }
+  if not next.is_over() { return true }
+  is_beaten = @best_in(evening.number) is some(kept)
+    and count_folds(kept) < count_folds(next.moves)
+    and finishes(evening.number, kept)
+  if not is_beaten { @best[evening.number] = next.moves }
   true
 }

@@ -63,6 +63,7 @@ fn keepsake_of(number: EveningNumber, moves: [Move]) -> Keepsake? {
 
 view EveningLink(number: EveningNumber, on.choose) {
   var keepsake: Keepsake? = none
+  var is_best_damaged = false
   live day = day_of(number)
   live best = game.logbook.best_in(number)
   live fresh = Record { towel: Towel(@day.cloth()), column_creases: [], row_creases: [] }
@@ -74,6 +75,7 @@ view EveningLink(number: EveningNumber, on.choose) {
     moves = @best else return
     await sleep(60ms * (Int(@day) + 1))
     @keepsake = keepsake_of(number, moves)
+    @is_best_damaged = @keepsake is none
   }
 
   <a
@@ -91,7 +93,7 @@ view EveningLink(number: EveningNumber, on.choose) {
     </span>
     <b>{@day.title}</b>
     <small>
-      if @best is some(moves) {
+      if @best is some(moves) and not @is_best_damaged {
         if @keepsake?.has_star == true {
           <span class="star" role="img" aria-label="A star">"★ "</span>
         }
