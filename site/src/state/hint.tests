@@ -49,3 +49,11 @@ test "a move that's made while the chef is thinking cancels the hint" {
   click_all(tab, ["Turn over"])
   expect tab.count(css(".advice")) == 0
 }
+
+test "a hint doesn't lead back through moves that the player has taken back" {
+  tab = open_tab("/")
+  click_all(tab, ["Fold the top row over", "Unfold", "Hint"])
+  click_all(tab, if each(true, false) { ["Start over", "Fresh towel"] } else { ["Undo", "Undo"] })
+  click_all(tab, ["Hint"])
+  expect tab.texts(css(".advice q")) == ["Hand over the patch that I’ve marked."]
+}
