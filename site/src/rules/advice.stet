@@ -1,4 +1,5 @@
 // Looks for a way to finish the evening from wherever the player has got to.
+import ./calendar { EveningNumber }
 import ./evening { Evening }
 import ./service { Move, Service, replay }
 import ./shape { Shape }
@@ -11,9 +12,47 @@ const most_passes = 150
 // Only this many of the least wasteful ways to serve each ticket are followed up.
 const most_branches = 6
 
+// A way through that has been found. Later hints keep to it, so they don't contradict each other.
+pub type Plan { evening: EveningNumber, route: List<Move> }
+
+pub fn plan_from(evening: Evening, service: Service, shapes: [Shape]) -> Plan? {
+  Plan { evening: evening.number, route: try finish(evening, service, shapes) }
+}
+
+// It's none if the player isn't on the plan's route.
+pub fn Plan.next_move(self, evening: Evening, service: Service) -> Move? {
+  if @evening != evening.number or not @route.starts_with(service.moves) { return none }
+  @route.get(service.moves.size)
+}
+
+// A plan is made for one game, and asked about another after any moves, Undos or fresh starts.
+pub proof fn a_kept_plan_gives_only_the_chefs_advice(
+  evening: Evening,
+  asked: Service,
+  later: Service,
+  shapes: [Shape],
+) {
+  spec advised = plan_from(evening, asked, shapes)?.next_move(evening, later)
+
+  // It never gives back one of the player's own moves.
+  claim if advised is not none { later.moves.starts_with(asked.moves) }
+
+  // It never leads anyone off the chef's route.
+  claim if advised is not none and evening.route.starts_with(later.moves) {
+    advised == evening.route.get(later.moves.size)
+  }
+
+  // Someone who follows it is given each of its moves in turn.
+  claim if finish(evening, asked, shapes) is some(route)
+      and later.moves.starts_with(asked.moves)
+      and route.starts_with(later.moves) {
+    advised == route.get(later.moves.size)
+  }
+}
+
 // A whole evening's moves that begin with the player's. It's none if the search finds no way,
 // though there may still be one.
-pub fn finish(evening: Evening, service: Service, shapes: [Shape]) -> List<Move>? {
+fn finish(evening: Evening, service: Service, shapes: [Shape]) -> List<Move>? {
   claim if result is some(route) {
     route.starts_with(service.moves) and replay(evening.cloth, evening.tickets, route).is_over()
   }

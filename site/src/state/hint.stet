@@ -1,5 +1,5 @@
 // The chef's advice. A hint is for one position, and goes away at the next move.
-import ../rules/advice
+import ../rules/advice { Plan }
 import ../rules/calendar { day_of }
 import ../rules/service { Move }
 import ../rules/shape { shapes_of }
@@ -12,9 +12,7 @@ pub var hint: Hint? = none
 
 pub live is_thinking = ask.running
 
-// The last way through that was found. Later hints keep to it, so they don't contradict each other.
-data Plan { evening: Int, route: List<Move> }
-
+// The last way through that was found.
 var plan: Plan? = none
 
 task forget {
@@ -36,8 +34,8 @@ pub action ask() {
   for count in advice.fallbacks(game.service) {
     await sleep(20ms)
     earlier = game.service.rewound(count)
-    route = advice.finish(evening, earlier, shapes) else continue
-    @plan = Plan { evening: evening.number, route }
+    found = advice.plan_from(evening, earlier, shapes) else continue
+    @plan = found
     if not follow_plan() { @hint = :go_back(count, earlier.served) }
     return
   }
@@ -45,12 +43,7 @@ pub action ask() {
 
 // Shows the plan's next move, if the player is on its route.
 fn follow_plan() -> Bool {
-  known = @plan else return false
-  if known.evening != game.evening.number or not known.route.starts_with(game.service.moves) {
-    return false
-  }
-
-  move = known.route[game.service.moves.size]
+  move = @plan?.next_move(game.evening, game.service) else return false
   if move is :hand_over(patch) { game.pick(patch) }
   @hint = :make(move)
   true
