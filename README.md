@@ -59,7 +59,7 @@ The claims are in site/src/rules. Those about moves hold for `Service.play`, whi
 - A save is refused just when the saved game has a playable move that the page wasn't showing, so a tab that has fallen behind can't save over another's game.
 - A finished game becomes its evening's best, unless the best finishes the evening in fewer folds. An unfinished one never does, and a best that finishes the evening is never replaced by one that took more folds. Saving one evening leaves every other's game and best alone.
 - An evening has its day's size of towel and number of tickets.
-- Someone who has kept to the chef's route is given the rest of it when the hint looks for a way.
+- Someone who is on the chef's route is given the chef's next move as a hint, whatever they asked or took back before. A way through that's kept from an earlier hint never gives back one of the player's own moves.
 
 ### Where the proofs stop
 

@@ -13,15 +13,18 @@ const most_passes = 150
 const most_branches = 6
 
 // A way through that has been found. Later hints keep to it, so they don't contradict each other.
-pub type Plan { evening: EveningNumber, route: List<Move> }
+// The first `played` moves of the route are the player's own.
+pub type Plan { evening: EveningNumber, route: List<Move>, played: Size }
 
 pub fn plan_from(evening: Evening, service: Service, shapes: [Shape]) -> Plan? {
-  Plan { evening: evening.number, route: try finish(evening, service, shapes) }
+  route = try finish(evening, service, shapes)
+  Plan { evening: evening.number, route, played: service.moves.size }
 }
 
-// It's none if the player isn't on the plan's route.
+// It's none if the player has left the plan's route, or gone back to before it was made.
 pub fn Plan.next_move(self, evening: Evening, service: Service) -> Move? {
   if @evening != evening.number or not @route.starts_with(service.moves) { return none }
+  if service.moves.size < @played { return none }
   @route.get(service.moves.size)
 }
 
