@@ -3,6 +3,7 @@ import json
 import test_tabs { BrowserTab, css, open_blank_tab, wait }
 import ./rules/calendar { EveningNumber }
 import ./rules/evening { Evening }
+import ./rules/grid { Area, Edge, Fold, Spot }
 import ./rules/logbook { Logbook }
 import ./rules/service { Move, replay }
 
@@ -12,6 +13,12 @@ pub fn open_with_save(text: Str) -> BrowserTab {
   tab.store(:local, "last-clean-towel", text)
   tab.visit("/")
   tab
+}
+
+pub fn fold(edge: Edge, line: Int) -> Move { :fold(Fold { edge, line }) }
+
+pub fn hand(x: Int, y: Int, width: Int, height: Int) -> Move {
+  :hand_over(Area.at(Spot { x, y }, width, height))
 }
 
 // What the browser holds for someone who has made these moves.

@@ -1,5 +1,5 @@
 import test_tabs { css, open_tab, wait }
-import ../helpers { click_all, drawn_patch, play_to_last_ticket }
+import ../helpers { click_all, drawn_patch, fold, hand, open_after, play_to_last_ticket }
 
 with test_tabs
 
@@ -54,6 +54,25 @@ test "a hint doesn't lead back through moves that the player has taken back" {
   tab = open_tab("/")
   click_all(tab, ["Fold the top row over", "Unfold", "Hint"])
   click_all(tab, if each(true, false) { ["Start over", "Fresh towel"] } else { ["Undo", "Undo"] })
+  click_all(tab, ["Hint"])
+  expect tab.texts(css(".advice q")) == ["Hand over the patch that I’ve marked."]
+}
+
+test "a player who has only to hand over the last patch is told to" {
+  tab = if each(true, false) {
+    open_after(108, [
+      hand(0, 0, 3, 1), :turn_over, fold(:bottom, 2), fold(:left, -3), hand(-3, 0, 2, 2), :unfold,
+      :unfold, :turn_over, hand(0, 3, 3, 1), fold(:bottom, 1), hand(0, 0, 4, 1), :unfold,
+      fold(:top, 1), hand(3, 1, 2, 3), fold(:left, 4), fold(:bottom, 2),
+    ])
+  } else {
+    open_after(36, [
+      hand(0, 0, 4, 1), fold(:left, 1), hand(1, 0, 1, 3), hand(2, 1, 2, 2), fold(:bottom, 3),
+      fold(:top, 1),
+    ])
+  }
+
+  expect not tab.is_disabled(css(".order .primary"))
   click_all(tab, ["Hint"])
   expect tab.texts(css(".advice q")) == ["Hand over the patch that I’ve marked."]
 }

@@ -1,7 +1,5 @@
 import test_tabs { BrowserTab, css, open_tab, wait }
-import ../helpers { click_all, finish_monday, open_after, open_with_save }
-import ../rules/grid { Area, Edge, Fold, Spot }
-import ../rules/service { Move }
+import ../helpers { click_all, finish_monday, fold, hand, open_after, open_with_save }
 
 with test_tabs
 
@@ -39,12 +37,6 @@ test "a saved best that can't be played isn't shown, and gives way to a real gam
   before = monday(tab)
   finish_monday(tab)
   expect [before, monday(tab)] == ["4 tickets", "★ 2 folds"]
-}
-
-fn fold(edge: Edge, line: Int) -> Move { :fold(Fold { edge, line }) }
-
-fn hand(x: Int, y: Int, width: Int, height: Int) -> Move {
-  :hand_over(Area.at(Spot { x, y }, width, height))
 }
 
 test "beating the chef earns a star too, and starting again doesn't lose it" {
