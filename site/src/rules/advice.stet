@@ -1,8 +1,8 @@
 // Looks for a way to finish the evening from wherever the player has got to.
-import ./calendar { EveningNumber }
+import ./calendar { EveningNumber, day_of }
 import ./evening { Evening }
 import ./service { Move, Service, replay }
-import ./shape { Shape }
+import ./shape { Shape, shapes_of }
 import ./sketch { Sketch, Way }
 import ./ticket { Ticket }
 
@@ -11,6 +11,11 @@ const most_passes = 150
 
 // Only this many of the least wasteful ways to serve each ticket are followed up.
 const most_branches = 6
+
+// The shapes that a search tries.
+pub fn shapes_for(evening: Evening) -> List<Shape> {
+  shapes_of(evening.cloth, max(day_of(evening.number).most_folds, 2))
+}
 
 // A way through that has been found. Later hints keep to it, so they don't contradict each other.
 // The first `played` moves of the route are the player's own.

@@ -1,7 +1,9 @@
+import random { Rng }
 import ./calendar { day_of }
 import ./evening { Evening }
 import ./grid { Area, Fold, Spot }
-import ./service { Move, replay }
+import ./patches
+import ./service { Move, Service, replay }
 import ./shape { shapes_of }
 
 test "a way through is found from the start of every ticket on the chef's route" {
@@ -36,4 +38,40 @@ test "no way is offered from a dead end, and the places to go back to are the ti
   expect service.towel.clean_faces() == 8
   expect finish(evening, service, shapes_of(evening.cloth, 2)) is none
   expect fallbacks(service) == [8, 3, 1, 0]
+}
+
+// Follows the chef for some moves, and then folds at random and serves whenever it can.
+fn stray_game(evening: Evening, edit rng: Rng) -> Service {
+  followed = evening.route[..rng.below(evening.route.size)]
+  var service = replay(evening.cloth, evening.tickets, followed)
+  for _ in 0..30 {
+    ticket = service.ticket() else break
+    patch = patches.likeliest(service.towel, ticket)
+    if patch is some(area) and service.play(:hand_over(area)) { continue }
+    folds = service.towel.lay.bounds().folds().map(fold => Move.fold(fold))
+    _ = service.play(match rng.below(10) {
+      0 => :turn_over
+      1..=3 => :unfold
+      else => rng.choice(folds) else :unfold
+    })
+  }
+
+  service
+}
+
+test "whoever is one hand-over from closing time is told to make it" {
+  set_time_limit(3m)
+  evening = Evening(each(1..=28))
+  shapes = shapes_for(evening)
+  var rng = random.new(evening.number), tried = 0
+  for _ in 0..60 {
+    won = stray_game(evening, edit rng)
+    if not won.is_over() { continue }
+    ready = won.rewound(won.moves.size - 1)
+    if evening.route.starts_with(ready.moves) { continue }
+    expect plan_from(evening, ready, shapes)?.next_move(evening, ready) is some(:hand_over(_))
+    tried += 1
+  }
+
+  expect tried > 0
 }

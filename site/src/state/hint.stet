@@ -1,8 +1,6 @@
 // The chef's advice. A hint is for one position, and goes away at the next move.
 import ../rules/advice { Plan }
-import ../rules/calendar { day_of }
 import ../rules/service { Move }
-import ../rules/shape { shapes_of }
 import ./game
 
 // `go_back` has the number of moves to keep, and the ticket that will then be up.
@@ -30,7 +28,7 @@ pub action ask() {
   // Each search holds up the page for a moment, so let it draw in between.
   await sleep(50ms)
   evening = game.evening
-  shapes = shapes_of(evening.cloth, max(day_of(evening.number).most_folds, 2))
+  shapes = advice.shapes_for(evening)
   for count in advice.fallbacks(game.service) {
     await sleep(20ms)
     earlier = game.service.rewound(count)
