@@ -1,6 +1,7 @@
 // Looks for a way to finish the evening from wherever the player has got to.
-import ./calendar { EveningNumber, day_of }
+import ./calendar { EveningNumber }
 import ./evening { Evening }
+import ./patches
 import ./service { Move, Service, replay }
 import ./shape { Shape, shapes_of }
 import ./sketch { Sketch, Way }
@@ -12,10 +13,9 @@ const most_passes = 150
 // Only this many of the least wasteful ways to serve each ticket are followed up.
 const most_branches = 6
 
-// The shapes that a search tries.
-pub fn shapes_for(evening: Evening) -> List<Shape> {
-  shapes_of(evening.cloth, max(day_of(evening.number).most_folds, 2))
-}
+// The shapes that a search tries. Even on a day when the chef makes do with one fold at a time, the
+// player may have left a way that takes more.
+pub fn shapes_for(evening: Evening) -> List<Shape> { shapes_of(evening.cloth, 3) }
 
 // A way through that has been found. Later hints keep to it, so they don't contradict each other.
 // The first `played` moves of the route are the player's own.
@@ -81,6 +81,7 @@ fn finish(evening: Evening, service: Service, shapes: [Shape]) -> List<Move>? {
 }
 
 fn search(service: Service, shapes: [Shape]) -> List<Move>? {
+  if closing_move(service) is some(move) { return service.moves + [move] }
   var passes = 0, played = copy service
   ways = try ways_through(
     Sketch.of(service.towel),
@@ -95,6 +96,14 @@ fn search(service: Service, shapes: [Shape]) -> List<Move>? {
   }
 
   played.moves
+}
+
+// The hand-over that would end the evening, if the towel will do as it lies. The player may have
+// folded it in a way that isn't among the search's shapes.
+fn closing_move(service: Service) -> Move? {
+  [last] = service.tickets[service.served..] else return none
+  move = Move.hand_over(try patches.likeliest(service.towel, last))
+  if service.towel_after(move) is none { none } else { move }
 }
 
 // A way to serve each of these tickets in turn.

@@ -1,16 +1,14 @@
 import random { Rng }
-import ./calendar { day_of }
 import ./evening { Evening }
 import ./grid { Area, Fold, Spot }
 import ./patches
 import ./service { Move, Service, replay }
-import ./shape { shapes_of }
 
 test "a way through is found from the start of every ticket on the chef's route" {
   set_time_limit(2m)
   number = each(1..=14)
   evening = Evening(number)
-  shapes = shapes_of(evening.cloth, day_of(number).most_folds)
+  shapes = shapes_for(evening)
   whole = replay(evening.cloth, evening.tickets, evening.route)
   for count in fallbacks(whole)[1..] {
     // Turning the towel twice takes the player off the chef's route, so there has to be a search.
@@ -36,7 +34,7 @@ test "no way is offered from a dead end, and the places to go back to are the ti
 
   // The last two tickets need six faces each.
   expect service.towel.clean_faces() == 8
-  expect finish(evening, service, shapes_of(evening.cloth, 2)) is none
+  expect finish(evening, service, shapes_for(evening)) is none
   expect fallbacks(service) == [8, 3, 1, 0]
 }
 
@@ -64,7 +62,10 @@ test "whoever is one hand-over from closing time is told to make it" {
   evening = Evening(each(1..=28))
   shapes = shapes_for(evening)
   var rng = random.new(evening.number), tried = 0
-  for _ in 0..60 {
+
+  // On some evenings, few random games are won.
+  for _ in 0..2000 {
+    if tried == 5 { break }
     won = stray_game(evening, edit rng)
     if not won.is_over() { continue }
     ready = won.rewound(won.moves.size - 1)
@@ -73,5 +74,5 @@ test "whoever is one hand-over from closing time is told to make it" {
     tried += 1
   }
 
-  expect tried > 0
+  expect tried == 5
 }
