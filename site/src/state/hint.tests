@@ -76,3 +76,14 @@ test "a player who has only to hand over the last patch is told to" {
   click_all(tab, ["Hint"])
   expect tab.texts(css(".advice q")) == ["Hand over the patch that I’ve marked."]
 }
+
+test "the chef doesn't vouch for a patch that the player has moved" {
+  tab = open_tab("/")
+  click_all(tab, ["Hint"])
+  tab.press_in(css("#towel"), "right")
+  expect drawn_patch(tab) == [1, 0, 2, 2] and tab.texts(css(".advice q")) == []
+
+  click_all(tab, ["Hint"])
+  expect drawn_patch(tab) == [0, 0, 2, 2]
+  expect tab.texts(css(".advice q")) == ["Hand over the patch that I’ve marked."]
+}
