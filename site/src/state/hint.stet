@@ -8,6 +8,9 @@ pub type Hint = make(Move) | go_back(moves: Size, ticket: Size)
 
 pub var hint: Hint? = none
 
+// The patch that the chef speaks of is the one that's marked on the towel.
+tested claim if @hint is some(:make(:hand_over(advised))) { game.patch == advised }
+
 pub live is_thinking = ask.running
 
 // The last way through that was found.
