@@ -77,6 +77,7 @@ The chef's route is played under the real rules before an evening is shown, and 
 - That an evening never changes. rules/fingerprints.txt pins the towel, the tickets and the chef's moves of all 364, and seven are tried on the page itself. `stet test --js site/src/rules/evening.tests` tries them all as JavaScript. Saves, stars and links rely on this, so don't renew the fingerprints to get a change through.
 - That the towel always covers a rectangle, which faces are shown on top, the patch that's first offered, and the closing record. On every evening, the chef's game and a random one are compared after each move with a plain kitchen that stacks piles of faces, in rules/model.tests. That also checks each face's exact list, the forecasts and Undo.
 - That the hint finds a way when there is one, and sees a last patch that's ready to hand over. Its search is limited, and tries at most three folds at once, so it can send you back from a position that could still be won. Off the chef's route, its way isn't always the one with the fewest folds. The chef's number of folds isn't always the least possible, either.
+- That the patch which a hint speaks of is the one that's marked.
 - Stars, that one tab catches up with another, and that a save from the first release still loads.
 - Everything that's drawn or counted on the page, and dragging, touch, the keys and saving.
 

@@ -6,7 +6,12 @@ import ./game
 // `go_back` has the number of moves to keep, and the ticket that will then be up.
 pub type Hint = make(Move) | go_back(moves: Size, ticket: Size)
 
-pub var hint: Hint? = none
+var given: Hint? = none
+
+pub live hint: Hint? = match @given {
+  some(:make(:hand_over(advised))) if game.patch != advised => none
+  else => @given
+}
 
 // The patch that the chef speaks of is the one that's marked on the towel.
 tested claim if @hint is some(:make(:hand_over(advised))) { game.patch == advised }
@@ -20,7 +25,7 @@ task forget {
   restart on game.service
 
   ask.stop()
-  @hint = none
+  @given = none
 }
 
 pub action ask() {
@@ -37,7 +42,7 @@ pub action ask() {
     earlier = game.service.rewound(count)
     found = advice.plan_from(evening, earlier, shapes) else continue
     @plan = found
-    if not follow_plan() { @hint = :go_back(count, earlier.served) }
+    if not follow_plan() { @given = :go_back(count, earlier.served) }
     return
   }
 }
@@ -46,7 +51,7 @@ pub action ask() {
 fn follow_plan() -> Bool {
   move = @plan?.next_move(game.evening, game.service) else return false
   if move is :hand_over(patch) { game.pick(patch) }
-  @hint = :make(move)
+  @given = :make(move)
   true
 }
 
@@ -57,5 +62,5 @@ pub fn accept() {
     :go_back(moves, _) => game.rewind(moves)
   }
 
-  @hint = none
+  @given = none
 }
