@@ -1,6 +1,6 @@
 // Ways to set the page up and read it back, for the page tests.
 import json
-import test_tabs { BrowserTab, css, open_blank_tab, wait }
+import test_tabs { BoundingBox, BrowserTab, css, open_blank_tab, wait }
 import ./rules/calendar { EveningNumber }
 import ./rules/evening { Evening }
 import ./rules/grid { Area, Edge, Fold, Spot }
@@ -33,6 +33,20 @@ pub fn save_after(number: EveningNumber, moves: [Move]) -> Text {
 // Opens the page as someone who has made these moves would find it.
 pub fn open_after(number: EveningNumber, moves: [Move]) -> BrowserTab {
   open_with_save(save_after(number, moves))
+}
+
+// Opens the page with the chef's game played up to its last move, when the towel is at its worst.
+pub fn open_at_last_ticket(number: EveningNumber) -> BrowserTab {
+  route = Evening(number).route
+  open_after(number, route[..route.size - 1])
+}
+
+// A browser's layout rounds, so this allows half a pixel.
+pub fn encloses(outer: BoundingBox, inner: BoundingBox) -> Bool {
+  outer.x - 0.5 <= inner.x
+    and outer.y - 0.5 <= inner.y
+    and inner.x + inner.width <= outer.x + outer.width + 0.5
+    and inner.y + inner.height <= outer.y + outer.height + 0.5
 }
 
 fn face_names() -> List<Text> {

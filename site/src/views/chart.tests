@@ -1,5 +1,5 @@
 import test_tabs { css, open_tab }
-import ../helpers { cells, click_all, verdict }
+import ../helpers { cells, click_all, encloses, open_at_last_ticket, verdict }
 
 with test_tabs
 
@@ -34,4 +34,20 @@ test "a fold and a wipe each say beforehand which clean faces they'll stain" {
   expect cells(tab, ".at-risk") == "front A3, front A4, front B3, front B4"
   expect tab.count(css(".drop")) == 4
     and tab.count(css(".drop[transform='translate(150 350)']")) == 1
+}
+
+test "a face that has five stains shows all five" {
+  tab = open_at_last_ticket(7)
+  tab.click("front E2: cocoa, mint sauce, tomato, curry, curry")
+  expect encloses(
+    tab.bounding_box(css(".inspection")),
+    tab.bounding_box(css(".inspection li:last-child")),
+  )
+}
+
+test "on a phone, a face's dots stay in its own cell" {
+  tab = open_at_last_ticket(7)
+  tab.resize(360, 740)
+  dots = tab.bounding_boxes(css("#cell-front-4 i"))
+  expect dots.size == 4 and dots.all(dot => encloses(tab.bounding_box(css("#cell-front-4")), dot))
 }
