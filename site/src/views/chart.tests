@@ -1,5 +1,7 @@
 import test_tabs { css, open_tab }
-import ../helpers { cells, click_all, encloses, open_at_last_ticket, verdict }
+import ../helpers { cells, click_all, encloses, open_after, open_at_last_ticket, verdict }
+import ../rules/evening { Evening }
+import ../rules/service { replay }
 
 with test_tabs
 
@@ -50,4 +52,38 @@ test "on a phone, a face's dots stay in its own cell" {
   tab.resize(360, 740)
   dots = tab.bounding_boxes(css("#cell-front-4 i"))
   expect dots.size == 4 and dots.all(dot => encloses(tab.bounding_box(css("#cell-front-4")), dot))
+}
+
+test "every stain is shown in its place, on any screen and however dirty the towel gets" {
+  set_time_limit(3m)
+  evening = Evening(each(7, 293))
+  var service = replay(evening.cloth, evening.tickets, evening.route[..evening.route.size - 1])
+
+  // Making every fold in turn prints each sauce far and wide.
+  if each(false, true) {
+    while service.play(:unfold) {}
+    for fold in service.towel.lay.bounds().folds() {
+      expect service.play(:fold(fold)) and service.play(:unfold)
+    }
+  }
+
+  tab = open_after(evening.number, service.moves)
+  for (width, height) in [(320, 640), (390, 844), (768, 1024), (1024, 600), (1440, 900)] {
+    tab.resize(width, height)
+    chart_height = tab.bounding_box(css(".chart")).height
+    var counts = Set<Size>()
+    for face in evening.cloth.faces() {
+      count = service.towel.marks_by_ticket(face).size
+      if count == 0 or not counts.add(count) { continue }
+      cell = "#cell-{face.side.name}-{face.square}"
+      tab.focus(css(cell))
+      for (whole, part) in [(cell, "{cell} i"), (".inspection", ".inspection li")] {
+        (outer, parts) = (tab.bounding_box(css(whole)), tab.bounding_boxes(css(part)))
+        expect parts.size == count and parts.all(inner => encloses(outer, inner))
+      }
+
+      // Nothing shifts under the pointer as it goes from cell to cell.
+      expect tab.bounding_box(css(".chart")).height == chart_height
+    }
+  }
 }
