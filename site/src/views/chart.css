@@ -48,15 +48,25 @@ h2 small { font: 0.8rem var(--font-sans); color: var(--faded-ink) }
 
 i { flex: none; width: 9px; height: 9px; border: 2px solid; border-radius: 50%; background: currentColor }
 i.dry { border-radius: 1px; background: none }
+
+/* However small a cell is, it has room for two rows of two dots, or three rows of three. */
+.cell i { width: min(9px, 44%); height: min(9px, 44%) }
 .cell i:only-child { width: 55%; height: 55% }
-.cell:has(i:nth-child(5)) i { width: 6px; height: 6px }
+.cell:has(i:nth-child(5)) i { width: min(6px, 28%); height: min(6px, 28%); border-width: 1px }
 
 ul { margin: 0; padding: 0 }
 li { display: flex; align-items: center; gap: 0.3rem }
 .key { display: flex; justify-content: space-between; gap: 0.4rem; font-size: 0.72rem; color: var(--faded-ink) }
 
-/* The height is fixed so that the page doesn't shift as the pointer moves. */
-.inspection { height: 5.6rem; padding-top: 0.5rem; overflow-y: auto; line-height: 1.25; border-top: 1px dashed #b3a893 }
+/* It has room for the towel's longest list, so that the page doesn't shift as the pointer moves. */
+.inspection {
+  height: calc(1.8rem + max(4, var(--lines)) * 1rem);
+  padding-top: 0.5rem;
+  line-height: 1rem;
+  border-top: 1px dashed #b3a893;
+}
+
+.inspection li { white-space: nowrap }
 .inspection p { margin: 0; color: var(--faded-ink) }
 h3 { margin: 0 0 0.1rem; font-size: 0.85rem }
 h3::first-letter { text-transform: uppercase }

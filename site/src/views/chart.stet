@@ -103,8 +103,9 @@ view Dot(mark: Mark) {
 
 view Inspection() {
   live towel = game.service.towel
+  live longest = @towel.cloth.faces().map(face => @towel.marks_by_ticket(face).size).max() else 0
 
-  <div class="inspection">
+  <div class="inspection" style.--lines={@longest}>
     if hand.inspected is some(face) {
       marks = @towel.marks_by_ticket(face)
       <h3>
