@@ -1,4 +1,5 @@
-import test_tabs { css, open_tab }
+import test_tabs { BrowserTab, css, open_tab, wait }
+import ../helpers { encloses, open_at_last_ticket }
 
 with test_tabs
 
@@ -17,4 +18,18 @@ test "a ticket that needs more than two layers says so, on the rail and when it 
   expect tab.texts(css("#rail .hot")) == ["4 layers", "3 layers"]
   tab.click("Hand it to Wen")
   expect tab.texts(css(".needs li")) == ["A clean patch, 2 × 2", "At least 4 layers thick"]
+}
+
+fn shows_current_ticket(tab: BrowserTab) -> Bool {
+  wait(1s)
+  encloses(tab.bounding_box(css("#rail")), tab.bounding_box(css("#rail [aria-current]")))
+}
+
+test "turning a phone upright keeps the current ticket in sight" {
+  tab = open_at_last_ticket(7)
+  tab.resize(844, 390)
+  tab.reload()
+  expect shows_current_ticket(tab)
+  tab.resize(390, 844)
+  expect shows_current_ticket(tab)
 }
