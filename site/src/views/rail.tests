@@ -1,5 +1,6 @@
 import test_tabs { BrowserTab, css, open_tab, wait }
-import ../helpers { encloses, open_at_last_ticket }
+import ../helpers { encloses, open_after, open_at_last_ticket }
+import ../rules/evening { Evening }
 
 with test_tabs
 
@@ -32,4 +33,14 @@ test "turning a phone upright keeps the current ticket in sight" {
   expect shows_current_ticket(tab)
   tab.resize(390, 844)
   expect shows_current_ticket(tab)
+}
+
+test "whichever ticket is up stays in sight as the window changes" {
+  set_time_limit(2m)
+  route = Evening(7).route
+  tab = open_after(7, route[..each(0, route.size / 3, 2 * route.size / 3, route.size - 1)])
+  for (width, height) in [(1440, 900), (320, 640), (1024, 768), (390, 844), (844, 390)] {
+    tab.resize(width, height)
+    expect shows_current_ticket(tab)
+  }
 }
