@@ -10,8 +10,14 @@ pub view Rail() {
   task follow_current {
     restart on game.service.served, game.evening.number
 
-    await next_draw()
-    Window.scroll("rail", game.service.served * slip_pitch, 0)
+    loop {
+      await next_draw()
+      Window.scroll("rail", game.service.served * slip_pitch, 0)
+
+      // A phone's height changes as its page scrolls, which mustn't disturb a look along the rail.
+      width = Window.size().0
+      while Window.size().0 == width { await Window.wait_for(["resize"]) }
+    }
   }
 
   <ol id="rail" aria-label="Tickets" tabindex="0">
