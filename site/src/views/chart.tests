@@ -1,5 +1,7 @@
 import test_tabs { css, open_tab }
-import ../helpers { cells, click_all, encloses, open_after, open_at_last_ticket, verdict }
+import ../helpers {
+  cells, click_all, encloses, faces_on_top, open_after, open_at_last_ticket, verdict,
+}
 import ../rules/evening { Evening }
 import ../rules/service { replay }
 
@@ -98,4 +100,20 @@ test "the keyboard can find out where a face lies on the folded towel" {
     tab.bounding_box(css("#towel [data-face='back A1'] .ground")),
     tab.bounding_box(css("#towel .located")),
   )
+}
+
+test "each face that's on top is located from the chart, and no other" {
+  set_time_limit(2m)
+  tab = open_tab("/")
+  click_all(tab, ["Fold the left column over", "Turn over", "Fold the bottom 3 rows over"])
+  on_top = faces_on_top(tab)
+  expect on_top.size == 9
+  cloth = Evening(1).cloth
+  for name in cloth.faces().map(face => cloth.name_of(face)) {
+    tab.press_in("{name}: clean", "space")
+    expect tab.is_visible(css("#towel .located")) == on_top.has(name)
+    if not on_top.has(name) { continue }
+    square = tab.bounding_box(css("#towel [data-face='{name}'] .ground"))
+    expect encloses(square, tab.bounding_box(css("#towel .located")))
+  }
 }
