@@ -12,7 +12,7 @@ It's written in Stet, whose pages are experimental. It has been tried only in Ch
 
 - **Fold** by dragging the cloth, or by clicking an arrow beside it. Turning it over and unfolding are free.
 - **Click a square** to move the patch, and then **hand it** to the cook.
-- The **stain chart** shows both sides, each face's list of stains, and what your next move would spoil.
+- The **stain chart** shows both sides, each face's list of stains, and what your next move would spoil. Go to a face that's on top, and it's outlined on the towel.
 - **Undo** goes all the way back. **Hint** gives the next move, or a ticket to go back to.
 - Match the chef's number of folds for a star. "How to play" lists the keys.
 

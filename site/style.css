@@ -78,6 +78,9 @@ h1 { margin: 0; font-size: 1.7rem; font-weight: 600; font-style: italic; letter-
   .kitchen * { animation: none !important }
 }
 
+/* The towel outlines the chart's face only while someone is reading the chart. */
+.counter:not(:has(.map .cell:focus-visible, .map .cell:hover)) .located { visibility: hidden }
+
 /* A fresh stain seeps in. */
 @starting-style {
   .just-served:not(.moving) .blot { opacity: 0 }

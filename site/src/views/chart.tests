@@ -94,12 +94,15 @@ test "the keyboard can find out where a face lies on the folded towel" {
   tab = open_tab("/")
   click_all(tab, ["Fold the left column over"])
   tab.press_in("back B1: clean", "right")
-  expect tab.texts(css(".inspection")) == ["back A1 is clean"]
+  expect tab.is_focused("back A1: clean")
   expect tab.is_visible(css("#towel .located"))
   expect encloses(
     tab.bounding_box(css("#towel [data-face='back A1'] .ground")),
     tab.bounding_box(css("#towel .located")),
   )
+
+  tab.focus(css("#towel"))
+  expect not tab.is_visible(css("#towel .located"))
 }
 
 test "each face that's on top is located from the chart, and no other" {

@@ -1,6 +1,7 @@
 .patch rect { fill: none; stroke: var(--bad); stroke-width: 4; stroke-dasharray: 12 8 }
 .patch.good rect { fill: rgb(60 200 120 / 0.13); stroke: var(--good); stroke-width: 5; stroke-dasharray: none }
 .ghost-patch rect { fill: none; stroke: var(--ink); stroke-opacity: 0.35; stroke-width: 2.5 }
+.located rect { fill: none; stroke: var(--ink); stroke-width: 5 }
 
 .cross { stroke: var(--bad); stroke-width: 5; stroke-linecap: round; filter: drop-shadow(0 0 2px #fff) }
 

@@ -1,4 +1,5 @@
-// What's chalked over the towel: how thick each square is, and the patch that's on offer.
+// What's chalked over the towel: how thick each square is, where the chart's face lies, and the
+// patch that's on offer.
 import ../art/linen { center_of, unit }
 import ../rules/grid { Area, Fold }
 import ../rules/patches
@@ -26,6 +27,9 @@ pub view Overlay(ticket: Ticket) {
   }
   if game.patch is some(patch) {
     <g class="patch" class.good={game.can_hand_over}><Frame area={patch}/></g>
+  }
+  if hand.inspected is some(face) and @towel.lay.is_on_top(face) {
+    <g class="located"><Frame area={Area.at(@towel.lay.places[face.square].spot, 1, 1)}/></g>
   }
 }
 
