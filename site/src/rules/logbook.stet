@@ -59,7 +59,8 @@ pub fn Logbook.note(edit self, evening: Evening, shown: Service, next: Service) 
   spec number = evening.number
 
   // Nobody saves over a move that they haven't been shown, and nothing else stops a save.
-  claim result == (old self).game_in(evening).moves.is_prefix_of(shown.moves)
+  spec saved = replay(evening.cloth, evening.tickets, (old self).moves_in(number))
+  claim result == saved.moves.is_prefix_of(shown.moves)
   claim if result {
     @latest == number and @moves_in(number) == next.moves
   } else {
