@@ -8,12 +8,21 @@ A folding puzzle, in HTML and SVG. Three cooks have to get through dinner with o
 
 It's written in Stet, whose pages are experimental. It has been tried only in Chromium.
 
+## Questions for the owner
+
+The spec doesn't settle these.
+
+- **Should the chef's count be the least possible?** It isn't: evening 12 can be done in 5 folds, and the chef takes 7. Changing it would take away stars that people have earned.
+- **Should the hint be certain?** Its search is limited so that the page doesn't hang, and about once in a thousand positions that can still be won, it says that it can't see a way. "Back to ticket" then drops moves without asking, and there's no Redo.
+- **Should Undo work at closing time?** It doesn't. "Play again" starts from a fresh towel without asking, and only the evening's best game is kept.
+- **Should the page say when it can't read its save?** It starts a fresh year without a word, and the next move sets the old text aside under the key `last-clean-towel.unread`.
+
 ## Playing
 
 - **Fold** by dragging the cloth, or by clicking an arrow beside it. Turning it over and unfolding are free.
 - **Click a square** to move the patch, and then **hand it** to the cook.
 - The **stain chart** shows both sides, each face's list of stains, and what your next move would spoil. Go to a face that's on top, and it's outlined on the towel.
-- **Undo** goes all the way back. **Hint** gives the next move, or a ticket to go back to.
+- **Undo** goes all the way back, until closing time. **Hint** gives the next move, or a ticket to go back to.
 - Match the chef's number of folds for a star. "How to play" lists the keys.
 
 There are 52 weeks of evenings, and each week gets harder from Monday to Sunday. An address such as `?evening=12` gives everyone the same tickets. Your games are kept in the browser. If an evening is open in two tabs, each takes up the moves that the other makes. Moves that you take back in one stay on show in the other, until you play on.
@@ -56,15 +65,15 @@ The claims are in site/src/rules. Those about moves hold for `Service.play`, whi
 **Undo, saves and evenings**
 
 - Replaying a game's moves, as a reload does, gives the very same game. Replaying the first few, as Undo does, gives the game as it was then. A replay stops only at a move that the rules refuse.
-- A save is refused just when the saved game has a playable move that the page wasn't showing, so a tab that has fallen behind can't save over another's game.
-- A finished game becomes its evening's best, unless the best finishes the evening in fewer folds. An unfinished one never does, and a best that finishes the evening is never replaced by one that took more folds. Saving one evening leaves every other's game and best alone.
+- A save is refused just when the saved game has a playable move that the page wasn't showing, so a tab that has fallen behind can't save over another's game. A browser has no lock on its storage, though, so of two saves within a few milliseconds, one may be lost.
+- A finished game that's saved becomes its evening's best, unless the best finishes the evening in fewer folds. An unfinished one never does, and a best that finishes the evening is never replaced by one that took more folds. Saving one evening leaves every other's game and best alone.
 - An evening has its day's size of towel and number of tickets.
 - Someone who is on the chef's route is given the chef's next move as a hint, whatever they asked or took back before. A way through that's kept from an earlier hint never gives back one of the player's own moves.
 
 ### Where the proofs stop
 
 - They're about calls that return. That a move never panics is only tested, down to the largest towel folded into one square.
-- They end at the rules. That the page draws the game that it holds, and saves each move, is only tested.
+- They end at the rules. That the page draws the game that it holds, saves each move and shows the hint that the rules give is only tested.
 - They share a few one-line definitions with the code: how many squares a towel has, whether one square is under another, which list is a face's, whether a list has a stain, and whether a saved best's replay ends at closing time. Those are only tested.
 
 ## What's checked on every call
@@ -76,7 +85,7 @@ The chef's route is played under the real rules before an evening is shown, and 
 - That the generator succeeds. All 364 evenings are made and played through.
 - That an evening never changes. rules/fingerprints.txt pins the towel, the tickets and the chef's moves of all 364, and seven are tried on the page itself. `stet test --js site/src/rules/evening.tests` tries them all as JavaScript. Saves, stars and links rely on this, so don't renew the fingerprints to get a change through.
 - That the towel always covers a rectangle, which faces are shown on top, the patch that's first offered, and the closing record. On every evening, the chef's game and a random one are compared after each move with a plain kitchen that stacks piles of faces, in rules/model.tests. That also checks each face's exact list, the forecasts and Undo.
-- That the hint finds a way when there is one, and sees a last patch that's ready to hand over. Its search is limited, and tries at most three folds at once, so it can send you back from a position that could still be won. Off the chef's route, its way isn't always the one with the fewest folds. The chef's number of folds isn't always the least possible, either.
+- That the hint finds a way when there is one, and sees a last patch that's ready to hand over once you've left the chef's route. Its search is limited, and tries at most three folds at once, so it can send you back from a position that could still be won. Off the chef's route, its way isn't always the one with the fewest folds. The chef's number of folds isn't always the least possible, either.
 - That the patch which a hint speaks of is the one that's marked.
 - Stars, that one tab catches up with another, and that a save from the first release still loads.
 - Everything that's drawn or counted on the page, and dragging, touch, the keys and saving.
