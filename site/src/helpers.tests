@@ -86,6 +86,12 @@ pub fn drawn_patch(tab: BrowserTab) -> List<Int> {
 
 pub fn verdict(tab: BrowserTab) -> Text { tab.texts(css(".verdict")).join("") }
 
+// The tickets served, the folds made and the clean faces left, as the counter shows them.
+pub fn standing(tab: BrowserTab) -> Text {
+  figures = tab.texts(css(".score b, .chart .clean")).join(", ")
+  "{tab.count(css(".stamp"))} served, {figures}"
+}
+
 // Takes hold of the cloth at one place and pulls it to another, without letting go.
 pub fn pull(tab: BrowserTab, from: (F64, F64), to: (F64, F64)) {
   point_on_towel(tab, from.0, from.1)
@@ -103,6 +109,15 @@ pub fn cells(tab: BrowserTab, selector: Str) -> Text {
 pub fn click_all(tab: BrowserTab, labels: [Str]) {
   for label in labels { tab.click(label) }
   wait(1s)
+}
+
+// What the washing line says under each evening of the week.
+pub fn washing_line(tab: BrowserTab) -> List<Text> {
+  tab.click(css(".evening"))
+  wait(1s)
+  captions = tab.texts(css(".week li small"))
+  tab.click("Close")
+  captions
 }
 
 // Gets through the first Monday with two folds, as the chef does. The last cook is left waiting.

@@ -1,15 +1,9 @@
 import test_tabs { BrowserTab, css, open_tab, wait }
-import ../helpers { click_all, finish_monday, fold, hand, open_after, open_with_save }
+import ../helpers { click_all, finish_monday, fold, hand, open_after, open_with_save, washing_line }
 
 with test_tabs
 
-fn monday(tab: BrowserTab) -> Text {
-  tab.click(css(".evening"))
-  wait(1s)
-  caption = tab.texts(css(".week li:first-child small")).join("")
-  tab.click("Close")
-  caption
-}
+fn monday(tab: BrowserTab) -> Text { washing_line(tab)[0] }
 
 test "the washing line keeps the best towel of each evening" {
   tab = open_tab("/")
