@@ -92,6 +92,10 @@ pub fn standing(tab: BrowserTab) -> Text {
   "{tab.count(css(".stamp"))} served, {figures}"
 }
 
+pub fn says_it_cant_save(tab: BrowserTab) -> Bool {
+  tab.is_visible("Your changes couldn't be saved on this device.")
+}
+
 // Takes hold of the cloth at one place and pulls it to another, without letting go.
 pub fn pull(tab: BrowserTab, from: (F64, F64), to: (F64, F64)) {
   point_on_towel(tab, from.0, from.1)

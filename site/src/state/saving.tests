@@ -1,12 +1,8 @@
 // What becomes of a tab's moves when the browser's storage fills up.
 import test_tabs { BrowserTab, css, open_tab }
-import ../helpers { click_all, finish_monday, standing, washing_line }
+import ../helpers { click_all, finish_monday, says_it_cant_save, standing, washing_line }
 
 with test_tabs
-
-fn says_it_cant_save(tab: BrowserTab) -> Bool {
-  tab.is_visible("Your changes couldn't be saved on this device.")
-}
 
 // Opens evening 1 with a hand-over that's saved, and then a fold that there was no room for.
 fn open_with_unsaved_fold() -> BrowserTab {

@@ -1,0 +1,126 @@
+// Two tabs play while the storage fills and empties, and are compared with a plain account of who
+// has which moves.
+import json
+import test_tabs { BrowserTab, css, open_tab }
+import ../helpers { open_at_last_ticket, says_it_cant_save }
+import ../rules/calendar { EveningNumber }
+import ../rules/evening { Evening }
+import ../rules/logbook { Logbook }
+import ../rules/patches
+import ../rules/service { Move, Service, replay }
+
+with test_tabs
+
+const evenings: List<Evening> = [Evening(1), Evening(2)]
+
+table Deed  | keys: Str {
+  turn_over | "t"
+  unfold    | "u"
+  hand_over | "s"
+  undo      | "z"
+  switch    | ""
+}
+
+data Step { is_second_tab: Bool, is_full: Bool, deed: Deed }
+
+// Each evening's moves, and whether it has ever been finished.
+data Games { moves: List<List<Move>>, is_won: List<Bool> = [false, false] }
+
+// `seen` is the save as the tab last saw it, and `held` is that with the tab's own moves since.
+data Player { tab: BrowserTab, day: Int, shown: Service, seen: Games, held: Games }
+
+fn game_of(games: Games, day: Int) -> Service {
+  replay(evenings[day].cloth, evenings[day].tickets, games.moves[day])
+}
+
+// It's none if the key does nothing here.
+fn after(game: Service, deed: Deed) -> Service? {
+  ticket = try game.ticket()
+  move: Move = match deed {
+    :turn_over => :turn_over
+    :unfold => :unfold
+    :hand_over => :hand_over(try patches.likeliest(game.towel, ticket))
+    :undo => return game.rewound(try Size.of(game.moves.size - 1))
+    :switch => return none
+  }
+
+  var next = copy game
+  if next.play(move) { next } else { none }
+}
+
+// A tab's own game stands, unless the saved one has a move that the tab has never had.
+fn Player.look_at(edit self, saved: Games) {
+  for day, theirs in saved.moves {
+    is_own = @held.moves[day] != @seen.moves[day]
+    is_known = @held.moves[day].starts_with(theirs) or @seen.moves[day].starts_with(theirs)
+    if not (is_own and is_known) { @held.moves[day] = theirs }
+    @held.is_won[day] = @held.is_won[day] or saved.is_won[day]
+  }
+
+  @seen = saved
+}
+
+// Returns whether there were moves to take up.
+fn Player.catch_up(edit self) -> Bool {
+  if @shown.moves.starts_with(@held.moves[@day]) { return false }
+  @shown = game_of(@held, @day)
+  true
+}
+
+fn Player.switch_evening(edit self) {
+  if @day == 0 { @tab.forward() } else { @tab.back() }
+  @day = 1 - @day
+  @shown = game_of(@held, @day)
+}
+
+// The tab is on Monday, with Tuesday next in its history.
+fn player_in(tab: BrowserTab, saved: Games) -> Player {
+  tab.set_frame_rate(4)
+  tab.click(css(".evening"))
+  tab.click(css(".week li:nth-child(2) a"))
+  tab.back()
+  Player { tab, day: 0, shown: game_of(saved, 0), seen: saved, held: saved }
+}
+
+fn stored_games(tab: BrowserTab) -> Games {
+  logbook = json.decode<Logbook>(tab.stored(:local, "last-clean-towel") else "")
+  Games {
+    moves: evenings.map(evening => logbook.moves_in(evening.number)),
+    is_won: evenings.map(evening => logbook.best_in(evening.number) is not none),
+  }
+}
+
+test "a move with room saves all that its tab holds, and never an unseen move" (steps: [Step; 30]) {
+  set_time_limit(3m)
+  route = evenings[0].route
+  var saved = Games { moves: [route[..route.size - 1], []] }
+  var players = [open_at_last_ticket(1), open_tab("/?evening=1")].map(tab => player_in(tab, saved))
+  for step in steps {
+    edit player = players[if step.is_second_tab { 1 } else { 0 }]
+    player.tab.set_storage_full(step.is_full)
+    if step.deed == :switch { player.switch_evening() } else { player.tab.press(step.deed.keys) }
+    if after(player.shown, step.deed) is some(next) {
+      player.look_at(saved)
+      if not player.catch_up() {
+        player.held.moves[player.day] = next.moves
+        if next.is_over() { player.held.is_won[player.day] = true }
+        player.shown = next
+      }
+
+      if not step.is_full { saved = player.held }
+      expect if player.held != saved { says_it_cant_save(player.tab) } else { true }
+      expect step.is_full or not says_it_cant_save(player.tab)
+    }
+
+    for edit other in players {
+      // A tab that has failed to save looks at the save again only when it next moves.
+      if not says_it_cant_save(other.tab) {
+        other.look_at(saved)
+        _ = other.catch_up()
+      }
+
+      expect other.tab.count(css(".stamp")) == other.shown.served
+      expect stored_games(other.tab) == saved
+    }
+  }
+}
