@@ -27,6 +27,8 @@ The spec doesn't settle these.
 
 There are 52 weeks of evenings, and each week gets harder from Monday to Sunday. An address such as `?evening=12` gives everyone the same tickets. Your games are kept in the browser. If an evening is open in two tabs, each takes up the moves that the other makes. Moves that you take back in one stay on show in the other, until you play on.
 
+If the browser's storage is full, the page says so and the game goes on. Once there's room, the next move saves all of that tab's games and bests, and keeps what other tabs have saved. If another tab has played on in the same evening, its game wins: that move shows the saved game instead, and any best that was earned is kept.
+
 ## The rules
 
 A *face* is one side of one square.
@@ -67,6 +69,7 @@ The claims are in site/src/rules. Those about moves hold for `Service.play`, whi
 - Replaying a game's moves, as a reload does, gives the very same game. Replaying the first few, as Undo does, gives the game as it was then. A replay stops only at a move that the rules refuse.
 - A save is refused just when the saved game has a playable move that the page wasn't showing, so a tab that has fallen behind can't save over another's game. A browser has no lock on its storage, though, so of two saves within a few milliseconds, one may be lost.
 - A finished game that's saved becomes its evening's best, unless the best finishes the evening in fewer folds. An unfinished one never does, and a best that finishes the evening is never replaced by one that took more folds. Saving one evening leaves every other's game and best alone.
+- When games that couldn't be saved are joined to what another tab has saved, the saved game wins if it has a move that this tab has never had. Otherwise a game that this tab has changed is kept. Each tab keeps the bests that it has earned, or gets one that's as good.
 - An evening has its day's size of towel and number of tickets.
 - Someone who is on the chef's route is given the chef's next move as a hint, whatever they asked or took back before. A way through that's kept from an earlier hint never gives back one of the player's own moves.
 
@@ -88,6 +91,7 @@ The chef's route is played under the real rules before an evening is shown, and 
 - That the hint finds a way when there is one, and sees a last patch that's ready to hand over once you've left the chef's route. Its search is limited, and tries at most three folds at once, so it can send you back from a position that could still be won. Off the chef's route, its way isn't always the one with the fewest folds. The chef's number of folds isn't always the least possible, either.
 - That the patch which a hint speaks of is the one that's marked.
 - Stars, that one tab catches up with another, and that a save from the first release still loads.
+- That saving starts again once there's room. In state/tabs.tests, two tabs play at random while the storage fills and empties, and the save is compared with a plain account after each step.
 - Everything that's drawn or counted on the page, and dragging, touch, the keys and saving.
 
 ## The code

@@ -1,6 +1,6 @@
 // What the browser keeps between visits. It holds only moves, which are replayed under the rules.
 import json { Json }
-import ./calendar { EveningNumber }
+import ./calendar { EveningNumber, evenings_in_year }
 import ./evening { Evening }
 import ./service { Move, Service, count_folds, replay }
 
@@ -90,10 +90,94 @@ pub fn Logbook.note(edit self, evening: Evening, shown: Service, next: Service) 
   if @is_ahead_of(evening, shown) { return false }
   @latest = evening.number
   @in_progress[evening.number] = next.moves
-  if not next.is_over() { return true }
-  is_beaten = @best_in(evening.number) is some(kept)
-    and count_folds(kept) < count_folds(next.moves)
-    and finishes(evening.number, kept)
-  if not is_beaten { @best[evening.number] = next.moves }
+  if next.is_over() and not @has_better(evening.number, next.moves) {
+    @best[evening.number] = next.moves
+  }
+
   true
+}
+
+fn Logbook.has_better(self, number: EveningNumber, moves: [Move]) -> Bool {
+  @best_in(number) is some(kept)
+    and count_folds(kept) < count_folds(moves)
+    and finishes(number, kept)
+}
+
+// Joins a logbook that couldn't be saved to what other tabs have saved meanwhile. The save was
+// `seen` when this one parted from it, and is now `newest`.
+pub fn Logbook.joined(self, seen: Logbook, newest: Logbook) -> Logbook {
+  // A saved game wins if it has a move that this tab has never had. Otherwise a game that this tab
+  // has changed is kept, and one that it hasn't follows the save, unless that has been erased.
+  claim every number: EveningNumber {
+    (ours, theirs) = (@moves_in(number), newest.moves_in(number))
+    if Evening(number) returns evening
+        and replay(evening.cloth, evening.tickets, theirs) returns saved {
+      is_known = saved.moves.is_prefix_of(ours) or saved.moves.is_prefix_of(seen.moves_in(number))
+      is_ours = ours != seen.moves_in(number) or not newest.in_progress.has(number)
+      result.moves_in(number) == if is_known and is_ours { ours } else { theirs }
+    }
+  }
+
+  // Neither tab loses a best that it has earned, except to one that's as good.
+  claim every number: EveningNumber {
+    if @best_in(number) is some(ours) and finishes(number, ours) {
+      result.does_as_well(number, ours)
+    }
+  }
+
+  claim every number: EveningNumber {
+    if newest.best_in(number) is some(theirs) and seen.best_in(number) != theirs {
+      if finishes(number, theirs) { result.does_as_well(number, theirs) }
+    }
+  }
+
+  // Nor is either given one that nobody earned.
+  claim every number: EveningNumber {
+    result.best_in(number) == @best_in(number) or result.best_in(number) == newest.best_in(number)
+  }
+
+  var joined = copy self
+  for day in 1..=evenings_in_year {
+    invariant every n: EveningNumber {
+      is_taken = n < day and @yields_game(seen, newest, n)
+      joined.moves_in(n) == if is_taken { newest.moves_in(n) } else { @moves_in(n) }
+    }
+
+    invariant every n: EveningNumber {
+      is_taken = n < day and @yields_best(seen, newest, n)
+      joined.best_in(n) == if is_taken { newest.best_in(n) } else { @best_in(n) }
+    }
+
+    number = EveningNumber(day)
+    if @yields_game(seen, newest, number) { joined.in_progress[number] = newest.moves_in(number) }
+    if @yields_best(seen, newest, number) and newest.best_in(number) is some(theirs) {
+      joined.best[number] = theirs
+    }
+  }
+
+  joined
+}
+
+// Whether the evening's best finishes it in no more folds than these moves take.
+spec fn Logbook.does_as_well(self, number: EveningNumber, moves: [Move]) -> Bool {
+  @best_in(number) is some(kept)
+    and finishes(number, kept)
+    and count_folds(kept) <= count_folds(moves)
+}
+
+// Making an evening takes a moment, so these two first ask whether its save has changed at all.
+fn Logbook.yields_game(self, seen: Logbook, newest: Logbook, number: EveningNumber) -> Bool {
+  (ours, before) = (@moves_in(number), seen.moves_in(number))
+  theirs = newest.in_progress.get(number) else return false
+  if theirs == before { return false }
+  if ours == before { return true }
+  played = newest.game_in(Evening(number)).moves
+  not ours.starts_with(played) and not before.starts_with(played)
+}
+
+fn Logbook.yields_best(self, seen: Logbook, newest: Logbook, number: EveningNumber) -> Bool {
+  newest.best_in(number) is some(theirs)
+    and seen.best_in(number) != theirs
+    and finishes(number, theirs)
+    and not @has_better(number, theirs)
 }

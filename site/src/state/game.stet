@@ -1,4 +1,5 @@
 // The evening that's being played.
+import json
 import router
 import storage
 import ../art/camera { Point }
@@ -10,9 +11,15 @@ import ../rules/patches
 import ../rules/service { Move, Service }
 import ./motion
 
-live saved = storage.slot("last-clean-towel", Logbook(), on.outside_change: catch_up())
+const save_key = "last-clean-towel"
 
+live saved = storage.slot(save_key, Logbook(), on.outside_change: catch_up())
+
+// It includes any moves that there was no room to save.
 pub live logbook = @saved.value
+
+// What the browser held when this tab last tried to save.
+var last_seen = Logbook()
 
 // The evening that the address asks for, if it's a real one.
 live asked_for: EveningNumber? = EveningNumber.of(router.query("evening")?.to_int() else 0)
@@ -75,12 +82,34 @@ fn step_to(next: Service) {
 }
 
 fn keep(next: Service) {
-  (tonight, shown) = (@evening, @service)
-
-  // A tab that was asleep only finds out here that the game has moved on.
-  if not @saved.change(it => it.note(tonight, shown, next)) { return resume() }
+  // A tab that was asleep, or couldn't save, only finds out here that the game has moved on.
+  if not note(next) { return resume() }
   @service = next
   @picked = none
+}
+
+// Puts a game in the logbook, unless another tab has played on, and tries to save that.
+fn note(next: Service) -> Bool {
+  (tonight, shown) = (@evening, @service)
+  if not @saved.has_failed {
+    (seen, is_noted) = @saved.change(it => (copy it, it.note(tonight, shown, next)))
+    @last_seen = seen
+    return is_noted
+  }
+
+  // A slot that has failed stops following the save, and `change` won't write over a newer one.
+  newest = read_save()
+  var joined = @logbook.joined(@last_seen, newest)
+  is_noted = joined.note(tonight, shown, next)
+  @saved.set(joined)
+  @last_seen = newest
+  is_noted
+}
+
+// What the browser holds at this moment. Text that can't be read counts as no save, as in the slot.
+fn read_save() -> Logbook {
+  text = Storage.get(:local, save_key) else return Logbook()
+  json.try_decode<Logbook>(text) else Logbook()
 }
 
 pub fn hand_over() {

@@ -1,6 +1,7 @@
 // Two tabs play while the storage fills and empties, and are compared with a plain account of who
 // has which moves.
 import json
+import random
 import test_tabs { BrowserTab, css, open_tab }
 import ../helpers { open_at_last_ticket, says_it_cant_save }
 import ../rules/calendar { EveningNumber }
@@ -20,8 +21,6 @@ table Deed  | keys: Str {
   undo      | "z"
   switch    | ""
 }
-
-data Step { is_second_tab: Bool, is_full: Bool, deed: Deed }
 
 // Each evening's moves, and whether it has ever been finished.
 data Games { moves: List<List<Move>>, is_won: List<Bool> = [false, false] }
@@ -90,16 +89,18 @@ fn stored_games(tab: BrowserTab) -> Games {
   }
 }
 
-test "a move with room saves all that its tab holds, and never an unseen move" (steps: [Step; 30]) {
+test "a move with room saves all that its tab holds, and never an unseen move" {
   set_time_limit(3m)
+  var rng = random.new(each(1..=10))
   route = evenings[0].route
   var saved = Games { moves: [route[..route.size - 1], []] }
   var players = [open_at_last_ticket(1), open_tab("/?evening=1")].map(tab => player_in(tab, saved))
-  for step in steps {
-    edit player = players[if step.is_second_tab { 1 } else { 0 }]
-    player.tab.set_storage_full(step.is_full)
-    if step.deed == :switch { player.switch_evening() } else { player.tab.press(step.deed.keys) }
-    if after(player.shown, step.deed) is some(next) {
+  for _ in 0..60 {
+    (deed, is_full) = (Deed.all[rng.below(Deed.all.size)], rng.below(2) == 0)
+    edit player = players[rng.below(2)]
+    player.tab.set_storage_full(is_full)
+    if deed == :switch { player.switch_evening() } else { player.tab.press(deed.keys) }
+    if after(player.shown, deed) is some(next) {
       player.look_at(saved)
       if not player.catch_up() {
         player.held.moves[player.day] = next.moves
@@ -107,9 +108,9 @@ test "a move with room saves all that its tab holds, and never an unseen move" (
         player.shown = next
       }
 
-      if not step.is_full { saved = player.held }
-      expect if player.held != saved { says_it_cant_save(player.tab) } else { true }
-      expect step.is_full or not says_it_cant_save(player.tab)
+      if not is_full { saved = player.held }
+      expect player.held == saved or says_it_cant_save(player.tab)
+      expect is_full or not says_it_cant_save(player.tab)
     }
 
     for edit other in players {
