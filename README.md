@@ -68,6 +68,7 @@ The claims are in site/src/rules. Those about moves hold for `Service.play`, whi
 
 - Replaying a game's moves, as a reload does, gives the very same game. Replaying the first few, as Undo does, gives the game as it was then. A replay stops only at a move that the rules refuse.
 - A save is refused just when the saved game has a playable move that the page wasn't showing, so a tab that has fallen behind can't save over another's game. A browser has no lock on its storage, though, so of two saves within a few milliseconds, one may be lost.
+- When a game is saved, its evening's best counts as finishing the evening just when its replay serves every cook.
 - A finished game that's saved becomes its evening's best, unless the best finishes the evening in fewer folds. An unfinished one never does, and a best that finishes the evening is never replaced by one that took more folds. Saving one evening leaves every other's game and best alone.
 - When games that couldn't be saved are joined to what another tab has saved, the saved game wins if it has a move that this tab has never had. Otherwise a game that this tab has changed is kept. Each tab keeps the bests that it has earned, or gets one that's as good.
 - An evening has its day's size of towel and number of tickets.
@@ -77,7 +78,7 @@ The claims are in site/src/rules. Those about moves hold for `Service.play`, whi
 
 - They're about calls that return. That a move never panics is only tested, down to the largest towel folded into one square.
 - They end at the rules. That the page draws the game that it holds, saves each move and shows the hint that the rules give is only tested.
-- They share a few one-line definitions with the code: how many squares a towel has, whether one square is under another, which list is a face's, whether a list has a stain, and whether a saved best's replay ends at closing time. Those are only tested.
+- They share a few one-line definitions with the code: how many squares a towel has, whether one square is under another, which list is a face's, and whether a list has a stain. Those are only tested.
 
 ## What's checked on every call
 

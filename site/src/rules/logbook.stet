@@ -1,6 +1,6 @@
 // What the browser keeps between visits. It holds only moves, which are replayed under the rules.
 import json { Json }
-import ./calendar { EveningNumber, evenings_in_year }
+import ./calendar { EveningNumber, day_of, evenings_in_year }
 import ./evening { Evening }
 import ./service { Move, Service, count_folds, replay }
 
@@ -23,6 +23,9 @@ pub Logbook is Json
 
 // A save can be damaged or written by hand, so a best counts only if its moves serve every cook.
 fn finishes(number: EveningNumber, moves: [Move]) -> Bool {
+  spec played = replay(Evening(number).cloth, Evening(number).tickets, moves).moves
+  claim result == (played.count(move => move is :hand_over(_)) == day_of(number).tickets)
+
   evening = Evening(number)
   replay(evening.cloth, evening.tickets, moves).is_over()
 }

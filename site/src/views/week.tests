@@ -1,5 +1,7 @@
+import json
 import test_tabs { BrowserTab, css, open_tab, wait }
 import ../helpers { click_all, finish_monday, fold, hand, open_after, open_with_save, washing_line }
+import ../rules/evening { Evening }
 
 with test_tabs
 
@@ -28,6 +30,15 @@ test "the washing line keeps the best towel of each evening" {
 test "a saved best that can't be played isn't shown, and gives way to a real game" {
   best = each("", `"unfold"`, `{"fold":{"edge":"top","line":1}}`)
   tab = open_with_save(`{"latest":1,"in_progress":[],"best":[[1,[` + best + `]]]}`)
+  before = monday(tab)
+  finish_monday(tab)
+  expect [before, monday(tab)] == ["4 tickets", "★ 2 folds"]
+}
+
+// Six of the chef's moves serve three tickets in one fold, which would beat the chef.
+test "a saved best that stops short of the last ticket isn't shown, and gives way too" {
+  best = json.encode(Evening(1).route[..each(1..=7)].list())
+  tab = open_with_save(`{"latest":1,"in_progress":[],"best":[[1,` + best + `]]}`)
   before = monday(tab)
   finish_monday(tab)
   expect [before, monday(tab)] == ["4 tickets", "★ 2 folds"]
