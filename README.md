@@ -8,26 +8,27 @@ A folding puzzle, in HTML and SVG. Three cooks have to get through dinner with o
 
 It's written in Stet, whose pages are experimental. It has been tried only in Chromium.
 
-## Questions for the owner
-
-The spec doesn't settle these.
-
-- **Should the chef's count be the least possible?** It isn't: evening 12 can be done in 5 folds, and the chef takes 7. Changing it would take away stars that people have earned.
-- **Should the hint be certain?** Its search is limited so that the page doesn't hang, and about once in a thousand positions that can still be won, it says that it can't see a way. "Back to ticket" then drops moves without asking, and there's no Redo.
-- **Should Undo work at closing time?** It doesn't. "Play again" starts from a fresh towel without asking, and only the evening's best game is kept.
-- **Should the page say when it can't read its save?** It starts a fresh year without a word, and the next move sets the old text aside under the key `last-clean-towel.unread`.
-
 ## Playing
 
 - **Fold** by dragging the cloth, or by clicking an arrow beside it. Turning it over and unfolding are free.
 - **Click a square** to move the patch, and then **hand it** to the cook.
 - The **stain chart** shows both sides, each face's list of stains, and what your next move would spoil. Go to a face that's on top, and it's outlined on the towel.
-- **Undo** goes all the way back, until closing time. **Hint** gives the next move, or a ticket to go back to.
-- Match the chef's number of folds for a star. "How to play" lists the keys.
+- **Undo** goes all the way back, even after a reload. At closing time, its button or its keys take back the last hand-over and return to the counter, and the evening keeps its best and its star. "Play again" starts from a fresh towel without asking.
+- **Hint** gives the next move, or a ticket to go back to. It needn't be certain: about once in a thousand positions that can still be won, it can't see a way. So "Back to ticket" asks first, and says how many moves it would take back. If another tab changes the game while that question is up, nothing is taken back.
+- Match the chef's number of folds for a star. That needn't be the least possible, since beating the chef is part of the fun: evening 12 can be done in 5 folds, and the chef takes 7.
+- "How to play" lists the keys.
 
 There are 52 weeks of evenings, and each week gets harder from Monday to Sunday. An address such as `?evening=12` gives everyone the same tickets. Your games are kept in the browser. If an evening is open in two tabs, each takes up the moves that the other makes. Moves that you take back in one stay on show in the other, until you play on.
 
 If the browser's storage is full, the page says so and the game goes on. Once there's room, the next move saves all of that tab's games and bests, and keeps what other tabs have saved. If another tab has played on in the same evening, its game wins: that move shows the saved game instead, and any best that was earned is kept.
+
+If the save can't be read, the page starts afresh and says so as it opens. The notice goes when it's dismissed, or at the first move that's saved. That move sets the old text aside under the key `last-clean-towel.unread`.
+
+Three things must always hold:
+
+- When the browser has room, a move that the page shows as made survives a reload, and no tab saves over a move that it wasn't showing.
+- Undo gives the game exactly as it was one move before, and never costs a best or a star.
+- A hint takes back no move unless the player has agreed to it.
 
 ## The rules
 
@@ -89,7 +90,7 @@ The chef's route is played under the real rules before an evening is shown, and 
 - That the generator succeeds. All 364 evenings are made and played through.
 - That an evening never changes. rules/fingerprints.txt pins the towel, the tickets and the chef's moves of all 364, and seven are tried on the page itself. `stet test --js site/src/rules/evening.tests` tries them all as JavaScript. Saves, stars and links rely on this, so don't renew the fingerprints to get a change through.
 - That the towel always covers a rectangle, which faces are shown on top, the patch that's first offered, and the closing record. On every evening, the chef's game and a random one are compared after each move with a plain kitchen that stacks piles of faces, in rules/model.tests. That also checks each face's exact list, the forecasts and Undo.
-- That the hint finds a way when there is one, and sees a last patch that's ready to hand over once you've left the chef's route. Its search is limited, and tries at most three folds at once, so it can send you back from a position that could still be won. Off the chef's route, its way isn't always the one with the fewest folds. The chef's number of folds isn't always the least possible, either.
+- That the hint finds a way when there is one, and sees a last patch that's ready to hand over once you've left the chef's route. Its search is limited, and tries at most three folds at once, so it can send you back from a position that could still be won. Off the chef's route, its way isn't always the one with the fewest folds.
 - That the patch which a hint speaks of is the one that's marked.
 - Stars, that one tab catches up with another, and that a save from the first release still loads.
 - That saving starts again once there's room. In state/tabs.tests, two tabs play at random while the storage fills and empties, and the save is compared with a plain account after each step.
