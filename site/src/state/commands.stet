@@ -18,8 +18,8 @@ pub const all: List<Command<Action>> = [
 var listener = shortcuts.Listener()
 
 pub fn hear(key: KeyEvent) {
-  if game.service.is_over() { return }
   chosen = @listener.press(key, all) else return
+  if game.service.is_over() and chosen != :undo { return }
 
   // A key that's held down would hand the towel to one cook after another.
   if key.repeat and chosen != :undo { return }

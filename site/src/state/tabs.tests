@@ -34,11 +34,10 @@ fn game_of(games: Games, day: Int) -> Service {
 
 // It's none if the key does nothing here.
 fn after(game: Service, deed: Deed) -> Service? {
-  ticket = try game.ticket()
   move: Move = match deed {
     :turn_over => :turn_over
     :unfold => :unfold
-    :hand_over => :hand_over(try patches.likeliest(game.towel, ticket))
+    :hand_over => :hand_over(try patches.likeliest(game.towel, try game.ticket()))
     :undo => return game.rewound(try Size.of(game.moves.size - 1))
     :switch => return none
   }

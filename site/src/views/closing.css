@@ -29,7 +29,7 @@ dt { font-size: 0.75rem; color: var(--faded-ink) }
 .stains small { margin-left: auto; color: var(--faded-ink) }
 i { width: 0.8rem; height: 0.8rem; border-radius: 60% 40% 55% 45% }
 
-footer { display: flex; gap: 0.5rem }
+footer { display: flex; flex-wrap: wrap; gap: 0.5rem }
 footer > * { flex: auto; min-height: 2.75rem; padding-inline: 0.6rem; white-space: nowrap }
 
 .drying { display: grid; align-content: center; gap: 1.25rem }

@@ -1,4 +1,5 @@
 // Closing time: the opened towel, as a record of the evening.
+import icons { Icon }
 import ../art/hung { Hung }
 import ../rules/calendar { EveningNumber, day_of }
 import ../rules/lay { Side }
@@ -20,11 +21,18 @@ pub view Closing() {
 
   live record = record_of(@shown, @served)
 
+  // This button goes with the screen, so the counter's own Undo takes the focus.
+  fn undo() {
+    game.undo()
+    Window.focus("undo")
+  }
+
   <main class="closing">
     <section class="bill paper" aria-label="The evening">
       <Score/>
       <Stains record={@record} spotlight={edit @spotlight}/>
       <footer>
+        <button on.click={undo()}><Icon name={icons.undo_2}/>"Undo"</button>
         <button on.click={game.rewind(0)}>"Play again"</button>
         if EveningNumber.of(game.evening.number + 1) is some(next) {
           <a class="button primary" href="?evening={next}">"On to {day_of(next).title}"</a>

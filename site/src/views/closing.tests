@@ -1,5 +1,9 @@
 import test_tabs { css, open_tab, wait }
-import ../helpers { click_all, finish_monday, play_to_last_ticket }
+import ../helpers {
+  click_all, encloses, faces_on_top, finish_monday, open_after, open_at_last_ticket,
+  play_to_last_ticket, standing, washing_line,
+}
+import ../rules/evening { Evening }
 
 with test_tabs
 
@@ -44,4 +48,71 @@ test "matching the chef is praised as such" {
   tab = open_tab("/")
   finish_monday(tab)
   expect tab.is_visible("Everyone fed, fold for fold with the chef.")
+}
+
+test "Undo at closing time returns to the counter, even after a reload, and keeps the star" {
+  tab = open_tab("/")
+  finish_monday(tab)
+  tab.reload()
+  click_all(tab, ["Undo"])
+  expect tab.is_visible("Hand it to Wen") and standing(tab) == "3 served, 2 folds, 12 of 32 clean"
+  expect tab.is_focused("Undo")
+
+  click_all(tab, ["Undo"])
+  expect standing(tab) == "3 served, 1 fold, 18 of 32 clean"
+  expect washing_line(tab)[0] == "★ 2 folds"
+  tab.reload()
+  expect standing(tab) == "3 served, 1 fold, 18 of 32 clean"
+  expect washing_line(tab)[0] == "★ 2 folds"
+}
+
+test "only Undo's keys work at closing time, and they can win a star that was just missed" {
+  tab = open_tab("/")
+  play_to_last_ticket(tab)
+  click_all(tab, ["Unfold", "Fold the bottom 2 rows over", "Hand it to Wen"])
+  wait(3s)
+  expect washing_line(tab)[0] == "3 folds"
+
+  (screen, save) = (tab.screen(), tab.stored(:local, "last-clean-towel"))
+  for key in ["t", "u", "s", "h", "r"] {
+    tab.press(key)
+    wait(1s)
+    expect tab.screen() == screen and tab.stored(:local, "last-clean-towel") == save
+  }
+
+  key = each("z", "ctrl+z")
+  for _ in 0..3 { tab.press(key) }
+  click_all(tab, ["Hand it to Wen"])
+  wait(3s)
+  expect tab.texts(css(".bill dd")) == ["2", "2", "6"] and washing_line(tab)[0] == "★ 2 folds"
+}
+
+test "Undo's key gives back the towel as it lay, while it opens out or from any part of the record" {
+  set_time_limit(2m)
+  tab = open_at_last_ticket(each(1, 7))
+  tab.set_frame_rate(4)
+  before = (faces_on_top(tab), standing(tab))
+  for focused in [none, some("Wind back the evening"), some("The chef’s")] {
+    click_all(tab, ["Hint"])
+    click_all(tab, ["Do it"])
+    if focused is some(control) {
+      wait(5s)
+      tab.click(control)
+    }
+
+    tab.press("z")
+    wait(5s)
+    expect (faces_on_top(tab), standing(tab)) == before
+  }
+}
+
+test "the closing screen's buttons fit its card, on a phone and on a laptop" {
+  tab = open_after(2, Evening(2).route)
+  for (width, height) in [(320, 640), (768, 1024), (1280, 800)] {
+    tab.resize(width, height)
+    card = tab.bounding_box(css(".bill"))
+    buttons = tab.bounding_boxes(css(".bill footer > *"))
+    expect buttons.size == 3 and buttons.all(button => encloses(card, button))
+    expect not tab.overflows_horizontally(css(".bill footer"))
+  }
 }

@@ -17,7 +17,7 @@ pub view Tools() {
     <button disabled={game.rotated_patch is none} on.click={game.pick(game.rotated_patch)}>
       <Icon name={icons.rotate_cw_square}/>"Rotate patch"
     </button>
-    <button disabled={game.service.moves.is_empty()} on.click={game.undo()}>
+    <button id="undo" disabled={game.service.moves.is_empty()} on.click={game.undo()}>
       <Icon name={icons.undo_2}/>"Undo"
     </button>
     <button id="ask-for-hint" on.click={hint.ask()}><Icon name={icons.chef_hat}/>"Hint"</button>
