@@ -42,7 +42,7 @@ A *face* is one side of one square.
 
 ## What's proved
 
-The claims are in site/src/rules. Those about moves hold for `Service.play`, which makes every move on the page.
+The claims are in site/src/rules, apart from those on taking moves back, in app.stet and state/hint.stet. Those about moves hold for `Service.play`, which makes every move on the page.
 
 **Which moves are taken**
 
@@ -74,6 +74,7 @@ The claims are in site/src/rules. Those about moves hold for `Service.play`, whi
 - When games that couldn't be saved are joined to what another tab has saved, the saved game wins if it has a move that this tab has never had. Otherwise a game that this tab has changed is kept. Each tab keeps the bests that it has earned, or gets one that's as good.
 - An evening has its day's size of towel and number of tickets.
 - Someone who is on the chef's route is given the chef's next move as a hint, whatever they asked or took back before. A way through that's kept from an earlier hint never gives back one of the player's own moves.
+- A hint takes moves back only after the player has said yes to a question. What that question says, and that the yes lapses if another tab changes the game, are only tested.
 
 ### Where the proofs stop
 

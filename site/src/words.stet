@@ -109,6 +109,10 @@ pub fn advice_to(move: Move, bounds: Area) -> Text {
   }
 }
 
+pub fn cost_of_going_back(moves: Int) -> Text {
+  "This takes back {moves.with_noun("move", "moves")}, and the chef may have missed a way to finish from here."
+}
+
 pub fn shortage(clean: Int, needed: Int) -> Text {
   "The towel has {clean_faces(clean)}, and the cooks need {needed}. Undo, or ask for a hint."
 }

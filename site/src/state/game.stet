@@ -126,6 +126,16 @@ pub fn rewind(count: Size) {
   keep(@service.rewound(count))
 }
 
+// At closing time the game is in the logbook, or a better one is, so there's no need to ask.
+pub fn play_again() { keep(@service.rewound(0)) }
+
+// The game as this tab shows it, and as it's saved. Another tab's Undo changes only the second.
+pub data Position { shown: Service, saved: List<Move> }
+
+pub fn position() -> Position {
+  Position { shown: @service, saved: read_save().moves_in(@evening.number) }
+}
+
 pub fn patch_at(point: Point) -> Area? {
   patches.pointed_at(@service.towel, try @service.ticket(), try @patch, point.x, point.y)
 }

@@ -1,6 +1,8 @@
 // The chef's advice. A hint is for one position, and goes away at the next move.
+import widgets/dialog
 import ../rules/advice { Plan }
 import ../rules/service { Move }
+import ../words
 import ./game
 
 // `go_back` has the number of moves to keep, and the ticket that will then be up.
@@ -31,6 +33,8 @@ task forget {
 pub action ask() {
   skip if running
 
+  claim never uses Storage.set
+
   if game.service.is_over() or follow_plan() { return }
 
   // Each search holds up the page for a moment, so let it draw in between.
@@ -55,12 +59,25 @@ fn follow_plan() -> Bool {
   true
 }
 
-pub fn accept() {
-  shown = @hint else return
+// Does as the hint says, and returns false if the player thinks better of it.
+pub fn accept() -> Bool {
+  // It can take moves back only by `rewind`, which app.stet claims is always agreed to.
+  claim never uses Storage.set except [game.play, game.rewind]
+
+  shown = @hint else return false
   match shown {
     :make(move) => game.play(move)
-    :go_back(moves, _) => game.rewind(moves)
+    :go_back(moves, ticket) => {
+      asked_about = game.position()
+      detail = words.cost_of_going_back(game.service.moves.size - moves)
+      question = "Go back to ticket {ticket + 1}?"
+      if not await dialog.confirm(question, detail: detail, accept: "Go back") { return false }
+
+      // The answer doesn't hold for a game that another tab has changed since.
+      if game.position() == asked_about { game.rewind(moves) }
+    }
   }
 
   @given = none
+  true
 }

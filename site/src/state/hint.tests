@@ -1,5 +1,8 @@
-import test_tabs { css, open_tab, wait }
-import ../helpers { click_all, drawn_patch, fold, hand, open_after, play_to_last_ticket }
+import test_tabs { BrowserTab, css, role, open_tab, wait }
+import ../helpers {
+  click_all, drawn_patch, fold, hand, open_after, play_to_last_ticket, save_after, standing,
+}
+import ../rules/evening { Evening }
 
 with test_tabs
 
@@ -13,6 +16,7 @@ test "following the hints gets through the evening, even from a careless start" 
     if tab.count(css(".order")) == 0 { break }
     click_all(tab, ["Hint"])
     tab.click(css(".advice button"))
+    if tab.is_visible("Go back") { tab.click("Go back") }
   }
 
   wait(10s)
@@ -25,7 +29,9 @@ test "a hint marks its patch or its arrow, and goes at the next move" {
   click_all(tab, ["Hint"])
   expect tab.is_visible("Hand over the patch that I’ve marked.")
     and drawn_patch(tab) == [0, 0, 2, 2]
-  click_all(tab, ["Do it", "Turn over", "Hint"])
+  click_all(tab, ["Do it"])
+  expect tab.is_focused("Hint")
+  click_all(tab, ["Turn over", "Hint"])
   expect tab.is_visible("Fold the left 2 columns over.")
   expect tab.attribute(css(".hinted"), "aria-label") == "Fold the left 2 columns over"
   click_all(tab, ["Undo"])
@@ -38,8 +44,67 @@ test "at a dead end, the chef offers the latest ticket that can still be got thr
   click_all(tab, ["Unfold", "Turn over", "Fold the top 2 rows over", "Hint"])
   expect tab.texts(css(".chart .clean")) == ["4 of 32 clean"]
   expect tab.is_visible("I can’t see a way to finish from here.")
-  tab.click("Back to ticket 4")
+  click_all(tab, ["Back to ticket 4", "Go back"])
   expect tab.count(css(".stamp")) == 3 and tab.texts(css(".score b")) == ["1 fold"]
+}
+
+// Opens evening 1 at a dead end, with the question about going back on show.
+fn open_at_question() -> BrowserTab {
+  tab = open_tab("/?evening=1")
+  play_to_last_ticket(tab)
+  click_all(tab, ["Unfold", "Turn over", "Fold the bottom 2 rows over", "Hint"])
+  click_all(tab, ["Back to ticket 4"])
+  tab
+}
+
+test "going back asks first, and declining changes nothing" {
+  tab = open_at_question()
+  expect tab.has_text(
+    css("dialog"),
+    "This takes back 4 moves, and the chef may have missed a way to finish from here.",
+  )
+  if each(true, false) { tab.click("Cancel") } else { tab.press("escape") }
+  expect standing(tab) == "3 served, 3 folds, 4 of 32 clean" and tab.is_focused("Back to ticket 4")
+  tab.reload()
+  expect standing(tab) == "3 served, 3 folds, 4 of 32 clean"
+
+  click_all(tab, ["Hint"])
+  click_all(tab, ["Back to ticket 4", "Go back"])
+  expect standing(tab) == "3 served, 1 fold, 18 of 32 clean" and tab.is_focused("Hint")
+}
+
+test "nothing is taken back if another tab changes the game while the question is up" {
+  tab = open_at_question()
+  other = open_tab("/?evening=1")
+  changes: List<Text> = each(
+    ["Unfold"],
+    ["Undo"],
+    ["Unfold", "Undo"],
+    ["Undo", "Turn over"],
+    ["Start over", "Fresh towel"],
+  )
+  for label in changes { click_all(other, [label]) }
+  before = (tab.texts(css(".score")), tab.stored(:local, "last-clean-towel"))
+  click_all(tab, ["Go back"])
+  expect (tab.texts(css(".score")), tab.stored(:local, "last-clean-towel")) == before
+  expect tab.count(css(".advice")) == 0
+}
+
+test "nor is it if the tab didn't hear of that change" {
+  tab = open_at_question()
+  route = Evening(1).route
+  changed = save_after(1, route[..each(7, 8)])
+  tab.store(:local, "last-clean-towel", changed, is_heard: false)
+  click_all(tab, ["Go back"])
+  expect standing(tab) == "3 served, 3 folds, 4 of 32 clean"
+  expect tab.stored(:local, "last-clean-towel") == changed
+}
+
+test "another tab's move in another evening doesn't stop the player from going back" {
+  tab = open_at_question()
+  open_tab("/?evening=2").click("Turn over")
+  click_all(tab, ["Go back"])
+  expect standing(tab) == "3 served, 1 fold, 18 of 32 clean"
 }
 
 test "a move that's made while the chef is thinking cancels the hint" {

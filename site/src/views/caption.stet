@@ -27,19 +27,18 @@ pub view Caption() {
 
 view Advice(shown: Hint) {
   fn accept() {
-    hint.accept()
-    Window.focus("ask-for-hint")
+    if await hint.accept() { Window.focus("ask-for-hint") }
   }
 
   <div class="advice">
     match shown {
       :make(move) => {
         <q>{words.advice_to(move, game.bounds)}</q>
-        <button class="small" on.click={accept()}>"Do it"</button>
+        <button class="small" on.click={await accept()}>"Do it"</button>
       }
       :go_back(_, ticket) => {
         <q>"I can’t see a way to finish from here."</q>
-        <button class="small" on.click={accept()}>"Back to ticket {ticket + 1}"</button>
+        <button class="small" on.click={await accept()}>"Back to ticket {ticket + 1}"</button>
       }
     }
   </div>

@@ -33,7 +33,7 @@ pub view Closing() {
       <Stains record={@record} spotlight={edit @spotlight}/>
       <footer>
         <button on.click={undo()}><Icon name={icons.undo_2}/>"Undo"</button>
-        <button on.click={game.rewind(0)}>"Play again"</button>
+        <button on.click={game.play_again()}>"Play again"</button>
         if EveningNumber.of(game.evening.number + 1) is some(next) {
           <a class="button primary" href="?evening={next}">"On to {day_of(next).title}"</a>
         }
