@@ -95,6 +95,7 @@ The chef's route is played under the real rules before an evening is shown, and 
 - That the patch which a hint speaks of is the one that's marked.
 - Stars, that one tab catches up with another, and that a save from the first release still loads.
 - That saving starts again once there's room. In state/tabs.tests, two tabs play at random while the storage fills and empties, and the save is compared with a plain account after each step.
+- The notice about an unreadable save. It's an ARIA alert, and hasn't been tried with a real screen reader.
 - Everything that's drawn or counted on the page, and dragging, touch, the keys and saving.
 
 ## The code
@@ -106,4 +107,4 @@ The chef's route is played under the real rules before an evening is shown, and 
 | art/ | The cloth, the stains and the cooks, and the geometry of the stage. |
 | views/ | The parts of the page, each with its styles. |
 
-The page uses Stet's look, icons, dialogs and shortcuts. It leaves out extra/undo, which keeps its steps in memory, because here Undo replays the saved moves and so outlasts a reload. It leaves out extra/data_table, because the stain chart is a map of the towel with no rows to sort or filter, and tooltips, because the forecasts and lists of stains have to show on a touch screen too.
+The page uses Stet's look, icons, dialogs and shortcuts. It leaves out extra/undo, which keeps its steps in memory, because here Undo replays the saved moves and so outlasts a reload. It leaves out extra/data_table, because the stain chart is a map of the towel with no rows to sort or filter, and tooltips, because the forecasts and lists of stains have to show on a touch screen too. It leaves out toasts, which float over the page, because the notice about an unreadable save may cover no control.

@@ -7,6 +7,7 @@ import ./state/game
 import ./state/motion
 import ./views/chart { Chart }
 import ./views/closing { Closing }
+import ./views/fresh_start { FreshStart }
 import ./views/order { Order }
 import ./views/rail { Rail }
 import ./views/stage { Stage }
@@ -22,7 +23,11 @@ view Page() {
   <div class="kitchen dark" on.keydown={commands.hear(event)}>
     <Patterns/>
     <dialog.ConfirmDialog/>
-    <header class="wall"><TopBar/><Rail/></header>
+    <header class="wall">
+      if game.announces_fresh_start { <FreshStart/> }
+      <TopBar/>
+      <Rail/>
+    </header>
     if game.service.is_over() and motion.pose is none {
       <Closing key={game.evening.number}/>
     } else {

@@ -21,6 +21,18 @@ pub live logbook = @saved.value
 // What the browser held when this tab last tried to save.
 var last_seen = Logbook()
 
+// Whether the page opened on a save that it couldn't read, and is still saying so.
+pub var announces_fresh_start = @saved.is_unreadable
+
+// The old text is set aside by the first move that's saved, in any tab.
+task end_announcement {
+  run while not @saved.is_unreadable
+
+  dismiss_fresh_start()
+}
+
+pub fn dismiss_fresh_start() { @announces_fresh_start = false }
+
 // The evening that the address asks for, if it's a real one.
 live asked_for: EveningNumber? = EveningNumber.of(router.query("evening")?.to_int() else 0)
 
