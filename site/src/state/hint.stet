@@ -71,7 +71,7 @@ pub fn accept() -> Bool {
       asked_about = game.position()
       detail = words.cost_of_going_back(game.service.moves.size - moves)
       question = "Go back to ticket {ticket + 1}?"
-      if not await dialog.confirm(question, detail: detail, accept: "Go back") { return false }
+      if not await dialog.confirm(question, detail: detail, accept: "Take back") { return false }
 
       // The answer doesn't hold for a game that another tab has changed since.
       if game.position() == asked_about { game.rewind(moves) }

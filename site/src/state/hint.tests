@@ -16,7 +16,7 @@ test "following the hints gets through the evening, even from a careless start" 
     if tab.count(css(".order")) == 0 { break }
     click_all(tab, ["Hint"])
     tab.click(css(".advice button"))
-    if tab.is_visible("Go back") { tab.click("Go back") }
+    if tab.is_visible("Take back") { tab.click("Take back") }
   }
 
   wait(10s)
@@ -44,7 +44,7 @@ test "at a dead end, the chef offers the latest ticket that can still be got thr
   click_all(tab, ["Unfold", "Turn over", "Fold the top 2 rows over", "Hint"])
   expect tab.texts(css(".chart .clean")) == ["4 of 32 clean"]
   expect tab.is_visible("I can’t see a way to finish from here.")
-  click_all(tab, ["Back to ticket 4", "Go back"])
+  click_all(tab, ["Back to ticket 4", "Take back"])
   expect tab.count(css(".stamp")) == 3 and tab.texts(css(".score b")) == ["1 fold"]
 }
 
@@ -69,7 +69,7 @@ test "going back asks first, and declining changes nothing" {
   expect standing(tab) == "3 served, 3 folds, 4 of 32 clean"
 
   click_all(tab, ["Hint"])
-  click_all(tab, ["Back to ticket 4", "Go back"])
+  click_all(tab, ["Back to ticket 4", "Take back"])
   expect standing(tab) == "3 served, 1 fold, 18 of 32 clean" and tab.is_focused("Hint")
 }
 
@@ -85,7 +85,7 @@ test "nothing is taken back if another tab changes the game while the question i
   )
   for label in changes { click_all(other, [label]) }
   before = (tab.texts(css(".score")), tab.stored(:local, "last-clean-towel"))
-  click_all(tab, ["Go back"])
+  click_all(tab, ["Take back"])
   expect (tab.texts(css(".score")), tab.stored(:local, "last-clean-towel")) == before
   expect tab.count(css(".advice")) == 0
 }
@@ -95,7 +95,7 @@ test "nor is it if the tab didn't hear of that change" {
   route = Evening(1).route
   changed = save_after(1, route[..each(7, 8)])
   tab.store(:local, "last-clean-towel", changed, is_heard: false)
-  click_all(tab, ["Go back"])
+  click_all(tab, ["Take back"])
   expect standing(tab) == "3 served, 3 folds, 4 of 32 clean"
   expect tab.stored(:local, "last-clean-towel") == changed
 }
@@ -103,7 +103,7 @@ test "nor is it if the tab didn't hear of that change" {
 test "another tab's move in another evening doesn't stop the player from going back" {
   tab = open_at_question()
   open_tab("/?evening=2").click("Turn over")
-  click_all(tab, ["Go back"])
+  click_all(tab, ["Take back"])
   expect standing(tab) == "3 served, 1 fold, 18 of 32 clean"
 }
 
