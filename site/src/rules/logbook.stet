@@ -168,7 +168,7 @@ spec fn Logbook.does_as_well(self, number: EveningNumber, moves: [Move]) -> Bool
     and count_folds(kept) <= count_folds(moves)
 }
 
-// Making an evening takes a moment, so these two first ask whether its save has changed at all.
+// Making an evening takes a moment, so these two replay one only where the tabs disagree.
 fn Logbook.yields_game(self, seen: Logbook, newest: Logbook, number: EveningNumber) -> Bool {
   (ours, before) = (@moves_in(number), seen.moves_in(number))
   theirs = newest.in_progress.get(number) else return false
@@ -179,8 +179,8 @@ fn Logbook.yields_game(self, seen: Logbook, newest: Logbook, number: EveningNumb
 }
 
 fn Logbook.yields_best(self, seen: Logbook, newest: Logbook, number: EveningNumber) -> Bool {
-  newest.best_in(number) is some(theirs)
-    and seen.best_in(number) != theirs
-    and finishes(number, theirs)
-    and not @has_better(number, theirs)
+  theirs = newest.best_in(number) else return false
+  if seen.best_in(number) == theirs { return false }
+  if @best_in(number) is none { return true }
+  finishes(number, theirs) and not @has_better(number, theirs)
 }
