@@ -20,13 +20,13 @@ It's written in Stet, whose pages are experimental. It has been tried only in Ch
 
 There are 52 weeks of evenings, and each week gets harder from Monday to Sunday. An address such as `?evening=12` gives everyone the same tickets. Your games are kept in the browser. If an evening is open in two tabs, each takes up the moves that the other makes. Moves that you take back in one stay on show in the other, until you play on.
 
-If the browser's storage is full, the page says so and the game goes on. Once there's room, the next move saves all of that tab's games and bests, and keeps what other tabs have saved. If another tab has played on in the same evening, its game wins: that move shows the saved game instead, and any best that was earned is kept.
+If the browser's storage is full, the page says so and the game goes on. Once there's room, the next move saves all of that tab's games and bests, and keeps what other tabs have saved. If another tab has played on in the same evening, its game wins: the page drops that move and shows the saved game, and keeps any best that was earned. A tab that has only taken moves back hasn't played on.
 
 If the save can't be read, the page starts afresh and says so as it opens. The notice goes when it's dismissed, or at the first move that's saved. That move sets the old text aside under the key `last-clean-towel.unread`.
 
 Three things must always hold:
 
-- When the browser has room, a move that the page shows as made survives a reload, and no tab saves over a move that it wasn't showing.
+- When the browser has room, a move that the page shows as made survives a reload, unless the player has taken it back in another tab. One that was made without room waits for the next move, and the page says that it isn't saved. No tab saves over a move that it wasn't showing.
 - Undo gives the game exactly as it was one move before, and never costs a best or a star.
 - A hint takes back no move unless the player has agreed to it.
 
@@ -48,7 +48,7 @@ The claims are in site/src/rules, apart from those on taking moves back, in app.
 
 - Until closing time, a fold is made just when it has cloth on both sides of its line, and an unfold just when a fold is still in the towel. The towel can always be turned over.
 - The waiting cook is served just when rule 4 is met.
-- After the last ticket, every move is refused. A move that's refused changes nothing.
+- After the last ticket, every move is refused, though Undo still works. A move that's refused changes nothing.
 
 **Stains**
 
@@ -79,7 +79,7 @@ The claims are in site/src/rules, apart from those on taking moves back, in app.
 ### Where the proofs stop
 
 - They're about calls that return. That a move never panics is only tested, down to the largest towel folded into one square.
-- They end at the rules. That the page draws the game that it holds, saves each move and shows the hint that the rules give is only tested.
+- They end at the rules. That the page draws the game that it holds, saves each move, remembers which save it last saw, and shows the hint that the rules give is only tested.
 - They share a few one-line definitions with the code: how many squares a towel has, whether one square is under another, which list is a face's, and whether a list has a stain. Those are only tested.
 
 ## What's checked on every call
@@ -96,7 +96,7 @@ The chef's route is played under the real rules before an evening is shown, and 
 - Stars, that one tab catches up with another, and that a save from the first release still loads.
 - That saving starts again once there's room. In state/tabs.tests, two tabs play at random while the storage fills and empties, and the save is compared with a plain account after each step.
 - The notice about an unreadable save. It's an ARIA alert, and hasn't been tried with a real screen reader.
-- Everything that's drawn or counted on the page, and dragging, touch, the keys and saving.
+- Everything that's drawn or counted on the page, and dragging, touch, the keys, Undo at closing time and saving.
 
 ## The code
 
