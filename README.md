@@ -24,11 +24,13 @@ If the browser's storage is full, the page says so and the game goes on. Once th
 
 If the save can't be read, the page starts afresh and says so as it opens. The notice goes when it's dismissed, or at the first move that's saved. That move sets the old text aside under the key `last-clean-towel.unread`.
 
-Three things must always hold:
+These must always hold:
 
 - When the browser has room, a move that the page shows as made survives a reload, unless the player has taken it back in another tab. One that was made without room waits for the next move, and the page says that it isn't saved. No tab saves over a move that it wasn't showing.
-- Undo gives the game exactly as it was one move before, and never costs a best or a star.
+- Undo gives the game exactly as it was one move before, and never costs a best or a star. Undo and a reload both bring back what was wet and who had waited.
 - A hint takes back no move unless the player has agreed to it.
+- Every evening and every banquet can be finished, and no cook is served out of turn or handed a patch that doesn't meet their ticket.
+- A stain spreads only while it's wet, by contact or its stated soaking depth. Drying takes no stain off.
 
 ## The rules
 
@@ -39,6 +41,16 @@ A *face* is one side of one square.
 3. A wipe stains the top of the patch, and both sides of as many layers as its ticket says that it soaks. If it soaks, it also prints on the face beneath those.
 4. A cook takes a patch of the right size, either way round, if it's clean on top and thick enough under every square.
 5. Each evening's tickets are written down from a chef's own folds, so it can always be finished.
+
+### Banquets
+
+Each week ends with a banquet, which has a 6 × 5 towel and twelve numbered tickets, four for each cook. The rules above hold, with three changes.
+
+6. You choose whom to serve. Each cook's lowest-numbered unserved ticket is waiting.
+7. A cook's wait is the number of hand-overs since their last, or since the start. While any cook with a ticket left has waited three or more, only such a cook with the longest wait may be served. In a tie, either may.
+8. A ticket's sauce dries as soon as two more tickets have been served, on every face at once, prints included. It stays on each list, and is still a stain, but never prints again.
+
+The 52 banquets all differ, and never change. Each is written down from a chef's route that takes at least six folds, and doesn't serve the tickets in their numbered order. A hasty player, who never looks ahead, may earn the star in at most one game of five.
 
 ## What's proved
 
