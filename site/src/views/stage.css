@@ -8,6 +8,7 @@
 
 #towel { display: block; border-radius: 12px; width: 100%; height: auto; overflow: visible; touch-action: none; user-select: none; cursor: grab }
 #towel:active { cursor: grabbing }
+#towel:not(:focus-visible), #towel.pointed-at { outline: none }
 
 .fold {
   position: absolute;

@@ -12,6 +12,8 @@ import ../words
 import ./overlay { FoldPreview, Ghost, Overlay }
 
 pub view Stage() {
+  // The focus ring is for the keyboard, but once a key has lit it, a browser leaves it on.
+  var is_pointed_at = false
   live camera = Camera(game.evening.cloth, middle_of(game.bounds))
   live moving_camera = Camera { ..@camera, center: motion.pose?.center else @camera.center }
 
@@ -25,17 +27,23 @@ pub view Stage() {
     >
       <svg
         id="towel"
+        class.pointed-at={@is_pointed_at}
         viewBox={@moving_camera.view_box()}
         role="application"
         tabindex="0"
         aria-label="The towel. The arrow keys move the patch, and Enter hands it over."
+        on.keydown={@is_pointed_at = false}
+        on.blur={@is_pointed_at = false}
         on.keydown.left.prevent={game.nudge(-1, 0)}
         on.keydown.right.prevent={game.nudge(1, 0)}
         on.keydown.up.prevent={game.nudge(0, -1)}
         on.keydown.down.prevent={game.nudge(0, 1)}
         on.keydown.enter={if not event.repeat { game.hand_over() }}
         on.keydown.escape={hand.cancel()}
-        on.pointerdown={if event.button == 0 { hand.press(event.id, @camera.point_of(event)) }}
+        on.pointerdown={
+          @is_pointed_at = true
+          if event.button == 0 { hand.press(event.id, @camera.point_of(event)) }
+        }
         on.pointermove={hand.move(event.id, @camera.point_of(event))}
         on.pointerup={hand.release(event.id)}
         on.pointercancel={hand.cancel()}

@@ -1,5 +1,5 @@
-import test_tabs { css, open_tab, wait }
-import ../helpers { click_all, faces_on_top }
+import test_tabs { BrowserTab, css, open_tab, wait }
+import ../helpers { click_all, click_towel, drawn_patch, faces_on_top, pull }
 
 with test_tabs
 
@@ -88,4 +88,23 @@ test "a fold that has been turned face down opens from beneath the towel" {
   tab.click("Unfold")
   wait(100ms)
   expect tab.count(css("#towel > .flap:first-child")) == 1
+}
+
+// A test can't read an outline, so this asks what stage.css asks.
+fn has_frame(tab: BrowserTab) -> Bool {
+  tab.count(css("#towel:focus-visible:not(.pointed-at)")) == 1
+}
+
+test "the keyboard draws a frame round the stage, and a click or a drag doesn't" {
+  tab = open_tab("/")
+  click_towel(tab, 2.1, 2.1)
+  expect tab.is_focused(css("#towel")) and not has_frame(tab)
+  tab.press("left")
+  expect has_frame(tab) and drawn_patch(tab)[0] == 0
+
+  pull(tab, (0.4, 1.5), (3.4, 1.8))
+  expect not has_frame(tab)
+  tab.pointer_up()
+  for key in ["tab", "shift+tab"] { tab.press(key) }
+  expect has_frame(tab)
 }
