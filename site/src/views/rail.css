@@ -5,7 +5,7 @@
   align-items: start;
   gap: 8px;
   margin: 0.5rem 0 0;
-  padding: 7px 12px 12px;
+  padding: 7px 12px 6px;
   list-style: none;
   overflow-x: auto;
   scrollbar-width: thin;
@@ -17,7 +17,7 @@ li {
   position: relative;
   flex: 0 1 148px;
   min-width: 124px;
-  padding: 0.4rem 0.5rem 0.65rem;
+  padding: 0.4rem 0.5rem 1.5rem;
   font-size: 0.8rem;
   line-height: 1.2;
   color: var(--ink);
@@ -27,9 +27,9 @@ li {
 }
 
 li[aria-current] { background: #fffdf6; box-shadow: inset 0 4px var(--brass) }
-.served { background: #a9ab98 }
-.served > div { opacity: 0.75 }
-.served .need > div { opacity: 0 }
+.served { background: #b4b6a4 }
+.served .who { opacity: 0.75 }
+.served .hot { color: #7a1c08 }
 
 .who { display: flex; align-items: center; gap: 0.35rem; font-family: var(--font-ticket) }
 .face { width: 1.4rem }
@@ -49,18 +49,19 @@ li[aria-current] { background: #fffdf6; box-shadow: inset 0 4px var(--brass) }
 .hot { display: flex; align-items: center; font-size: 0.75rem; font-weight: 700; color: #ad2a10 }
 .mess small { display: block; font-size: 0.72rem; color: #5c5042; white-space: nowrap }
 
+/* It has the foot of the slip to itself, so that it hides nothing. */
 .stamp {
   position: absolute;
-  top: 2.2rem;
-  right: 0.3rem;
-  padding: 0.1rem 0.35rem;
-  font: 700 0.85rem var(--font-ticket);
+  bottom: 0.35rem;
+  right: 0.4rem;
+  padding: 0 0.3rem;
+  font: 700 0.72rem/1 var(--font-ticket);
   text-transform: uppercase;
   color: #0b6138;
   background: #e6dfcf;
   border: 2px solid;
   border-radius: 3px;
-  rotate: -12deg;
+  rotate: -3deg;
   animation: stamp 0.25s ease-in;
 }
 

@@ -44,3 +44,16 @@ test "whichever ticket is up stays in sight as the window changes" {
     expect shows_current_ticket(tab)
   }
 }
+
+test "a stamp leaves its ticket's size, layers and mess in sight" {
+  tab = open_at_last_ticket(7)
+  for (width, height) in [(320, 640), (1440, 900)] {
+    tab.resize(width, height)
+    wait(1s)
+    (stamps, lines) =
+      (tab.bounding_boxes(css(".stamp")), tab.bounding_boxes(css("#rail .served > div")))
+    expect stamps.size == 8 and not stamps.any(stamp => lines.any(line => line.overlaps(stamp)))
+    expect tab.texts(css("#rail .served .size"))[..2] == ["2 × 2", "2 × 1"]
+    expect tab.is_visible(css("#rail li:nth-child(2) .hot"))
+  }
+}
