@@ -7,7 +7,7 @@ pub table Cook | title: Str | station: Str {
   wen          | "Wen"      | "pastry"
 }
 
-// A wet mess stays wet until closing time, and so does every print of it. A dry one never prints.
+// A wet mess prints, and so does every print of it, until it dries. A dry one never prints.
 pub table Mess | title: Str   | is_wet: Bool | color: Literal {
   tomato       | "tomato"     | true         | "#d9361c"
   pesto        | "pesto"      | true         | "#4f8f1f"

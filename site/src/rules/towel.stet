@@ -24,6 +24,8 @@ pub type Towel {
   pub readonly cloth: Cloth,
   pub readonly lay: Lay,
   pub readonly creases: List<Crease>,
+  // The tickets whose sauce has dried.
+  pub readonly dried: List<Size>,
   squares: List<Square>,
 }
   claim @squares.size == @cloth.squares() and @lay.places.size == @squares.size
@@ -34,7 +36,9 @@ pub type Towel {
   // there.
   claim every a: Face {
     every b: Face {
-      if @lay.are_pressed(a, b) { has_printed(marks_on(@squares, a), marks_on(@squares, b)) }
+      if @lay.are_pressed(a, b) {
+        has_printed(marks_on(@squares, a), marks_on(@squares, b), @dried)
+      }
     }
   }
   // That's so after an unfold because opening a fold never brings two faces together.
@@ -49,14 +53,15 @@ spec fn marks_on(squares: [Square], face: Face) -> [Mark] {
   if face.side == :front { squares[face.square].front } else { squares[face.square].back }
 }
 
-spec fn has_printed(from: [Mark], onto: [Mark]) -> Bool {
+spec fn has_printed(from: [Mark], onto: [Mark], dried: [Size]) -> Bool {
   every stain: Stain {
-    if stain.mess.is_wet and has_stain(from, stain) { has_stain(onto, stain) }
+    if can_print(stain, dried) and has_stain(from, stain) { has_stain(onto, stain) }
   }
 }
 
 pub fn Towel.new(cloth: Cloth) -> Towel {
   claim result.cloth == cloth and result.lay == Lay.flat(cloth) and result.creases.is_empty()
+  claim result.dried.is_empty()
   claim every face: Face {
     if result.has_face(face) { result.marks(face).is_empty() }
   }
@@ -65,6 +70,7 @@ pub fn Towel.new(cloth: Cloth) -> Towel {
     cloth,
     lay: Lay.flat(cloth),
     creases: [],
+    dried: [],
     squares: List.filled(cloth.squares(), Square {}),
   }
 }
@@ -90,6 +96,16 @@ pub fn Towel.is_clean(self, face: Face) -> Bool { @marks(face).is_empty() }
 
 pub fn Towel.clean_faces(self) -> Size { @cloth.faces().count(face => @is_clean(face)) }
 
+pub fn Towel.is_wet(self, stain: Stain) -> Bool {
+  claim result == (stain.mess is not :scorch | :cocoa and not @dried.has(stain.ticket))
+
+  can_print(stain, @dried)
+}
+
+fn can_print(stain: Stain, dried: [Size]) -> Bool {
+  stain.mess.is_wet and not dried.has(stain.ticket)
+}
+
 fn has_stain(marks: [Mark], stain: Stain) -> Bool { marks.any(mark => mark.stain == stain) }
 
 spec fn has_nothing_twice(marks: [Mark]) -> Bool {
@@ -106,9 +122,9 @@ pub spec fn Towel.lists_each_stain_once(self) -> Bool {
 }
 
 // The wet stains that a face hasn't got yet, as prints, in the order that the other face has them.
-spec fn new_prints(own: [Mark], touching: [Mark]) -> [Mark] {
+spec fn new_prints(own: [Mark], touching: [Mark], dried: [Size]) -> [Mark] {
   touching
-    .filter(mark => mark.stain.mess.is_wet and not has_stain(own, mark.stain))
+    .filter(mark => can_print(mark.stain, dried) and not has_stain(own, mark.stain))
     .map(mark => Mark { stain: mark.stain, cause: :printed })
 }
 
@@ -126,7 +142,7 @@ pub spec fn Towel.is_printed_from(self, before: Towel) -> Bool {
       if before.has_face(face) {
         has_stain(@marks(face), stain)
           == (has_stain(before.marks(face), stain)
-            or (stain.mess.is_wet and any other: Face {
+            or (before.is_wet(stain) and any other: Face {
               @lay.are_pressed(face, other) and has_stain(before.marks(other), stain)
             }))
       }
@@ -136,7 +152,7 @@ pub spec fn Towel.is_printed_from(self, before: Towel) -> Bool {
 
 // Folds the towel, and prints every wet stain onto the face that's then pressed against it.
 pub fn Towel.folded(self, fold: Fold) -> Towel {
-  claim result.lay == @lay.folded(fold) and result.is_printed_from(self)
+  claim result.lay == @lay.folded(fold) and result.is_printed_from(self) and result.dried == @dried
   claim result.creases == @creases + [Crease { fold, opened: @lay, is_under: false }]
 
   // The prints go at the end of each list. A face that's on the outside keeps its list as it was.
@@ -144,7 +160,7 @@ pub fn Towel.folded(self, fold: Fold) -> Towel {
     result.lists_each_stain_once() and every face: Face {
       if @has_face(face) {
         result.marks(face) == match result.lay.facing(face) {
-          some(other) => @marks(face) + new_prints(@marks(face), @marks(other))
+          some(other) => @marks(face) + new_prints(@marks(face), @marks(other), @dried)
           none => @marks(face)
         }
       }
@@ -163,27 +179,27 @@ pub fn Towel.folded(self, fold: Fold) -> Towel {
   })
 
   creases = @creases + [Crease { fold, opened: @lay, is_under: false }]
-  Towel { cloth: @cloth, lay, creases, squares }
+  Towel { cloth: @cloth, lay, creases, dried: @dried, squares }
 }
 
 // The marks that a face has once the towel lies like this.
 fn Towel.pressed(self, lay: Lay, face: Face) -> List<Mark> {
   other = lay.facing(face) else return @marks(face)
-  with_prints(@marks(face), @marks(other))
+  with_prints(@marks(face), @marks(other), @dried)
 }
 
-fn with_prints(own: [Mark], touching: [Mark]) -> List<Mark> {
+fn with_prints(own: [Mark], touching: [Mark], dried: [Size]) -> List<Mark> {
   claim own.is_prefix_of(result)
   claim if has_nothing_twice(own) { has_nothing_twice(result) }
-  claim if has_nothing_twice(touching) { result == own + new_prints(own, touching) }
+  claim if has_nothing_twice(touching) { result == own + new_prints(own, touching, dried) }
   claim every stain: Stain {
     has_stain(result, stain)
-      == (has_stain(own, stain) or (stain.mess.is_wet and has_stain(touching, stain)))
+      == (has_stain(own, stain) or (can_print(stain, dried) and has_stain(touching, stain)))
   }
 
   var marks: List<Mark> = own
   for mark in touching {
-    if mark.stain.mess.is_wet and not has_stain(marks, mark.stain) {
+    if can_print(mark.stain, dried) and not has_stain(marks, mark.stain) {
       marks.push(Mark { stain: mark.stain, cause: :printed })
     }
   }
@@ -193,7 +209,7 @@ fn with_prints(own: [Mark], touching: [Mark]) -> List<Mark> {
 
 pub fn Towel.turned_over(self) -> Towel {
   claim result.lay == @lay.turned_over() and result.is_stained_as(self)
-  claim result.creases.size == @creases.size
+  claim result.creases.size == @creases.size and result.dried == @dried
   claim every i, crease in @creases { result.creases[i].opened == crease.opened.turned_over() }
 
   creases = @creases.map(crease => Crease {
@@ -210,6 +226,7 @@ pub fn Towel.unfolded(self) -> Towel? {
   claim (result is none) == @creases.is_empty()
   claim if result is some(towel) {
     towel.is_stained_as(self)
+      and towel.dried == @dried
       and towel.lay == @creases[@creases.size - 1].opened
       and towel.creases == @creases[..@creases.size - 1]
   }
@@ -221,14 +238,23 @@ pub fn Towel.unfolded(self) -> Towel? {
 
 // Opens every fold, and leaves the front up.
 pub fn Towel.laid_flat(self) -> Towel {
-  claim result.lay == Lay.flat(@cloth) and result.is_stained_as(self)
+  claim result.lay == Lay.flat(@cloth) and result.is_stained_as(self) and result.dried == @dried
 
   Towel { ..self, lay: Lay.flat(@cloth), creases: [] }
+}
+
+// Dries a ticket's sauce, on every face at once. It takes no stain off.
+pub fn Towel.with_dried(self, ticket: Size) -> Towel {
+  claim result.is_stained_as(self) and result.lay == @lay and result.creases == @creases
+  claim result.dried == @dried + [ticket]
+
+  Towel { ..self, dried: @dried + [ticket] }
 }
 
 // Stains the top of the patch, and whatever the mess reaches beneath it.
 pub fn Towel.wiped(self, wipe: Wipe) -> Towel {
   claim result.cloth == @cloth and result.lay == @lay and result.creases == @creases
+  claim result.dried == @dried
 
   // A face gains this stain just if it's within reach, and nothing else changes.
   claim every face: Face {
@@ -308,6 +334,14 @@ pub proof fn folding_spares_untouched_faces(towel: Towel, fold: Fold, face: Face
   }
 
   if after.marks(face).first() is some(mark) { prove has_stain(after.marks(face), mark.stain) }
+}
+
+// Nor does it ever put a dry stain, or one that has dried, on a face that didn't have it.
+pub proof fn only_wet_sauce_spreads(towel: Towel, fold: Fold, face: Face, stain: Stain) {
+  require towel.has_face(face)
+  require stain.mess is :scorch | :cocoa or towel.dried.has(stain.ticket)
+
+  claim has_stain(towel.folded(fold).marks(face), stain) == has_stain(towel.marks(face), stain)
 }
 
 // Opening a fold puts every square back, even if the towel has been wiped or turned over since.

@@ -35,6 +35,13 @@ test "a print prints again, but no face takes the same stain twice" {
     == ["0f pesto wiped", "1f pesto printed", "2f pesto printed", "3f pesto printed"]
 }
 
+test "sauce that has dried stays where it is, prints and all, and another ticket's still spreads" {
+  printed = dab(Towel(strip), 0, :pesto).folded(Fold { edge: :left, line: 1 }).laid_flat()
+  wine = Wipe { ticket: 1, mess: :wine, patch: Area.at(Spot { x: 3, y: 0 }, 1, 1), soak: 0 }
+  expect record(printed.wiped(wine).with_dried(0).folded(Fold { edge: :left, line: 2 }))
+    == ["0f pesto wiped", "0f wine printed", "1f pesto printed", "3f wine wiped"]
+}
+
 test "sauce soaks through its stated layers, and prints on the next" {
   thick = Towel(strip).folded(Fold { edge: :left, line: 2 }).folded(Fold { edge: :left, line: 3 })
   expect record(dab(thick, 3, :pesto)) == ["2b pesto wiped"]
