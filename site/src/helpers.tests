@@ -5,7 +5,7 @@ import ./rules/calendar { EveningNumber }
 import ./rules/evening { Evening }
 import ./rules/grid { Area, Edge, Fold, Spot }
 import ./rules/logbook { Logbook }
-import ./rules/service { Move, replay }
+import ./rules/service { Move }
 
 // Opens the page in a browser that has this text saved.
 pub fn open_with_save(text: Str) -> BrowserTab {
@@ -25,7 +25,7 @@ pub fn hand(x: Int, y: Int, width: Int, height: Int) -> Move {
 pub fn save_after(number: EveningNumber, moves: [Move]) -> Text {
   evening = Evening(number)
   var logbook = Logbook()
-  service = replay(evening.cloth, evening.tickets, moves)
+  service = evening.after(moves)
   expect logbook.note(evening, service, service)
   json.encode(logbook)
 }

@@ -105,7 +105,7 @@ pub fn advice_to(move: Move, bounds: Area) -> Text {
     :fold(fold) => "{fold_name(fold, bounds)}."
     :unfold => "Open your last fold."
     :turn_over => "Turn the towel over."
-    :hand_over(_) => "Hand over the patch that I’ve marked."
+    :hand_over(_) | :serve(_, _) => "Hand over the patch that I’ve marked."
   }
 }
 

@@ -2,7 +2,7 @@
 import ./calendar { EveningNumber }
 import ./evening { Evening }
 import ./patches
-import ./service { Move, Service, replay }
+import ./service { Move, Service }
 import ./shape { Shape, shapes_of }
 import ./sketch { Sketch, Way }
 import ./ticket { Ticket }
@@ -62,7 +62,7 @@ pub proof fn a_kept_plan_gives_only_the_chefs_advice(
 // though there may still be one.
 fn finish(evening: Evening, service: Service, shapes: [Shape]) -> List<Move>? {
   claim if result is some(route) {
-    route.starts_with(service.moves) and replay(evening.cloth, evening.tickets, route).is_over()
+    route.starts_with(service.moves) and evening.after(route).is_over()
   }
 
   // Someone who has kept to the chef's route is always shown the rest of it.
@@ -75,8 +75,7 @@ fn finish(evening: Evening, service: Service, shapes: [Shape]) -> List<Move>? {
   }
 
   // The search only works on a sketch, so the real towel has the last word.
-  is_sound =
-    route.starts_with(service.moves) and replay(evening.cloth, evening.tickets, route).is_over()
+  is_sound = route.starts_with(service.moves) and evening.after(route).is_over()
   if is_sound { route } else { none }
 }
 
@@ -85,7 +84,7 @@ fn search(service: Service, shapes: [Shape]) -> List<Move>? {
   var passes = 0, played = copy service
   ways = try ways_through(
     Sketch.of(service.towel),
-    service.tickets[service.served..],
+    service.queue.tickets[service.served..],
     shapes,
     edit passes,
   )
@@ -101,7 +100,7 @@ fn search(service: Service, shapes: [Shape]) -> List<Move>? {
 // The hand-over that would end the evening, if the towel will do as it lies. The player may have
 // folded it in a way that isn't among the search's shapes.
 fn closing_move(service: Service) -> Move? {
-  [last] = service.tickets[service.served..] else return none
+  [last] = service.queue.tickets[service.served..] else return none
   move = Move.hand_over(try patches.likeliest(service.towel, last))
   if service.towel_after(move) is none { none } else { move }
 }

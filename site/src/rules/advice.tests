@@ -2,18 +2,18 @@ import random { Rng }
 import ./evening { Evening }
 import ./grid { Area, Fold, Spot }
 import ./patches
-import ./service { Move, Service, replay }
+import ./service { Move, Service }
 
 test "a way through is found from the start of every ticket on the chef's route" {
   set_time_limit(2m)
   number = each(1..=14)
   evening = Evening(number)
   shapes = shapes_for(evening)
-  whole = replay(evening.cloth, evening.tickets, evening.route)
+  whole = evening.after(evening.route)
   for count in fallbacks(whole)[1..] {
     // Turning the towel twice takes the player off the chef's route, so there has to be a search.
     moves = evening.route[..count] + [:turn_over, :turn_over]
-    expect finish(evening, replay(evening.cloth, evening.tickets, moves), shapes) is not none
+    expect finish(evening, evening.after(moves), shapes) is not none
   }
 }
 
@@ -30,7 +30,7 @@ test "no way is offered from a dead end, and the places to go back to are the ti
     :turn_over,
     :fold(Fold { edge: :top, line: 2 }),
   ]
-  service = replay(evening.cloth, evening.tickets, moves)
+  service = evening.after(moves)
 
   // The last two tickets need six faces each.
   expect service.towel.clean_faces() == 8
@@ -41,7 +41,7 @@ test "no way is offered from a dead end, and the places to go back to are the ti
 // Follows the chef for some moves, and then folds at random and serves whenever it can.
 fn stray_game(evening: Evening, edit rng: Rng) -> Service {
   followed = evening.route[..rng.below(evening.route.size)]
-  var service = replay(evening.cloth, evening.tickets, followed)
+  var service = evening.after(followed)
   for _ in 0..30 {
     ticket = service.ticket() else break
     patch = patches.likeliest(service.towel, ticket)

@@ -3,7 +3,7 @@
 import random { Rng }
 import ./calendar { Day, EveningNumber, day_of }
 import ./lay { Cloth }
-import ./service { Move, count_folds, replay }
+import ./service { Move, Service, count_folds, replay }
 import ./shape { Shape, shapes_of }
 import ./sketch { Sketch, Way }
 import ./ticket { Cook, Job, Ticket }
@@ -17,10 +17,13 @@ pub type Evening {
 }
   claim @cloth == day_of(@number).cloth() and @tickets.size == day_of(@number).tickets
   // The chef's route satisfies every ticket, under the same rules that the player has.
-  claim replay(@cloth, @tickets, @route).served == @tickets.size
+  claim replay(:evening, @cloth, @tickets, @route).served == @tickets.size
 
 // The number of folds that the chef needed.
 pub fn Evening.par(self) -> Size { count_folds(@route) }
+
+// The game that these moves make, as far as the rules let them be played.
+pub fn Evening.after(self, moves: [Move]) -> Service { replay(:evening, @cloth, @tickets, moves) }
 
 const most_rehearsals = 200
 
@@ -35,7 +38,7 @@ pub fn Evening.new(number: EveningNumber) -> Evening {
   for _ in 0..most_rehearsals {
     Rehearsal { tickets, route, .. } = rehearse(day, shapes, edit rng) else continue
     if is_too_easy(cloth, shapes, tickets) { continue }
-    if replay(cloth, tickets, route).served != tickets.size {
+    if replay(:evening, cloth, tickets, route).served != tickets.size {
       panic("the chef's route was refused")
     }
 
@@ -62,7 +65,7 @@ fn rehearse(day: Day, shapes: [Shape], edit rng: Rng) -> Rehearsal? {
     layers = if job.is_hot { shape.layers_under(way.patch) } else { 1 }
     rehearsal.tickets.push(Ticket { ..wish, layers })
     rehearsal.route += shape.recipe.moves_from(rehearsal.towel) + [:hand_over(way.patch)]
-    rehearsal.towel = replay(day.cloth(), rehearsal.tickets, rehearsal.route).towel
+    rehearsal.towel = replay(:evening, day.cloth(), rehearsal.tickets, rehearsal.route).towel
     sketch = way.after
   }
 

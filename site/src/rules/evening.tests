@@ -1,6 +1,6 @@
 import crc
 import ./calendar { day_of }
-import ./service { Move, replay }
+import ./service { Move }
 import ./ticket { Cook }
 
 test "every evening of the year can be made, and the chef's route gets through it" {
@@ -8,8 +8,8 @@ test "every evening of the year can be made, and the chef's route gets through i
   number = each(1..=364)
   evening = Evening(number)
   expect evening.tickets.size == day_of(number).tickets
-  expect replay(evening.cloth, evening.tickets, evening.route).is_over()
-  expect replay(evening.cloth, evening.tickets, evening.route).moves == evening.route
+  expect evening.after(evening.route).is_over()
+  expect evening.after(evening.route).moves == evening.route
   expect Cook.all.all(cook => evening.tickets.any(ticket => ticket.job.cook == cook))
   expect evening.tickets.all(ticket => ticket.job.is_hot == (ticket.layers >= 2))
 }
@@ -44,6 +44,7 @@ fn spelled_move(move: Move) -> Text {
     :unfold => "unfold"
     :turn_over => "turn"
     :hand_over(patch) => "{patch.width()}x{patch.height()} at {patch.left} {patch.top}"
+    :serve(ticket, patch) => "{spelled_move(:hand_over(patch))} for {ticket + 1}"
   }
 }
 

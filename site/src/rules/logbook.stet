@@ -2,7 +2,7 @@
 import json { Json }
 import ./calendar { EveningNumber, day_of, evenings_in_year }
 import ./evening { Evening }
-import ./service { Move, Service, count_folds, replay }
+import ./service { Move, Service, count_folds }
 
 // Both maps go by the evening's number. `best` has the finished game that took the fewest folds.
 pub type Logbook {
@@ -23,11 +23,12 @@ pub Logbook is Json
 
 // A save can be damaged or written by hand, so a best counts only if its moves serve every cook.
 fn finishes(number: EveningNumber, moves: [Move]) -> Bool {
-  spec played = replay(Evening(number).cloth, Evening(number).tickets, moves).moves
-  claim result == (played.count(move => move is :hand_over(_)) == day_of(number).tickets)
+  spec played = Evening(number).after(moves).moves
+  claim result
+    == (played.count(move => move is :hand_over(_) | :serve(_, _)) == day_of(number).tickets)
 
   evening = Evening(number)
-  replay(evening.cloth, evening.tickets, moves).is_over()
+  evening.after(moves).is_over()
 }
 
 pub fn Logbook.new() -> Logbook {
@@ -46,7 +47,7 @@ pub fn Logbook.best_in(self, number: EveningNumber) -> List<Move>? { @best.get(n
 
 // The evening's saved game, as far as the rules let it be played.
 pub fn Logbook.game_in(self, evening: Evening) -> Service {
-  replay(evening.cloth, evening.tickets, @moves_in(evening.number))
+  evening.after(@moves_in(evening.number))
 }
 
 // Whether the saved game has a move that this one lacks, as it does once another tab has played on.
@@ -57,12 +58,12 @@ pub fn Logbook.is_ahead_of(self, evening: Evening, shown: Service) -> Bool {
 // Saves `next`, which the player made from the game that they were `shown`, and returns whether it
 // did.
 pub fn Logbook.note(edit self, evening: Evening, shown: Service, next: Service) -> Bool {
-  require next.tickets == evening.tickets and next.towel.cloth == evening.cloth
+  require next.queue.tickets == evening.tickets and next.towel.cloth == evening.cloth
 
   spec number = evening.number
 
   // Nobody saves over a move that they haven't been shown, and nothing else stops a save.
-  spec saved = replay(evening.cloth, evening.tickets, (old self).moves_in(number))
+  spec saved = evening.after((old self).moves_in(number))
   claim result == saved.moves.is_prefix_of(shown.moves)
   claim if result {
     @latest == number and @moves_in(number) == next.moves
@@ -72,7 +73,7 @@ pub fn Logbook.note(edit self, evening: Evening, shown: Service, next: Service) 
 
   // A finished game becomes the best unless the best finishes the evening in fewer folds. An
   // unfinished one never does.
-  spec is_finished = next.served == next.tickets.size
+  spec is_finished = next.served == next.queue.tickets.size
   spec is_outdone = (old self).best_in(number) is some(kept)
     and finishes(number, kept)
     and count_folds(kept) < count_folds(next.moves)
@@ -113,8 +114,7 @@ pub fn Logbook.joined(self, seen: Logbook, newest: Logbook) -> Logbook {
   // has changed is kept, and one that it hasn't follows the save, unless that has been erased.
   claim every number: EveningNumber {
     (ours, theirs) = (@moves_in(number), newest.moves_in(number))
-    if Evening(number) returns evening
-        and replay(evening.cloth, evening.tickets, theirs) returns saved {
+    if Evening(number) returns evening and evening.after(theirs) returns saved {
       is_known = saved.moves.is_prefix_of(ours) or saved.moves.is_prefix_of(seen.moves_in(number))
       is_ours = ours != seen.moves_in(number) or not newest.in_progress.has(number)
       result.moves_in(number) == if is_known and is_ours { ours } else { theirs }

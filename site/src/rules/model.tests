@@ -6,17 +6,22 @@ import ./evening { Evening }
 import ./grid { Area, Edge, Fold, Spot }
 import ./lay { Cloth, Face, Side }
 import ./patches
+import ./queue { Rules }
 import ./record { record_of }
 import ./service { Move, Service }
-import ./ticket { Ticket }
+import ./ticket { Cook, Ticket }
 import ./towel { Mark, Stain }
 
 // The faces on each spot that has any, from the top down.
 type Piles = Map<Spot, List<Face>>
 
 data Kitchen {
+  rules: Rules,
   tickets: List<Ticket>,
   served: Size,
+  waits: Map<Cook, Int>,
+  // Each served ticket, with the number that have been served since.
+  ages: Map<Size, Int> = Map(),
   piles: Piles,
   earlier: List<Piles>,
   marks: Map<Face, List<Mark>>,
@@ -24,8 +29,18 @@ data Kitchen {
   met: Set<(Size, Size)> = Set(),
 }
 
-fn open_kitchen(cloth: Cloth, tickets: [Ticket]) -> Kitchen {
-  var kitchen = Kitchen { tickets, served: 0, piles: Map(), earlier: [], marks: Map() }
+fn open_kitchen(rules: Rules, cloth: Cloth, tickets: [Ticket]) -> Kitchen {
+  waits = Map.of(Cook.all, cook => (cook, 0))
+  var kitchen = Kitchen {
+    rules,
+    tickets,
+    served: 0,
+    waits,
+    piles: Map(),
+    earlier: [],
+    marks: Map(),
+  }
+
   for y in 0..cloth.rows {
     for x in 0..cloth.columns {
       pile = [Side.front, :back].map(side => Face { square: y * cloth.columns + x, side }).list()
@@ -48,8 +63,13 @@ fn Kitchen.play(edit self, move: Move) -> Bool {
       @earlier = @earlier.map(turned)
     }
     :hand_over(patch) => {
-      if not @will_do(patch) { return false }
-      @wipe(patch)
+      if @rules == :banquet or not @will_do(patch, @tickets[@served]) { return false }
+      @wipe(patch, @served)
+    }
+    :serve(number, patch) => {
+      if @rules == :evening or not @in_turn().has(number) { return false }
+      if not @will_do(patch, @tickets[number]) { return false }
+      @wipe(patch, number)
     }
   }
 
@@ -101,18 +121,35 @@ fn spots_of(patch: Area) -> List<Spot> {
   spots
 }
 
-fn Kitchen.will_do(self, patch: Area) -> Bool {
-  ticket = @tickets[@served]
+// The tickets that may be served, the lowest first.
+fn Kitchen.in_turn(self) -> List<Size> {
+  var firsts = Map<Cook, Size>()
+  for number, ticket in @tickets {
+    if @ages.has(number) { continue }
+    if @rules == :evening { return [number] }
+    _ = firsts.get_or_insert(ticket.job.cook, number)
+  }
+
+  longest = firsts.keys().map(cook => @waits[cook]).max() else 0
+  firsts.retain((cook, _) => longest < 3 or @waits[cook] == longest)
+  firsts.values()
+}
+
+fn Kitchen.is_dry(self, stain: Stain) -> Bool {
+  stain.mess is :scorch | :cocoa or (@rules == :banquet and @ages[stain.ticket] >= 2)
+}
+
+fn Kitchen.will_do(self, patch: Area, ticket: Ticket) -> Bool {
   sides = [patch.right - patch.left, patch.bottom - patch.top]
   sides.sorted() == [ticket.width, ticket.height].sorted() and spots_of(patch).all(spot => {
     @piles.get(spot) is some(pile) and pile.size / 2 >= ticket.layers and @marks[pile[0]].is_empty()
   })
 }
 
-fn Kitchen.wipe(edit self, patch: Area) {
-  job = @tickets[@served].job
+fn Kitchen.wipe(edit self, patch: Area, number: Size) {
+  job = @tickets[number].job
   for spot in spots_of(patch) {
-    stain = Stain { ticket: @served, mess: job.mess, patch, spot }
+    stain = Stain { ticket: number, mess: job.mess, patch, spot }
     for depth, face in @piles[spot] {
       if depth == 0 {
         @marks[face].push(Mark { stain, cause: :wiped })
@@ -123,6 +160,12 @@ fn Kitchen.wipe(edit self, patch: Area) {
   }
 
   @served += 1
+  for cook in Cook.all {
+    @waits[cook] = if cook == job.cook { 0 } else { @waits[cook] + 1 }
+  }
+
+  for earlier in @ages.keys() { @ages[earlier] += 1 }
+  @ages[number] = 0
 }
 
 fn Kitchen.press(edit self) {
@@ -130,8 +173,7 @@ fn Kitchen.press(edit self) {
     for i in 1..pile.size - 1 by 2 {
       for (from, to) in [(pile[i], pile[i + 1]), (pile[i + 1], pile[i])] {
         for mark in copy @marks[from] {
-          is_dry = mark.stain.mess is :scorch | :cocoa
-          if is_dry or @marks[to].any(own => own.stain == mark.stain) { continue }
+          if @is_dry(mark.stain) or @marks[to].any(own => own.stain == mark.stain) { continue }
           @marks[to].push(Mark { stain: mark.stain, cause: :printed })
         }
       }
@@ -152,12 +194,30 @@ fn Kitchen.draw_move(self, edit rng: Rng) -> Move {
     }
     8 => :hand_over(patch_at(near, rng.between(0, 4), rng.between(0, 4)))
     else => {
-      ticket = @tickets.get(@served) else return :hand_over(patch_at(spot, 2, 1))
+      number = @draw_ticket(edit rng)
+      ticket = @tickets.get(number) else return :hand_over(patch_at(spot, 2, 1))
       sized = @patches_for(ticket)
-      good = if rng.chance(0.7) { rng.choice(sized.filter(patch => @will_do(patch))) } else { none }
-      :hand_over(good else rng.choice(sized) else panic("a towel has squares"))
+      good = if rng.chance(0.7) {
+        rng.choice(sized.filter(patch => @will_do(patch, ticket)))
+      } else {
+        none
+      }
+
+      patch = good else rng.choice(sized) else panic("a towel has squares")
+
+      // Now and then, it's handed over in the way that belongs to the other rules.
+      if (@rules == :banquet) == rng.chance(0.9) {
+        :serve(number, patch)
+      } else {
+        :hand_over(patch)
+      }
     }
   }
+}
+
+fn Kitchen.draw_ticket(self, edit rng: Rng) -> Size {
+  if @rules == :banquet and rng.chance(0.3) { return Size(rng.below(@tickets.size + 1)) }
+  rng.choice(@in_turn()) else @served
 }
 
 // Every patch of the ticket's size that has its first corner on the towel.
@@ -206,20 +266,28 @@ fn Game.check_readings(self) {
     tickets = Set.of(marks.map(mark => mark.stain.ticket)).keys()
     expect towel.marks_by_ticket(face)
       == tickets.filter_map(ticket => marks.first_where(mark => mark.stain.ticket == ticket))
+    expect marks.all(mark => towel.is_wet(mark.stain) != @kitchen.is_dry(mark.stain))
   }
 
-  expect @service.faces_needed()
-    == @kitchen.tickets[@kitchen.served..].sum(ticket => ticket.width * ticket.height)
+  var needed = 0
+  for number, ticket in @kitchen.tickets {
+    if not @kitchen.ages.has(number) { needed += ticket.width * ticket.height }
+  }
 
-  ticket = @kitchen.tickets.get(@kitchen.served) else return
+  expect @service.faces_needed() == needed
+  expect @service.queue.order == @kitchen.ages.keys()
+  expect @service.queue.choices() == @kitchen.in_turn()
+  for cook, wait in @kitchen.waits { expect @service.queue.wait_of(cook) == wait }
+
+  ticket = @kitchen.tickets[@kitchen.in_turn().first() else return]
   for spot, pile in @kitchen.piles {
     expect patches.is_stained(towel, spot) == not @kitchen.marks[pile[0]].is_empty()
     expect patches.is_thin(towel, spot, ticket) == (pile.size / 2 < ticket.layers)
   }
 
   // If any patch would do, the page starts on one.
-  expect (patches.likeliest(towel, ticket) is some(patch) and @kitchen.will_do(patch))
-    == @kitchen.patches_for(ticket).any(patch => @kitchen.will_do(patch))
+  expect (patches.likeliest(towel, ticket) is some(patch) and @kitchen.will_do(patch, ticket))
+    == @kitchen.patches_for(ticket).any(patch => @kitchen.will_do(patch, ticket))
 }
 
 fn Game.check_undo(self) {
@@ -250,13 +318,8 @@ fn Game.check_records(self) {
 
 // Follows the chef for some moves and then strays, so that the late tickets are tried too.
 fn play_drawn_game(evening: Evening, followed: Size, edit rng: Rng) {
-  kitchen = open_kitchen(evening.cloth, evening.tickets)
-  var game = Game {
-    service: Service(evening.cloth, evening.tickets),
-    kitchen,
-    past: [],
-    at_tickets: [kitchen],
-  }
+  kitchen = open_kitchen(:evening, evening.cloth, evening.tickets)
+  var game = Game { service: evening.after([]), kitchen, past: [], at_tickets: [kitchen] }
 
   for move in evening.route[..followed] { game.play(move) }
 

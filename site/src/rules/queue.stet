@@ -116,5 +116,5 @@ pub fn Queue.after(self, ticket: Size) -> Queue {
   require @may_serve(ticket)
   claim result.rules == @rules and result.tickets == @tickets and result.order == @order + [ticket]
 
-  Queue { ..self, order: @order + [ticket] }
+  Queue { ..copy self, order: copy @order + [ticket] }
 }

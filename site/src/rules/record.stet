@@ -8,7 +8,7 @@ pub data Record { towel: Towel, column_creases: List<Int>, row_creases: List<Int
 // The record as it stood when this many tickets had been served.
 pub fn record_of(service: Service, served: Int) -> Record {
   cloth = service.towel.cloth
-  var past = Service(cloth, service.tickets), columns = Set<Int>(), rows = Set<Int>()
+  var past = service.rewound(0), columns = Set<Int>(), rows = Set<Int>()
   for move in service.moves {
     if past.served >= served { break }
     _ = past.play(move)

@@ -2,10 +2,12 @@
 import json { Json }
 import ./grid { Area, Fold, Spot }
 import ./lay { Cloth, Face }
+import ./queue { Queue, Rules }
 import ./ticket { Ticket }
 import ./towel { Towel, Wipe }
 
-pub type Move = fold(Fold) | unfold | turn_over | hand_over(Area)
+// An evening's patch goes to whoever is next. At a banquet, the player has to name the ticket.
+pub type Move = fold(Fold) | unfold | turn_over | hand_over(Area) | serve(ticket: Size, patch: Area)
 Move is Json
 
 // Why a cook won't take a patch.
@@ -47,64 +49,84 @@ pub fn objection(towel: Towel, patch: Area, ticket: Ticket) -> Objection? {
   none
 }
 
+// At a banquet, a ticket's sauce dries as soon as this many more have been served.
+const drying_time = 2
+
 pub type Service {
-  pub readonly tickets: List<Ticket>,
+  pub readonly queue: Queue,
   pub readonly towel: Towel,
   pub readonly moves: List<Move>,
   pub readonly served: Size,
 }
-  claim @served <= @tickets.size
-  claim @served == @moves.count(move => move is :hand_over(_))
+  claim @served == @queue.order.size
+  claim @served == @moves.count(move => move is :hand_over(_) | :serve(_, _))
   claim @towel.creases.size == folds_left_in(@moves)
-  // The towel depends on nothing but the moves, so any two games with the same moves are the same.
-  claim outcome(@towel.cloth, @tickets, @moves) == @towel
+  // The towel and the queue depend on nothing but the moves, so any two games with the same moves
+  // are the same.
+  claim outcome(@queue.rules, @towel.cloth, @queue.tickets, @moves) == some((@towel, @queue))
   claim @towel.lists_each_stain_once()
   // Every stain is the mess of a ticket that has been served.
   claim every face: Face {
     if @towel.has_face(face) {
       every mark in @towel.marks(face) {
-        mark.stain.ticket < @served and mark.stain.mess == @tickets[mark.stain.ticket].job.mess
+        @queue.order.has(mark.stain.ticket)
+          and mark.stain.mess == @queue.tickets[mark.stain.ticket].job.mess
       }
     }
   }
+  // At a banquet, all but the last two tickets to be served have dried. On an evening, none has.
+  claim @towel.dried
+    == @queue.order[..if @queue.rules == :banquet { max(0, @served - 2) } else { 0 }]
 
-// What these moves make of a fresh towel, or none if one of them isn't allowed.
-spec fn outcome(cloth: Cloth, tickets: [Ticket], moves: [Move]) -> Towel? {
-  last = moves.last() else return Towel(cloth)
-  earlier = moves[..moves.size - 1]
-  towel = try outcome(cloth, tickets, earlier)
-  served = try Size.of(earlier.count(move => move is :hand_over(_)))
-  ticket = try tickets.get(served)
-  if not is_allowed(towel, ticket, last) { return none }
+// What these moves make of a fresh towel and queue, or none if one of them isn't allowed.
+spec fn outcome(rules: Rules, cloth: Cloth, tickets: [Ticket], moves: [Move]) -> (Towel, Queue)? {
+  last = moves.last() else return (Towel(cloth), Queue(rules, tickets))
+  (towel, queue) = try outcome(rules, cloth, tickets, moves[..moves.size - 1])
+  if queue.order.size == queue.tickets.size { return none }
   match last {
-    :fold(fold) => towel.folded(fold)
-    :unfold => towel.unfolded()
-    :turn_over => towel.turned_over()
-    :hand_over(patch) => {
-      towel.wiped(Wipe { ticket: served, mess: ticket.job.mess, patch, soak: ticket.job.soak })
+    :fold(fold) => if towel.lay.is_parted_by(fold) { (towel.folded(fold), queue) } else { none }
+    :unfold => (try towel.unfolded(), queue)
+    :turn_over => (towel.turned_over(), queue)
+    :hand_over(patch) => if rules == :evening {
+      handed(towel, queue, queue.order.size, patch)
+    } else {
+      none
+    }
+    :serve(ticket, patch) => if rules == :banquet {
+      handed(towel, queue, ticket, patch)
+    } else {
+      none
     }
   }
 }
 
-spec fn is_allowed(towel: Towel, ticket: Ticket, move: Move) -> Bool {
-  match move {
-    :fold(fold) => towel.lay.is_parted_by(fold)
-    :unfold => not towel.creases.is_empty()
-    :turn_over => true
-    :hand_over(patch) => satisfies(towel, patch, ticket)
+spec fn handed(towel: Towel, queue: Queue, ticket: Size, patch: Area) -> (Towel, Queue)? {
+  if not (queue.is_in_turn(ticket) and satisfies(towel, patch, queue.tickets[ticket])) {
+    return none
   }
+
+  job = queue.tickets[ticket].job
+  wiped = towel.wiped(Wipe { ticket, mess: job.mess, patch, soak: job.soak })
+  if queue.rules == :evening or queue.order.size < 2 { return (wiped, queue.after(ticket)) }
+  (wiped.with_dried(queue.order[queue.order.size - 2]), queue.after(ticket))
 }
 
 // If all these moves are allowed, so are the first `count` of them.
-proof fn the_start_of_a_game_is_a_game(cloth: Cloth, tickets: [Ticket], moves: [Move], count: Int) {
+proof fn the_start_of_a_game_is_a_game(
+  rules: Rules,
+  cloth: Cloth,
+  tickets: [Ticket],
+  moves: [Move],
+  count: Int,
+) {
   require 0 <= count <= moves.size
 
-  claim if outcome(cloth, tickets, moves) is not none {
-    outcome(cloth, tickets, moves[..count]) is not none
+  claim if outcome(rules, cloth, tickets, moves) is not none {
+    outcome(rules, cloth, tickets, moves[..count]) is not none
   }
 
   if count < moves.size {
-    the_start_of_a_game_is_a_game(cloth, tickets, moves[..moves.size - 1], count)
+    the_start_of_a_game_is_a_game(rules, cloth, tickets, moves[..moves.size - 1], count)
   }
 }
 
@@ -112,27 +134,36 @@ spec fn folds_left_in(moves: [Move]) -> Int {
   moves.count(move => move is :fold(_)) - moves.count(move => move is :unfold)
 }
 
-pub fn Service.new(cloth: Cloth, tickets: [Ticket]) -> Service {
-  claim result.tickets == tickets and result.towel == Towel(cloth) and result.moves.is_empty()
+pub fn Service.new(rules: Rules, cloth: Cloth, tickets: [Ticket]) -> Service {
+  claim result.queue == Queue(rules, tickets)
+    and result.towel == Towel(cloth)
+    and result.moves.is_empty()
 
-  Service { tickets, towel: Towel(cloth), moves: [], served: 0 }
+  Service { queue: Queue(rules, tickets), towel: Towel(cloth), moves: [], served: 0 }
 }
 
-// The ticket that's up, or none at closing time.
-pub fn Service.ticket(self) -> Ticket? { @tickets.get(@served) }
+// The lowest-numbered ticket that may be served, or none at closing time.
+pub fn Service.ticket(self) -> Ticket? { @queue.tickets[try @queue.choices().first()] }
 
-pub fn Service.is_over(self) -> Bool { @served == @tickets.size }
+pub fn Service.is_over(self) -> Bool { @served == @queue.tickets.size }
+
+// The move that offers this patch for a ticket that may be served.
+pub fn Service.offer(self, ticket: Size, patch: Area) -> Move {
+  if @queue.rules == :banquet { :serve(ticket, patch) } else { :hand_over(patch) }
+}
 
 // Only folding counts toward the score. Opening a fold and turning the towel over are free.
 pub fn count_folds(moves: [Move]) -> Size {
-  claim result == moves.size - moves.count(move => move is :unfold | :turn_over | :hand_over(_))
+  claim result
+    == moves.size - moves.count(move => move is :unfold | :turn_over | :hand_over(_) | :serve(_, _))
 
   moves.count(move => move is :fold(_))
 }
 
 // Makes a move if the rules allow it, and returns whether they did.
 pub fn Service.play(edit self, move: Move) -> Bool {
-  claim @tickets == old @tickets
+  spec queue = old @queue
+  claim @queue.rules == queue.rules and @queue.tickets == queue.tickets
   claim if result { @moves == old @moves + [move] } else { identical(self, old self) }
 
   // The page's forecasts and its buttons ask `towel_after`, which always tells what will happen.
@@ -140,17 +171,30 @@ pub fn Service.play(edit self, move: Move) -> Bool {
 
   // Until closing time, a fold is made just when it has cloth on both sides of its line, a fold can
   // be opened just when one is still in the towel, and the towel can always be turned over.
-  spec is_open = old @served < old @tickets.size
+  spec is_open = old @served < queue.tickets.size
   claim if move is :fold(fold) { result == (is_open and (old @towel).lay.is_parted_by(fold)) }
   claim if move is :unfold { result == (is_open and folds_left_in(old @moves) > 0) }
   claim if move is :turn_over { result == is_open }
 
-  // A cook is served just when they're handed what they asked for.
+  // A cook is served just when it's their turn, and they're handed what they asked for.
   claim if move is :hand_over(patch) {
-    result == (is_open and satisfies(old @towel, patch, @tickets[old @served]))
+    result
+      == (queue.rules == :evening
+        and is_open
+        and satisfies(old @towel, patch, queue.tickets[old @served]))
   }
 
-  claim @served == old @served + (if result and move is :hand_over(_) { 1 } else { 0 })
+  claim if move is :serve(ticket, patch) {
+    result
+      == (queue.rules == :banquet
+        and queue.is_in_turn(ticket)
+        and satisfies(old @towel, patch, queue.tickets[ticket]))
+  }
+
+  claim @served
+    == old @served + (if result and move is :hand_over(_) | :serve(_, _) { 1 } else { 0 })
+  claim queue.order.is_prefix_of(@queue.order)
+  claim if result and move is :serve(ticket, _) { @queue.order == queue.order + [ticket] }
 
   // No move ever takes a stain off.
   claim every face: Face {
@@ -172,43 +216,67 @@ pub fn Service.play(edit self, move: Move) -> Bool {
 
   // The stain that's left is the one on the ticket, on the patch that was handed over.
   claim if result and move is :hand_over(patch) {
-    job = @tickets[old @served].job
+    job = queue.tickets[old @served].job
     @towel
       == (old @towel).wiped(Wipe { ticket: old @served, mess: job.mess, patch, soak: job.soak })
   }
 
+  claim if result and move is :serve(ticket, patch) {
+    job = queue.tickets[ticket].job
+    wiped = (old @towel).wiped(Wipe { ticket, mess: job.mess, patch, soak: job.soak })
+    @towel.is_stained_as(wiped) and @towel.lay == wiped.lay and @towel.creases == wiped.creases
+  }
+
   @towel = @towel_after(move) else return false
   @moves.push(move)
-  if move is :hand_over(_) { @served += 1 }
+  ticket = match move {
+    :hand_over(_) => @served
+    :serve(named, _) => named
+    else => return true
+  }
+
+  @queue = @queue.after(ticket)
+  @served += 1
   true
 }
 
 // What a move would make of the towel, or none if it isn't allowed.
 pub fn Service.towel_after(self, move: Move) -> Towel? {
-  ticket = try @ticket()
+  if @is_over() { return none }
+  is_banquet = @queue.rules == :banquet
   match move {
     :fold(fold) => if fold.crosses(@towel.lay.bounds()) { @towel.folded(fold) } else { none }
     :unfold => @towel.unfolded()
     :turn_over => @towel.turned_over()
-    :hand_over(patch) => {
-      if objection(@towel, patch, ticket) is not none { return none }
-      @towel.wiped(Wipe { ticket: @served, mess: ticket.job.mess, patch, soak: ticket.job.soak })
-    }
+    :hand_over(patch) => if is_banquet { none } else { @towel_back_from(@served, patch) }
+    :serve(ticket, patch) => if is_banquet { @towel_back_from(ticket, patch) } else { none }
   }
 }
 
+// The towel as it comes back from this ticket's cook, or none if they won't take it.
+fn Service.towel_back_from(self, ticket: Size, patch: Area) -> Towel? {
+  if not @queue.may_serve(ticket) { return none }
+  if objection(@towel, patch, @queue.tickets[ticket]) is not none { return none }
+  job = @queue.tickets[ticket].job
+  wiped = @towel.wiped(Wipe { ticket, mess: job.mess, patch, soak: job.soak })
+  if @queue.rules == :evening or @served < drying_time { return wiped }
+  wiped.with_dried(@queue.order[@served - drying_time])
+}
+
 // Plays these moves on a fresh towel, up to the first one that isn't allowed.
-pub fn replay(cloth: Cloth, tickets: [Ticket], moves: [Move]) -> Service {
-  claim result.towel.cloth == cloth and result.tickets == tickets
+pub fn replay(rules: Rules, cloth: Cloth, tickets: [Ticket], moves: [Move]) -> Service {
+  claim result.queue.rules == rules
+    and result.towel.cloth == cloth
+    and result.queue.tickets == tickets
   claim result.moves.is_prefix_of(moves)
-  claim if outcome(cloth, tickets, moves) is not none { result.moves == moves }
+  claim if outcome(rules, cloth, tickets, moves) is not none { result.moves == moves }
   claim if moves.get(result.moves.size) is some(next) { result.towel_after(next) is none }
 
-  var service = Service(cloth, tickets)
+  var service = Service(rules, cloth, tickets)
   for at, move in moves {
     invariant service.moves == moves[..at]
 
-    proof the_start_of_a_game_is_a_game(cloth, tickets, moves, at + 1)
+    proof the_start_of_a_game_is_a_game(rules, cloth, tickets, moves, at + 1)
     prove moves[..at + 1][..at] == service.moves
     if not service.play(move) { break }
   }
@@ -218,18 +286,20 @@ pub fn replay(cloth: Cloth, tickets: [Ticket], moves: [Move]) -> Service {
 
 // Saves and Undo keep only the moves, and those are enough to bring back the whole game.
 pub proof fn a_replay_restores_the_game(service: Service) {
-  claim replay(service.towel.cloth, service.tickets, service.moves) == service
+  claim replay(service.queue.rules, service.towel.cloth, service.queue.tickets, service.moves)
+    == service
 }
 
 // The service as it was after its first `count` moves.
 pub fn Service.rewound(self, count: Size) -> Service {
   require count <= @moves.size
   claim result.moves == @moves[..count]
-    and result.tickets == @tickets
+    and result.queue.rules == @queue.rules
+    and result.queue.tickets == @queue.tickets
     and result.towel.cloth == @towel.cloth
 
-  proof the_start_of_a_game_is_a_game(@towel.cloth, @tickets, @moves, count)
-  replay(@towel.cloth, @tickets, @moves[..count])
+  proof the_start_of_a_game_is_a_game(@queue.rules, @towel.cloth, @queue.tickets, @moves, count)
+  replay(@queue.rules, @towel.cloth, @queue.tickets, @moves[..count])
 }
 
 // The clean faces that a move would stain.
@@ -248,5 +318,5 @@ pub fn Service.spoiled_by(self, move: Move) -> List<Face> {
 
 // Each ticket uses up at least as many clean faces as its patch has squares.
 pub fn Service.faces_needed(self) -> Int {
-  @tickets[@served..].sum(ticket => ticket.width * ticket.height)
+  @queue.unserved().sum(left => @queue.tickets[left].width * @queue.tickets[left].height)
 }

@@ -14,7 +14,7 @@ test "a strip of three squares can be made into 2 flat shapes and 8 with one fol
 
 test "a towel that's already in shape needs no moves" (choice: u16) {
   recipe = shapes[choice % shapes.size].recipe
-  var service = Service(cloth, [Ticket { job: :rim, width: 1, height: 1, layers: 1 }])
+  var service = Service(:evening, cloth, [Ticket { job: :rim, width: 1, height: 1, layers: 1 }])
   for move in recipe.moves_from(service.towel) { expect service.play(move) }
 
   expect recipe.moves_from(service.towel).is_empty()
@@ -29,7 +29,7 @@ test "the sketch agrees with the real towel" (turns: List<(Job, u16, u8)>) {
     layers: if job.is_hot { 2 } else { 1 },
   })
 
-  var service = Service(cloth, tickets)
+  var service = Service(:evening, cloth, tickets)
   for (_, shape_choice, patch_choice) in turns {
     ticket = service.ticket() else break
     shape = shapes[shape_choice % shapes.size]

@@ -8,7 +8,7 @@ import ../rules/calendar { EveningNumber }
 import ../rules/evening { Evening }
 import ../rules/logbook { Logbook }
 import ../rules/patches
-import ../rules/service { Move, Service, replay }
+import ../rules/service { Move, Service }
 
 with test_tabs
 
@@ -28,9 +28,7 @@ data Games { moves: List<List<Move>>, is_won: List<Bool> = [false, false] }
 // `seen` is the save as the tab last saw it, and `held` is that with the tab's own moves since.
 data Player { tab: BrowserTab, day: Int, shown: Service, seen: Games, held: Games }
 
-fn game_of(games: Games, day: Int) -> Service {
-  replay(evenings[day].cloth, evenings[day].tickets, games.moves[day])
-}
+fn game_of(games: Games, day: Int) -> Service { evenings[day].after(games.moves[day]) }
 
 // It's none if the key does nothing here.
 fn after(game: Service, deed: Deed) -> Service? {

@@ -3,7 +3,6 @@ import ../helpers {
   cells, click_all, encloses, faces_on_top, open_after, open_at_last_ticket, verdict,
 }
 import ../rules/evening { Evening }
-import ../rules/service { replay }
 
 with test_tabs
 
@@ -59,7 +58,7 @@ test "on a phone, a face's dots stay in its own cell" {
 test "every stain is shown in its place, on any screen and however dirty the towel gets" {
   set_time_limit(3m)
   evening = Evening(each(7, 293))
-  var service = replay(evening.cloth, evening.tickets, evening.route[..evening.route.size - 1])
+  var service = evening.after(evening.route[..evening.route.size - 1])
 
   // Making every fold in turn prints each sauce far and wide.
   if each(false, true) {

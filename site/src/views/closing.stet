@@ -4,7 +4,7 @@ import ../art/hung { Hung }
 import ../rules/calendar { EveningNumber, day_of }
 import ../rules/lay { Side }
 import ../rules/record { Record, record_of }
-import ../rules/service { count_folds, replay }
+import ../rules/service { count_folds }
 import ../state/game
 import ../words
 
@@ -13,11 +13,7 @@ pub view Closing() {
   var served: Int = game.evening.tickets.size
   var spotlight: Size? = none
 
-  live shown = if @is_chefs {
-    replay(game.evening.cloth, game.evening.tickets, game.evening.route)
-  } else {
-    game.service
-  }
+  live shown = if @is_chefs { game.evening.after(game.evening.route) } else { game.service }
 
   live record = record_of(@shown, @served)
 

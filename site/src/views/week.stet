@@ -5,7 +5,7 @@ import ../art/hung { Hung }
 import ../rules/calendar { EveningNumber, day_of, evenings_in_year, week_of }
 import ../rules/evening { Evening }
 import ../rules/record { Record, record_of }
-import ../rules/service { Move, count_folds, replay }
+import ../rules/service { Move, count_folds }
 import ../rules/towel { Towel }
 import ../state/game
 
@@ -53,7 +53,7 @@ data Keepsake { record: Record, has_star: Bool }
 
 fn keepsake_of(number: EveningNumber, moves: [Move]) -> Keepsake? {
   evening = Evening(number)
-  service = replay(evening.cloth, evening.tickets, moves)
+  service = evening.after(moves)
   if not service.is_over() { return none }
   Keepsake {
     record: record_of(service, service.served),
