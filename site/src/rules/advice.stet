@@ -83,7 +83,7 @@ fn search(service: Service, shapes: [Shape]) -> List<Move>? {
   if closing_move(service) is some(move) { return service.moves + [move] }
   var passes = 0, played = copy service
   ways = try ways_through(
-    Sketch.of(service.towel),
+    Sketch.of(service),
     service.queue.tickets[service.served..],
     shapes,
     edit passes,

@@ -55,7 +55,7 @@ fn rehearse(day: Day, shapes: [Shape], edit rng: Rng) -> Rehearsal? {
   claim if result is some(rehearsal) { rehearsal.tickets.size == day.tickets }
 
   var rehearsal = Rehearsal { towel: Towel(day.cloth()) }
-  var sketch = Sketch.of(rehearsal.towel)
+  var sketch = Sketch.fresh(:evening, day.cloth())
   for index, job in deal_jobs(day, edit rng) {
     ideas = think_of(shapes, edit rng)
     allowance =
@@ -135,7 +135,7 @@ fn first_affordable(
 
 // Whether someone would get through by taking the first patch of the simplest shape every time.
 fn is_too_easy(cloth: Cloth, shapes: [Shape], tickets: [Ticket]) -> Bool {
-  var sketch = Sketch.of(Towel(cloth))
+  var sketch = Sketch.fresh(:evening, cloth)
   for ticket in tickets {
     shape =
       shapes.first_where(shape => not sketch.patches(shape, ticket).is_empty()) else return false

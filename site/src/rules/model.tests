@@ -275,6 +275,11 @@ fn Game.check_readings(self) {
   }
 
   expect @service.faces_needed() == needed
+  for number, age in @kitchen.ages {
+    will_dry = @kitchen.rules == :banquet and @kitchen.tickets[number].job.mess is not :scorch | :cocoa
+    expect @service.dries_in(number) == if will_dry { some(max(0, 2 - age)) } else { none }
+  }
+
   expect @service.queue.order == @kitchen.ages.keys()
   expect @service.queue.choices() == @kitchen.in_turn()
   for cook, wait in @kitchen.waits { expect @service.queue.wait_of(cook) == wait }

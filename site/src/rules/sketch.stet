@@ -2,29 +2,38 @@
 // wet. Whatever a search proposes from it is then played on the real towel, which decides.
 import ./grid { Area, Spot }
 import ./lay { Cloth }
+import ./queue { Rules }
+import ./service { Service }
 import ./shape { Shape, face_number }
 import ./ticket { Job, Ticket }
-import ./towel { Mark, Towel }
+import ./towel { Stain }
 
-type Soil = clean | dry | wet
+// A face goes by its wettest stain. A tacky one still prints, but dries at the next hand-over.
+type Soil = clean | dry | tacky | wet
 
-pub type Sketch { faces: List<Soil> }
-
-pub fn Sketch.of(towel: Towel) -> Sketch {
-  var faces = List.filled(2 * towel.cloth.squares(), Soil.clean)
-  for face in towel.cloth.faces() { faces[face_number(face)] = soil_of(towel.marks(face)) }
-
-  Sketch { faces }
+fn wetter(a: Soil, b: Soil) -> Soil {
+  if Int(a) > Int(b) { a } else { b }
 }
 
-fn soil_of(marks: [Mark]) -> Soil {
-  if marks.any(mark => mark.stain.mess.is_wet) {
-    :wet
-  } else if marks.is_empty() {
-    :clean
-  } else {
-    :dry
+pub type Sketch { rules: Rules, faces: List<Soil> }
+
+pub fn Sketch.fresh(rules: Rules, cloth: Cloth) -> Sketch {
+  Sketch { rules, faces: List.filled(2 * cloth.squares(), Soil.clean) }
+}
+
+pub fn Sketch.of(service: Service) -> Sketch {
+  var sketch = Sketch.fresh(service.queue.rules, service.towel.cloth)
+  for face in service.towel.cloth.faces() {
+    edit soil = sketch.faces[face_number(face)]
+    for mark in service.towel.marks(face) { soil = wetter(soil, soil_of(mark.stain, service)) }
   }
+
+  sketch
+}
+
+fn soil_of(stain: Stain, service: Service) -> Soil {
+  if not service.towel.is_wet(stain) { return :dry }
+  if service.dries_in(stain.ticket) == 1 { :tacky } else { :wet }
 }
 
 // How badly used the towel is. A wet face counts for more than a dry one, as it can still print.
@@ -32,7 +41,7 @@ pub fn Sketch.damage(self) -> Int {
   @faces.sum(soil => match soil {
     :clean => 0
     :dry => 3
-    :wet => 4
+    :tacky | :wet => 4
   })
 }
 
@@ -71,29 +80,37 @@ pub fn Sketch.pressed(self, shape: Shape) -> Sketch {
   var faces = copy @faces
   for pile in shape.piles {
     for i in 1..pile.size - 1 by 2 {
-      if faces[pile[i]] == :wet { faces[pile[i + 1]] = :wet }
-      if faces[pile[i + 1]] == :wet { faces[pile[i]] = :wet }
+      soil = wetter(faces[pile[i]], faces[pile[i + 1]])
+      if soil is :tacky | :wet {
+        faces[pile[i]] = soil
+        faces[pile[i + 1]] = soil
+      }
     }
   }
 
-  Sketch { faces }
+  Sketch { rules: @rules, faces }
 }
 
 pub fn Sketch.wiped(self, shape: Shape, patch: Area, job: Job) -> Sketch {
-  var faces = copy @faces
+  var faces = if @rules == :banquet { @faces.map(aged) } else { copy @faces }
   reach = if job.mess.is_wet { 2 * job.soak + 1 } else { max(1, 2 * job.soak) }
   for y in patch.top..patch.bottom {
     for x in patch.left..patch.right {
       pile = shape.pile(x, y)
       for face in pile[..min(reach, pile.size)] {
-        if faces[face] != :wet {
-          faces[face] = if job.mess.is_wet { :wet } else { :dry }
-        }
+        faces[face] = wetter(faces[face], if job.mess.is_wet { :wet } else { :dry })
       }
     }
   }
 
-  Sketch { faces }
+  Sketch { rules: @rules, faces }
+}
+
+// What a banquet's hand-over does to the stains that were there before it.
+table aged(soil: Soil) -> Soil {
+  :clean         => :clean
+  :dry or :tacky => :dry
+  :wet           => :tacky
 }
 
 // One way to serve a ticket: a shape, by its place in a list, and a patch of it.

@@ -1,5 +1,6 @@
 import ./grid { Area, Spot }
 import ./lay { Cloth }
+import ./queue { Rules }
 import ./service { Move, Service, count_folds, objection }
 import ./shape { shapes_of }
 import ./ticket { Job, Ticket }
@@ -21,7 +22,7 @@ test "a towel that's already in shape needs no moves" (choice: u16) {
   expect recipe.moves_from(service.towel.turned_over()) == [:turn_over]
 }
 
-test "the sketch agrees with the real towel" (turns: List<(Job, u16, u8)>) {
+test "the sketch agrees with the real towel" (rules: Rules, turns: List<(Job, u16, u8)>) {
   tickets = turns.map(((job, _, _)) => Ticket {
     job,
     width: 2,
@@ -29,14 +30,16 @@ test "the sketch agrees with the real towel" (turns: List<(Job, u16, u8)>) {
     layers: if job.is_hot { 2 } else { 1 },
   })
 
-  var service = Service(:evening, cloth, tickets)
+  var service = Service(rules, cloth, tickets)
   for (_, shape_choice, patch_choice) in turns {
-    ticket = service.ticket() else break
+    choices = service.queue.choices()
+    number = choices[shape_choice % choices.size]
+    ticket = tickets[number]
     shape = shapes[shape_choice % shapes.size]
-    sketch = Sketch.of(service.towel)
+    sketch = Sketch.of(service)
     for move in shape.recipe.moves_from(service.towel) { expect service.play(move) }
 
-    expect Sketch.of(service.towel) == sketch.pressed(shape)
+    expect Sketch.of(service) == sketch.pressed(shape)
     patches = sketch.patches(shape, ticket)
     for corner in shape.bounds.spots() {
       for patch in [Area.at(corner, 2, 1), Area.at(corner, 1, 2)] {
@@ -46,7 +49,7 @@ test "the sketch agrees with the real towel" (turns: List<(Job, u16, u8)>) {
 
     if patches.is_empty() { continue }
     patch = patches[patch_choice % patches.size]
-    expect service.play(:hand_over(patch))
-    expect Sketch.of(service.towel) == sketch.pressed(shape).wiped(shape, patch, ticket.job)
+    expect service.play(service.offer(number, patch))
+    expect Sketch.of(service) == sketch.pressed(shape).wiped(shape, patch, ticket.job)
   }
 }
