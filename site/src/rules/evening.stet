@@ -1,7 +1,8 @@
 // Makes an evening. The head chef goes through dinner first with a fresh towel, and each ticket is
 // written down from the patch that the chef's folds have just brought to the top.
 import random { Rng }
-import ./calendar { Day, EveningNumber, day_of }
+import ./banquet
+import ./calendar { Day, PuzzleNumber, day_of, week_of }
 import ./lay { Cloth }
 import ./service { Move, Service, count_folds, replay }
 import ./shape { Shape, shapes_of }
@@ -9,46 +10,61 @@ import ./sketch { Sketch, Way }
 import ./ticket { Cook, Job, Ticket }
 import ./towel { Towel }
 
+// A banquet is an evening too, with its own rules.
 pub type Evening {
-  pub readonly number: EveningNumber,
+  pub readonly number: PuzzleNumber,
   pub readonly cloth: Cloth,
   pub readonly tickets: List<Ticket>,
   pub readonly route: List<Move>,
 }
   claim @cloth == day_of(@number).cloth() and @tickets.size == day_of(@number).tickets
   // The chef's route satisfies every ticket, under the same rules that the player has.
-  claim replay(:evening, @cloth, @tickets, @route).served == @tickets.size
+  claim replay(day_of(@number).rules(), @cloth, @tickets, @route).served == @tickets.size
 
 // The number of folds that the chef needed.
 pub fn Evening.par(self) -> Size { count_folds(@route) }
 
 // The game that these moves make, as far as the rules let them be played.
-pub fn Evening.after(self, moves: [Move]) -> Service { replay(:evening, @cloth, @tickets, moves) }
+pub fn Evening.after(self, moves: [Move]) -> Service {
+  replay(day_of(@number).rules(), @cloth, @tickets, moves)
+}
 
 const most_rehearsals = 200
 
 // The same number always gives the same evening.
-pub fn Evening.new(number: EveningNumber) -> Evening {
+pub fn Evening.new(number: PuzzleNumber) -> Evening {
   claim result.number == number
 
   day = day_of(number)
   cloth = day.cloth()
-  shapes = shapes_of(cloth, day.most_folds)
-  var rng = random.new(number)
-  for _ in 0..most_rehearsals {
-    Rehearsal { tickets, route, .. } = rehearse(day, shapes, edit rng) else continue
-    if is_too_easy(cloth, shapes, tickets) { continue }
-    if replay(:evening, cloth, tickets, route).served != tickets.size {
-      panic("the chef's route was refused")
-    }
-
-    return Evening { number, cloth, tickets, route }
+  found = if day == :banquet {
+    banquet.rehearsal_for(week_of(number))
+  } else {
+    hard_rehearsal(day, number)
   }
 
-  panic("the chef couldn't get through this evening")
+  Rehearsal { tickets, route, .. } = found else panic("the chef couldn't get through this evening")
+  if replay(day.rules(), cloth, tickets, route).served != tickets.size {
+    panic("the chef's route was refused")
+  }
+
+  Evening { number, cloth, tickets, route }
 }
 
-data Rehearsal { towel: Towel, tickets: List<Ticket> = [], route: List<Move> = [] }
+fn hard_rehearsal(day: Day, seed: Int) -> Rehearsal? {
+  claim if result is some(rehearsal) { rehearsal.tickets.size == day.tickets }
+
+  shapes = shapes_of(day.cloth(), day.most_folds)
+  var rng = random.new(seed)
+  for _ in 0..most_rehearsals {
+    rehearsal = rehearse(day, shapes, edit rng) else continue
+    if not is_too_easy(day.cloth(), shapes, rehearsal.tickets) { return rehearsal }
+  }
+
+  none
+}
+
+pub data Rehearsal { towel: Towel, tickets: List<Ticket> = [], route: List<Move> = [] }
 
 // It's none if the chef runs out of towel.
 fn rehearse(day: Day, shapes: [Shape], edit rng: Rng) -> Rehearsal? {
@@ -58,9 +74,8 @@ fn rehearse(day: Day, shapes: [Shape], edit rng: Rng) -> Rehearsal? {
   var sketch = Sketch.fresh(:evening, day.cloth())
   for index, job in deal_jobs(day, edit rng) {
     ideas = think_of(shapes, edit rng)
-    allowance =
-      Sketch.ruined(day.cloth()) * day.percent_used * (index + 2) / (100 * (day.tickets + 1))
-    (wish, way) = try first_affordable(sketch, ideas, wishes(job, day, edit rng), allowance)
+    (wish, way) =
+      try first_affordable(sketch, ideas, wishes(job, day, edit rng), allowance_for(day, index))
     shape = ideas[way.shape]
     layers = if job.is_hot { shape.layers_under(way.patch) } else { 1 }
     rehearsal.tickets.push(Ticket { ..wish, layers })
@@ -72,9 +87,14 @@ fn rehearse(day: Day, shapes: [Shape], edit rng: Rng) -> Rehearsal? {
   rehearsal
 }
 
+// The most damage that the chef will have done after this turn.
+pub fn allowance_for(day: Day, turn: Int) -> Int {
+  Sketch.ruined(day.cloth()) * day.percent_used * (turn + 2) / (100 * (day.tickets + 1))
+}
+
 // The cooks take turns, in any order. The evening opens with a wet spill, so that there's something
 // to fold around, and then every other ticket is a hot pan.
-fn deal_jobs(day: Day, edit rng: Rng) -> List<Job> {
+pub fn deal_jobs(day: Day, edit rng: Rng) -> List<Job> {
   claim result.size == day.tickets
 
   var cooks: List<Cook> = Cook.all, jobs = List<Job>()
@@ -103,7 +123,7 @@ fn think_of(shapes: [Shape], edit rng: Rng) -> List<Shape> {
 const patch_sizes = [(2, 1), (3, 1), (2, 2), (4, 1), (3, 2)]
 
 // What the chef might try to offer for this job, with the more demanding tending to come first.
-fn wishes(job: Job, day: Day, edit rng: Rng) -> List<Ticket> {
+pub fn wishes(job: Job, day: Day, edit rng: Rng) -> List<Ticket> {
   (thinnest, thickest) = if job.is_hot { (2, 2 * day.most_folds) } else { (1, 1) }
   var ranked = List<(Int, Ticket)>()
   for (width, height) in patch_sizes {
@@ -116,7 +136,7 @@ fn wishes(job: Job, day: Day, edit rng: Rng) -> List<Ticket> {
   ranked.sorted_by(((rank, _)) => -rank).map(((_, ticket)) => ticket)
 }
 
-fn first_affordable(
+pub fn first_affordable(
   sketch: Sketch,
   shapes: [Shape],
   wishes: [Ticket],

@@ -1,5 +1,5 @@
 import crc
-import ./calendar { day_of }
+import ./calendar { EveningNumber, Week, banquet_in, day_of }
 import ./service { Move }
 import ./ticket { Cook }
 
@@ -14,7 +14,7 @@ test "every evening of the year can be made, and the chef's route gets through i
   expect evening.tickets.all(ticket => ticket.job.is_hot == (ticket.layers >= 2))
 }
 
-fn menu(number: EveningNumber) -> List<Text> {
+fn menu(number: PuzzleNumber) -> List<Text> {
   Evening(number).tickets
     .map(ticket => "{ticket.job.name} {ticket.width}x{ticket.height}/{ticket.layers}")
 }
@@ -48,7 +48,7 @@ fn spelled_move(move: Move) -> Text {
   }
 }
 
-fn fingerprint(number: EveningNumber) -> Text { crc.crc32(0, spelled(Evening(number))).hex(8) }
+fn fingerprint(number: PuzzleNumber) -> Text { crc.crc32(0, spelled(Evening(number))).hex(8) }
 
 test "the first evening, spelled out as a fingerprint sees it" {
   expect spelled(Evening(1)) == """
@@ -74,4 +74,16 @@ test "no evening of the year ever changes" {
     .filled_by(364, i => EveningNumber(i + 1))
     .filter(number => fingerprint(number).bytes != pinned[number - 1])
   expect changed == []
+}
+
+// It has one for each week's banquet, in order.
+const banquet_fingerprints: [u8] = embed "banquet_fingerprints.txt"
+
+test "nor does any banquet" {
+  set_time_limit(2m)
+  pinned = banquet_fingerprints.words().list()
+  expect pinned.size == 52
+  for week in 1..=52 {
+    expect fingerprint(banquet_in(week)).bytes == pinned[week - 1]
+  }
 }

@@ -1,7 +1,7 @@
 // A slow, plain kitchen, written from README.md's rules, and drawn games that hold Service to it.
 // It shares the rules' data types, but must call none of their functions.
 import random { Rng }
-import ./calendar { EveningNumber }
+import ./calendar { PuzzleNumber }
 import ./evening { Evening }
 import ./grid { Area, Edge, Fold, Spot }
 import ./lay { Cloth, Face, Side }
@@ -276,7 +276,8 @@ fn Game.check_readings(self) {
 
   expect @service.faces_needed() == needed
   for number, age in @kitchen.ages {
-    will_dry = @kitchen.rules == :banquet and @kitchen.tickets[number].job.mess is not :scorch | :cocoa
+    will_dry =
+      @kitchen.rules == :banquet and @kitchen.tickets[number].job.mess is not :scorch | :cocoa
     expect @service.dries_in(number) == if will_dry { some(max(0, 2 - age)) } else { none }
   }
 
@@ -323,7 +324,11 @@ fn Game.check_records(self) {
 
 // Follows the chef for some moves and then strays, so that the late tickets are tried too.
 fn play_drawn_game(evening: Evening, followed: Size, edit rng: Rng) {
-  kitchen = open_kitchen(:evening, evening.cloth, evening.tickets)
+  kitchen = open_kitchen(
+    if evening.number > 364 { :banquet } else { :evening },
+    evening.cloth,
+    evening.tickets,
+  )
   var game = Game { service: evening.after([]), kitchen, past: [], at_tickets: [kitchen] }
 
   for move in evening.route[..followed] { game.play(move) }
@@ -335,15 +340,15 @@ fn play_drawn_game(evening: Evening, followed: Size, edit rng: Rng) {
   game.check_records()
 }
 
-test "on every evening, the chef's game and a stray one match the plain kitchen" {
+test "on every evening and at every banquet, the chef's game and a stray one match the plain kitchen" {
   set_time_limit(5m)
-  evening = Evening(each(1..=364))
+  evening = Evening(each(1..=416))
   var rng = random.new(evening.number)
   play_drawn_game(evening, evening.route.size, edit rng)
   play_drawn_game(evening, rng.below(evening.route.size), edit rng)
 }
 
-test "a drawn game matches the plain kitchen" (number: EveningNumber, seed: u32) {
+test "a drawn game matches the plain kitchen" (number: PuzzleNumber, seed: u32) {
   set_time_limit(2m)
   evening = Evening(number)
   var rng = random.new(seed)

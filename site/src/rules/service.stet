@@ -150,7 +150,10 @@ pub fn Service.is_over(self) -> Bool { @served == @queue.tickets.size }
 // How many more hand-overs it takes to dry a served ticket's sauce, which is 0 once it has dried.
 // It's none if the ticket has left no sauce, or this is an evening.
 pub fn Service.dries_in(self, ticket: Size) -> Int? {
-  claim (result is not none) == (@queue.rules == :banquet and @queue.order.has(ticket) and @queue.tickets[ticket].job.mess.is_wet)
+  claim (result is not none)
+    == (@queue.rules == :banquet
+      and @queue.order.has(ticket)
+      and @queue.tickets[ticket].job.mess.is_wet)
   claim if result is some(left) { 0 <= left <= 2 and (left == 0) == @towel.dried.has(ticket) }
   claim if result is some(left) and left > 0 { @queue.order[@served - 3 + left] == ticket }
 

@@ -7,7 +7,7 @@ import ./lay { Cloth, Face, Lay }
 import ./service { Move }
 import ./towel { Towel }
 
-// How to make a shape from a flat towel that has its front up.
+// How to make a shape from the way that the towel lay at the start.
 pub data Recipe { is_turned: Bool, folds: List<Fold> }
 
 // `piles` are in reading order, and list face numbers from the top down.
@@ -29,14 +29,19 @@ pub fn Shape.layers_under(self, patch: Area) -> Int {
   patch.spots().map(spot => @pile(spot.x, spot.y).size / 2).min() else 0
 }
 
-// Every different shape that takes up to this many folds, the simplest first.
+// Every different shape that takes up to this many folds, the simplest first. Their recipes start
+// from a flat towel that has its front up.
 pub fn shapes_of(cloth: Cloth, most_folds: Int) -> List<Shape> {
+  shapes_from(Lay.flat(cloth), most_folds)
+}
+
+pub fn shapes_from(start: Lay, most_folds: Int) -> List<Shape> {
   var shapes = List<Shape>(), seen = Set<List<List<u16>>>()
   var recipes = [false, true].map(is_turned => Recipe { is_turned, folds: [] }).list()
   for _ in 0..=most_folds {
     var next = List<Recipe>()
     for recipe in recipes {
-      shape = Shape.of(recipe.lay_after(cloth, recipe.folds.size), recipe)
+      shape = Shape.of(recipe.lay_after(start, recipe.folds.size), recipe)
       if not seen.add(shape.piles.sorted()) { continue }
       for fold in shape.bounds.folds() {
         next.push(Recipe { ..recipe, folds: recipe.folds + [fold] })
@@ -52,21 +57,20 @@ pub fn shapes_of(cloth: Cloth, most_folds: Int) -> List<Shape> {
 }
 
 // How the towel lies once the first `count` folds are made.
-fn Recipe.lay_after(self, cloth: Cloth, count: Size) -> Lay {
-  var lay = Lay.flat(cloth)
-  if @is_turned { lay = lay.turned_over() }
+fn Recipe.lay_after(self, start: Lay, count: Size) -> Lay {
+  var lay = if @is_turned { start.turned_over() } else { copy start }
   for fold in @folds[..count] { lay = lay.folded(fold) }
 
   lay
 }
 
-// The moves that bring a towel into this shape, keeping whichever of its folds are of use.
+// The moves that bring a towel into one of `shapes_of`, keeping whichever of its folds are of use.
 pub fn Recipe.moves_from(self, towel: Towel) -> List<Move> {
   var moves = List<Move>(), opened = copy towel
   loop {
     kept = opened.creases.size
     if kept <= @folds.size {
-      wanted = @lay_after(towel.cloth, kept)
+      wanted = @lay_after(Lay.flat(towel.cloth), kept)
       rest = @folds[kept..].map(fold => Move.fold(fold))
       if opened.lay == wanted { return moves + rest }
       if opened.lay.turned_over() == wanted { return moves + [:turn_over] + rest }

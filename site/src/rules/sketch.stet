@@ -45,6 +45,8 @@ pub fn Sketch.damage(self) -> Int {
   })
 }
 
+pub fn Sketch.clean_faces(self) -> Size { @faces.count(soil => soil == :clean) }
+
 // The damage of a towel that's wet all over.
 pub fn Sketch.ruined(cloth: Cloth) -> Int { 4 * cloth.faces().size }
 
