@@ -1,7 +1,7 @@
 // Ways to set the page up and read it back, for the page tests.
 import json
 import test_tabs { BoundingBox, BrowserTab, css, open_blank_tab, wait }
-import ./rules/calendar { EveningNumber }
+import ./rules/calendar { PuzzleNumber }
 import ./rules/evening { Evening }
 import ./rules/grid { Area, Edge, Fold, Spot }
 import ./rules/logbook { Logbook }
@@ -22,7 +22,7 @@ pub fn hand(x: Int, y: Int, width: Int, height: Int) -> Move {
 }
 
 // What the browser holds for someone who has made these moves.
-pub fn save_after(number: EveningNumber, moves: [Move]) -> Text {
+pub fn save_after(number: PuzzleNumber, moves: [Move]) -> Text {
   evening = Evening(number)
   var logbook = Logbook()
   service = evening.after(moves)
@@ -31,12 +31,12 @@ pub fn save_after(number: EveningNumber, moves: [Move]) -> Text {
 }
 
 // Opens the page as someone who has made these moves would find it.
-pub fn open_after(number: EveningNumber, moves: [Move]) -> BrowserTab {
+pub fn open_after(number: PuzzleNumber, moves: [Move]) -> BrowserTab {
   open_with_save(save_after(number, moves))
 }
 
 // Opens the page with the chef's game played up to its last move, when the towel is at its worst.
-pub fn open_at_last_ticket(number: EveningNumber) -> BrowserTab {
+pub fn open_at_last_ticket(number: PuzzleNumber) -> BrowserTab {
   route = Evening(number).route
   open_after(number, route[..route.size - 1])
 }

@@ -1,5 +1,5 @@
 // The page's sentences about the towel and the tickets.
-import ./rules/calendar { EveningNumber, day_of, week_of }
+import ./rules/calendar { PuzzleNumber, day_of, week_of }
 import ./rules/grid { Area, Fold }
 import ./rules/service { Move }
 import ./rules/ticket { Job, Ticket }
@@ -96,8 +96,12 @@ pub fn praise(folds: Int, par: Int) -> Str {
 }
 
 // As in "Friday, week 2".
-pub fn evening_name(number: EveningNumber) -> Text {
+pub fn evening_name(number: PuzzleNumber) -> Text {
   "{day_of(number).title}, week {week_of(number)}"
+}
+
+pub fn address_of(number: PuzzleNumber) -> Href {
+  if day_of(number) == :banquet { "?banquet={week_of(number)}" } else { "?evening={number}" }
 }
 
 pub fn advice_to(move: Move, bounds: Area) -> Text {

@@ -1,20 +1,28 @@
 // What the browser keeps between visits. It holds only moves, which are replayed under the rules.
 import json { Json }
-import ./calendar { EveningNumber, day_of, evenings_in_year }
+import ./calendar {
+  EveningNumber, PuzzleNumber, Week, banquet_in, day_of, evenings_in_year, puzzles_in_year, week_of,
+}
 import ./evening { Evening }
 import ./service { Move, Service, count_folds }
 
-// Both maps go by the evening's number. `best` has the finished game that took the fewest folds.
+// The maps go by the puzzle's number, and a best is the finished game that took the fewest folds.
+// Banquets have their own fields, so that a tab that's still running an earlier release can read
+// the rest.
 pub type Logbook {
-  pub readonly latest: EveningNumber,
+  latest: EveningNumber,
   in_progress: Map<Int, List<Move>>,
   best: Map<Int, List<Move>>,
+  // It's none if an evening has been played since.
+  latest_banquet: Week? = none,
+  banquets_in_progress: Map<Int, List<Move>> = Map(),
+  best_banquets: Map<Int, List<Move>> = Map(),
 }
   // A finished towel is only ever replaced by one that took no more folds.
   claim every method {
-    every number: EveningNumber {
-      if (old @best).get(number) is some(kept) and finishes(number, kept) {
-        @best.get(number) is some(now) and count_folds(now) <= count_folds(kept)
+    every number: PuzzleNumber {
+      if (old self).best_in(number) is some(kept) and finishes(number, kept) {
+        @best_in(number) is some(now) and count_folds(now) <= count_folds(kept)
       }
     }
   }
@@ -22,7 +30,7 @@ pub type Logbook {
 pub Logbook is Json
 
 // A save can be damaged or written by hand, so a best counts only if its moves serve every cook.
-fn finishes(number: EveningNumber, moves: [Move]) -> Bool {
+fn finishes(number: PuzzleNumber, moves: [Move]) -> Bool {
   spec played = Evening(number).after(moves).moves
   claim result
     == (played.count(move => move is :hand_over(_) | :serve(_, _)) == day_of(number).tickets)
@@ -32,18 +40,31 @@ fn finishes(number: EveningNumber, moves: [Move]) -> Bool {
 }
 
 pub fn Logbook.new() -> Logbook {
-  claim every number: EveningNumber {
+  claim every number: PuzzleNumber {
     result.moves_in(number).is_empty() and result.best_in(number) is none
   }
 
   Logbook { latest: 1, in_progress: Map(), best: Map() }
 }
 
-pub fn Logbook.moves_in(self, number: EveningNumber) -> List<Move> {
-  @in_progress.get(number) else []
+pub fn Logbook.last_played(self) -> PuzzleNumber {
+  if @latest_banquet is some(week) { banquet_in(week) } else { @latest }
 }
 
-pub fn Logbook.best_in(self, number: EveningNumber) -> List<Move>? { @best.get(number) }
+// It's none if the puzzle has never been played.
+fn Logbook.entry_for(self, number: PuzzleNumber) -> List<Move>? {
+  if number > evenings_in_year {
+    @banquets_in_progress.get(number)
+  } else {
+    @in_progress.get(number)
+  }
+}
+
+pub fn Logbook.moves_in(self, number: PuzzleNumber) -> List<Move> { @entry_for(number) else [] }
+
+pub fn Logbook.best_in(self, number: PuzzleNumber) -> List<Move>? {
+  if number > evenings_in_year { @best_banquets.get(number) } else { @best.get(number) }
+}
 
 // The evening's saved game, as far as the rules let it be played.
 pub fn Logbook.game_in(self, evening: Evening) -> Service {
@@ -59,6 +80,7 @@ pub fn Logbook.is_ahead_of(self, evening: Evening, shown: Service) -> Bool {
 // did.
 pub fn Logbook.note(edit self, evening: Evening, shown: Service, next: Service) -> Bool {
   require next.queue.tickets == evening.tickets and next.towel.cloth == evening.cloth
+  require next.queue.rules == day_of(evening.number).rules()
 
   spec number = evening.number
 
@@ -66,7 +88,7 @@ pub fn Logbook.note(edit self, evening: Evening, shown: Service, next: Service) 
   spec saved = evening.after((old self).moves_in(number))
   claim result == saved.moves.is_prefix_of(shown.moves)
   claim if result {
-    @latest == number and @moves_in(number) == next.moves
+    @last_played() == number and @moves_in(number) == next.moves
   } else {
     identical(self, old self)
   }
@@ -84,7 +106,7 @@ pub fn Logbook.note(edit self, evening: Evening, shown: Service, next: Service) 
   }
 
   // Every other evening keeps both its game in progress and its best.
-  claim every other: EveningNumber {
+  claim every other: PuzzleNumber {
     if other != number {
       @moves_in(other) == (old self).moves_in(other)
         and @best_in(other) == (old self).best_in(other)
@@ -92,16 +114,22 @@ pub fn Logbook.note(edit self, evening: Evening, shown: Service, next: Service) 
   }
 
   if @is_ahead_of(evening, shown) { return false }
-  @latest = evening.number
-  @in_progress[evening.number] = next.moves
-  if next.is_over() and not @has_better(evening.number, next.moves) {
-    @best[evening.number] = next.moves
+  is_best = next.is_over() and not @has_better(evening.number, next.moves)
+  if evening.number > evenings_in_year {
+    @latest_banquet = week_of(evening.number)
+    @banquets_in_progress[evening.number] = next.moves
+    if is_best { @best_banquets[evening.number] = next.moves }
+  } else {
+    @latest = evening.number
+    @latest_banquet = none
+    @in_progress[evening.number] = next.moves
+    if is_best { @best[evening.number] = next.moves }
   }
 
   true
 }
 
-fn Logbook.has_better(self, number: EveningNumber, moves: [Move]) -> Bool {
+fn Logbook.has_better(self, number: PuzzleNumber, moves: [Move]) -> Bool {
   @best_in(number) is some(kept)
     and count_folds(kept) < count_folds(moves)
     and finishes(number, kept)
@@ -112,49 +140,58 @@ fn Logbook.has_better(self, number: EveningNumber, moves: [Move]) -> Bool {
 pub fn Logbook.joined(self, seen: Logbook, newest: Logbook) -> Logbook {
   // A saved game wins if it has a move that this tab has never had. Otherwise a game that this tab
   // has changed is kept, and one that it hasn't follows the save, unless that has been erased.
-  claim every number: EveningNumber {
+  claim every number: PuzzleNumber {
     (ours, theirs) = (@moves_in(number), newest.moves_in(number))
     if Evening(number) returns evening and evening.after(theirs) returns saved {
       is_known = saved.moves.is_prefix_of(ours) or saved.moves.is_prefix_of(seen.moves_in(number))
-      is_ours = ours != seen.moves_in(number) or not newest.in_progress.has(number)
+      is_ours = ours != seen.moves_in(number) or newest.entry_for(number) is none
       result.moves_in(number) == if is_known and is_ours { ours } else { theirs }
     }
   }
 
   // Neither tab loses a best that it has earned, except to one that's as good.
-  claim every number: EveningNumber {
+  claim every number: PuzzleNumber {
     if @best_in(number) is some(ours) and finishes(number, ours) {
       result.does_as_well(number, ours)
     }
   }
 
-  claim every number: EveningNumber {
+  claim every number: PuzzleNumber {
     if newest.best_in(number) is some(theirs) and seen.best_in(number) != theirs {
       if finishes(number, theirs) { result.does_as_well(number, theirs) }
     }
   }
 
   // Nor is either given one that nobody earned.
-  claim every number: EveningNumber {
+  claim every number: PuzzleNumber {
     result.best_in(number) == @best_in(number) or result.best_in(number) == newest.best_in(number)
   }
 
   var joined = copy self
-  for day in 1..=evenings_in_year {
-    invariant every n: EveningNumber {
+  for day in 1..=puzzles_in_year {
+    invariant every n: PuzzleNumber {
       is_taken = n < day and @yields_game(seen, newest, n)
       joined.moves_in(n) == if is_taken { newest.moves_in(n) } else { @moves_in(n) }
     }
 
-    invariant every n: EveningNumber {
+    invariant every n: PuzzleNumber {
       is_taken = n < day and @yields_best(seen, newest, n)
       joined.best_in(n) == if is_taken { newest.best_in(n) } else { @best_in(n) }
     }
 
-    number = EveningNumber(day)
-    if @yields_game(seen, newest, number) { joined.in_progress[number] = newest.moves_in(number) }
+    number = PuzzleNumber(day)
+    is_banquet = number > evenings_in_year
+    if @yields_game(seen, newest, number) {
+      theirs = newest.moves_in(number)
+      if is_banquet {
+        joined.banquets_in_progress[number] = theirs
+      } else {
+        joined.in_progress[number] = theirs
+      }
+    }
+
     if @yields_best(seen, newest, number) and newest.best_in(number) is some(theirs) {
-      joined.best[number] = theirs
+      if is_banquet { joined.best_banquets[number] = theirs } else { joined.best[number] = theirs }
     }
   }
 
@@ -162,23 +199,23 @@ pub fn Logbook.joined(self, seen: Logbook, newest: Logbook) -> Logbook {
 }
 
 // Whether the evening's best finishes it in no more folds than these moves take.
-spec fn Logbook.does_as_well(self, number: EveningNumber, moves: [Move]) -> Bool {
+spec fn Logbook.does_as_well(self, number: PuzzleNumber, moves: [Move]) -> Bool {
   @best_in(number) is some(kept)
     and finishes(number, kept)
     and count_folds(kept) <= count_folds(moves)
 }
 
 // Making an evening takes a moment, so these two replay one only where the tabs disagree.
-fn Logbook.yields_game(self, seen: Logbook, newest: Logbook, number: EveningNumber) -> Bool {
+fn Logbook.yields_game(self, seen: Logbook, newest: Logbook, number: PuzzleNumber) -> Bool {
   (ours, before) = (@moves_in(number), seen.moves_in(number))
-  theirs = newest.in_progress.get(number) else return false
+  theirs = newest.entry_for(number) else return false
   if theirs == before { return false }
   if ours == before { return true }
   played = newest.game_in(Evening(number)).moves
   not ours.starts_with(played) and not before.starts_with(played)
 }
 
-fn Logbook.yields_best(self, seen: Logbook, newest: Logbook, number: EveningNumber) -> Bool {
+fn Logbook.yields_best(self, seen: Logbook, newest: Logbook, number: PuzzleNumber) -> Bool {
   theirs = newest.best_in(number) else return false
   if seen.best_in(number) == theirs { return false }
   if @best_in(number) is none { return true }

@@ -1,14 +1,15 @@
-// The evening that's being played.
+// The evening or banquet that's being played.
 import json
 import router
 import storage
 import ../art/camera { Point }
-import ../rules/calendar { EveningNumber }
+import ../rules/calendar { EveningNumber, PuzzleNumber, Week, banquet_in }
 import ../rules/evening { Evening }
 import ../rules/grid { Area, Spot }
 import ../rules/logbook { Logbook }
 import ../rules/patches
 import ../rules/service { Move, Service }
+import ../words
 import ./motion
 
 const save_key = "last-clean-towel"
@@ -33,10 +34,15 @@ task end_announcement {
 
 pub fn dismiss_fresh_start() { @announces_fresh_start = false }
 
-// The evening that the address asks for, if it's a real one.
-live asked_for: EveningNumber? = EveningNumber.of(router.query("evening")?.to_int() else 0)
+// The evening that the address asks for if it's a real one, or else the banquet.
+live asked_for: PuzzleNumber? = if EveningNumber.of(router.query("evening")?.to_int() else 0)
+    is some(number) {
+  some(number)
+} else {
+  Week.of(router.query("banquet")?.to_int() else 0).map(banquet_in)
+}
 
-pub var evening = Evening(@asked_for else @logbook.latest)
+pub var evening = Evening(@asked_for else @logbook.last_played())
 pub var service = @logbook.game_in(@evening)
 
 // The patch that the player has picked since the towel last changed.
@@ -62,10 +68,10 @@ pub live rotated_patch = if (@service.ticket(), @patch) is (some(ticket), some(a
 task follow_address {
   restart on @asked_for
 
-  number = @asked_for else @logbook.latest
+  number = @asked_for else @logbook.last_played()
 
   // The address always names the evening, so that it can be shared, and so that Back returns to it.
-  if @asked_for is none { router.replace("?evening={number}") }
+  if @asked_for is none { router.replace(words.address_of(number)) }
   if number == @evening.number { return }
   @evening = Evening(number)
   resume()

@@ -1,5 +1,6 @@
 import test_tabs { css, open_tab, wait }
 import ../helpers { click_all, faces_on_top, finish_monday, open_after, open_with_save, save_after }
+import ../rules/calendar { banquet_in }
 import ../rules/evening { Evening }
 
 with test_tabs
@@ -46,6 +47,43 @@ test "each evening keeps its own game, and the page opens on the last one that w
 test "an address that names no evening opens the first" {
   tab = open_tab("/?evening={each("0", "365", "soon", "-3")}")
   expect tab.texts(css(".evening")) == ["Monday, week 1"]
+}
+
+test "an address can name a banquet, though a real evening wins, and a bad one opens the last game" {
+  tab = open_tab("/?evening=3")
+  tab.click("Turn over")
+  for (query, name) in [
+    ("banquet=0", "Wednesday, week 1"),
+    ("banquet=53", "Wednesday, week 1"),
+    ("banquet=x", "Wednesday, week 1"),
+    ("evening=2&banquet=1", "Tuesday, week 1"),
+    ("evening=365&banquet=2", "Banquet, week 2"),
+    ("banquet=52", "Banquet, week 52"),
+  ] {
+    tab.visit("/?{query}")
+    expect tab.texts(css(".evening")) == [name]
+    if name == "Wednesday, week 1" { expect tab.address() == "/?evening=3" }
+  }
+}
+
+test "a bare address resumes whichever was played last, a banquet or an evening" {
+  tab = open_tab("/?evening=3")
+  tab.click("Turn over")
+  tab.visit("/?banquet=2")
+  tab.click("Fold the top row over")
+  tab.visit("/")
+  expect tab.address() == "/?banquet=2" and tab.texts(css(".score b")) == ["1 fold"]
+
+  tab.visit("/?evening=2")
+  tab.click("Turn over")
+  tab.visit("/")
+  expect tab.address() == "/?evening=2"
+}
+
+test "a banquet is saved apart from the fields that an earlier release reads" {
+  banquet = Evening(banquet_in(1))
+  expect save_after(banquet.number, banquet.route)
+    .starts_with(`{"latest":1,"in_progress":[],"best":[],"latest_banquet":1,`)
 }
 
 test "a saved game that breaks the rules is played only as far as it keeps them" {
@@ -160,9 +198,9 @@ test "a save from the first release still has its star and its game in progress"
 }
 
 // The fingerprints are taken from native code, and the page runs as JavaScript.
-test "the page makes the same evenings as the tests do, on each day of the week" {
+test "the page makes the same evenings as the tests do, on each day of the week and at banquets" {
   set_time_limit(2m)
-  number = each(1, 58, 115, 172, 229, 286, 364)
+  number = each(1, 58, 115, 172, 229, 286, 364, 365, 416)
   native = Evening(number)
   tab = open_after(number, native.route)
   expect tab.is_visible("Everyone fed, fold for fold with the chef.")
