@@ -38,7 +38,9 @@ view Page() {
 
 view Counter() {
   <main class="counter">
-    if game.service.ticket() is some(ticket) { <Order ticket={ticket}/> }
+    if game.up is some(number) {
+      <Order number={number} ticket={game.evening.tickets[number]}/>
+    }
     <section class="bench" aria-label="The counter"><Stage/><Tools/></section>
     <Chart/>
   </main>

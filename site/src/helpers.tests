@@ -1,7 +1,7 @@
 // Ways to set the page up and read it back, for the page tests.
 import json
 import test_tabs { BoundingBox, BrowserTab, css, open_blank_tab, wait }
-import ./rules/calendar { PuzzleNumber }
+import ./rules/calendar { PuzzleNumber, banquet_in }
 import ./rules/evening { Evening }
 import ./rules/grid { Area, Edge, Fold, Spot }
 import ./rules/logbook { Logbook }
@@ -92,6 +92,9 @@ pub fn standing(tab: BrowserTab) -> Text {
   "{tab.count(css(".stamp"))} served, {figures}"
 }
 
+// The ticket that's up, as in "3. Odile".
+pub fn up(tab: BrowserTab) -> Text { tab.texts(css("#rail [aria-current] .who")).join("") }
+
 pub fn says_it_cant_save(tab: BrowserTab) -> Bool {
   tab.is_visible("Your changes couldn't be saved on this device.")
 }
@@ -139,4 +142,15 @@ pub fn finish_monday(tab: BrowserTab) {
   play_to_last_ticket(tab)
   tab.click("Hand it to Wen")
   wait(3s)
+}
+
+// Opens the first banquet after the chef's first hand-overs, and the folds that led up to them.
+pub fn open_banquet_after(served: Size) -> BrowserTab {
+  banquet = Evening(banquet_in(1))
+  var moves = List<Move>()
+  for move in banquet.route {
+    if moves.count(made => made is :serve(_, _)) < served { moves.push(move) }
+  }
+
+  open_after(banquet.number, moves)
 }

@@ -1,8 +1,9 @@
 // The page's sentences about the towel and the tickets.
 import ./rules/calendar { PuzzleNumber, day_of, week_of }
 import ./rules/grid { Area, Fold }
+import ./rules/queue { Queue, patience }
 import ./rules/service { Move }
-import ./rules/ticket { Job, Ticket }
+import ./rules/ticket { Cook, Job, Ticket }
 import ./rules/towel { Mark }
 
 // As in "Fold the left 2 columns over".
@@ -49,6 +50,17 @@ pub fn warning_about(job: Job) -> Text {
 
   "{leaves}, which is wet. It soaks through {job.soak.with_noun("layer", "layers")} and prints on the next."
 }
+
+// At a banquet, why any cook who has a ticket waiting can't be served.
+pub fn whose_turn(queue: Queue) -> Text {
+  waiting = Cook.all.filter(cook => queue.waiting(cook) is not none)
+  held_up = waiting.filter(cook => not queue.ahead_of(cook).is_empty())
+  first = held_up.first() else return "Anyone who has waited {patience} hand-overs goes next."
+  ahead = queue.ahead_of(first)
+  "{names_of(ahead)} {if ahead.size == 1 { "is" } else { "are" }} out of patience, so {names_of(held_up)} must wait."
+}
+
+fn names_of(cooks: [Cook]) -> Text { cooks.map(cook => cook.title).join(" and ") }
 
 // What the cook thinks of the patch, given how many of its squares are stained or too thin, and how
 // many faces it would spoil.

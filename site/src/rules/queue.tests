@@ -1,3 +1,4 @@
+import ../words
 import ./ticket { Cook, Job, Ticket }
 
 // Tickets 0, 3, 6 and 9 are Odile's, 1, 4, 7 and 10 are Bashir's, and the rest are Wen's.
@@ -24,6 +25,7 @@ test "two cooks who run out of patience together go in either order, and before 
   expect after_all(:banquet, [0, 3]).choices() == [1, 2, 6]
   tied = after_all(:banquet, [0, 3, 6])
   expect tied.choices() == [1, 2] and tied.ahead_of(:odile) == [:bashir, :wen]
+  expect words.whose_turn(tied) == "Bashir and Wen are out of patience, so Odile must wait."
   expect Cook.all.map(cook => tied.after(2).wait_of(cook)) == [1, 4, 0]
   expect tied.after(2).choices() == [1] and tied.after(1).choices() == [2]
 }

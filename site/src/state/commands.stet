@@ -1,9 +1,10 @@
 // The keyboard's shortcuts.
 import widgets/shortcuts { Command }
+import ../rules/ticket { Cook }
 import ./game
 import ./hint
 
-pub type Action = turn_over | unfold | rotate_patch | hand_over | undo | hint
+pub type Action = turn_over | unfold | rotate_patch | hand_over | undo | hint | choose(Cook)
 
 pub const all: List<Command<Action>> = [
   Command { id: :turn_over, label: "Turn over", keys: "t" },
@@ -13,6 +14,9 @@ pub const all: List<Command<Action>> = [
   Command { id: :undo, label: "Undo", keys: "z" },
   Command { id: :undo, label: "Undo", keys: "mod+z" },
   Command { id: :hint, label: "Hint", keys: "h" },
+  Command { id: :choose(:odile), label: "Choose Odile, at a banquet", keys: "o" },
+  Command { id: :choose(:bashir), label: "Choose Bashir, at a banquet", keys: "b" },
+  Command { id: :choose(:wen), label: "Choose Wen, at a banquet", keys: "w" },
 ]
 
 var listener = shortcuts.Listener()
@@ -30,5 +34,6 @@ pub fn hear(key: KeyEvent) {
     :hand_over => game.hand_over()
     :undo => game.undo()
     :hint => hint.ask()
+    :choose(cook) => game.choose_cook(cook)
   }
 }

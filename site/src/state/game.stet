@@ -9,6 +9,7 @@ import ../rules/grid { Area, Spot }
 import ../rules/logbook { Logbook }
 import ../rules/patches
 import ../rules/service { Move, Service }
+import ../rules/ticket { Cook, Ticket }
 import ../words
 import ./motion
 
@@ -45,21 +46,42 @@ live asked_for: PuzzleNumber? = if EveningNumber.of(router.query("evening")?.to_
 pub var evening = Evening(@asked_for else @logbook.last_played())
 pub var service = @logbook.game_in(@evening)
 
-// The patch that the player has picked since the towel last changed.
+pub live is_banquet = @service.queue.rules == :banquet
+
+// The ticket that the player has chosen since the last hand-over.
+var chosen: Size? = none
+
+// The ticket that's up, by its place in the list. It's none at closing time.
+pub live up: Size? = if @chosen is none { @service.queue.choices().first() } else { @chosen }
+
+pub live ticket: Ticket? = if @up is some(number) {
+  some(@service.queue.tickets[number])
+} else {
+  none
+}
+
+// The patch that the player has picked since the towel or the ticket last changed.
 var picked: Area? = none
 
 pub live bounds = @service.towel.lay.bounds()
 
 // The patch that's on offer.
-pub live patch = if @service.ticket() is some(ticket) {
+pub live patch = if @ticket is some(ticket) {
   if @picked is some(area) { some(area) } else { patches.likeliest(@service.towel, ticket) }
 } else {
   none
 }
 
-pub live can_hand_over = @patch is some(area) and @service.towel_after(:hand_over(area)) is not none
+// The move that would hand that patch to the ticket's cook.
+pub live offer: Move? = if (@up, @patch) is (some(number), some(area)) {
+  some(@service.offer(number, area))
+} else {
+  none
+}
 
-pub live rotated_patch = if (@service.ticket(), @patch) is (some(ticket), some(area)) {
+pub live can_hand_over = @offer is some(move) and @service.towel_after(move) is not none
+
+pub live rotated_patch = if (@ticket, @patch) is (some(ticket), some(area)) {
   patches.rotated(@service.towel, ticket, area)
 } else {
   none
@@ -79,7 +101,12 @@ task follow_address {
 
 fn resume() {
   motion.stop()
-  @service = @logbook.game_in(@evening)
+  show(@logbook.game_in(@evening))
+}
+
+fn show(next: Service) {
+  if next.queue != @service.queue { @chosen = none }
+  @service = next
   @picked = none
 }
 
@@ -101,9 +128,7 @@ fn step_to(next: Service) {
 
 fn keep(next: Service) {
   // A tab that was asleep, or couldn't save, only finds out here that the game has moved on.
-  if not note(next) { return resume() }
-  @service = next
-  @picked = none
+  if note(next) { show(next) } else { resume() }
 }
 
 // Puts a game in the logbook, unless another tab has played on, and tries to save that.
@@ -131,11 +156,25 @@ fn read_save() -> Logbook {
 }
 
 pub fn hand_over() {
-  if @patch is some(area) { play(:hand_over(area)) }
+  if @offer is some(move) { play(move) }
 }
 
 pub fn undo() {
-  if not @service.moves.is_empty() { step_to(@service.rewound(@service.moves.size - 1)) }
+  undone = @service.moves.last() else return
+  earlier = @service.rewound(@service.moves.size - 1)
+  step_to(earlier)
+  if undone is :serve(number, _) and @service.moves == earlier.moves { choose(number) }
+}
+
+// Puts this ticket up, if it may be served. That isn't a move, so it isn't saved.
+pub fn choose(number: Size) {
+  if @up == number or not @service.queue.may_serve(number) { return }
+  @chosen = number
+  @picked = none
+}
+
+pub fn choose_cook(cook: Cook) {
+  if @service.queue.waiting(cook) is some(number) { choose(number) }
 }
 
 // Goes back to how things stood after this many moves.
@@ -155,7 +194,7 @@ pub fn position() -> Position {
 }
 
 pub fn patch_at(point: Point) -> Area? {
-  patches.pointed_at(@service.towel, try @service.ticket(), try @patch, point.x, point.y)
+  patches.pointed_at(@service.towel, try @ticket, try @patch, point.x, point.y)
 }
 
 // Offers this patch, if there is one and it's on the towel.

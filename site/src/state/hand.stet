@@ -33,9 +33,9 @@ pub live inspected = if @pointed_face is some(face) and face.square < game.eveni
 pub live fold = if @grip is some(held) and held.is_drag { held.tug?.fold } else { @eyed }
 
 // The clean faces that would be stained by that fold, or else by handing over the patch.
-pub live at_risk: List<Face> = match (@fold, game.patch) {
+pub live at_risk: List<Face> = match (@fold, game.offer) {
   (some(next), _) => game.service.spoiled_by(:fold(next))
-  (none, some(patch)) => game.service.spoiled_by(:hand_over(patch))
+  (none, some(offer)) => game.service.spoiled_by(offer)
   (none, none) => []
 }
 
@@ -46,6 +46,13 @@ task lose_grip {
   @grip = none
   @ghost = none
   @eyed = none
+}
+
+// Another cook's patch may be another size.
+task lose_ghost {
+  restart on game.up
+
+  @ghost = none
 }
 
 pub fn press(pointer: Int, at: Point) {

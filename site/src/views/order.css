@@ -31,6 +31,11 @@ blockquote {
 footer { display: grid; gap: 0.5rem; padding-top: 0.7rem; border-top: 1px dashed #b3a893 }
 .verdict { margin: 0; min-height: 2.6em; font-size: 0.85rem; line-height: 1.3 }
 
+/* At a banquet, the pass has the portraits. */
+.banquet { gap: 0.5rem }
+.banquet .face { display: none }
+.banquet blockquote { font-size: 1rem }
+
 /* In a narrow window the rail says what's needed, which leaves room for the button beside the towel. */
 @media (max-width: 62rem) {
   .order { grid-template-columns: auto 1fr; padding: 0.6rem }
@@ -38,4 +43,6 @@ footer { display: grid; gap: 0.5rem; padding-top: 0.7rem; border-top: 1px dashed
   hgroup, blockquote, .needs, .leaves { display: none }
   footer { gap: 0.3rem; padding: 0; border: 0 }
   .verdict { min-height: 0 }
+  .banquet { grid-template-columns: minmax(0, 1fr); gap: 0.2rem }
+  .banquet .cook { display: none }
 }

@@ -5,21 +5,23 @@ import ../rules/patches
 import ../rules/ticket { Ticket }
 import ../state/game
 import ../words
+import ./pass { Pass }
 
-pub view Order(ticket: Ticket) {
+pub view Order(number: Size, ticket: Ticket) {
   live cook = ticket.job.cook
   live spots = game.patch.map(patch => patch.spots()) else []
   live stained = @spots.count(spot => patches.is_stained(game.service.towel, spot))
   live thin = @spots.count(spot => patches.is_thin(game.service.towel, spot, ticket))
 
-  live spoiled = game.patch.map(patch => game.service.spoiled_by(:hand_over(patch)).size) else 0
+  live spoiled = game.offer.map(offer => game.service.spoiled_by(offer).size) else 0
 
-  <section class="order paper" aria-label="The order">
+  <section class="order paper" class.banquet={game.is_banquet} aria-label="The order">
+    if game.is_banquet { <Pass/> }
     <div class="cook">
       <span class="face"><Portrait cook={@cook} is_pleased={game.can_hand_over}/></span>
       <hgroup aria-live="polite">
         <h2>{@cook.title}</h2>
-        <p>"Ticket {game.service.served + 1} of {game.evening.tickets.size}, {@cook.station}"</p>
+        <p>"Ticket {number + 1} of {game.evening.tickets.size}, {@cook.station}"</p>
       </hgroup>
     </div>
     <blockquote>"“{words.plea(ticket.job)}”"</blockquote>

@@ -65,4 +65,22 @@ li[aria-current] { background: #fffdf6; box-shadow: inset 0 4px var(--brass) }
   animation: stamp 0.25s ease-in;
 }
 
+/* The whole of a waiting slip is its button. */
+.waiting { position: absolute; inset: 0; display: grid; place-items: end start; width: 100%; height: 100%; padding: 0.4rem; outline-offset: -3px }
+.waiting span { padding: 0 0.4rem; font-size: 0.72rem; font-weight: 700; line-height: 1.2; background: var(--brass); border-radius: 1rem }
+.waiting:disabled { opacity: 1 }
+.waiting:disabled span { background: #cfc6b1 }
+
+/* A banquet takes planning, so a wide window squeezes in all twelve. */
+@media (min-width: 78rem) {
+  #rail.banquet { gap: 4px; padding-inline: 6px }
+  .banquet li { min-width: 0; padding-inline: 0.3rem }
+  .banquet .who { gap: 0.2rem; font-family: inherit; white-space: nowrap }
+  .banquet .face { width: 1.1rem }
+  .banquet .need { gap: 0.2rem }
+  .banquet .need > svg { zoom: 0.7 }
+  .banquet .hot { font-size: 0.7rem }
+  .banquet .mess small { font-size: clamp(0.62rem, 0.8vw, 0.72rem) }
+}
+
 @keyframes stamp { from { scale: 2.2; opacity: 0 } }

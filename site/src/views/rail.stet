@@ -1,4 +1,4 @@
-// The whole evening's tickets, hung in the order that they come up.
+// The whole evening's tickets, hung in their numbered order.
 import icons { Icon }
 import ../art/cooks { Portrait }
 import ../rules/ticket { Ticket }
@@ -8,11 +8,11 @@ import ../words
 pub view Rail() {
   // A narrow window can't show every ticket, so this keeps the current one in sight.
   task follow_current {
-    restart on game.service.served, game.evening.number
+    restart on game.up, game.evening.number
 
     loop {
       await next_draw()
-      Window.scroll("rail", game.service.served * slip_pitch, 0)
+      Window.scroll("rail", (game.up else game.service.served) * slip_pitch, 0)
 
       // A phone's height changes as its page scrolls, which mustn't disturb a look along the rail.
       width = Window.size().0
@@ -20,7 +20,7 @@ pub view Rail() {
     }
   }
 
-  <ol id="rail" aria-label="Tickets" tabindex="0">
+  <ol id="rail" class.banquet={game.is_banquet} aria-label="Tickets" tabindex="0">
     for index, ticket in game.evening.tickets key index { <Slip index={index} ticket={ticket}/> }
   </ol>
 }
@@ -29,9 +29,10 @@ pub view Rail() {
 const slip_pitch = 132
 
 view Slip(index: Size, ticket: Ticket) {
-  live is_served = index < game.service.served
+  live is_served = game.service.queue.order.has(index)
+  live is_waiting = game.is_banquet and game.service.queue.waiting(ticket.job.cook) == index
 
-  <li class.served={@is_served} aria-current={if index == game.service.served { "step" }}>
+  <li class.served={@is_served} aria-current={if game.up == index { "step" }}>
     <div class="who">
       <span class="face"><Portrait cook={ticket.job.cook} is_pleased={true}/></span>
       <b>"{index + 1}. {ticket.job.cook.title}"</b>
@@ -50,6 +51,16 @@ view Slip(index: Size, ticket: Ticket) {
       <small>{words.habits_of(ticket.job)}</small>
     </div>
     if @is_served { <span class="stamp">"Served"</span> }
+    if @is_waiting {
+      <button
+        class="plain waiting"
+        aria-label="Waiting: choose ticket {index + 1}"
+        disabled={not game.service.queue.may_serve(index)}
+        on.click={game.choose(index)}
+      >
+        <span>"Waiting"</span>
+      </button>
+    }
   </li>
 }
 

@@ -22,7 +22,7 @@ pub view Stage() {
       id="stage"
       tabindex="-1"
       class.moving={motion.pose is not none}
-      class.just-served={game.service.moves.last() is some(:hand_over(_))}
+      class.just-served={game.service.moves.last() is some(:hand_over(_) | :serve(_, _))}
       style.--ratio={@camera.width / @camera.height}
     >
       <svg
@@ -54,7 +54,7 @@ pub view Stage() {
         } else {
           <Sheet towel={game.service.towel} area={game.bounds}/>
           if hand.ghost is some(area) { <Ghost area={area}/> }
-          if game.service.ticket() is some(ticket) { <Overlay ticket={ticket}/> }
+          if game.ticket is some(ticket) { <Overlay ticket={ticket}/> }
           if hand.fold is some(fold) { <FoldPreview fold={fold}/> }
         }
       </svg>
