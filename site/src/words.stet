@@ -2,9 +2,9 @@
 import ./rules/calendar { PuzzleNumber, day_of, week_of }
 import ./rules/grid { Area, Fold }
 import ./rules/queue { Queue, patience }
-import ./rules/service { Move }
+import ./rules/service { Move, Service }
 import ./rules/ticket { Cook, Job, Ticket }
-import ./rules/towel { Mark }
+import ./rules/towel { Mark, Towel }
 
 // As in "Fold the left 2 columns over".
 pub fn fold_name(fold: Fold, bounds: Area) -> Text {
@@ -83,8 +83,22 @@ pub fn fold_forecast(spoiled: Int) -> Text {
   }
 }
 
-pub fn stains_of(marks: [Mark]) -> Text {
-  if marks.is_empty() { "clean" } else { marks.map(mark => mark.stain.mess.title).join(", ") }
+pub fn stains_of(marks: [Mark], towel: Towel) -> Text {
+  if marks.is_empty() { return "clean" }
+  marks.map(mark => "{if towel.has_dried(mark.stain) { "dried " } else { "" }}{mark.stain.mess.title}").join(", ")
+}
+
+// How soon a served ticket's sauce dries, in hand-overs.
+pub fn drying(left: Int) -> Text { if left == 0 { "dried" } else { "dries after {left} more" } }
+
+// A line for each of a banquet's sauces that's still wet, the first to dry first.
+pub fn wet_sauces(service: Service) -> List<Text> {
+  service.queue.order.filter_map(number => {
+    left = try service.dries_in(number)
+    mess = service.queue.tickets[number].job.mess
+    if left == 0 { return none }
+    "{number + 1}. {mess.title} dries in {left.with_noun("hand-over", "hand-overs")}"
+  })
 }
 
 // As in "gravy from ticket 2, soaked in".

@@ -21,6 +21,10 @@
 .pool { fill: currentColor; fill-opacity: calc(0.6 * var(--strength)) }
 .glints { fill: none; stroke: #fff; stroke-width: 2.5; stroke-linecap: round; stroke-opacity: 0.6 }
 
+/* Once it has dried, it's dull and cracked. */
+.crust { fill: color-mix(in srgb, currentColor 60%, #8d7f6c); fill-opacity: calc(0.85 * var(--strength)); stroke: color-mix(in srgb, currentColor 55%, #3a2a14); stroke-width: 2.5; stroke-dasharray: 14 4 }
+#cracks { fill: none; stroke: var(--linen-front); stroke-width: 2.2; stroke-linejoin: round }
+
 .haze { fill: #8a5a36; fill-opacity: 0.28; stroke: #8a5a36; stroke-opacity: 0.12; stroke-width: 9 }
 .grain { fill-opacity: 0.72 }
 .mess-scorch .grain { fill: url(#grain-scorch) }

@@ -30,6 +30,9 @@ pub view Patterns() {
       <circle cx="5" cy="14" r="1.6"/>
       <circle cx="13" cy="15" r="1.1"/>
     </pattern>
+    <pattern id="cracks" width="50" height="50" patternUnits="userSpaceOnUse">
+      <path d="M0 12l11 4 9-8-3-8M20 8l13 7 9-6 8 3M11 16l2 14-13 7M13 30l12 4 8-19M25 34l-8 16M25 34l14 7 11-4M39 41l3 9M42 9V0"/>
+    </pattern>
   </svg>
 }
 
@@ -63,6 +66,7 @@ pub view Sheet(towel: Towel, area: Area, from_below: Bool = false, spotlight: Si
           cloth={towel.cloth}
           face={face}
           marks={towel.marks(face)}
+          dried={towel.dried}
           spot={spot}
           spotlight={spotlight}
         />
@@ -75,7 +79,7 @@ fn outline(spots: [Spot]) -> Text {
   spots.map(spot => "M{spot.x * unit} {spot.y * unit}h{unit}v{unit}h-{unit}z").join("")
 }
 
-view Square(cloth: Cloth, face: Face, marks: [Mark], spot: Spot, spotlight: Size?) {
+view Square(cloth: Cloth, face: Face, marks: [Mark], dried: [Size], spot: Spot, spotlight: Size?) {
   live home = cloth.home(face.square)
 
   <g class="square {face.side.name}" data-face={cloth.name_of(face)} transform={center_of(spot)}>
@@ -90,6 +94,7 @@ view Square(cloth: Cloth, face: Face, marks: [Mark], spot: Spot, spotlight: Size
       <Blot
         mark={mark}
         spot={spot}
+        has_dried={dried.has(mark.stain.ticket)}
         is_faded={spotlight is some(ticket) and ticket != mark.stain.ticket}
       />
     }
@@ -106,7 +111,7 @@ view Border(turn: Int) {
 }
 
 // One square of a splash. The inner <svg> is a window that shows just that square.
-view Blot(mark: Mark, spot: Spot, is_faded: Bool) {
+view Blot(mark: Mark, spot: Spot, has_dried: Bool, is_faded: Bool) {
   live stain = mark.stain
   live splash = splash_of(@stain)
   live corner =
@@ -119,7 +124,10 @@ view Blot(mark: Mark, spot: Spot, is_faded: Bool) {
     color={@stain.mess.color}
   >
     <svg x="-50" y="-50" width="100" height="100" viewBox="{@corner} 100 100">
-      if @stain.mess.is_wet {
+      if @stain.mess.is_wet and has_dried {
+        <path class="crust" d={@splash.outline}/>
+        <path class="cracks" fill="url(#cracks)" d={@splash.outline}/>
+      } else if @stain.mess.is_wet {
         <path class="wash" d={@splash.outline}/>
         <path class="pool" d={@splash.pool}/>
         <path class="glints" d={@splash.glints}/>

@@ -102,6 +102,9 @@ pub fn Towel.is_wet(self, stain: Stain) -> Bool {
   can_print(stain, @dried)
 }
 
+// Whether it's sauce that was wet once.
+pub fn Towel.has_dried(self, stain: Stain) -> Bool { stain.mess.is_wet and not @is_wet(stain) }
+
 fn can_print(stain: Stain, dried: [Size]) -> Bool {
   stain.mess.is_wet and not dried.has(stain.ticket)
 }

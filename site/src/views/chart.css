@@ -3,6 +3,10 @@
 h2 { display: flex; justify-content: space-between; align-items: baseline; margin: 0; font-size: 1.15rem }
 h2 small { font: 0.8rem var(--font-sans); color: var(--faded-ink) }
 
+/* It has room for the two sauces that can be wet at once. */
+.wet-sauces { min-height: 2rem; line-height: 1rem; font-weight: 600 }
+.wet-sauces p { margin: 0 }
+
 .maps { display: flex; flex-wrap: wrap; justify-content: center; gap: 0.3rem 1rem }
 
 .map {
@@ -49,10 +53,11 @@ h2 small { font: 0.8rem var(--font-sans); color: var(--faded-ink) }
 i { flex: none; width: 9px; height: 9px; border: 2px solid; border-radius: 50%; background: currentColor }
 i.dry { border-radius: 1px; background: none }
 
-/* However small a cell is, it has room for two rows of two dots, or three rows of three. */
+/* However small a cell is, it has room for a square of four dots, or nine, or sixteen. */
 .cell i { width: min(9px, 44%); height: min(9px, 44%) }
 .cell i:only-child { width: 55%; height: 55% }
 .cell:has(i:nth-child(5)) i { width: min(6px, 28%); height: min(6px, 28%); border-width: 1px }
+.cell:has(i:nth-child(10)) i { width: min(5px, 19%); height: min(5px, 19%) }
 
 ul { margin: 0; padding: 0 }
 li { display: flex; align-items: center; gap: 0.3rem }
@@ -78,6 +83,7 @@ h3::first-letter { text-transform: uppercase }
 
 /* Beside the towel, the chart has to fit the window's height. */
 @media (width > 62rem) {
-  .map { --cell: clamp(1.25rem, (100dvh - 28rem) / 10, min(2rem, 2.4vw)) }
+  .banquet { --rest: 30.5rem }
+  .map { --cell: clamp(1.25rem, (100dvh - var(--rest, 28rem)) / 10, min(2rem, 2.4vw)) }
   .maps { flex-direction: column; align-items: center }
 }

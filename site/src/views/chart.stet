@@ -9,11 +9,12 @@ import ../words
 pub view Chart() {
   live towel = game.service.towel
 
-  <section class="chart paper" aria-label="Stain chart">
+  <section class="chart paper" class.banquet={game.is_banquet} aria-label="Stain chart">
     <h2>
       "Stain chart "
       <small class="clean">"{@towel.clean_faces()} of {2 * @towel.cloth.squares()} clean"</small>
     </h2>
+    if game.is_banquet { <WetSauces/> }
     <div class="maps">
       for side in Side.all { <SideMap cloth={@towel.cloth} side={side}/> }
     </div>
@@ -25,6 +26,15 @@ pub view Chart() {
     </ul>
     <Inspection/>
   </section>
+}
+
+view WetSauces() {
+  live lines = words.wet_sauces(game.service)
+
+  <div class="wet-sauces" role="status">
+    for line in @lines { <p>{line}</p> }
+    if @lines.is_empty() { <p>"Nothing on the towel is wet."</p> }
+  </div>
 }
 
 // The back is shown as it looks when the towel is turned over, with its columns reversed.
@@ -88,7 +98,7 @@ view Cell(face: Face, is_tab_stop: Bool, on.visit) {
     class.at-risk={hand.at_risk.has(face)}
     class.inspected={hand.inspected == face}
     tabindex={if is_tab_stop { 0 } else { -1 }}
-    aria-label="{@towel.cloth.name_of(face)}: {words.stains_of(@marks)}"
+    aria-label="{@towel.cloth.name_of(face)}: {words.stains_of(@marks, @towel)}"
     on.pointerenter={hand.inspect(face)}
     on.focus={visit()}
     on.click={visit()}
@@ -98,7 +108,7 @@ view Cell(face: Face, is_tab_stop: Bool, on.visit) {
 }
 
 view Dot(mark: Mark) {
-  <i class.dry={not mark.stain.mess.is_wet} style.color={mark.stain.mess.color}></i>
+  <i class.dry={not game.service.towel.is_wet(mark.stain)} style.color={mark.stain.mess.color}></i>
 }
 
 view Inspection() {
@@ -113,7 +123,11 @@ view Inspection() {
       </h3>
       <ul>
         for mark in marks key mark.stain.ticket {
-          <li><Dot mark={mark}/>{words.story_of(mark)}</li>
+          <li>
+            <Dot mark={mark}/>
+            if @towel.has_dried(mark.stain) { <span class="sr-only">"dried "</span> }
+            {words.story_of(mark)}
+          </li>
         }
       </ul>
     } else {

@@ -1,6 +1,7 @@
 import test_tabs { css, open_tab }
 import ../helpers {
-  cells, click_all, encloses, faces_on_top, open_after, open_at_last_ticket, verdict,
+  cells, click_all, encloses, faces_on_top, open_after, open_at_last_ticket, open_banquet_after,
+  verdict,
 }
 import ../rules/evening { Evening }
 
@@ -57,7 +58,7 @@ test "on a phone, a face's dots stay in its own cell" {
 
 test "every stain is shown in its place, on any screen and however dirty the towel gets" {
   set_time_limit(3m)
-  evening = Evening(each(7, 293))
+  evening = Evening(each(7, 293, 365))
   var service = evening.after(evening.route[..evening.route.size - 1])
 
   // Making every fold in turn prints each sauce far and wide.
@@ -118,4 +119,46 @@ test "each face that's on top is located from the chart, and no other" {
     square = tab.bounding_box(css("#towel [data-face='{name}'] .ground"))
     expect encloses(square, tab.bounding_box(css("#towel .located")))
   }
+}
+
+// The chef's first hand-overs at this banquet are red wine on A1 to C1, gravy on the back of A2 to
+// B3, and mint sauce.
+test "a banquet says how soon each sauce dries, and then shows it dry until that's undone" {
+  expect open_tab("/?banquet=1").texts(css(".wet-sauces p")) == ["Nothing on the towel is wet."]
+  tab = open_banquet_after(3)
+  expect tab.texts(css(".wet-sauces p"))
+    == ["2. gravy dries in 1 hand-over", "5. mint sauce dries in 2 hand-overs"]
+  expect tab.texts(css("#rail .served small"))
+    == ["dries after 1 more", "dried", "dries after 2 more"]
+  expect cells(tab, ".cell:has(.dry)") == "back A1, back B1, back C1, front A1, front B1, front C1"
+  expect tab.count(css("#towel .crust")) == 3 and tab.count(css("#towel .mess-wine .wash")) == 0
+  tab.click("front A1: dried red wine")
+  expect tab.texts(css(".inspection li")) == ["dried red wine from ticket 3, wiped on"]
+  tab.hover("Fold the left 3 columns over")
+  expect cells(tab, ".at-risk") == "front D2, front E2, front F2"
+
+  click_all(tab, ["Undo", "front A1: red wine"])
+  expect tab.texts(css(".inspection li")) == ["red wine from ticket 3, wiped on"]
+  expect tab.count(css("#towel .crust, .map .dry")) == 0
+  expect tab.count(css("#towel .mess-wine .wash")) == 3
+  tab.hover("Fold the left 3 columns over")
+  expect cells(tab, ".at-risk") == "front D1, front E1, front F1"
+}
+
+test "an evening's sauce never dries" {
+  tab = open_tab("/?evening=1")
+  click_all(tab, [
+    "Hand it to Wen",
+    "Turn over",
+    "Fold the left 2 columns over",
+    "Hand it to Bashir",
+  ])
+  click_all(tab, ["Unfold", "Hand it to Odile", "Turn over", "Fold the bottom 2 rows over"])
+  for square in ["A3", "A4"] {
+    tab.click(css(".map [aria-label^='front {square}:']"))
+    expect tab.texts(css(".inspection li")).has("blueberry from ticket 1, printed")
+  }
+
+  expect tab.texts(css(".chart .clean")) == ["10 of 32 clean"]
+  expect tab.count(css(".wet-sauces, .crust, .map .dry")) == 0
 }

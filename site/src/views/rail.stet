@@ -48,7 +48,9 @@ view Slip(index: Size, ticket: Ticket) {
     </div>
     <div class="mess">
       <b>{ticket.job.mess.title}</b>
-      <small>{words.habits_of(ticket.job)}</small>
+      <small>
+        if game.service.dries_in(index) is some(left) { {words.drying(left)} } else { {words.habits_of(ticket.job)} }
+      </small>
     </div>
     if @is_served { <span class="stamp">"Served"</span> }
     if @is_waiting {
