@@ -130,12 +130,13 @@ pub fn address_of(number: PuzzleNumber) -> Href {
   if day_of(number) == :banquet { "?banquet={week_of(number)}" } else { "?evening={number}" }
 }
 
-pub fn advice_to(move: Move, bounds: Area) -> Text {
+pub fn advice_to(move: Move, service: Service) -> Text {
   match move {
-    :fold(fold) => "{fold_name(fold, bounds)}."
+    :fold(fold) => "{fold_name(fold, service.towel.lay.bounds())}."
     :unfold => "Open your last fold."
     :turn_over => "Turn the towel over."
-    :hand_over(_) | :serve(_, _) => "Hand over the patch that I’ve marked."
+    :hand_over(_) => "Hand over the patch that I’ve marked."
+    :serve(ticket, _) => "Hand {service.queue.cook_of(ticket).title} the patch that I’ve marked."
   }
 }
 

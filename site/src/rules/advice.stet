@@ -1,16 +1,16 @@
 // Looks for a way to finish the evening from wherever the player has got to.
-import ./calendar { EveningNumber }
+import ./calendar { PuzzleNumber }
 import ./evening { Evening }
 import ./patches
+import ./queue { Queue }
 import ./service { Move, Service }
 import ./shape { Shape, shapes_of }
 import ./sketch { Sketch, Way }
-import ./ticket { Ticket }
 
 // A search that passes over the shapes this many times gives up, so that the page doesn't hang.
 const most_passes = 150
 
-// Only this many of the least wasteful ways to serve each ticket are followed up.
+// Only this many of the least wasteful ways to make each hand-over are followed up.
 const most_branches = 6
 
 // The shapes that a search tries. Even on a day when the chef makes do with one fold at a time, the
@@ -19,7 +19,7 @@ pub fn shapes_for(evening: Evening) -> List<Shape> { shapes_of(evening.cloth, 3)
 
 // A way through that has been found. Later hints keep to it, so they don't contradict each other.
 // The first `played` moves of the route are the player's own.
-pub type Plan { evening: EveningNumber, route: List<Move>, played: Size }
+pub type Plan { evening: PuzzleNumber, route: List<Move>, played: Size }
 
 pub fn plan_from(evening: Evening, service: Service, shapes: [Shape]) -> Plan? {
   route = try finish(evening, service, shapes)
@@ -31,6 +31,15 @@ pub fn Plan.next_move(self, evening: Evening, service: Service) -> Move? {
   if @evening != evening.number or not @route.starts_with(service.moves) { return none }
   if service.moves.size < @played { return none }
   @route.get(service.moves.size)
+}
+
+// At a banquet, the ticket that the plan serves next.
+pub fn Plan.next_ticket(self, service: Service) -> Size? {
+  for move in @route[service.moves.size..] {
+    if move is :serve(ticket, _) { return ticket }
+  }
+
+  none
 }
 
 // A plan is made for one game, and asked about another after any moves, Undos or fresh starts.
@@ -71,7 +80,7 @@ fn finish(evening: Evening, service: Service, shapes: [Shape]) -> List<Move>? {
   route = if evening.route.starts_with(service.moves) {
     evening.route
   } else {
-    try search(service, shapes)
+    try search(evening, service, shapes)
   }
 
   // The search only works on a sketch, so the real towel has the last word.
@@ -79,17 +88,37 @@ fn finish(evening: Evening, service: Service, shapes: [Shape]) -> List<Move>? {
   if is_sound { route } else { none }
 }
 
-fn search(service: Service, shapes: [Shape]) -> List<Move>? {
+// A banquet leaves little to spare, so the search can miss the chef's own way. This tries the rest
+// of that, for a player who has hardly strayed from it.
+fn rejoin(banquet: Evening, service: Service) -> List<Move>? {
+  if service.queue.rules != :banquet { return none }
+  for from in reverse 0..banquet.route.size {
+    for is_turned in [false, true] {
+      var played = copy service
+      if is_turned { _ = played.play(:turn_over) }
+      for move in banquet.route[from..] {
+        if not played.play(move) { break }
+      }
+
+      if played.is_over() { return played.moves }
+    }
+  }
+
+  none
+}
+
+fn search(evening: Evening, service: Service, shapes: [Shape]) -> List<Move>? {
   if closing_move(service) is some(move) { return service.moves + [move] }
+  if rejoin(evening, service) is some(route) { return route }
   var passes = 0, played = copy service
-  ways = try ways_through(
+  for Step { ticket, way } in try steps_through(
     Sketch.of(service),
-    service.queue.tickets[service.served..],
+    service.queue,
     shapes,
     edit passes,
-  )
-  for way in ways {
-    for move in shapes[way.shape].recipe.moves_from(played.towel) + [:hand_over(way.patch)] {
+  ) {
+    for move in shapes[way.shape].recipe.moves_from(played.towel)
+        + [played.offer(ticket, way.patch)] {
       _ = played.play(move)
     }
   }
@@ -100,30 +129,35 @@ fn search(service: Service, shapes: [Shape]) -> List<Move>? {
 // The hand-over that would end the evening, if the towel will do as it lies. The player may have
 // folded it in a way that isn't among the search's shapes.
 fn closing_move(service: Service) -> Move? {
-  [last] = service.queue.tickets[service.served..] else return none
-  move = Move.hand_over(try patches.likeliest(service.towel, last))
+  [last] = service.queue.unserved() else return none
+  move = service.offer(last, try patches.likeliest(service.towel, service.queue.tickets[last]))
   if service.towel_after(move) is none { none } else { move }
 }
 
-// A way to serve each of these tickets in turn.
-fn ways_through(
-  sketch: Sketch,
-  tickets: [Ticket],
-  shapes: [Shape],
-  edit passes: Int,
-) -> List<Way>? {
-  ticket = tickets.first() else return []
+data Step { ticket: Size, way: Way }
+
+// A patch's own faces have to be spent sooner or later, so they don't count against its ticket.
+fn Step.waste(self, shapes: [Shape]) -> Int {
+  @way.cost(shapes) - 4 * @way.patch.width() * @way.patch.height()
+}
+
+// A way to serve each ticket that's left, and the order to do it in.
+fn steps_through(sketch: Sketch, queue: Queue, shapes: [Shape], edit passes: Int) -> List<Step>? {
+  unserved = queue.unserved()
+  if unserved.is_empty() { return [] }
   if passes >= most_passes { return none }
   passes += 1
 
   // Stains never come off, so a ticket that can't be served now can't be served later.
-  if not tickets.all(later => sketch.can_serve(shapes, later)) { return none }
-  var tried = Set<Sketch>()
-  for way in sketch.ways(shapes, ticket).sorted_by(way => way.cost(shapes)) {
+  if not unserved.all(later => sketch.can_serve(shapes, queue.tickets[later])) { return none }
+  steps = queue.choices()
+    .flat_map(ticket => sketch.ways(shapes, queue.tickets[ticket]).map(way => Step { ticket, way }))
+  var tried = Set<(Size, Sketch)>()
+  for step in steps.sorted_by(step => step.waste(shapes)) {
     if tried.size == most_branches { break }
-    if not tried.add(way.after) { continue }
-    if ways_through(way.after, tickets[1..], shapes, edit passes) is some(rest) {
-      return [way] + rest
+    if not tried.add((step.ticket, step.way.after)) { continue }
+    if steps_through(step.way.after, queue.after(step.ticket), shapes, edit passes) is some(rest) {
+      return [step] + rest
     }
   }
 
@@ -134,7 +168,7 @@ fn ways_through(
 pub fn fallbacks(service: Service) -> List<Size> {
   var counts: List<Size> = [service.moves.size]
   for count in reverse 0..service.moves.size {
-    if count == 0 or service.moves[count - 1] is :hand_over(_) { counts.push(count) }
+    if count == 0 or service.moves[count - 1] is :hand_over(_) | :serve(_, _) { counts.push(count) }
   }
 
   counts

@@ -1,8 +1,9 @@
 import random { Rng }
+import ./calendar { PuzzleNumber, banquet_in }
 import ./evening { Evening }
 import ./grid { Area, Fold, Spot }
 import ./patches
-import ./service { Move, Service }
+import ./service { Move, Service, count_folds }
 
 test "a way through is found from the start of every ticket on the chef's route" {
   set_time_limit(2m)
@@ -15,6 +16,29 @@ test "a way through is found from the start of every ticket on the chef's route"
     moves = evening.route[..count] + [:turn_over, :turn_over]
     expect finish(evening, evening.after(moves), shapes) is not none
   }
+}
+
+test "and at a banquet, even with the towel left turned over" {
+  set_time_limit(2m)
+  banquet = Evening(banquet_in(each(1..=52)))
+  for count in fallbacks(banquet.after(banquet.route))[1..] {
+    // With no shapes to search, it has to pick up the chef's route, and so keeps the star in reach.
+    strayed = banquet.after(banquet.route[..count] + [:turn_over])
+    expect finish(banquet, strayed, []).map(route => count_folds(route)) == banquet.par()
+  }
+}
+
+test "a banquet that's begun in another way than the chef's is searched, with a choice of cooks" {
+  set_time_limit(2m)
+  banquet = Evening(banquet_in(each(2, 3, 4)))
+  var service = banquet.after([])
+  chefs_first = banquet.after(banquet.route).queue.order[0]
+  number = Size(if chefs_first == 0 { 2 } else { 0 })
+  patch = patches.likeliest(service.towel, banquet.tickets[number]) else panic("the towel is flat")
+  expect service.play(:serve(number, patch))
+  route = finish(banquet, service, shapes_for(banquet)) else panic("no way was found")
+  order = banquet.after(route).queue.order
+  expect order.size == 12 and order[0] == number and order != order.sorted()
 }
 
 test "no way is offered from a dead end, and the places to go back to are the tickets' starts" {
@@ -43,9 +67,9 @@ fn stray_game(evening: Evening, edit rng: Rng) -> Service {
   followed = evening.route[..rng.below(evening.route.size)]
   var service = evening.after(followed)
   for _ in 0..30 {
-    ticket = service.ticket() else break
-    patch = patches.likeliest(service.towel, ticket)
-    if patch is some(area) and service.play(:hand_over(area)) { continue }
+    number = service.queue.choices().last() else break
+    patch = patches.likeliest(service.towel, evening.tickets[number])
+    if patch is some(area) and service.play(service.offer(number, area)) { continue }
     folds = service.towel.lay.bounds().folds().map(fold => Move.fold(fold))
     _ = service.play(match rng.below(10) {
       0 => :turn_over
@@ -59,7 +83,7 @@ fn stray_game(evening: Evening, edit rng: Rng) -> Service {
 
 test "whoever is one hand-over from closing time is told to make it" {
   set_time_limit(3m)
-  evening = Evening(each(1..=28))
+  evening = Evening(PuzzleNumber(each(List.filled_by(28, i => i + 1) + [366, 370, 374])))
   shapes = shapes_for(evening)
   var rng = random.new(evening.number), tried = 0
 
@@ -70,7 +94,8 @@ test "whoever is one hand-over from closing time is told to make it" {
     if not won.is_over() { continue }
     ready = won.rewound(won.moves.size - 1)
     if evening.route.starts_with(ready.moves) { continue }
-    expect plan_from(evening, ready, shapes)?.next_move(evening, ready) is some(:hand_over(_))
+    expect plan_from(evening, ready, shapes)?.next_move(evening, ready)
+      is some(:hand_over(_) | :serve(_, _))
     tried += 1
   }
 

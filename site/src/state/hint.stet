@@ -12,11 +12,17 @@ var given: Hint? = none
 
 pub live hint: Hint? = match @given {
   some(:make(:hand_over(advised))) if game.patch != advised => none
+  some(:make(:serve(ticket, advised))) if game.up != ticket or game.patch != advised => none
   else => @given
 }
 
 // The patch that the chef speaks of is the one that's marked on the towel.
 tested claim if @hint is some(:make(:hand_over(advised))) { game.patch == advised }
+
+// At a banquet, it's for the cook who is chosen, too.
+tested claim if @hint is some(:make(:serve(ticket, advised))) {
+  game.up == ticket and game.patch == advised
+}
 
 pub live is_thinking = ask.running
 
@@ -46,15 +52,20 @@ pub action ask() {
     earlier = game.service.rewound(count)
     found = advice.plan_from(evening, earlier, shapes) else continue
     @plan = found
-    if not follow_plan() { @given = :go_back(count, earlier.served) }
+    if follow_plan() { return }
+
+    // The ticket is the one that the player served from there, or is about to.
+    ticket = game.service.queue.order.get(earlier.served) else game.up else return
+    @given = :go_back(count, ticket)
     return
   }
 }
 
-// Shows the plan's next move, if the player is on its route.
+// Shows the plan's next move and chooses its next cook, if the player is on its route.
 fn follow_plan() -> Bool {
   move = @plan?.next_move(game.evening, game.service) else return false
-  if move is :hand_over(patch) { game.pick(patch) }
+  if @plan?.next_ticket(game.service) is some(ticket) { game.choose(ticket) }
+  if move is :hand_over(patch) | :serve(_, patch) { game.pick(patch) }
   @given = :make(move)
   true
 }
@@ -74,7 +85,10 @@ pub fn accept() -> Bool {
       if not await dialog.confirm(question, detail: detail, accept: "Take back") { return false }
 
       // The answer doesn't hold for a game that another tab has changed since.
-      if game.position() == asked_about { game.rewind(moves) }
+      if game.position() == asked_about {
+        game.rewind(moves)
+        game.choose(ticket)
+      }
     }
   }
 

@@ -1,18 +1,21 @@
 import test_tabs { BrowserTab, css, role, open_tab, wait }
 import ../helpers {
-  click_all, drawn_patch, fold, hand, open_after, play_to_last_ticket, save_after, standing,
+  click_all, drawn_patch, fold, hand, open_after, open_banquet_after, play_to_last_ticket,
+  save_after, standing, up,
 }
+import ../rules/calendar { banquet_in }
 import ../rules/evening { Evening }
+import ../rules/grid { Area }
 
 with test_tabs
 
 test "following the hints gets through the evening, even from a careless start" {
   set_time_limit(3m)
-  tab = open_tab("/?evening={each(1, 3, 5)}")
+  tab = open_tab(each("/?evening=1", "/?evening=3", "/?evening=5", "/?banquet=2"))
   tab.set_frame_rate(4)
   tab.click(css(".order .primary"))
   click_all(tab, ["Fold the top row over", "Fold the left 2 columns over"])
-  for _ in 0..60 {
+  for _ in 0..90 {
     if tab.count(css(".order")) == 0 { break }
     click_all(tab, ["Hint"])
     tab.click(css(".advice button"))
@@ -151,4 +154,39 @@ test "the chef doesn't vouch for a patch that the player has moved" {
   click_all(tab, ["Hint"])
   expect drawn_patch(tab) == [0, 0, 2, 2]
   expect tab.texts(css(".advice q")) == ["Hand over the patch that I’ve marked."]
+}
+
+// The chef starts the first banquet with Odile's ticket 3, and then folds for Bashir's ticket 2.
+test "at a banquet, a hint chooses the cook, and doesn't vouch for the patch with another" {
+  tab = open_tab("/?banquet=1")
+  click_all(tab, ["Hint"])
+  expect up(tab) == "3. Odile" and drawn_patch(tab) == [0, 0, 3, 1]
+  expect tab.texts(css(".advice q")) == ["Hand Odile the patch that I’ve marked."]
+  tab.press("w")
+  expect tab.texts(css(".advice q")) == []
+
+  click_all(tab, ["Hint"])
+  click_all(tab, ["Do it"])
+  expect up(tab) == "1. Wen"
+  click_all(tab, ["Hint"])
+  expect up(tab) == "2. Bashir" and tab.is_visible("Fold the top 3 rows over.")
+}
+
+test "going back at a banquet names the first hand-over that's taken back, and chooses its cook" {
+  set_time_limit(2m)
+
+  // After the chef's first ten, Bashir's ticket 11 spoils what the last ticket needed.
+  route = Evening(banquet_in(1)).route
+  tab = open_after(
+    banquet_in(1),
+    route[..route.size - 4] + [
+      :turn_over,
+      fold(:left, 1),
+      fold(:right, 3),
+      :serve(10, Area { left: 0, top: 3, right: 2, bottom: 5 }),
+    ],
+  )
+  click_all(tab, ["Hint"])
+  click_all(tab, ["Back to ticket 11", "Take back"])
+  expect up(tab) == "11. Bashir" and tab.count(css(".stamp")) == 10
 }

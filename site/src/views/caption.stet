@@ -33,7 +33,7 @@ view Advice(shown: Hint) {
   <div class="advice">
     match shown {
       :make(move) => {
-        <q>{words.advice_to(move, game.bounds)}</q>
+        <q>{words.advice_to(move, game.service)}</q>
         <button class="small" on.click={await accept()}>"Do it"</button>
       }
       :go_back(_, ticket) => {
