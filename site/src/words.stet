@@ -126,6 +126,10 @@ pub fn evening_name(number: PuzzleNumber) -> Text {
   "{day_of(number).title}, week {week_of(number)}"
 }
 
+pub fn on_to(next: PuzzleNumber) -> Text {
+  if day_of(next) == :banquet { "On to the banquet" } else { "On to {day_of(next).title}" }
+}
+
 pub fn address_of(number: PuzzleNumber) -> Href {
   if day_of(number) == :banquet { "?banquet={week_of(number)}" } else { "?evening={number}" }
 }

@@ -44,3 +44,18 @@ pub fn day_of(number: PuzzleNumber) -> Day {
 pub fn week_of(number: PuzzleNumber) -> Week {
   if number > evenings_in_year { number - evenings_in_year } else { (number - 1) / 7 + 1 }
 }
+
+// A week's seven evenings, and then its banquet.
+pub fn puzzles_in(week: Week) -> List<PuzzleNumber> {
+  List.filled_by(7, day => PuzzleNumber(7 * week - 6 + day)) + [banquet_in(week)]
+}
+
+// Sunday leads on to its week's banquet, and a banquet to the next Monday, if there is one.
+pub fn next_after(number: PuzzleNumber) -> PuzzleNumber? {
+  week = week_of(number)
+  match day_of(number) {
+    :sunday => banquet_in(week)
+    :banquet => if week == weeks_in_year { none } else { PuzzleNumber(7 * week + 1) }
+    else => PuzzleNumber(number + 1)
+  }
+}

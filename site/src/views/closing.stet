@@ -1,7 +1,7 @@
 // Closing time: the opened towel, as a record of the evening.
 import icons { Icon }
 import ../art/hung { Hung }
-import ../rules/calendar { EveningNumber, day_of }
+import ../rules/calendar { next_after }
 import ../rules/lay { Side }
 import ../rules/record { Record, record_of }
 import ../rules/service { count_folds }
@@ -26,12 +26,12 @@ pub view Closing() {
   <main class="closing">
     <section class="bill paper" aria-label="The evening">
       <Score/>
-      <Stains record={@record} spotlight={edit @spotlight}/>
+      <Stains order={@shown.queue.order} record={@record} spotlight={edit @spotlight}/>
       <footer>
         <button on.click={undo()}><Icon name={icons.undo_2}/>"Undo"</button>
         <button on.click={game.play_again()}>"Play again"</button>
-        if EveningNumber.of(game.evening.number + 1) is some(next) {
-          <a class="button primary" href="?evening={next}">"On to {day_of(next).title}"</a>
+        if next_after(game.evening.number) is some(next) {
+          <a class="button primary" href={words.address_of(next)}>{words.on_to(next)}</a>
         }
       </footer>
     </section>
@@ -60,7 +60,11 @@ pub view Closing() {
           value={edit @served}
         />
         <span class="moment">
-          if @served == 0 { "Before dinner" } else { "After ticket {@served}" }
+          if @served == 0 {
+            "Before dinner"
+          } else {
+            "After ticket {@shown.queue.order[@served - 1] + 1}"
+          }
         </span>
       </div>
     </section>
@@ -79,10 +83,12 @@ view Score() {
   </dl>
 }
 
-view Stains(record: Record, edit spotlight: Size?) {
+// They're listed in the order of serving.
+view Stains(order: [Size], record: Record, edit spotlight: Size?) {
   <p class="prompt">"Pick a stain to see how far it traveled."</p>
   <ol class="stains">
-    for index, ticket in game.evening.tickets key index {
+    for index in order {
+      ticket = game.evening.tickets[index]
       <li>
         <button
           class="plain"

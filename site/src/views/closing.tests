@@ -1,9 +1,11 @@
-import test_tabs { css, open_tab, wait }
+import test_tabs { BrowserTab, css, open_tab, wait }
 import ../helpers {
   click_all, encloses, faces_on_top, finish_monday, open_after, open_at_last_ticket,
-  play_to_last_ticket, standing, washing_line,
+  play_to_last_ticket, standing, up, washing_line,
 }
+import ../rules/calendar { PuzzleNumber, banquet_in }
 import ../rules/evening { Evening }
+import ../rules/service { Move }
 
 with test_tabs
 
@@ -107,7 +109,8 @@ test "Undo's key gives back the towel as it lay, while it opens out or from any 
 }
 
 test "the closing screen's buttons fit its card, on a phone and on a laptop" {
-  tab = open_after(2, Evening(2).route)
+  evening = Evening(each(2, 7))
+  tab = open_after(evening.number, evening.route)
   for (width, height) in [(320, 640), (768, 1024), (1280, 800)] {
     tab.resize(width, height)
     card = tab.bounding_box(css(".bill"))
@@ -115,4 +118,75 @@ test "the closing screen's buttons fit its card, on a phone and on a laptop" {
     expect buttons.size == 3 and buttons.all(button => encloses(card, button))
     expect not tab.overflows_horizontally(css(".bill footer"))
   }
+}
+
+// Winds the record back a ticket at a time, and returns the tickets whose stains came off.
+fn wind_back(tab: BrowserTab) -> List<Text> {
+  var removed = List<Text>()
+  for left in reverse 0..12 {
+    (moment, before) = (tab.texts(css(".moment"))[0], tab.texts(css(".stains small")))
+    tab.type("Wind back the evening", "{left}")
+    after = tab.texts(css(".stains small"))
+    expect before[left] != "0 faces" and after[left..].all(reach => reach == "0 faces")
+    expect after[..left].all(reach => reach != "0 faces")
+    number = tab.texts(css(".stains span"))[left].cut('.').0
+    expect moment == "After ticket {number}"
+    removed.push(number)
+  }
+
+  removed
+}
+
+test "following the hints through a banquet earns its star, and it winds back as it was served" {
+  set_time_limit(3m)
+  tab = open_tab("/?banquet=1")
+  tab.set_frame_rate(4)
+  tab.click(css("#choose-bashir"))
+  expect tab.is_disabled("Undo")
+  for _ in 0..Evening(banquet_in(1)).route.size {
+    click_all(tab, ["Hint"])
+    tab.click("Do it")
+  }
+
+  wait(5s)
+  expect tab.texts(css(".bill dd"))[..2] == ["6", "6"]
+  expect wind_back(tab).join(" ") == "10 11 7 12 4 8 9 6 1 5 2 3"
+  line = washing_line(tab)
+  expect line[0] == "4 tickets" and line[7] == "★ 6 folds"
+
+  tab.reload()
+  expect tab.is_visible("Closing time")
+  tab.visit("/")
+  expect tab.is_visible("Closing time") and tab.texts(css(".evening")) == ["Banquet, week 1"]
+  click_all(tab, ["Undo"])
+  expect up(tab) == "10. Wen" and washing_line(tab)[7] == "★ 6 folds"
+}
+
+test "the player's towel and the chef's each wind back in their own order" {
+  set_time_limit(2m)
+
+  // The chef serves 7 and then 11 from the flat towel, and it works the other way round too.
+  var moves: List<Move> = Evening(banquet_in(1)).route
+  moves.swap(moves.size - 5, moves.size - 4)
+  tab = open_after(banquet_in(1), moves)
+  expect wind_back(tab)[..4] == ["10", "7", "11", "12"]
+  tab.click("The chef’s")
+  tab.type("Wind back the evening", "12")
+  expect wind_back(tab)[..4] == ["10", "11", "7", "12"]
+}
+
+test "Sunday leads on to the banquet, and the banquet to the next Monday if there is one" {
+  (number, label, address) = each(
+    (PuzzleNumber(7), "On to the banquet", "/?banquet=1"),
+    (banquet_in(1), "On to Monday", "/?evening=8"),
+    (PuzzleNumber(364), "On to the banquet", "/?banquet=52"),
+  )
+  tab = open_after(number, Evening(number).route)
+  tab.click(label)
+  expect tab.address() == address and not tab.is_visible("Closing time")
+}
+
+test "the last banquet leads nowhere" {
+  tab = open_after(banquet_in(52), Evening(banquet_in(52)).route)
+  expect tab.texts(css(".bill footer > *")) == ["Undo", "Play again"]
 }

@@ -1,13 +1,14 @@
-// A week of evenings to choose from. Each finished one shows its towel.
+// A week of evenings, and its banquet, to choose from. Each finished one shows its towel.
 import icons { Icon }
 import widgets/dialog
 import ../art/hung { Hung }
-import ../rules/calendar { EveningNumber, day_of, evenings_in_year, week_of }
+import ../rules/calendar { PuzzleNumber, day_of, puzzles_in, week_of, weeks_in_year }
 import ../rules/evening { Evening }
 import ../rules/record { Record, record_of }
 import ../rules/service { Move, count_folds }
 import ../rules/towel { Towel }
 import ../state/game
+import ../words
 
 pub view WeekDialog(on.close) {
   var week = week_of(game.evening.number)
@@ -28,7 +29,7 @@ pub view WeekDialog(on.close) {
         <button
           class="ghost icon"
           aria-label="Next week"
-          disabled={@week == evenings_in_year / 7}
+          disabled={@week == weeks_in_year}
           on.click={@week += 1}
         >
           <Icon name={icons.chevron_right}/>
@@ -39,11 +40,11 @@ pub view WeekDialog(on.close) {
       </button>
     </div>
     <p class="muted">
-      "Each week gets busier from Monday to Sunday. Match the chef’s folds to earn a star."
+      "Each week gets busier from Monday to Sunday, and ends with a banquet. Match the chef’s folds to earn a star."
     </p>
     <ol>
-      for number in 7 * @week - 6..=7 * @week {
-        <li><EveningLink number={EveningNumber(number)} on.choose={on.close()}/></li>
+      for number in puzzles_in(@week) {
+        <li><EveningLink number={number} on.choose={on.close()}/></li>
       }
     </ol>
   </dialog.Dialog>
@@ -51,7 +52,7 @@ pub view WeekDialog(on.close) {
 
 data Keepsake { record: Record, has_star: Bool }
 
-fn keepsake_of(number: EveningNumber, moves: [Move]) -> Keepsake? {
+fn keepsake_of(number: PuzzleNumber, moves: [Move]) -> Keepsake? {
   evening = Evening(number)
   service = evening.after(moves)
   if not service.is_over() { return none }
@@ -61,7 +62,7 @@ fn keepsake_of(number: EveningNumber, moves: [Move]) -> Keepsake? {
   }
 }
 
-view EveningLink(number: EveningNumber, on.choose) {
+view EveningLink(number: PuzzleNumber, on.choose) {
   var keepsake: Keepsake? = none
   var is_best_damaged = false
   live day = day_of(number)
@@ -79,7 +80,7 @@ view EveningLink(number: EveningNumber, on.choose) {
   }
 
   <a
-    href="?evening={number}"
+    href={words.address_of(number)}
     aria-current={if number == game.evening.number { "page" }}
     on.click={on.choose()}
   >

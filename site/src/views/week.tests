@@ -72,6 +72,18 @@ test "any evening can be chosen, within the year" {
   expect tab.is_visible("Week 52") and tab.is_disabled("Next week")
 }
 
+test "each banquet hangs after its Sunday, and none is locked" {
+  tab = open_tab("/?evening=358")
+  tab.click(css(".evening"))
+  expect tab.texts(css(".week li b"))[6..] == ["Sunday", "Banquet"]
+  expect tab.texts(css(".week li small"))[7] == "12 tickets"
+  tab.click(css(".week li:last-child a"))
+  expect tab.address() == "/?banquet=52" and tab.count(css("#rail li")) == 12
+
+  tab.click("Banquet, week 52")
+  expect tab.is_visible("Week 52") and tab.texts(css(".week [aria-current] b")) == ["Banquet"]
+}
+
 test "moving to a smaller towel forgets a square that it doesn't have" {
   tab = open_tab("/?evening=4")
   tab.click("front F4: clean")
