@@ -81,6 +81,9 @@ h1 { margin: 0; font-size: 1.7rem; font-weight: 600; font-style: italic; letter-
 /* The towel outlines the chart's face only while someone is reading the chart. */
 .counter:not(:has(.map .cell:focus-visible, .map .cell:hover)) .located { visibility: hidden }
 
+/* The chart gives up some height to a banquet's note, so that the tools stay in the window. */
+.kitchen:has(.banquet-note) .chart { --rest: 33.5rem }
+
 /* A fresh stain seeps in. */
 @starting-style {
   .just-served:not(.moving) .blot { opacity: 0 }

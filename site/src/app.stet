@@ -5,6 +5,7 @@ import ./art/linen { Patterns }
 import ./state/commands
 import ./state/game
 import ./state/motion
+import ./views/banquet_rules { BanquetNote }
 import ./views/chart { Chart }
 import ./views/closing { Closing }
 import ./views/fresh_start { FreshStart }
@@ -27,6 +28,7 @@ view Page() {
       if game.announces_fresh_start { <FreshStart/> }
       <TopBar/>
       <Rail/>
+      if game.is_banquet and game.service.moves.is_empty() { <BanquetNote/> }
     </header>
     if game.service.is_over() and motion.pose is none {
       <Closing key={game.evening.number}/>

@@ -6,4 +6,5 @@ li { margin: 0 }
 svg { display: block; width: 100%; height: auto; background: #4b3020; border-radius: 8px }
 h3 { margin: 0.6rem 0 0.2rem; font-size: 1rem; color: var(--brass) }
 li p { margin: 0 }
+details { margin-top: 1rem }
 footer button { min-width: 9rem }

@@ -7,6 +7,7 @@ import ../rules/lay { Cloth }
 import ../rules/ticket { Mess }
 import ../rules/towel { Towel, Wipe }
 import ../state/commands
+import ./banquet_rules { BanquetRules }
 
 fn wiped(towel: Towel, ticket: Size, mess: Mess, x: Int, soak: Int = 0) -> Towel {
   towel.wiped(Wipe { ticket, mess, patch: Area.at(Spot { x, y: 0 }, 1, 2), soak })
@@ -32,6 +33,8 @@ pub view HelpDialog(on.close) {
     <p>
       "Every evening can be finished, because the chef has already done it. Only folds count toward your score, and Undo is free."
     </p>
+    <h3>"Each week ends with a banquet, where three things change"</h3>
+    <BanquetRules/>
     <details class="wide-only">
       <summary>"Keys"</summary>
       <shortcuts.Sheet commands={commands.all}/>
