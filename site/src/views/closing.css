@@ -24,6 +24,7 @@ dt { font-size: 0.75rem; color: var(--faded-ink) }
 .stains { margin: 0 -0.4rem; padding: 0; list-style: none }
 .stains li { margin: 0 }
 .stains button { display: flex; align-items: center; gap: 0.5rem; width: 100%; padding: 0.15rem 0.4rem; font-size: 0.88rem; border-radius: 4px }
+.stains:has(li:nth-child(10)) button { padding-block: 0 }
 .stains button:hover { background: #efe7d4 }
 .stains [aria-pressed="true"], .stains [aria-pressed="true"]:hover { background: #f6dfa8 }
 .stains small { margin-left: auto; color: var(--faded-ink) }

@@ -190,3 +190,11 @@ test "the last banquet leads nowhere" {
   tab = open_after(banquet_in(52), Evening(banquet_in(52)).route)
   expect tab.texts(css(".bill footer > *")) == ["Undo", "Play again"]
 }
+
+test "a finished banquet's card fits a laptop, and its last sauce is just called wet" {
+  tab = open_after(banquet_in(1), Evening(banquet_in(1)).route)
+  tab.resize(1280, 800)
+  card = tab.bounding_box(css(".bill"))
+  expect card.y + card.height <= 800.0
+  expect tab.texts(css("#rail small"))[10..] == ["wet, soaks 1 layer", "dried"]
+}
