@@ -46,7 +46,7 @@ test "the busiest evening fits a phone, a tablet and a laptop" {
 
 test "nothing that's clicked at random breaks the page" {
   set_time_limit(3m)
-  tab = open_tab("/?evening={each(1, 3)}")
+  tab = open_tab(each("/?evening=1", "/?evening=3", "/?banquet=1"))
   tab.set_frame_rate(4)
   tab.run_random_steps(60)
 }

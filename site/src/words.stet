@@ -85,11 +85,15 @@ pub fn fold_forecast(spoiled: Int) -> Text {
 
 pub fn stains_of(marks: [Mark], towel: Towel) -> Text {
   if marks.is_empty() { return "clean" }
-  marks.map(mark => "{if towel.has_dried(mark.stain) { "dried " } else { "" }}{mark.stain.mess.title}").join(", ")
+  marks
+    .map(mark => "{if towel.has_dried(mark.stain) { "dried " } else { "" }}{mark.stain.mess.title}")
+    .join(", ")
 }
 
 // How soon a served ticket's sauce dries, in hand-overs.
-pub fn drying(left: Int) -> Text { if left == 0 { "dried" } else { "dries after {left} more" } }
+pub fn drying(left: Int) -> Text {
+  if left == 0 { "dried" } else { "dries after {left} more" }
+}
 
 // A line for each of a banquet's sauces that's still wet, the first to dry first.
 pub fn wet_sauces(service: Service) -> List<Text> {

@@ -1,6 +1,9 @@
 // What becomes of a tab's moves when the browser's storage fills up.
 import test_tabs { BrowserTab, css, open_tab }
-import ../helpers { click_all, finish_monday, says_it_cant_save, standing, washing_line }
+import ../helpers {
+  click_all, finish_monday, open_at_last_ticket, says_it_cant_save, standing, washing_line,
+}
+import ../rules/calendar { banquet_in }
 
 with test_tabs
 
@@ -61,4 +64,20 @@ test "saving starts again if the save was erased or damaged in the meantime" {
 
   tab.reload()
   expect tab.count(css(".stamp")) == 1 and tab.texts(css(".score b")) == ["2 folds"]
+}
+
+test "a banquet's best that was earned without room is joined to another tab's banquet" {
+  tab = open_at_last_ticket(banquet_in(1))
+  tab.set_storage_full(true)
+  click_all(tab, ["Hand it to Wen"])
+  expect says_it_cant_save(tab)
+  tab.set_storage_full(false)
+  other = open_tab("/?banquet=2")
+  other.click("Turn over")
+  tab.press("z")
+
+  tab.reload()
+  other.reload()
+  expect tab.count(css(".stamp")) == 11 and washing_line(tab)[7] == "★ 6 folds"
+  expect other.count(css("#towel .back")) == 30
 }

@@ -4,7 +4,7 @@ import json
 import random
 import test_tabs { BrowserTab, css, open_tab }
 import ../helpers { open_at_last_ticket, says_it_cant_save }
-import ../rules/calendar { EveningNumber }
+import ../rules/calendar { banquet_in }
 import ../rules/evening { Evening }
 import ../rules/logbook { Logbook }
 import ../rules/patches
@@ -12,7 +12,7 @@ import ../rules/service { Move, Service }
 
 with test_tabs
 
-const evenings: List<Evening> = [Evening(1), Evening(2)]
+const evenings: List<Evening> = [Evening(1), Evening(2), Evening(banquet_in(1))]
 
 table Deed  | keys: Str {
   turn_over | "t"
@@ -23,10 +23,11 @@ table Deed  | keys: Str {
 }
 
 // Each evening's moves, and whether it has ever been finished.
-data Games { moves: List<List<Move>>, is_won: List<Bool> = [false, false] }
+data Games { moves: List<List<Move>>, is_won: List<Bool> = [false, false, false] }
 
-// `seen` is the save as the tab last saw it, and `held` is that with the tab's own moves since.
-data Player { tab: BrowserTab, day: Int, shown: Service, seen: Games, held: Games }
+// `seen` is the save as the tab last saw it, and `held` is that with the tab's own moves since. It
+// switches between Monday and the `other` of the three games.
+data Player { tab: BrowserTab, day: Int, other: Int, shown: Service, seen: Games, held: Games }
 
 fn game_of(games: Games, day: Int) -> Service { evenings[day].after(games.moves[day]) }
 
@@ -35,7 +36,10 @@ fn after(game: Service, deed: Deed) -> Service? {
   move: Move = match deed {
     :turn_over => :turn_over
     :unfold => :unfold
-    :hand_over => :hand_over(try patches.likeliest(game.towel, try game.ticket()))
+    :hand_over => game.offer(
+      try game.queue.choices().first(),
+      try patches.likeliest(game.towel, try game.ticket()),
+    )
     :undo => return game.rewound(try Size.of(game.moves.size - 1))
     :switch => return none
   }
@@ -65,17 +69,17 @@ fn Player.catch_up(edit self) -> Bool {
 
 fn Player.switch_evening(edit self) {
   if @day == 0 { @tab.forward() } else { @tab.back() }
-  @day = 1 - @day
+  @day = @other - @day
   @shown = game_of(@held, @day)
 }
 
-// The tab is on Monday, with Tuesday next in its history.
-fn player_in(tab: BrowserTab, saved: Games) -> Player {
+// The tab is on Monday, with the other game next in its history.
+fn player_in(tab: BrowserTab, other: Int, saved: Games) -> Player {
   tab.set_frame_rate(4)
   tab.click(css(".evening"))
-  tab.click(css(".week li:nth-child(2) a"))
+  tab.click(css(if other == 1 { ".week li:nth-child(2) a" } else { ".week li:last-child a" }))
   tab.back()
-  Player { tab, day: 0, shown: game_of(saved, 0), seen: saved, held: saved }
+  Player { tab, day: 0, other, shown: game_of(saved, 0), seen: saved, held: saved }
 }
 
 fn stored_games(tab: BrowserTab) -> Games {
@@ -88,10 +92,13 @@ fn stored_games(tab: BrowserTab) -> Games {
 
 test "a move with room saves all that its tab holds, and never an unseen move" {
   set_time_limit(3m)
-  var rng = random.new(each(1..=10))
+  seed = each(1..=14)
+  var rng = random.new(seed)
   route = evenings[0].route
-  var saved = Games { moves: [route[..route.size - 1], []] }
-  var players = [open_at_last_ticket(1), open_tab("/?evening=1")].map(tab => player_in(tab, saved))
+  var saved = Games { moves: [route[..route.size - 1], [], []] }
+  var players = [open_at_last_ticket(1), open_tab("/?evening=1")].map(
+    tab => player_in(tab, if seed <= 10 { 1 } else { 2 }, saved)
+  )
   for _ in 0..60 {
     (deed, is_full) = (Deed.all[rng.below(Deed.all.size)], rng.below(2) == 0)
     edit player = players[rng.below(2)]

@@ -49,7 +49,12 @@ view Slip(index: Size, ticket: Ticket) {
     <div class="mess">
       <b>{ticket.job.mess.title}</b>
       <small>
-        if game.service.dries_in(index) is some(left) and (left == 0 or not game.service.is_over()) { {words.drying(left)} } else { {words.habits_of(ticket.job)} }
+        if game.service.dries_in(index) is some(left)
+            and (left == 0 or not game.service.is_over()) {
+          {words.drying(left)}
+        } else {
+          {words.habits_of(ticket.job)}
+        }
       </small>
     </div>
     if @is_served { <span class="stamp">"Served"</span> }
