@@ -179,6 +179,12 @@ pub fn Logbook.joined(self, seen: Logbook, newest: Logbook) -> Logbook {
       joined.best_in(n) == if is_taken { newest.best_in(n) } else { @best_in(n) }
     }
 
+    invariant every n: PuzzleNumber {
+      if n < day and newest.best_in(n) is some(theirs) and seen.best_in(n) != theirs {
+        if finishes(n, theirs) { joined.does_as_well(n, theirs) }
+      }
+    }
+
     number = PuzzleNumber(day)
     is_banquet = number > evenings_in_year
     if @yields_game(seen, newest, number) {

@@ -50,6 +50,9 @@ pub fn Queue.waiting(self, cook: Cook) -> Size? {
     (result == ticket) == (@is_waiting(ticket) and @tickets[ticket].job.cook == cook)
   }
 
+  claim (result is none)
+    == every left, ticket in @tickets { @order.has(left) or ticket.job.cook != cook }
+
   for ticket in 0..@tickets.size {
     if @cook_of(ticket) == cook and not @order.has(ticket) { return ticket }
   }
@@ -69,6 +72,11 @@ pub fn Queue.wait_of(self, cook: Cook) -> Size {
 
 // The cooks who have run out of patience, and have waited longer than this one.
 pub fn Queue.ahead_of(self, cook: Cook) -> List<Cook> {
+  claim every other: Cook {
+    result.has(other)
+      == (@waiting(other) is not none and @wait_of(other) >= 3 and @wait_of(other) > @wait_of(cook))
+  }
+
   Cook.all.filter(other => {
     wait = @wait_of(other)
     @waiting(other) is not none and wait >= patience and wait > @wait_of(cook)
@@ -108,7 +116,45 @@ pub fn Queue.choices(self) -> List<Size> {
   // The cooks never block each other: someone may be served until everyone has been.
   claim result.is_empty() == (@order.size == @tickets.size)
 
-  @unserved().filter(ticket => @may_serve(ticket))
+  proof the_last_hand_over_serves_the_last_ticket(self)
+  proof the_longest_wait_is_in_turn(self)
+  choices = @unserved().filter(ticket => @may_serve(ticket))
+  prove every ticket: Size { choices.has(ticket) == @may_serve(ticket) }
+  prove if @rules == :evening and @order.size < @tickets.size { choices.has(@order.size) }
+  prove if @rules == :banquet and @order.size < @tickets.size {
+    any ticket: Size { choices.has(ticket) }
+  }
+
+  choices
+}
+
+// A game is over after as many hand-overs as it has tickets, so this says that none is left out.
+pub proof fn the_last_hand_over_serves_the_last_ticket(queue: Queue) {
+  spec count = queue.tickets.size
+  claim (queue.order.size == count) == every ticket, _ in queue.tickets { queue.order.has(ticket) }
+
+  pigeonhole_in_range(queue.order, ticket => ticket, 0, count)
+  if every ticket, _ in queue.tickets { queue.order.has(ticket) } {
+    pigeonhole(range_list(0, count), ticket => Size(ticket), queue.order)
+  }
+}
+
+proof fn the_longest_wait_is_in_turn(queue: Queue) {
+  claim if queue.rules == :banquet and any left, _ in queue.tickets { not queue.order.has(left) } {
+    any cook: Cook {
+      queue.waiting(cook) is some(ticket) and queue.may_serve(ticket)
+    }
+  }
+
+  prove every cook: Cook {
+    queue.ahead_of(cook).first() is not some(other) or queue.ahead_of(cook).has(other)
+  }
+
+  prove if queue.rules == :banquet and any left, _ in queue.tickets { not queue.order.has(left) } {
+    [Cook.odile, :bashir, :wen].any(
+      cook => queue.waiting(cook) is not none and queue.ahead_of(cook).is_empty()
+    )
+  }
 }
 
 // The queue once this ticket has been served.
@@ -116,5 +162,7 @@ pub fn Queue.after(self, ticket: Size) -> Queue {
   require @may_serve(ticket)
   claim result.rules == @rules and result.tickets == @tickets and result.order == @order + [ticket]
 
+  proof distinct_push(@order, ticket, served => served)
+  proof pigeonhole_in_range(@order + [ticket], served => served, 0, @tickets.size)
   Queue { ..copy self, order: copy @order + [ticket] }
 }

@@ -2,7 +2,7 @@
 import json { Json }
 import ./grid { Area, Fold, Spot }
 import ./lay { Cloth, Face }
-import ./queue { Queue, Rules }
+import ./queue { Queue, Rules, the_last_hand_over_serves_the_last_ticket }
 import ./ticket { Ticket }
 import ./towel { Towel, Wipe }
 
@@ -242,6 +242,7 @@ pub fn Service.play(edit self, move: Move) -> Bool {
     @towel.is_stained_as(wiped) and @towel.lay == wiped.lay and @towel.creases == wiped.creases
   }
 
+  proof the_last_hand_over_serves_the_last_ticket(@queue)
   @towel = @towel_after(move) else return false
   @moves.push(move)
   ticket = match move {
