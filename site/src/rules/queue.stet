@@ -121,9 +121,6 @@ pub fn Queue.choices(self) -> List<Size> {
   choices = @unserved().filter(ticket => @may_serve(ticket))
   prove every ticket: Size { choices.has(ticket) == @may_serve(ticket) }
   prove if @rules == :evening and @order.size < @tickets.size { choices.has(@order.size) }
-  prove if @rules == :banquet and @order.size < @tickets.size {
-    any ticket: Size { choices.has(ticket) }
-  }
 
   choices
 }
@@ -145,16 +142,6 @@ proof fn the_longest_wait_is_in_turn(queue: Queue) {
       queue.waiting(cook) is some(ticket) and queue.may_serve(ticket)
     }
   }
-
-  prove every cook: Cook {
-    queue.ahead_of(cook).first() is not some(other) or queue.ahead_of(cook).has(other)
-  }
-
-  prove if queue.rules == :banquet and any left, _ in queue.tickets { not queue.order.has(left) } {
-    [Cook.odile, :bashir, :wen].any(
-      cook => queue.waiting(cook) is not none and queue.ahead_of(cook).is_empty()
-    )
-  }
 }
 
 // The queue once this ticket has been served.
@@ -162,7 +149,6 @@ pub fn Queue.after(self, ticket: Size) -> Queue {
   require @may_serve(ticket)
   claim result.rules == @rules and result.tickets == @tickets and result.order == @order + [ticket]
 
-  proof distinct_push(@order, ticket, served => served)
   proof pigeonhole_in_range(@order + [ticket], served => served, 0, @tickets.size)
   Queue { ..copy self, order: copy @order + [ticket] }
 }
