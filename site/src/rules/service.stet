@@ -142,9 +142,6 @@ pub fn Service.new(rules: Rules, cloth: Cloth, tickets: [Ticket]) -> Service {
   Service { queue: Queue(rules, tickets), towel: Towel(cloth), moves: [], served: 0 }
 }
 
-// The lowest-numbered ticket that may be served, or none at closing time.
-pub fn Service.ticket(self) -> Ticket? { @queue.tickets[try @queue.choices().first()] }
-
 pub fn Service.is_over(self) -> Bool { @served == @queue.tickets.size }
 
 // How many more hand-overs it takes to dry a served ticket's sauce, which is 0 once it has dried.

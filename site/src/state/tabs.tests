@@ -36,10 +36,10 @@ fn after(game: Service, deed: Deed) -> Service? {
   move: Move = match deed {
     :turn_over => :turn_over
     :unfold => :unfold
-    :hand_over => game.offer(
-      try game.queue.choices().first(),
-      try patches.likeliest(game.towel, try game.ticket()),
-    )
+    :hand_over => {
+      number = try game.queue.choices().first()
+      game.offer(number, try patches.likeliest(game.towel, game.queue.tickets[number]))
+    }
     :undo => return game.rewound(try Size.of(game.moves.size - 1))
     :switch => return none
   }
