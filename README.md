@@ -14,15 +14,20 @@ It's written in Stet, whose pages are experimental. It has been tried only in Ch
 - **Click a square** to move the patch, and then **hand it** to the cook.
 - The **stain chart** shows both sides, each face's list of stains, and what your next move would spoil. Go to a face that's on top, and it's outlined on the towel.
 - **Undo** goes all the way back, even after a reload. At closing time, its button or its keys take back the last hand-over and return to the counter, and the evening keeps its best and its star. "Play again" starts from a fresh towel without asking.
-- **Hint** gives the next move, or a ticket to go back to. It needn't be certain: about once in a thousand positions that can still be won, it can't see a way. So "Back to ticket" asks first, and says how many moves it would take back. If another tab changes the game while that question is up, nothing is taken back.
+- **Hint** gives the next move, or a ticket to go back to. It needn't be certain: about once in a thousand positions that can still be won, it can't see a way, and more often at a banquet. So "Back to ticket" asks first, and says how many moves it would take back. If another tab changes the game while that question is up, nothing is taken back.
+- At a banquet, **choose a cook** by their portrait or their waiting ticket, or by the keys O, B and W. A cook who can't be served can't be chosen, and the page says why. Choosing isn't a move, and lasts through folds. On opening and after a hand-over, the lowest-numbered ticket that may be served is chosen, and undoing a hand-over chooses its cook. A hint chooses the cook too. There, "Back to ticket" names the first hand-over that it would take back, or else the chosen ticket.
 - Match the chef's number of folds for a star. That needn't be the least possible, since beating the chef is part of the fun: evening 12 can be done in 5 folds, and the chef takes 7.
 - "How to play" lists the keys.
 
-There are 52 weeks of evenings, and each week gets harder from Monday to Sunday. An address such as `?evening=12` gives everyone the same tickets. Your games are kept in the browser. If an evening is open in two tabs, each takes up the moves that the other makes. Moves that you take back in one stay on show in the other, until you play on.
+There are 52 weeks of evenings. Each week gets harder from Monday to Sunday, and ends with a banquet. An address such as `?evening=12` or `?banquet=2` gives everyone the same tickets. If it names both, a real evening wins, and if it names nothing real, it opens whichever was played last. What this page says of an evening goes for a banquet too, apart from rules 6 to 8.
+
+Your games are kept in the browser. If an evening is open in two tabs, each takes up the moves that the other makes. Moves that you take back in one stay on show in the other, until you play on.
 
 If the browser's storage is full, the page says so and the game goes on. Once there's room, the next move saves all of that tab's games and bests, and keeps what other tabs have saved. If another tab has played on in the same evening, its game wins: the page drops that move and shows the saved game, and keeps any best that was earned. A tab that has only taken moves back hasn't played on.
 
 If the save can't be read, the page starts afresh and says so as it opens. The notice goes when it's dismissed, or at the first move that's saved. That move sets the old text aside under the key `last-clean-towel.unread`.
+
+A tab that has been open since before banquets were added can still read the save, and keeps its evenings. But its next move drops the banquets' games and bests, and leaves the text that had them under `last-clean-towel.replaced`.
 
 These must always hold:
 
@@ -37,7 +42,7 @@ These must always hold:
 A *face* is one side of one square.
 
 1. Every face keeps its own list of stains, and nothing comes off.
-2. A fold takes all the layers. Each face then gains the wet stains of the face that's pressed against it. Sauce stays wet all evening, and so do its prints. Scorch and cocoa are dry, and never spread.
+2. A fold takes all the layers. Each face then gains the wet stains of the face that's pressed against it. On an evening, sauce never dries, and nor do its prints. Scorch and cocoa are dry, and never spread.
 3. A wipe stains the top of the patch, and both sides of as many layers as its ticket says that it soaks. If it soaks, it also prints on the face beneath those.
 4. A cook takes a patch of the right size, either way round, if it's clean on top and thick enough under every square.
 5. Each evening's tickets are written down from a chef's own folds, so it can always be finished.
@@ -50,7 +55,9 @@ Each week ends with a banquet, which has a 6 × 5 towel and twelve numbered tick
 7. A cook's wait is the number of hand-overs since their last, or since the start. While any cook with a ticket left has waited three or more, only such a cook with the longest wait may be served. In a tie, either may.
 8. A ticket's sauce dries as soon as two more tickets have been served, on every face at once, prints included. It stays on each list, and is still a stain, but never prints again.
 
-The 52 banquets all differ, and never change. Each is written down from a chef's route that takes at least six folds, and doesn't serve the tickets in their numbered order. A hasty player, who never looks ahead, may earn the star in at most one game of five.
+The 52 banquets all differ, and never change. Each is written down from a chef's route that takes at least six folds, and doesn't serve the tickets in their numbered order. Each opened within 0.4 seconds when it was timed in Chromium, and has to within two.
+
+A hasty player may earn the star in at most one game of five. He keeps at most three folds in the towel, and takes a hand-over that needs the fewest new folds and then leaves the most clean faces, breaking ties at random. In 20 games of each banquet, **he earned the star in 11 of 1,040, or 1.1%.** The 52 were picked for being hard on him, and these are other games than the ones that picked them.
 
 ## What's proved
 
@@ -59,7 +66,8 @@ The claims are in site/src/rules, apart from those on taking moves back, in app.
 **Which moves are taken**
 
 - Until closing time, a fold is made just when it has cloth on both sides of its line, and an unfold just when a fold is still in the towel. The towel can always be turned over.
-- The waiting cook is served just when rule 4 is met.
+- A cook is served just when it's their turn and rule 4 is met. An evening's tickets take their turns in numbered order, and a banquet's by rules 6 and 7.
+- No ticket is served twice, and closing time comes just when all of them have been. Until then, it's always somebody's turn.
 - After the last ticket, every move is refused, though Undo still works. A move that's refused changes nothing.
 
 **Stains**
@@ -67,7 +75,8 @@ The claims are in site/src/rules, apart from those on taking moves back, in app.
 - A game starts with a clean, flat towel, and no move removes a stain. Turning over and unfolding change no face's list.
 - After a fold, a face's list is the one that it had, and then the wet stains that it lacked of the face that's pressed against it, in that face's order and listed as printed. So a clean face that ends up outside, or against clean cloth, stays clean.
 - A wipe adds its ticket's stain to the end of the lists of just the faces in rule 3, as wiped, soaked or printed, and changes no others.
-- No list has a stain twice, and every stain is the mess of a ticket that has been served. Just scorch and cocoa are dry.
+- No list has a stain twice, and every stain is the mess of a ticket that has been served. Just scorch and cocoa are dry from the start.
+- At a banquet, all but the last two tickets to be served have dried, and on an evening none has. Drying changes no face's list, and no fold spreads a stain that's dry or has dried. The count of hand-overs until a sauce dries is right.
 - Wet sauce never lies against cloth that it hasn't printed on, whichever move came last.
 - A forecast has just the clean faces that its move would stain.
 
@@ -79,44 +88,46 @@ The claims are in site/src/rules, apart from those on taking moves back, in app.
 
 **Undo, saves and evenings**
 
-- Replaying a game's moves, as a reload does, gives the very same game. Replaying the first few, as Undo does, gives the game as it was then. A replay stops only at a move that the rules refuse.
+- Replaying a game's moves, as a reload does, gives the very same game, with what was wet and who had waited. Replaying the first few, as Undo does, gives the game as it was then. A replay stops only at a move that the rules refuse.
 - A save is refused just when the saved game has a playable move that the page wasn't showing, so a tab that has fallen behind can't save over another's game. A browser has no lock on its storage, though, so of two saves within a few milliseconds, one may be lost.
 - When a game is saved, its evening's best counts as finishing the evening just when its replay serves every cook.
 - A finished game that's saved becomes its evening's best, unless the best finishes the evening in fewer folds. An unfinished one never does, and a best that finishes the evening is never replaced by one that took more folds. Saving one evening leaves every other's game and best alone.
 - When games that couldn't be saved are joined to what another tab has saved, the saved game wins if it has a move that this tab has never had. Otherwise a game that this tab has changed is kept. Each tab keeps the bests that it has earned, or gets one that's as good.
-- An evening has its day's size of towel and number of tickets.
+- An evening has its day's size of towel and number of tickets, and so does a banquet.
 - Someone who is on the chef's route is given the chef's next move as a hint, whatever they asked or took back before. A way through that's kept from an earlier hint never gives back one of the player's own moves.
 - A hint takes moves back only after the player has said yes to a question. What that question says, and that the yes lapses if another tab changes the game, are only tested.
 
 ### Where the proofs stop
 
 - They're about calls that return. That a move never panics is only tested, down to the largest towel folded into one square.
-- They end at the rules. That the page draws the game that it holds, saves each move, remembers which save it last saw, and shows the hint that the rules give is only tested.
-- They share a few one-line definitions with the code: how many squares a towel has, whether one square is under another, which list is a face's, and whether a list has a stain. Those are only tested.
+- They end at the rules. That the page draws the game that it holds, saves each move, remembers which save it last saw, hands the patch to the cook who is chosen, and shows the hint that the rules give is only tested.
+- They share a few one-line definitions with the code: how many squares a towel has, whether one square is under another, which list is a face's, whether a list has a stain, and which puzzles are banquets. Those are only tested.
 
 ## What's checked on every call
 
-The chef's route is played under the real rules before an evening is shown, and so is a hint's route before it's offered. It's proved that neither check can be skipped. A game is checked to have its evening's towel and tickets before it's saved.
+The chef's route is played under the real rules before an evening or a banquet is shown, and so is a hint's route before it's offered. It's proved that neither check can be skipped. A game is checked to have its evening's towel, tickets and rules before it's saved.
 
 ## What's only tested
 
-- That the generator succeeds. All 364 evenings are made and played through.
-- That an evening never changes. rules/fingerprints.txt pins the towel, the tickets and the chef's moves of all 364, and seven are tried on the page itself. `stet test --js site/src/rules/evening.tests` tries them all as JavaScript. Saves, stars and links rely on this, so don't renew the fingerprints to get a change through.
-- That the towel always covers a rectangle, which faces are shown on top, the patch that's first offered, and the closing record. On every evening, the chef's game and a random one are compared after each move with a plain kitchen that stacks piles of faces, in rules/model.tests. That also checks each face's exact list, the forecasts and Undo.
-- That the hint finds a way when there is one, and sees a last patch that's ready to hand over once you've left the chef's route. Its search is limited, and tries at most three folds at once, so it can send you back from a position that could still be won. Off the chef's route, its way isn't always the one with the fewest folds.
-- That the patch which a hint speaks of is the one that's marked.
+- That the generator succeeds. All 364 evenings and 52 banquets are made and played through.
+- That the banquets differ, have four tickets for each cook, take the chef six folds or more and are served out of order, and the hasty player's figure. Those are in rules/banquet.tests. How soon they open was timed by hand.
+- That no cook at a banquet waits more than four hand-overs, in any of the 1,980 orders of serving.
+- That an evening never changes. rules/fingerprints.txt pins the towel, the tickets and the chef's moves of all 364, and rules/banquet_fingerprints.txt those of the banquets. Nine are tried on the page itself. `stet test --js site/src/rules/evening.tests` tries them all as JavaScript. Saves, stars and links rely on this, so don't renew the fingerprints to get a change through.
+- That the towel always covers a rectangle, which faces are shown on top, the patch that's first offered, and the closing record. On every evening and at every banquet, the chef's game and a random one are compared after each move with a plain kitchen that stacks piles of faces, in rules/model.tests. That also checks each face's exact list, whose turn it is, what has dried, the forecasts and Undo.
+- That the hint finds a way when there is one, and sees a last patch that's ready to hand over once you've left the chef's route. Its search is limited, and tries at most three folds at once, so it can send you back from a position that could still be won. Off the chef's route, its way isn't always the one with the fewest folds. A banquet has less cloth to spare, and there the search misses more often: it found no way from 6 of 192 positions on the chef's routes. So a hint there first tries picking up the rest of the chef's route.
+- That the patch which a hint speaks of is the one that's marked, and its cook the one who is chosen.
 - Stars, that one tab catches up with another, and that a save from the first release still loads.
 - That saving starts again once there's room. In state/tabs.tests, two tabs play at random while the storage fills and empties, and the save is compared with a plain account after each step.
-- The notice about an unreadable save. It's an ARIA alert, and hasn't been tried with a real screen reader.
-- Everything that's drawn or counted on the page, and dragging, touch, the keys, Undo at closing time and saving.
+- The notice about an unreadable save, which is an ARIA alert, and the labels that call a sauce dried. Neither has been tried with a real screen reader.
+- Everything that's drawn or counted on the page, and choosing a cook, addresses, what leads on to what, dragging, touch, the keys, Undo at closing time and saving.
 
 ## The code
 
 | In site/src | |
 |-|-|
-| rules/ | The towel, the tickets, the generator and the hint's search. It has no vars or views. |
+| rules/ | The towel, the tickets, whose turn it is, the generators and the hint's search. It has no vars or views. |
 | state/ | The game in play, the pointer, the animation, the hint and the keys. |
 | art/ | The cloth, the stains and the cooks, and the geometry of the stage. |
 | views/ | The parts of the page, each with its styles. |
 
-The page uses Stet's look, icons, dialogs and shortcuts. It leaves out extra/undo, which keeps its steps in memory, because here Undo replays the saved moves and so outlasts a reload. It leaves out extra/data_table, because the stain chart is a map of the towel with no rows to sort or filter, and tooltips, because the forecasts and lists of stains have to show on a touch screen too. It leaves out toasts, which float over the page, because the notice about an unreadable save may cover no control.
+The page uses Stet's look, icons, dialogs and shortcuts. It leaves out extra/undo, which keeps its steps in memory, because here Undo replays the saved moves and so outlasts a reload. It leaves out extra/data_table, because the stain chart is a map of the towel with no rows to sort or filter, and tooltips, because the forecasts and lists of stains have to show on a touch screen too. It leaves out toasts, which float over the page, because the notice about an unreadable save may cover no control. It leaves out tabs for choosing a cook, because the choice changes the patch, the chart and the rail, and not one panel.
