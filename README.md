@@ -16,24 +16,28 @@ It's written in Stet, whose pages are experimental. It has been tried only in Ch
 - **Undo** goes all the way back, even after a reload. At closing time, its button or its keys take back the last hand-over and return to the counter, and the evening keeps its best and its star. "Play again" starts from a fresh towel without asking.
 - **Hint** gives the next move, or a ticket to go back to. It needn't be certain: about once in a thousand positions that can still be won, it can't see a way, and more often at a banquet. So "Back to ticket" asks first, and says how many moves it would take back. If another tab changes the game while that question is up, nothing is taken back.
 - At a banquet, **choose a cook** by their portrait or their waiting ticket, or by the keys O, B and W. A cook who can't be served can't be chosen, and the page says why. Choosing isn't a move, and lasts through folds. On opening and after a hand-over, the lowest-numbered ticket that may be served is chosen, and undoing a hand-over chooses its cook. A hint chooses the cook too. There, "Back to ticket" names the first hand-over that it would take back, or else the chosen ticket.
-- Match the chef's number of folds for a star. That needn't be the least possible, since beating the chef is part of the fun: evening 12 can be done in 5 folds, and the chef takes 7.
+- A **star** takes the chef's number of folds or fewer, and no hints. The chef's needn't be the least possible, since beating the chef is part of the fun: evening 12 can be done in 5 folds, and the chef takes 7.
+- An **attempt** lasts until "Start over" or "Play again" begins the next. Taking moves back, even all of them, reloading or visiting another puzzle doesn't end it. It begins unhinted, and is **hinted** from the moment that the page shows it any hint, followed or not. The score then adds "with hints", and "Start over" is offered even with no moves. A hint isn't a move, so by itself it doesn't make a puzzle "under way" or the one played last.
+- A hinted finish counts toward the best like any other. The washing line shows the best towel and its folds, and a star if any attempt has earned one, so the two may come from different attempts. Games that were saved before hints counted are unhinted.
 - "How to play" lists the keys.
 
 There are 52 weeks of evenings. Each week gets harder from Monday to Sunday, and ends with a banquet. An address such as `?evening=12` or `?banquet=2` gives everyone the same tickets. If it names both, a real evening wins, and if it names nothing real, it opens whichever was played last. What this page says of an evening goes for a banquet too, apart from rules 6 to 8.
 
-Your games are kept in the browser. If an evening is open in two tabs, each takes up the moves that the other makes. Moves that you take back in one stay on show in the other, until you play on.
+Your games are kept in the browser. If an evening is open in two tabs, each takes up the moves that the other makes. Moves that you take back in one stay on show in the other, until you play on. A hint in either tab counts for both. If you start over in one, the moves that are still on show in the other keep their hints, and playing on from them brings that attempt back. A tab that's asked for a hint, and finds that it has missed some moves, shows those moves and no hint.
 
-If the browser's storage is full, the page says so and the game goes on. Once there's room, the next move saves all of that tab's games and bests, and keeps what other tabs have saved. If another tab has played on in the same evening, its game wins: the page drops that move and shows the saved game, and keeps any best that was earned. A tab that has only taken moves back hasn't played on.
+If the browser's storage is full, the page says so and the game goes on. Once there's room, the next move or hint saves all of that tab's games, hints, bests and stars, and keeps what other tabs have saved. If another tab has played on in the same evening, its game wins: the page drops that move and shows the saved game, and keeps any best that was earned. A tab that has only taken moves back hasn't played on.
 
-If the save can't be read, the page starts afresh and says so as it opens. The notice goes when it's dismissed, or at the first move that's saved. That move sets the old text aside under the key `last-clean-towel.unread`.
+If the save can't be read, the page starts afresh and says so as it opens. The notice goes when it's dismissed, or at the first move that's saved. The first move or hint that's saved sets the old text aside under the key `last-clean-towel.unread`.
 
-A tab that has been open since before banquets were added can still read the save, and keeps its evenings. But its next move drops the banquets' games and bests, and leaves the text that had them under `last-clean-towel.replaced`.
+A tab left open from an earlier release drops what only a later one saves, and the owner accepts that limit. It can still read the save, but its next move drops the record of which attempts are hinted, and the bests that were made with hints. So an attempt that was hinted counts as unhinted after that, though a hinted best never turns into a star. A tab from before banquets drops their games and bests too. The text that had them is left under `last-clean-towel.replaced`.
 
 These must always hold:
 
 - When the browser has room, a move that the page shows as made survives a reload, unless the player has taken it back in another tab. One that was made without room waits for the next move, and the page says that it isn't saved. No tab saves over a move that it wasn't showing.
 - Undo gives the game exactly as it was one move before, and never costs a best or a star. Undo and a reload both bring back what was wet and who had waited.
 - A hint takes back no move unless the player has agreed to it.
+- Finishing a hinted attempt never earns a star, and finishing an unhinted one in no more folds than the chef always does.
+- When the browser has room, a reload never turns a hinted attempt into an unhinted one. A hint that was shown without room waits to be saved, as a move does.
 - Every evening and every banquet can be finished, and no cook is served out of turn or handed a patch that doesn't meet their ticket.
 - A stain spreads only while it's wet, by contact or its stated soaking depth. Drying takes no stain off.
 
