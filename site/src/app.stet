@@ -19,6 +19,7 @@ const config = site.Config { base: "./" }
 
 // Neither a hint nor "Start over" takes back a move unless the player has agreed to it.
 claim before game.rewind(_) { dialog.confirm returned true }
+claim before game.start_over() { dialog.confirm returned true }
 
 view Page() {
   <div class="kitchen dark" on.keydown={commands.hear(event)}>

@@ -95,6 +95,8 @@ pub fn standing(tab: BrowserTab) -> Text {
 // The ticket that's up, as in "3. Odile".
 pub fn up(tab: BrowserTab) -> Text { tab.texts(css("#rail [aria-current] .who")).join("") }
 
+pub fn says_with_hints(tab: BrowserTab) -> Bool { tab.has_text(css(".score"), "with hints") }
+
 pub fn says_it_cant_save(tab: BrowserTab) -> Bool {
   tab.is_visible("Your changes couldn't be saved on this device.")
 }

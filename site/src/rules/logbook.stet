@@ -1,5 +1,7 @@
-// What the browser keeps between visits. It holds only moves, which are replayed under the rules.
+// What the browser keeps between visits. It holds games as moves, which are replayed under the
+// rules.
 import json { Json }
+import ./attempt { Attempt }
 import ./calendar {
   EveningNumber, PuzzleNumber, Week, banquet_in, day_of, evenings_in_year, puzzles_in_year, week_of,
 }
@@ -17,6 +19,7 @@ pub type Logbook {
   latest_banquet: Week? = none,
   banquets_in_progress: Map<Int, List<Move>> = Map(),
   best_banquets: Map<Int, List<Move>> = Map(),
+  attempts: Map<Int, Attempt> = Map(),
 }
   // A finished towel is only ever replaced by one that took no more folds.
   claim every method {
@@ -51,6 +54,9 @@ pub fn Logbook.last_played(self) -> PuzzleNumber {
   if @latest_banquet is some(week) { banquet_in(week) } else { @latest }
 }
 
+// A hint by itself is saved too, but isn't play.
+pub fn Logbook.has_been_played(self) -> Bool { @entry_for(@last_played()) is not none }
+
 // It's none if the puzzle has never been played.
 fn Logbook.entry_for(self, number: PuzzleNumber) -> List<Move>? {
   if number > evenings_in_year {
@@ -64,6 +70,11 @@ pub fn Logbook.moves_in(self, number: PuzzleNumber) -> List<Move> { @entry_for(n
 
 pub fn Logbook.best_in(self, number: PuzzleNumber) -> List<Move>? {
   if number > evenings_in_year { @best_banquets.get(number) } else { @best.get(number) }
+}
+
+// The attempt that the saved game belongs to.
+pub fn Logbook.attempt_at(self, number: PuzzleNumber) -> Attempt {
+  @attempts.get(number) else Attempt {}
 }
 
 // The evening's saved game, as far as the rules let it be played.
@@ -126,6 +137,20 @@ pub fn Logbook.note(edit self, evening: Evening, shown: Service, next: Service) 
     if is_best { @best[evening.number] = next.moves }
   }
 
+  true
+}
+
+// Saves that a hint is given for the game that's `shown`, unless another tab has played on.
+pub fn Logbook.note_hint(edit self, evening: Evening, shown: Service) -> Bool {
+  if @is_ahead_of(evening, shown) { return false }
+  @attempts[evening.number] = @attempt_at(evening.number).hinted()
+  true
+}
+
+// Begins the next attempt with a fresh towel, unless another tab has played on.
+pub fn Logbook.start_over(edit self, evening: Evening, shown: Service) -> Bool {
+  if not @note(evening, shown, evening.after([])) { return false }
+  @attempts[evening.number] = @attempt_at(evening.number).next()
   true
 }
 

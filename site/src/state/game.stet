@@ -26,9 +26,9 @@ var last_seen = Logbook()
 // Whether the page opened on a save that it couldn't read, and is still saying so.
 pub var announces_fresh_start = @saved.is_unreadable
 
-// The old text is set aside by the first move that's saved, in any tab.
+// It ends at the first move that's saved, in any tab.
 task end_announcement {
-  run while not @saved.is_unreadable
+  run while not @saved.is_unreadable and @logbook.has_been_played()
 
   dismiss_fresh_start()
 }
@@ -45,6 +45,8 @@ live asked_for: PuzzleNumber? = if EveningNumber.of(router.query("evening")?.to_
 
 pub var evening = Evening(@asked_for else @logbook.last_played())
 pub var service = @logbook.game_in(@evening)
+
+pub live is_hinted = @logbook.attempt_at(@evening.number).is_hinted()
 
 pub live is_banquet = @service.queue.rules == :banquet
 
@@ -127,25 +129,39 @@ fn step_to(next: Service) {
 }
 
 fn keep(next: Service) {
-  // A tab that was asleep, or couldn't save, only finds out here that the game has moved on.
-  if note(next) { show(next) } else { resume() }
+  (tonight, shown) = (@evening, @service)
+  if save((edit it) => it.note(tonight, shown, next)) { show(next) }
 }
 
-// Puts a game in the logbook, unless another tab has played on, and tries to save that.
-fn note(next: Service) -> Bool {
+// Marks the attempt as hinted. It returns false if the game has moved on, so that the hint is
+// stale.
+pub fn note_hint() -> Bool {
   (tonight, shown) = (@evening, @service)
-  if not @saved.has_failed {
-    (seen, is_noted) = @saved.change(it => (copy it, it.note(tonight, shown, next)))
-    @last_seen = seen
-    return is_noted
+  save((edit it) => it.note_hint(tonight, shown))
+}
+
+fn begin_attempt() {
+  (tonight, shown) = (@evening, @service)
+  if save((edit it) => it.start_over(tonight, shown)) { resume() }
+}
+
+// Writes in the logbook, which refuses if another tab has played on, and tries to save that.
+fn save(write: pure fn(edit Logbook) -> Bool) -> Bool {
+  (seen, is_noted) = if @saved.has_failed {
+    // A slot that has failed stops following the save, and `change` won't write over a newer one.
+    newest = read_save()
+    var joined = @logbook.joined(@last_seen, newest)
+    is_written = write(edit joined)
+    @saved.set(joined)
+    (newest, is_written)
+  } else {
+    @saved.change(it => (copy it, write(edit it)))
   }
 
-  // A slot that has failed stops following the save, and `change` won't write over a newer one.
-  newest = read_save()
-  var joined = @logbook.joined(@last_seen, newest)
-  is_noted = joined.note(tonight, shown, next)
-  @saved.set(joined)
-  @last_seen = newest
+  @last_seen = seen
+
+  // A tab that was asleep, or couldn't save, only finds out here that the game has moved on.
+  if not is_noted { resume() }
   is_noted
 }
 
@@ -177,14 +193,16 @@ pub fn choose_cook(cook: Cook) {
   if @service.queue.waiting(cook) is some(number) { choose(number) }
 }
 
-// Goes back to how things stood after this many moves.
+// Goes back to how things stood after this many moves, within the same attempt.
 pub fn rewind(count: Size) {
   motion.stop()
   keep(@service.rewound(count))
 }
 
+pub fn start_over() { begin_attempt() }
+
 // At closing time the game is in the logbook, or a better one is, so there's no need to ask.
-pub fn play_again() { keep(@service.rewound(0)) }
+pub fn play_again() { begin_attempt() }
 
 // The game as this tab shows it, and as it's saved. Another tab's Undo changes only the second.
 pub data Position { shown: Service, saved: List<Move> }

@@ -24,6 +24,9 @@ tested claim if @hint is some(:make(:serve(ticket, advised))) {
   game.up == ticket and game.patch == advised
 }
 
+// No hint is ever on show to an attempt that counts as unhinted.
+tested claim if @hint is not none { game.is_hinted }
+
 pub live is_thinking = ask.running
 
 // The last way through that was found.
@@ -36,10 +39,18 @@ task forget {
   @given = none
 }
 
+// Starting over with no moves leaves the game as it was, but the hint was for the last attempt.
+task forget_with_attempt {
+  run while not game.is_hinted
+
+  ask.stop()
+  @given = none
+}
+
 pub action ask() {
   skip if running
 
-  claim never uses Storage.set
+  claim never uses Storage.set except [game.note_hint]
 
   if game.service.is_over() or follow_plan() { return }
 
@@ -56,14 +67,16 @@ pub action ask() {
 
     // The ticket is the one that the player served from there, or is about to.
     ticket = game.service.queue.order.get(earlier.served) else game.up else return
-    @given = :go_back(count, ticket)
+    if game.note_hint() { @given = :go_back(count, ticket) }
     return
   }
 }
 
-// Shows the plan's next move and chooses its next cook, if the player is on its route.
+// Shows the plan's next move and chooses its next cook. It returns false if the player is off its
+// route, so that a search is needed.
 fn follow_plan() -> Bool {
   move = @plan?.next_move(game.evening, game.service) else return false
+  if not game.note_hint() { return true }
   if @plan?.next_ticket(game.service) is some(ticket) { game.choose(ticket) }
   if move is :hand_over(patch) | :serve(_, patch) { game.pick(patch) }
   @given = :make(move)

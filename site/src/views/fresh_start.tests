@@ -29,6 +29,14 @@ test "the notice can be dismissed, which leaves the old save where it is" {
   expect not has_notice(tab) and tab.stored(:local, "last-clean-towel") == cut_off
 }
 
+test "the notice outlasts a hint, though saving that sets the old save aside" {
+  tab = open_with_save(cut_off)
+  click_all(tab, ["Hint"])
+  expect has_notice(tab) and tab.stored(:local, "last-clean-towel.unread") == cut_off
+  click_all(tab, ["Do it"])
+  expect not has_notice(tab)
+}
+
 test "the notice outlasts a move that couldn't be saved" {
   tab = open_with_save(cut_off)
   tab.set_storage_full(true)

@@ -21,7 +21,10 @@ pub view Tools() {
       <Icon name={icons.undo_2}/>"Undo"
     </button>
     <button id="ask-for-hint" on.click={hint.ask()}><Icon name={icons.chef_hat}/>"Hint"</button>
-    <button disabled={game.service.moves.is_empty()} on.click={await ask_to_start_over()}>
+    <button
+      disabled={game.service.moves.is_empty() and not game.is_hinted}
+      on.click={await ask_to_start_over()}
+    >
       <Icon name={icons.washing_machine}/>"Start over"
     </button>
   </div>
@@ -30,6 +33,6 @@ pub view Tools() {
 fn ask_to_start_over() {
   detail = "This evening’s moves will be lost. The tickets stay the same."
   if await dialog.confirm("Start over with a fresh towel?", detail: detail, accept: "Fresh towel") {
-    game.rewind(0)
+    game.start_over()
   }
 }

@@ -16,6 +16,7 @@ pub view TopBar() {
     <p class="score">
       <b>{count_folds(game.service.moves).with_noun("fold", "folds")}</b>
       " · the chef took {game.evening.par()}"
+      if game.is_hinted { " · with hints" }
     </p>
     <button class="evening" aria-haspopup="dialog" on.click={@shows_week = true}>
       <Icon name={icons.calendar_days}/>{words.evening_name(game.evening.number)}
