@@ -125,6 +125,8 @@ pub fn praise(folds: Int, par: Int) -> Str {
   "Everyone fed, on one towel. The chef did it in fewer folds."
 }
 
+pub const star_rule = "A star takes the chef’s folds or fewer, and no hints."
+
 // As in "Friday, week 2".
 pub fn evening_name(number: PuzzleNumber) -> Text {
   "{day_of(number).title}, week {week_of(number)}"

@@ -10,7 +10,8 @@ import ./service { Move, Service, count_folds }
 
 // The maps go by the puzzle's number, and a best is the finished game that took the fewest folds.
 // Banquets have their own fields, so that a tab that's still running an earlier release can read
-// the rest.
+// the rest. `best` and `best_banquets` have only unhinted games, since those decide the stars, in
+// an earlier release too.
 pub type Logbook {
   latest: EveningNumber,
   in_progress: Map<Int, List<Move>>,
@@ -20,6 +21,8 @@ pub type Logbook {
   banquets_in_progress: Map<Int, List<Move>> = Map(),
   best_banquets: Map<Int, List<Move>> = Map(),
   attempts: Map<Int, Attempt> = Map(),
+  // A puzzle is here only while a hinted game is its best.
+  best_with_hints: Map<Int, List<Move>> = Map(),
 }
   // A finished towel is only ever replaced by one that took no more folds.
   claim every method {
@@ -69,7 +72,39 @@ fn Logbook.entry_for(self, number: PuzzleNumber) -> List<Move>? {
 pub fn Logbook.moves_in(self, number: PuzzleNumber) -> List<Move> { @entry_for(number) else [] }
 
 pub fn Logbook.best_in(self, number: PuzzleNumber) -> List<Move>? {
+  if @best_with_hints.get(number) is some(moves) { moves } else { @unhinted_best_in(number) }
+}
+
+pub fn Logbook.unhinted_best_in(self, number: PuzzleNumber) -> List<Move>? {
   if number > evenings_in_year { @best_banquets.get(number) } else { @best.get(number) }
+}
+
+pub fn Logbook.has_star(self, evening: Evening) -> Bool {
+  @unhinted_best_in(evening.number) is some(moves)
+    and count_folds(moves) <= evening.par()
+    and evening.after(moves).is_over()
+}
+
+// It isn't a method, since it's for its callers to see that no best gets worse.
+fn set_bests(
+  edit logbook: Logbook,
+  number: PuzzleNumber,
+  best: List<Move>?,
+  unhinted: List<Move>?,
+) {
+  if unhinted is some(moves) {
+    if number > evenings_in_year {
+      logbook.best_banquets[number] = moves
+    } else {
+      logbook.best[number] = moves
+    }
+  }
+
+  if best is some(moves) and best != unhinted {
+    logbook.best_with_hints[number] = moves
+  } else {
+    _ = logbook.best_with_hints.swap_remove(number)
+  }
 }
 
 // The attempt that the saved game belongs to.
@@ -125,16 +160,23 @@ pub fn Logbook.note(edit self, evening: Evening, shown: Service, next: Service) 
   }
 
   if @is_ahead_of(evening, shown) { return false }
-  is_best = next.is_over() and not @has_better(evening.number, next.moves)
   if evening.number > evenings_in_year {
     @latest_banquet = week_of(evening.number)
     @banquets_in_progress[evening.number] = next.moves
-    if is_best { @best_banquets[evening.number] = next.moves }
   } else {
     @latest = evening.number
     @latest_banquet = none
     @in_progress[evening.number] = next.moves
-    if is_best { @best[evening.number] = next.moves }
+  }
+
+  if next.is_over() {
+    best = better_of(evening.number, @best_in(evening.number), next.moves)
+    var unhinted = @unhinted_best_in(evening.number)
+    if not @attempt_at(evening.number).is_hinted() {
+      unhinted = better_of(evening.number, unhinted, next.moves)
+    }
+
+    set_bests(edit self, evening.number, best, unhinted)
   }
 
   true
@@ -154,10 +196,15 @@ pub fn Logbook.start_over(edit self, evening: Evening, shown: Service) -> Bool {
   true
 }
 
-fn Logbook.has_better(self, number: PuzzleNumber, moves: [Move]) -> Bool {
-  @best_in(number) is some(kept)
-    and count_folds(kept) < count_folds(moves)
-    and finishes(number, kept)
+// A finished game takes the place of the one that's kept, unless that finishes in fewer folds.
+fn better_of(number: PuzzleNumber, kept: List<Move>?, finished: [Move]) -> List<Move> {
+  if kept is some(moves)
+      and count_folds(moves) < count_folds(finished)
+      and finishes(number, moves) {
+    moves
+  } else {
+    finished
+  }
 }
 
 // Joins a logbook that couldn't be saved to what other tabs have saved meanwhile. The save was
@@ -200,8 +247,8 @@ pub fn Logbook.joined(self, seen: Logbook, newest: Logbook) -> Logbook {
     }
 
     invariant every n: PuzzleNumber {
-      is_taken = n < day and @yields_best(seen, newest, n)
-      joined.best_in(n) == if is_taken { newest.best_in(n) } else { @best_in(n) }
+      best = joined_best(n, @best_in(n), seen.best_in(n), newest.best_in(n))
+      joined.best_in(n) == if n < day { best } else { @best_in(n) }
     }
 
     invariant every n: PuzzleNumber {
@@ -221,9 +268,14 @@ pub fn Logbook.joined(self, seen: Logbook, newest: Logbook) -> Logbook {
       }
     }
 
-    if @yields_best(seen, newest, number) and newest.best_in(number) is some(theirs) {
-      if is_banquet { joined.best_banquets[number] = theirs } else { joined.best[number] = theirs }
-    }
+    best = joined_best(number, @best_in(number), seen.best_in(number), newest.best_in(number))
+    unhinted = joined_best(
+      number,
+      @unhinted_best_in(number),
+      seen.unhinted_best_in(number),
+      newest.unhinted_best_in(number),
+    )
+    set_bests(edit joined, number, best, unhinted)
   }
 
   joined
@@ -246,9 +298,14 @@ fn Logbook.yields_game(self, seen: Logbook, newest: Logbook, number: PuzzleNumbe
   not ours.starts_with(played) and not before.starts_with(played)
 }
 
-fn Logbook.yields_best(self, seen: Logbook, newest: Logbook, number: PuzzleNumber) -> Bool {
-  theirs = newest.best_in(number) else return false
-  if seen.best_in(number) == theirs { return false }
-  if @best_in(number) is none { return true }
-  finishes(number, theirs) and not @has_better(number, theirs)
+fn joined_best(
+  number: PuzzleNumber,
+  ours: List<Move>?,
+  seen: List<Move>?,
+  newest: List<Move>?,
+) -> List<Move>? {
+  if ours is none { return newest }
+  theirs = newest else return ours
+  if newest == seen or not finishes(number, theirs) { return ours }
+  better_of(number, ours, theirs)
 }

@@ -137,7 +137,7 @@ fn wind_back(tab: BrowserTab) -> List<Text> {
   removed
 }
 
-test "following the hints through a banquet earns its star, and it winds back as it was served" {
+test "following the hints through a banquet earns no star, and it winds back as it was served" {
   set_time_limit(3m)
   tab = open_tab("/?banquet=1")
   tab.set_frame_rate(4)
@@ -152,14 +152,14 @@ test "following the hints through a banquet earns its star, and it winds back as
   expect tab.texts(css(".bill dd"))[..2] == ["6", "6"]
   expect wind_back(tab).join(" ") == "10 11 7 12 4 8 9 6 1 5 2 3"
   line = washing_line(tab)
-  expect line[0] == "4 tickets" and line[7] == "★ 6 folds"
+  expect line[0] == "4 tickets" and line[7] == "6 folds"
 
   tab.reload()
   expect tab.is_visible("Closing time")
   tab.visit("/")
   expect tab.is_visible("Closing time") and tab.texts(css(".evening")) == ["Banquet, week 1"]
   click_all(tab, ["Undo"])
-  expect up(tab) == "10. Wen" and washing_line(tab)[7] == "★ 6 folds"
+  expect up(tab) == "10. Wen" and washing_line(tab)[7] == "6 folds"
 }
 
 test "the player's towel and the chef's each wind back in their own order" {

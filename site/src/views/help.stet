@@ -7,6 +7,7 @@ import ../rules/lay { Cloth }
 import ../rules/ticket { Mess }
 import ../rules/towel { Towel, Wipe }
 import ../state/commands
+import ../words
 import ./banquet_rules { BanquetRules }
 
 fn wiped(towel: Towel, ticket: Size, mess: Mess, x: Int, soak: Int = 0) -> Towel {
@@ -31,7 +32,7 @@ pub view HelpDialog(on.close) {
       </Lesson>
     </ol>
     <p>
-      "Every evening can be finished, because the chef has already done it. Only folds count toward your score, and Undo is free."
+      "Every evening can be finished, because the chef has already done it. Only folds count toward your score, and Undo is free. {words.star_rule}"
     </p>
     <h3>"Each week ends with a banquet, where three things change"</h3>
     <BanquetRules/>

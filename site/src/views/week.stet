@@ -40,7 +40,7 @@ pub view WeekDialog(on.close) {
       </button>
     </div>
     <p class="muted">
-      "Each week gets busier from Monday to Sunday, and ends with a banquet. Match the chef’s folds to earn a star."
+      "Each week gets busier from Monday to Sunday, and ends with a banquet. {words.star_rule}"
     </p>
     <ol>
       for number in puzzles_in(@week) {
@@ -56,10 +56,7 @@ fn keepsake_of(number: PuzzleNumber, moves: [Move]) -> Keepsake? {
   evening = Evening(number)
   service = evening.after(moves)
   if not service.is_over() { return none }
-  Keepsake {
-    record: record_of(service, service.served),
-    has_star: count_folds(moves) <= evening.par(),
-  }
+  Keepsake { record: record_of(service, service.served), has_star: game.logbook.has_star(evening) }
 }
 
 view EveningLink(number: PuzzleNumber, on.choose) {
@@ -71,7 +68,7 @@ view EveningLink(number: PuzzleNumber, on.choose) {
 
   // A busy evening takes a moment to replay, so the towels are hung one after another.
   task hang {
-    restart on @best
+    restart on @best, game.logbook.unhinted_best_in(number)
 
     moves = @best else return
     await sleep(60ms * (Int(@day) + 1))

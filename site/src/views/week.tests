@@ -2,6 +2,8 @@ import json
 import test_tabs { BrowserTab, css, open_tab, wait }
 import ../helpers { click_all, finish_monday, fold, hand, open_after, open_with_save, washing_line }
 import ../rules/evening { Evening }
+import ../rules/logbook { Logbook }
+import ../rules/service { Move }
 
 with test_tabs
 
@@ -44,12 +46,17 @@ test "a saved best that stops short of the last ticket isn't shown, and gives wa
   expect [before, monday(tab)] == ["4 tickets", "★ 2 folds"]
 }
 
-test "beating the chef earns a star too, and starting again doesn't lose it" {
-  tab = open_after(12, [
+// A game of evening 12, on which the chef takes 7 folds.
+fn five_folds() -> List<Move> {
+  [
     hand(0, 0, 4, 1), fold(:left, 2), hand(2, 0, 2, 3), :unfold, hand(0, 1, 3, 2),
     fold(:left, 2), fold(:right, 3), hand(2, 0, 1, 4), :unfold, :unfold, hand(1, 3, 4, 1),
     fold(:left, 2), fold(:right, 5), hand(3, 3, 2, 1), :unfold, :unfold, hand(4, 0, 2, 3),
-  ])
+  ]
+}
+
+test "beating the chef earns a star too, and starting again doesn't lose it" {
+  tab = open_after(12, five_folds())
   expect tab.texts(css(".score")) == ["5 folds · the chef took 7"]
   expect tab.is_visible("Everyone fed, in fewer folds than the chef. Best not mention it.")
 
@@ -90,4 +97,17 @@ test "moving to a smaller towel forgets a square that it doesn't have" {
   tab.click(css(".evening"))
   tab.click(css(".week li:first-child a"))
   expect tab.texts(css(".inspection")) == ["Point at any square to read its stains."]
+}
+
+test "a star is earned and kept beside a hinted best that took fewer folds" {
+  evening = Evening(12)
+  var logbook = Logbook()
+  for is_hinted in each([true, false], [false, true]) {
+    game = evening.after(if is_hinted { five_folds() } else { evening.route })
+    expect logbook.start_over(evening, logbook.game_in(evening))
+    if is_hinted { expect logbook.note_hint(evening, game) }
+    expect logbook.note(evening, game, game)
+  }
+
+  expect washing_line(open_with_save(json.encode(logbook)))[4] == "★ 5 folds"
 }
