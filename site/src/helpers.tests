@@ -1,6 +1,7 @@
 // Ways to set the page up and read it back, for the page tests.
 import json
 import test_tabs { BoundingBox, BrowserTab, css, open_blank_tab, wait }
+import ./rules/attempt { Attempt }
 import ./rules/calendar { PuzzleNumber, banquet_in }
 import ./rules/evening { Evening }
 import ./rules/grid { Area, Edge, Fold, Spot }
@@ -26,7 +27,7 @@ pub fn save_after(number: PuzzleNumber, moves: [Move]) -> Text {
   evening = Evening(number)
   var logbook = Logbook()
   service = evening.after(moves)
-  expect logbook.note(evening, service, service)
+  expect logbook.note(evening, service, Attempt {}, service)
   json.encode(logbook)
 }
 

@@ -12,3 +12,6 @@ pub fn Attempt.is_hinted(self) -> Bool { @last_hinted == @number }
 pub fn Attempt.hinted(self) -> Attempt { Attempt { number: @number, last_hinted: @number } }
 
 pub fn Attempt.next(self) -> Attempt { Attempt { ..self, number: @number + 1 } }
+
+// Whether a hint has been shown in this attempt, or in any since the one with that number began.
+pub fn Attempt.has_hint_since(self, number: Int) -> Bool { @is_hinted() or @last_hinted >= number }

@@ -112,6 +112,14 @@ pub fn Logbook.attempt_at(self, number: PuzzleNumber) -> Attempt {
   @attempts.get(number) else Attempt {}
 }
 
+// The attempt of a tab that shows these moves, and was last `known` to be in that one. After
+// another tab has started over, moves that are still on show belong to the earlier attempt.
+pub fn Logbook.attempt_shown(self, number: PuzzleNumber, moves: [Move], known: Attempt) -> Attempt {
+  saved = @attempt_at(number)
+  if saved.number > known.number and moves == @moves_in(number) { return saved }
+  if saved.has_hint_since(known.number) { known.hinted() } else { known }
+}
+
 // The evening's saved game, as far as the rules let it be played.
 pub fn Logbook.game_in(self, evening: Evening) -> Service {
   evening.after(@moves_in(evening.number))
@@ -122,9 +130,15 @@ pub fn Logbook.is_ahead_of(self, evening: Evening, shown: Service) -> Bool {
   not shown.moves.starts_with(@game_in(evening).moves)
 }
 
-// Saves `next`, which the player made from the game that they were `shown`, and returns whether it
-// did.
-pub fn Logbook.note(edit self, evening: Evening, shown: Service, next: Service) -> Bool {
+// Saves `next`, which the player made from the game that they were `shown` in the attempt that's
+// `known` to their tab, and returns whether it did.
+pub fn Logbook.note(
+  edit self,
+  evening: Evening,
+  shown: Service,
+  known: Attempt,
+  next: Service,
+) -> Bool {
   require next.queue.tickets == evening.tickets and next.towel.cloth == evening.cloth
   require next.queue.rules == day_of(evening.number).rules()
 
@@ -160,6 +174,10 @@ pub fn Logbook.note(edit self, evening: Evening, shown: Service, next: Service) 
   }
 
   if @is_ahead_of(evening, shown) { return false }
+  if @attempt_shown(evening.number, shown.moves, known).is_hinted() {
+    @attempts[evening.number] = @attempt_at(evening.number).hinted()
+  }
+
   if evening.number > evenings_in_year {
     @latest_banquet = week_of(evening.number)
     @banquets_in_progress[evening.number] = next.moves
@@ -191,8 +209,9 @@ pub fn Logbook.note_hint(edit self, evening: Evening, shown: Service) -> Bool {
 
 // Begins the next attempt with a fresh towel, unless another tab has played on.
 pub fn Logbook.start_over(edit self, evening: Evening, shown: Service) -> Bool {
-  if not @note(evening, shown, evening.after([])) { return false }
-  @attempts[evening.number] = @attempt_at(evening.number).next()
+  ending = @attempt_at(evening.number)
+  if not @note(evening, shown, ending, evening.after([])) { return false }
+  @attempts[evening.number] = ending.next()
   true
 }
 
@@ -240,6 +259,13 @@ pub fn Logbook.joined(self, seen: Logbook, newest: Logbook) -> Logbook {
   }
 
   var joined = copy self
+
+  // What another tab has played since is later than anything here.
+  if newest.last_played() != seen.last_played() and newest.has_been_played() {
+    joined.latest = newest.latest
+    joined.latest_banquet = newest.latest_banquet
+  }
+
   for day in 1..=puzzles_in_year {
     invariant every n: PuzzleNumber {
       is_taken = n < day and @yields_game(seen, newest, n)
@@ -276,9 +302,28 @@ pub fn Logbook.joined(self, seen: Logbook, newest: Logbook) -> Logbook {
       newest.unhinted_best_in(number),
     )
     set_bests(edit joined, number, best, unhinted)
+    attempt = @joined_attempt(newest, number, joined.moves_in(number))
+    if attempt != @attempt_at(number) { joined.attempts[number] = attempt }
   }
 
   joined
+}
+
+// The later of the two attempts. If the `moves` that were kept aren't its own, they bring their
+// hints with them.
+fn Logbook.joined_attempt(self, newest: Logbook, number: PuzzleNumber, moves: [Move]) -> Attempt {
+  (ours, theirs) = (@attempt_at(number), newest.attempt_at(number))
+  later = Attempt {
+    number: max(ours.number, theirs.number),
+    last_hinted: max(ours.last_hinted, theirs.last_hinted),
+  }
+
+  its_moves = if ours.number > theirs.number { @moves_in(number) } else { newest.moves_in(number) }
+  if moves != its_moves and later.has_hint_since(min(ours.number, theirs.number)) {
+    later.hinted()
+  } else {
+    later
+  }
 }
 
 // Whether the evening's best finishes it in no more folds than these moves take.

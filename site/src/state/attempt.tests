@@ -1,6 +1,9 @@
 // When an attempt is hinted, and when it ends.
-import test_tabs { css, open_tab, wait }
-import ../helpers { click_all, finish_monday, says_with_hints, washing_line }
+import test_tabs { BrowserTab, css, open_tab, wait }
+import ../helpers {
+  click_all, finish_monday, play_to_last_ticket, save_after, says_it_cant_save, says_with_hints,
+  washing_line,
+}
 
 with test_tabs
 
@@ -84,4 +87,116 @@ test "the score says so at closing time too, until Play again" {
   expect says_with_hints(tab)
   click_all(tab, ["Play again"])
   expect not says_with_hints(tab)
+}
+
+fn open_twice() -> (BrowserTab, BrowserTab) { (open_tab("/?evening=1"), open_tab("/?evening=1")) }
+
+fn start_over(tab: BrowserTab) { click_all(tab, ["Start over", "Fresh towel"]) }
+
+// Makes a move that there's no room for, after which the tab doesn't hear of the others' saves.
+fn turn_over_unsaved(tab: BrowserTab) {
+  tab.set_storage_full(true)
+  click_all(tab, ["Turn over"])
+  expect says_it_cant_save(tab)
+  tab.set_storage_full(false)
+}
+
+test "a hint in one tab counts in the other, and starting over in either ends it in both" {
+  (first, second) = open_twice()
+  click_all(first, ["Hint"])
+  expect says_with_hints(second)
+  start_over(second)
+  expect not says_with_hints(first) and not first.is_visible("Do it")
+  finish_monday(first)
+  expect washing_line(second)[0] == "★ 2 folds"
+}
+
+test "moves that stay on show keep their hints when another tab starts over" {
+  (first, second) = open_twice()
+  click_all(first, ["Hint"])
+  play_to_last_ticket(first)
+  start_over(second)
+  expect says_with_hints(first) and not says_with_hints(second)
+
+  click_all(first, ["Hand it to Wen"])
+  first.reload()
+  expect says_with_hints(first) and says_with_hints(second)
+  expect washing_line(first)[0] == "2 folds"
+}
+
+test "the new attempt is unhinted, though another tab still shows the old one" {
+  (first, second) = open_twice()
+  click_all(first, ["Hint"])
+  play_to_last_ticket(first)
+  start_over(second)
+  finish_monday(second)
+  expect not says_with_hints(first) and washing_line(second)[0] == "★ 2 folds"
+}
+
+test "a hint that a tab didn't hear of still counts, even if the other has started over since" {
+  (first, second) = open_twice()
+  play_to_last_ticket(first)
+  turn_over_unsaved(first)
+  click_all(second, ["Hint"])
+  if each(false, true) { start_over(second) }
+  click_all(first, ["Turn over", "Hand it to Wen"])
+  expect says_with_hints(first) and washing_line(first)[0] == "2 folds"
+}
+
+test "a hint that there was no room for is saved by the next move, in any puzzle" {
+  (first, second) = open_twice()
+  first.set_storage_full(true)
+  click_all(first, ["Hint"])
+  expect first.is_visible("Do it") and says_with_hints(first) and says_it_cant_save(first)
+  first.set_storage_full(false)
+  click_all(second, ["Turn over"])
+  has_started_over = each(false, true)
+  if has_started_over { start_over(second) }
+
+  first.click(css(".evening"))
+  first.click(css(".week li:nth-child(2) a"))
+  click_all(first, ["Turn over"])
+  second.reload()
+  expect says_with_hints(second) == not has_started_over
+}
+
+test "starting over without room isn't undone by the hint that's still saved" {
+  tab = open_tab("/")
+  click_all(tab, ["Hint"])
+  tab.set_storage_full(true)
+  start_over(tab)
+  tab.set_storage_full(false)
+  finish_monday(tab)
+  tab.reload()
+  expect not says_with_hints(tab) and washing_line(tab)[0] == "★ 2 folds"
+}
+
+test "a hint that saves a tab's unsaved moves leaves another tab's puzzle as the one played last" {
+  tab = open_tab("/?evening=2")
+  turn_over_unsaved(tab)
+  open_tab("/?evening=3").click("Turn over")
+  click_all(tab, ["Hint"])
+  expect open_tab("/").address() == "/?evening=3"
+  tab.reload()
+  expect says_with_hints(tab) and tab.count(css("#towel .back")) == 16
+}
+
+test "a tab that has missed some moves shows them in place of a stale hint" {
+  tab = open_tab("/?evening=1")
+  further = save_after(1, [:turn_over])
+  tab.store(:local, "last-clean-towel", further, is_heard: false)
+  click_all(tab, ["Hint"])
+  expect tab.count(css("#towel .back")) == 16 and tab.stored(:local, "last-clean-towel") == further
+  expect not tab.is_visible("Do it") and not says_with_hints(tab)
+  click_all(tab, ["Hint"])
+  expect tab.is_visible("Do it") and says_with_hints(tab)
+}
+
+test "an attempt that's on show stays hinted if the save is erased" {
+  tab = open_tab("/")
+  click_all(tab, ["Hint"])
+  tab.store(:local, "last-clean-towel", none, is_heard: each(true, false))
+  finish_monday(tab)
+  tab.reload()
+  expect says_with_hints(tab) and washing_line(tab)[0] == "2 folds"
 }

@@ -3,6 +3,7 @@ import json
 import router
 import storage
 import ../art/camera { Point }
+import ../rules/attempt { Attempt }
 import ../rules/calendar { EveningNumber, PuzzleNumber, Week, banquet_in }
 import ../rules/evening { Evening }
 import ../rules/grid { Area, Spot }
@@ -46,7 +47,10 @@ live asked_for: PuzzleNumber? = if EveningNumber.of(router.query("evening")?.to_
 pub var evening = Evening(@asked_for else @logbook.last_played())
 pub var service = @logbook.game_in(@evening)
 
-pub live is_hinted = @logbook.attempt_at(@evening.number).is_hinted()
+// The attempt that's on show. It differs from the saved one if another tab has started over.
+var attempt = @logbook.attempt_at(@evening.number)
+
+pub live is_hinted = @attempt.is_hinted()
 
 pub live is_banquet = @service.queue.rules == :banquet
 
@@ -109,13 +113,15 @@ fn resume() {
 fn show(next: Service) {
   if next.queue != @service.queue { @chosen = none }
   @service = next
+  @attempt = @logbook.attempt_at(@evening.number)
   @picked = none
 }
 
-// Takes up the moves that another tab has made. A saved game that's only shorter is left alone,
-// since the save may have been erased, and then this tab has the only copy.
+// Takes up the moves and hints that another tab has had. A saved game that's only shorter is left
+// alone, since the save may have been erased, and then this tab has the only copy.
 fn catch_up() {
   if @logbook.is_ahead_of(@evening, @service) { resume() }
+  @attempt = @logbook.attempt_shown(@evening.number, @service.moves, @attempt)
 }
 
 pub fn play(move: Move) {
@@ -129,15 +135,17 @@ fn step_to(next: Service) {
 }
 
 fn keep(next: Service) {
-  (tonight, shown) = (@evening, @service)
-  if save((edit it) => it.note(tonight, shown, next)) { show(next) }
+  (tonight, shown, known) = (@evening, @service, @attempt)
+  if save((edit it) => it.note(tonight, shown, known, next)) { show(next) }
 }
 
 // Marks the attempt as hinted. It returns false if the game has moved on, so that the hint is
 // stale.
 pub fn note_hint() -> Bool {
   (tonight, shown) = (@evening, @service)
-  save((edit it) => it.note_hint(tonight, shown))
+  is_noted = save((edit it) => it.note_hint(tonight, shown))
+  @attempt = @logbook.attempt_at(@evening.number)
+  is_noted
 }
 
 fn begin_attempt() {
@@ -204,11 +212,12 @@ pub fn start_over() { begin_attempt() }
 // At closing time the game is in the logbook, or a better one is, so there's no need to ask.
 pub fn play_again() { begin_attempt() }
 
-// The game as this tab shows it, and as it's saved. Another tab's Undo changes only the second.
-pub data Position { shown: Service, saved: List<Move> }
+// The game as this tab shows it, and as it's saved. Another tab's Undo doesn't change `shown`.
+pub data Position { shown: Service, saved: List<Move>, attempt: Attempt }
 
 pub fn position() -> Position {
-  Position { shown: @service, saved: read_save().moves_in(@evening.number) }
+  (newest, number) = (read_save(), @evening.number)
+  Position { shown: @service, saved: newest.moves_in(number), attempt: newest.attempt_at(number) }
 }
 
 pub fn patch_at(point: Point) -> Area? {

@@ -81,3 +81,17 @@ test "a banquet's best that was earned without room is joined to another tab's b
   expect tab.count(css(".stamp")) == 11 and washing_line(tab)[7] == "★ 6 folds"
   expect other.count(css("#towel .back")) == 30
 }
+
+test "a hinted best that was earned without room is joined to another tab's star" {
+  tab = open_tab("/?evening=1")
+  tab.set_storage_full(true)
+  click_all(tab, ["Hint"])
+  finish_monday(tab)
+  tab.set_storage_full(false)
+  has_star = each(false, true)
+  other = open_tab("/?evening=1")
+  if has_star { finish_monday(other) } else { other.click("Fold the top row over") }
+  tab.click("Play again")
+  tab.reload()
+  expect washing_line(tab)[0] == if has_star { "★ 2 folds" } else { "2 folds" }
+}

@@ -106,7 +106,7 @@ test "a star is earned and kept beside a hinted best that took fewer folds" {
     game = evening.after(if is_hinted { five_folds() } else { evening.route })
     expect logbook.start_over(evening, logbook.game_in(evening))
     if is_hinted { expect logbook.note_hint(evening, game) }
-    expect logbook.note(evening, game, game)
+    expect logbook.note(evening, game, logbook.attempt_at(12), game)
   }
 
   expect washing_line(open_with_save(json.encode(logbook)))[4] == "★ 5 folds"
