@@ -1,4 +1,5 @@
 // When an attempt is hinted, and when it ends.
+import random
 import test_tabs { BrowserTab, css, open_tab, wait }
 import ../helpers {
   click_all, finish_monday, play_to_last_ticket, save_after, says_it_cant_save, says_with_hints,
@@ -199,4 +200,72 @@ test "an attempt that's on show stays hinted if the save is erased" {
   finish_monday(tab)
   tab.reload()
   expect says_with_hints(tab) and washing_line(tab)[0] == "2 folds"
+}
+
+const short_game: List<Text> = [
+  "Hand it to Wen", "Turn over", "Fold the left 2 columns over", "Hand it to Bashir", "Unfold",
+  "Hand it to Odile", "Fold the bottom 2 rows over", "Hand it to Wen",
+]
+
+type Deed = play_on | undo | hint | start_over | reload
+
+// How far a tab, or the save, has got through the short game.
+data Account { moves: Int = 0, is_hinted: Bool = false }
+
+test "two tabs that play, ask and start over at random agree with a plain account" {
+  set_time_limit(3m)
+  var rng = random.new(each(1..=6))
+  (first, second) = open_twice()
+  tabs = [first, second]
+  for tab in tabs { tab.set_frame_rate(4) }
+  var shown = [Account {}, Account {}], saved = Account {}
+  var caption = "4 tickets"
+  for _ in 0..24 {
+    (who, deed) = (rng.below(2), Deed.all[rng.below(Deed.all.size)])
+    tab = tabs[who]
+    edit own = shown[who]
+    is_over = own.moves == short_game.size
+    match deed {
+      :play_on if not is_over => {
+        reached = min(own.moves + 1 + rng.below(8), short_game.size)
+        click_all(tab, short_game[own.moves..reached].map(label => label[..]))
+        own.moves = reached
+        saved = own
+      }
+      :undo if own.moves > 0 => {
+        tab.press("z")
+        own.moves -= 1
+        saved = own
+      }
+      :hint if not is_over => {
+        tab.press("h")
+        saved.is_hinted = true
+      }
+      :start_over if own != Account {} => {
+        if is_over { tab.click("Play again") } else { start_over(tab) }
+        own = Account {}
+        saved = own
+      }
+      :reload => {
+        tab.reload()
+        own = saved
+      }
+      else => continue
+    }
+
+    wait(3s)
+    if deed == :play_on and saved.moves == short_game.size and caption != "★ 2 folds" {
+      caption = if saved.is_hinted { "2 folds" } else { "★ 2 folds" }
+    }
+
+    for at, edit account in shown {
+      if account.moves <= saved.moves or saved.is_hinted {
+        account = Account { moves: max(account.moves, saved.moves), is_hinted: saved.is_hinted }
+      }
+
+      expect says_with_hints(tabs[at]) == account.is_hinted
+    }
+
+    if saved.moves == short_game.size { expect washing_line(tab)[0] == caption }
+  }
 }
