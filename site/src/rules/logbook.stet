@@ -6,7 +6,7 @@ import ./calendar {
   EveningNumber, PuzzleNumber, Week, banquet_in, day_of, evenings_in_year, puzzles_in_year, week_of,
 }
 import ./evening { Evening }
-import ./service { Move, Service, count_folds }
+import ./service { Move, Service, a_replay_restores_the_game, count_folds }
 
 // The maps go by the puzzle's number, and a best is the finished game that took the fewest folds.
 // Banquets have their own fields, so that a tab that's still running an earlier release can read
@@ -50,6 +50,8 @@ pub fn Logbook.new() -> Logbook {
     result.moves_in(number).is_empty() and result.best_in(number) is none
   }
 
+  claim every number: PuzzleNumber { not result.attempt_at(number).is_hinted() }
+
   Logbook { latest: 1, in_progress: Map(), best: Map() }
 }
 
@@ -80,6 +82,12 @@ pub fn Logbook.unhinted_best_in(self, number: PuzzleNumber) -> List<Move>? {
 }
 
 pub fn Logbook.has_star(self, evening: Evening) -> Bool {
+  claim if result {
+    @unhinted_best_in(evening.number) is some(moves)
+      and count_folds(moves) <= count_folds(evening.route)
+      and evening.after(moves).served == evening.tickets.size
+  }
+
   @unhinted_best_in(evening.number) is some(moves)
     and count_folds(moves) <= evening.par()
     and evening.after(moves).is_over()
@@ -115,6 +123,16 @@ pub fn Logbook.attempt_at(self, number: PuzzleNumber) -> Attempt {
 // The attempt of a tab that shows these moves, and was last `known` to be in that one. After
 // another tab has started over, moves that are still on show belong to the earlier attempt.
 pub fn Logbook.attempt_shown(self, number: PuzzleNumber, moves: [Move], known: Attempt) -> Attempt {
+  // A hint that's saved counts in every tab. One that a tab knows of lapses only once a later
+  // attempt has been begun, and the tab shows just that attempt's moves.
+  claim if @attempt_at(number).is_hinted() { result.is_hinted() }
+  claim if known.is_hinted() and not result.is_hinted() {
+    @attempt_at(number).number > known.number and moves == @moves_in(number)
+  }
+
+  // A tab that's in the saved attempt isn't charged with any other's hints.
+  claim if known == @attempt_at(number) { result == known }
+
   saved = @attempt_at(number)
   if saved.number > known.number and moves == @moves_in(number) { return saved }
   if saved.has_hint_since(known.number) { known.hinted() } else { known }
@@ -165,12 +183,28 @@ pub fn Logbook.note(
     @best_in(number) == (old self).best_in(number)
   }
 
-  // Every other evening keeps both its game in progress and its best.
-  claim every other: PuzzleNumber {
-    if other != number {
-      @moves_in(other) == (old self).moves_in(other)
-        and @best_in(other) == (old self).best_in(other)
+  // No move begins an attempt, and what's saved is hinted just when the tab's attempt is.
+  spec is_hinted = (old self).attempt_shown(number, shown.moves, known).is_hinted()
+  claim @attempt_at(number).number == (old self).attempt_at(number).number
+  claim if result { @attempt_at(number).is_hinted() == is_hinted }
+
+  // Finishing an unhinted attempt in no more folds than the chef earns a star. Nothing else does,
+  // and nothing costs one.
+  spec earns_star =
+    is_finished and not is_hinted and count_folds(next.moves) <= count_folds(evening.route)
+  claim if result and Evening(number) returns made and identical(made, evening) {
+    if (old self).has_star(evening) returns had_star and @has_star(evening) returns has_star {
+      has_star == (had_star or earns_star)
     }
+  }
+
+  claim if is_hinted {
+    @unhinted_best_in(number) == (old self).unhinted_best_in(number)
+  }
+
+  // Every other evening keeps its game in progress, its bests and its attempt.
+  claim every other: PuzzleNumber {
+    if other != number { @agrees_with(old self, other) }
   }
 
   if @is_ahead_of(evening, shown) { return false }
@@ -188,6 +222,8 @@ pub fn Logbook.note(
   }
 
   if next.is_over() {
+    proof a_replay_restores_the_game(next)
+    prove if evening.after(next.moves) returns replayed { replayed.is_over() }
     best = better_of(evening.number, @best_in(evening.number), next.moves)
     var unhinted = @unhinted_best_in(evening.number)
     if not @attempt_at(evening.number).is_hinted() {
@@ -202,6 +238,17 @@ pub fn Logbook.note(
 
 // Saves that a hint is given for the game that's `shown`, unless another tab has played on.
 pub fn Logbook.note_hint(edit self, evening: Evening, shown: Service) -> Bool {
+  spec number = evening.number
+  claim result == (old self).game_in(evening).moves.is_prefix_of(shown.moves)
+  claim if result { @attempt_at(number).is_hinted() } else { identical(self, old self) }
+  claim @attempt_at(number).number == (old self).attempt_at(number).number
+
+  // A hint isn't a move, so it changes no game, best or star, nor which was played last.
+  claim identical(self, Logbook { ..old self, attempts: @attempts })
+  claim every other: PuzzleNumber {
+    if other != number { @agrees_with(old self, other) }
+  }
+
   if @is_ahead_of(evening, shown) { return false }
   @attempts[evening.number] = @attempt_at(evening.number).hinted()
   true
@@ -209,6 +256,22 @@ pub fn Logbook.note_hint(edit self, evening: Evening, shown: Service) -> Bool {
 
 // Begins the next attempt with a fresh towel, unless another tab has played on.
 pub fn Logbook.start_over(edit self, evening: Evening, shown: Service) -> Bool {
+  spec number = evening.number
+  claim result == (old self).game_in(evening).moves.is_prefix_of(shown.moves)
+  claim if result {
+    @moves_in(number).is_empty()
+      and not @attempt_at(number).is_hinted()
+      and @attempt_at(number).number > (old self).attempt_at(number).number
+  } else {
+    identical(self, old self)
+  }
+
+  claim @best_in(number) == (old self).best_in(number)
+    and @unhinted_best_in(number) == (old self).unhinted_best_in(number)
+  claim every other: PuzzleNumber {
+    if other != number { @agrees_with(old self, other) }
+  }
+
   ending = @attempt_at(evening.number)
   if not @note(evening, shown, ending, evening.after([])) { return false }
   @attempts[evening.number] = ending.next()
@@ -258,6 +321,29 @@ pub fn Logbook.joined(self, seen: Logbook, newest: Logbook) -> Logbook {
     result.best_in(number) == @best_in(number) or result.best_in(number) == newest.best_in(number)
   }
 
+  // The same goes for stars.
+  claim every number: PuzzleNumber {
+    (ours, theirs) = (@unhinted_best_in(number), newest.unhinted_best_in(number))
+    kept = result.unhinted_best_in(number)
+    (kept == ours or kept == theirs)
+      and is_no_worse(number, kept, ours)
+      and (theirs == seen.unhinted_best_in(number) or is_no_worse(number, kept, theirs))
+  }
+
+  // A hint that either tab knows of lapses only if the other has begun a later attempt, and it's
+  // that attempt's game that's kept.
+  claim every number: PuzzleNumber {
+    result.keeps_hint(self, newest, number) and result.keeps_hint(newest, self, number)
+  }
+
+  // An attempt that neither tab has had a hint in stays unhinted.
+  claim every number: PuzzleNumber {
+    (ours, theirs) = (@attempt_at(number), newest.attempt_at(number))
+    if result.attempt_at(number).is_hinted() {
+      max(ours.last_hinted, theirs.last_hinted) >= min(ours.number, theirs.number)
+    }
+  }
+
   var joined = copy self
 
   // What another tab has played since is later than anything here.
@@ -281,6 +367,17 @@ pub fn Logbook.joined(self, seen: Logbook, newest: Logbook) -> Logbook {
       if n < day and newest.best_in(n) is some(theirs) and seen.best_in(n) != theirs {
         if finishes(n, theirs) { joined.does_as_well(n, theirs) }
       }
+    }
+
+    invariant every n: PuzzleNumber {
+      ours = @unhinted_best_in(n)
+      best = joined_best(n, ours, seen.unhinted_best_in(n), newest.unhinted_best_in(n))
+      joined.unhinted_best_in(n) == if n < day { best } else { ours }
+    }
+
+    invariant every n: PuzzleNumber {
+      attempt = @joined_attempt(newest, n, joined.moves_in(n))
+      joined.attempt_at(n) == if n < day { attempt } else { @attempt_at(n) }
     }
 
     number = PuzzleNumber(day)
@@ -331,6 +428,29 @@ spec fn Logbook.does_as_well(self, number: PuzzleNumber, moves: [Move]) -> Bool 
   @best_in(number) is some(kept)
     and finishes(number, kept)
     and count_folds(kept) <= count_folds(moves)
+}
+
+// Whether the best that's `kept` finishes in no more folds than the `other`, if that finishes at
+// all.
+spec fn is_no_worse(number: PuzzleNumber, kept: List<Move>?, other: List<Move>?) -> Bool {
+  if other is some(moves) and finishes(number, moves) {
+    kept is some(best) and finishes(number, best) and count_folds(best) <= count_folds(moves)
+  } else {
+    true
+  }
+}
+
+spec fn Logbook.keeps_hint(self, from: Logbook, other: Logbook, number: PuzzleNumber) -> Bool {
+  is_over = other.attempt_at(number).number > from.attempt_at(number).number
+    and @moves_in(number) == other.moves_in(number)
+  not from.attempt_at(number).is_hinted() or @attempt_at(number).is_hinted() or is_over
+}
+
+spec fn Logbook.agrees_with(self, other: Logbook, number: PuzzleNumber) -> Bool {
+  @moves_in(number) == other.moves_in(number)
+    and @best_in(number) == other.best_in(number)
+    and @unhinted_best_in(number) == other.unhinted_best_in(number)
+    and @attempt_at(number) == other.attempt_at(number)
 }
 
 // Making an evening takes a moment, so these two replay one only where the tabs disagree.
