@@ -6,7 +6,7 @@ import ./calendar {
   EveningNumber, PuzzleNumber, Week, banquet_in, day_of, evenings_in_year, puzzles_in_year, week_of,
 }
 import ./evening { Evening }
-import ./service { Move, Service, a_replay_restores_the_game, count_folds }
+import ./service { Move, Service, count_folds }
 
 // The maps go by the puzzle's number, and a best is the finished game that took the fewest folds.
 // Banquets have their own fields, so that a tab that's still running an earlier release can read
@@ -222,7 +222,6 @@ pub fn Logbook.note(
   }
 
   if next.is_over() {
-    proof a_replay_restores_the_game(next)
     prove if evening.after(next.moves) returns replayed { replayed.is_over() }
     best = better_of(evening.number, @best_in(evening.number), next.moves)
     var unhinted = @unhinted_best_in(evening.number)
