@@ -1,5 +1,5 @@
 import test_tabs { css, open_tab, wait }
-import ./helpers { click_all, drawn_patch }
+import ./helpers { click_all, drawn_patch, says_with_hints }
 
 with test_tabs
 
@@ -49,4 +49,21 @@ test "nothing that's clicked at random breaks the page" {
   tab = open_tab(each("/?evening=1", "/?evening=3", "/?banquet=1"))
   tab.set_frame_rate(4)
   tab.run_random_steps(60)
+}
+
+test "the score's note about hints doesn't push the top bar onto another line" {
+  tab = open_tab("/?evening=255")
+  sizes = [(360, 740), (768, 1024), (1220, 800), (1250, 800)]
+  var heights = List<F64>()
+  for (width, height) in sizes {
+    tab.resize(width, height)
+    heights.push(tab.bounding_box(css(".bar")).height)
+  }
+
+  click_all(tab, ["Hint"])
+  expect says_with_hints(tab)
+  for at, (width, height) in sizes {
+    tab.resize(width, height)
+    expect tab.bounding_box(css(".bar")).height == heights[at]
+  }
 }

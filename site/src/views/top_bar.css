@@ -6,7 +6,7 @@ p { margin: 0 }
 
 .tagline { margin: 0.35rem 0 0 0.6rem; font: italic 1rem var(--font-heading); color: #c9d8cf }
 
-@media (max-width: 76rem) {
+@media (max-width: 78rem) {
   .tagline { display: none }
 }
 
