@@ -103,6 +103,16 @@ test "nor is it if the tab didn't hear of that change" {
   expect tab.stored(:local, "last-clean-towel") == changed
 }
 
+test "nor is it if another tab has come to the same position in a new attempt" {
+  tab = open_at_question()
+  other = open_tab("/?evening=1")
+  click_all(other, ["Start over", "Fresh towel"])
+  play_to_last_ticket(other)
+  click_all(other, ["Unfold", "Turn over", "Fold the bottom 2 rows over"])
+  click_all(tab, ["Take back"])
+  expect standing(tab) == "3 served, 3 folds, 4 of 32 clean"
+}
+
 test "another tab's move in another evening doesn't stop the player from going back" {
   tab = open_at_question()
   open_tab("/?evening=2").click("Turn over")
