@@ -18,7 +18,7 @@ It's written in Stet, whose pages are experimental. It has been tried only in Ch
 - At a banquet, **choose a cook** by their portrait or their waiting ticket, or by the keys O, B and W. A cook who can't be served can't be chosen, and the page says why. Choosing isn't a move, and lasts through folds. On opening and after a hand-over, the lowest-numbered ticket that may be served is chosen, and undoing a hand-over chooses its cook. A hint chooses the cook too. There, "Back to ticket" names the first hand-over that it would take back, or else the chosen ticket.
 - A **star** takes the chef's number of folds or fewer, and no hints. The chef's needn't be the least possible, since beating the chef is part of the fun: evening 12 can be done in 5 folds, and the chef takes 7.
 - An **attempt** lasts until "Start over" or "Play again" begins the next. Taking moves back, even all of them, reloading or visiting another puzzle doesn't end it. It begins unhinted, and is **hinted** from the moment that the page shows it any hint, followed or not. The score then adds "with hints", and "Start over" is offered even with no moves. A hint isn't a move, so by itself it doesn't make a puzzle "under way" or the one played last.
-- A hinted finish counts toward the best like any other. The washing line shows the best towel and its folds, and a star if any attempt has earned one, so the two may come from different attempts. Games that were saved before hints counted are unhinted.
+- A hinted finish counts toward the best like any other. The washing line shows the best towel and its folds, and a star if any attempt has earned one, so the two may come from different attempts. Games that were saved before hints counted are unhinted. A star that's been earned is never lost to a later hint.
 - "How to play" lists the keys.
 
 There are 52 weeks of evenings. Each week gets harder from Monday to Sunday, and ends with a banquet. An address such as `?evening=12` or `?banquet=2` gives everyone the same tickets. If it names both, a real evening wins, and if it names nothing real, it opens whichever was played last. What this page says of an evening goes for a banquet too, apart from rules 6 to 8.
@@ -29,7 +29,7 @@ If the browser's storage is full, the page says so and the game goes on. Once th
 
 If the save can't be read, the page starts afresh and says so as it opens. The notice goes when it's dismissed, or at the first move that's saved. The first move or hint that's saved sets the old text aside under the key `last-clean-towel.unread`.
 
-A tab left open from an earlier release drops what only a later one saves, and the owner accepts that limit. It can still read the save, but its next move drops the record of which attempts are hinted, and the bests that were made with hints. So an attempt that was hinted counts as unhinted after that, though a hinted best never turns into a star. A tab from before banquets drops their games and bests too. The text that had them is left under `last-clean-towel.replaced`.
+A tab left open from an earlier release drops what only a later one saves, and the owner accepts that limit. It can still read the save, but its next move drops the record of which attempts are hinted, and the bests that were made with hints. So an attempt that was hinted counts as unhinted after that, though a hinted finish that's already been made gains no star by it. A tab from before banquets drops their games and bests too. The text that had them is left under `last-clean-towel.replaced`.
 
 These must always hold:
 
@@ -101,11 +101,18 @@ The claims are in site/src/rules, apart from those on taking moves back, in app.
 - Someone who is on the chef's route is given the chef's next move as a hint, whatever they asked or took back before. A way through that's kept from an earlier hint never gives back one of the player's own moves.
 - A hint takes moves back only after the player has said yes to a question. What that question says, and that the yes lapses if another tab changes the game, are only tested.
 
+**Hints and stars**
+
+- Saving a game earns its evening a star just when the game is finished, its attempt is unhinted, and it took no more folds than the chef. No saved move, hint or fresh start costs a star, or changes another evening's.
+- Saving a hint marks the attempt, and changes no game or best, nor which was played last. It's refused just when the saved game has a move that the page wasn't showing.
+- Saving a move or an Undo begins no attempt, and leaves a hinted one hinted. Starting over begins an unhinted one with no moves.
+- A hint that's saved counts in every tab. One that a tab knows of lapses only once a later attempt has been begun, and the tab shows just that attempt's moves. The same goes when a tab that couldn't save is joined to the save. There each tab keeps the unhinted bests that it has earned, or gets one that's as good, and no other is made up.
+
 ### Where the proofs stop
 
 - They're about calls that return. That a move never panics is only tested, down to the largest towel folded into one square.
-- They end at the rules. That the page draws the game that it holds, saves each move, remembers which save it last saw, hands the patch to the cook who is chosen, and shows the hint that the rules give is only tested.
-- They share a few one-line definitions with the code: how many squares a towel has, whether one square is under another, which list is a face's, whether a list has a stain, and which puzzles are banquets. Those are only tested.
+- They end at the rules. That the page draws the game that it holds, saves each move, remembers which save it last saw and which attempt it's in, saves each hint before showing it, hands the patch to the cook who is chosen, and shows the hint that the rules give is only tested.
+- They share a few one-line definitions with the code: how many squares a towel has, whether one square is under another, which list is a face's, whether a list has a stain, which puzzles are banquets, and whether an attempt's record says that it's hinted. Those are only tested.
 
 ## What's checked on every call
 
@@ -120,7 +127,8 @@ The chef's route is played under the real rules before an evening or a banquet i
 - That the towel always covers a rectangle, which faces are shown on top, the patch that's first offered, and the closing record. On every evening and at every banquet, the chef's game and a random one are compared after each move with a plain kitchen that stacks piles of faces, in rules/model.tests. That also checks each face's exact list, whose turn it is, what has dried, the forecasts and Undo.
 - That the hint finds a way when there is one, and sees a last patch that's ready to hand over once you've left the chef's route. Its search is limited, and tries at most three folds at once, so it can send you back from a position that could still be won. Off the chef's route, its way isn't always the one with the fewest folds. A banquet has less cloth to spare, and there the search misses more often: it found no way from 6 of 192 positions on the chef's routes. So a hint there first tries picking up the rest of the chef's route.
 - That the patch which a hint speaks of is the one that's marked, and its cook the one who is chosen.
-- Stars, that one tab catches up with another, and that a save from the first release still loads.
+- That the washing line shows the stars that were earned, that one tab catches up with another, and that a save from the first release still loads.
+- That a hinted attempt is still hinted after a reload, which buttons begin a new one, and that a hint from an earlier attempt isn't held against another tab's new one. In state/attempt.tests, two tabs play, ask, start over and reload at random, and their scores and stars are compared with a plain account.
 - That saving starts again once there's room. In state/tabs.tests, two tabs play at random while the storage fills and empties, and the save is compared with a plain account after each step.
 - The notice about an unreadable save, which is an ARIA alert, and the labels that call a sauce dried. Neither has been tried with a real screen reader.
 - Everything that's drawn or counted on the page, and choosing a cook, addresses, what leads on to what, dragging, touch, the keys, Undo at closing time and saving.
