@@ -17,7 +17,7 @@ It's written in Stet, whose pages are experimental. It has been tried only in Ch
 - **Hint** gives the next move, or a ticket to go back to. It needn't be certain: about once in a thousand positions that can still be won, it can't see a way, and more often at a banquet. So "Back to ticket" asks first, and says how many moves it would take back. If another tab changes the game while that question is up, nothing is taken back.
 - At a banquet, **choose a cook** by their portrait or their waiting ticket, or by the keys O, B and W. A cook who can't be served can't be chosen, and the page says why. Choosing isn't a move, and lasts through folds. On opening and after a hand-over, the lowest-numbered ticket that may be served is chosen, and undoing a hand-over chooses its cook. A hint chooses the cook too. There, "Back to ticket" names the first hand-over that it would take back, or else the chosen ticket.
 - A **star** takes the chef's number of folds or fewer, and no hints. The chef's needn't be the least possible, since beating the chef is part of the fun: evening 12 can be done in 5 folds, and the chef takes 7.
-- An **attempt** lasts until "Start over" or "Play again" begins the next. Taking moves back, even all of them, reloading or visiting another puzzle doesn't end it. It begins unhinted, and is **hinted** from the moment that the page shows it any hint, followed or not. The score then adds "with hints", and "Start over" is offered even with no moves. A hint isn't a move, so by itself it doesn't make a puzzle "under way" or the one played last.
+- An **attempt** lasts until "Start over" or "Play again" begins the next. Taking moves back, even all of them, reloading or visiting another puzzle doesn't end it. It begins unhinted, and is **hinted** from the moment that the page shows it any hint, followed or not. The score then adds "with hints", and "Start over" is offered even with no moves. A hint isn't a move, so by itself it doesn't make a puzzle "under way" or the one played last. Starting over does make it the one played last, even with no moves.
 - A hinted finish counts toward the best like any other. The washing line shows the best towel and its folds, and a star if any attempt has earned one, so the two may come from different attempts. Games that were saved before hints counted are unhinted. A star that's been earned is never lost to a later hint.
 - "How to play" lists the keys.
 
