@@ -94,24 +94,26 @@ The claims are in site/src/rules, apart from those on taking moves back, in app.
 
 - Replaying a game's moves, as a reload does, gives the very same game, with what was wet and who had waited. Replaying the first few, as Undo does, gives the game as it was then. A replay stops only at a move that the rules refuse.
 - A save is refused just when the saved game has a playable move that the page wasn't showing, so a tab that has fallen behind can't save over another's game. A browser has no lock on its storage, though, so of two saves within a few milliseconds, one may be lost.
-- When a game is saved, its evening's best counts as finishing the evening just when its replay serves every cook.
-- A finished game that's saved becomes its evening's best, unless the best finishes the evening in fewer folds. An unfinished one never does, and a best that finishes the evening is never replaced by one that took more folds. Saving one evening leaves every other's game and best alone.
-- When games that couldn't be saved are joined to what another tab has saved, the saved game wins if it has a move that this tab has never had. Otherwise a game that this tab has changed is kept. Each tab keeps the bests that it has earned, or gets one that's as good.
+- A finished game that's saved becomes its evening's best, unless the best took fewer folds. An unfinished one never does, and a best is never replaced by one that took more folds. A damaged best, whose moves don't serve every cook, gives way to any finished game.
+- Saving one evening leaves every other's game and best alone.
+- When a tab saves again after the storage was full, another tab's saved game wins if it has a move that this tab has never had. Otherwise a game that this tab has changed is kept. Each tab keeps the bests that it has earned, or gets one that's as good.
 - An evening has its day's size of towel and number of tickets, and so does a banquet.
 - Someone who is on the chef's route is given the chef's next move as a hint, whatever they asked or took back before. A way through that's kept from an earlier hint never gives back one of the player's own moves.
-- A hint takes moves back only after the player has said yes to a question. What that question says, and that the yes lapses if another tab changes the game, are only tested.
+- "Back to ticket" takes moves back only after the player has said yes to a question. What that question says, and that the yes lapses if another tab changes the game, are only tested. The proof doesn't cover the save that asking for a hint makes: if another tab's game wins there, this tab's unsaved moves go without a question.
 
 **Hints and stars**
 
 - Saving a game earns its evening a star just when the game is finished, its attempt is unhinted, and it took no more folds than the chef. No saved move, hint or fresh start costs a star, or changes another evening's.
-- Saving a hint marks the attempt, and changes no game or best, nor which was played last. It's refused just when the saved game has a move that the page wasn't showing.
+- Saving a hint makes the attempt hinted, and changes no game or best, nor which was played last. It's refused just when the saved game has a move that the page wasn't showing.
 - Saving a move or an Undo begins no attempt, and leaves a hinted one hinted. Starting over begins an unhinted one with no moves.
-- A hint that's saved counts in every tab. One that a tab knows of lapses only once a later attempt has been begun, and the tab shows just that attempt's moves. The same goes when a tab that couldn't save is joined to the save. There each tab keeps the unhinted bests that it has earned, or gets one that's as good, and no other is made up.
+- While the saved attempt is hinted, it's hinted in every tab. A tab's attempt stops being hinted only when someone has started over, and the tab shows exactly the new attempt's moves.
+- A tab that's in the saved attempt isn't charged with an earlier attempt's hints. That isn't so for a tab that still shows an old attempt after another has started over: it can be charged with the other's hints, and playing on from it can pass its own to the new attempt.
+- When a tab saves again after the storage was full, neither tab loses a star that it has earned, and none is made up. Neither tab's hint is forgotten, unless the other has begun a later attempt and that attempt's game is the one that's kept.
 
 ### Where the proofs stop
 
 - They're about calls that return. That a move never panics is only tested, down to the largest towel folded into one square.
-- They end at the rules. That the page draws the game that it holds, saves each move, remembers which save it last saw and which attempt it's in, saves each hint before showing it, hands the patch to the cook who is chosen, and shows the hint that the rules give is only tested.
+- They end at the rules, and the page's use of those is only tested. That covers drawing the game, handing the patch to the chosen cook, showing the hint that the rules give, saving each move, saving each hint before it's shown, and remembering the last save and the attempt that's on show. So "a hinted attempt never earns a star" is proved only for a hint that the page has recorded.
 - They share a few one-line definitions with the code: how many squares a towel has, whether one square is under another, which list is a face's, whether a list has a stain, which puzzles are banquets, and whether an attempt's record says that it's hinted. Those are only tested.
 
 ## What's checked on every call
