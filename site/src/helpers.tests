@@ -130,6 +130,12 @@ pub fn washing_line(tab: BrowserTab) -> List<Text> {
   captions
 }
 
+// The first Monday in two folds, with each patch as it's first offered.
+pub const short_game: List<Text> = [
+  "Hand it to Wen", "Turn over", "Fold the left 2 columns over", "Hand it to Bashir", "Unfold",
+  "Hand it to Odile", "Fold the bottom 2 rows over", "Hand it to Wen",
+]
+
 // Gets through the first Monday with two folds, as the chef does. The last cook is left waiting.
 pub fn play_to_last_ticket(tab: BrowserTab) {
   click_all(tab, [

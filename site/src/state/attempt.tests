@@ -3,7 +3,7 @@ import random
 import test_tabs { BrowserTab, css, open_tab, wait }
 import ../helpers {
   click_all, finish_monday, play_to_last_ticket, save_after, says_it_cant_save, says_with_hints,
-  washing_line,
+  short_game, washing_line,
 }
 
 with test_tabs
@@ -201,11 +201,6 @@ test "an attempt that's on show stays hinted if the save is erased" {
   tab.reload()
   expect says_with_hints(tab) and washing_line(tab)[0] == "2 folds"
 }
-
-const short_game: List<Text> = [
-  "Hand it to Wen", "Turn over", "Fold the left 2 columns over", "Hand it to Bashir", "Unfold",
-  "Hand it to Odile", "Fold the bottom 2 rows over", "Hand it to Wen",
-]
 
 type Deed = play_on | undo | hint | start_over | reload
 
