@@ -1,5 +1,9 @@
-import test_tabs { BrowserTab, css, open_tab, role, wait }
-import ../helpers { click_all, says_it_cant_save, short_game, washing_line }
+import random
+import test_tabs { BoundingBox, BrowserTab, css, open_tab, role, wait }
+import ../helpers {
+  click_all, encloses, open_at_last_ticket, says_it_cant_save, short_game, washing_line,
+}
+import ../rules/calendar { banquet_in }
 
 with test_tabs
 
@@ -42,4 +46,77 @@ test "the warning is an alert, and covers no control on a laptop or a phone" {
   warning = tab.bounding_box(css("[role='alert']", showing: "couldn't be saved"))
   expect not tab.bounding_boxes(css(".kitchen :is(button, a, #towel)"))
     .any(control => control.overlaps(warning))
+}
+
+// Anything that says so, in whatever words.
+fn warnings() -> Text { css(":is(p, b, span):not(.sr-only)", showing: " save") }
+
+// The game, the hints, the bests and the stars that a tab shows.
+fn holdings(tab: BrowserTab) -> List<Text> {
+  counts = [".stamp", "#towel .back", "#undo:enabled"].map(part => "{tab.count(css(part))}")
+  tab.texts(css(".score")) + counts + washing_line(tab)
+}
+
+type Deed = turn_over | hand_over | undo | hint | start_over | switch | erase
+
+test "whenever a reload would lose something the page says so, until a save works" {
+  set_time_limit(3m)
+  var rng = random.new(each(1..=5))
+  (tab, reloaded) = (open_at_last_ticket(1), open_tab("/"))
+  for either in [tab, reloaded] { either.set_frame_rate(4) }
+  for _ in 0..14 {
+    (deed, is_full) = (Deed.all[rng.below(Deed.all.size)], rng.below(3) > 0)
+    (had_failed, old_save) = (says_it_cant_save(tab), tab.stored(:local, "last-clean-towel"))
+    tab.set_storage_full(is_full and deed != :erase)
+    match deed {
+      :turn_over => tab.press("t")
+      :hand_over => tab.press("s")
+      :undo => tab.press("z")
+      :hint => tab.press("h")
+      :start_over if tab.is_visible("Play again") => tab.click("Play again")
+      :start_over => if tab.is_enabled("Start over") {
+        click_all(tab, ["Start over", "Fresh towel"])
+      }
+      :switch => {
+        tab.click(css(".evening"))
+        tab.click(css(".week li:nth-child(-n + 2) a:not([aria-current])"))
+      }
+      :erase => tab.store(:local, "last-clean-towel", none)
+    }
+
+    wait(3s)
+    dismiss_if_offered(tab)
+    reloaded.visit(tab.address())
+    is_warned = tab.count(warnings()) > 0
+    expect is_warned or holdings(tab) == holdings(reloaded)
+    if had_failed and is_full { expect says_it_cant_save(tab) }
+
+    // Nor does it cry wolf once a move has been saved.
+    is_move = deed is :turn_over | :hand_over | :undo | :start_over
+    if is_move and tab.stored(:local, "last-clean-towel") != old_save { expect not is_warned }
+  }
+}
+
+test "a warning is in sight and none covers a control, on any screen and however it's scrolled" {
+  set_time_limit(3m)
+  tab = open_at_last_ticket(each(1, 7, banquet_in(1)))
+  tab.set_frame_rate(4)
+  tab.set_storage_full(true)
+  for key in each(["t", "t"], ["s", "h"]) { tab.press(key) }
+  wait(10s)
+  for (width, height) in [(320, 640), (390, 844), (740, 360), (1024, 768), (1366, 768)] {
+    tab.resize(width, height)
+    window = BoundingBox { x: 0.0, y: 0.0, width: F64(width), height: F64(height) }
+    for distance in [-2000.0, 150.0, 2000.0] {
+      tab.scroll_by(css("main"), 0.0, distance)
+      boxes = tab.bounding_boxes(warnings())
+      expect boxes.any(box => encloses(window, box))
+
+      // The rail cuts off the tickets that are scrolled out of it, so it stands for their buttons.
+      controls = tab.bounding_boxes(css(":is(button, a, input, #towel, #rail):not(#rail *)"))
+      expect not controls.any(control => boxes.any(box => box.overlaps(control)))
+    }
+
+    expect not tab.overflows_horizontally(css("html"))
+  }
 }
