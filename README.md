@@ -25,7 +25,9 @@ There are 52 weeks of evenings. Each week gets harder from Monday to Sunday, and
 
 Your games are kept in the browser. If an evening is open in two tabs, each takes up the moves that the other makes. Moves that you take back in one stay on show in the other, until you play on. A hint in either tab counts for both. If you start over in one, the moves that are still on show in the other keep their hints, and playing on from them brings that attempt back. A tab that's asked for a hint, and finds that it has missed some moves, shows those moves and no hint.
 
-If the browser's storage is full, the page says so and the game goes on. Once there's room, the next move or hint saves all of that tab's games, hints, bests and stars, and keeps what other tabs have saved. If another tab has played on in the same evening, its game wins: the page drops that move and shows the saved game, and keeps any best that was earned. A tab that has only taken moves back hasn't played on.
+If the browser's storage is full, the game goes on, under a warning that can't be dismissed and goes only when a save works. It has a row at the top of the page and of the washing line, and a tag in the margin says "Not saved" however the page is scrolled. Once there's room, the next move or hint saves all of that tab's games, hints, bests and stars, and keeps what other tabs have saved. If another tab has played on in the same evening, its game wins: the page drops that move and shows the saved game, and keeps any best that was earned. A tab that has only taken moves back hasn't played on.
+
+If the save is erased or damaged while the page is open, it warns in the same places for as long as it has the only copy of anything, and the next move saves that again. Moves that you've taken back in another tab get no warning.
 
 If the save can't be read, the page starts afresh and says so as it opens. The notice goes when it's dismissed, or at the first move that's saved. The first move or hint that's saved sets the old text aside under the key `last-clean-towel.unread`.
 
@@ -34,6 +36,7 @@ A tab left open from an earlier release drops what only a later one saves, and t
 These must always hold:
 
 - When the browser has room, a move that the page shows as made survives a reload, unless the player has taken it back in another tab. One that was made without room waits for the next move, and the page says that it isn't saved. No tab saves over a move that it wasn't showing.
+- While a tab has a move, hint, best or star that isn't saved, the page says so, and the warning covers no control.
 - Undo gives the game exactly as it was one move before, and never costs a best or a star. Undo and a reload both bring back what was wet and who had waited.
 - A hint takes back no move unless the player has agreed to it.
 - Finishing a hinted attempt never earns a star, and finishing an unhinted one in no more folds than the chef always does.

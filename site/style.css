@@ -84,6 +84,12 @@ h1 { margin: 0; font-size: 1.7rem; font-weight: 600; font-style: italic; letter-
 /* The chart gives up some height to a banquet's note, so that the tools stay in the window. */
 .kitchen:has(.banquet-note) .chart { --rest: 33.5rem }
 
+/* So it does to the warning that a game isn't saved, whose tag needs a margin on a phone too. */
+.kitchen:has(.unsaved-tag) .chart { --warning: 2.5rem }
+@media (max-width: 40rem) {
+  .kitchen:has(.unsaved-tag) > :is(.wall, main) { padding-left: 1.25rem }
+}
+
 /* A fresh stain seeps in. */
 @starting-style {
   .just-served:not(.moving) .blot { opacity: 0 }

@@ -14,6 +14,7 @@ import ./views/rail { Rail }
 import ./views/stage { Stage }
 import ./views/tools { Tools }
 import ./views/top_bar { TopBar }
+import ./views/unsaved { UnsavedNotice, UnsavedTag }
 
 const config = site.Config { base: "./" }
 
@@ -27,6 +28,7 @@ view Page() {
     <dialog.ConfirmDialog/>
     <header class="wall">
       if game.announces_fresh_start { <FreshStart/> }
+      if game.has_unsaved_play { <UnsavedNotice role="alert"/> }
       <TopBar/>
       <Rail/>
       if game.is_banquet and game.service.moves.is_empty() { <BanquetNote/> }
@@ -36,6 +38,7 @@ view Page() {
     } else {
       <Counter key={game.evening.number}/>
     }
+    if game.has_unsaved_play { <UnsavedTag/> }
   </div>
 }
 

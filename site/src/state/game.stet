@@ -16,7 +16,7 @@ import ./motion
 
 const save_key = "last-clean-towel"
 
-live saved = storage.slot(save_key, Logbook(), on.outside_change: catch_up())
+live saved = storage.slot(save_key, Logbook(), shows_notice: false, on.outside_change: catch_up())
 
 // It includes any moves that there was no room to save.
 pub live logbook = @saved.value
@@ -51,6 +51,14 @@ pub var service = @logbook.game_in(@evening)
 var attempt = @logbook.attempt_at(@evening.number)
 
 pub live is_hinted = @attempt.is_hinted()
+
+pub live save_has_failed = @saved.has_failed
+
+// Whether this tab has the only copy of something that it has played. The slot keeps its last value
+// when the save is damaged, though not when it's erased.
+pub live has_unsaved_play = @save_has_failed
+  or (@saved.is_unreadable and @logbook != Logbook())
+  or @logbook.has_lost(@evening.number, @service.moves, @attempt)
 
 pub live is_banquet = @service.queue.rules == :banquet
 

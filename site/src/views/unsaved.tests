@@ -48,6 +48,19 @@ test "the warning is an alert, and covers no control on a laptop or a phone" {
     .any(control => control.overlaps(warning))
 }
 
+test "an erased or damaged save is warned of, though another tab's Undo or fresh start isn't" {
+  tab = open_tab("/?evening=1")
+  click_all(tab, [each("Hand it to Wen", "Hint")])
+  tab.store(:local, "last-clean-towel", each(none, some("rags")))
+  expect tab.has_text(role(:alert), "What you’ve played is no longer saved on this device.")
+  click_all(tab, ["Turn over", "Turn over"])
+  other = open_tab("/?evening=1")
+  for label in ["Undo", "Start over", "Fresh towel"] {
+    click_all(other, [label])
+    expect tab.count(warnings()) == 0
+  }
+}
+
 // Anything that says so, in whatever words.
 fn warnings() -> Text { css(":is(p, b, span):not(.sr-only)", showing: " save") }
 

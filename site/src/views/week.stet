@@ -9,6 +9,7 @@ import ../rules/service { Move, count_folds }
 import ../rules/towel { Towel }
 import ../state/game
 import ../words
+import ./unsaved { UnsavedNotice }
 
 pub view WeekDialog(on.close) {
   var week = week_of(game.evening.number)
@@ -39,6 +40,7 @@ pub view WeekDialog(on.close) {
         <Icon name={icons.x}/>
       </button>
     </div>
+    if game.has_unsaved_play { <UnsavedNotice/> }
     <p class="muted">
       "Each week gets busier from Monday to Sunday, and ends with a banquet. {words.star_rule}"
     </p>
