@@ -1,4 +1,4 @@
-import test_tabs { BrowserTab, css, open_tab, wait }
+import test_tabs { BoundingBox, BrowserTab, css, open_tab, wait }
 import ../helpers { click_all, click_towel, drawn_patch, faces_on_top, pull }
 
 with test_tabs
@@ -107,4 +107,32 @@ test "the keyboard draws a frame round the stage, and a click or a drag doesn't"
   tab.pointer_up()
   for key in ["tab", "shift+tab"] { tab.press(key) }
   expect has_frame(tab)
+}
+
+type Pointer = mouse | finger
+
+// Presses whatever is at this place in the window, for so long.
+fn press_at(tab: BrowserTab, pointer: Pointer, x: F64, y: F64, time: Duration = 0ms) {
+  stage = tab.bounding_box(css("#stage"))
+  if pointer == :mouse {
+    tab.point_at(css("#stage"), x - stage.x, y - stage.y)
+    tab.pointer_down()
+  } else {
+    tab.finger_down(css("#stage"), x - stage.x, y - stage.y)
+  }
+
+  wait(time)
+  if pointer == :mouse { tab.pointer_up() } else { tab.finger_up() }
+}
+
+test "a quick click or tap on the moving cloth makes no fold" {
+  tab = open_tab("/?evening=1")
+  tab.resize(1366, 768)
+  tab.click("Fold the left 2 columns over")
+  wait(100ms)
+  press_at(tab, each(Pointer.mouse, Pointer.finger), 565.0, 438.0)
+  wait(1s)
+  expect tab.texts(css(".score b")) == ["1 fold"]
+  tab.click("Fold the bottom 2 rows over")
+  expect tab.texts(css(".score b")) == ["2 folds"]
 }
