@@ -1,5 +1,6 @@
-import test_tabs { BoundingBox, BrowserTab, css, open_tab, wait }
+import test_tabs { BrowserTab, css, open_tab, wait }
 import ../helpers { click_all, click_towel, drawn_patch, faces_on_top, pull }
+import ../rules/grid { Edge }
 
 with test_tabs
 
@@ -135,4 +136,62 @@ test "a quick click or tap on the moving cloth makes no fold" {
   expect tab.texts(css(".score b")) == ["1 fold"]
   tab.click("Fold the bottom 2 rows over")
   expect tab.texts(css(".score b")) == ["2 folds"]
+}
+
+type Mover = arrow | drag | dropped_flap | turn_over | unfold | undo | hint
+
+// The towel has one fold in it.
+fn set_moving(tab: BrowserTab, mover: Mover) {
+  match mover {
+    :arrow => tab.press_in("Fold the top row over", "enter")
+    :drag | :dropped_flap => {
+      pull(tab, (2.5, 0.2), (2.5, if mover == :drag { 3.0 } else { 0.6 }))
+      tab.pointer_up()
+    }
+    :turn_over => tab.click("Turn over")
+    :unfold => tab.click("Unfold")
+    :undo => tab.click("Undo")
+    :hint => {
+      click_all(tab, ["Hint"])
+      tab.click("Do it")
+    }
+  }
+
+  wait(50ms)
+  expect tab.count(css("#stage.moving")) == 1
+}
+
+test "no arrow takes a click or a tap while the cloth moves, whatever has set it moving" {
+  set_time_limit(3m)
+  tab = open_tab("/?evening=1")
+  click_all(tab, ["Hand it to Wen", "Fold the left column over"])
+  set_moving(tab, Mover.all[each(0..Mover.all.size)])
+  save = tab.stored(:local, "last-clean-towel")
+  for pointer in Pointer.all {
+    for edge in Edge.all {
+      arrow = tab.bounding_boxes(css(".from-{edge.name}"))[0]
+      press_at(tab, pointer, arrow.x + arrow.width / 2.0, arrow.y + arrow.height / 2.0)
+    }
+
+    expect tab.stored(:local, "last-clean-towel") == save
+  }
+}
+
+test "nor does one that appears under a press which began on the moving cloth" {
+  tab = open_tab("/?evening=1")
+  tab.resize(1366, 768)
+  tab.click("Fold the left 2 columns over")
+  wait(400ms)
+  expect tab.count(css("#stage.moving")) == 1
+  press_at(tab, each(Pointer.mouse, Pointer.finger), 565.0, 438.0, time: 150ms)
+  expect tab.count(css("#stage.moving")) == 0 and tab.texts(css(".score b")) == ["1 fold"]
+}
+
+test "the keyboard needn't wait for the cloth, and an arrow keeps the focus" {
+  tab = open_tab("/?evening=1")
+  tab.press_in("Fold the top row over", "t")
+  wait(100ms)
+  expect tab.count(css("#stage.moving")) == 1 and tab.is_focused("Fold the top row over")
+  tab.press("enter")
+  expect tab.texts(css(".score b")) == ["1 fold"] and tab.count(css("#stage:focus-within")) == 1
 }
