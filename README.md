@@ -10,7 +10,7 @@ It's written in Stet, whose pages are experimental. It has been tried only in Ch
 
 ## Playing
 
-- **Fold** by dragging the cloth, or by clicking an arrow beside it. Turning it over and unfolding are free.
+- **Fold** by dragging the cloth, or by clicking an arrow beside it. Turning it over and unfolding are free. While the cloth moves, the arrows are hidden and take no click or tap, though the keyboard needn't wait.
 - **Click a square** to move the patch, and then **hand it** to the cook.
 - The **stain chart** shows both sides, each face's list of stains, and what your next move would spoil. Go to a face that's on top, and it's outlined on the towel.
 - **Undo** goes all the way back, even after a reload. At closing time, its button or its keys take back the last hand-over and return to the counter, and the evening keeps its best and its star. "Play again" starts from a fresh towel without asking.
@@ -39,6 +39,7 @@ These must always hold:
 - While a tab has a move, hint, best or star that isn't saved, the page says so, and the warning covers no control.
 - Undo gives the game exactly as it was one move before, and never costs a best or a star. Undo and a reload both bring back what was wet and who had waited.
 - A hint takes back no move unless the player has agreed to it.
+- No click or tap presses an arrow that can't be seen.
 - Finishing a hinted attempt never earns a star, and finishing an unhinted one in no more folds than the chef always does.
 - When the browser has room, a reload never turns a hinted attempt into an unhinted one. A hint that was shown without room waits to be saved, as a move does.
 - Every evening and every banquet can be finished, and no cook is served out of turn or handed a patch that doesn't meet their ticket.

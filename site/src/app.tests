@@ -11,7 +11,7 @@ test "the keys that the help lists do what it says, and rest while it's open" {
   expect tab.count(css(".stamp")) == 0
 
   for key in ["s", "t"] { tab.press(key) }
-  tab.click("Fold the left 2 columns over")
+  click_all(tab, ["Fold the left 2 columns over"])
   for key in ["s", "u", "r"] { tab.press(key) }
   wait(1s)
   expect tab.count(css(".stamp")) == 2 and drawn_patch(tab) == [-4, 0, 2, 3]

@@ -116,8 +116,13 @@ pub fn cells(tab: BrowserTab, selector: Str) -> Text {
     .join(", ")
 }
 
+// An arrow can't be clicked until the cloth lies still.
 pub fn click_all(tab: BrowserTab, labels: [Str]) {
-  for label in labels { tab.click(label) }
+  for label in labels {
+    if label.starts_with("Fold the") and tab.count(css("#stage.moving")) > 0 { wait(1s) }
+    tab.click(label)
+  }
+
   wait(1s)
 }
 

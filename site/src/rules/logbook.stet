@@ -138,8 +138,8 @@ pub fn Logbook.attempt_shown(self, number: PuzzleNumber, moves: [Move], known: A
   if saved.has_hint_since(known.number) { known.hinted() } else { known }
 }
 
-// Whether there's no trace of the moves that a tab shows, or of its attempt's hint, as when the save
-// has been erased. Another tab's Undo or fresh start does leave one.
+// Whether there's no trace of the moves that a tab shows, or of its attempt's hint, as when the
+// save has been erased. Another tab's Undo or fresh start does leave one.
 pub fn Logbook.has_lost(self, number: PuzzleNumber, moves: [Move], known: Attempt) -> Bool {
   (not moves.is_empty() and @entry_for(number) is none)
     or (known.is_hinted() and not @attempt_at(number).has_hint_since(known.number))

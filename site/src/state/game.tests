@@ -111,7 +111,7 @@ test "two tabs on different evenings don't overwrite each other's games" {
   monday.click("Hand it to Wen")
   tuesday.click("Fold the top row over")
   monday.click("Turn over")
-  tuesday.click("Fold the left column over")
+  click_all(tuesday, ["Fold the left column over"])
   monday.reload()
   tuesday.reload()
   expect monday.count(css(".stamp")) == 1 and monday.count(css("#towel .back")) == 16

@@ -29,8 +29,8 @@
 .from-right { rotate: 180deg }
 .from-bottom { rotate: 270deg }
 
-.fold { transition: opacity 0.2s }
-.moving .fold { opacity: 0; transition: none }
+/* An arrow is either in plain sight or out of the pointer's reach, so it doesn't fade. The keyboard keeps it. */
+.moving .fold { opacity: 0; pointer-events: none }
 
 .hinted { color: var(--ink); background: var(--brass); animation: beckon 1.2s infinite }
 

@@ -14,10 +14,13 @@ import ./overlay { FoldPreview, Ghost, Overlay }
 pub view Stage() {
   // The focus ring is for the keyboard, but once a key has lit it, a browser leaves it on.
   var is_pointed_at = false
+
+  // A tap goes to whatever is under the finger as it lifts, and an arrow may have appeared by then.
+  var was_moving_at_press = false
   live camera = Camera(game.evening.cloth, middle_of(game.bounds))
   live moving_camera = Camera { ..@camera, center: motion.pose?.center else @camera.center }
 
-  <div class="room">
+  <div class="room" on.pointerdown={@was_moving_at_press = motion.pose is not none}>
     <div
       id="stage"
       tabindex="-1"
@@ -59,7 +62,11 @@ pub view Stage() {
         }
       </svg>
       for fold in game.bounds.folds() key (fold.edge, fold.line) {
-        <FoldButton fold={fold} at={@camera.percents(button_point(fold, game.bounds))}/>
+        <FoldButton
+          fold={fold}
+          at={@camera.percents(button_point(fold, game.bounds))}
+          was_unseen={@was_moving_at_press}
+        />
       }
     </div>
   </div>
@@ -67,7 +74,7 @@ pub view Stage() {
 
 // A fold often brings another button under the pointer. So a button previews its fold only when the
 // pointer moves.
-view FoldButton(fold: Fold, at: Point) {
+view FoldButton(fold: Fold, at: Point, was_unseen: Bool) {
   <button
     class="plain fold from-{fold.edge.name}"
     class.hinted={hint.hint is some(:make(:fold(advised))) and advised == fold}
@@ -78,7 +85,10 @@ view FoldButton(fold: Fold, at: Point) {
     on.pointerleave={hand.eye(none)}
     on.focus={hand.eye(fold)}
     on.blur={hand.eye(none)}
-    on.click={game.play(:fold(fold))}
+    on.click={
+      is_by_key = event.click_count == 0
+      if is_by_key or not was_unseen { game.play(:fold(fold)) }
+    }
   >
     <Icon name={icons.redo}/>
   </button>

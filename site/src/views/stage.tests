@@ -9,9 +9,7 @@ test "the towel can be folded, turned over, unfolded and put back" {
   expect tab.count(css("#stage .square.front")) == 16
   expect tab.is_disabled("Unfold") and tab.is_disabled("Undo")
 
-  tab.click("Fold the left 2 columns over")
-  tab.click("Fold the bottom row over")
-  wait(1s)
+  click_all(tab, ["Fold the left 2 columns over", "Fold the bottom row over"])
   expect faces_on_top(tab) == ["back A1", "back A2", "back B1", "back B2", "back C4", "back D4"]
 
   tab.click("Turn over")
@@ -49,7 +47,7 @@ test "a flap shows its top as it rises and its underside as it falls, and moves 
   wait(220ms)
   expect tab.count(css(".flap .back")) == 4
 
-  tab.click("Fold the right column over")
+  tab.press_in("Fold the right column over", "enter")
   wait(1s)
   expect tab.count(css(".flap")) == 0 and tab.count(css("#towel .back")) == 8
 }
