@@ -85,7 +85,7 @@ h1 { margin: 0; font-size: 1.7rem; font-weight: 600; font-style: italic; letter-
 .kitchen:has(.banquet-note) .chart { --rest: 33.5rem }
 
 /* So it does to the warning that a game isn't saved, whose tag needs a margin on a phone too. */
-.kitchen:has(.unsaved-tag) .chart { --warning: 2.5rem }
+.kitchen:has(.unsaved-tag) .chart { --notice-height: 2.5rem }
 @media (max-width: 40rem) {
   .kitchen:has(.unsaved-tag) > :is(.wall, main) { padding-left: 1.25rem }
 }

@@ -84,6 +84,6 @@ h3::first-letter { text-transform: uppercase }
 /* Beside the towel, the chart has to fit the window's height. */
 @media (width > 62rem) {
   .banquet { --rest: 30.5rem }
-  .map { --cell: clamp(1.25rem, (100dvh - var(--rest, 28rem) - var(--warning, 0rem)) / 10, min(2rem, 2.4vw)) }
+  .map { --cell: clamp(1.25rem, (100dvh - var(--rest, 28rem) - var(--notice-height, 0rem)) / 10, min(2rem, 2.4vw)) }
   .maps { flex-direction: column; align-items: center }
 }

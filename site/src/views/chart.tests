@@ -162,3 +162,12 @@ test "an evening's sauce never dries" {
   expect tab.texts(css(".chart .clean")) == ["10 of 32 clean"]
   expect tab.count(css(".wet-sauces, .crust, .map .dry")) == 0
 }
+
+test "on a laptop, the cells are large enough to read and the tools are in the window" {
+  tab = open_tab(each("/?evening=1", "/?banquet=1"))
+  tab.resize(1366, 768)
+  tab.set_storage_full(each(false, true))
+  click_all(tab, ["Turn over"])
+  tools = tab.bounding_box(css(".tools"))
+  expect tab.bounding_box(css("#cell-front-0")).width >= 20.0 and tools.y + tools.height <= 768.0
+}
