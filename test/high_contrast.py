@@ -66,9 +66,70 @@ def check_chosen_cook(page, scheme):
     expect(not faint, f"{scheme}: the chosen cook's {faint} is hard to read")
 
 
+def check_screen(page, name, states):
+    """All of its text can be read, and each state shows: the element looks different without it."""
+    faint = page.run(FAINT_TEXTS, "body")
+    expect(not faint, f"{name}: {faint} is hard to read")
+    for part, state in states:
+        page.wait_for(part + state)
+        page.run("selector => document.querySelector(selector).dataset.probe = ''", part + state)
+        before = page.picture("[data-probe]")
+        page.run("""state => {
+            const element = document.querySelector("[data-probe]")
+            if (state[0] == ".") element.classList.remove(state.slice(1))
+            else element.removeAttribute(state.match(/[a-z-]+/)[0])
+        }""", state)
+        changed = sum(old != new for old, new in zip(before, page.picture("[data-probe]")))
+        expect(changed > len(before) / 50, f"{name}: {part}{state} looks like any other")
+        page.run("() => delete document.querySelector('[data-probe]').dataset.probe")
+
+
+def check_every_screen(page, scheme):
+    page.open("?banquet=1", scheme)
+    check_screen(page, f"{scheme}, a banquet", [
+        (".map .cell", ".at-risk"), (".map .at-risk", ".on-top"), (".map .cell", ".on-top"),
+        (".key .cell", ".on-top"), (".key .cell", ".at-risk"), (".key i", ".dry"),
+        ("#rail li", "[aria-current]"), (".pass button", "[aria-pressed='true']"),
+    ])
+
+    page.open("?banquet=1", scheme)
+    page.click(".order .primary")
+    page.click("#ask-for-hint")
+    page.wait_for(".advice")
+    check_screen(page, f"{scheme}, a hint", [
+        (".fold", ".hinted"), (".pass [aria-pressed='false'] i", ".spent"),
+    ])
+
+    page.open("?evening=1", scheme)
+    for _ in range(30):
+        if page.run("() => !document.querySelector('.order')"):
+            break
+        page.click("#ask-for-hint")
+        page.click(".advice button")
+    page.click(".stains button")
+    check_screen(page, f"{scheme}, closing time", [
+        (".stains button", "[aria-pressed='true']"), (".segmented button", "[aria-pressed='true']"),
+    ])
+    page.click(".evening")
+    page.wait_for(".week")
+    check_screen(page, f"{scheme}, the washing line", [(".week a", "[aria-current]")])
+
+
+def check_stains_show(page, scheme):
+    """A face's stain looks the same whichever marks its cell has."""
+    page.open("?evening=1", scheme)
+    page.click(".order .primary")
+    page.wait_for("#cell-front-0 i")
+    dots = set()
+    for marks in ["", "on-top", "at-risk", "on-top at-risk"]:
+        page.run("marks => document.querySelector('#cell-front-0').className = `plain cell ${marks}`", marks)
+        dots.add(page.picture("#cell-front-0 i", inset=2))
+    expect(len(dots) == 1 and set(dots.pop()) == set("#."), f"{scheme}: a mark hides a stain")
+
+
 with page_of(os.environ["SITE"]) as page:
     for scheme in ["light", "dark"]:
-        for check in [check_first_chart, check_chosen_cook]:
+        for check in [check_first_chart, check_chosen_cook, check_every_screen, check_stains_show]:
             check(page, scheme)
 
 sys.exit("\n".join(failures) or None)
