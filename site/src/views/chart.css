@@ -87,3 +87,13 @@ h3::first-letter { text-transform: uppercase }
   .map { --cell: clamp(1.25rem, (100dvh - var(--rest, 28rem) - var(--notice-height, 0rem)) / 10, min(2rem, 2.4vw)) }
   .maps { flex-direction: column; align-items: center }
 }
+
+/* Forced colors would drop the shadow and the stripes, so these are drawn in the player's own colors. */
+@media (forced-colors: active) {
+  .cell, .back .cell { forced-color-adjust: none; border: 1px solid CanvasText; border-radius: 0; background-color: Canvas; outline-color: CanvasText }
+  .key { --cell: 1rem }
+  .key .cell { flex: none }
+  .cell.on-top { border-color: Highlight; box-shadow: inset 0 0 0 2px Highlight }
+  .at-risk { background-image: repeating-linear-gradient(135deg, #0000 0 4px, CanvasText 4px 6px) }
+  .cell i { border-color: CanvasText; background: Canvas; box-shadow: 0 0 0 1px Canvas }
+}

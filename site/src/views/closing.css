@@ -69,3 +69,9 @@ figure { isolation: isolate }
   .closing { padding: 1rem 0.5rem }
   .line { gap: 0.4rem }
 }
+
+/* In forced colors the picked stain keeps the yellow, and so needs the ink too. */
+@media (forced-colors: active) {
+  .stains [aria-pressed="true"] { color: var(--ink); box-shadow: inset 0 0 0 2px }
+  i { forced-color-adjust: none }
+}

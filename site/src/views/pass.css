@@ -35,3 +35,10 @@ p { grid-column: 1 / -1; margin: 0; min-height: 2.5em; font-size: 0.8rem; line-h
   .face { grid-row: span 4; width: clamp(1.5rem, 8vw, 2.25rem) }
   p { min-height: 0; font-size: 0.75rem }
 }
+
+/* In forced colors the chosen cook keeps the yellow, and so needs the ink too. */
+@media (forced-colors: active) {
+  button[aria-pressed="true"] { color: var(--ink) }
+  i { border: 3px solid }
+  .spent { border-width: 1px }
+}

@@ -84,3 +84,7 @@ li[aria-current] { background: #fffdf6; box-shadow: inset 0 4px var(--brass) }
 }
 
 @keyframes stamp { from { scale: 2.2; opacity: 0 } }
+
+@media (forced-colors: active) {
+  li[aria-current] { outline: 3px solid Highlight; outline-offset: -3px }
+}

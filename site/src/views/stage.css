@@ -38,3 +38,7 @@
   from { box-shadow: 0 0 0 0 var(--brass) }
   to { box-shadow: 0 0 0 0.9rem transparent }
 }
+
+@media (forced-colors: active) {
+  .hinted { color: HighlightText; background: Highlight }
+}

@@ -33,3 +33,8 @@ small { color: #c9d8cf }
   li { flex-basis: 50% }
   .towel { width: calc(var(--columns) * 1.25rem) }
 }
+
+@media (forced-colors: active) {
+  .week { background: Canvas }
+  a[aria-current] { forced-color-adjust: auto; border: 3px solid Highlight }
+}
