@@ -1,6 +1,7 @@
 // What a yes may cost, when another tab is playing too.
 import test_tabs { BrowserTab, css, open_tab }
-import ../helpers { click_all, short_game, standing }
+import ../helpers { click_all, fold, open_after, short_game, standing }
+import ../rules/evening { Evening }
 
 with test_tabs
 
@@ -35,4 +36,57 @@ test "another tab's move in another evening doesn't stop a fresh start" {
   for tab in [first, second] { tab.reload() }
   expect standing(first) == "0 served, 0 folds, 32 of 32 clean"
   expect second.count(css("#towel .back")) == 16
+}
+
+table Question   | label: Str         | accept: Str   | outcome: Str {
+  start_over     | "Start over"       | "Fresh towel" | "0 served, 0 folds, 32 of 32 clean"
+  back_to_ticket | "Back to ticket 4" | "Take back"   | "3 served, 1 fold, 18 of 32 clean"
+}
+
+type Deed = move | undo | start_over | hint | play_elsewhere
+
+fn carry_out(tab: BrowserTab, deed: Deed) {
+  match deed {
+    :move | :undo => tab.press(if deed == :move { "t" } else { "z" })
+    :start_over => click_all(tab, ["Start over", "Fresh towel"])
+    :hint => click_all(tab, ["Hint"])
+    :play_elsewhere => open_tab("/?evening=2").press("t")
+  }
+}
+
+test "any yes holds just when no other tab has moved, undone or started over in that puzzle" {
+  set_time_limit(3m)
+  question = each(Question.start_over, Question.back_to_ticket)
+  deeds: List<Deed> = each(
+    [:move],
+    [:undo],
+    [:start_over],
+    [:move, :undo],
+    [:undo, :move],
+    [:hint],
+    [:play_elsewhere],
+  )
+
+  // This is a dead end, and its last move is a turn, which another tab can undo and make again.
+  dead_end = [:unfold, :turn_over, fold(:bottom, 2), :turn_over]
+  tab = open_after(1, Evening(1).route[..7] + dead_end)
+  other = open_tab("/?evening=1")
+  tab.set_storage_full(each(false, true))
+  if question == :back_to_ticket {
+    click_all(tab, ["Hint"])
+  } else {
+    click_all(tab, ["Undo", "Turn over"])
+  }
+
+  tab.set_storage_full(false)
+  click_all(tab, [question.label])
+  for deed in deeds { carry_out(other, deed) }
+
+  before = (standing(tab), tab.stored(:local, "last-clean-towel"))
+  click_all(tab, [question.accept])
+  if deeds.any(deed => deed is :move | :undo | :start_over) {
+    expect (standing(tab), tab.stored(:local, "last-clean-towel")) == before
+  } else {
+    expect standing(tab) == question.outcome
+  }
 }
