@@ -15,6 +15,7 @@ It's written in Stet, whose pages are experimental. It has been tried only in Ch
 - The **stain chart** shows both sides, each face's list of stains, and what your next move would spoil. Go to a face that's on top, and it's outlined on the towel. In high-contrast mode, a face that's on top has a thick frame, and one that would be stained has stripes.
 - **Undo** goes all the way back, even after a reload. At closing time, its button or its keys take back the last hand-over and return to the counter, and the evening keeps its best and its star. "Play again" starts from a fresh towel without asking.
 - **Hint** gives the next move, or a ticket to go back to. It needn't be certain: about once in a thousand positions that can still be won, it can't see a way, and more often at a banquet. So "Back to ticket" asks first, and says how many moves it would take back. If another tab changes the game while that question is up, nothing is taken back.
+- **Start over** asks first too. Its yes lapses in the same way if another tab makes or takes back a move, or starts over, in that puzzle while the question is up. Another tab's hint doesn't count.
 - At a banquet, **choose a cook** by their portrait or their waiting ticket, or by the keys O, B and W. A cook who can't be served can't be chosen, and the page says why. Choosing isn't a move, and lasts through folds. On opening and after a hand-over, the lowest-numbered ticket that may be served is chosen, and undoing a hand-over chooses its cook. A hint chooses the cook too. There, "Back to ticket" names the first hand-over that it would take back, or else the chosen ticket.
 - A **star** takes the chef's number of folds or fewer, and no hints. The chef's needn't be the least possible, since beating the chef is part of the fun: evening 12 can be done in 5 folds, and the chef takes 7.
 - An **attempt** lasts until "Start over" or "Play again" begins the next. Taking moves back, even all of them, reloading or visiting another puzzle doesn't end it. It begins unhinted, and is **hinted** from the moment that the page shows it any hint, followed or not. The score then adds "with hints", and "Start over" is offered even with no moves. A hint isn't a move, so by itself it doesn't make a puzzle "under way" or the one played last. Starting over does make it the one played last, even with no moves.

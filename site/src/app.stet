@@ -5,6 +5,7 @@ import ./art/linen { Patterns }
 import ./state/commands
 import ./state/game
 import ./state/motion
+import ./state/question
 import ./views/banquet_rules { BanquetNote }
 import ./views/chart { Chart }
 import ./views/closing { Closing }
@@ -21,6 +22,10 @@ const config = site.Config { base: "./" }
 // Neither a hint nor "Start over" takes back a move unless the player has agreed to it.
 claim before game.rewind(_) { dialog.confirm returned true }
 claim before game.start_over() { dialog.confirm returned true }
+
+// Nor does either act on a yes that has lapsed.
+claim before game.rewind(_) { last question.ask returned :yes }
+claim before game.start_over() { last question.ask returned :yes }
 
 view Page() {
   <div class="kitchen dark" on.keydown={commands.hear(event)}>

@@ -14,7 +14,7 @@ import ../rules/ticket { Cook, Ticket }
 import ../words
 import ./motion
 
-const save_key = "last-clean-towel"
+pub const save_key = "last-clean-towel"
 
 live saved = storage.slot(save_key, Logbook(), shows_notice: false, on.outside_change: catch_up())
 
@@ -220,12 +220,13 @@ pub fn start_over() { begin_attempt() }
 // At closing time the game is in the logbook, or a better one is, so there's no need to ask.
 pub fn play_again() { begin_attempt() }
 
-// The game as this tab shows it, and as it's saved. Another tab's Undo doesn't change `shown`.
-pub data Position { shown: Service, saved: List<Move>, attempt: Attempt }
+// The game as this tab shows it, and as it's saved. Another tab's Undo doesn't change `shown`,
+// and its hint changes nothing.
+pub data Position { shown: Service, saved: List<Move>, attempt_number: Int }
 
 pub fn position() -> Position {
   (newest, number) = (read_save(), @evening.number)
-  Position { shown: @service, saved: newest.moves_in(number), attempt: newest.attempt_at(number) }
+  Position { shown: @service, saved: newest.moves_in(number), attempt_number: newest.attempt_at(number).number }
 }
 
 pub fn patch_at(point: Point) -> Area? {

@@ -1,9 +1,9 @@
 // The chef's advice. A hint is for one position, and goes away at the next move.
-import widgets/dialog
 import ../rules/advice { Plan }
 import ../rules/service { Move }
 import ../words
 import ./game
+import ./question
 
 // `go_back` has the number of moves to keep, and the ticket that will then be up.
 pub type Hint = make(Move) | go_back(moves: Size, ticket: Size)
@@ -92,13 +92,10 @@ pub fn accept() -> Bool {
   match shown {
     :make(move) => game.play(move)
     :go_back(moves, ticket) => {
-      asked_about = game.position()
       detail = words.cost_of_going_back(game.service.moves.size - moves)
-      question = "Go back to ticket {ticket + 1}?"
-      if not await dialog.confirm(question, detail: detail, accept: "Take back") { return false }
-
-      // The answer doesn't hold for a game that another tab has changed since.
-      if game.position() == asked_about {
+      answer = await question.ask("Go back to ticket {ticket + 1}?", detail, "Take back")
+      if answer == :no { return false }
+      if answer == :yes {
         game.rewind(moves)
         game.choose(ticket)
       }

@@ -1,8 +1,8 @@
 // The buttons under the towel.
 import icons { Icon }
-import widgets/dialog
 import ../state/game
 import ../state/hint
+import ../state/question
 import ./caption { Caption }
 
 pub view Tools() {
@@ -32,7 +32,7 @@ pub view Tools() {
 
 fn ask_to_start_over() {
   detail = "This evening’s moves will be lost. The tickets stay the same."
-  if await dialog.confirm("Start over with a fresh towel?", detail: detail, accept: "Fresh towel") {
+  if await question.ask("Start over with a fresh towel?", detail, "Fresh towel") == :yes {
     game.start_over()
   }
 }
