@@ -1,6 +1,8 @@
 // What a yes may cost, when another tab is playing too.
 import test_tabs { BrowserTab, css, open_tab }
-import ../helpers { click_all, fold, open_after, short_game, standing }
+import ../helpers {
+  click_all, fold, open_after, says_it_cant_save, says_with_hints, short_game, standing,
+}
 import ../rules/evening { Evening }
 
 with test_tabs
@@ -89,4 +91,32 @@ test "any yes holds just when no other tab has moved, undone or started over in 
   } else {
     expect standing(tab) == question.outcome
   }
+}
+
+fn has_had_no_hint(tab: BrowserTab) -> Bool {
+  tab.count(css(".advice")) == 0 and not says_with_hints(tab)
+}
+
+test "a hint that would drop unsaved moves asks first, and neither answer gives a hint" {
+  (first, second) = (open_tab("/?evening=1"), open_tab("/?evening=1"))
+  first.set_storage_full(true)
+  for label in short_game[..7] { click_all(first, [label]) }
+  first.set_storage_full(false)
+  click_all(second, ["Turn over"])
+  save = second.stored(:local, "last-clean-towel")
+
+  click_all(first, ["Hint"])
+  expect standing(first) == seven_moves
+  expect first.has_text(css("dialog"), "Another tab has played on in Monday, week 1")
+  click_all(first, ["Cancel"])
+  expect standing(first) == seven_moves and says_it_cant_save(first) and has_had_no_hint(first)
+  expect first.stored(:local, "last-clean-towel") == save and first.is_focused("Hint")
+
+  click_all(first, ["Hint"])
+  click_all(first, ["Show saved game"])
+  expect first.count(css("#towel .back")) == 16 and first.count(css(".stamp")) == 0
+  expect has_had_no_hint(first) and has_had_no_hint(second) and not says_it_cant_save(first)
+
+  click_all(first, ["Hint"])
+  expect first.count(css("dialog")) == 0 and first.is_visible("Do it") and says_with_hints(first)
 }
