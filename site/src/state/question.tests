@@ -1,7 +1,8 @@
 // What a yes may cost, when another tab is playing too.
-import test_tabs { BrowserTab, css, open_tab }
+import test_tabs { BrowserTab, css, open_tab, wait }
 import ../helpers {
-  click_all, fold, open_after, says_it_cant_save, says_with_hints, short_game, standing,
+  click_all, faces_on_top, fold, open_after, save_after, says_it_cant_save, says_with_hints,
+  short_game, standing,
 }
 import ../rules/evening { Evening }
 
@@ -56,6 +57,11 @@ fn carry_out(tab: BrowserTab, deed: Deed) {
   }
 }
 
+// Its last move is a turn, which another tab can undo and make again.
+fn open_at_dead_end() -> BrowserTab {
+  open_after(1, Evening(1).route[..7] + [:unfold, :turn_over, fold(:bottom, 2), :turn_over])
+}
+
 test "any yes holds just when no other tab has moved, undone or started over in that puzzle" {
   set_time_limit(3m)
   question = each(Question.start_over, Question.back_to_ticket)
@@ -69,9 +75,7 @@ test "any yes holds just when no other tab has moved, undone or started over in 
     [:play_elsewhere],
   )
 
-  // This is a dead end, and its last move is a turn, which another tab can undo and make again.
-  dead_end = [:unfold, :turn_over, fold(:bottom, 2), :turn_over]
-  tab = open_after(1, Evening(1).route[..7] + dead_end)
+  tab = open_at_dead_end()
   other = open_tab("/?evening=1")
   tab.set_storage_full(each(false, true))
   if question == :back_to_ticket {
@@ -119,4 +123,69 @@ test "a hint that would drop unsaved moves asks first, and neither answer gives 
 
   click_all(first, ["Hint"])
   expect first.count(css("dialog")) == 0 and first.is_visible("Do it") and says_with_hints(first)
+}
+
+// It goes by the washing line, since loading the page would lose what isn't saved.
+fn go_to(tab: BrowserTab, evening: Int) {
+  tab.click(css(".evening"))
+  tab.click(css(".week li:nth-child({evening}) a"))
+}
+
+test "unsaved moves, in any puzzle, go only at a yes to a question that names it" {
+  set_time_limit(3m)
+  label = each("Hint", "Start over", "Back to ticket 4")
+  (at_stake, name) = each((1, "Monday"), (2, "Tuesday"))
+  (is_outplayed_first, says_yes) = each((true, true), (true, false), (false, true))
+  tab = open_at_dead_end()
+  other = open_tab("/?evening={at_stake}")
+  go_to(tab, at_stake)
+  tab.set_storage_full(true)
+  click_all(tab, ["Turn over", "Turn over"])
+  unsaved = standing(tab)
+  go_to(tab, 1)
+  if label == "Back to ticket 4" { click_all(tab, ["Hint"]) }
+  tab.set_storage_full(false)
+
+  // Otherwise it's while the chef is thinking, or the question is up.
+  if not is_outplayed_first { tab.click(label) }
+  other.click("Fold the top row over")
+  if is_outplayed_first { tab.click(label) }
+  wait(1s)
+  is_named = tab.count(css("dialog"), showing: "Another tab has played on in {name}") == 1
+  if tab.count(css("dialog")) == 1 {
+    tab.click(if says_yes { css("dialog button:last-child") } else { "Cancel" })
+  }
+
+  wait(1s)
+  go_to(tab, at_stake)
+  expect standing(tab) == if is_named and says_yes { standing(other) } else { unsaved }
+  expect is_named == (is_outplayed_first or label == "Hint")
+  if label == "Hint" { expect has_had_no_hint(open_tab("/?evening=1")) }
+}
+
+test "Hint asks too in a tab that slept while another took its moves back and played on" {
+  tab = open_tab("/?evening=1")
+  click_all(tab, ["Hand it to Wen"])
+  tab.store(:local, "last-clean-towel", save_after(1, [:turn_over]), is_heard: false)
+  click_all(tab, ["Hint"])
+  expect tab.count(css(".stamp")) == 1
+  click_all(tab, ["Show saved game"])
+  expect tab.count(css("#towel .back")) == 16 and has_had_no_hint(tab)
+}
+
+test "Hint doesn't ask when no unsaved move is at stake" {
+  (tab, other) = (open_tab("/?evening=1"), open_tab("/?evening=2"))
+  click_all(other, ["Turn over"])
+  tab.set_storage_full(true)
+  click_all(tab, ["Turn over"])
+  tab.set_storage_full(false)
+  click_all(other, ["Undo", "Fold the top row over"])
+
+  // The other tab makes the very same move on Monday, and may go further.
+  turns = each(0..=2)
+  go_to(other, 1)
+  for _ in 0..turns { other.press("t") }
+  click_all(tab, ["Hint"])
+  expect tab.count(css("dialog")) == 0 and not says_it_cant_save(tab)
+  expect has_had_no_hint(tab) == (turns == 2) and faces_on_top(tab) == faces_on_top(other)
 }
