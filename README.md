@@ -28,6 +28,8 @@ Your games are kept in the browser. If an evening is open in two tabs, each take
 
 If the browser's storage is full, the game goes on, under a warning that can't be dismissed and goes only when a save works. It has a row at the top of the page and of the washing line, and a tag in the margin says "Not saved" however the page is scrolled. Once there's room, the next move or hint saves all of that tab's games, hints, bests and stars, and keeps what other tabs have saved. If another tab has played on in the same evening, its game wins: the page drops that move and shows the saved game, and keeps any best that was earned. A tab that has only taken moves back hasn't played on.
 
+Only a move, an Undo or "Play again" gives way like that without asking. Where a hint would drop unsaved moves, in this puzzle or any other, the page asks first, and names the puzzles that another tab has played on in. A yes takes up their saved games, and a no changes nothing. Neither shows a hint or makes the attempt hinted. The questions of "Start over" and "Back to ticket" name such puzzles too. Any of these yeses lapses if another puzzle's unsaved moves have come to be at stake since it was asked.
+
 If the save is erased or damaged while the page is open, it warns in the same places for as long as it has the only copy of anything, and the next move saves that again. Moves that you've taken back in another tab get no warning.
 
 If the save can't be read, the page starts afresh and says so as it opens. The notice goes when it's dismissed, or at the first move that's saved. The first move or hint that's saved sets the old text aside under the key `last-clean-towel.unread`.
@@ -39,7 +41,7 @@ These must always hold:
 - When the browser has room, a move that the page shows as made survives a reload, unless the player has taken it back in another tab. One that was made without room waits for the next move, and the page says that it isn't saved. No tab saves over a move that it wasn't showing.
 - While a tab has a move, hint, best or star that isn't saved, the page says so, and the warning covers no control.
 - Undo gives the game exactly as it was one move before, and never costs a best or a star. Undo and a reload both bring back what was wet and who had waited.
-- A hint takes back no move unless the player has agreed to it.
+- Neither a hint nor "Start over" drops a move that the player hasn't agreed to lose.
 - No click or tap presses an arrow that can't be seen.
 - Finishing a hinted attempt never earns a star, and finishing an unhinted one in no more folds than the chef always does.
 - When the browser has room, a reload never turns a hinted attempt into an unhinted one. A hint that was shown without room waits to be saved, as a move does.
@@ -104,7 +106,8 @@ The claims are in site/src/rules, apart from those on taking moves back, in app.
 - When a tab saves again after the storage was full, another tab's saved game wins if it has a move that this tab has never had. Otherwise a game that this tab has changed is kept. Each tab keeps the bests that it has earned, or gets one that's as good.
 - An evening has its day's size of towel and number of tickets, and so does a banquet.
 - Someone who is on the chef's route is given the chef's next move as a hint, whatever they asked or took back before. A way through that's kept from an earlier hint never gives back one of the player's own moves.
-- "Back to ticket" takes moves back only after the player has said yes to a question. What that question says, and that the yes lapses if another tab changes the game, are only tested. The proof doesn't cover the save that asking for a hint makes: if another tab's game wins there, this tab's unsaved moves go without a question.
+- "Back to ticket" and "Start over" take moves back only after the player has said yes to a question, and the page has found that the yes still holds. What the question says, and telling when a yes has lapsed, are only tested.
+- Asking for a hint saves only after the page has looked for unsaved moves that the save would drop and found none, or else after a yes to a question. Finding those moves is only tested.
 
 **Hints and stars**
 

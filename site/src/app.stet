@@ -22,10 +22,14 @@ const config = site.Config { base: "./" }
 // Neither a hint nor "Start over" takes back a move unless the player has agreed to it.
 claim before game.rewind(_) { dialog.confirm returned true }
 claim before game.start_over() { dialog.confirm returned true }
+claim before game.give_way() { dialog.confirm returned true }
 
 // Nor does either act on a yes that has lapsed.
-claim before game.rewind(_) { last question.ask returned :yes }
-claim before game.start_over() { last question.ask returned :yes }
+claim before game.rewind(_) { question.ask returned :yes }
+claim before game.start_over() { question.ask returned :yes }
+
+// A hint is saved only after a look at the save has found no unsaved move that it would drop.
+claim before game.note_hint() { any game.outplayed() returned lost { lost.is_empty() } }
 
 view Page() {
   <div class="kitchen dark" on.keydown={commands.hear(event)}>

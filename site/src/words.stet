@@ -154,6 +154,10 @@ pub fn cost_of_going_back(moves: Int) -> Text {
   "This takes back {moves.with_noun("move", "moves")}, and the chef may have missed a way to finish from here."
 }
 
+pub fn cost_of_giving_way(outplayed: [PuzzleNumber]) -> Text {
+  "Another tab has played on in {outplayed.map(evening_name).join(" and ")}, so your unsaved moves there will be lost."
+}
+
 pub fn shortage(clean: Int, needed: Int) -> Text {
   "The towel has {clean_faces(clean)}, and the cooks need {needed}. Undo, or ask for a hint."
 }

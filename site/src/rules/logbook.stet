@@ -155,6 +155,11 @@ pub fn Logbook.is_ahead_of(self, evening: Evening, shown: Service) -> Bool {
   not shown.moves.starts_with(@game_in(evening).moves)
 }
 
+// Whether each has a move that the other lacks, so that taking up the saved game would drop some.
+pub fn Logbook.has_parted_from(self, evening: Evening, shown: Service) -> Bool {
+  @is_ahead_of(evening, shown) and not @game_in(evening).moves.starts_with(shown.moves)
+}
+
 // Saves `next`, which the player made from the game that they were `shown` in the attempt that's
 // `known` to their tab, and returns whether it did.
 pub fn Logbook.note(

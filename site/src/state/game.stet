@@ -3,8 +3,7 @@ import json
 import router
 import storage
 import ../art/camera { Point }
-import ../rules/attempt { Attempt }
-import ../rules/calendar { EveningNumber, PuzzleNumber, Week, banquet_in }
+import ../rules/calendar { EveningNumber, PuzzleNumber, Week, banquet_in, puzzles_in_year }
 import ../rules/evening { Evening }
 import ../rules/grid { Area, Spot }
 import ../rules/logbook { Logbook }
@@ -181,6 +180,34 @@ fn save(write: pure fn(edit Logbook) -> Bool) -> Bool {
   is_noted
 }
 
+// The puzzles in which the next save would drop moves that only this tab has, because another tab
+// has played on there.
+pub fn outplayed() -> List<PuzzleNumber> {
+  newest = read_save()
+  next = if @saved.has_failed { @logbook.joined(@last_seen, newest) } else { newest }
+  var numbers = List<PuzzleNumber>()
+  for day in 1..=puzzles_in_year {
+    number = PuzzleNumber(day)
+    is_outplayed = if number == @evening.number {
+      next.has_parted_from(@evening, @service)
+    } else {
+      held = @logbook.moves_in(number)
+      is_unsaved = @saved.has_failed and not @last_seen.moves_in(number).starts_with(held)
+      is_unsaved and not next.moves_in(number).starts_with(held)
+    }
+
+    if is_outplayed { numbers.push(number) }
+  }
+
+  numbers
+}
+
+// Takes up the saved games in place of those that are outplayed, and saves the rest.
+pub fn give_way() {
+  _ = save((edit _) => true)
+  catch_up()
+}
+
 // What the browser holds at this moment. Text that can't be read counts as no save, as in the slot.
 fn read_save() -> Logbook {
   text = Storage.get(:local, save_key) else return Logbook()
@@ -222,11 +249,11 @@ pub fn play_again() { begin_attempt() }
 
 // The game as this tab shows it, and as it's saved. Another tab's Undo doesn't change `shown`,
 // and its hint changes nothing.
-pub data Position { shown: Service, saved: List<Move>, attempt_number: Int }
+pub data Position { shown: Service, saved: List<Move>, attempt_number: Int, outplayed: List<PuzzleNumber> }
 
 pub fn position() -> Position {
   (newest, number) = (read_save(), @evening.number)
-  Position { shown: @service, saved: newest.moves_in(number), attempt_number: newest.attempt_at(number).number }
+  Position { shown: @service, saved: newest.moves_in(number), attempt_number: newest.attempt_at(number).number, outplayed: outplayed() }
 }
 
 pub fn patch_at(point: Point) -> Area? {

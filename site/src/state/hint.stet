@@ -50,7 +50,7 @@ task forget_with_attempt {
 pub action ask() {
   skip if running
 
-  claim never uses Storage.set except [game.note_hint]
+  claim never uses Storage.set except [game.note_hint, game.give_way]
 
   if game.service.is_over() or follow_plan() { return }
 
@@ -67,7 +67,7 @@ pub action ask() {
 
     // The ticket is the one that the player served from there, or is about to.
     ticket = game.service.queue.order.get(earlier.served) else game.up else return
-    if game.note_hint() { @given = :go_back(count, ticket) }
+    if note_hint() { @given = :go_back(count, ticket) }
     return
   }
 }
@@ -76,11 +76,19 @@ pub action ask() {
 // route, so that a search is needed.
 fn follow_plan() -> Bool {
   move = @plan?.next_move(game.evening, game.service) else return false
-  if not game.note_hint() { return true }
+  if not note_hint() { return true }
   if @plan?.next_ticket(game.service) is some(ticket) { game.choose(ticket) }
   if move is :hand_over(patch) | :serve(_, patch) { game.pick(patch) }
   @given = :make(move)
   true
+}
+
+// Returns whether the hint may be shown. Noting it is a save, so if that would drop unsaved moves,
+// the player is asked about those instead.
+fn note_hint() -> Bool {
+  if game.outplayed().is_empty() { return game.note_hint() }
+  question.offer_saved_game()
+  false
 }
 
 // Does as the hint says, and returns false if the player thinks better of it.
