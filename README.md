@@ -4,6 +4,7 @@ A folding puzzle, in HTML and SVG. Three cooks have to get through dinner with o
 
     stet run --watch    # serves it at http://127.0.0.1:8080
     stet test           # some of the tests need Chromium
+    stet test --scripts # also high-contrast mode, which needs Python 3
     stet release        # writes the site to site/dist
 
 It's written in Stet, whose pages are experimental. It has been tried only in Chromium.
@@ -34,7 +35,12 @@ If the save is erased or damaged while the page is open, it warns in the same pl
 
 If the save can't be read, the page starts afresh and says so as it opens. The notice goes when it's dismissed, or at the first move that's saved. The first move or hint that's saved sets the old text aside under the key `last-clean-towel.unread`.
 
-A tab left open from an earlier release drops what only a later one saves, and the owner accepts that limit. It can still read the save, but its next move drops the record of which attempts are hinted, and the bests that were made with hints. So an attempt that was hinted counts as unhinted after that, though a hinted finish that's already been made gains no star by it. A tab from before banquets drops their games and bests too. The text that had them is left under `last-clean-towel.replaced`.
+The owner accepts these limits:
+
+- **A hint in one tab can cost the star of an attempt that was never shown one.** It happens when one tab starts over while another still shows the old attempt. Finishing the old one earns no star if a hint has been shown in any attempt since, and playing on from a hinted old one, even by Undo, makes the new one hinted.
+- **A hint that was shown without room is forgotten by a reload,** even once there's room, unless a move or a hint has saved it first. The attempt can then earn a star.
+- **Sixteen evenings repeat an earlier one exactly,** 14 Mondays and two Tuesdays. Evenings 8, 162, 218, 295 and 351 are one puzzle, and REVIEWS.md lists the rest.
+- **A tab left open from an earlier release drops what only a later one saves.** It can still read the save, but its next move drops the record of which attempts are hinted, and the bests that were made with hints. So an attempt that was hinted counts as unhinted after that, though a hinted finish that's already been made gains no star by it. A tab from before banquets drops their games and bests too. The text that had them is left under `last-clean-towel.replaced`.
 
 These must always hold:
 
@@ -140,7 +146,10 @@ The chef's route is played under the real rules before an evening or a banquet i
 - That the washing line shows the stars that were earned, that one tab catches up with another, and that a save from the first release still loads.
 - That a hinted attempt is still hinted after a reload, which buttons begin a new one, and that a hint from an earlier attempt isn't held against another tab's new one. In state/attempt.tests, two tabs play, ask, start over and reload at random, and their scores and stars are compared with a plain account.
 - That saving starts again once there's room. In state/tabs.tests, two tabs play at random while the storage fills and empties, and the save is compared with a plain account after each step.
-- The notice about an unreadable save, which is an ARIA alert, and the labels that call a sauce dried. Neither has been tried with a real screen reader.
+- That the page warns of whatever a reload would lose, in sight and clear of every control. In views/unsaved.tests, a tab plays at random while the storage fills, empties or is erased, and is compared with one that has just been loaded.
+- That a hidden arrow takes no click or tap, whatever has set the cloth moving.
+- High-contrast mode. test/high_contrast.py turns forced colors on in Chromium, in both schemes, and checks the chart's marks, the contrast of the text, and that what's chosen or current looks different. It hasn't been tried with a real system's high-contrast theme.
+- The warning and the notice about an unreadable save, which are ARIA alerts, and the labels that call a sauce dried. None has been tried with a real screen reader.
 - Everything that's drawn or counted on the page, and choosing a cook, addresses, what leads on to what, dragging, touch, the keys, Undo at closing time and saving.
 
 ## The code
@@ -148,8 +157,8 @@ The chef's route is played under the real rules before an evening or a banquet i
 | In site/src | |
 |-|-|
 | rules/ | The towel, the tickets, whose turn it is, the generators and the hint's search. It has no vars or views. |
-| state/ | The game in play, the pointer, the animation, the hint and the keys. |
+| state/ | The game in play, the pointer, the animation, the hint, the questions and the keys. |
 | art/ | The cloth, the stains and the cooks, and the geometry of the stage. |
 | views/ | The parts of the page, each with its styles. |
 
-The page uses Stet's look, icons, dialogs and shortcuts. It leaves out extra/undo, which keeps its steps in memory, because here Undo replays the saved moves and so outlasts a reload. It leaves out extra/data_table, because the stain chart is a map of the towel with no rows to sort or filter, and tooltips, because the forecasts and lists of stains have to show on a touch screen too. It leaves out toasts, which float over the page, because the notice about an unreadable save may cover no control. It leaves out tabs for choosing a cook, because the choice changes the patch, the chart and the rail, and not one panel.
+The page uses Stet's look, icons, dialogs and shortcuts. It leaves out extra/undo, which keeps its steps in memory, because here Undo replays the saved moves and so outlasts a reload. It leaves out extra/data_table, because the stain chart is a map of the towel with no rows to sort or filter, and tooltips, because the forecasts and lists of stains have to show on a touch screen too. It leaves out toasts, which float over the page, and the storage's own notice, because no warning about the save may cover a control. It leaves out tabs for choosing a cook, because the choice changes the patch, the chart and the rail, and not one panel.
