@@ -29,7 +29,9 @@ claim before game.rewind(_) { question.ask returned :yes }
 claim before game.start_over() { question.ask returned :yes }
 
 // A hint is saved only after a look at the save has found no unsaved move that it would drop.
-claim before game.note_hint() { any game.outplayed() returned lost { lost.is_empty() } }
+claim before game.note_hint() {
+  any game.outplayed() returned lost { lost.is_empty() }
+}
 
 view Page() {
   <div class="kitchen dark" on.keydown={commands.hear(event)}>

@@ -249,11 +249,21 @@ pub fn play_again() { begin_attempt() }
 
 // The game as this tab shows it, and as it's saved. Another tab's Undo doesn't change `shown`,
 // and its hint changes nothing.
-pub data Position { shown: Service, saved: List<Move>, attempt_number: Int, outplayed: List<PuzzleNumber> }
+pub data Position {
+  shown: Service,
+  saved: List<Move>,
+  attempt_number: Int,
+  outplayed: List<PuzzleNumber>,
+}
 
 pub fn position() -> Position {
   (newest, number) = (read_save(), @evening.number)
-  Position { shown: @service, saved: newest.moves_in(number), attempt_number: newest.attempt_at(number).number, outplayed: outplayed() }
+  Position {
+    shown: @service,
+    saved: newest.moves_in(number),
+    attempt_number: newest.attempt_at(number).number,
+    outplayed: outplayed(),
+  }
 }
 
 pub fn patch_at(point: Point) -> Area? {
