@@ -68,7 +68,10 @@ class Page:
 
     def click(self, selector):
         self.wait_for(selector)
-        self.run("selector => document.querySelector(selector).click()", selector)
+        self.run("""async selector => {
+            document.querySelector(selector).click()
+            for (const _ of [1, 2]) await new Promise(requestAnimationFrame)
+        }""", selector)
 
     def picture(self, selector, inset=0):
         """An element less a border of `inset` pixels, with each pixel as dark (#) or light (.)."""
