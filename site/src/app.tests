@@ -1,5 +1,5 @@
 import test_tabs { css, open_tab, wait }
-import ./helpers { click_all, drawn_patch, says_with_hints }
+import ./helpers { click_all, drawn_patch, hold_key, says_with_hints, short_game, standing }
 
 with test_tabs
 
@@ -20,6 +20,14 @@ test "the keys that the help lists do what it says, and rest while it's open" {
   tab.press("h")
   wait(1s)
   expect tab.is_visible("Open your last fold.")
+}
+
+test "holding Z down takes back one move after another" {
+  tab = open_tab("/?evening=1")
+  for label in short_game[..4] { click_all(tab, [label]) }
+  expect tab.count(css(".stamp")) == 2
+  hold_key(tab, "z", repeats: 5)
+  expect standing(tab) == "0 served, 0 folds, 32 of 32 clean" and tab.is_disabled("Undo")
 }
 
 test "the page says when too little clean cloth is left for the tickets" {

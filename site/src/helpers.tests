@@ -126,6 +126,14 @@ pub fn click_all(tab: BrowserTab, labels: [Str]) {
   wait(1s)
 }
 
+pub fn hold_key(tab: BrowserTab, key: Str, repeats: Int) {
+  tab.key_down(key)
+  for _ in 0..repeats { tab.key_repeat(key) }
+
+  tab.key_up(key)
+  wait(1s)
+}
+
 // What the washing line says under each evening of the week.
 pub fn washing_line(tab: BrowserTab) -> List<Text> {
   tab.click(css(".evening"))

@@ -1,5 +1,8 @@
 import test_tabs { css, open_tab, wait }
-import ../helpers { click_all, faces_on_top, finish_monday, open_after, open_with_save, save_after }
+import ../helpers {
+  click_all, faces_on_top, finish_monday, open_after, open_with_save, save_after, says_with_hints,
+  washing_line,
+}
 import ../rules/calendar { banquet_in }
 import ../rules/evening { Evening }
 
@@ -84,6 +87,32 @@ test "a banquet is saved apart from the fields that an earlier release reads" {
   banquet = Evening(banquet_in(1))
   expect save_after(banquet.number, banquet.route)
     .starts_with(`{"latest":1,"in_progress":[],"best":[],"latest_banquet":1,`)
+}
+
+const three_puzzles = `{"latest":2,"in_progress":[[2,["turn_over"]]],"best":[],"latest_banquet":2,`
+  + `"banquets_in_progress":[[366,[{"fold":{"edge":"top","line":1}}]]],"best_banquets":[],`
+  + `"attempts":[[366,{"number":2,"last_hinted":1}],[3,{"number":1,"last_hinted":1}]],`
+  + `"best_with_hints":[]}`
+
+test "moves, hints and starting over are saved as exactly this text" {
+  tab = open_tab("/?evening=2")
+  click_all(tab, ["Turn over"])
+  tab.visit("/?banquet=2")
+  click_all(tab, ["Hint"])
+  click_all(tab, ["Start over", "Fresh towel", "Fold the top row over"])
+  tab.visit("/?evening=3")
+  click_all(tab, ["Hint"])
+  expect tab.stored(:local, "last-clean-towel") == three_puzzles
+}
+
+test "a save's text brings back each puzzle's moves and hints, and the one played last" {
+  tab = open_with_save(three_puzzles)
+  expect tab.address() == "/?banquet=2" and tab.texts(css(".score b")) == ["1 fold"]
+  expect not says_with_hints(tab) and washing_line(tab)[7] == "under way"
+  tab.visit("/?evening=3")
+  expect says_with_hints(tab) and washing_line(tab)[1..3] == ["under way", "6 tickets"]
+  tab.visit("/?evening=2")
+  expect tab.count(css("#towel .back")) == 16
 }
 
 test "a saved game that breaks the rules is played only as far as it keeps them" {

@@ -2,7 +2,7 @@
 import test_tabs { BrowserTab, css, open_tab, wait }
 import ../helpers {
   click_all, faces_on_top, fold, open_after, save_after, says_it_cant_save, says_with_hints,
-  short_game, standing,
+  short_game, standing, up,
 }
 import ../rules/evening { Evening }
 
@@ -39,6 +39,18 @@ test "another tab's move in another evening doesn't stop a fresh start" {
   for tab in [first, second] { tab.reload() }
   expect standing(first) == "0 served, 0 folds, 32 of 32 clean"
   expect second.count(css("#towel .back")) == 16
+}
+
+test "choosing a cook in another tab isn't a move, so a yes to Start over holds" {
+  first = open_tab("/?banquet=1")
+  click_all(first, ["Hand it to Wen", "Start over"])
+  second = open_tab("/?banquet=1")
+  second.click(css("#choose-odile"))
+  expect up(second) == "3. Odile"
+  click_all(first, ["Fresh towel"])
+  expect first.count(css(".stamp")) == 0 and up(first) == "1. Wen"
+  first.reload()
+  expect first.count(css(".stamp")) == 0 and up(first) == "1. Wen"
 }
 
 table Question   | label: Str         | accept: Str   | outcome: Str {
@@ -161,6 +173,37 @@ test "unsaved moves, in any puzzle, go only at a yes to a question that names it
   expect standing(tab) == if is_named and says_yes { standing(other) } else { unsaved }
   expect is_named == (is_outplayed_first or label == "Hint")
   if label == "Hint" { expect has_had_no_hint(open_tab("/?evening=1")) }
+}
+
+test "Hint names each puzzle that's outplayed, and a yes saves the unsaved moves of the others" {
+  (first, second) = (open_tab("/?evening=1"), open_tab("/?evening=1"))
+  first.set_storage_full(true)
+  click_all(first, ["Turn over"])
+  for place in [8, 2] {
+    go_to(first, place)
+    click_all(first, ["Turn over"])
+  }
+
+  first.set_storage_full(false)
+  click_all(second, ["Fold the top row over"])
+  go_to(second, 8)
+  click_all(second, ["Fold the top row over"])
+  click_all(first, ["Hint"])
+  expect first.is_visible(
+    "Another tab has played on in Monday, week 1 and Banquet, week 1, so your unsaved moves there will be lost."
+  )
+
+  click_all(first, ["Show saved game"])
+  for is_reloaded in [false, true] {
+    if is_reloaded { first.reload() }
+    expect first.address() == "/?evening=2" and first.count(css("#towel .back")) == 16
+    expect has_had_no_hint(first) and first.count(css(".unsaved, .unsaved-tag")) == 0
+  }
+
+  for place in [1, 8] {
+    go_to(first, place)
+    expect first.texts(css(".score b")) == ["1 fold"]
+  }
 }
 
 test "Hint asks too in a tab that slept while another took its moves back and played on" {

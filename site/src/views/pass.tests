@@ -2,7 +2,7 @@
 // chef serves 3, 2, 5, 1, 6, 9, 8, 4, 12, 7, 11 and 10.
 import test_tabs { BrowserTab, css, open_blank_tab, open_tab, wait }
 import ../helpers {
-  cells, click_all, drawn_patch, encloses, open_banquet_after, standing, up, verdict,
+  cells, click_all, drawn_patch, encloses, hold_key, open_banquet_after, standing, up, verdict,
 }
 
 with test_tabs
@@ -80,6 +80,22 @@ test "undoing a hand-over chooses its cook, and a reload or a fresh towel the lo
   tab.press("b")
   click_all(tab, ["Start over", "Fresh towel"])
   expect up(tab) == "1. Wen"
+}
+
+test "a double click serves one ticket, though the next cook's patch will do" {
+  tab = open_tab("/?banquet=1")
+  click_all(tab, ["Turn over", css("#choose-odile")])
+  tab.double_click("Hand it to Odile")
+  expect tab.texts(css("#rail .served .who")) == ["3. Odile"]
+  expect up(tab) == "1. Wen" and verdict(tab).starts_with("This patch will do.")
+}
+
+test "holding S down serves one ticket, though the next cook's patch will do" {
+  tab = open_tab("/?banquet=1")
+  tab.click(css("#choose-odile"))
+  hold_key(tab, "s", repeats: 5)
+  expect tab.texts(css("#rail .served .who")) == ["3. Odile"]
+  expect up(tab) == "1. Wen" and verdict(tab).starts_with("This patch will do.")
 }
 
 test "a choice outlasts another tab's fold, but not its hand-over" {
