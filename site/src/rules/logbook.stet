@@ -155,8 +155,24 @@ pub fn Logbook.is_ahead_of(self, evening: Evening, shown: Service) -> Bool {
   not shown.moves.starts_with(@game_in(evening).moves)
 }
 
+// The puzzles in which a tab would lose moves that only it has, if `next` took the place of its
+// logbook. The tab shows a game of this evening, and its other games were last saved as in `base`.
+pub fn Logbook.outplayed(
+  self,
+  base: Logbook,
+  next: Logbook,
+  evening: Evening,
+  shown: Service,
+) -> List<PuzzleNumber> {
+  List.filled_by(puzzles_in_year, index => PuzzleNumber(index + 1)).filter(number => {
+    if number == evening.number { return next.has_parted_from(evening, shown) }
+    held = @moves_in(number)
+    not base.moves_in(number).starts_with(held) and not next.moves_in(number).starts_with(held)
+  })
+}
+
 // Whether each has a move that the other lacks, so that taking up the saved game would drop some.
-pub fn Logbook.has_parted_from(self, evening: Evening, shown: Service) -> Bool {
+fn Logbook.has_parted_from(self, evening: Evening, shown: Service) -> Bool {
   @is_ahead_of(evening, shown) and not @game_in(evening).moves.starts_with(shown.moves)
 }
 

@@ -1,9 +1,7 @@
 // The evening or banquet that's being played.
-import json
 import router
-import storage
 import ../art/camera { Point }
-import ../rules/calendar { EveningNumber, PuzzleNumber, Week, banquet_in, puzzles_in_year }
+import ../rules/calendar { EveningNumber, PuzzleNumber, Week, banquet_in }
 import ../rules/evening { Evening }
 import ../rules/grid { Area, Spot }
 import ../rules/logbook { Logbook }
@@ -12,23 +10,14 @@ import ../rules/service { Move, Service }
 import ../rules/ticket { Cook, Ticket }
 import ../words
 import ./motion
-
-pub const save_key = "last-clean-towel"
-
-live saved = storage.slot(save_key, Logbook(), shows_notice: false, on.outside_change: catch_up())
-
-// It includes any moves that there was no room to save.
-pub live logbook = @saved.value
-
-// What the browser held when this tab last tried to save.
-var last_seen = Logbook()
+import ./saving
 
 // Whether the page opened on a save that it couldn't read, and is still saying so.
-pub var announces_fresh_start = @saved.is_unreadable
+pub var announces_fresh_start = saving.is_unreadable
 
 // It ends at the first move that's saved, in any tab.
 task end_announcement {
-  run while not @saved.is_unreadable and @logbook.has_been_played()
+  run while not saving.is_unreadable and saving.logbook.has_been_played()
 
   dismiss_fresh_start()
 }
@@ -43,21 +32,19 @@ live asked_for: PuzzleNumber? = if EveningNumber.of(router.query("evening")?.to_
   Week.of(router.query("banquet")?.to_int() else 0).map(banquet_in)
 }
 
-pub var evening = Evening(@asked_for else @logbook.last_played())
-pub var service = @logbook.game_in(@evening)
+pub var evening = Evening(@asked_for else saving.logbook.last_played())
+pub var service = saving.logbook.game_in(@evening)
 
 // The attempt that's on show. It differs from the saved one if another tab has started over.
-var attempt = @logbook.attempt_at(@evening.number)
+var attempt = saving.logbook.attempt_at(@evening.number)
 
 pub live is_hinted = @attempt.is_hinted()
 
-pub live save_has_failed = @saved.has_failed
-
 // Whether this tab has the only copy of something that it has played. The slot keeps its last value
 // when the save is damaged, though not when it's erased.
-pub live has_unsaved_play = @save_has_failed
-  or (@saved.is_unreadable and @logbook != Logbook())
-  or @logbook.has_lost(@evening.number, @service.moves, @attempt)
+pub live has_unsaved_play = saving.has_failed
+  or (saving.is_unreadable and saving.logbook != Logbook())
+  or saving.logbook.has_lost(@evening.number, @service.moves, @attempt)
 
 pub live is_banquet = @service.queue.rules == :banquet
 
@@ -103,7 +90,7 @@ pub live rotated_patch = if (@ticket, @patch) is (some(ticket), some(area)) {
 task follow_address {
   restart on @asked_for
 
-  number = @asked_for else @logbook.last_played()
+  number = @asked_for else saving.logbook.last_played()
 
   // The address always names the evening, so that it can be shared, and so that Back returns to it.
   if @asked_for is none { router.replace(words.address_of(number)) }
@@ -114,21 +101,28 @@ task follow_address {
 
 fn resume() {
   motion.stop()
-  show(@logbook.game_in(@evening))
+  show(saving.logbook.game_in(@evening))
 }
 
 fn show(next: Service) {
   if next.queue != @service.queue { @chosen = none }
   @service = next
-  @attempt = @logbook.attempt_at(@evening.number)
+  @attempt = saving.logbook.attempt_at(@evening.number)
   @picked = none
+}
+
+task follow_other_tabs {
+  run while saving.outside_changes > 0
+  restart on saving.outside_changes
+
+  catch_up()
 }
 
 // Takes up the moves and hints that another tab has had. A saved game that's only shorter is left
 // alone, since the save may have been erased, and then this tab has the only copy.
 fn catch_up() {
-  if @logbook.is_ahead_of(@evening, @service) { resume() }
-  @attempt = @logbook.attempt_shown(@evening.number, @service.moves, @attempt)
+  if saving.logbook.is_ahead_of(@evening, @service) { resume() }
+  @attempt = saving.logbook.attempt_shown(@evening.number, @service.moves, @attempt)
 }
 
 pub fn play(move: Move) {
@@ -143,37 +137,26 @@ fn step_to(next: Service) {
 
 fn keep(next: Service) {
   (tonight, shown, known) = (@evening, @service, @attempt)
-  if save((edit it) => it.note(tonight, shown, known, next)) { show(next) }
+  if write((edit it) => it.note(tonight, shown, known, next)) { show(next) }
 }
 
 // Marks the attempt as hinted. It returns false if the game has moved on, so that the hint is
 // stale.
 pub fn note_hint() -> Bool {
   (tonight, shown) = (@evening, @service)
-  is_noted = save((edit it) => it.note_hint(tonight, shown))
-  @attempt = @logbook.attempt_at(@evening.number)
+  is_noted = write((edit it) => it.note_hint(tonight, shown))
+  @attempt = saving.logbook.attempt_at(@evening.number)
   is_noted
 }
 
 fn begin_attempt() {
   (tonight, shown) = (@evening, @service)
-  if save((edit it) => it.start_over(tonight, shown)) { resume() }
+  if write((edit it) => it.start_over(tonight, shown)) { resume() }
 }
 
-// Writes in the logbook, which refuses if another tab has played on, and tries to save that.
-fn save(write: pure fn(edit Logbook) -> Bool) -> Bool {
-  (seen, is_noted) = if @saved.has_failed {
-    // A slot that has failed stops following the save, and `change` won't write over a newer one.
-    newest = read_save()
-    var joined = @logbook.joined(@last_seen, newest)
-    is_written = write(edit joined)
-    @saved.set(joined)
-    (newest, is_written)
-  } else {
-    @saved.change(it => (copy it, write(edit it)))
-  }
-
-  @last_seen = seen
+// Saves a note in the logbook, which refuses it if another tab has played on.
+fn write(note: pure fn(edit Logbook) -> Bool) -> Bool {
+  is_noted = saving.write(note)
 
   // A tab that was asleep, or couldn't save, only finds out here that the game has moved on.
   if not is_noted { resume() }
@@ -182,36 +165,13 @@ fn save(write: pure fn(edit Logbook) -> Bool) -> Bool {
 
 // The puzzles in which the next save would drop moves that only this tab has, because another tab
 // has played on there.
-pub fn outplayed() -> List<PuzzleNumber> {
-  newest = read_save()
-  next = if @saved.has_failed { @logbook.joined(@last_seen, newest) } else { newest }
-  var numbers = List<PuzzleNumber>()
-  for day in 1..=puzzles_in_year {
-    number = PuzzleNumber(day)
-    is_outplayed = if number == @evening.number {
-      next.has_parted_from(@evening, @service)
-    } else {
-      held = @logbook.moves_in(number)
-      is_unsaved = @saved.has_failed and not @last_seen.moves_in(number).starts_with(held)
-      is_unsaved and not next.moves_in(number).starts_with(held)
-    }
-
-    if is_outplayed { numbers.push(number) }
-  }
-
-  numbers
-}
+pub fn outplayed() -> List<PuzzleNumber> { saving.outplayed(@evening, @service) }
 
 // Takes up the saved games in place of those that are outplayed, and saves the rest.
 pub fn give_way() {
-  _ = save((edit _) => true)
+  // Any write begins by taking up the saved games, so one that adds nothing does just that.
+  _ = write((edit _) => true)
   catch_up()
-}
-
-// What the browser holds at this moment. Text that can't be read counts as no save, as in the slot.
-fn read_save() -> Logbook {
-  text = Storage.get(:local, save_key) else return Logbook()
-  json.try_decode<Logbook>(text) else Logbook()
 }
 
 pub fn hand_over() {
@@ -257,7 +217,7 @@ pub data Position {
 }
 
 pub fn position() -> Position {
-  (newest, number) = (read_save(), @evening.number)
+  (newest, number) = (saving.read_stored(), @evening.number)
   Position {
     shown: @service,
     saved: newest.moves_in(number),

@@ -3,6 +3,7 @@ import storage
 import widgets/dialog
 import ../words
 import ./game { Position }
+import ./saving
 
 pub type Answer = yes | no | lapsed
 
@@ -10,7 +11,7 @@ pub type Answer = yes | no | lapsed
 var asked_about: Position? = none
 
 // A change counts even if it's put back, and this hears of it even when the storage is full.
-live other_tabs = storage.watch(game.save_key, on.outside_change: lapse_if_changed())
+live other_tabs = storage.watch(saving.key, on.outside_change: lapse_if_changed())
 
 fn lapse_if_changed() {
   if @asked_about is some(position) and position != game.position() { @asked_about = none }

@@ -1,10 +1,10 @@
 // The warning that something which this tab has played isn't saved. It can't be dismissed.
-import ../state/game
+import ../state/saving
 
 // It has a row of its own, so it covers nothing.
 pub view UnsavedNotice(...p) {
   <p class="unsaved" ...>
-    if game.save_has_failed {
+    if saving.has_failed {
       <b>"Your changes couldn't be saved on this device."</b>
       " Make room and play on, or a reload will lose them."
     } else {

@@ -8,6 +8,7 @@ import ../rules/record { Record, record_of }
 import ../rules/service { Move, count_folds }
 import ../rules/towel { Towel }
 import ../state/game
+import ../state/saving
 import ../words
 import ./unsaved { UnsavedNotice }
 
@@ -58,19 +59,22 @@ fn keepsake_of(number: PuzzleNumber, moves: [Move]) -> Keepsake? {
   evening = Evening(number)
   service = evening.after(moves)
   if not service.is_over() { return none }
-  Keepsake { record: record_of(service, service.served), has_star: game.logbook.has_star(evening) }
+  Keepsake {
+    record: record_of(service, service.served),
+    has_star: saving.logbook.has_star(evening),
+  }
 }
 
 view EveningLink(number: PuzzleNumber, on.choose) {
   var keepsake: Keepsake? = none
   var is_best_damaged = false
   live day = day_of(number)
-  live best = game.logbook.best_in(number)
+  live best = saving.logbook.best_in(number)
   live fresh = Record { towel: Towel(@day.cloth()), column_creases: [], row_creases: [] }
 
   // A busy evening takes a moment to replay, so the towels are hung one after another.
   task hang {
-    restart on @best, game.logbook.unhinted_best_in(number)
+    restart on @best, saving.logbook.unhinted_best_in(number)
 
     moves = @best else return
     await sleep(60ms * (Int(@day) + 1))
@@ -98,7 +102,7 @@ view EveningLink(number: PuzzleNumber, on.choose) {
           <span class="star" role="img" aria-label="A star">"★ "</span>
         }
         {count_folds(moves).with_noun("fold", "folds")}
-      } else if game.logbook.moves_in(number).is_empty() {
+      } else if saving.logbook.moves_in(number).is_empty() {
         "{@day.tickets} tickets"
       } else {
         "under way"
