@@ -9,12 +9,12 @@ import ./state/question
 import ./views/banquet_rules { BanquetNote }
 import ./views/chart { Chart }
 import ./views/closing { Closing }
-import ./views/fresh_start { FreshStart }
 import ./views/order { Order }
 import ./views/rail { Rail }
 import ./views/stage { Stage }
 import ./views/tools { Tools }
 import ./views/top_bar { TopBar }
+import ./views/unreadable_save { UnreadableSaveNotice }
 import ./views/unsaved { UnsavedNotice, UnsavedTag }
 
 const config = site.Config { base: "./" }
@@ -38,7 +38,7 @@ view Page() {
     <Patterns/>
     <dialog.ConfirmDialog/>
     <header class="wall">
-      if game.announces_fresh_start { <FreshStart/> }
+      <UnreadableSaveNotice/>
       if game.has_unsaved_play { <UnsavedNotice role="alert"/> }
       <TopBar/>
       <Rail/>

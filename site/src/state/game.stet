@@ -1,38 +1,17 @@
 // The evening or banquet that's being played.
-import router
 import ../art/camera { Point }
-import ../rules/calendar { EveningNumber, PuzzleNumber, Week, banquet_in }
+import ../rules/calendar { PuzzleNumber }
 import ../rules/evening { Evening }
 import ../rules/grid { Area, Spot }
 import ../rules/logbook { Logbook }
 import ../rules/patches
 import ../rules/service { Move, Service }
 import ../rules/ticket { Cook, Ticket }
-import ../words
+import ./address
 import ./motion
 import ./saving
 
-// Whether the page opened on a save that it couldn't read, and is still saying so.
-pub var announces_fresh_start = saving.is_unreadable
-
-// It ends at the first move that's saved, in any tab.
-task end_announcement {
-  run while not saving.is_unreadable and saving.logbook.has_been_played()
-
-  dismiss_fresh_start()
-}
-
-pub fn dismiss_fresh_start() { @announces_fresh_start = false }
-
-// The evening that the address asks for if it's a real one, or else the banquet.
-live asked_for: PuzzleNumber? = if EveningNumber.of(router.query("evening")?.to_int() else 0)
-    is some(number) {
-  some(number)
-} else {
-  Week.of(router.query("banquet")?.to_int() else 0).map(banquet_in)
-}
-
-pub var evening = Evening(@asked_for else saving.logbook.last_played())
+pub var evening = Evening(address.puzzle_to_open())
 pub var service = saving.logbook.game_in(@evening)
 
 // The attempt that's on show. It differs from the saved one if another tab has started over.
@@ -88,12 +67,9 @@ pub live rotated_patch = if (@ticket, @patch) is (some(ticket), some(area)) {
 }
 
 task follow_address {
-  restart on @asked_for
+  restart on address.asked_for
 
-  number = @asked_for else saving.logbook.last_played()
-
-  // The address always names the evening, so that it can be shared, and so that Back returns to it.
-  if @asked_for is none { router.replace(words.address_of(number)) }
+  number = address.puzzle_to_open()
   if number == @evening.number { return }
   @evening = Evening(number)
   resume()

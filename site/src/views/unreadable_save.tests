@@ -64,9 +64,9 @@ test "the notice is in sight, and covers no control, on any screen" {
   tab = open_with_save(cut_off)
   for (width, height) in [(320, 640), (390, 800), (740, 360), (1280, 800)] {
     tab.resize(width, height)
-    notice = tab.bounding_box(css(".fresh-start"))
+    notice = tab.bounding_box(css(".unreadable-save"))
     window = BoundingBox { x: 0.0, y: 0.0, width: F64(width), height: F64(height) }
-    controls = tab.bounding_boxes(css(":is(button, a, #towel):not(.fresh-start *)"))
+    controls = tab.bounding_boxes(css(":is(button, a, #towel):not(.unreadable-save *)"))
     expect encloses(window, notice) and not controls.any(control => control.overlaps(notice))
     expect not tab.overflows_horizontally(css("html"))
   }

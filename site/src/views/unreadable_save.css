@@ -1,4 +1,4 @@
-.fresh-start {
+.unreadable-save {
   display: flex;
   justify-content: space-between;
   align-items: center;
