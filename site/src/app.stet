@@ -5,6 +5,7 @@ import ./art/linen { Patterns }
 import ./state/commands
 import ./state/game
 import ./state/motion
+import ./state/offer
 import ./state/question
 import ./views/banquet_rules { BanquetNote }
 import ./views/chart { Chart }
@@ -55,7 +56,7 @@ view Page() {
 
 view Counter() {
   <main class="counter">
-    if game.up is some(number) {
+    if offer.up is some(number) {
       <Order number={number} ticket={game.evening.tickets[number]}/>
     }
     <section class="bench" aria-label="The counter"><Stage/><Tools/></section>

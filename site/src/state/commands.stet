@@ -3,6 +3,7 @@ import widgets/shortcuts { Command }
 import ../rules/ticket { Cook }
 import ./game
 import ./hint
+import ./offer
 
 pub type Action = turn_over | unfold | rotate_patch | hand_over | undo | hint | choose(Cook)
 
@@ -30,10 +31,10 @@ pub fn hear(key: KeyEvent) {
   match chosen {
     :turn_over => game.play(:turn_over)
     :unfold => game.play(:unfold)
-    :rotate_patch => game.pick(game.rotated_patch)
-    :hand_over => game.hand_over()
+    :rotate_patch => game.pick(offer.rotated_patch)
+    :hand_over => offer.hand_over()
     :undo => game.undo()
     :hint => hint.ask()
-    :choose(cook) => game.choose_cook(cook)
+    :choose(cook) => offer.choose_cook(cook)
   }
 }

@@ -1,18 +1,18 @@
 // The evening or banquet that's being played.
-import ../art/camera { Point }
 import ../rules/calendar { PuzzleNumber }
+import ../rules/choice { Choice }
 import ../rules/evening { Evening }
-import ../rules/grid { Area, Spot }
+import ../rules/grid { Area }
 import ../rules/logbook { Logbook }
-import ../rules/patches
 import ../rules/service { Move, Service }
-import ../rules/ticket { Cook, Ticket }
 import ./address
 import ./motion
 import ./saving
 
 pub var evening = Evening(address.puzzle_to_open())
 pub var service = saving.logbook.game_in(@evening)
+
+pub var choice = Choice()
 
 // The attempt that's on show. It differs from the saved one if another tab has started over.
 var attempt = saving.logbook.attempt_at(@evening.number)
@@ -27,44 +27,7 @@ pub live has_unsaved_play = saving.has_failed
 
 pub live is_banquet = @service.queue.rules == :banquet
 
-// The ticket that the player has chosen since the last hand-over.
-var chosen: Size? = none
-
-// The ticket that's up, by its place in the list. It's none at closing time.
-pub live up: Size? = if @chosen is none { @service.queue.choices().first() } else { @chosen }
-
-pub live ticket: Ticket? = if @up is some(number) {
-  some(@service.queue.tickets[number])
-} else {
-  none
-}
-
-// The patch that the player has picked since the towel or the ticket last changed.
-var picked: Area? = none
-
 pub live bounds = @service.towel.lay.bounds()
-
-// The patch that's on offer.
-pub live patch = if @ticket is some(ticket) {
-  if @picked is some(area) { some(area) } else { patches.likeliest(@service.towel, ticket) }
-} else {
-  none
-}
-
-// The move that would hand that patch to the ticket's cook.
-pub live offer: Move? = if (@up, @patch) is (some(number), some(area)) {
-  some(@service.offer(number, area))
-} else {
-  none
-}
-
-pub live can_hand_over = @offer is some(move) and @service.towel_after(move) is not none
-
-pub live rotated_patch = if (@ticket, @patch) is (some(ticket), some(area)) {
-  patches.rotated(@service.towel, ticket, area)
-} else {
-  none
-}
 
 task follow_address {
   restart on address.asked_for
@@ -81,10 +44,9 @@ fn resume() {
 }
 
 fn show(next: Service) {
-  if next.queue != @service.queue { @chosen = none }
+  @choice = @choice.carried_over(@service, next)
   @service = next
   @attempt = saving.logbook.attempt_at(@evening.number)
-  @picked = none
 }
 
 task follow_other_tabs {
@@ -150,26 +112,11 @@ pub fn give_way() {
   catch_up()
 }
 
-pub fn hand_over() {
-  if @offer is some(move) { play(move) }
-}
-
 pub fn undo() {
   undone = @service.moves.last() else return
   earlier = @service.rewound(@service.moves.size - 1)
   step_to(earlier)
   if undone is :serve(number, _) and @service.moves == earlier.moves { choose(number) }
-}
-
-// Puts this ticket up, if it may be served. That isn't a move, so it isn't saved.
-pub fn choose(number: Size) {
-  if @up == number or not @service.queue.may_serve(number) { return }
-  @chosen = number
-  @picked = none
-}
-
-pub fn choose_cook(cook: Cook) {
-  if @service.queue.waiting(cook) is some(number) { choose(number) }
 }
 
 // Goes back to how things stood after this many moves, within the same attempt.
@@ -202,16 +149,8 @@ pub fn position() -> Position {
   }
 }
 
-pub fn patch_at(point: Point) -> Area? {
-  patches.pointed_at(@service.towel, try @ticket, try @patch, point.x, point.y)
-}
+pub fn choose(number: Size) { @choice.choose(@service.queue, number) }
 
-// Offers this patch, if there is one and it's on the towel.
 pub fn pick(area: Area?) {
-  if area is some(found) and @bounds.encloses(found) { @picked = found }
-}
-
-pub fn nudge(right: Int, down: Int) {
-  area = @patch else return
-  pick(Area.at(Spot { x: area.left + right, y: area.top + down }, area.width(), area.height()))
+  if area is some(patch) { @choice.pick(@service.towel, patch) }
 }

@@ -5,6 +5,7 @@ import ../rules/grid { Area, Fold }
 import ../rules/lay { Face }
 import ./game
 import ./motion
+import ./offer
 
 // A press that moves less than this many squares is a click.
 const wobble = 0.2
@@ -33,9 +34,9 @@ pub live inspected = if @pointed_face is some(face) and face.square < game.eveni
 pub live fold = if @grip is some(held) and held.is_drag { held.tug?.fold } else { @eyed }
 
 // The clean faces that would be stained by that fold, or else by handing over the patch.
-pub live at_risk: List<Face> = match (@fold, game.offer) {
+pub live at_risk: List<Face> = match (@fold, offer.move) {
   (some(next), _) => game.service.spoiled_by(:fold(next))
-  (none, some(offer)) => game.service.spoiled_by(offer)
+  (none, some(handing)) => game.service.spoiled_by(handing)
   (none, none) => []
 }
 
@@ -50,7 +51,7 @@ task lose_grip {
 
 // Another cook's patch may be another size.
 task lose_ghost {
-  restart on game.up
+  restart on offer.up
 
   @ghost = none
 }
@@ -63,7 +64,7 @@ pub fn press(pointer: Int, at: Point) {
 
 pub fn move(pointer: Int, at: Point) {
   held = @grip else {
-    @ghost = game.patch_at(at)
+    @ghost = offer.patch_at(at)
     if game.service.towel.lay.pile(at.spot()).first() is some(face) { inspect(face) }
     return
   }
@@ -82,7 +83,7 @@ pub fn release(pointer: Int) {
   if held.tug is some(pulled) and pulled.turn > 0.5 {
     game.play(:fold(pulled.fold))
   } else if not held.is_drag {
-    game.pick(game.patch_at(held.from))
+    game.pick(offer.patch_at(held.from))
   } else {
     motion.drop_flap()
   }

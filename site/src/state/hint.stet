@@ -3,6 +3,7 @@ import ../rules/advice { Plan }
 import ../rules/service { Move }
 import ../words
 import ./game
+import ./offer
 import ./question
 
 // `go_back` has the number of moves to keep, and the ticket that will then be up.
@@ -11,17 +12,17 @@ pub type Hint = make(Move) | go_back(moves: Size, ticket: Size)
 var given: Hint? = none
 
 pub live hint: Hint? = match @given {
-  some(:make(:hand_over(advised))) if game.patch != advised => none
-  some(:make(:serve(ticket, advised))) if game.up != ticket or game.patch != advised => none
+  some(:make(:hand_over(advised))) if offer.patch != advised => none
+  some(:make(:serve(ticket, advised))) if offer.up != ticket or offer.patch != advised => none
   else => @given
 }
 
 // The patch that the chef speaks of is the one that's marked on the towel.
-tested claim if @hint is some(:make(:hand_over(advised))) { game.patch == advised }
+tested claim if @hint is some(:make(:hand_over(advised))) { offer.patch == advised }
 
 // At a banquet, it's for the cook who is chosen, too.
 tested claim if @hint is some(:make(:serve(ticket, advised))) {
-  game.up == ticket and game.patch == advised
+  offer.up == ticket and offer.patch == advised
 }
 
 // No hint is ever on show to an attempt that counts as unhinted.
@@ -66,7 +67,7 @@ pub action ask() {
     if follow_plan() { return }
 
     // The ticket is the one that the player served from there, or is about to.
-    ticket = game.service.queue.order.get(earlier.served) else game.up else return
+    ticket = game.service.queue.order.get(earlier.served) else offer.up else return
     if note_hint() { @given = :go_back(count, ticket) }
     return
   }

@@ -4,21 +4,22 @@ import ../art/cooks { Portrait }
 import ../rules/patches
 import ../rules/ticket { Ticket }
 import ../state/game
+import ../state/offer
 import ../words
 import ./pass { Pass }
 
 pub view Order(number: Size, ticket: Ticket) {
   live cook = ticket.job.cook
-  live spots = game.patch.map(patch => patch.spots()) else []
+  live spots = offer.patch.map(patch => patch.spots()) else []
   live stained = @spots.count(spot => patches.is_stained(game.service.towel, spot))
   live thin = @spots.count(spot => patches.is_thin(game.service.towel, spot, ticket))
 
-  live spoiled = game.offer.map(offer => game.service.spoiled_by(offer).size) else 0
+  live spoiled = offer.move.map(move => game.service.spoiled_by(move).size) else 0
 
   <section class="order paper" class.banquet={game.is_banquet} aria-label="The order">
     if game.is_banquet { <Pass/> }
     <div class="cook">
-      <span class="face"><Portrait cook={@cook} is_pleased={game.can_hand_over}/></span>
+      <span class="face"><Portrait cook={@cook} is_pleased={offer.can_hand_over}/></span>
       <hgroup aria-live="polite">
         <h2>{@cook.title}</h2>
         <p>"Ticket {number + 1} of {game.evening.tickets.size}, {@cook.station}"</p>
@@ -26,11 +27,11 @@ pub view Order(number: Size, ticket: Ticket) {
     </div>
     <blockquote>"“{words.plea(ticket.job)}”"</blockquote>
     <ul class="needs">
-      <Need is_met={game.patch is not none and @stained == 0}>
+      <Need is_met={offer.patch is not none and @stained == 0}>
         "A clean patch, {words.size_of(ticket)}"
       </Need>
       if ticket.job.is_hot {
-        <Need is_met={game.patch is not none and @thin == 0}>
+        <Need is_met={offer.patch is not none and @thin == 0}>
           "At least {ticket.layers} layers thick"
         </Need>
       }
@@ -38,12 +39,12 @@ pub view Order(number: Size, ticket: Ticket) {
     <p class="leaves">{words.warning_about(ticket.job)}</p>
     <footer>
       <p class="verdict" role="status">
-        {words.verdict(game.patch is not none, @stained, @thin, @spoiled)}
+        {words.verdict(offer.patch is not none, @stained, @thin, @spoiled)}
       </p>
       <button
         class="primary"
-        disabled={not game.can_hand_over}
-        on.click={if event.click_count < 2 { game.hand_over() }}
+        disabled={not offer.can_hand_over}
+        on.click={if event.click_count < 2 { offer.hand_over() }}
       >
         "Hand it to {@cook.title}"
       </button>

@@ -6,6 +6,7 @@ import ../rules/patches
 import ../rules/ticket { Ticket }
 import ../state/game
 import ../state/hand
+import ../state/offer
 
 pub view Overlay(ticket: Ticket) {
   live towel = game.service.towel
@@ -13,7 +14,7 @@ pub view Overlay(ticket: Ticket) {
   for spot in game.bounds.spots() key (spot.x, spot.y) {
     layers = @towel.lay.layers_at(spot)
     <g transform={center_of(spot)}>
-      is_offered = hand.fold is none and game.patch is some(patch) and patch.has(spot)
+      is_offered = hand.fold is none and offer.patch is some(patch) and patch.has(spot)
       if is_offered and patches.is_unfit(@towel, spot, ticket) {
         <path class="cross" d="M-9 -9l18 18M9 -9l-18 18"/>
       }
@@ -25,8 +26,8 @@ pub view Overlay(ticket: Ticket) {
       }
     </g>
   }
-  if game.patch is some(patch) {
-    <g class="patch" class.good={game.can_hand_over}><Frame area={patch}/></g>
+  if offer.patch is some(patch) {
+    <g class="patch" class.good={offer.can_hand_over}><Frame area={patch}/></g>
   }
   if hand.inspected is some(face) and @towel.lay.is_on_top(face) {
     <g class="located"><Frame area={Area.at(@towel.lay.places[face.square].spot, 1, 1)}/></g>

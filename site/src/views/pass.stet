@@ -3,6 +3,7 @@ import ../art/cooks { Portrait }
 import ../rules/queue { patience }
 import ../rules/ticket { Cook }
 import ../state/game
+import ../state/offer
 import ../words
 
 pub view Pass() {
@@ -22,10 +23,10 @@ view Waiting(cook: Cook) {
     id="choose-{cook.name}"
     class="plain"
     class.impatient={@waiting is not none and @waited >= patience}
-    aria-pressed={@waiting is not none and @waiting == game.up}
+    aria-pressed={@waiting is not none and @waiting == offer.up}
     aria-disabled={not @may_serve}
     aria-describedby={if @waiting is not none and not @may_serve { "whose-turn" }}
-    on.click={game.choose_cook(cook)}
+    on.click={offer.choose_cook(cook)}
   >
     <span class="face">
       <Portrait cook={cook} is_pleased={@waiting is none or @waited < patience}/>

@@ -3,16 +3,17 @@ import icons { Icon }
 import ../art/cooks { Portrait }
 import ../rules/ticket { Ticket }
 import ../state/game
+import ../state/offer
 import ../words
 
 pub view Rail() {
   // A narrow window can't show every ticket, so this keeps the current one in sight.
   task follow_current {
-    restart on game.up, game.evening.number
+    restart on offer.up, game.evening.number
 
     loop {
       await next_draw()
-      Window.scroll("rail", (game.up else game.service.served) * slip_pitch, 0)
+      Window.scroll("rail", (offer.up else game.service.served) * slip_pitch, 0)
 
       // A phone's height changes as its page scrolls, which mustn't disturb a look along the rail.
       width = Window.size().0
@@ -32,7 +33,7 @@ view Slip(index: Size, ticket: Ticket) {
   live is_served = game.service.queue.order.has(index)
   live is_waiting = game.is_banquet and game.service.queue.waiting(ticket.job.cook) == index
 
-  <li class.served={@is_served} aria-current={if game.up == index { "step" }}>
+  <li class.served={@is_served} aria-current={if offer.up == index { "step" }}>
     <div class="who">
       <span class="face"><Portrait cook={ticket.job.cook} is_pleased={true}/></span>
       <b>"{index + 1}. {ticket.job.cook.title}"</b>

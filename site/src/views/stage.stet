@@ -8,6 +8,7 @@ import ../state/game
 import ../state/hand
 import ../state/hint
 import ../state/motion
+import ../state/offer
 import ../words
 import ./overlay { FoldPreview, Ghost, Overlay }
 
@@ -37,11 +38,11 @@ pub view Stage() {
         aria-label="The towel. The arrow keys move the patch, and Enter hands it over."
         on.keydown={@is_pointed_at = false}
         on.blur={@is_pointed_at = false}
-        on.keydown.left.prevent={game.nudge(-1, 0)}
-        on.keydown.right.prevent={game.nudge(1, 0)}
-        on.keydown.up.prevent={game.nudge(0, -1)}
-        on.keydown.down.prevent={game.nudge(0, 1)}
-        on.keydown.enter={if not event.repeat { game.hand_over() }}
+        on.keydown.left.prevent={offer.nudge(-1, 0)}
+        on.keydown.right.prevent={offer.nudge(1, 0)}
+        on.keydown.up.prevent={offer.nudge(0, -1)}
+        on.keydown.down.prevent={offer.nudge(0, 1)}
+        on.keydown.enter={if not event.repeat { offer.hand_over() }}
         on.keydown.escape={hand.cancel()}
         on.pointerdown={
           @is_pointed_at = true
@@ -57,7 +58,7 @@ pub view Stage() {
         } else {
           <Sheet towel={game.service.towel} area={game.bounds}/>
           if hand.ghost is some(area) { <Ghost area={area}/> }
-          if game.ticket is some(ticket) { <Overlay ticket={ticket}/> }
+          if offer.ticket is some(ticket) { <Overlay ticket={ticket}/> }
           if hand.fold is some(fold) { <FoldPreview fold={fold}/> }
         }
       </svg>

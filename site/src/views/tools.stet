@@ -2,6 +2,7 @@
 import icons { Icon }
 import ../state/game
 import ../state/hint
+import ../state/offer
 import ../state/question
 import ./caption { Caption }
 
@@ -14,7 +15,7 @@ pub view Tools() {
     <button disabled={game.service.towel.creases.is_empty()} on.click={game.play(:unfold)}>
       <Icon name={icons.unfold_horizontal}/>"Unfold"
     </button>
-    <button disabled={game.rotated_patch is none} on.click={game.pick(game.rotated_patch)}>
+    <button disabled={offer.rotated_patch is none} on.click={game.pick(offer.rotated_patch)}>
       <Icon name={icons.rotate_cw_square}/>"Rotate patch"
     </button>
     <button id="undo" disabled={game.service.moves.is_empty()} on.click={game.undo()}>
