@@ -1,4 +1,4 @@
-// The evening or banquet that's being played.
+// The game that's on show, and all that changes it. Each move is saved before it's shown.
 import ../rules/calendar { PuzzleNumber }
 import ../rules/choice { Choice }
 import ../rules/evening { Evening }
@@ -11,7 +11,6 @@ import ./saving
 
 pub var evening = Evening(address.puzzle_to_open())
 pub var service = saving.logbook.game_in(@evening)
-
 pub var choice = Choice()
 
 // The attempt that's on show. It differs from the saved one if another tab has started over.
@@ -38,6 +37,7 @@ task follow_address {
   resume()
 }
 
+// Shows the game that the logbook has for this puzzle.
 fn resume() {
   motion.stop()
   show(saving.logbook.game_in(@evening))
@@ -63,9 +63,30 @@ fn catch_up() {
   @attempt = saving.logbook.attempt_shown(@evening.number, @service.moves, @attempt)
 }
 
+pub fn choose(number: Size) { @choice.choose(@service.queue, number) }
+
+pub fn pick(area: Area?) {
+  if area is some(patch) { @choice.pick(@service.towel, patch) }
+}
+
 pub fn play(move: Move) {
   var next = copy @service
   if next.play(move) { step_to(next) }
+}
+
+pub fn undo() {
+  undone = @service.moves.last() else return
+  earlier = @service.rewound(@service.moves.size - 1)
+  step_to(earlier)
+
+  // Undoing a banquet's hand-over chooses its cook, unless another tab's game was shown instead.
+  if undone is :serve(number, _) and @service.moves == earlier.moves { choose(number) }
+}
+
+// Goes back to how things stood after this many moves, within the same attempt.
+pub fn rewind(count: Size) {
+  motion.stop()
+  keep(@service.rewound(count))
 }
 
 fn step_to(next: Service) {
@@ -78,26 +99,24 @@ fn keep(next: Service) {
   if write((edit it) => it.note(tonight, shown, known, next)) { show(next) }
 }
 
-// Marks the attempt as hinted. It returns false if the game has moved on, so that the hint is
-// stale.
-pub fn note_hint() -> Bool {
-  (tonight, shown) = (@evening, @service)
-  is_noted = write((edit it) => it.note_hint(tonight, shown))
-  @attempt = saving.logbook.attempt_at(@evening.number)
-  is_noted
-}
+// This and `play_again` do the same. They have two names because app.stet claims that the player
+// has agreed to every call of this one, which drops a game that isn't finished.
+pub fn start_over() { begin_attempt() }
+
+// At closing time the game is in the logbook, or a better one is, so there's no need to ask.
+pub fn play_again() { begin_attempt() }
 
 fn begin_attempt() {
   (tonight, shown) = (@evening, @service)
   if write((edit it) => it.start_over(tonight, shown)) { resume() }
 }
 
-// Saves a note in the logbook, which refuses it if another tab has played on.
-fn write(note: pure fn(edit Logbook) -> Bool) -> Bool {
-  is_noted = saving.write(note)
-
-  // A tab that was asleep, or couldn't save, only finds out here that the game has moved on.
-  if not is_noted { resume() }
+// Marks the attempt as hinted. It returns false if the game has moved on, so that the hint is
+// stale.
+pub fn note_hint() -> Bool {
+  (tonight, shown) = (@evening, @service)
+  is_noted = write((edit it) => it.note_hint(tonight, shown))
+  @attempt = saving.logbook.attempt_at(@evening.number)
   is_noted
 }
 
@@ -112,23 +131,14 @@ pub fn give_way() {
   catch_up()
 }
 
-pub fn undo() {
-  undone = @service.moves.last() else return
-  earlier = @service.rewound(@service.moves.size - 1)
-  step_to(earlier)
-  if undone is :serve(number, _) and @service.moves == earlier.moves { choose(number) }
+// Saves a note in the logbook, which refuses it if another tab has played on.
+fn write(note: pure fn(edit Logbook) -> Bool) -> Bool {
+  is_noted = saving.write(note)
+
+  // A tab that was asleep, or couldn't save, only finds out here that the game has moved on.
+  if not is_noted { resume() }
+  is_noted
 }
-
-// Goes back to how things stood after this many moves, within the same attempt.
-pub fn rewind(count: Size) {
-  motion.stop()
-  keep(@service.rewound(count))
-}
-
-pub fn start_over() { begin_attempt() }
-
-// At closing time the game is in the logbook, or a better one is, so there's no need to ask.
-pub fn play_again() { begin_attempt() }
 
 // The game as this tab shows it, and as it's saved. Another tab's Undo doesn't change `shown`,
 // and its hint changes nothing.
@@ -147,10 +157,4 @@ pub fn position() -> Position {
     attempt_number: newest.attempt_at(number).number,
     outplayed: outplayed(),
   }
-}
-
-pub fn choose(number: Size) { @choice.choose(@service.queue, number) }
-
-pub fn pick(area: Area?) {
-  if area is some(patch) { @choice.pick(@service.towel, patch) }
 }
