@@ -17,6 +17,8 @@ pub type PuzzleNumber = Int where 1 <= it <= puzzles_in_year
 
 pub fn banquet_in(week: Week) -> PuzzleNumber { evenings_in_year + week }
 
+pub fn is_banquet(number: PuzzleNumber) -> Bool { number > evenings_in_year }
+
 // The chef never has more than `most_folds` in the towel at once, and spoils about `percent_used`
 // of it by closing time.
 pub table Day | title: Str | columns: Int | rows: Int | tickets: Int | most_folds: Int
@@ -38,11 +40,11 @@ pub fn Day.rules(self) -> Rules {
 }
 
 pub fn day_of(number: PuzzleNumber) -> Day {
-  if number > evenings_in_year { :banquet } else { Day.all[(number - 1) % 7] }
+  if is_banquet(number) { :banquet } else { Day.all[(number - 1) % 7] }
 }
 
 pub fn week_of(number: PuzzleNumber) -> Week {
-  if number > evenings_in_year { number - evenings_in_year } else { (number - 1) / 7 + 1 }
+  if is_banquet(number) { number - evenings_in_year } else { (number - 1) / 7 + 1 }
 }
 
 // A week's seven evenings, and then its banquet.

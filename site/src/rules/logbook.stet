@@ -3,7 +3,7 @@
 import json { Json }
 import ./attempt { Attempt }
 import ./calendar {
-  EveningNumber, PuzzleNumber, Week, banquet_in, day_of, evenings_in_year, puzzles_in_year, week_of,
+  EveningNumber, PuzzleNumber, Week, banquet_in, day_of, is_banquet, puzzles_in_year, week_of,
 }
 import ./evening { Evening }
 import ./service { Move, Service, count_folds }
@@ -55,8 +55,32 @@ pub fn Logbook.new() -> Logbook {
   Logbook { latest: 1, in_progress: Map(), best: Map() }
 }
 
+type Shelf = games | unhinted_bests
+
+// The map that has this puzzle's game, or its unhinted best. Nothing else picks between the
+// evenings' maps and the banquets'. Like `set_bests`, it isn't a method, since it's for its callers
+// to see that no best gets worse.
+fn map_for(logbook: Logbook, shelf: Shelf, number: PuzzleNumber) -> edit Map<Int, List<Move>> {
+  match (shelf, is_banquet(number)) {
+    (:games, false) => logbook.in_progress
+    (:games, true) => logbook.banquets_in_progress
+    (:unhinted_bests, false) => logbook.best
+    (:unhinted_bests, true) => logbook.best_banquets
+  }
+}
+
 pub fn Logbook.last_played(self) -> PuzzleNumber {
   if @latest_banquet is some(week) { banquet_in(week) } else { @latest }
+}
+
+// A banquet leaves `latest` as it was, for an earlier release to open on.
+fn Logbook.set_last_played(edit self, number: PuzzleNumber) {
+  if is_banquet(number) {
+    @latest_banquet = week_of(number)
+  } else {
+    @latest = number
+    @latest_banquet = none
+  }
 }
 
 // A hint by itself is saved too, but isn't play.
@@ -64,11 +88,7 @@ pub fn Logbook.has_been_played(self) -> Bool { @entry_for(@last_played()) is not
 
 // It's none if the puzzle has never been played.
 fn Logbook.entry_for(self, number: PuzzleNumber) -> List<Move>? {
-  if number > evenings_in_year {
-    @banquets_in_progress.get(number)
-  } else {
-    @in_progress.get(number)
-  }
+  map_for(self, :games, number).get(number)
 }
 
 pub fn Logbook.moves_in(self, number: PuzzleNumber) -> List<Move> { @entry_for(number) else [] }
@@ -78,7 +98,7 @@ pub fn Logbook.best_in(self, number: PuzzleNumber) -> List<Move>? {
 }
 
 pub fn Logbook.unhinted_best_in(self, number: PuzzleNumber) -> List<Move>? {
-  if number > evenings_in_year { @best_banquets.get(number) } else { @best.get(number) }
+  map_for(self, :unhinted_bests, number).get(number)
 }
 
 pub fn Logbook.has_star(self, evening: Evening) -> Bool {
@@ -100,14 +120,7 @@ fn set_bests(
   best: List<Move>?,
   unhinted: List<Move>?,
 ) {
-  if unhinted is some(moves) {
-    if number > evenings_in_year {
-      logbook.best_banquets[number] = moves
-    } else {
-      logbook.best[number] = moves
-    }
-  }
-
+  if unhinted is some(moves) { map_for(edit logbook, :unhinted_bests, number)[number] = moves }
   if best is some(moves) and best != unhinted {
     logbook.best_with_hints[number] = moves
   } else {
@@ -240,15 +253,8 @@ pub fn Logbook.note(
     @attempts[evening.number] = @attempt_at(evening.number).hinted()
   }
 
-  if evening.number > evenings_in_year {
-    @latest_banquet = week_of(evening.number)
-    @banquets_in_progress[evening.number] = next.moves
-  } else {
-    @latest = evening.number
-    @latest_banquet = none
-    @in_progress[evening.number] = next.moves
-  }
-
+  @set_last_played(evening.number)
+  map_for(edit self, :games, evening.number)[evening.number] = next.moves
   if next.is_over() {
     prove if evening.after(next.moves) returns replayed { replayed.is_over() }
     best = better_of(evening.number, @best_in(evening.number), next.moves)
@@ -408,14 +414,8 @@ pub fn Logbook.joined(self, seen: Logbook, newest: Logbook) -> Logbook {
     }
 
     number = PuzzleNumber(day)
-    is_banquet = number > evenings_in_year
     if @yields_game(seen, newest, number) {
-      theirs = newest.moves_in(number)
-      if is_banquet {
-        joined.banquets_in_progress[number] = theirs
-      } else {
-        joined.in_progress[number] = theirs
-      }
+      map_for(edit joined, :games, number)[number] = newest.moves_in(number)
     }
 
     best = joined_best(number, @best_in(number), seen.best_in(number), newest.best_in(number))
