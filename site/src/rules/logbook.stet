@@ -8,6 +8,8 @@ import ./calendar {
 import ./evening { Evening }
 import ./service { Move, Service, count_folds }
 
+part joining
+
 // The maps go by the puzzle's number, and a best is the finished game that took the fewest folds.
 // Banquets have their own fields, so that a tab that's still running an earlier release can read
 // the rest. `best` and `best_banquets` have only unhinted games, since those decide the stars, in
@@ -84,14 +86,16 @@ fn Logbook.set_last_played(edit self, number: PuzzleNumber) {
 }
 
 // A hint by itself is saved too, but isn't play.
-pub fn Logbook.has_been_played(self) -> Bool { @entry_for(@last_played()) is not none }
+pub fn Logbook.has_been_played(self) -> Bool { @saved_moves_in(@last_played()) is not none }
 
 // It's none if the puzzle has never been played.
-fn Logbook.entry_for(self, number: PuzzleNumber) -> List<Move>? {
+fn Logbook.saved_moves_in(self, number: PuzzleNumber) -> List<Move>? {
   map_for(self, :games, number).get(number)
 }
 
-pub fn Logbook.moves_in(self, number: PuzzleNumber) -> List<Move> { @entry_for(number) else [] }
+pub fn Logbook.moves_in(self, number: PuzzleNumber) -> List<Move> {
+  @saved_moves_in(number) else []
+}
 
 pub fn Logbook.best_in(self, number: PuzzleNumber) -> List<Move>? {
   if @best_with_hints.get(number) is some(moves) { moves } else { @unhinted_best_in(number) }
@@ -120,7 +124,10 @@ fn set_bests(
   best: List<Move>?,
   unhinted: List<Move>?,
 ) {
-  if unhinted is some(moves) { map_for(edit logbook, :unhinted_bests, number)[number] = moves }
+  if unhinted is some(moves) {
+    map_for(edit logbook, :unhinted_bests, number)[number] = moves
+  }
+
   if best is some(moves) and best != unhinted {
     logbook.best_with_hints[number] = moves
   } else {
@@ -154,7 +161,7 @@ pub fn Logbook.attempt_shown(self, number: PuzzleNumber, moves: [Move], known: A
 // Whether there's no trace of the moves that a tab shows, or of its attempt's hint, as when the
 // save has been erased. Another tab's Undo or fresh start does leave one.
 pub fn Logbook.has_lost(self, number: PuzzleNumber, moves: [Move], known: Attempt) -> Bool {
-  (not moves.is_empty() and @entry_for(number) is none)
+  (not moves.is_empty() and @saved_moves_in(number) is none)
     or (known.is_hinted() and not @attempt_at(number).has_hint_since(known.number))
 }
 
@@ -166,27 +173,6 @@ pub fn Logbook.game_in(self, evening: Evening) -> Service {
 // Whether the saved game has a move that this one lacks, as it does once another tab has played on.
 pub fn Logbook.is_ahead_of(self, evening: Evening, shown: Service) -> Bool {
   not shown.moves.starts_with(@game_in(evening).moves)
-}
-
-// The puzzles in which a tab would lose moves that only it has, if `next` took the place of its
-// logbook. The tab shows a game of this evening, and its other games were last saved as in `base`.
-pub fn Logbook.outplayed(
-  self,
-  base: Logbook,
-  next: Logbook,
-  evening: Evening,
-  shown: Service,
-) -> List<PuzzleNumber> {
-  List.filled_by(puzzles_in_year, index => PuzzleNumber(index + 1)).filter(number => {
-    if number == evening.number { return next.has_parted_from(evening, shown) }
-    held = @moves_in(number)
-    not base.moves_in(number).starts_with(held) and not next.moves_in(number).starts_with(held)
-  })
-}
-
-// Whether each has a move that the other lacks, so that taking up the saved game would drop some.
-fn Logbook.has_parted_from(self, evening: Evening, shown: Service) -> Bool {
-  @is_ahead_of(evening, shown) and not @game_in(evening).moves.starts_with(shown.moves)
 }
 
 // Saves `next`, which the player made from the game that they were `shown` in the attempt that's
@@ -322,182 +308,9 @@ fn better_of(number: PuzzleNumber, kept: List<Move>?, finished: [Move]) -> List<
   }
 }
 
-// Joins a logbook that couldn't be saved to what other tabs have saved meanwhile. The save was
-// `seen` when this one parted from it, and is now `newest`.
-pub fn Logbook.joined(self, seen: Logbook, newest: Logbook) -> Logbook {
-  // A saved game wins if it has a move that this tab has never had. Otherwise a game that this tab
-  // has changed is kept, and one that it hasn't follows the save, unless that has been erased.
-  claim every number: PuzzleNumber {
-    (ours, theirs) = (@moves_in(number), newest.moves_in(number))
-    if Evening(number) returns evening and evening.after(theirs) returns saved {
-      is_known = saved.moves.is_prefix_of(ours) or saved.moves.is_prefix_of(seen.moves_in(number))
-      is_ours = ours != seen.moves_in(number) or newest.entry_for(number) is none
-      result.moves_in(number) == if is_known and is_ours { ours } else { theirs }
-    }
-  }
-
-  // Neither tab loses a best that it has earned, except to one that's as good.
-  claim every number: PuzzleNumber {
-    if @best_in(number) is some(ours) and finishes(number, ours) {
-      result.does_as_well(number, ours)
-    }
-  }
-
-  claim every number: PuzzleNumber {
-    if newest.best_in(number) is some(theirs) and seen.best_in(number) != theirs {
-      if finishes(number, theirs) { result.does_as_well(number, theirs) }
-    }
-  }
-
-  // Nor is either given one that nobody earned.
-  claim every number: PuzzleNumber {
-    result.best_in(number) == @best_in(number) or result.best_in(number) == newest.best_in(number)
-  }
-
-  // The same goes for stars.
-  claim every number: PuzzleNumber {
-    (ours, theirs) = (@unhinted_best_in(number), newest.unhinted_best_in(number))
-    kept = result.unhinted_best_in(number)
-    (kept == ours or kept == theirs)
-      and is_no_worse(number, kept, ours)
-      and (theirs == seen.unhinted_best_in(number) or is_no_worse(number, kept, theirs))
-  }
-
-  // A hint that either tab knows of lapses only if the other has begun a later attempt, and it's
-  // that attempt's game that's kept.
-  claim every number: PuzzleNumber {
-    result.keeps_hint(self, newest, number) and result.keeps_hint(newest, self, number)
-  }
-
-  // An attempt that neither tab has had a hint in stays unhinted.
-  claim every number: PuzzleNumber {
-    (ours, theirs) = (@attempt_at(number), newest.attempt_at(number))
-    if result.attempt_at(number).is_hinted() {
-      max(ours.last_hinted, theirs.last_hinted) >= min(ours.number, theirs.number)
-    }
-  }
-
-  var joined = copy self
-
-  // What another tab has played since is later than anything here.
-  if newest.last_played() != seen.last_played() and newest.has_been_played() {
-    joined.latest = newest.latest
-    joined.latest_banquet = newest.latest_banquet
-  }
-
-  for day in 1..=puzzles_in_year {
-    invariant every n: PuzzleNumber {
-      is_taken = n < day and @yields_game(seen, newest, n)
-      joined.moves_in(n) == if is_taken { newest.moves_in(n) } else { @moves_in(n) }
-    }
-
-    invariant every n: PuzzleNumber {
-      best = joined_best(n, @best_in(n), seen.best_in(n), newest.best_in(n))
-      joined.best_in(n) == if n < day { best } else { @best_in(n) }
-    }
-
-    invariant every n: PuzzleNumber {
-      if n < day and newest.best_in(n) is some(theirs) and seen.best_in(n) != theirs {
-        if finishes(n, theirs) { joined.does_as_well(n, theirs) }
-      }
-    }
-
-    invariant every n: PuzzleNumber {
-      ours = @unhinted_best_in(n)
-      best = joined_best(n, ours, seen.unhinted_best_in(n), newest.unhinted_best_in(n))
-      joined.unhinted_best_in(n) == if n < day { best } else { ours }
-    }
-
-    invariant every n: PuzzleNumber {
-      attempt = @joined_attempt(newest, n, joined.moves_in(n))
-      joined.attempt_at(n) == if n < day { attempt } else { @attempt_at(n) }
-    }
-
-    number = PuzzleNumber(day)
-    if @yields_game(seen, newest, number) {
-      map_for(edit joined, :games, number)[number] = newest.moves_in(number)
-    }
-
-    best = joined_best(number, @best_in(number), seen.best_in(number), newest.best_in(number))
-    unhinted = joined_best(
-      number,
-      @unhinted_best_in(number),
-      seen.unhinted_best_in(number),
-      newest.unhinted_best_in(number),
-    )
-    set_bests(edit joined, number, best, unhinted)
-    attempt = @joined_attempt(newest, number, joined.moves_in(number))
-    if attempt != @attempt_at(number) { joined.attempts[number] = attempt }
-  }
-
-  joined
-}
-
-// The later of the two attempts. If the `moves` that were kept aren't its own, they bring their
-// hints with them.
-fn Logbook.joined_attempt(self, newest: Logbook, number: PuzzleNumber, moves: [Move]) -> Attempt {
-  (ours, theirs) = (@attempt_at(number), newest.attempt_at(number))
-  later = Attempt {
-    number: max(ours.number, theirs.number),
-    last_hinted: max(ours.last_hinted, theirs.last_hinted),
-  }
-
-  its_moves = if ours.number > theirs.number { @moves_in(number) } else { newest.moves_in(number) }
-  if moves != its_moves and later.has_hint_since(min(ours.number, theirs.number)) {
-    later.hinted()
-  } else {
-    later
-  }
-}
-
-// Whether the evening's best finishes it in no more folds than these moves take.
-spec fn Logbook.does_as_well(self, number: PuzzleNumber, moves: [Move]) -> Bool {
-  @best_in(number) is some(kept)
-    and finishes(number, kept)
-    and count_folds(kept) <= count_folds(moves)
-}
-
-// Whether the best that's `kept` finishes in no more folds than the `other`, if that finishes at
-// all.
-spec fn is_no_worse(number: PuzzleNumber, kept: List<Move>?, other: List<Move>?) -> Bool {
-  if other is some(moves) and finishes(number, moves) {
-    kept is some(best) and finishes(number, best) and count_folds(best) <= count_folds(moves)
-  } else {
-    true
-  }
-}
-
-spec fn Logbook.keeps_hint(self, from: Logbook, other: Logbook, number: PuzzleNumber) -> Bool {
-  is_over = other.attempt_at(number).number > from.attempt_at(number).number
-    and @moves_in(number) == other.moves_in(number)
-  not from.attempt_at(number).is_hinted() or @attempt_at(number).is_hinted() or is_over
-}
-
 spec fn Logbook.agrees_with(self, other: Logbook, number: PuzzleNumber) -> Bool {
   @moves_in(number) == other.moves_in(number)
     and @best_in(number) == other.best_in(number)
     and @unhinted_best_in(number) == other.unhinted_best_in(number)
     and @attempt_at(number) == other.attempt_at(number)
-}
-
-// Making an evening takes a moment, so these two replay one only where the tabs disagree.
-fn Logbook.yields_game(self, seen: Logbook, newest: Logbook, number: PuzzleNumber) -> Bool {
-  (ours, before) = (@moves_in(number), seen.moves_in(number))
-  theirs = newest.entry_for(number) else return false
-  if theirs == before { return false }
-  if ours == before { return true }
-  played = newest.game_in(Evening(number)).moves
-  not ours.starts_with(played) and not before.starts_with(played)
-}
-
-fn joined_best(
-  number: PuzzleNumber,
-  ours: List<Move>?,
-  seen: List<Move>?,
-  newest: List<Move>?,
-) -> List<Move>? {
-  if ours is none { return newest }
-  theirs = newest else return ours
-  if newest == seen or not finishes(number, theirs) { return ours }
-  better_of(number, ours, theirs)
 }
