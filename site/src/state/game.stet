@@ -139,22 +139,3 @@ fn write(note: pure fn(edit Logbook) -> Bool) -> Bool {
   if not is_noted { resume() }
   is_noted
 }
-
-// The game as this tab shows it, and as it's saved. Another tab's Undo doesn't change `shown`,
-// and its hint changes nothing.
-pub data Position {
-  shown: Service,
-  saved: List<Move>,
-  attempt_number: Int,
-  outplayed: List<PuzzleNumber>,
-}
-
-pub fn position() -> Position {
-  (newest, number) = (saving.read_stored(), @evening.number)
-  Position {
-    shown: @service,
-    saved: newest.moves_in(number),
-    attempt_number: newest.attempt_at(number).number,
-    outplayed: outplayed(),
-  }
-}

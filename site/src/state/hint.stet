@@ -1,7 +1,6 @@
 // The chef's advice. A hint is for one position, and goes away at the next move.
 import ../rules/advice { Plan }
 import ../rules/service { Move }
-import ../words
 import ./game
 import ./offer
 import ./question
@@ -33,17 +32,20 @@ pub live is_thinking = ask.running
 // The last way through that was found.
 var plan: Plan? = none
 
-task forget {
+task withdraw_at_move {
   restart on game.service
 
-  ask.stop()
-  @given = none
+  withdraw()
 }
 
 // Starting over with no moves leaves the game as it was, but the hint was for the last attempt.
-task forget_with_attempt {
+task withdraw_with_attempt {
   run while not game.is_hinted
 
+  withdraw()
+}
+
+fn withdraw() {
   ask.stop()
   @given = none
 }
@@ -53,7 +55,8 @@ pub action ask() {
 
   claim never uses Storage.set except [game.note_hint, game.give_way]
 
-  if game.service.is_over() or follow_plan() { return }
+  if game.service.is_over() { return }
+  if planned_move() is some(move) { return give_or_ask(:make(move)) }
 
   // Each search holds up the page for a moment, so let it draw in between.
   await sleep(50ms)
@@ -64,32 +67,28 @@ pub action ask() {
     earlier = game.service.rewound(count)
     found = advice.plan_from(evening, earlier, shapes) else continue
     @plan = found
-    if follow_plan() { return }
+    if planned_move() is some(move) { return give_or_ask(:make(move)) }
 
     // The ticket is the one that the player served from there, or is about to.
     ticket = game.service.queue.order.get(earlier.served) else offer.up else return
-    if note_hint() { @given = :go_back(count, ticket) }
-    return
+    return give_or_ask(:go_back(count, ticket))
   }
 }
 
-// Shows the plan's next move and chooses its next cook. It returns false if the player is off its
-// route, so that a search is needed.
-fn follow_plan() -> Bool {
-  move = @plan?.next_move(game.evening, game.service) else return false
-  if not note_hint() { return true }
-  if @plan?.next_ticket(game.service) is some(ticket) { game.choose(ticket) }
-  if move is :hand_over(patch) | :serve(_, patch) { game.pick(patch) }
-  @given = :make(move)
-  true
-}
+// It's none if the player is off the plan's route, so that a search is needed.
+fn planned_move() -> Move? { @plan?.next_move(game.evening, game.service) }
 
-// Returns whether the hint may be shown. Noting it is a save, so if that would drop unsaved moves,
-// the player is asked about those instead.
-fn note_hint() -> Bool {
-  if game.outplayed().is_empty() { return game.note_hint() }
-  question.offer_saved_game()
-  false
+// A hint is saved before it's shown. If that save would drop unsaved moves, the player is asked
+// about those instead, and gets no hint.
+fn give_or_ask(found: Hint) {
+  if not game.outplayed().is_empty() { return question.ask_to_give_way() }
+  if not game.note_hint() { return }
+  if found is :make(move) {
+    if @plan?.next_ticket(game.service) is some(ticket) { game.choose(ticket) }
+    if move is :hand_over(patch) | :serve(_, patch) { game.pick(patch) }
+  }
+
+  @given = found
 }
 
 // Does as the hint says, and returns false if the player thinks better of it.
@@ -100,14 +99,8 @@ pub fn accept() -> Bool {
   shown = @hint else return false
   match shown {
     :make(move) => game.play(move)
-    :go_back(moves, ticket) => {
-      detail = words.cost_of_going_back(game.service.moves.size - moves)
-      answer = await question.ask("Go back to ticket {ticket + 1}?", detail, "Take back")
-      if answer == :no { return false }
-      if answer == :yes {
-        game.rewind(moves)
-        game.choose(ticket)
-      }
+    :go_back(moves, ticket) => if await question.ask_to_go_back(moves, ticket) == :no {
+      return false
     }
   }
 

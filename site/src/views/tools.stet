@@ -24,16 +24,9 @@ pub view Tools() {
     <button id="ask-for-hint" on.click={hint.ask()}><Icon name={icons.chef_hat}/>"Hint"</button>
     <button
       disabled={game.service.moves.is_empty() and not game.is_hinted}
-      on.click={await ask_to_start_over()}
+      on.click={await question.ask_to_start_over()}
     >
       <Icon name={icons.washing_machine}/>"Start over"
     </button>
   </div>
-}
-
-fn ask_to_start_over() {
-  detail = "This evening’s moves will be lost. The tickets stay the same."
-  if await question.ask("Start over with a fresh towel?", detail, "Fresh towel") == :yes {
-    game.start_over()
-  }
 }
