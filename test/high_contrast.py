@@ -110,7 +110,7 @@ def check_every_screen(page, scheme):
     check_screen(page, f"{scheme}, closing time", [
         (".stains button", "[aria-pressed='true']"), (".segmented button", "[aria-pressed='true']"),
     ])
-    page.click(".evening")
+    page.click(".puzzle")
     page.wait_for(".week")
     check_screen(page, f"{scheme}, the washing line", [(".week a", "[aria-current]")])
 

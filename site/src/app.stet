@@ -46,9 +46,9 @@ view Page() {
       if game.is_banquet and game.service.moves.is_empty() { <BanquetNote/> }
     </header>
     if game.service.is_over() and motion.pose is none {
-      <Closing key={game.evening.number}/>
+      <Closing key={game.puzzle.number}/>
     } else {
-      <Counter key={game.evening.number}/>
+      <Counter key={game.puzzle.number}/>
     }
     if game.has_unsaved_play { <UnsavedTag/> }
   </div>
@@ -57,7 +57,7 @@ view Page() {
 view Counter() {
   <main class="counter">
     if offer.up is some(number) {
-      <Order number={number} ticket={game.evening.tickets[number]}/>
+      <Order number={number} ticket={game.puzzle.tickets[number]}/>
     }
     <section class="bench" aria-label="The counter"><Stage/><Tools/></section>
     <Chart/>

@@ -3,9 +3,9 @@ import json
 import test_tabs { BoundingBox, BrowserTab, css, open_blank_tab, wait }
 import ./rules/attempt { Attempt }
 import ./rules/calendar { PuzzleNumber, banquet_in }
-import ./rules/evening { Evening }
 import ./rules/grid { Area, Edge, Fold, Spot }
 import ./rules/logbook { Logbook }
+import ./rules/puzzle { Puzzle }
 import ./rules/service { Move }
 
 // Opens the page in a browser that has this text saved.
@@ -24,10 +24,10 @@ pub fn hand(x: Int, y: Int, width: Int, height: Int) -> Move {
 
 // What the browser holds for someone who has made these moves.
 pub fn save_after(number: PuzzleNumber, moves: [Move]) -> Text {
-  evening = Evening(number)
+  puzzle = Puzzle(number)
   var logbook = Logbook()
-  service = evening.after(moves)
-  expect logbook.note(evening, service, Attempt {}, service)
+  service = puzzle.after(moves)
+  expect logbook.note(puzzle, service, Attempt {}, service)
   json.encode(logbook)
 }
 
@@ -38,7 +38,7 @@ pub fn open_after(number: PuzzleNumber, moves: [Move]) -> BrowserTab {
 
 // Opens the page with the chef's game played up to its last move, when the towel is at its worst.
 pub fn open_at_last_ticket(number: PuzzleNumber) -> BrowserTab {
-  route = Evening(number).route
+  route = Puzzle(number).route
   open_after(number, route[..route.size - 1])
 }
 
@@ -134,9 +134,9 @@ pub fn hold_key(tab: BrowserTab, key: Str, repeats: Int) {
   wait(1s)
 }
 
-// What the washing line says under each evening of the week.
+// What the washing line says under each puzzle of the week.
 pub fn washing_line(tab: BrowserTab) -> List<Text> {
-  tab.click(css(".evening"))
+  tab.click(css(".puzzle"))
   wait(1s)
   captions = tab.texts(css(".week li small"))
   tab.click("Close")
@@ -168,7 +168,7 @@ pub fn finish_monday(tab: BrowserTab) {
 
 // Opens the first banquet after the chef's first hand-overs, and the folds that led up to them.
 pub fn open_banquet_after(served: Size) -> BrowserTab {
-  banquet = Evening(banquet_in(1))
+  banquet = Puzzle(banquet_in(1))
   var moves = List<Move>()
   for move in banquet.route {
     if moves.count(made => made is :serve(_, _)) < served { moves.push(move) }

@@ -128,7 +128,7 @@ pub fn praise(folds: Int, par: Int) -> Str {
 pub const star_rule = "A star takes the chef’s folds or fewer, and no hints."
 
 // As in "Friday, week 2".
-pub fn evening_name(number: PuzzleNumber) -> Text {
+pub fn puzzle_name(number: PuzzleNumber) -> Text {
   "{day_of(number).title}, week {week_of(number)}"
 }
 
@@ -155,7 +155,7 @@ pub fn cost_of_going_back(moves: Int) -> Text {
 }
 
 pub fn cost_of_giving_way(outplayed: [PuzzleNumber]) -> Text {
-  "Another tab has played on in {outplayed.map(evening_name).join(" and ")}, so your unsaved moves there will be lost."
+  "Another tab has played on in {outplayed.map(puzzle_name).join(" and ")}, so your unsaved moves there will be lost."
 }
 
 pub fn shortage(clean: Int, needed: Int) -> Text {

@@ -1,7 +1,7 @@
-// Looks for a way to finish the evening from wherever the player has got to.
+// Looks for a way to finish the puzzle from wherever the player has got to.
 import ./calendar { PuzzleNumber }
-import ./evening { Evening }
 import ./patches
+import ./puzzle { Puzzle }
 import ./queue { Queue }
 import ./service { Move, Service }
 import ./shape { Shape, shapes_of }
@@ -15,20 +15,20 @@ const most_branches = 6
 
 // The shapes that a search tries. Even on a day when the chef makes do with one fold at a time, the
 // player may have left a way that takes more.
-pub fn shapes_for(evening: Evening) -> List<Shape> { shapes_of(evening.cloth, 3) }
+pub fn shapes_for(puzzle: Puzzle) -> List<Shape> { shapes_of(puzzle.cloth, 3) }
 
 // A way through that has been found. Later hints keep to it, so they don't contradict each other.
 // The first `played` moves of the route are the player's own.
-pub type Plan { evening: PuzzleNumber, route: List<Move>, played: Size }
+pub type Plan { puzzle: PuzzleNumber, route: List<Move>, played: Size }
 
-pub fn plan_from(evening: Evening, service: Service, shapes: [Shape]) -> Plan? {
-  route = try finish(evening, service, shapes)
-  Plan { evening: evening.number, route, played: service.moves.size }
+pub fn plan_from(puzzle: Puzzle, service: Service, shapes: [Shape]) -> Plan? {
+  route = try finish(puzzle, service, shapes)
+  Plan { puzzle: puzzle.number, route, played: service.moves.size }
 }
 
 // It's none if the player has left the plan's route, or gone back to before it was made.
-pub fn Plan.next_move(self, evening: Evening, service: Service) -> Move? {
-  if @evening != evening.number or not @route.starts_with(service.moves) { return none }
+pub fn Plan.next_move(self, puzzle: Puzzle, service: Service) -> Move? {
+  if @puzzle != puzzle.number or not @route.starts_with(service.moves) { return none }
   if service.moves.size < @played { return none }
   @route.get(service.moves.size)
 }
@@ -42,55 +42,55 @@ pub fn Plan.next_ticket(self, service: Service) -> Size? {
   none
 }
 
-// A plan is made for one game, and asked about another after any moves, Undos or fresh starts.
+// A plan is made for one game, and asked about another after any moves, Undos or new attempts.
 pub proof fn a_kept_plan_gives_only_the_chefs_advice(
-  evening: Evening,
+  puzzle: Puzzle,
   asked: Service,
   later: Service,
   shapes: [Shape],
 ) {
-  spec advised = plan_from(evening, asked, shapes)?.next_move(evening, later)
+  spec advised = plan_from(puzzle, asked, shapes)?.next_move(puzzle, later)
 
   // It never gives back one of the player's own moves.
   claim if advised is not none { later.moves.starts_with(asked.moves) }
 
   // It never leads anyone off the chef's route.
-  claim if advised is not none and evening.route.starts_with(later.moves) {
-    advised == evening.route.get(later.moves.size)
+  claim if advised is not none and puzzle.route.starts_with(later.moves) {
+    advised == puzzle.route.get(later.moves.size)
   }
 
   // Someone who follows it is given each of its moves in turn.
-  claim if finish(evening, asked, shapes) is some(route)
+  claim if finish(puzzle, asked, shapes) is some(route)
       and later.moves.starts_with(asked.moves)
       and route.starts_with(later.moves) {
     advised == route.get(later.moves.size)
   }
 }
 
-// A whole evening's moves that begin with the player's. It's none if the search finds no way,
+// A whole game's moves that begin with the player's. It's none if the search finds no way,
 // though there may still be one.
-fn finish(evening: Evening, service: Service, shapes: [Shape]) -> List<Move>? {
+fn finish(puzzle: Puzzle, service: Service, shapes: [Shape]) -> List<Move>? {
   claim if result is some(route) {
-    route.starts_with(service.moves) and evening.after(route).is_over()
+    route.starts_with(service.moves) and puzzle.after(route).is_over()
   }
 
   // Someone who has kept to the chef's route is always shown the rest of it.
-  claim if evening.route.starts_with(service.moves) { result == evening.route }
+  claim if puzzle.route.starts_with(service.moves) { result == puzzle.route }
 
-  route = if evening.route.starts_with(service.moves) {
-    evening.route
+  route = if puzzle.route.starts_with(service.moves) {
+    puzzle.route
   } else {
-    try search(evening, service, shapes)
+    try search(puzzle, service, shapes)
   }
 
   // The search only works on a sketch, so the real towel has the last word.
-  is_sound = route.starts_with(service.moves) and evening.after(route).is_over()
+  is_sound = route.starts_with(service.moves) and puzzle.after(route).is_over()
   if is_sound { route } else { none }
 }
 
 // A banquet leaves little to spare, so the search can miss the chef's own way. This tries the rest
 // of that, for a player who has hardly strayed from it.
-fn rejoin(banquet: Evening, service: Service) -> List<Move>? {
+fn rejoin(banquet: Puzzle, service: Service) -> List<Move>? {
   if service.queue.rules != :banquet { return none }
   for from in reverse 0..banquet.route.size {
     for is_turned in [false, true] {
@@ -107,9 +107,9 @@ fn rejoin(banquet: Evening, service: Service) -> List<Move>? {
   none
 }
 
-fn search(evening: Evening, service: Service, shapes: [Shape]) -> List<Move>? {
+fn search(puzzle: Puzzle, service: Service, shapes: [Shape]) -> List<Move>? {
   if closing_move(service) is some(move) { return service.moves + [move] }
-  if rejoin(evening, service) is some(route) { return route }
+  if rejoin(puzzle, service) is some(route) { return route }
   var passes = 0, played = copy service
   for Step { ticket, way } in try steps_through(
     Sketch.of(service),
@@ -126,7 +126,7 @@ fn search(evening: Evening, service: Service, shapes: [Shape]) -> List<Move>? {
   played.moves
 }
 
-// The hand-over that would end the evening, if the towel will do as it lies. The player may have
+// The hand-over that would end the game, if the towel will do as it lies. The player may have
 // folded it in a way that isn't among the search's shapes.
 fn closing_move(service: Service) -> Move? {
   [last] = service.queue.unserved() else return none

@@ -1,26 +1,26 @@
 import random { Rng }
 import ./calendar { PuzzleNumber, banquet_in }
-import ./evening { Evening }
 import ./grid { Area, Fold, Spot }
 import ./patches
+import ./puzzle { Puzzle }
 import ./service { Move, Service, count_folds }
 
 test "a way through is found from the start of every ticket on the chef's route" {
   set_time_limit(2m)
   number = each(1..=14)
-  evening = Evening(number)
-  shapes = shapes_for(evening)
-  whole = evening.after(evening.route)
+  puzzle = Puzzle(number)
+  shapes = shapes_for(puzzle)
+  whole = puzzle.after(puzzle.route)
   for count in fallbacks(whole)[1..] {
     // Turning the towel twice takes the player off the chef's route, so there has to be a search.
-    moves = evening.route[..count] + [:turn_over, :turn_over]
-    expect finish(evening, evening.after(moves), shapes) is not none
+    moves = puzzle.route[..count] + [:turn_over, :turn_over]
+    expect finish(puzzle, puzzle.after(moves), shapes) is not none
   }
 }
 
 test "and at a banquet, even with the towel left turned over" {
   set_time_limit(2m)
-  banquet = Evening(banquet_in(each(1..=52)))
+  banquet = Puzzle(banquet_in(each(1..=52)))
   for count in fallbacks(banquet.after(banquet.route))[1..] {
     // With no shapes to search, it has to pick up the chef's route, and so keeps the star in reach.
     strayed = banquet.after(banquet.route[..count] + [:turn_over])
@@ -30,7 +30,7 @@ test "and at a banquet, even with the towel left turned over" {
 
 test "a banquet that's begun in another way than the chef's is searched, with a choice of cooks" {
   set_time_limit(2m)
-  banquet = Evening(banquet_in(each(2, 3, 4)))
+  banquet = Puzzle(banquet_in(each(2, 3, 4)))
   var service = banquet.after([])
   chefs_first = banquet.after(banquet.route).queue.order[0]
   number = Size(if chefs_first == 0 { 2 } else { 0 })
@@ -42,7 +42,7 @@ test "a banquet that's begun in another way than the chef's is searched, with a 
 }
 
 test "no way is offered from a dead end, and the places to go back to are the tickets' starts" {
-  evening = Evening(1)
+  puzzle = Puzzle(1)
   corner = Area.at(Spot { x: 0, y: 0 }, 2, 2)
   moves: List<Move> = [
     :hand_over(corner),
@@ -54,21 +54,21 @@ test "no way is offered from a dead end, and the places to go back to are the ti
     :turn_over,
     :fold(Fold { edge: :top, line: 2 }),
   ]
-  service = evening.after(moves)
+  service = puzzle.after(moves)
 
   // The last two tickets need six faces each.
   expect service.towel.clean_faces() == 8
-  expect finish(evening, service, shapes_for(evening)) is none
+  expect finish(puzzle, service, shapes_for(puzzle)) is none
   expect fallbacks(service) == [8, 3, 1, 0]
 }
 
 // Follows the chef for some moves, and then folds at random and serves whenever it can.
-fn stray_game(evening: Evening, edit rng: Rng) -> Service {
-  followed = evening.route[..rng.below(evening.route.size)]
-  var service = evening.after(followed)
+fn stray_game(puzzle: Puzzle, edit rng: Rng) -> Service {
+  followed = puzzle.route[..rng.below(puzzle.route.size)]
+  var service = puzzle.after(followed)
   for _ in 0..30 {
     number = service.queue.choices().last() else break
-    patch = patches.likeliest(service.towel, evening.tickets[number])
+    patch = patches.likeliest(service.towel, puzzle.tickets[number])
     if patch is some(area) and service.play(service.offer(number, area)) { continue }
     folds = service.towel.lay.bounds().folds().map(fold => Move.fold(fold))
     _ = service.play(match rng.below(10) {
@@ -83,18 +83,18 @@ fn stray_game(evening: Evening, edit rng: Rng) -> Service {
 
 test "whoever is one hand-over from closing time is told to make it" {
   set_time_limit(3m)
-  evening = Evening(PuzzleNumber(each(List.filled_by(28, i => i + 1) + [366, 370, 374])))
-  shapes = shapes_for(evening)
-  var rng = random.new(evening.number), tried = 0
+  puzzle = Puzzle(PuzzleNumber(each(List.filled_by(28, i => i + 1) + [366, 370, 374])))
+  shapes = shapes_for(puzzle)
+  var rng = random.new(puzzle.number), tried = 0
 
-  // On some evenings, few random games are won.
+  // In some puzzles, few random games are won.
   for _ in 0..2000 {
     if tried == 5 { break }
-    won = stray_game(evening, edit rng)
+    won = stray_game(puzzle, edit rng)
     if not won.is_over() { continue }
     ready = won.rewound(won.moves.size - 1)
-    if evening.route.starts_with(ready.moves) { continue }
-    expect plan_from(evening, ready, shapes)?.next_move(evening, ready)
+    if puzzle.route.starts_with(ready.moves) { continue }
+    expect plan_from(puzzle, ready, shapes)?.next_move(puzzle, ready)
       is some(:hand_over(_) | :serve(_, _))
     tried += 1
   }

@@ -2,7 +2,7 @@
 // just brought to the top. But this chef serves the cooks out of order, and is sparing with folds.
 import random { Rng }
 import ./calendar { Day, Week }
-import ./evening { Rehearsal, allowance_for, deal_jobs, first_affordable, wishes }
+import ./puzzle { Rehearsal, allowance_for, deal_jobs, first_affordable, wishes }
 import ./queue { Queue }
 import ./service { Move, replay }
 import ./shape { Shape, shapes_from }

@@ -1,13 +1,13 @@
 import random { Rng }
 import ./calendar { banquet_in }
-import ./evening { Evening }
 import ./lay { Lay }
+import ./puzzle { Puzzle }
 import ./service { Move, Service, count_folds }
 import ./shape { Recipe, Shape, shapes_of }
 import ./sketch { Sketch }
 import ./ticket { Cook, Job }
 
-fn banquets() -> List<Evening> { List.filled_by(52, i => Evening(banquet_in(Week(i + 1)))) }
+fn banquets() -> List<Puzzle> { List.filled_by(52, i => Puzzle(banquet_in(Week(i + 1)))) }
 
 test "each banquet has four tickets for each cook, and a route of six folds that's out of order" {
   set_time_limit(2m)

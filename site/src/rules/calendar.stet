@@ -1,4 +1,4 @@
-// The year's evenings and banquets, and how hard each day of the week is.
+// The year's evenings and banquets, which are its puzzles, and how busy each day of the week is.
 import ./lay { Cloth }
 import ./queue { Rules }
 

@@ -8,7 +8,7 @@ pub fn Logbook.joined(self, base: Logbook, stored: Logbook) -> Logbook {
   // has changed is kept, and one that it hasn't follows the save, unless that has been erased.
   claim every number: PuzzleNumber {
     (ours, theirs) = (@moves_in(number), stored.moves_in(number))
-    if Evening(number) returns evening and evening.after(theirs) returns saved {
+    if Puzzle(number) returns puzzle and puzzle.after(theirs) returns saved {
       is_known = saved.moves.is_prefix_of(ours) or saved.moves.is_prefix_of(base.moves_in(number))
       is_ours = ours != base.moves_in(number) or stored.saved_moves_in(number) is none
       result.moves_in(number) == if is_known and is_ours { ours } else { theirs }
@@ -118,12 +118,12 @@ fn joined_entry(number: PuzzleNumber, ours: Entry, base: Entry, theirs: Entry) -
   }
 }
 
-// Making an evening takes a moment, so this and `joined_best` replay one only where the tabs
+// Making a puzzle takes a moment, so this and `joined_best` replay one only where the tabs
 // disagree.
 fn their_game_wins(number: PuzzleNumber, ours: Entry, base: Entry, theirs: Entry) -> Bool {
   if theirs.game is none or theirs.moves() == base.moves() { return false }
   if ours.moves() == base.moves() { return true }
-  played = Evening(number).after(theirs.moves()).moves
+  played = Puzzle(number).after(theirs.moves()).moves
   not ours.moves().starts_with(played) and not base.moves().starts_with(played)
 }
 
@@ -161,29 +161,29 @@ fn joined_attempt(ours: Entry, theirs: Entry, kept: [Move]) -> Attempt {
 }
 
 // The puzzles in which a tab would lose moves that only it has, if `next` took the place of its
-// logbook. The tab shows a game of this evening, and its other games were last saved as in `base`.
+// logbook. The tab shows a game of this puzzle, and its other games were last saved as in `base`.
 pub fn Logbook.outplayed(
   self,
   base: Logbook,
   next: Logbook,
-  evening: Evening,
+  puzzle: Puzzle,
   shown: Service,
 ) -> List<PuzzleNumber> {
   List.filled_by(puzzles_in_year, index => PuzzleNumber(index + 1)).filter(number => {
-    if number == evening.number { return next.has_parted_from(evening, shown) }
+    if number == puzzle.number { return next.has_parted_from(puzzle, shown) }
     held = @moves_in(number)
     not base.moves_in(number).starts_with(held) and not next.moves_in(number).starts_with(held)
   })
 }
 
 // Whether each has a move that the other lacks, so that taking up the saved game would drop some.
-fn Logbook.has_parted_from(self, evening: Evening, shown: Service) -> Bool {
-  @is_ahead_of(evening, shown) and not @game_in(evening).moves.starts_with(shown.moves)
+fn Logbook.has_parted_from(self, puzzle: Puzzle, shown: Service) -> Bool {
+  @is_ahead_of(puzzle, shown) and not @game_in(puzzle).moves.starts_with(shown.moves)
 }
 
 // The rest is only for the claims on `joined`.
 
-// Whether the evening's best finishes it in no more folds than these moves take.
+// Whether the puzzle's best finishes it in no more folds than these moves take.
 spec fn Logbook.does_as_well(self, number: PuzzleNumber, moves: [Move]) -> Bool {
   @best_in(number) is some(kept)
     and finishes(number, kept)

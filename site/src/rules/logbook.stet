@@ -5,7 +5,7 @@ import ./attempt { Attempt }
 import ./calendar {
   EveningNumber, PuzzleNumber, Week, banquet_in, day_of, is_banquet, puzzles_in_year, week_of,
 }
-import ./evening { Evening }
+import ./puzzle { Puzzle }
 import ./service { Move, Service, count_folds }
 
 part joining
@@ -39,12 +39,12 @@ pub Logbook is Json
 
 // A save can be damaged or written by hand, so a best counts only if its moves serve every cook.
 fn finishes(number: PuzzleNumber, moves: [Move]) -> Bool {
-  spec played = Evening(number).after(moves).moves
+  spec played = Puzzle(number).after(moves).moves
   claim result
     == (played.count(move => move is :hand_over(_) | :serve(_, _)) == day_of(number).tickets)
 
-  evening = Evening(number)
-  evening.after(moves).is_over()
+  puzzle = Puzzle(number)
+  puzzle.after(moves).is_over()
 }
 
 pub fn Logbook.new() -> Logbook {
@@ -105,16 +105,16 @@ pub fn Logbook.unhinted_best_in(self, number: PuzzleNumber) -> List<Move>? {
   map_for(self, :unhinted_bests, number).get(number)
 }
 
-pub fn Logbook.has_star(self, evening: Evening) -> Bool {
+pub fn Logbook.has_star(self, puzzle: Puzzle) -> Bool {
   claim if result {
-    @unhinted_best_in(evening.number) is some(moves)
-      and count_folds(moves) <= count_folds(evening.route)
-      and evening.after(moves).served == evening.tickets.size
+    @unhinted_best_in(puzzle.number) is some(moves)
+      and count_folds(moves) <= count_folds(puzzle.route)
+      and puzzle.after(moves).served == puzzle.tickets.size
   }
 
-  @unhinted_best_in(evening.number) is some(moves)
-    and count_folds(moves) <= evening.par()
-    and evening.after(moves).is_over()
+  @unhinted_best_in(puzzle.number) is some(moves)
+    and count_folds(moves) <= puzzle.par()
+    and puzzle.after(moves).is_over()
 }
 
 // It isn't a method, since it's for its callers to see that no best gets worse.
@@ -159,38 +159,36 @@ pub fn Logbook.attempt_shown(self, number: PuzzleNumber, moves: [Move], known: A
 }
 
 // Whether there's no trace of the moves that a tab shows, or of its attempt's hint, as when the
-// save has been erased. Another tab's Undo or fresh start does leave one.
+// save has been erased. Another tab's Undo or "Start over" does leave one.
 pub fn Logbook.has_lost(self, number: PuzzleNumber, moves: [Move], known: Attempt) -> Bool {
   (not moves.is_empty() and @saved_moves_in(number) is none)
     or (known.is_hinted() and not @attempt_at(number).has_hint_since(known.number))
 }
 
-// The evening's saved game, as far as the rules let it be played.
-pub fn Logbook.game_in(self, evening: Evening) -> Service {
-  evening.after(@moves_in(evening.number))
-}
+// The puzzle's saved game, as far as the rules let it be played.
+pub fn Logbook.game_in(self, puzzle: Puzzle) -> Service { puzzle.after(@moves_in(puzzle.number)) }
 
 // Whether the saved game has a move that this one lacks, as it does once another tab has played on.
-pub fn Logbook.is_ahead_of(self, evening: Evening, shown: Service) -> Bool {
-  not shown.moves.starts_with(@game_in(evening).moves)
+pub fn Logbook.is_ahead_of(self, puzzle: Puzzle, shown: Service) -> Bool {
+  not shown.moves.starts_with(@game_in(puzzle).moves)
 }
 
 // Saves `next`, which the player made from the game that they were `shown` in the attempt that's
 // `known` to their tab, and returns whether it did.
 pub fn Logbook.note(
   edit self,
-  evening: Evening,
+  puzzle: Puzzle,
   shown: Service,
   known: Attempt,
   next: Service,
 ) -> Bool {
-  require next.queue.tickets == evening.tickets and next.towel.cloth == evening.cloth
-  require next.queue.rules == day_of(evening.number).rules()
+  require next.queue.tickets == puzzle.tickets and next.towel.cloth == puzzle.cloth
+  require next.queue.rules == day_of(puzzle.number).rules()
 
-  spec number = evening.number
+  spec number = puzzle.number
 
   // Nobody saves over a move that they haven't been shown, and nothing else stops a save.
-  spec saved = evening.after((old self).moves_in(number))
+  spec saved = puzzle.after((old self).moves_in(number))
   claim result == saved.moves.is_prefix_of(shown.moves)
   claim if result {
     @last_played() == number and @moves_in(number) == next.moves
@@ -198,7 +196,7 @@ pub fn Logbook.note(
     identical(self, old self)
   }
 
-  // A finished game becomes the best unless the best finishes the evening in fewer folds. An
+  // A finished game becomes the best unless the best finishes the puzzle in fewer folds. An
   // unfinished one never does.
   spec is_finished = next.served == next.queue.tickets.size
   spec is_outdone = (old self).best_in(number) is some(kept)
@@ -218,9 +216,9 @@ pub fn Logbook.note(
   // Finishing an unhinted attempt in no more folds than the chef earns a star. Nothing else does,
   // and nothing costs one.
   spec earns_star =
-    is_finished and not is_hinted and count_folds(next.moves) <= count_folds(evening.route)
-  claim if result and Evening(number) returns made and identical(made, evening) {
-    if (old self).has_star(evening) returns had_star and @has_star(evening) returns has_star {
+    is_finished and not is_hinted and count_folds(next.moves) <= count_folds(puzzle.route)
+  claim if result and Puzzle(number) returns made and identical(made, puzzle) {
+    if (old self).has_star(puzzle) returns had_star and @has_star(puzzle) returns has_star {
       has_star == (had_star or earns_star)
     }
   }
@@ -229,36 +227,36 @@ pub fn Logbook.note(
     @unhinted_best_in(number) == (old self).unhinted_best_in(number)
   }
 
-  // Every other evening keeps its game in progress, its bests and its attempt.
+  // Every other puzzle keeps its game in progress, its bests and its attempt.
   claim every other: PuzzleNumber {
     if other != number { @agrees_with(old self, other) }
   }
 
-  if @is_ahead_of(evening, shown) { return false }
-  if @attempt_shown(evening.number, shown.moves, known).is_hinted() {
-    @attempts[evening.number] = @attempt_at(evening.number).hinted()
+  if @is_ahead_of(puzzle, shown) { return false }
+  if @attempt_shown(puzzle.number, shown.moves, known).is_hinted() {
+    @attempts[puzzle.number] = @attempt_at(puzzle.number).hinted()
   }
 
-  @set_last_played(evening.number)
-  map_for(edit self, :games, evening.number)[evening.number] = next.moves
+  @set_last_played(puzzle.number)
+  map_for(edit self, :games, puzzle.number)[puzzle.number] = next.moves
   if next.is_over() {
-    prove if evening.after(next.moves) returns replayed { replayed.is_over() }
-    best = better_of(evening.number, @best_in(evening.number), next.moves)
-    var unhinted = @unhinted_best_in(evening.number)
-    if not @attempt_at(evening.number).is_hinted() {
-      unhinted = better_of(evening.number, unhinted, next.moves)
+    prove if puzzle.after(next.moves) returns replayed { replayed.is_over() }
+    best = better_of(puzzle.number, @best_in(puzzle.number), next.moves)
+    var unhinted = @unhinted_best_in(puzzle.number)
+    if not @attempt_at(puzzle.number).is_hinted() {
+      unhinted = better_of(puzzle.number, unhinted, next.moves)
     }
 
-    set_bests(edit self, evening.number, best, unhinted)
+    set_bests(edit self, puzzle.number, best, unhinted)
   }
 
   true
 }
 
 // Saves that a hint is given for the game that's `shown`, unless another tab has played on.
-pub fn Logbook.note_hint(edit self, evening: Evening, shown: Service) -> Bool {
-  spec number = evening.number
-  claim result == (old self).game_in(evening).moves.is_prefix_of(shown.moves)
+pub fn Logbook.note_hint(edit self, puzzle: Puzzle, shown: Service) -> Bool {
+  spec number = puzzle.number
+  claim result == (old self).game_in(puzzle).moves.is_prefix_of(shown.moves)
   claim if result { @attempt_at(number).is_hinted() } else { identical(self, old self) }
   claim @attempt_at(number).number == (old self).attempt_at(number).number
 
@@ -268,15 +266,15 @@ pub fn Logbook.note_hint(edit self, evening: Evening, shown: Service) -> Bool {
     if other != number { @agrees_with(old self, other) }
   }
 
-  if @is_ahead_of(evening, shown) { return false }
-  @attempts[evening.number] = @attempt_at(evening.number).hinted()
+  if @is_ahead_of(puzzle, shown) { return false }
+  @attempts[puzzle.number] = @attempt_at(puzzle.number).hinted()
   true
 }
 
 // Begins the next attempt with a fresh towel, unless another tab has played on.
-pub fn Logbook.start_over(edit self, evening: Evening, shown: Service) -> Bool {
-  spec number = evening.number
-  claim result == (old self).game_in(evening).moves.is_prefix_of(shown.moves)
+pub fn Logbook.start_over(edit self, puzzle: Puzzle, shown: Service) -> Bool {
+  spec number = puzzle.number
+  claim result == (old self).game_in(puzzle).moves.is_prefix_of(shown.moves)
   claim if result {
     @moves_in(number).is_empty()
       and not @attempt_at(number).is_hinted()
@@ -291,9 +289,9 @@ pub fn Logbook.start_over(edit self, evening: Evening, shown: Service) -> Bool {
     if other != number { @agrees_with(old self, other) }
   }
 
-  ending = @attempt_at(evening.number)
-  if not @note(evening, shown, ending, evening.after([])) { return false }
-  @attempts[evening.number] = ending.next()
+  ending = @attempt_at(puzzle.number)
+  if not @note(puzzle, shown, ending, puzzle.after([])) { return false }
+  @attempts[puzzle.number] = ending.next()
   true
 }
 

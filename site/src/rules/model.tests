@@ -2,10 +2,10 @@
 // It shares the rules' data types, but must call none of their functions.
 import random { Rng }
 import ./calendar { PuzzleNumber }
-import ./evening { Evening }
 import ./grid { Area, Edge, Fold, Spot }
 import ./lay { Cloth, Face, Side }
 import ./patches
+import ./puzzle { Puzzle }
 import ./queue { Rules }
 import ./record { record_of }
 import ./service { Move, Service }
@@ -323,17 +323,17 @@ fn Game.check_records(self) {
 }
 
 // Follows the chef for some moves and then strays, so that the late tickets are tried too.
-fn play_drawn_game(evening: Evening, followed: Size, edit rng: Rng) {
+fn play_drawn_game(puzzle: Puzzle, followed: Size, edit rng: Rng) {
   kitchen = open_kitchen(
-    if evening.number > 364 { :banquet } else { :evening },
-    evening.cloth,
-    evening.tickets,
+    if puzzle.number > 364 { :banquet } else { :evening },
+    puzzle.cloth,
+    puzzle.tickets,
   )
-  var game = Game { service: evening.after([]), kitchen, past: [], at_tickets: [kitchen] }
+  var game = Game { service: puzzle.after([]), kitchen, past: [], at_tickets: [kitchen] }
 
-  for move in evening.route[..followed] { game.play(move) }
+  for move in puzzle.route[..followed] { game.play(move) }
 
-  if followed == evening.route.size { expect game.kitchen.served == evening.tickets.size }
+  if followed == puzzle.route.size { expect game.kitchen.served == puzzle.tickets.size }
   for _ in 0..60 { game.play(game.kitchen.draw_move(edit rng)) }
 
   game.check_undo()
@@ -342,16 +342,16 @@ fn play_drawn_game(evening: Evening, followed: Size, edit rng: Rng) {
 
 test "on every evening and at every banquet, the chef's game and a stray one match the plain kitchen" {
   set_time_limit(5m)
-  evening = Evening(each(1..=416))
-  var rng = random.new(evening.number)
-  play_drawn_game(evening, evening.route.size, edit rng)
-  play_drawn_game(evening, rng.below(evening.route.size), edit rng)
+  puzzle = Puzzle(each(1..=416))
+  var rng = random.new(puzzle.number)
+  play_drawn_game(puzzle, puzzle.route.size, edit rng)
+  play_drawn_game(puzzle, rng.below(puzzle.route.size), edit rng)
 }
 
 test "a drawn game matches the plain kitchen" (number: PuzzleNumber, seed: u32) {
   set_time_limit(2m)
-  evening = Evening(number)
+  puzzle = Puzzle(number)
   var rng = random.new(seed)
-  play_drawn_game(evening, 0, edit rng)
-  play_drawn_game(evening, rng.below(evening.route.size), edit rng)
+  play_drawn_game(puzzle, 0, edit rng)
+  play_drawn_game(puzzle, rng.below(puzzle.route.size), edit rng)
 }

@@ -1,4 +1,4 @@
-// What the towel says about the evening, once it's opened out.
+// What the towel says about the game, once it's opened out.
 import ./service { Service }
 import ./towel { Towel }
 

@@ -1,4 +1,4 @@
-// One evening as it's played: the moves so far, the towel that they've made, and who is next.
+// One puzzle as it's played: the moves so far, the towel that they've made, and who is next.
 import json { Json }
 import ./grid { Area, Fold, Spot }
 import ./lay { Cloth, Face }

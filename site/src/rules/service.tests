@@ -69,7 +69,8 @@ test "the largest towel folds a line at a time down to one square, and opens out
   expect service.towel == Towel(sunday)
 }
 
-// The banquet of the owner's cases. Here tickets go by the numbers that are shown, from 1.
+// A banquet that's small enough to work out by hand: every patch is 2 × 1, and the tickets go round
+// from Odile to Bashir to Wen. Here they go by the numbers that are shown, from 1.
 const banquet = Service(
   :banquet,
   Cloth { columns: 6, rows: 5 },

@@ -36,7 +36,7 @@ test "a hint marks only its own puzzle, which isn't then under way or the one pl
 
   tab.visit("/")
   expect tab.address() == "/?evening=1" and not says_with_hints(tab)
-  tab.click(css(".evening"))
+  tab.click(css(".puzzle"))
   tab.click(css(".week li:nth-child({place + 1}) a"))
   expect tab.address() == address and says_with_hints(tab)
   tab.back()
@@ -154,7 +154,7 @@ test "a hint that there was no room for is saved by the next move, in any puzzle
   has_started_over = each(false, true)
   if has_started_over { start_over(second) }
 
-  first.click(css(".evening"))
+  first.click(css(".puzzle"))
   first.click(css(".week li:nth-child(2) a"))
   click_all(first, ["Turn over"])
   second.reload()

@@ -1,20 +1,20 @@
 // The game that's on show, and all that changes it. Each move is saved before it's shown.
 import ../rules/calendar { PuzzleNumber }
 import ../rules/choice { Choice }
-import ../rules/evening { Evening }
 import ../rules/grid { Area }
 import ../rules/logbook { Logbook }
+import ../rules/puzzle { Puzzle }
 import ../rules/service { Move, Service }
 import ./address
 import ./motion
 import ./saving
 
-pub var evening = Evening(address.puzzle_to_open())
-pub var service = saving.logbook.game_in(@evening)
+pub var puzzle = Puzzle(address.puzzle_to_open())
+pub var service = saving.logbook.game_in(@puzzle)
 pub var choice = Choice()
 
 // The attempt that's on show. It differs from the saved one if another tab has started over.
-var attempt = saving.logbook.attempt_at(@evening.number)
+var attempt = saving.logbook.attempt_at(@puzzle.number)
 
 pub live is_hinted = @attempt.is_hinted()
 
@@ -22,7 +22,7 @@ pub live is_hinted = @attempt.is_hinted()
 // when the save is damaged, though not when it's erased.
 pub live has_unsaved_play = saving.has_failed
   or (saving.is_unreadable and saving.logbook != Logbook())
-  or saving.logbook.has_lost(@evening.number, @service.moves, @attempt)
+  or saving.logbook.has_lost(@puzzle.number, @service.moves, @attempt)
 
 pub live is_banquet = @service.queue.rules == :banquet
 
@@ -32,21 +32,21 @@ task follow_address {
   restart on address.asked_for
 
   number = address.puzzle_to_open()
-  if number == @evening.number { return }
-  @evening = Evening(number)
+  if number == @puzzle.number { return }
+  @puzzle = Puzzle(number)
   resume()
 }
 
 // Shows the game that the logbook has for this puzzle.
 fn resume() {
   motion.stop()
-  show(saving.logbook.game_in(@evening))
+  show(saving.logbook.game_in(@puzzle))
 }
 
 fn show(next: Service) {
   @choice = @choice.carried_over(@service, next)
   @service = next
-  @attempt = saving.logbook.attempt_at(@evening.number)
+  @attempt = saving.logbook.attempt_at(@puzzle.number)
 }
 
 task follow_other_tabs {
@@ -59,8 +59,8 @@ task follow_other_tabs {
 // Takes up the moves and hints that another tab has had. A saved game that's only shorter is left
 // alone, since the save may have been erased, and then this tab has the only copy.
 fn catch_up() {
-  if saving.logbook.is_ahead_of(@evening, @service) { resume() }
-  @attempt = saving.logbook.attempt_shown(@evening.number, @service.moves, @attempt)
+  if saving.logbook.is_ahead_of(@puzzle, @service) { resume() }
+  @attempt = saving.logbook.attempt_shown(@puzzle.number, @service.moves, @attempt)
 }
 
 pub fn choose(number: Size) { @choice.choose(@service.queue, number) }
@@ -95,7 +95,7 @@ fn step_to(next: Service) {
 }
 
 fn keep(next: Service) {
-  (tonight, shown, known) = (@evening, @service, @attempt)
+  (tonight, shown, known) = (@puzzle, @service, @attempt)
   if write((edit it) => it.note(tonight, shown, known, next)) { show(next) }
 }
 
@@ -107,22 +107,22 @@ pub fn start_over() { begin_attempt() }
 pub fn play_again() { begin_attempt() }
 
 fn begin_attempt() {
-  (tonight, shown) = (@evening, @service)
+  (tonight, shown) = (@puzzle, @service)
   if write((edit it) => it.start_over(tonight, shown)) { resume() }
 }
 
 // Marks the attempt as hinted. It returns false if the game has moved on, so that the hint is
 // stale.
 pub fn note_hint() -> Bool {
-  (tonight, shown) = (@evening, @service)
+  (tonight, shown) = (@puzzle, @service)
   is_noted = write((edit it) => it.note_hint(tonight, shown))
-  @attempt = saving.logbook.attempt_at(@evening.number)
+  @attempt = saving.logbook.attempt_at(@puzzle.number)
   is_noted
 }
 
 // The puzzles in which the next save would drop moves that only this tab has, because another tab
 // has played on there.
-pub fn outplayed() -> List<PuzzleNumber> { saving.outplayed(@evening, @service) }
+pub fn outplayed() -> List<PuzzleNumber> { saving.outplayed(@puzzle, @service) }
 
 // Takes up the saved games in place of those that are outplayed, and saves the rest.
 pub fn give_way() {

@@ -4,7 +4,7 @@ import ../helpers {
   washing_line,
 }
 import ../rules/calendar { banquet_in }
-import ../rules/evening { Evening }
+import ../rules/puzzle { Puzzle }
 
 with test_tabs
 
@@ -40,7 +40,7 @@ test "each evening keeps its own game, and the page opens on the last one that w
   finish_monday(tab)
   click_all(tab, ["On to Tuesday", "Hand it to Wen"])
   expect tab.address() == "/?evening=2" and tab.count(css("#rail li")) == 5
-  expect open_tab("/").texts(css(".evening")) == ["Tuesday, week 1"]
+  expect open_tab("/").texts(css(".puzzle")) == ["Tuesday, week 1"]
   tab.back()
   expect tab.is_visible("Closing time")
   tab.forward()
@@ -49,7 +49,7 @@ test "each evening keeps its own game, and the page opens on the last one that w
 
 test "an address that names no evening opens the first" {
   tab = open_tab("/?evening={each("0", "365", "soon", "-3")}")
-  expect tab.texts(css(".evening")) == ["Monday, week 1"]
+  expect tab.texts(css(".puzzle")) == ["Monday, week 1"]
 }
 
 test "an address can name a banquet, though a real evening wins, and a bad one opens the last game" {
@@ -64,7 +64,7 @@ test "an address can name a banquet, though a real evening wins, and a bad one o
     ("banquet=52", "Banquet, week 52"),
   ] {
     tab.visit("/?{query}")
-    expect tab.texts(css(".evening")) == [name]
+    expect tab.texts(css(".puzzle")) == [name]
     if name == "Wednesday, week 1" { expect tab.address() == "/?evening=3" }
   }
 }
@@ -84,7 +84,7 @@ test "a bare address resumes whichever was played last, a banquet or an evening"
 }
 
 test "a banquet is saved apart from the fields that an earlier release reads" {
-  banquet = Evening(banquet_in(1))
+  banquet = Puzzle(banquet_in(1))
   expect save_after(banquet.number, banquet.route)
     .starts_with(`{"latest":1,"in_progress":[],"best":[],"latest_banquet":1,`)
 }
@@ -161,7 +161,7 @@ test "a second tab on the same evening keeps up, and its move adds to the game" 
 // A tab that's frozen in the background misses what the others save.
 test "a tab that has missed some moves catches up, and doesn't save over them" {
   tab = open_tab("/?evening=1")
-  further = save_after(1, Evening(1).route[..4])
+  further = save_after(1, Puzzle(1).route[..4])
   tab.store(:local, "last-clean-towel", further, is_heard: false)
   click_all(tab, ["Fold the top row over"])
   expect tab.count(css(".stamp")) == 2 and tab.texts(css(".score b")) == ["1 fold"]
@@ -219,9 +219,9 @@ test "a save from the first release still has its star and its game in progress"
     `{"latest":2,"in_progress":[[2,[` + tuesday + `]]],"best":[[1,[` + monday + `]]]}`
   )
 
-  expect tab.texts(css(".evening")) == ["Tuesday, week 1"] and tab.count(css(".stamp")) == 1
+  expect tab.texts(css(".puzzle")) == ["Tuesday, week 1"] and tab.count(css(".stamp")) == 1
   expect tab.texts(css(".score")) == ["1 fold · the chef took 4"]
-  tab.click(css(".evening"))
+  tab.click(css(".puzzle"))
   wait(1s)
   expect tab.texts(css(".week li small"))[..3] == ["★ 2 folds", "under way", "6 tickets"]
 }
@@ -230,7 +230,7 @@ test "a save from the first release still has its star and its game in progress"
 test "the page makes the same evenings as the tests do, on each day of the week and at banquets" {
   set_time_limit(2m)
   number = each(1, 58, 115, 172, 229, 286, 364, 365, 416)
-  native = Evening(number)
+  native = Puzzle(number)
   tab = open_after(number, native.route)
   expect tab.is_visible("Everyone fed, fold for fold with the chef.")
   expect tab.texts(css("#rail .size"))

@@ -24,7 +24,7 @@ var pointed_face: Face? = none
 
 // The face whose stains are listed. The one that was last pointed at may have been on a larger
 // towel.
-pub live inspected = if @pointed_face is some(face) and face.square < game.evening.cloth.squares() {
+pub live inspected = if @pointed_face is some(face) and face.square < game.puzzle.cloth.squares() {
   some(face)
 } else {
   none

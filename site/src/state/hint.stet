@@ -60,12 +60,12 @@ pub action ask() {
 
   // Each search holds up the page for a moment, so let it draw in between.
   await sleep(50ms)
-  evening = game.evening
-  shapes = advice.shapes_for(evening)
+  puzzle = game.puzzle
+  shapes = advice.shapes_for(puzzle)
   for count in advice.fallbacks(game.service) {
     await sleep(20ms)
     earlier = game.service.rewound(count)
-    found = advice.plan_from(evening, earlier, shapes) else continue
+    found = advice.plan_from(puzzle, earlier, shapes) else continue
     @plan = found
     if planned_move() is some(move) { return give_or_ask(:make(move)) }
 
@@ -76,7 +76,7 @@ pub action ask() {
 }
 
 // It's none if the player is off the plan's route, so that a search is needed.
-fn planned_move() -> Move? { @plan?.next_move(game.evening, game.service) }
+fn planned_move() -> Move? { @plan?.next_move(game.puzzle, game.service) }
 
 // A hint is saved before it's shown. If that save would drop unsaved moves, the player is asked
 // about those instead, and gets no hint.

@@ -4,12 +4,12 @@ import ../helpers {
   save_after, standing, up,
 }
 import ../rules/calendar { banquet_in }
-import ../rules/evening { Evening }
 import ../rules/grid { Area }
+import ../rules/puzzle { Puzzle }
 
 with test_tabs
 
-test "following the hints gets through the evening, even from a careless start" {
+test "following the hints gets through a puzzle, even from a careless start" {
   set_time_limit(3m)
   tab = open_tab(each("/?evening=1", "/?evening=3", "/?evening=5", "/?banquet=2"))
   tab.set_frame_rate(4)
@@ -95,7 +95,7 @@ test "nothing is taken back if another tab changes the game while the question i
 
 test "nor is it if the tab didn't hear of that change" {
   tab = open_at_question()
-  route = Evening(1).route
+  route = Puzzle(1).route
   changed = save_after(1, route[..each(7, 8)])
   tab.store(:local, "last-clean-towel", changed, is_heard: false)
   click_all(tab, ["Take back"])
@@ -186,7 +186,7 @@ test "going back at a banquet names the first hand-over that's taken back, and c
   set_time_limit(2m)
 
   // After the chef's first ten, Bashir's ticket 11 spoils what the last ticket needed.
-  route = Evening(banquet_in(1)).route
+  route = Puzzle(banquet_in(1)).route
   tab = open_after(
     banquet_in(1),
     route[..route.size - 4] + [

@@ -70,7 +70,7 @@ data Position {
 }
 
 fn current_position() -> Position {
-  (stored, number) = (saving.read_stored(), game.evening.number)
+  (stored, number) = (saving.read_stored(), game.puzzle.number)
   Position {
     shown: game.service,
     stored: stored.moves_in(number),

@@ -4,7 +4,7 @@ import ../helpers {
   click_all, faces_on_top, fold, open_after, save_after, says_it_cant_save, says_with_hints,
   short_game, standing, up,
 }
-import ../rules/evening { Evening }
+import ../rules/puzzle { Puzzle }
 
 with test_tabs
 
@@ -31,7 +31,7 @@ test "a yes to Start over lapses if another tab has played on, and holds when it
   expect standing(first) == "0 served, 0 folds, 32 of 32 clean"
 }
 
-test "another tab's move in another evening doesn't stop a fresh start" {
+test "another tab's move in another evening doesn't stop the player from starting over" {
   first = open_at_start_over()
   second = open_tab("/?evening=2")
   click_all(second, ["Turn over"])
@@ -71,7 +71,7 @@ fn carry_out(tab: BrowserTab, deed: Deed) {
 
 // Its last move is a turn, which another tab can undo and make again.
 fn open_at_dead_end() -> BrowserTab {
-  open_after(1, Evening(1).route[..7] + [:unfold, :turn_over, fold(:bottom, 2), :turn_over])
+  open_after(1, Puzzle(1).route[..7] + [:unfold, :turn_over, fold(:bottom, 2), :turn_over])
 }
 
 test "any yes holds just when no other tab has moved, undone or started over in that puzzle" {
@@ -138,9 +138,9 @@ test "a hint that would drop unsaved moves asks first, and neither answer gives 
 }
 
 // It goes by the washing line, since loading the page would lose what isn't saved.
-fn go_to(tab: BrowserTab, evening: Int) {
-  tab.click(css(".evening"))
-  tab.click(css(".week li:nth-child({evening}) a"))
+fn go_to(tab: BrowserTab, puzzle: Int) {
+  tab.click(css(".puzzle"))
+  tab.click(css(".week li:nth-child({puzzle}) a"))
 }
 
 test "unsaved moves, in any puzzle, go only at a yes to a question that names it" {

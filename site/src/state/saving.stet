@@ -8,8 +8,8 @@
 import json
 import storage
 import ../rules/calendar { PuzzleNumber }
-import ../rules/evening { Evening }
 import ../rules/logbook { Logbook }
+import ../rules/puzzle { Puzzle }
 import ../rules/service { Service }
 
 pub const key = "last-clean-towel"
@@ -60,11 +60,11 @@ pub fn write(note: pure fn(edit Logbook) -> Bool) -> Bool {
 }
 
 // The puzzles in which the next write would drop moves that only this tab has.
-pub fn outplayed(evening: Evening, shown: Service) -> List<PuzzleNumber> {
+pub fn outplayed(puzzle: Puzzle, shown: Service) -> List<PuzzleNumber> {
   if rejoin() is some(rejoined) {
-    @logbook.outplayed(@base, rejoined.joined, evening, shown)
+    @logbook.outplayed(@base, rejoined.joined, puzzle, shown)
   } else {
     // All of the logbook has been saved, so it's its own base.
-    @logbook.outplayed(@logbook, read_stored(), evening, shown)
+    @logbook.outplayed(@logbook, read_stored(), puzzle, shown)
   }
 }

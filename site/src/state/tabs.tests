@@ -5,14 +5,14 @@ import random
 import test_tabs { BrowserTab, css, open_tab }
 import ../helpers { open_at_last_ticket, says_it_cant_save }
 import ../rules/calendar { banquet_in }
-import ../rules/evening { Evening }
 import ../rules/logbook { Logbook }
 import ../rules/patches
+import ../rules/puzzle { Puzzle }
 import ../rules/service { Move, Service }
 
 with test_tabs
 
-const evenings: List<Evening> = [Evening(1), Evening(2), Evening(banquet_in(1))]
+const puzzles: List<Puzzle> = [Puzzle(1), Puzzle(2), Puzzle(banquet_in(1))]
 
 table Deed  | keys: Str {
   turn_over | "t"
@@ -22,14 +22,14 @@ table Deed  | keys: Str {
   switch    | ""
 }
 
-// Each evening's moves, and whether it has ever been finished.
+// Each puzzle's moves, and whether it has ever been finished.
 data Games { moves: List<List<Move>>, is_won: List<Bool> = [false, false, false] }
 
 // `seen` is the save as the tab last saw it, and `held` is that with the tab's own moves since. It
 // switches between Monday and the `other` of the three games.
 data Player { tab: BrowserTab, day: Int, other: Int, shown: Service, seen: Games, held: Games }
 
-fn game_of(games: Games, day: Int) -> Service { evenings[day].after(games.moves[day]) }
+fn game_of(games: Games, day: Int) -> Service { puzzles[day].after(games.moves[day]) }
 
 // It's none if the key does nothing here.
 fn after(game: Service, deed: Deed) -> Service? {
@@ -67,7 +67,7 @@ fn Player.catch_up(edit self) -> Bool {
   true
 }
 
-fn Player.switch_evening(edit self) {
+fn Player.switch_puzzle(edit self) {
   if @day == 0 { @tab.forward() } else { @tab.back() }
   @day = @other - @day
   @shown = game_of(@held, @day)
@@ -76,7 +76,7 @@ fn Player.switch_evening(edit self) {
 // The tab is on Monday, with the other game next in its history.
 fn player_in(tab: BrowserTab, other: Int, saved: Games) -> Player {
   tab.set_frame_rate(4)
-  tab.click(css(".evening"))
+  tab.click(css(".puzzle"))
   tab.click(css(if other == 1 { ".week li:nth-child(2) a" } else { ".week li:last-child a" }))
   tab.back()
   Player { tab, day: 0, other, shown: game_of(saved, 0), seen: saved, held: saved }
@@ -85,8 +85,8 @@ fn player_in(tab: BrowserTab, other: Int, saved: Games) -> Player {
 fn stored_games(tab: BrowserTab) -> Games {
   logbook = json.decode<Logbook>(tab.stored(:local, "last-clean-towel") else "")
   Games {
-    moves: evenings.map(evening => logbook.moves_in(evening.number)),
-    is_won: evenings.map(evening => logbook.best_in(evening.number) is not none),
+    moves: puzzles.map(puzzle => logbook.moves_in(puzzle.number)),
+    is_won: puzzles.map(puzzle => logbook.best_in(puzzle.number) is not none),
   }
 }
 
@@ -94,7 +94,7 @@ test "a move with room saves all that its tab holds, and never an unseen move" {
   set_time_limit(3m)
   seed = each(1..=14)
   var rng = random.new(seed)
-  route = evenings[0].route
+  route = puzzles[0].route
   var saved = Games { moves: [route[..route.size - 1], [], []] }
   var players = [open_at_last_ticket(1), open_tab("/?evening=1")].map(
     tab => player_in(tab, if seed <= 10 { 1 } else { 2 }, saved)
@@ -103,7 +103,7 @@ test "a move with room saves all that its tab holds, and never an unseen move" {
     (deed, is_full) = (Deed.all[rng.below(Deed.all.size)], rng.below(2) == 0)
     edit player = players[rng.below(2)]
     player.tab.set_storage_full(is_full)
-    if deed == :switch { player.switch_evening() } else { player.tab.press(deed.keys) }
+    if deed == :switch { player.switch_puzzle() } else { player.tab.press(deed.keys) }
     if after(player.shown, deed) is some(next) {
       player.look_at(saved)
       if not player.catch_up() {

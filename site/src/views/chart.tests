@@ -3,7 +3,7 @@ import ../helpers {
   cells, click_all, encloses, faces_on_top, open_after, open_at_last_ticket, open_banquet_after,
   verdict,
 }
-import ../rules/evening { Evening }
+import ../rules/puzzle { Puzzle }
 
 with test_tabs
 
@@ -58,8 +58,8 @@ test "on a phone, a face's dots stay in its own cell" {
 
 test "every stain is shown in its place, on any screen and however dirty the towel gets" {
   set_time_limit(3m)
-  evening = Evening(each(7, 293, 365))
-  var service = evening.after(evening.route[..evening.route.size - 1])
+  puzzle = Puzzle(each(7, 293, 365))
+  var service = puzzle.after(puzzle.route[..puzzle.route.size - 1])
 
   // Making every fold in turn prints each sauce far and wide.
   if each(false, true) {
@@ -69,12 +69,12 @@ test "every stain is shown in its place, on any screen and however dirty the tow
     }
   }
 
-  tab = open_after(evening.number, service.moves)
+  tab = open_after(puzzle.number, service.moves)
   for (width, height) in [(320, 640), (390, 844), (768, 1024), (1024, 600), (1440, 900)] {
     tab.resize(width, height)
     chart_height = tab.bounding_box(css(".chart")).height
     var counts = Set<Size>()
-    for face in evening.cloth.faces() {
+    for face in puzzle.cloth.faces() {
       count = service.towel.marks_by_ticket(face).size
       if count == 0 or not counts.add(count) { continue }
       cell = "#cell-{face.side.name}-{face.square}"
@@ -111,7 +111,7 @@ test "each face that's on top is located from the chart, and no other" {
   click_all(tab, ["Fold the left column over", "Turn over", "Fold the bottom 3 rows over"])
   on_top = faces_on_top(tab)
   expect on_top.size == 9
-  cloth = Evening(1).cloth
+  cloth = Puzzle(1).cloth
   for name in cloth.faces().map(face => cloth.name_of(face)) {
     tab.press_in("{name}: clean", "space")
     expect tab.is_visible(css("#towel .located")) == on_top.has(name)

@@ -1,4 +1,4 @@
-// Closing time: the opened towel, as a record of the evening.
+// Closing time: the opened towel, as a record of the game.
 import icons { Icon }
 import ../art/hung { Hung }
 import ../rules/calendar { next_after }
@@ -10,10 +10,10 @@ import ../words
 
 pub view Closing() {
   var is_chefs = false
-  var served: Int = game.evening.tickets.size
+  var served: Int = game.puzzle.tickets.size
   var spotlight: Size? = none
 
-  live shown = if @is_chefs { game.evening.after(game.evening.route) } else { game.service }
+  live shown = if @is_chefs { game.puzzle.after(game.puzzle.route) } else { game.service }
 
   live record = record_of(@shown, @served)
 
@@ -30,7 +30,7 @@ pub view Closing() {
       <footer>
         <button on.click={undo()}><Icon name={icons.undo_2}/>"Undo"</button>
         <button on.click={game.play_again()}>"Play again"</button>
-        if next_after(game.evening.number) is some(next) {
+        if next_after(game.puzzle.number) is some(next) {
           <a class="button primary" href={words.address_of(next)}>{words.on_to(next)}</a>
         }
       </footer>
@@ -38,7 +38,7 @@ pub view Closing() {
     <section class="drying" aria-label="The opened towel">
       <div
         class="line"
-        style.--ratio={F64(game.evening.cloth.columns) / F64(game.evening.cloth.rows)}
+        style.--ratio={F64(game.puzzle.cloth.columns) / F64(game.puzzle.cloth.rows)}
       >
         for side in Side.all {
           <figure>
@@ -56,7 +56,7 @@ pub view Closing() {
           type="range"
           aria-label="Wind back the evening"
           min="0"
-          max={game.evening.tickets.size}
+          max={game.puzzle.tickets.size}
           value={edit @served}
         />
         <span class="moment">
@@ -75,10 +75,10 @@ view Score() {
   live folds = count_folds(game.service.moves)
 
   <h2 tabindex="-1" autofocus>"Closing time"</h2>
-  <p class="praise">{words.praise(@folds, game.evening.par())}</p>
+  <p class="praise">{words.praise(@folds, game.puzzle.par())}</p>
   <dl>
     <div><dt>"your folds"</dt><dd>{@folds}</dd></div>
-    <div><dt>"chef’s folds"</dt><dd>{game.evening.par()}</dd></div>
+    <div><dt>"chef’s folds"</dt><dd>{game.puzzle.par()}</dd></div>
     <div><dt>"clean faces"</dt><dd>{game.service.towel.clean_faces()}</dd></div>
   </dl>
 }
@@ -88,7 +88,7 @@ view Stains(order: [Size], record: Record, edit spotlight: Size?) {
   <p class="prompt">"Pick a stain to see how far it traveled."</p>
   <ol class="stains">
     for index in order {
-      ticket = game.evening.tickets[index]
+      ticket = game.puzzle.tickets[index]
       <li>
         <button
           class="plain"

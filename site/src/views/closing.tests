@@ -4,7 +4,7 @@ import ../helpers {
   play_to_last_ticket, standing, up, washing_line,
 }
 import ../rules/calendar { PuzzleNumber, banquet_in }
-import ../rules/evening { Evening }
+import ../rules/puzzle { Puzzle }
 import ../rules/service { Move }
 
 with test_tabs
@@ -109,8 +109,8 @@ test "Undo's key gives back the towel as it lay, while it opens out or from any 
 }
 
 test "the closing screen's buttons fit its card, on a phone and on a laptop" {
-  evening = Evening(each(2, 7))
-  tab = open_after(evening.number, evening.route)
+  puzzle = Puzzle(each(2, 7))
+  tab = open_after(puzzle.number, puzzle.route)
   for (width, height) in [(320, 640), (768, 1024), (1280, 800)] {
     tab.resize(width, height)
     card = tab.bounding_box(css(".bill"))
@@ -143,7 +143,7 @@ test "following the hints through a banquet earns no star, and it winds back as 
   tab.set_frame_rate(4)
   tab.click(css("#choose-bashir"))
   expect tab.is_disabled("Undo")
-  for _ in 0..Evening(banquet_in(1)).route.size {
+  for _ in 0..Puzzle(banquet_in(1)).route.size {
     click_all(tab, ["Hint"])
     tab.click("Do it")
   }
@@ -157,7 +157,7 @@ test "following the hints through a banquet earns no star, and it winds back as 
   tab.reload()
   expect tab.is_visible("Closing time")
   tab.visit("/")
-  expect tab.is_visible("Closing time") and tab.texts(css(".evening")) == ["Banquet, week 1"]
+  expect tab.is_visible("Closing time") and tab.texts(css(".puzzle")) == ["Banquet, week 1"]
   click_all(tab, ["Undo"])
   expect up(tab) == "10. Wen" and washing_line(tab)[7] == "6 folds"
 }
@@ -166,7 +166,7 @@ test "the player's towel and the chef's each wind back in their own order" {
   set_time_limit(2m)
 
   // The chef serves 7 and then 11 from the flat towel, and it works the other way round too.
-  var moves: List<Move> = Evening(banquet_in(1)).route
+  var moves: List<Move> = Puzzle(banquet_in(1)).route
   moves.swap(moves.size - 5, moves.size - 4)
   tab = open_after(banquet_in(1), moves)
   expect wind_back(tab)[..4] == ["10", "7", "11", "12"]
@@ -181,18 +181,18 @@ test "Sunday leads on to the banquet, and the banquet to the next Monday if ther
     (banquet_in(1), "On to Monday", "/?evening=8"),
     (PuzzleNumber(364), "On to the banquet", "/?banquet=52"),
   )
-  tab = open_after(number, Evening(number).route)
+  tab = open_after(number, Puzzle(number).route)
   tab.click(label)
   expect tab.address() == address and not tab.is_visible("Closing time")
 }
 
 test "the last banquet leads nowhere" {
-  tab = open_after(banquet_in(52), Evening(banquet_in(52)).route)
+  tab = open_after(banquet_in(52), Puzzle(banquet_in(52)).route)
   expect tab.texts(css(".bill footer > *")) == ["Undo", "Play again"]
 }
 
 test "a finished banquet's card fits a laptop, and its last sauce is just called wet" {
-  tab = open_after(banquet_in(1), Evening(banquet_in(1)).route)
+  tab = open_after(banquet_in(1), Puzzle(banquet_in(1)).route)
   tab.resize(1280, 800)
   card = tab.bounding_box(css(".bill"))
   expect card.y + card.height <= 800.0

@@ -22,7 +22,7 @@ pub view Order(number: Size, ticket: Ticket) {
       <span class="face"><Portrait cook={@cook} is_pleased={offer.can_hand_over}/></span>
       <hgroup aria-live="polite">
         <h2>{@cook.title}</h2>
-        <p>"Ticket {number + 1} of {game.evening.tickets.size}, {@cook.station}"</p>
+        <p>"Ticket {number + 1} of {game.puzzle.tickets.size}, {@cook.station}"</p>
       </hgroup>
     </div>
     <blockquote>"“{words.plea(ticket.job)}”"</blockquote>

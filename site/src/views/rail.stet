@@ -1,4 +1,4 @@
-// The whole evening's tickets, hung in their numbered order.
+// All of the puzzle's tickets, hung in their numbered order.
 import icons { Icon }
 import ../art/cooks { Portrait }
 import ../rules/ticket { Ticket }
@@ -9,7 +9,7 @@ import ../words
 pub view Rail() {
   // A narrow window can't show every ticket, so this keeps the current one in sight.
   task follow_current {
-    restart on offer.up, game.evening.number
+    restart on offer.up, game.puzzle.number
 
     loop {
       await next_draw()
@@ -22,7 +22,7 @@ pub view Rail() {
   }
 
   <ol id="rail" class.banquet={game.is_banquet} aria-label="Tickets" tabindex="0">
-    for index, ticket in game.evening.tickets key index { <Slip index={index} ticket={ticket}/> }
+    for index, ticket in game.puzzle.tickets key index { <Slip index={index} ticket={ticket}/> }
   </ol>
 }
 

@@ -1,6 +1,6 @@
 import test_tabs { BrowserTab, css, open_tab, wait }
 import ../helpers { encloses, open_after, open_at_last_ticket }
-import ../rules/evening { Evening }
+import ../rules/puzzle { Puzzle }
 
 with test_tabs
 
@@ -37,7 +37,7 @@ test "turning a phone upright keeps the current ticket in sight" {
 
 test "whichever ticket is up stays in sight as the window changes" {
   set_time_limit(2m)
-  route = Evening(7).route
+  route = Puzzle(7).route
   tab = open_after(7, route[..each(0, route.size / 3, 2 * route.size / 3, route.size - 1)])
   for (width, height) in [(1440, 900), (320, 640), (1024, 768), (390, 844), (844, 390)] {
     tab.resize(width, height)

@@ -18,7 +18,7 @@ pub view Stage() {
 
   // A tap goes to whatever is under the finger as it lifts, and an arrow may have appeared by then.
   var was_moving_at_press = false
-  live camera = Camera(game.evening.cloth, middle_of(game.bounds))
+  live camera = Camera(game.puzzle.cloth, middle_of(game.bounds))
   live moving_camera = Camera { ..@camera, center: motion.pose?.center else @camera.center }
 
   <div class="room" on.pointerdown={@was_moving_at_press = motion.pose is not none}>

@@ -22,7 +22,7 @@ test "one hint costs the star but not the best, and the next attempt can earn it
   expect tab.is_visible("Closing time") and monday(tab) == "2 folds"
   tab.reload()
   expect says_with_hints(tab) and monday(tab) == "2 folds"
-  tab.click(css(".evening"))
+  tab.click(css(".puzzle"))
   wait(1s)
   expect tab.count(css(".week .mess-caramel")) == 6
 

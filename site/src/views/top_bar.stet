@@ -1,4 +1,4 @@
-// The title, the evening's name and its score.
+// The title, the puzzle's name and its score.
 import icons { Icon }
 import ../rules/service { count_folds }
 import ../state/game
@@ -15,11 +15,11 @@ pub view TopBar() {
     <p class="tagline">"Three cooks, one towel. Find each of them a clean patch."</p>
     <p class="score">
       <b>{count_folds(game.service.moves).with_noun("fold", "folds")}</b>
-      " · the chef took {game.evening.par()}"
+      " · the chef took {game.puzzle.par()}"
       if game.is_hinted { " · with hints" }
     </p>
-    <button class="evening" aria-haspopup="dialog" on.click={@shows_week = true}>
-      <Icon name={icons.calendar_days}/>{words.evening_name(game.evening.number)}
+    <button class="puzzle" aria-haspopup="dialog" on.click={@shows_week = true}>
+      <Icon name={icons.calendar_days}/>{words.puzzle_name(game.puzzle.number)}
     </button>
     <button aria-haspopup="dialog" aria-label="How to play" on.click={@shows_help = true}>
       <Icon name={icons.circle_question_mark}/><span class="wide-only">"How to play"</span>

@@ -22,7 +22,7 @@ test "the warning stays through a whole game and on the next evening, until a sa
 
   wait(3s)
   expect tab.is_visible("Closing time") and says_it_cant_save(tab)
-  tab.click(css(".evening"))
+  tab.click(css(".puzzle"))
   wait(1s)
   expect tab.has_text(css(".week"), "★ 2 folds") and tab.has_text(css(".week"), "couldn't be saved")
   tab.click(css(".week li:nth-child(2) a"))
@@ -48,7 +48,7 @@ test "the warning is an alert, and covers no control on a laptop or a phone" {
     .any(control => control.overlaps(warning))
 }
 
-test "an erased or damaged save is warned of, though another tab's Undo or fresh start isn't" {
+test "an erased or damaged save is warned of, though another tab's Undo or Start over isn't" {
   tab = open_tab("/?evening=1")
   click_all(tab, [each("Hand it to Wen", "Hint")])
   tab.store(:local, "last-clean-towel", each(none, some("rags")))
@@ -91,7 +91,7 @@ test "whenever a reload would lose something the page says so, until a save work
         click_all(tab, ["Start over", "Fresh towel"])
       }
       :switch => {
-        tab.click(css(".evening"))
+        tab.click(css(".puzzle"))
         tab.click(css(".week li:nth-child(-n + 2) a:not([aria-current])"))
       }
       :erase => tab.store(:local, "last-clean-towel", none)

@@ -3,7 +3,7 @@ import icons { Icon }
 import widgets/dialog
 import ../art/hung { Hung }
 import ../rules/calendar { PuzzleNumber, day_of, puzzles_in, week_of, weeks_in_year }
-import ../rules/evening { Evening }
+import ../rules/puzzle { Puzzle }
 import ../rules/record { Record, record_of }
 import ../rules/service { Move, count_folds }
 import ../rules/towel { Towel }
@@ -13,7 +13,7 @@ import ../words
 import ./unsaved { UnsavedNotice }
 
 pub view WeekDialog(on.close) {
-  var week = week_of(game.evening.number)
+  var week = week_of(game.puzzle.number)
 
   <dialog.Dialog class="week" aria-label="The washing line" on.close={on.close()}>
     <div class="heading">
@@ -47,7 +47,7 @@ pub view WeekDialog(on.close) {
     </p>
     <ol>
       for number in puzzles_in(@week) {
-        <li><EveningLink number={number} on.choose={on.close()}/></li>
+        <li><PuzzleLink number={number} on.choose={on.close()}/></li>
       }
     </ol>
   </dialog.Dialog>
@@ -56,23 +56,20 @@ pub view WeekDialog(on.close) {
 data Keepsake { record: Record, has_star: Bool }
 
 fn keepsake_of(number: PuzzleNumber, moves: [Move]) -> Keepsake? {
-  evening = Evening(number)
-  service = evening.after(moves)
+  puzzle = Puzzle(number)
+  service = puzzle.after(moves)
   if not service.is_over() { return none }
-  Keepsake {
-    record: record_of(service, service.served),
-    has_star: saving.logbook.has_star(evening),
-  }
+  Keepsake { record: record_of(service, service.served), has_star: saving.logbook.has_star(puzzle) }
 }
 
-view EveningLink(number: PuzzleNumber, on.choose) {
+view PuzzleLink(number: PuzzleNumber, on.choose) {
   var keepsake: Keepsake? = none
   var is_best_damaged = false
   live day = day_of(number)
   live best = saving.logbook.best_in(number)
   live fresh = Record { towel: Towel(@day.cloth()), column_creases: [], row_creases: [] }
 
-  // A busy evening takes a moment to replay, so the towels are hung one after another.
+  // A busy puzzle takes a moment to replay, so the towels are hung one after another.
   task hang {
     restart on @best, saving.logbook.unhinted_best_in(number)
 
@@ -84,7 +81,7 @@ view EveningLink(number: PuzzleNumber, on.choose) {
 
   <a
     href={words.address_of(number)}
-    aria-current={if number == game.evening.number { "page" }}
+    aria-current={if number == game.puzzle.number { "page" }}
     on.click={on.choose()}
   >
     <span

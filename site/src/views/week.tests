@@ -1,8 +1,8 @@
 import json
 import test_tabs { BrowserTab, css, open_tab, wait }
 import ../helpers { click_all, finish_monday, fold, hand, open_after, open_with_save, washing_line }
-import ../rules/evening { Evening }
 import ../rules/logbook { Logbook }
+import ../rules/puzzle { Puzzle }
 import ../rules/service { Move }
 
 with test_tabs
@@ -24,7 +24,7 @@ test "the washing line keeps the best towel of each evening" {
   click_all(tab, ["Play again", "Fold the top row over", "Unfold"])
   finish_monday(tab)
   expect monday(tab) == "★ 2 folds"
-  tab.click(css(".evening"))
+  tab.click(css(".puzzle"))
   wait(1s)
   expect tab.count(css(".week .mess-caramel")) == 6
 }
@@ -39,7 +39,7 @@ test "a saved best that can't be played isn't shown, and gives way to a real gam
 
 // Six of the chef's moves serve three tickets in one fold, which would beat the chef.
 test "a saved best that stops short of the last ticket isn't shown, and gives way too" {
-  best = json.encode(Evening(1).route[..each(1..=7)].list())
+  best = json.encode(Puzzle(1).route[..each(1..=7)].list())
   tab = open_with_save(`{"latest":1,"in_progress":[],"best":[[1,` + best + `]]}`)
   before = monday(tab)
   finish_monday(tab)
@@ -67,21 +67,21 @@ test "beating the chef earns a star too, and starting again doesn't lose it" {
 
 test "any evening can be chosen, within the year" {
   tab = open_tab("/")
-  tab.click(css(".evening"))
+  tab.click(css(".puzzle"))
   expect tab.is_disabled("Previous week")
   tab.click("Next week")
   tab.click(css(".week li:nth-child(3) a"))
-  expect tab.texts(css(".evening")) == ["Wednesday, week 2"] and tab.count(css(".week")) == 0
+  expect tab.texts(css(".puzzle")) == ["Wednesday, week 2"] and tab.count(css(".week")) == 0
   expect tab.count(css("#towel .square")) == 20
 
   tab.visit("/?evening=358")
-  tab.click(css(".evening"))
+  tab.click(css(".puzzle"))
   expect tab.is_visible("Week 52") and tab.is_disabled("Next week")
 }
 
 test "each banquet hangs after its Sunday, and none is locked" {
   tab = open_tab("/?evening=358")
-  tab.click(css(".evening"))
+  tab.click(css(".puzzle"))
   expect tab.texts(css(".week li b"))[6..] == ["Sunday", "Banquet"]
   expect tab.texts(css(".week li small"))[7] == "12 tickets"
   tab.click(css(".week li:last-child a"))
@@ -94,19 +94,19 @@ test "each banquet hangs after its Sunday, and none is locked" {
 test "moving to a smaller towel forgets a square that it doesn't have" {
   tab = open_tab("/?evening=4")
   tab.click("front F4: clean")
-  tab.click(css(".evening"))
+  tab.click(css(".puzzle"))
   tab.click(css(".week li:first-child a"))
   expect tab.texts(css(".inspection")) == ["Point at any square to read its stains."]
 }
 
 test "a star is earned and kept beside a hinted best that took fewer folds" {
-  evening = Evening(12)
+  puzzle = Puzzle(12)
   var logbook = Logbook()
   for is_hinted in each([true, false], [false, true]) {
-    game = evening.after(if is_hinted { five_folds() } else { evening.route })
-    expect logbook.start_over(evening, logbook.game_in(evening))
-    if is_hinted { expect logbook.note_hint(evening, game) }
-    expect logbook.note(evening, game, logbook.attempt_at(12), game)
+    game = puzzle.after(if is_hinted { five_folds() } else { puzzle.route })
+    expect logbook.start_over(puzzle, logbook.game_in(puzzle))
+    if is_hinted { expect logbook.note_hint(puzzle, game) }
+    expect logbook.note(puzzle, game, logbook.attempt_at(12), game)
   }
 
   expect washing_line(open_with_save(json.encode(logbook)))[4] == "★ 5 folds"

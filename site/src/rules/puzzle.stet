@@ -10,8 +10,8 @@ import ./sketch { Sketch, Way }
 import ./ticket { Cook, Job, Ticket }
 import ./towel { Towel }
 
-// A banquet is an evening too, with its own rules.
-pub type Evening {
+// An evening or a banquet.
+pub type Puzzle {
   pub readonly number: PuzzleNumber,
   pub readonly cloth: Cloth,
   pub readonly tickets: List<Ticket>,
@@ -22,17 +22,17 @@ pub type Evening {
   claim replay(day_of(@number).rules(), @cloth, @tickets, @route).served == @tickets.size
 
 // The number of folds that the chef needed.
-pub fn Evening.par(self) -> Size { count_folds(@route) }
+pub fn Puzzle.par(self) -> Size { count_folds(@route) }
 
 // The game that these moves make, as far as the rules let them be played.
-pub fn Evening.after(self, moves: [Move]) -> Service {
+pub fn Puzzle.after(self, moves: [Move]) -> Service {
   replay(day_of(@number).rules(), @cloth, @tickets, moves)
 }
 
 const most_rehearsals = 200
 
-// The same number always gives the same evening.
-pub fn Evening.new(number: PuzzleNumber) -> Evening {
+// The same number always gives the same puzzle.
+pub fn Puzzle.new(number: PuzzleNumber) -> Puzzle {
   claim result.number == number
 
   day = day_of(number)
@@ -43,12 +43,12 @@ pub fn Evening.new(number: PuzzleNumber) -> Evening {
     hard_rehearsal(day, number)
   }
 
-  Rehearsal { tickets, route, .. } = found else panic("the chef couldn't get through this evening")
+  Rehearsal { tickets, route, .. } = found else panic("the chef couldn't get through this puzzle")
   if replay(day.rules(), cloth, tickets, route).served != tickets.size {
     panic("the chef's route was refused")
   }
 
-  Evening { number, cloth, tickets, route }
+  Puzzle { number, cloth, tickets, route }
 }
 
 fn hard_rehearsal(day: Day, seed: Int) -> Rehearsal? {

@@ -6,16 +6,16 @@ import ./ticket { Cook }
 test "every evening of the year can be made, and the chef's route gets through it" {
   set_time_limit(5m)
   number = each(1..=364)
-  evening = Evening(number)
-  expect evening.tickets.size == day_of(number).tickets
-  expect evening.after(evening.route).is_over()
-  expect evening.after(evening.route).moves == evening.route
-  expect Cook.all.all(cook => evening.tickets.any(ticket => ticket.job.cook == cook))
-  expect evening.tickets.all(ticket => ticket.job.is_hot == (ticket.layers >= 2))
+  puzzle = Puzzle(number)
+  expect puzzle.tickets.size == day_of(number).tickets
+  expect puzzle.after(puzzle.route).is_over()
+  expect puzzle.after(puzzle.route).moves == puzzle.route
+  expect Cook.all.all(cook => puzzle.tickets.any(ticket => ticket.job.cook == cook))
+  expect puzzle.tickets.all(ticket => ticket.job.is_hot == (ticket.layers >= 2))
 }
 
 fn menu(number: PuzzleNumber) -> List<Text> {
-  Evening(number).tickets
+  Puzzle(number).tickets
     .map(ticket => "{ticket.job.name} {ticket.width}x{ticket.height}/{ticket.layers}")
 }
 
@@ -27,15 +27,15 @@ test "an evening's number always gives the same tickets" {
 
 // All that a saved game, a star or a link relies on: the towel, each ticket with the way that its
 // mess spreads, and the chef's moves.
-fn spelled(evening: Evening) -> Text {
-  tickets = evening.tickets.map(ticket => {
+fn spelled(puzzle: Puzzle) -> Text {
+  tickets = puzzle.tickets.map(ticket => {
     job = ticket.job
     mess = "{if job.mess.is_wet { "wet" } else { "dry" }} {job.mess.name} soaks {job.soak}"
     "{job.cook.name} {job.name} {ticket.width}x{ticket.height}/{ticket.layers}, {mess}"
   })
 
-  towel = "{evening.cloth.columns}x{evening.cloth.rows}, par {evening.par()}"
-  "{towel}\n{tickets.join("\n")}\n{evening.route.map(spelled_move).join(", ")}"
+  towel = "{puzzle.cloth.columns}x{puzzle.cloth.rows}, par {puzzle.par()}"
+  "{towel}\n{tickets.join("\n")}\n{puzzle.route.map(spelled_move).join(", ")}"
 }
 
 fn spelled_move(move: Move) -> Text {
@@ -48,10 +48,10 @@ fn spelled_move(move: Move) -> Text {
   }
 }
 
-fn fingerprint(number: PuzzleNumber) -> Text { crc.crc32(0, spelled(Evening(number))).hex(8) }
+fn fingerprint(number: PuzzleNumber) -> Text { crc.crc32(0, spelled(Puzzle(number))).hex(8) }
 
 test "the first evening, spelled out as a fingerprint sees it" {
-  expect spelled(Evening(1)) == """
+  expect spelled(Puzzle(1)) == """
     4x4, par 2
     wen coulis 2x2/1, wet blueberry soaks 0
     bashir tin 2x2/2, wet gravy soaks 0
