@@ -1,13 +1,9 @@
-// Makes a banquet. As on an evening, each ticket is written down from a patch that the chef has
-// just brought to the top. But this chef serves the cooks out of order, and is sparing with folds.
-import random { Rng }
+// Makes a banquet. The chef serves the cooks out of order, and is sparing with folds.
+import random
 import ./calendar { Day, Week }
-import ./puzzle { Rehearsal, allowance_for, deal_jobs, first_affordable, wishes }
-import ./queue { Queue }
-import ./service { Move, replay }
+import ./rehearsal { Rehearsal, wishes }
+import ./service { Move }
 import ./shape { Shape, shapes_from }
-import ./sketch { Sketch }
-import ./ticket { Ticket }
 import ./towel { Towel }
 
 const day = Day.banquet
@@ -32,25 +28,16 @@ fn rehearse(seed: Int) -> Rehearsal? {
   claim if result is some(rehearsal) { rehearsal.tickets.size == day.tickets }
 
   var rng = random.new(seed)
-
-  // The sizes are filled in as each ticket is served.
-  blanks = deal_jobs(day, edit rng).map(job => Ticket { job, width: 1, height: 1, layers: 1 })
-  var rehearsal = Rehearsal { towel: Towel(day.cloth()), tickets: blanks }
-  var queue = Queue(:banquet, blanks), sketch = Sketch.fresh(:banquet, day.cloth())
+  var rehearsal = Rehearsal(day, edit rng)
   for turn in 0..day.tickets {
-    number = try rng.choice(queue.choices())
-    job = blanks[number].job
+    number = try rng.choice(rehearsal.service.queue.choices())
+    job = rehearsal.tickets[number].job
     wished = wishes(job, day, edit rng)
 
     // The chef mostly makes do with the folds that are there, unless the pan is hot.
-    ideas = ideas_for(rehearsal.towel, if job.is_hot or rng.chance(0.3) { 1 } else { 0 })
-    (wish, way) = try first_affordable(sketch, ideas.shapes, wished, allowance_for(day, turn))
-    layers = if job.is_hot { ideas.shapes[way.shape].layers_under(way.patch) } else { 1 }
-    rehearsal.tickets[number] = Ticket { ..wish, layers }
-    rehearsal.route += ideas.moves[way.shape] + [:serve(number, way.patch)]
-    rehearsal.towel = replay(:banquet, day.cloth(), rehearsal.tickets, rehearsal.route).towel
-    queue = queue.after(number)
-    sketch = way.after
+    ideas = ideas_for(rehearsal.service.towel, if job.is_hot or rng.chance(0.3) { 1 } else { 0 })
+    (wish, way) = try rehearsal.first_affordable(ideas.shapes, wished, turn)
+    rehearsal.write_down(number, wish, ideas.shapes[way.shape], way, ideas.moves[way.shape])
   }
 
   rehearsal

@@ -5,7 +5,7 @@ import ./puzzle { Puzzle }
 import ./service { Move, Service, count_folds }
 import ./shape { Recipe, Shape, shapes_of }
 import ./sketch { Sketch }
-import ./ticket { Cook, Job }
+import ./ticket { Cook, Job, Ticket }
 
 fn banquets() -> List<Puzzle> { List.filled_by(52, i => Puzzle(banquet_in(Week(i + 1)))) }
 
