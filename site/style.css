@@ -81,11 +81,15 @@ h1 { margin: 0; font-size: 1.7rem; font-weight: 600; font-style: italic; letter-
 /* The towel outlines the chart's face only while someone is reading the chart. */
 .counter:not(:has(.map .cell:focus-visible, .map .cell:hover)) .located { visibility: hidden }
 
-/* The chart gives up some height to a banquet's note, so that the tools stay in the window. */
-.kitchen:has(.banquet-note) .chart { --rest: 33.5rem }
+/*
+ * These rows make the wall taller, so the chart gives up as much height, to keep the tools in the
+ * window. Each is rounded up from its size on a laptop, where a banquet's note takes two lines and
+ * the warning that a game isn't saved takes one. views/chart.css adds them up.
+ */
+.kitchen:has(.banquet-note) .chart { --banquet-note-height: 3rem }
+.kitchen:has(.unsaved-tag) .chart { --unsaved-warning-height: 2.5rem }
 
-/* So it does to the warning that a game isn't saved, whose tag needs a margin on a phone too. */
-.kitchen:has(.unsaved-tag) .chart { --notice-height: 2.5rem }
+/* The "Not saved" tag needs a margin on a phone too. */
 @media (max-width: 40rem) {
   .kitchen:has(.unsaved-tag) > :is(.wall, main) { padding-left: 1.25rem }
 }

@@ -81,10 +81,18 @@ h3::first-letter { text-transform: uppercase }
   .map { --cell: min(2rem, (50vw - 4.2rem) / var(--columns)) }
 }
 
-/* Beside the towel, the chart has to fit the window's height. */
+/*
+ * Beside the towel, the chart has to fit the window's height, so the two maps' ten rows of cells
+ * share what everything else leaves. On an evening, that takes about 28rem: 12 for the wall, 2 for
+ * the counter's padding, and 14 for the chart's heading, column letters, key and list of stains.
+ * A banquet adds its wet sauces and their gap, and style.css adds the wall's two optional rows.
+ */
 @media (width > 62rem) {
-  .banquet { --rest: 30.5rem }
-  .map { --cell: clamp(1.25rem, (100dvh - var(--rest, 28rem) - var(--notice-height, 0rem)) / 10, min(2rem, 2.4vw)) }
+  .banquet { --wet-sauces-height: 2.5rem }
+  .map {
+    --height-around-cells: calc(28rem + var(--wet-sauces-height, 0rem) + var(--banquet-note-height, 0rem) + var(--unsaved-warning-height, 0rem));
+    --cell: clamp(1.25rem, (100dvh - var(--height-around-cells)) / 10, min(2rem, 2.4vw));
+  }
   .maps { flex-direction: column; align-items: center }
 }
 
