@@ -89,12 +89,12 @@ fn Logbook.set_last_played(edit self, number: PuzzleNumber) {
 pub fn Logbook.has_been_played(self) -> Bool { @saved_moves_in(@last_played()) is not none }
 
 // It's none if the puzzle has never been played.
-fn Logbook.saved_moves_in(self, number: PuzzleNumber) -> List<Move>? {
+fn Logbook.saved_moves_in(self, number: PuzzleNumber) -> read List<Move>? {
   map_for(self, :games, number).get(number)
 }
 
-pub fn Logbook.moves_in(self, number: PuzzleNumber) -> List<Move> {
-  @saved_moves_in(number) else []
+pub fn Logbook.moves_in(self, number: PuzzleNumber) -> [Move] {
+  if @saved_moves_in(number) is some(moves) { moves } else { [] }
 }
 
 pub fn Logbook.best_in(self, number: PuzzleNumber) -> List<Move>? {

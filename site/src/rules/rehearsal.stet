@@ -64,7 +64,12 @@ pub fn wishes(job: Job, day: Day, edit rng: Rng) -> List<Ticket> {
 }
 
 // The first wish that one of these shapes can serve without spoiling too much for this turn.
-pub fn Rehearsal.first_affordable(self, shapes: [Shape], wishes: [Ticket], turn: Int) -> (Ticket, Way)? {
+pub fn Rehearsal.first_affordable(
+  self,
+  shapes: [Shape],
+  wishes: [Ticket],
+  turn: Int,
+) -> (Ticket, Way)? {
   // A patch that takes some folding to find makes a better ticket than one on the flat towel.
   flat = shapes.filter(shape => shape.recipe.folds.is_empty())
   allowance = allowance_for(@day, turn)
@@ -84,7 +89,14 @@ fn allowance_for(day: Day, turn: Int) -> Int {
 
 // Writes a ticket down from the patch that the chef found, and serves it. The `folding` moves bring
 // the towel into that shape. A hot pan asks for all the layers that the patch has.
-pub fn Rehearsal.write_down(edit self, number: Size, wish: Ticket, shape: Shape, way: Way, folding: [Move]) {
+pub fn Rehearsal.write_down(
+  edit self,
+  number: Size,
+  wish: Ticket,
+  shape: Shape,
+  way: Way,
+  folding: [Move],
+) {
   claim @tickets.size == old @tickets.size
 
   layers = if wish.job.is_hot { shape.layers_under(way.patch) } else { 1 }
