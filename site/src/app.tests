@@ -24,7 +24,7 @@ test "the keys that the help lists do what it says, and rest while it's open" {
 
 test "holding Z down takes back one move after another" {
   tab = open_tab("/?evening=1")
-  for label in short_game[..4] { click_all(tab, [label]) }
+  click_all(tab, short_game[..4])
   expect tab.count(css(".stamp")) == 2
   hold_key(tab, "z", repeats: 5)
   expect standing(tab) == "0 served, 0 folds, 32 of 32 clean" and tab.is_disabled("Undo")

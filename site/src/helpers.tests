@@ -2,16 +2,29 @@
 import json
 import test_tabs { BoundingBox, BrowserTab, css, open_blank_tab, wait }
 import ./rules/attempt { Attempt }
-import ./rules/calendar { PuzzleNumber, banquet_in }
+import ./rules/calendar { Day, PuzzleNumber, banquet_in }
 import ./rules/grid { Area, Edge, Fold, Spot }
 import ./rules/logbook { Logbook }
 import ./rules/puzzle { Puzzle }
 import ./rules/service { Move }
 
+// It's spelled out here, so that the tests would fail if the page changed it and lost every save.
+const save_key = "last-clean-towel"
+
+pub fn stored_save(tab: BrowserTab) -> Text? { tab.stored(:local, save_key) }
+
+// Where a save that couldn't be read is kept.
+pub fn set_aside_save(tab: BrowserTab) -> Text? { tab.stored(:local, "{save_key}.unread") }
+
+// Writes or erases the save, as another tab would. A tab that's asleep doesn't hear of it.
+pub fn store_save(tab: BrowserTab, text: Str?, is_heard: Bool = true) {
+  tab.store(:local, save_key, text, is_heard: is_heard)
+}
+
 // Opens the page in a browser that has this text saved.
 pub fn open_with_save(text: Str) -> BrowserTab {
   tab = open_blank_tab()
-  tab.store(:local, "last-clean-towel", text)
+  store_save(tab, text)
   tab.visit("/")
   tab
 }
@@ -134,35 +147,42 @@ pub fn hold_key(tab: BrowserTab, key: Str, repeats: Int) {
   wait(1s)
 }
 
+pub fn open_washing_line(tab: BrowserTab) { tab.click(css(".puzzle")) }
+
+// Clicks a day of the week that the open washing line shows.
+pub fn click_day(tab: BrowserTab, day: Day) {
+  tab.click(css(".week li:nth-child({Int(day) + 1}) a"))
+}
+
+// Goes to another day of the same week, without loading the page and losing what isn't saved.
+pub fn go_to(tab: BrowserTab, day: Day) {
+  open_washing_line(tab)
+  click_day(tab, day)
+}
+
 // What the washing line says under each puzzle of the week.
 pub fn washing_line(tab: BrowserTab) -> List<Text> {
-  tab.click(css(".puzzle"))
+  open_washing_line(tab)
   wait(1s)
   captions = tab.texts(css(".week li small"))
   tab.click("Close")
   captions
 }
 
+pub fn monday_caption(tab: BrowserTab) -> Text { washing_line(tab)[0] }
+
 // The first Monday in two folds, with each patch as it's first offered.
-pub const short_game: List<Text> = [
+pub const short_game = [
   "Hand it to Wen", "Turn over", "Fold the left 2 columns over", "Hand it to Bashir", "Unfold",
   "Hand it to Odile", "Fold the bottom 2 rows over", "Hand it to Wen",
 ]
 
 // Gets through the first Monday with two folds, as the chef does. The last cook is left waiting.
-pub fn play_to_last_ticket(tab: BrowserTab) {
-  click_all(tab, [
-    "Hand it to Wen",
-    "Turn over",
-    "Fold the left 2 columns over",
-    "Hand it to Bashir",
-  ])
-  click_all(tab, ["Unfold", "Hand it to Odile", "Fold the bottom 2 rows over"])
-}
+pub fn play_to_last_ticket(tab: BrowserTab) { click_all(tab, short_game[..short_game.size - 1]) }
 
 pub fn finish_monday(tab: BrowserTab) {
   play_to_last_ticket(tab)
-  tab.click("Hand it to Wen")
+  tab.click(short_game[short_game.size - 1])
   wait(3s)
 }
 

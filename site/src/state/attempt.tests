@@ -2,9 +2,10 @@
 import random
 import test_tabs { BrowserTab, css, open_tab, wait }
 import ../helpers {
-  click_all, finish_monday, play_to_last_ticket, save_after, says_it_cant_save, says_with_hints,
-  short_game, washing_line,
+  click_all, finish_monday, go_to, monday_caption, play_to_last_ticket, save_after,
+  says_it_cant_save, says_with_hints, short_game, store_save, stored_save, washing_line,
 }
+import ../rules/calendar { Day }
 
 with test_tabs
 
@@ -26,18 +27,17 @@ test "an attempt stays hinted through Undo and a reload, until the player starts
 }
 
 test "a hint marks only its own puzzle, which isn't then under way or the one played last" {
-  (address, place, caption) =
-    each(("/?evening=2", 1, "5 tickets"), ("/?banquet=1", 7, "12 tickets"))
+  (address, day, caption) =
+    each(("/?evening=2", Day.tuesday, "5 tickets"), ("/?banquet=1", Day.banquet, "12 tickets"))
   tab = open_tab("/?evening=1")
   tab.click("Turn over")
   tab.visit(address)
   click_all(tab, ["Hint"])
-  expect washing_line(tab)[place] == caption
+  expect washing_line(tab)[Int(day)] == caption
 
   tab.visit("/")
   expect tab.address() == "/?evening=1" and not says_with_hints(tab)
-  tab.click(css(".puzzle"))
-  tab.click(css(".week li:nth-child({place + 1}) a"))
+  go_to(tab, day)
   expect tab.address() == address and says_with_hints(tab)
   tab.back()
   expect not says_with_hints(tab)
@@ -109,7 +109,7 @@ test "a hint in one tab counts in the other, and starting over in either ends it
   start_over(second)
   expect not says_with_hints(first) and not first.is_visible("Do it")
   finish_monday(first)
-  expect washing_line(second)[0] == "★ 2 folds"
+  expect monday_caption(second) == "★ 2 folds"
 }
 
 test "moves that stay on show keep their hints when another tab starts over" {
@@ -122,7 +122,7 @@ test "moves that stay on show keep their hints when another tab starts over" {
   click_all(first, ["Hand it to Wen"])
   first.reload()
   expect says_with_hints(first) and says_with_hints(second)
-  expect washing_line(first)[0] == "2 folds"
+  expect monday_caption(first) == "2 folds"
 }
 
 test "the new attempt is unhinted, though another tab still shows the old one" {
@@ -131,7 +131,7 @@ test "the new attempt is unhinted, though another tab still shows the old one" {
   play_to_last_ticket(first)
   start_over(second)
   finish_monday(second)
-  expect not says_with_hints(first) and washing_line(second)[0] == "★ 2 folds"
+  expect not says_with_hints(first) and monday_caption(second) == "★ 2 folds"
 }
 
 test "a hint that a tab didn't hear of still counts, even if the other has started over since" {
@@ -141,7 +141,7 @@ test "a hint that a tab didn't hear of still counts, even if the other has start
   click_all(second, ["Hint"])
   if each(false, true) { start_over(second) }
   click_all(first, ["Turn over", "Hand it to Wen"])
-  expect says_with_hints(first) and washing_line(first)[0] == "2 folds"
+  expect says_with_hints(first) and monday_caption(first) == "2 folds"
 }
 
 test "a hint that there was no room for is saved by the next move, in any puzzle" {
@@ -154,8 +154,7 @@ test "a hint that there was no room for is saved by the next move, in any puzzle
   has_started_over = each(false, true)
   if has_started_over { start_over(second) }
 
-  first.click(css(".puzzle"))
-  first.click(css(".week li:nth-child(2) a"))
+  go_to(first, :tuesday)
   click_all(first, ["Turn over"])
   second.reload()
   expect says_with_hints(second) == not has_started_over
@@ -169,7 +168,7 @@ test "starting over without room isn't undone by the hint that's still saved" {
   tab.set_storage_full(false)
   finish_monday(tab)
   tab.reload()
-  expect not says_with_hints(tab) and washing_line(tab)[0] == "★ 2 folds"
+  expect not says_with_hints(tab) and monday_caption(tab) == "★ 2 folds"
 }
 
 test "a hint that saves a tab's unsaved moves leaves another tab's puzzle as the one played last" {
@@ -185,9 +184,9 @@ test "a hint that saves a tab's unsaved moves leaves another tab's puzzle as the
 test "a tab that has missed some moves shows them in place of a stale hint" {
   tab = open_tab("/?evening=1")
   further = save_after(1, [:turn_over])
-  tab.store(:local, "last-clean-towel", further, is_heard: false)
+  store_save(tab, further, is_heard: false)
   click_all(tab, ["Hint"])
-  expect tab.count(css("#towel .back")) == 16 and tab.stored(:local, "last-clean-towel") == further
+  expect tab.count(css("#towel .back")) == 16 and stored_save(tab) == further
   expect not tab.is_visible("Do it") and not says_with_hints(tab)
   click_all(tab, ["Hint"])
   expect tab.is_visible("Do it") and says_with_hints(tab)
@@ -196,10 +195,10 @@ test "a tab that has missed some moves shows them in place of a stale hint" {
 test "an attempt that's on show stays hinted if the save is erased" {
   tab = open_tab("/")
   click_all(tab, ["Hint"])
-  tab.store(:local, "last-clean-towel", none, is_heard: each(true, false))
+  store_save(tab, none, is_heard: each(true, false))
   finish_monday(tab)
   tab.reload()
-  expect says_with_hints(tab) and washing_line(tab)[0] == "2 folds"
+  expect says_with_hints(tab) and monday_caption(tab) == "2 folds"
 }
 
 type Deed = play_on | undo | hint | start_over | reload
@@ -223,7 +222,7 @@ test "two tabs that play, ask and start over at random agree with a plain accoun
     match deed {
       :play_on if not is_over => {
         reached = min(own.moves + 1 + rng.below(8), short_game.size)
-        click_all(tab, short_game[own.moves..reached].map(label => label[..]))
+        click_all(tab, short_game[own.moves..reached])
         own.moves = reached
         saved = own
       }
@@ -261,6 +260,6 @@ test "two tabs that play, ask and start over at random agree with a plain accoun
       expect says_with_hints(tabs[at]) == account.is_hinted
     }
 
-    if saved.moves == short_game.size { expect washing_line(tab)[0] == caption }
+    if saved.moves == short_game.size { expect monday_caption(tab) == caption }
   }
 }

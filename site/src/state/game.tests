@@ -1,7 +1,7 @@
 import test_tabs { css, open_tab, wait }
 import ../helpers {
   click_all, faces_on_top, finish_monday, open_after, open_with_save, save_after, says_with_hints,
-  washing_line,
+  short_game, store_save, stored_save, washing_line,
 }
 import ../rules/calendar { banquet_in }
 import ../rules/puzzle { Puzzle }
@@ -102,7 +102,7 @@ test "moves, hints and starting over are saved as exactly this text" {
   click_all(tab, ["Start over", "Fresh towel", "Fold the top row over"])
   tab.visit("/?evening=3")
   click_all(tab, ["Hint"])
-  expect tab.stored(:local, "last-clean-towel") == three_puzzles
+  expect stored_save(tab) == three_puzzles
 }
 
 test "a save's text brings back each puzzle's moves and hints, and the one played last" {
@@ -118,14 +118,14 @@ test "a save's text brings back each puzzle's moves and hints, and the one playe
 test "a saved game that breaks the rules is played only as far as it keeps them" {
   tab = open_tab("/")
   tab.click("Hand it to Wen")
-  text = tab.stored(:local, "last-clean-towel") else panic("nothing was saved")
-  tab.store(:local, "last-clean-towel", each(text.replace(`"right":2`, `"right":3`), "rags"))
+  text = stored_save(tab) else panic("nothing was saved")
+  store_save(tab, each(text.replace(`"right":2`, `"right":3`), "rags"))
   tab.reload()
   expect tab.texts(css(".chart .clean")) == ["32 of 32 clean"]
 
   // What couldn't be played doesn't stand in the way of the next save.
   tab.click("Hand it to Wen")
-  expect tab.stored(:local, "last-clean-towel") == text
+  expect stored_save(tab) == text
 }
 
 test "the game goes on when nothing can be saved" {
@@ -162,10 +162,10 @@ test "a second tab on the same evening keeps up, and its move adds to the game" 
 test "a tab that has missed some moves catches up, and doesn't save over them" {
   tab = open_tab("/?evening=1")
   further = save_after(1, Puzzle(1).route[..4])
-  tab.store(:local, "last-clean-towel", further, is_heard: false)
+  store_save(tab, further, is_heard: false)
   click_all(tab, ["Fold the top row over"])
   expect tab.count(css(".stamp")) == 2 and tab.texts(css(".score b")) == ["1 fold"]
-  expect tab.stored(:local, "last-clean-towel") == further
+  expect stored_save(tab) == further
 }
 
 test "moves that couldn't be saved stay on the towel when another tab saves" {
@@ -182,7 +182,7 @@ test "moves that couldn't be saved stay on the towel when another tab saves" {
 test "a game goes on, and is saved again, if the browser's save is erased" {
   tab = open_tab("/?evening=1")
   click_all(tab, ["Hand it to Wen", "Fold the right 2 columns over"])
-  tab.store(:local, "last-clean-towel", none)
+  store_save(tab, none)
   click_all(tab, ["Hand it to Bashir"])
   tab.reload()
   expect tab.count(css(".stamp")) == 2
@@ -190,12 +190,7 @@ test "a game goes on, and is saved again, if the browser's save is erased" {
 
 test "a game that's played in turns from three tabs is one game" {
   tabs = List.filled_by(3, _ => open_tab("/?evening=1"))
-  for turn, label in [
-    "Hand it to Wen", "Turn over", "Fold the left 2 columns over", "Hand it to Bashir", "Unfold",
-    "Hand it to Odile", "Fold the bottom 2 rows over", "Hand it to Wen",
-  ] {
-    click_all(tabs[turn % 3], [label])
-  }
+  for turn, label in short_game { click_all(tabs[turn % 3], [label]) }
 
   wait(3s)
   for tab in tabs {
@@ -221,9 +216,7 @@ test "a save from the first release still has its star and its game in progress"
 
   expect tab.texts(css(".puzzle")) == ["Tuesday, week 1"] and tab.count(css(".stamp")) == 1
   expect tab.texts(css(".score")) == ["1 fold · the chef took 4"]
-  tab.click(css(".puzzle"))
-  wait(1s)
-  expect tab.texts(css(".week li small"))[..3] == ["★ 2 folds", "under way", "6 tickets"]
+  expect washing_line(tab)[..3] == ["★ 2 folds", "under way", "6 tickets"]
 }
 
 // The fingerprints are taken from native code, and the page runs as JavaScript.

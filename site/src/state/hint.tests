@@ -1,7 +1,7 @@
-import test_tabs { BrowserTab, css, role, open_tab, wait }
+import test_tabs { BrowserTab, css, open_tab, wait }
 import ../helpers {
-  click_all, drawn_patch, fold, hand, open_after, open_banquet_after, play_to_last_ticket,
-  save_after, standing, up,
+  click_all, drawn_patch, fold, hand, open_after, play_to_last_ticket, save_after, standing,
+  store_save, stored_save, up,
 }
 import ../rules/calendar { banquet_in }
 import ../rules/grid { Area }
@@ -87,9 +87,9 @@ test "nothing is taken back if another tab changes the game while the question i
     ["Start over", "Fresh towel"],
   )
   for label in changes { click_all(other, [label]) }
-  before = (tab.texts(css(".score")), tab.stored(:local, "last-clean-towel"))
+  before = (tab.texts(css(".score")), stored_save(tab))
   click_all(tab, ["Take back"])
-  expect (tab.texts(css(".score")), tab.stored(:local, "last-clean-towel")) == before
+  expect (tab.texts(css(".score")), stored_save(tab)) == before
   expect tab.count(css(".advice")) == 0
 }
 
@@ -97,10 +97,10 @@ test "nor is it if the tab didn't hear of that change" {
   tab = open_at_question()
   route = Puzzle(1).route
   changed = save_after(1, route[..each(7, 8)])
-  tab.store(:local, "last-clean-towel", changed, is_heard: false)
+  store_save(tab, changed, is_heard: false)
   click_all(tab, ["Take back"])
   expect standing(tab) == "3 served, 3 folds, 4 of 32 clean"
-  expect tab.stored(:local, "last-clean-towel") == changed
+  expect stored_save(tab) == changed
 }
 
 test "nor is it if another tab has come to the same position in a new attempt" {

@@ -1,9 +1,10 @@
 // What a yes may cost, when another tab is playing too.
 import test_tabs { BrowserTab, css, open_tab, wait }
 import ../helpers {
-  click_all, faces_on_top, fold, open_after, save_after, says_it_cant_save, says_with_hints,
-  short_game, standing, up,
+  click_all, faces_on_top, fold, go_to, open_after, save_after, says_it_cant_save, says_with_hints,
+  short_game, standing, store_save, stored_save, up,
 }
+import ../rules/calendar { Day }
 import ../rules/puzzle { Puzzle }
 
 with test_tabs
@@ -19,7 +20,7 @@ fn open_at_start_over() -> BrowserTab {
 test "a yes to Start over lapses if another tab has played on, and holds when it's asked again" {
   first = open_at_start_over()
   second = open_tab("/?evening=1")
-  for label in short_game[1..7] { click_all(second, [label]) }
+  click_all(second, short_game[1..7])
   click_all(first, ["Fresh towel"])
   for tab in [first, second] {
     expect standing(tab) == seven_moves
@@ -100,10 +101,10 @@ test "any yes holds just when no other tab has moved, undone or started over in 
   click_all(tab, [question.label])
   for deed in deeds { carry_out(other, deed) }
 
-  before = (standing(tab), tab.stored(:local, "last-clean-towel"))
+  before = (standing(tab), stored_save(tab))
   click_all(tab, [question.accept])
   if deeds.any(deed => deed is :move | :undo | :start_over) {
-    expect (standing(tab), tab.stored(:local, "last-clean-towel")) == before
+    expect (standing(tab), stored_save(tab)) == before
   } else {
     expect standing(tab) == question.outcome
   }
@@ -116,17 +117,17 @@ fn has_had_no_hint(tab: BrowserTab) -> Bool {
 test "a hint that would drop unsaved moves asks first, and neither answer gives a hint" {
   (first, second) = (open_tab("/?evening=1"), open_tab("/?evening=1"))
   first.set_storage_full(true)
-  for label in short_game[..7] { click_all(first, [label]) }
+  click_all(first, short_game[..7])
   first.set_storage_full(false)
   click_all(second, ["Turn over"])
-  save = second.stored(:local, "last-clean-towel")
+  save = stored_save(second)
 
   click_all(first, ["Hint"])
   expect standing(first) == seven_moves
   expect first.has_text(css("dialog"), "Another tab has played on in Monday, week 1")
   click_all(first, ["Cancel"])
   expect standing(first) == seven_moves and says_it_cant_save(first) and has_had_no_hint(first)
-  expect first.stored(:local, "last-clean-towel") == save and first.is_focused("Hint")
+  expect stored_save(first) == save and first.is_focused("Hint")
 
   click_all(first, ["Hint"])
   click_all(first, ["Show saved game"])
@@ -137,24 +138,18 @@ test "a hint that would drop unsaved moves asks first, and neither answer gives 
   expect first.count(css("dialog")) == 0 and first.is_visible("Do it") and says_with_hints(first)
 }
 
-// It goes by the washing line, since loading the page would lose what isn't saved.
-fn go_to(tab: BrowserTab, puzzle: Int) {
-  tab.click(css(".puzzle"))
-  tab.click(css(".week li:nth-child({puzzle}) a"))
-}
-
 test "unsaved moves, in any puzzle, go only at a yes to a question that names it" {
   set_time_limit(3m)
   label = each("Hint", "Start over", "Back to ticket 4")
-  (at_stake, name) = each((1, "Monday"), (2, "Tuesday"))
+  at_stake = each(Day.monday, Day.tuesday)
   (is_outplayed_first, says_yes) = each((true, true), (true, false), (false, true))
   tab = open_at_dead_end()
-  other = open_tab("/?evening={at_stake}")
+  other = open_tab("/?evening={Int(at_stake) + 1}")
   go_to(tab, at_stake)
   tab.set_storage_full(true)
   click_all(tab, ["Turn over", "Turn over"])
   unsaved = standing(tab)
-  go_to(tab, 1)
+  go_to(tab, :monday)
   if label == "Back to ticket 4" { click_all(tab, ["Hint"]) }
   tab.set_storage_full(false)
 
@@ -163,7 +158,7 @@ test "unsaved moves, in any puzzle, go only at a yes to a question that names it
   other.click("Fold the top row over")
   if is_outplayed_first { tab.click(label) }
   wait(1s)
-  is_named = tab.count(css("dialog"), showing: "Another tab has played on in {name}") == 1
+  is_named = tab.count(css("dialog"), showing: "Another tab has played on in {at_stake.title}") == 1
   if tab.count(css("dialog")) == 1 {
     tab.click(if says_yes { css("dialog button:last-child") } else { "Cancel" })
   }
@@ -179,14 +174,14 @@ test "Hint names each puzzle that's outplayed, and a yes saves the unsaved moves
   (first, second) = (open_tab("/?evening=1"), open_tab("/?evening=1"))
   first.set_storage_full(true)
   click_all(first, ["Turn over"])
-  for place in [8, 2] {
-    go_to(first, place)
+  for day in [Day.banquet, :tuesday] {
+    go_to(first, day)
     click_all(first, ["Turn over"])
   }
 
   first.set_storage_full(false)
   click_all(second, ["Fold the top row over"])
-  go_to(second, 8)
+  go_to(second, :banquet)
   click_all(second, ["Fold the top row over"])
   click_all(first, ["Hint"])
   expect first.is_visible(
@@ -200,8 +195,8 @@ test "Hint names each puzzle that's outplayed, and a yes saves the unsaved moves
     expect has_had_no_hint(first) and first.count(css(".unsaved, .unsaved-tag")) == 0
   }
 
-  for place in [1, 8] {
-    go_to(first, place)
+  for day in [Day.monday, :banquet] {
+    go_to(first, day)
     expect first.texts(css(".score b")) == ["1 fold"]
   }
 }
@@ -209,7 +204,7 @@ test "Hint names each puzzle that's outplayed, and a yes saves the unsaved moves
 test "Hint asks too in a tab that slept while another took its moves back and played on" {
   tab = open_tab("/?evening=1")
   click_all(tab, ["Hand it to Wen"])
-  tab.store(:local, "last-clean-towel", save_after(1, [:turn_over]), is_heard: false)
+  store_save(tab, save_after(1, [:turn_over]), is_heard: false)
   click_all(tab, ["Hint"])
   expect tab.count(css(".stamp")) == 1
   click_all(tab, ["Show saved game"])
@@ -226,7 +221,7 @@ test "Hint doesn't ask when no unsaved move is at stake" {
 
   // The other tab makes the very same move on Monday, and may go further.
   turns = each(0..=2)
-  go_to(other, 1)
+  go_to(other, :monday)
   for _ in 0..turns { other.press("t") }
   click_all(tab, ["Hint"])
   expect tab.count(css("dialog")) == 0 and not says_it_cant_save(tab)

@@ -1,7 +1,8 @@
 // What becomes of a tab's moves when the browser's storage fills up.
 import test_tabs { BrowserTab, css, open_tab }
 import ../helpers {
-  click_all, finish_monday, open_at_last_ticket, says_it_cant_save, standing, washing_line,
+  click_all, finish_monday, monday_caption, open_at_last_ticket, says_it_cant_save, set_aside_save,
+  standing, store_save, washing_line,
 }
 import ../rules/calendar { banquet_in }
 
@@ -58,9 +59,9 @@ test "if both tabs played on in the same evening, the saved game wins" {
 test "saving starts again if the save was erased or damaged in the meantime" {
   tab = open_with_unsaved_fold()
   text: Str? = each(none, some("rags"))
-  tab.store(:local, "last-clean-towel", text)
+  store_save(tab, text)
   click_all(tab, ["Fold the top row over"])
-  expect not says_it_cant_save(tab) and tab.stored(:local, "last-clean-towel.unread") == text
+  expect not says_it_cant_save(tab) and set_aside_save(tab) == text
 
   tab.reload()
   expect tab.count(css(".stamp")) == 1 and tab.texts(css(".score b")) == ["2 folds"]
@@ -93,5 +94,5 @@ test "a hinted best that was earned without room is joined to another tab's star
   if has_star { finish_monday(other) } else { other.click("Fold the top row over") }
   tab.click("Play again")
   tab.reload()
-  expect washing_line(tab)[0] == if has_star { "★ 2 folds" } else { "2 folds" }
+  expect monday_caption(tab) == if has_star { "★ 2 folds" } else { "2 folds" }
 }

@@ -3,7 +3,7 @@
 import json
 import random
 import test_tabs { BrowserTab, css, open_tab }
-import ../helpers { open_at_last_ticket, says_it_cant_save }
+import ../helpers { go_to, open_at_last_ticket, says_it_cant_save, stored_save }
 import ../rules/calendar { banquet_in }
 import ../rules/logbook { Logbook }
 import ../rules/patches
@@ -76,14 +76,13 @@ fn Player.switch_puzzle(edit self) {
 // The tab is on Monday, with the other game next in its history.
 fn player_in(tab: BrowserTab, other: Int, saved: Games) -> Player {
   tab.set_frame_rate(4)
-  tab.click(css(".puzzle"))
-  tab.click(css(if other == 1 { ".week li:nth-child(2) a" } else { ".week li:last-child a" }))
+  go_to(tab, if other == 1 { :tuesday } else { :banquet })
   tab.back()
   Player { tab, day: 0, other, shown: game_of(saved, 0), seen: saved, held: saved }
 }
 
 fn stored_games(tab: BrowserTab) -> Games {
-  logbook = json.decode<Logbook>(tab.stored(:local, "last-clean-towel") else "")
+  logbook = json.decode<Logbook>(stored_save(tab) else "")
   Games {
     moves: puzzles.map(puzzle => logbook.moves_in(puzzle.number)),
     is_won: puzzles.map(puzzle => logbook.best_in(puzzle.number) is not none),

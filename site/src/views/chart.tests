@@ -1,7 +1,7 @@
 import test_tabs { css, open_tab }
 import ../helpers {
   cells, click_all, encloses, faces_on_top, open_after, open_at_last_ticket, open_banquet_after,
-  verdict,
+  short_game, verdict,
 }
 import ../rules/puzzle { Puzzle }
 
@@ -147,13 +147,8 @@ test "a banquet says how soon each sauce dries, and then shows it dry until that
 
 test "an evening's sauce never dries" {
   tab = open_tab("/?evening=1")
-  click_all(tab, [
-    "Hand it to Wen",
-    "Turn over",
-    "Fold the left 2 columns over",
-    "Hand it to Bashir",
-  ])
-  click_all(tab, ["Unfold", "Hand it to Odile", "Turn over", "Fold the bottom 2 rows over"])
+  click_all(tab, short_game[..6])
+  click_all(tab, ["Turn over", "Fold the bottom 2 rows over"])
   for square in ["A3", "A4"] {
     tab.click(css(".map [aria-label^='front {square}:']"))
     expect tab.texts(css(".inspection li")).has("blueberry from ticket 1, printed")

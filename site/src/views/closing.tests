@@ -1,7 +1,7 @@
 import test_tabs { BrowserTab, css, open_tab, wait }
 import ../helpers {
-  click_all, encloses, faces_on_top, finish_monday, open_after, open_at_last_ticket,
-  play_to_last_ticket, standing, up, washing_line,
+  click_all, encloses, faces_on_top, finish_monday, monday_caption, open_after, open_at_last_ticket,
+  play_to_last_ticket, standing, stored_save, up, washing_line,
 }
 import ../rules/calendar { PuzzleNumber, banquet_in }
 import ../rules/puzzle { Puzzle }
@@ -62,10 +62,10 @@ test "Undo at closing time returns to the counter, even after a reload, and keep
 
   click_all(tab, ["Undo"])
   expect standing(tab) == "3 served, 1 fold, 18 of 32 clean"
-  expect washing_line(tab)[0] == "★ 2 folds"
+  expect monday_caption(tab) == "★ 2 folds"
   tab.reload()
   expect standing(tab) == "3 served, 1 fold, 18 of 32 clean"
-  expect washing_line(tab)[0] == "★ 2 folds"
+  expect monday_caption(tab) == "★ 2 folds"
 }
 
 test "only Undo's keys work at closing time, and they can win a star that was just missed" {
@@ -73,20 +73,20 @@ test "only Undo's keys work at closing time, and they can win a star that was ju
   play_to_last_ticket(tab)
   click_all(tab, ["Unfold", "Fold the bottom 2 rows over", "Hand it to Wen"])
   wait(3s)
-  expect washing_line(tab)[0] == "3 folds"
+  expect monday_caption(tab) == "3 folds"
 
-  (screen, save) = (tab.screen(), tab.stored(:local, "last-clean-towel"))
+  (screen, save) = (tab.screen(), stored_save(tab))
   for key in ["t", "u", "s", "h", "r"] {
     tab.press(key)
     wait(1s)
-    expect tab.screen() == screen and tab.stored(:local, "last-clean-towel") == save
+    expect tab.screen() == screen and stored_save(tab) == save
   }
 
   key = each("z", "ctrl+z")
   for _ in 0..3 { tab.press(key) }
   click_all(tab, ["Hand it to Wen"])
   wait(3s)
-  expect tab.texts(css(".bill dd")) == ["2", "2", "6"] and washing_line(tab)[0] == "★ 2 folds"
+  expect tab.texts(css(".bill dd")) == ["2", "2", "6"] and monday_caption(tab) == "★ 2 folds"
 }
 
 test "Undo's key gives back the towel as it lay, while it opens out or from any part of the record" {

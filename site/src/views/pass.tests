@@ -2,7 +2,8 @@
 // chef serves 3, 2, 5, 1, 6, 9, 8, 4, 12, 7, 11 and 10.
 import test_tabs { BrowserTab, css, open_blank_tab, open_tab, wait }
 import ../helpers {
-  cells, click_all, drawn_patch, encloses, hold_key, open_banquet_after, standing, up, verdict,
+  cells, click_all, drawn_patch, encloses, hold_key, open_banquet_after, standing, stored_save, up,
+  verdict,
 }
 
 with test_tabs
@@ -20,7 +21,7 @@ test "a cook is chosen by mouse or by key, which isn't a move and lasts through 
   }
 
   expect up(tab) == "3. Odile" and tab.texts(css(".pass [aria-pressed='true'] b")) == ["Odile"]
-  expect tab.is_disabled("Undo") and tab.stored(:local, "last-clean-towel") is none
+  expect tab.is_disabled("Undo") and stored_save(tab) is none
   expect drawn_patch(tab) == [0, 0, 3, 1]
   expect verdict(tab) == "This patch will do. It will stain 6 clean faces."
   expect cells(tab, ".at-risk") == "back A1, back B1, back C1, front A1, front B1, front C1"

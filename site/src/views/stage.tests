@@ -1,5 +1,5 @@
 import test_tabs { BrowserTab, css, open_tab, wait }
-import ../helpers { click_all, click_towel, drawn_patch, faces_on_top, pull }
+import ../helpers { click_all, click_towel, drawn_patch, faces_on_top, pull, stored_save }
 import ../rules/grid { Edge }
 
 with test_tabs
@@ -164,14 +164,14 @@ test "no arrow takes a click or a tap while the cloth moves, whatever has set it
   tab = open_tab("/?evening=1")
   click_all(tab, ["Hand it to Wen", "Fold the left column over"])
   set_moving(tab, Mover.all[each(0..Mover.all.size)])
-  save = tab.stored(:local, "last-clean-towel")
+  save = stored_save(tab)
   for pointer in Pointer.all {
     for edge in Edge.all {
       arrow = tab.bounding_boxes(css(".from-{edge.name}"))[0]
       press_at(tab, pointer, arrow.x + arrow.width / 2.0, arrow.y + arrow.height / 2.0)
     }
 
-    expect tab.stored(:local, "last-clean-towel") == save
+    expect stored_save(tab) == save
   }
 }
 

@@ -1,35 +1,34 @@
 // Who earns a star, and what hangs on the washing line.
-import test_tabs { BrowserTab, css, open_tab, wait }
+import test_tabs { css, open_tab, wait }
 import ../helpers {
-  click_all, finish_monday, open_at_last_ticket, open_with_save, says_with_hints, washing_line,
+  click_all, finish_monday, monday_caption, open_at_last_ticket, open_washing_line, open_with_save,
+  says_with_hints, stored_save, washing_line,
 }
 import ../rules/calendar { banquet_in }
 
 with test_tabs
 
-fn monday(tab: BrowserTab) -> Text { washing_line(tab)[0] }
-
 test "the short game earns a star without hints" {
   tab = open_tab("/")
   always(() => not says_with_hints(tab), () => finish_monday(tab))
-  expect monday(tab) == "★ 2 folds"
+  expect monday_caption(tab) == "★ 2 folds"
 }
 
 test "one hint costs the star but not the best, and the next attempt can earn it" {
   tab = open_tab("/")
   click_all(tab, ["Hint"])
   always(() => says_with_hints(tab), () => finish_monday(tab))
-  expect tab.is_visible("Closing time") and monday(tab) == "2 folds"
+  expect tab.is_visible("Closing time") and monday_caption(tab) == "2 folds"
   tab.reload()
-  expect says_with_hints(tab) and monday(tab) == "2 folds"
-  tab.click(css(".puzzle"))
+  expect says_with_hints(tab) and monday_caption(tab) == "2 folds"
+  open_washing_line(tab)
   wait(1s)
   expect tab.count(css(".week .mess-caramel")) == 6
 
   click_all(tab, ["Close", "Play again"])
-  expect not says_with_hints(tab) and monday(tab) == "2 folds"
+  expect not says_with_hints(tab) and monday_caption(tab) == "2 folds"
   finish_monday(tab)
-  expect monday(tab) == "★ 2 folds"
+  expect monday_caption(tab) == "★ 2 folds"
 }
 
 test "a banquet is the same, and a star that's been earned outlasts a hinted finish" {
@@ -54,7 +53,7 @@ test "a hinted game's folds don't win a star for an unhinted one that took too m
     tab.click("Play again")
   }
 
-  expect monday(tab) == "2 folds"
+  expect monday_caption(tab) == "2 folds"
 }
 
 test "a game that was saved before hints counted is unhinted" {
@@ -74,14 +73,14 @@ test "a game that was saved before hints counted is unhinted" {
   )
   expect tab.texts(css(".score")) == ["2 folds · the chef took 2"]
   click_all(tab, ["Hand it to Wen"])
-  expect monday(tab) == "★ 2 folds"
+  expect monday_caption(tab) == "★ 2 folds"
 }
 
 test "a hinted best is saved apart from the bests that an earlier release gives stars for" {
   tab = open_tab("/")
   click_all(tab, ["Hint"])
   finish_monday(tab)
-  text = tab.stored(:local, "last-clean-towel") else panic("nothing was saved")
+  text = stored_save(tab) else panic("nothing was saved")
   expect text.contains(`"best":[],`) and text.contains(`"best_with_hints":[[1,`)
 }
 

@@ -1,5 +1,8 @@
 import test_tabs { BoundingBox, BrowserTab, css, open_tab, role, wait }
-import ../helpers { click_all, encloses, open_with_save, save_after, says_it_cant_save }
+import ../helpers {
+  click_all, encloses, open_with_save, save_after, says_it_cant_save, set_aside_save, store_save,
+  stored_save,
+}
 
 with test_tabs
 
@@ -18,7 +21,7 @@ test "a save that can't be read is announced, and set aside at the first move" {
   expect has_notice(tab) and tab.count(css("#towel .front")) == 16
 
   click_all(tab, ["Turn over"])
-  expect not has_notice(tab) and tab.stored(:local, "last-clean-towel.unread") == text
+  expect not has_notice(tab) and set_aside_save(tab) == text
   tab.reload()
   expect not has_notice(tab) and tab.count(css("#towel .back")) == 16
 }
@@ -26,13 +29,13 @@ test "a save that can't be read is announced, and set aside at the first move" {
 test "the notice can be dismissed, which leaves the old save where it is" {
   tab = open_with_save(cut_off)
   click_all(tab, ["Dismiss"])
-  expect not has_notice(tab) and tab.stored(:local, "last-clean-towel") == cut_off
+  expect not has_notice(tab) and stored_save(tab) == cut_off
 }
 
 test "the notice outlasts a hint, though saving that sets the old save aside" {
   tab = open_with_save(cut_off)
   click_all(tab, ["Hint"])
-  expect has_notice(tab) and tab.stored(:local, "last-clean-towel.unread") == cut_off
+  expect has_notice(tab) and set_aside_save(tab) == cut_off
   click_all(tab, ["Do it"])
   expect not has_notice(tab)
 }
@@ -45,7 +48,7 @@ test "the notice outlasts a move that couldn't be saved" {
 
   tab.set_storage_full(false)
   click_all(tab, ["Fold the top row over"])
-  expect not has_notice(tab) and tab.stored(:local, "last-clean-towel.unread") == cut_off
+  expect not has_notice(tab) and set_aside_save(tab) == cut_off
 }
 
 test "there's no notice on a first visit, nor for a save that can be read" {
@@ -56,7 +59,7 @@ test "there's no notice on a first visit, nor for a save that can be read" {
   expect not has_notice(tab)
 
   // A save that's damaged during a game starts nothing afresh.
-  tab.store(:local, "last-clean-towel", cut_off)
+  store_save(tab, cut_off)
   expect not has_notice(tab)
 }
 

@@ -1,7 +1,8 @@
 import random
 import test_tabs { BoundingBox, BrowserTab, css, open_tab, role, wait }
 import ../helpers {
-  click_all, encloses, open_at_last_ticket, says_it_cant_save, short_game, washing_line,
+  click_all, click_day, encloses, go_to, monday_caption, open_at_last_ticket, open_washing_line,
+  says_it_cant_save, short_game, store_save, stored_save, washing_line,
 }
 import ../rules/calendar { banquet_in }
 
@@ -22,10 +23,10 @@ test "the warning stays through a whole game and on the next evening, until a sa
 
   wait(3s)
   expect tab.is_visible("Closing time") and says_it_cant_save(tab)
-  tab.click(css(".puzzle"))
+  open_washing_line(tab)
   wait(1s)
   expect tab.has_text(css(".week"), "★ 2 folds") and tab.has_text(css(".week"), "couldn't be saved")
-  tab.click(css(".week li:nth-child(2) a"))
+  click_day(tab, :tuesday)
   tab.set_storage_full(false)
   wait(1m)
   expect tab.address() == "/?evening=2" and says_it_cant_save(tab)
@@ -33,7 +34,7 @@ test "the warning stays through a whole game and on the next evening, until a sa
   click_all(tab, ["Turn over"])
   expect not says_it_cant_save(tab)
   tab.reload()
-  expect washing_line(tab)[0] == "★ 2 folds"
+  expect monday_caption(tab) == "★ 2 folds"
 }
 
 test "the warning is an alert, and covers no control on a laptop or a phone" {
@@ -51,7 +52,7 @@ test "the warning is an alert, and covers no control on a laptop or a phone" {
 test "an erased or damaged save is warned of, though another tab's Undo or Start over isn't" {
   tab = open_tab("/?evening=1")
   click_all(tab, [each("Hand it to Wen", "Hint")])
-  tab.store(:local, "last-clean-towel", each(none, some("rags")))
+  store_save(tab, each(none, some("rags")))
   expect tab.has_text(role(:alert), "What you’ve played is no longer saved on this device.")
   click_all(tab, ["Turn over", "Turn over"])
   other = open_tab("/?evening=1")
@@ -79,7 +80,7 @@ test "whenever a reload would lose something the page says so, until a save work
   for either in [tab, reloaded] { either.set_frame_rate(4) }
   for _ in 0..14 {
     (deed, is_full) = (Deed.all[rng.below(Deed.all.size)], rng.below(3) > 0)
-    (had_failed, old_save) = (says_it_cant_save(tab), tab.stored(:local, "last-clean-towel"))
+    (had_failed, old_save) = (says_it_cant_save(tab), stored_save(tab))
     tab.set_storage_full(is_full and deed != :erase)
     match deed {
       :turn_over => tab.press("t")
@@ -90,11 +91,8 @@ test "whenever a reload would lose something the page says so, until a save work
       :start_over => if tab.is_enabled("Start over") {
         click_all(tab, ["Start over", "Fresh towel"])
       }
-      :switch => {
-        tab.click(css(".puzzle"))
-        tab.click(css(".week li:nth-child(-n + 2) a:not([aria-current])"))
-      }
-      :erase => tab.store(:local, "last-clean-towel", none)
+      :switch => go_to(tab, if tab.address() == "/?evening=1" { :tuesday } else { :monday })
+      :erase => store_save(tab, none)
     }
 
     wait(3s)
@@ -106,7 +104,7 @@ test "whenever a reload would lose something the page says so, until a save work
 
     // Nor does it cry wolf once a move has been saved.
     is_move = deed is :turn_over | :hand_over | :undo | :start_over
-    if is_move and tab.stored(:local, "last-clean-towel") != old_save { expect not is_warned }
+    if is_move and stored_save(tab) != old_save { expect not is_warned }
   }
 }
 

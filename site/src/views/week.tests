@@ -1,30 +1,31 @@
 import json
-import test_tabs { BrowserTab, css, open_tab, wait }
-import ../helpers { click_all, finish_monday, fold, hand, open_after, open_with_save, washing_line }
+import test_tabs { css, open_tab, wait }
+import ../helpers {
+  click_all, click_day, finish_monday, fold, go_to, hand, monday_caption, open_after,
+  open_washing_line, open_with_save, washing_line,
+}
 import ../rules/logbook { Logbook }
 import ../rules/puzzle { Puzzle }
 import ../rules/service { Move }
 
 with test_tabs
 
-fn monday(tab: BrowserTab) -> Text { washing_line(tab)[0] }
-
 test "the washing line keeps the best towel of each evening" {
   tab = open_tab("/")
-  expect monday(tab) == "4 tickets"
+  expect monday_caption(tab) == "4 tickets"
   click_all(tab, ["Fold the top row over", "Unfold"])
-  expect monday(tab) == "under way"
+  expect monday_caption(tab) == "under way"
   finish_monday(tab)
-  expect monday(tab) == "3 folds"
+  expect monday_caption(tab) == "3 folds"
 
   tab.click("Play again")
   finish_monday(tab)
-  expect monday(tab) == "★ 2 folds"
+  expect monday_caption(tab) == "★ 2 folds"
 
   click_all(tab, ["Play again", "Fold the top row over", "Unfold"])
   finish_monday(tab)
-  expect monday(tab) == "★ 2 folds"
-  tab.click(css(".puzzle"))
+  expect monday_caption(tab) == "★ 2 folds"
+  open_washing_line(tab)
   wait(1s)
   expect tab.count(css(".week .mess-caramel")) == 6
 }
@@ -32,18 +33,18 @@ test "the washing line keeps the best towel of each evening" {
 test "a saved best that can't be played isn't shown, and gives way to a real game" {
   best = each("", `"unfold"`, `{"fold":{"edge":"top","line":1}}`)
   tab = open_with_save(`{"latest":1,"in_progress":[],"best":[[1,[` + best + `]]]}`)
-  before = monday(tab)
+  before = monday_caption(tab)
   finish_monday(tab)
-  expect [before, monday(tab)] == ["4 tickets", "★ 2 folds"]
+  expect [before, monday_caption(tab)] == ["4 tickets", "★ 2 folds"]
 }
 
 // Six of the chef's moves serve three tickets in one fold, which would beat the chef.
 test "a saved best that stops short of the last ticket isn't shown, and gives way too" {
   best = json.encode(Puzzle(1).route[..each(1..=7)].list())
   tab = open_with_save(`{"latest":1,"in_progress":[],"best":[[1,` + best + `]]}`)
-  before = monday(tab)
+  before = monday_caption(tab)
   finish_monday(tab)
-  expect [before, monday(tab)] == ["4 tickets", "★ 2 folds"]
+  expect [before, monday_caption(tab)] == ["4 tickets", "★ 2 folds"]
 }
 
 // A game of evening 12, on which the chef takes 7 folds.
@@ -67,24 +68,24 @@ test "beating the chef earns a star too, and starting again doesn't lose it" {
 
 test "any evening can be chosen, within the year" {
   tab = open_tab("/")
-  tab.click(css(".puzzle"))
+  open_washing_line(tab)
   expect tab.is_disabled("Previous week")
   tab.click("Next week")
-  tab.click(css(".week li:nth-child(3) a"))
+  click_day(tab, :wednesday)
   expect tab.texts(css(".puzzle")) == ["Wednesday, week 2"] and tab.count(css(".week")) == 0
   expect tab.count(css("#towel .square")) == 20
 
   tab.visit("/?evening=358")
-  tab.click(css(".puzzle"))
+  open_washing_line(tab)
   expect tab.is_visible("Week 52") and tab.is_disabled("Next week")
 }
 
 test "each banquet hangs after its Sunday, and none is locked" {
   tab = open_tab("/?evening=358")
-  tab.click(css(".puzzle"))
+  open_washing_line(tab)
   expect tab.texts(css(".week li b"))[6..] == ["Sunday", "Banquet"]
   expect tab.texts(css(".week li small"))[7] == "12 tickets"
-  tab.click(css(".week li:last-child a"))
+  click_day(tab, :banquet)
   expect tab.address() == "/?banquet=52" and tab.count(css("#rail li")) == 12
 
   tab.click("Banquet, week 52")
@@ -94,8 +95,7 @@ test "each banquet hangs after its Sunday, and none is locked" {
 test "moving to a smaller towel forgets a square that it doesn't have" {
   tab = open_tab("/?evening=4")
   tab.click("front F4: clean")
-  tab.click(css(".puzzle"))
-  tab.click(css(".week li:first-child a"))
+  go_to(tab, :monday)
   expect tab.texts(css(".inspection")) == ["Point at any square to read its stains."]
 }
 
