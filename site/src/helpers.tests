@@ -63,6 +63,15 @@ pub fn encloses(outer: BoundingBox, inner: BoundingBox) -> Bool {
     and inner.y + inner.height <= outer.y + outer.height + 0.5
 }
 
+// Whether the target is drawn, and clear of every control but a notice's own button. The rail cuts
+// off the tickets that are scrolled out of it, so it stands for their buttons.
+pub fn covers_no_control(tab: BrowserTab, target: Str) -> Bool {
+  boxes = tab.bounding_boxes(target)
+  controls =
+    tab.bounding_boxes(css(":is(button, a, input, #towel, #rail):not(#rail *, .unreadable-save *)"))
+  not boxes.is_empty() and not controls.any(control => boxes.any(box => box.overlaps(control)))
+}
+
 fn face_names() -> List<Text> {
   var names = List<Text>()
   for side in ["back", "front"] {

@@ -1,5 +1,5 @@
 import test_tabs { css, open_tab }
-import ../helpers { click_all }
+import ../helpers { click_all, covers_no_control }
 
 with test_tabs
 
@@ -26,8 +26,7 @@ test "the note covers no control, on any screen" {
   tab = open_tab("/?banquet=1")
   for (width, height) in [(320, 640), (740, 360), (1280, 800)] {
     tab.resize(width, height)
-    note = tab.bounding_box(css(".banquet-note"))
-    expect not tab.bounding_boxes(css("button, #towel")).any(control => control.overlaps(note))
+    expect covers_no_control(tab, css(".banquet-note"))
     expect not tab.overflows_horizontally(css("html"))
   }
 }

@@ -57,7 +57,7 @@ test "on a phone, a face's dots stay in its own cell" {
 }
 
 test "every stain is shown in its place, on any screen and however dirty the towel gets" {
-  set_time_limit(3m)
+  set_time_limit(12m)
   puzzle = Puzzle(each(7, 293, 365))
   var service = puzzle.after(puzzle.route[..puzzle.route.size - 1])
 

@@ -1,7 +1,7 @@
 import test_tabs { BoundingBox, BrowserTab, css, open_tab, role, wait }
 import ../helpers {
-  click_all, encloses, open_with_save, save_after, says_it_cant_save, set_aside_save, store_save,
-  stored_save,
+  click_all, covers_no_control, encloses, open_with_save, save_after, says_it_cant_save,
+  set_aside_save, store_save, stored_save,
 }
 
 with test_tabs
@@ -67,10 +67,9 @@ test "the notice is in sight, and covers no control, on any screen" {
   tab = open_with_save(cut_off)
   for (width, height) in [(320, 640), (390, 800), (740, 360), (1280, 800)] {
     tab.resize(width, height)
-    notice = tab.bounding_box(css(".unreadable-save"))
+    notice = css(".unreadable-save")
     window = BoundingBox { x: 0.0, y: 0.0, width: F64(width), height: F64(height) }
-    controls = tab.bounding_boxes(css(":is(button, a, #towel):not(.unreadable-save *)"))
-    expect encloses(window, notice) and not controls.any(control => control.overlaps(notice))
+    expect encloses(window, tab.bounding_box(notice)) and covers_no_control(tab, notice)
     expect not tab.overflows_horizontally(css("html"))
   }
 }

@@ -1,24 +1,19 @@
 import random
 import test_tabs { BoundingBox, BrowserTab, css, open_tab, role, wait }
 import ../helpers {
-  click_all, click_day, encloses, go_to, monday_caption, open_at_last_ticket, open_washing_line,
-  says_it_cant_save, short_game, store_save, stored_save, washing_line,
+  click_all, click_day, covers_no_control, encloses, go_to, monday_caption, open_at_last_ticket,
+  open_washing_line, says_it_cant_save, short_game, store_save, stored_save, washing_line,
 }
 import ../rules/calendar { banquet_in }
 
 with test_tabs
-
-fn dismiss_if_offered(tab: BrowserTab) {
-  if tab.is_visible("Dismiss") { click_all(tab, ["Dismiss"]) }
-}
 
 test "the warning stays through a whole game and on the next evening, until a save works" {
   tab = open_tab("/?evening=1")
   tab.set_storage_full(true)
   for label in short_game {
     click_all(tab, [label])
-    dismiss_if_offered(tab)
-    expect says_it_cant_save(tab)
+    expect says_it_cant_save(tab) and not tab.is_visible("Dismiss")
   }
 
   wait(3s)
@@ -44,9 +39,7 @@ test "the warning is an alert, and covers no control on a laptop or a phone" {
   tab.set_storage_full(true)
   click_all(tab, ["Hand it to Wen"])
   expect tab.has_text(role(:alert), "Your changes couldn't be saved on this device.")
-  warning = tab.bounding_box(css("[role='alert']", showing: "couldn't be saved"))
-  expect not tab.bounding_boxes(css(".kitchen :is(button, a, #towel)"))
-    .any(control => control.overlaps(warning))
+  expect covers_no_control(tab, css("[role='alert']", showing: "couldn't be saved"))
 }
 
 test "an erased or damaged save is warned of, though another tab's Undo or Start over isn't" {
@@ -96,7 +89,7 @@ test "whenever a reload would lose something the page says so, until a save work
     }
 
     wait(3s)
-    dismiss_if_offered(tab)
+    expect not tab.is_visible("Dismiss")
     reloaded.visit(tab.address())
     is_warned = tab.count(warnings()) > 0
     expect is_warned or holdings(tab) == holdings(reloaded)
@@ -120,12 +113,8 @@ test "a warning is in sight and none covers a control, on any screen and however
     window = BoundingBox { x: 0.0, y: 0.0, width: F64(width), height: F64(height) }
     for distance in [-2000.0, 150.0, 2000.0] {
       tab.scroll_by(css("main"), 0.0, distance)
-      boxes = tab.bounding_boxes(warnings())
-      expect boxes.any(box => encloses(window, box))
-
-      // The rail cuts off the tickets that are scrolled out of it, so it stands for their buttons.
-      controls = tab.bounding_boxes(css(":is(button, a, input, #towel, #rail):not(#rail *)"))
-      expect not controls.any(control => boxes.any(box => box.overlaps(control)))
+      expect tab.bounding_boxes(warnings()).any(box => encloses(window, box))
+      expect covers_no_control(tab, warnings())
     }
 
     expect not tab.overflows_horizontally(css("html"))
