@@ -18,7 +18,7 @@ test "a way through is found from the start of every ticket on the chef's route"
   }
 }
 
-test "and at a banquet, even with the towel left turned over" {
+test "a way through a banquet is found from the start of every ticket, with the towel turned over" {
   set_time_limit(2m)
   banquet = Puzzle(banquet_in(each(1..=52)))
   for count in fallbacks(banquet.after(banquet.route))[1..] {

@@ -108,7 +108,7 @@ test "the hasty player earns the star in at most one game of five" {
   expect stars == 11
 }
 
-test "he does earn it on a banquet that takes no planning, but not with too few folds" {
+test "the hasty player earns the star on a banquet that takes no planning, given enough folds" {
   set_time_limit(2m)
   every_shape = shapes_of(day.cloth(), 3)
   var rng = random.new(1)

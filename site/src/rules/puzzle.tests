@@ -79,7 +79,7 @@ test "no evening of the year ever changes" {
 // It has one for each week's banquet, in order.
 const banquet_fingerprints: [u8] = embed "banquet_fingerprints.txt"
 
-test "nor does any banquet" {
+test "no banquet of the year ever changes" {
   set_time_limit(2m)
   pinned = banquet_fingerprints.words().list()
   expect pinned.size == 52

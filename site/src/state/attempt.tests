@@ -77,7 +77,7 @@ test "being sent back is a hint, and going back doesn't end the attempt" {
   expect says_with_hints(tab)
 }
 
-test "the score says so at closing time too, until Play again" {
+test "the score says that an attempt is hinted at closing time, until Play again" {
   tab = open_tab("/")
   click_all(tab, ["Hint"])
   finish_monday(tab)

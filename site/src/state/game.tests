@@ -26,15 +26,6 @@ test "a game survives a reload, and can still be undone" {
   expect tab.texts(css(".score b")) == ["0 folds"]
 }
 
-test "starting over asks first" {
-  tab = open_tab("/")
-  click_all(tab, ["Hand it to Wen", "Start over", "Cancel"])
-  expect tab.count(css(".stamp")) == 1
-  click_all(tab, ["Start over", "Fresh towel"])
-  tab.reload()
-  expect tab.count(css(".stamp")) == 0
-}
-
 test "each evening keeps its own game, and the page opens on the last one that was played" {
   tab = open_tab("/")
   finish_monday(tab)

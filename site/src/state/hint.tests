@@ -1,8 +1,5 @@
-import test_tabs { BrowserTab, css, open_tab, wait }
-import ../helpers {
-  click_all, drawn_patch, fold, hand, open_after, play_to_last_ticket, save_after, standing,
-  store_save, stored_save, up,
-}
+import test_tabs { css, open_tab, wait }
+import ../helpers { click_all, drawn_patch, fold, hand, open_after, play_to_last_ticket, up }
 import ../rules/calendar { banquet_in }
 import ../rules/grid { Area }
 import ../rules/puzzle { Puzzle }
@@ -49,75 +46,6 @@ test "at a dead end, the chef offers the latest ticket that can still be got thr
   expect tab.is_visible("I can’t see a way to finish from here.")
   click_all(tab, ["Back to ticket 4", "Take back"])
   expect tab.count(css(".stamp")) == 3 and tab.texts(css(".score b")) == ["1 fold"]
-}
-
-// Opens evening 1 at a dead end, with the question about going back on show.
-fn open_at_question() -> BrowserTab {
-  tab = open_tab("/?evening=1")
-  play_to_last_ticket(tab)
-  click_all(tab, ["Unfold", "Turn over", "Fold the bottom 2 rows over", "Hint"])
-  click_all(tab, ["Back to ticket 4"])
-  tab
-}
-
-test "going back asks first, and declining changes nothing" {
-  tab = open_at_question()
-  expect tab.has_text(
-    css("dialog"),
-    "This takes back 4 moves, and the chef may have missed a way to finish from here.",
-  )
-  if each(true, false) { tab.click("Cancel") } else { tab.press("escape") }
-  expect standing(tab) == "3 served, 3 folds, 4 of 32 clean" and tab.is_focused("Back to ticket 4")
-  tab.reload()
-  expect standing(tab) == "3 served, 3 folds, 4 of 32 clean"
-
-  click_all(tab, ["Hint"])
-  click_all(tab, ["Back to ticket 4", "Take back"])
-  expect standing(tab) == "3 served, 1 fold, 18 of 32 clean" and tab.is_focused("Hint")
-}
-
-test "nothing is taken back if another tab changes the game while the question is up" {
-  tab = open_at_question()
-  other = open_tab("/?evening=1")
-  changes: List<Text> = each(
-    ["Unfold"],
-    ["Undo"],
-    ["Unfold", "Undo"],
-    ["Undo", "Turn over"],
-    ["Start over", "Fresh towel"],
-  )
-  for label in changes { click_all(other, [label]) }
-  before = (tab.texts(css(".score")), stored_save(tab))
-  click_all(tab, ["Take back"])
-  expect (tab.texts(css(".score")), stored_save(tab)) == before
-  expect tab.count(css(".advice")) == 0
-}
-
-test "nor is it if the tab didn't hear of that change" {
-  tab = open_at_question()
-  route = Puzzle(1).route
-  changed = save_after(1, route[..each(7, 8)])
-  store_save(tab, changed, is_heard: false)
-  click_all(tab, ["Take back"])
-  expect standing(tab) == "3 served, 3 folds, 4 of 32 clean"
-  expect stored_save(tab) == changed
-}
-
-test "nor is it if another tab has come to the same position in a new attempt" {
-  tab = open_at_question()
-  other = open_tab("/?evening=1")
-  click_all(other, ["Start over", "Fresh towel"])
-  play_to_last_ticket(other)
-  click_all(other, ["Unfold", "Turn over", "Fold the bottom 2 rows over"])
-  click_all(tab, ["Take back"])
-  expect standing(tab) == "3 served, 3 folds, 4 of 32 clean"
-}
-
-test "another tab's move in another evening doesn't stop the player from going back" {
-  tab = open_at_question()
-  open_tab("/?evening=2").click("Turn over")
-  click_all(tab, ["Take back"])
-  expect standing(tab) == "3 served, 1 fold, 18 of 32 clean"
 }
 
 test "a move that's made while the chef is thinking cancels the hint" {

@@ -1,8 +1,8 @@
-// What a yes may cost, when another tab is playing too.
+// The questions that come before moves are dropped: what a yes may cost, and when it lapses.
 import test_tabs { BrowserTab, css, open_tab, wait }
 import ../helpers {
-  click_all, faces_on_top, fold, go_to, open_after, save_after, says_it_cant_save, says_with_hints,
-  short_game, standing, store_save, stored_save, up,
+  click_all, faces_on_top, fold, go_to, open_after, play_to_last_ticket, save_after,
+  says_it_cant_save, says_with_hints, short_game, standing, store_save, stored_save, up,
 }
 import ../rules/calendar { Day }
 import ../rules/puzzle { Puzzle }
@@ -10,6 +10,15 @@ import ../rules/puzzle { Puzzle }
 with test_tabs
 
 const seven_moves = "3 served, 2 folds, 12 of 32 clean"
+
+test "starting over asks first" {
+  tab = open_tab("/")
+  click_all(tab, ["Hand it to Wen", "Start over", "Cancel"])
+  expect tab.count(css(".stamp")) == 1
+  click_all(tab, ["Start over", "Fresh towel"])
+  tab.reload()
+  expect tab.count(css(".stamp")) == 0
+}
 
 fn open_at_start_over() -> BrowserTab {
   tab = open_tab("/?evening=1")
@@ -52,6 +61,75 @@ test "choosing a cook in another tab isn't a move, so a yes to Start over holds"
   expect first.count(css(".stamp")) == 0 and up(first) == "1. Wen"
   first.reload()
   expect first.count(css(".stamp")) == 0 and up(first) == "1. Wen"
+}
+
+// Opens evening 1 at a dead end, with the question about going back on show.
+fn open_at_going_back() -> BrowserTab {
+  tab = open_tab("/?evening=1")
+  play_to_last_ticket(tab)
+  click_all(tab, ["Unfold", "Turn over", "Fold the bottom 2 rows over", "Hint"])
+  click_all(tab, ["Back to ticket 4"])
+  tab
+}
+
+test "going back asks first, and declining changes nothing" {
+  tab = open_at_going_back()
+  expect tab.has_text(
+    css("dialog"),
+    "This takes back 4 moves, and the chef may have missed a way to finish from here.",
+  )
+  if each(true, false) { tab.click("Cancel") } else { tab.press("escape") }
+  expect standing(tab) == "3 served, 3 folds, 4 of 32 clean" and tab.is_focused("Back to ticket 4")
+  tab.reload()
+  expect standing(tab) == "3 served, 3 folds, 4 of 32 clean"
+
+  click_all(tab, ["Hint"])
+  click_all(tab, ["Back to ticket 4", "Take back"])
+  expect standing(tab) == "3 served, 1 fold, 18 of 32 clean" and tab.is_focused("Hint")
+}
+
+test "a yes to Back to ticket lapses if another tab changes the game while the question is up" {
+  tab = open_at_going_back()
+  other = open_tab("/?evening=1")
+  changes: List<Text> = each(
+    ["Unfold"],
+    ["Undo"],
+    ["Unfold", "Undo"],
+    ["Undo", "Turn over"],
+    ["Start over", "Fresh towel"],
+  )
+  for label in changes { click_all(other, [label]) }
+  before = (tab.texts(css(".score")), stored_save(tab))
+  click_all(tab, ["Take back"])
+  expect (tab.texts(css(".score")), stored_save(tab)) == before
+  expect tab.count(css(".advice")) == 0
+}
+
+test "a yes to Back to ticket lapses at another tab's change that this tab didn't hear of" {
+  tab = open_at_going_back()
+  route = Puzzle(1).route
+  changed = save_after(1, route[..each(7, 8)])
+  store_save(tab, changed, is_heard: false)
+  click_all(tab, ["Take back"])
+  expect standing(tab) == "3 served, 3 folds, 4 of 32 clean"
+  expect stored_save(tab) == changed
+}
+
+test "a yes to Back to ticket lapses if another tab reaches the same position in a new attempt" {
+  tab = open_at_going_back()
+  other = open_tab("/?evening=1")
+  click_all(other, ["Start over", "Fresh towel"])
+  play_to_last_ticket(other)
+  click_all(other, ["Unfold", "Turn over", "Fold the bottom 2 rows over"])
+  click_all(tab, ["Take back"])
+  expect standing(tab) == "3 served, 3 folds, 4 of 32 clean"
+}
+
+test "another tab's move in another evening doesn't stop the player from going back" {
+  tab = open_at_going_back()
+  open_tab("/?evening=2").click("Turn over")
+  click_all(tab, ["Take back"])
+  expect standing(tab) == "3 served, 1 fold, 18 of 32 clean"
 }
 
 table Question   | label: Str         | accept: Str   | outcome: Str {
@@ -201,7 +279,7 @@ test "Hint names each puzzle that's outplayed, and a yes saves the unsaved moves
   }
 }
 
-test "Hint asks too in a tab that slept while another took its moves back and played on" {
+test "Hint asks first in a tab that slept while another took its moves back and played on" {
   tab = open_tab("/?evening=1")
   click_all(tab, ["Hand it to Wen"])
   store_save(tab, save_after(1, [:turn_over]), is_heard: false)

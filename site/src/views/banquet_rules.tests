@@ -15,14 +15,14 @@ test "a banquet with no moves made points out the three changes, and play goes o
   expect tab.texts(css(".banquet-note b")) == changes
 }
 
-test "How to play explains them, even on an evening, which has no note" {
+test "How to play explains a banquet's three changes, even on an evening, which has no note" {
   tab = open_tab("/?evening=7")
   expect tab.count(css(".banquet-note")) == 0
   tab.click("How to play")
   expect tab.texts(css(".help .banquet-rules b")) == changes
 }
 
-test "the note covers no control, on any screen" {
+test "a banquet's note covers no control, on any screen" {
   tab = open_tab("/?banquet=1")
   for (width, height) in [(320, 640), (740, 360), (1280, 800)] {
     tab.resize(width, height)
@@ -31,7 +31,7 @@ test "the note covers no control, on any screen" {
   }
 }
 
-test "on a laptop, the note leaves the tools in the window" {
+test "on a laptop, a banquet's note leaves the tools in the window" {
   tab = open_tab("/?banquet=1")
   tab.resize(1366, 768)
   tools = tab.bounding_box(css(".tools"))

@@ -175,7 +175,7 @@ test "no arrow takes a click or a tap while the cloth moves, whatever has set it
   }
 }
 
-test "nor does one that appears under a press which began on the moving cloth" {
+test "an arrow that appears under a press which began on the moving cloth makes no fold" {
   tab = open_tab("/?evening=1")
   tab.resize(1366, 768)
   tab.click("Fold the left 2 columns over")

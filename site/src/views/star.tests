@@ -31,7 +31,7 @@ test "one hint costs the star but not the best, and the next attempt can earn it
   expect monday_caption(tab) == "★ 2 folds"
 }
 
-test "a banquet is the same, and a star that's been earned outlasts a hinted finish" {
+test "a banquet earns a star, which outlasts a hinted finish" {
   set_time_limit(2m)
   tab = open_at_last_ticket(banquet_in(1))
   tab.set_frame_rate(4)

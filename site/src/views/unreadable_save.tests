@@ -26,13 +26,13 @@ test "a save that can't be read is announced, and set aside at the first move" {
   expect not has_notice(tab) and tab.count(css("#towel .back")) == 16
 }
 
-test "the notice can be dismissed, which leaves the old save where it is" {
+test "the notice of an unreadable save can be dismissed, which leaves the old save where it is" {
   tab = open_with_save(cut_off)
   click_all(tab, ["Dismiss"])
   expect not has_notice(tab) and stored_save(tab) == cut_off
 }
 
-test "the notice outlasts a hint, though saving that sets the old save aside" {
+test "the notice of an unreadable save outlasts a hint, though that sets the old save aside" {
   tab = open_with_save(cut_off)
   click_all(tab, ["Hint"])
   expect has_notice(tab) and set_aside_save(tab) == cut_off
@@ -40,7 +40,7 @@ test "the notice outlasts a hint, though saving that sets the old save aside" {
   expect not has_notice(tab)
 }
 
-test "the notice outlasts a move that couldn't be saved" {
+test "the notice of an unreadable save outlasts a move that couldn't be saved" {
   tab = open_with_save(cut_off)
   tab.set_storage_full(true)
   click_all(tab, ["Turn over"])
@@ -51,7 +51,7 @@ test "the notice outlasts a move that couldn't be saved" {
   expect not has_notice(tab) and set_aside_save(tab) == cut_off
 }
 
-test "there's no notice on a first visit, nor for a save that can be read" {
+test "no unreadable save is announced on a first visit, nor when the save can be read" {
   expect not has_notice(open_tab("/"))
   tab = open_with_save(
     each(save_after(1, [:turn_over]), `{"latest":1,"in_progress":[[1,["unfold"]]],"best":[]}`)
@@ -63,7 +63,7 @@ test "there's no notice on a first visit, nor for a save that can be read" {
   expect not has_notice(tab)
 }
 
-test "the notice is in sight, and covers no control, on any screen" {
+test "the notice of an unreadable save is in sight, and covers no control, on any screen" {
   tab = open_with_save(cut_off)
   for (width, height) in [(320, 640), (390, 800), (740, 360), (1280, 800)] {
     tab.resize(width, height)

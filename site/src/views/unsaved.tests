@@ -8,7 +8,7 @@ import ../rules/calendar { banquet_in }
 
 with test_tabs
 
-test "the warning stays through a whole game and on the next evening, until a save works" {
+test "the unsaved warning stays through a whole game and on the next evening, until a save works" {
   tab = open_tab("/?evening=1")
   tab.set_storage_full(true)
   for label in short_game {
@@ -32,7 +32,7 @@ test "the warning stays through a whole game and on the next evening, until a sa
   expect monday_caption(tab) == "★ 2 folds"
 }
 
-test "the warning is an alert, and covers no control on a laptop or a phone" {
+test "the unsaved warning is an alert, and covers no control on a laptop or a phone" {
   tab = open_tab("/?evening=1")
   (width, height) = each((1366, 768), (390, 844))
   tab.resize(width, height)
@@ -101,7 +101,7 @@ test "whenever a reload would lose something the page says so, until a save work
   }
 }
 
-test "a warning is in sight and none covers a control, on any screen and however it's scrolled" {
+test "an unsaved warning is in sight and none covers a control, however any screen is scrolled" {
   set_time_limit(3m)
   tab = open_at_last_ticket(each(1, 7, banquet_in(1)))
   tab.set_frame_rate(4)

@@ -39,7 +39,7 @@ test "a saved best that can't be played isn't shown, and gives way to a real gam
 }
 
 // Six of the chef's moves serve three tickets in one fold, which would beat the chef.
-test "a saved best that stops short of the last ticket isn't shown, and gives way too" {
+test "a saved best that stops short of the last ticket isn't shown, and gives way to a real game" {
   best = json.encode(Puzzle(1).route[..each(1..=7)].list())
   tab = open_with_save(`{"latest":1,"in_progress":[],"best":[[1,` + best + `]]}`)
   before = monday_caption(tab)
@@ -56,7 +56,7 @@ fn five_folds() -> List<Move> {
   ]
 }
 
-test "beating the chef earns a star too, and starting again doesn't lose it" {
+test "beating the chef earns a star, and starting again doesn't lose it" {
   tab = open_after(12, five_folds())
   expect tab.texts(css(".score")) == ["5 folds · the chef took 7"]
   expect tab.is_visible("Everyone fed, in fewer folds than the chef. Best not mention it.")
