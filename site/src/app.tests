@@ -1,7 +1,22 @@
 import test_tabs { css, open_tab, wait }
-import ./helpers { click_all, drawn_patch, hold_key, says_with_hints, short_game, standing }
+import ./helpers {
+  click_all, drawn_patch, hold_key, monday_caption, says_with_hints, short_game, standing,
+}
 
 with test_tabs
+
+test "the first evening goes as README.md shows" {
+  tab = open_tab("/?evening=1")
+  for at, clean in [28, 28, 28, 24, 24, 18, 12] {
+    click_all(tab, [short_game[at]])
+    expect tab.texts(css(".chart .clean")) == ["{clean} of 32 clean"]
+  }
+
+  tab.click(short_game[7])
+  wait(3s)
+  expect tab.is_visible("Everyone fed, fold for fold with the chef.")
+  expect tab.texts(css(".bill dd"))[2] == "6" and monday_caption(tab) == "★ 2 folds"
+}
 
 test "the keys that the help lists do what it says, and rest while it's open" {
   tab = open_tab("/")
